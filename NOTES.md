@@ -1,0 +1,17 @@
+# Notes
+## Open questions
+- **Should one bad reading be allowed to thin the rest of a stem?** The profile has to narrow, and
+  may never exceed a measurement, so a dip holds for everything above it. A reading of 0 from a
+  sensor that lost contact makes the rest worthless. The package follows the spec, and a caller has
+  to mend such readings first.
+- **Is a price for one log, or for a cubic meter?** The spec says "prices by log size". Here it's
+  for one log, since mills differ in how they work out a volume.
+
+## Rules that must always hold
+1. A stored diameter never exceeds the one that was measured at that point.
+2. Smoothing takes off only the bulges: a stored diameter is the thinnest measured up to that point.
+3. Planned logs never overlap, and never run off the stem.
+4. No planned log is thinner at its top than its price allows.
+5. No other way to cut a stem on the measuring grid is worth more than its plan.
+6. A stand's total is exactly the sum of its stems' plans.
+7. A saved stand loads as it was, and a damaged one is refused.

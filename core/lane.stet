@@ -1,0 +1,33 @@
+// The arithmetic that the search needs, for each width of number that it can run on.
+
+pub trait Lane: Plain + Ordered {
+  from_wide(n: i128) -> Self
+  lowest() -> Self
+  wrapping_sum(self, other: Self) -> Self
+  bits_in(self, mask: Self) -> Int
+  without(self, mask: Self) -> Self
+}
+
+pub i32 is Lane {
+  fn from_wide(n: i128) -> i32 { i32(n) }
+  fn lowest() -> i32 { i32.min_value() }
+  fn wrapping_sum(self, other: i32) -> i32 { self +% other }
+  fn bits_in(self, mask: i32) -> Int { self & mask }
+  fn without(self, mask: i32) -> i32 { self & ~mask }
+}
+
+pub Int is Lane {
+  fn from_wide(n: i128) -> Int { Int(n) }
+  fn lowest() -> Int { Int.min_value() }
+  fn wrapping_sum(self, other: Int) -> Int { self +% other }
+  fn bits_in(self, mask: Int) -> Int { self & mask }
+  fn without(self, mask: Int) -> Int { self & ~mask }
+}
+
+pub i128 is Lane {
+  fn from_wide(n: i128) -> i128 { n }
+  fn lowest() -> i128 { i128.min_value() }
+  fn wrapping_sum(self, other: i128) -> i128 { self +% other }
+  fn bits_in(self, mask: i128) -> Int { Int(self & mask) }
+  fn without(self, mask: i128) -> i128 { self & ~mask }
+}

@@ -1,0 +1,80 @@
+// Slow and obvious versions of the search, and inputs to compare them on. These are written from
+// the spec's words, and call none of the package's code.
+import sim
+import ./prices { Price }
+
+pub fn thinnest_so_far(readings: [u16]) -> List<u16> {
+  var profile = List<u16>()
+  for reading in readings { profile.push(min(reading, profile.last() else reading)) }
+  profile
+}
+
+pub fn steps_taken(price: Price, step_cm: Int) -> Int { (price.length_cm + step_cm - 1) / step_cm }
+
+pub fn accepts(price: Price, top_mm: u16) -> Bool { price.min_top_mm <= top_mm <= price.max_top_mm }
+
+// Tries every way to cut the profile from `start` up, so it's only for very short stems.
+pub fn best_of_all_ways(profile: [u16], list: [Price], step_cm: Int, start: Int = 0) -> Int {
+  if start >= profile.size { return 0 }
+  var best = best_of_all_ways(profile, list, step_cm, start + 1)
+  for price in list {
+    end = start + steps_taken(price, step_cm)
+    if end < profile.size and accepts(price, profile[end]) {
+      best = max(best, price.value + best_of_all_ways(profile, list, step_cm, end))
+    }
+  }
+
+  best
+}
+
+// The same, but remembers the answer for each start.
+pub fn best_value(profile: [u16], list: [Price], step_cm: Int) -> Int {
+  var from = List.filled(profile.size + 1, 0)
+  for start in reverse 0..profile.size {
+    from[start] = from[start + 1]
+    for price in list {
+      end = start + steps_taken(price, step_cm)
+      if end < profile.size and accepts(price, profile[end]) {
+        from[start] = max(from[start], price.value + from[end])
+      }
+    }
+  }
+
+  from[0]
+}
+
+// Readings that start near 300 mm, with bulges and the odd sudden drop.
+pub fn any_readings(max_points: Int) -> List<u16> {
+  var readings = List<u16>(), diameter = 200 + Sim.below(200)
+  fall = 1 + Sim.below(1 + 800 / max_points)
+  for _ in 0..=Sim.below(max_points) {
+    readings.push(u16(diameter + Sim.below(4)))
+    diameter = max(0, diameter - Sim.below(if Sim.below(60) == 0 { 150 } else { fall }))
+  }
+
+  readings
+}
+
+// The limits are multiples of 25 mm or near them, so that rows overlap, touch and leave gaps.
+pub fn any_prices(max_length_cm: Int, max_value: Int) -> List<Price> {
+  var list = List<Price>()
+  min_length_cm = 1 + Sim.below(max_length_cm / 2)
+  for _ in 0..Sim.below(10) {
+    min_top = 25 * Sim.below(14)
+    max_top = if Sim.below(2) == 0 { 65_535 } else { min_top + 24 * Sim.below(4) + Sim.below(2) }
+    list.push(Price {
+      length_cm: u16(min_length_cm + Sim.below(max_length_cm / 2)),
+      min_top_mm: u16(min_top),
+      max_top_mm: u16(max_top),
+      value: u32(Sim.below(max_value + 1)),
+    })
+  }
+
+  list
+}
+
+test "the two plain versions agree" (_round: u8) {
+  profile = thinnest_so_far(any_readings(10))
+  list = any_prices(16, 9)
+  expect best_value(profile, list, 3) == best_of_all_ways(profile, list, 3)
+}

@@ -1,0 +1,62 @@
+import sim
+import ./plain
+
+fn Search.rows_for(edit self, profile: [u16]) -> List<Size> {
+  var words = List<u64>(), rows = List<Size>()
+  staircase.write(profile, edit words)
+  @choose(Staircase { butt_mm: profile[0], words }, edit rows)
+  rows
+}
+
+// Whether the logs fit, if each is put as low as it will go.
+fn can_be_cut(profile: [u16], list: [Price], step_cm: Int, rows: [Size]) -> Bool {
+  var point = 0
+  for row in reverse rows {
+    point += plain.steps_taken(list[row], step_cm)
+    while point < profile.size and not plain.accepts(list[row], profile[point]) { point += 1 }
+  }
+
+  point < profile.size
+}
+
+test "two short logs beat the most valuable one" {
+  list = [
+    Price { length_cm: 3, min_top_mm: 80, value: 10 },
+    Price { length_cm: 2, min_top_mm: 80, value: 6 },
+  ]
+
+  var search = Search.new(list, 1, 4)
+  expect search.rows_for([99, 95, 90, 85, 80]) == [1, 1]
+  expect search.rows_for([99, 95, 90, 85, 79]) == [0]
+  expect search.rows_for([99, 95]).is_empty()
+}
+
+// One search is used for several stems, so that each meets what the last left in the scratch space.
+test "the logs fit, and are worth what the plain search finds" (_round: u8) {
+  step_cm = u16(1 + Sim.below(3))
+  list = plain.any_prices(sim.one_of([6, 40, 120]), sim.one_of([3, 1000, 4_294_967_295]))
+  var search = Search.new(list, step_cm, 149)
+  var widest = Search.widest(SearchWith<i128>.new(list, step_cm, 149))
+  for _ in 0..3 {
+    profile = plain.thinnest_so_far(plain.any_readings(150))
+    rows = search.rows_for(profile)
+    expect can_be_cut(profile, list, step_cm, rows)
+    expect rows.sum(row => Int(list[row].value)) == plain.best_value(profile, list, step_cm)
+    expect widest.rows_for(profile) == rows
+  }
+}
+
+test "values on each side of what narrow keys can hold" {
+  value = u32(each(10_631_107, 10_631_108, 10_737_419, 4_294_967_295))
+  var search = Search.new([Price { length_cm: 1, min_top_mm: 0, value }], 1, 100)
+  expect (search is :narrow(_)) == (value == 10_631_107)
+  expect search.rows_for(List.filled(101, 50)).size == 100
+}
+
+test "a stem and a list whose keys don't fit in 64 bits" {
+  var list = List.filled(1 << 15, Price { length_cm: 1, min_top_mm: 0, value: 1 })
+  list[7].value = u32.max_value()
+  var search = Search.new(list, 1, 40_000)
+  expect search is :widest(_)
+  expect search.rows_for(List.filled(40_001, 50)) == List.filled(40_000, 7)
+}

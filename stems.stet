@@ -1,11 +1,19 @@
-// Stores each harvested stem's taper as a string of step bits.
+// Stores each harvested stem's taper as a string of step bits, and tries log price lists directly
+// against those bits.
 //
 // Lengths are in centimeters from the butt, and diameters are in millimeters.
 
 pub module
 
+import ./core/plan
+import ./core/prices
+import ./core/search { Search }
 import ./core/staircase { Staircase }
 import ./core/taper
+
+pub type Price = prices.Price
+pub type Plan = plan.Plan
+pub type Cut = plan.Cut
 
 // The distance between two readings, which is the spacing of the measuring grid.
 pub type StepCm = u16 where it > 0
@@ -71,4 +79,15 @@ pub fn Stem.diameter_at(self, length_cm: Int) -> u16? {
 pub fn Stem.length_at(self, diameter_mm: Int) -> Int? {
   points = @stairs.points_at_least(diameter_mm)
   if points == 0 { none } else { (points - 1) * @step_cm }
+}
+
+// Returns the most valuable way to cut the stem at its grid points.
+pub fn Stem.best_cuts(self, list: [Price]) -> Plan {
+  claim every i in 1..result.cuts.size { result.cuts[i - 1].end_cm <= result.cuts[i].start_cm }
+  claim every cut in result.cuts { plan.is_salable(cut, list) }
+  claim result.value == result.cuts.sum(cut => list[cut.row].value)
+
+  var search = Search.new(list, @step_cm, @stairs.length()), rows = List<Size>()
+  search.choose(@stairs, edit rows)
+  plan.lay_out(@stairs, @step_cm, list, rows)
 }

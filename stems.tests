@@ -1,3 +1,6 @@
+import sim
+import ./core/plain
+
 fn stand_of(step_cm: StepCm, stems: [List<u16>]) -> Stand {
   var stand = Stand.new(step_cm)
   for readings in stems { stand.add(readings) }
@@ -42,4 +45,86 @@ test "each stored diameter is the thinnest reading so far" (
       expect stem.length_at(reading) == expected
     }
   }
+}
+
+fn plan_for(readings: List<u16>, list: [Price], step_cm: StepCm = 100) -> Plan {
+  stand = stand_of(step_cm, [readings])
+  stand.known_stem(0).best_cuts(list)
+}
+
+const saw_log = Price { length_cm: 300, min_top_mm: 200, max_top_mm: 299, value: 900 }
+const pulpwood = Price { length_cm: 200, min_top_mm: 100, max_top_mm: 299, value: 100 }
+
+test "a saw log from the butt, and pulpwood above it" {
+  expect plan_for([260, 240, 220, 200, 180, 160, 140], [saw_log, pulpwood]) == Plan {
+    cuts: [
+      Cut { row: 0, start_cm: 0, end_cm: 300, top_mm: 200 },
+      Cut { row: 1, start_cm: 300, end_cm: 500, top_mm: 160 },
+    ],
+    value: 1000,
+  }
+}
+
+test "a bulge can't pass a log that's too thin" {
+  expect plan_for([260, 240, 199, 230], [saw_log]).cuts.is_empty()
+}
+
+test "a butt that's too thick to sell is skipped, but no more of it than has to be" {
+  expect plan_for([400, 380, 360, 330, 300, 299, 280], [saw_log]).cuts
+    == [Cut { row: 0, start_cm: 200, end_cm: 500, top_mm: 299 }]
+}
+
+test "a log that's off the grid is cut at the next point" {
+  expect plan_for([260, 240, 220, 200], [Price { ..saw_log, length_cm: 201 }]).cuts
+    == [Cut { row: 0, start_cm: 0, end_cm: 300, top_mm: 200 }]
+}
+
+test "of two rows that pay the same for a log, the earlier one gets it" {
+  other = Price { ..saw_log, min_top_mm: 150 }
+  expect plan_for([260, 240, 220, 200], [saw_log, other]).cuts.map(cut => cut.row) == [0]
+  expect plan_for([260, 240, 220, 200], [other, saw_log]).cuts.map(cut => cut.row) == [0]
+}
+
+test "nothing is cut with no prices, prices of 0, or no length" {
+  nothing = Plan { cuts: [], value: 0 }
+  expect plan_for([260, 240, 220, 200], []) == nothing
+  expect plan_for([260, 240, 220, 200], [Price { ..saw_log, value: 0 }]) == nothing
+  expect plan_for([260], [saw_log]) == nothing
+}
+
+// Judges a plan by the readings themselves, with none of the package's code.
+fn expect_sound_and_best(found: Plan, readings: [u16], list: [Price], step_cm: StepCm) {
+  profile = plain.thinnest_so_far(readings)
+  var free_from_cm = 0, value = 0
+  for cut in found.cuts {
+    price = list[cut.row]
+    expect cut.start_cm >= free_from_cm and cut.start_cm % step_cm == 0
+    expect cut.end_cm == cut.start_cm + plain.steps_taken(price, step_cm) * step_cm
+    end = cut.end_cm / step_cm
+    expect cut.top_mm == profile[end] and plain.accepts(price, cut.top_mm)
+    expect readings[cut.start_cm / step_cm..end + 1].all(reading => reading >= price.min_top_mm)
+    expect cut.start_cm == free_from_cm or profile[end - 1] > price.max_top_mm
+    free_from_cm = cut.end_cm
+    value += price.value
+  }
+
+  expect found.value == value
+  expect value == plain.best_value(profile, list, step_cm)
+}
+
+test "a plan is sound and the best, for stems like real ones" (_round: u8) {
+  step_cm = u16(1 + Sim.below(10))
+  readings = plain.any_readings(250)
+  list = plain.any_prices(sim.one_of([4, 30, 60]) * step_cm, sim.one_of([3, 50_000, 4_294_967_295]))
+  expect_sound_and_best(plan_for(readings, list, step_cm), readings, list, step_cm)
+}
+
+test "a plan is sound and the best, for any numbers at all" (
+  step_cm: StepCm,
+  butt_mm: u16,
+  rest: List<u16>,
+  list: List<Price>,
+) {
+  readings = [butt_mm] + rest.sorted().reversed()
+  expect_sound_and_best(plan_for(readings, list, step_cm), readings, list, step_cm)
 }

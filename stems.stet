@@ -5,11 +5,16 @@
 
 pub module
 
+import parallel
 import ./core/plan
 import ./core/prices
 import ./core/search { Search }
 import ./core/staircase { Staircase }
 import ./core/taper
+
+// Each part of a stand that's totaled on a core of its own has to copy the search first.
+const min_stems_per_part = 1024
+const max_parts = 64
 
 pub type Price = prices.Price
 pub type Plan = plan.Plan
@@ -26,10 +31,16 @@ pub type Stand {
   // Stem i's staircase is words[starts[i]..starts[i + 1]].
   starts: List<Size>,
   words: List<u64>,
+
+  // The steps in the longest stem, which is what a search needs room for.
+  max_length: Size,
 } where starts.size == butts_mm.size + 1
 
 // One stem of a stand. It borrows the stand's bits.
 pub type Stem { step_cm: StepCm, stairs: Staircase }
+
+// What a stand would yield. log_counts has the number of logs for each row of the price list.
+pub data Yield { value: i128, log_counts: List<Size> }
 
 pub data NoReadings {}
 
@@ -38,7 +49,7 @@ NoReadings is Shown {
 }
 
 pub fn Stand.new(step_cm: StepCm) -> Stand {
-  Stand { step_cm, butts_mm: [], starts: [0], words: [] }
+  Stand { step_cm, butts_mm: [], starts: [0], words: [], max_length: 0 }
 }
 
 // Returns the number of stems.
@@ -54,11 +65,58 @@ pub fn Stand.add(edit self, diameters_mm: [u16]) fails NoReadings {
   staircase.write(taper.smooth(diameters_mm), edit @words)
   @butts_mm.push(diameters_mm[0])
   @starts.push(@words.size)
+  @max_length = max(@max_length, diameters_mm.size - 1)
 }
 
 // Returns a stem by the order in which it was added, counting from 0.
 pub fn Stand.stem(self, index: Int) -> Stem? {
   if 0 <= index < @size() { Stem { step_cm: @step_cm, stairs: @staircase(index) } } else { none }
+}
+
+// Returns what the stand would yield if every stem were cut as `best_cuts` says. It uses all cores.
+pub fn Stand.total(self, list: [Price]) -> Yield {
+  search = Search.new(list, @step_cm, @max_length)
+  parts = min(@size().ceil_div(min_stems_per_part), max_parts)
+  counts_by_part = parallel.filled_by(parts, part => {
+    @count_logs(search, list.size, @size() * part / parts, @size() * (part + 1) / parts)
+  })
+
+  var value = i128(0), log_counts = List<Size>()
+  for row, price in list {
+    count = counts_by_part.sum(counts => counts[row])
+    log_counts.push(count)
+    value += i128(count) * price.value
+  }
+
+  Yield { value, log_counts }
+}
+
+// Returns how many logs of each row the stems in from..to give.
+fn Stand.count_logs(
+  self,
+  take search: Search,
+  row_count: Size,
+  from: Size,
+  to: Size,
+) -> List<Size> {
+  var counts = List<Size>.filled(row_count, 0), rows = List<Size>()
+  for index in from..to {
+    search.choose(@staircase(index), edit rows)
+    for row in rows { counts[row] += 1 }
+  }
+
+  counts
+}
+
+// Calls visit with each stem's index and best cuts, in order, and stops if it fails. This prepares
+// the price list once, so it's much faster than calling `best_cuts` on each stem.
+pub fn Stand.each_plan<E>(self, list: [Price], visit: fn(Size, Plan) fails E) fails E {
+  var search = Search.new(list, @step_cm, @max_length), rows = List<Size>()
+  for index in 0..@size() {
+    stairs = @staircase(index)
+    search.choose(stairs, edit rows)
+    visit(index, plan.lay_out(stairs, @step_cm, list, rows))
+  }
 }
 
 fn Stand.staircase(self, index: Int) -> Staircase {

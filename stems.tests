@@ -128,3 +128,36 @@ test "a plan is sound and the best, for any numbers at all" (
   readings = [butt_mm] + rest.sorted().reversed()
   expect_sound_and_best(plan_for(readings, list, step_cm), readings, list, step_cm)
 }
+
+test "a stand's total, worked by hand" {
+  stand = stand_of(100, [[260, 240, 220, 200, 180, 160], [150, 140, 130, 120, 110], [90, 80, 70]])
+  expect stand.total([saw_log, pulpwood]) == Yield { value: 1200, log_counts: [1, 3] }
+  expect stand.total([]) == Yield { value: 0, log_counts: [] }
+  expect Stand.new(10).total([saw_log]) == Yield { value: 0, log_counts: [0] }
+}
+
+// Small values make many ties, which have to be settled the same way alone as in a stand.
+test "a stand's total is the sum of its stems' plans" (_round: u8) {
+  stand = stand_of(5, List.filled_by(Sim.below(8), _ => plain.any_readings(120)))
+  list = plain.any_prices(sim.one_of([30, 250]), sim.one_of([3, 5_000_000, 4_294_967_295]))
+  var expected = Yield { value: 0, log_counts: List.filled(list.size, 0) }, visited = 0
+  stand.each_plan(list, (index, found) => {
+    expect index == visited and found == stand.known_stem(index).best_cuts(list)
+    visited += 1
+    expected.value += found.value
+    for cut in found.cuts { expected.log_counts[cut.row] += 1 }
+  })
+
+  expect visited == stand.size() and stand.total(list) == expected
+}
+
+test "no stem is lost or counted twice where a stand is split into parts" {
+  size = each(1023, 1024, 1025, 2049, 65_537)
+  var stand = Stand.new(300)
+  for index in 0..size {
+    stand.add([250, if index % 3 == 0 { 200 } else { 100 }])
+  }
+
+  saw_logs = size.ceil_div(3)
+  expect stand.total([saw_log, pulpwood]).log_counts == [saw_logs, size - saw_logs]
+}

@@ -5,6 +5,8 @@
 
 pub module
 
+part saving
+
 import parallel
 import ./core/plan
 import ./core/prices
@@ -63,9 +65,14 @@ pub fn Stand.add(edit self, diameters_mm: [u16]) fails NoReadings {
 
   if diameters_mm.is_empty() { fail NoReadings {} }
   staircase.write(taper.smooth(diameters_mm), edit @words)
-  @butts_mm.push(diameters_mm[0])
+  @end_stem(diameters_mm[0], diameters_mm.size - 1)
+}
+
+// Makes a stem of the words that were appended since the last one.
+fn Stand.end_stem(edit self, butt_mm: u16, length: Size) {
+  @butts_mm.push(butt_mm)
   @starts.push(@words.size)
-  @max_length = max(@max_length, diameters_mm.size - 1)
+  @max_length = max(@max_length, length)
 }
 
 // Returns a stem by the order in which it was added, counting from 0.

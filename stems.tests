@@ -161,3 +161,77 @@ test "no stem is lost or counted twice where a stand is split into parts" {
   saw_logs = size.ceil_div(3)
   expect stand.total([saw_log, pulpwood]).log_counts == [saw_logs, size - saw_logs]
 }
+
+fn with_checksum(body: [u8]) -> List<u8> {
+  var bytes = concat(["STEM", [1], body])
+  bytes.put_le32(crc.crc32(0, bytes))
+  bytes
+}
+
+test "the saved format, worked by hand" {
+  expect stand_of(10, [[300, 300, 298, 297], [7]]).to_bytes()
+    == with_checksum([10, 0, 44, 1, 1, 0b101001, 0, 0, 0, 0, 0, 0, 0, 7, 0, 0])
+}
+
+test "a saved stand loads as it was" (step_cm: StepCm, stems: List<(u16, List<u16>)>) {
+  stand = stand_of(step_cm, stems.map(((butt, rest)) => [butt] + rest))
+  expect Stand.from_bytes(stand.to_bytes()) == stand
+}
+
+test "a saved stand that's cut short, or has any bit flipped, is refused" {
+  saved = stand_of(10, [[300, 290, 200, 100], [7], [90, 80]]).to_bytes()
+  for size in 0..saved.size {
+    expected: LoadError = if size < 4 { :not_a_stand } else { :damaged }
+    expect load_error(saved[..size]) == expected
+  }
+
+  for bit in 0..8 * saved.size {
+    var flipped = copy saved
+    flipped[bit / 8] ^= u8(1) << (bit % 8)
+    expected: LoadError = match bit / 8 {
+      0..=3 => :not_a_stand
+      4 => :unknown_version(flipped[4])
+      else => :damaged
+    }
+
+    expect load_error(flipped) == expected
+  }
+}
+
+fn load_error(bytes: [u8]) -> LoadError? {
+  _ = Stand.from_bytes(bytes) catch e { return e }
+  none
+}
+
+test "an impossible stand is refused even if its checksum is right" {
+  expect load_error(with_checksum([10, 0, 2, 0, 1, 0b100, 0, 0, 0, 0, 0, 0, 0])) is none
+
+  too_thin: List<u8> = [10, 0, 1, 0, 1, 0b100, 0, 0, 0, 0, 0, 0, 0]
+  spare_word: List<u8> = [10, 0, 99, 0, 1, 0, 0, 0, 0, 0, 0, 0, 0]
+  huge_count: List<u8> = [10, 0, 99, 0, 255, 255, 255, 255, 255, 255, 255, 255, 127]
+  missing_words: List<u8> = [10, 0, 99, 0, 255, 255, 255, 255, 255, 255, 255, 127]
+  no_step: List<u8> = [0, 0]
+  for body in [too_thin, spare_word, huge_count, missing_words, no_step, []] {
+    expect load_error(with_checksum(body)) == :malformed
+  }
+}
+
+test "any words that load make a stem that can be planned" (
+  butt_mm: u16,
+  words: List<u64>,
+  list: List<Price>,
+) {
+  var body: List<u8> = [100, 0]
+  body.put_le16(butt_mm)
+  body.push(u8(min(words.size, 4)))
+  for word in words.first_items(4) { body.put_le64(word) }
+  stand = Stand.from_bytes(with_checksum(body)) catch :malformed { return }
+
+  stem = stand.known_stem(0)
+  readings = List.filled_by(stem.length_cm() / 100 + 1, point => {
+    stem.diameter_at(100 * point) else panic("off the stem")
+  })
+
+  expect stand_of(100, [readings]) == stand
+  expect_sound_and_best(stem.best_cuts(list), readings, list, 100)
+}

@@ -30,6 +30,13 @@ pub fn write(profile: [u16], edit out: List<u64>) {
 // Returns the number of steps along, which is also the number of the last grid point.
 pub fn Staircase.length(self) -> Size { @words.sum(word => word.count_ones()) }
 
+// Whether `write` could have made these words: none is spare, and no diameter is below 0.
+pub fn Staircase.is_well_formed(self) -> Bool {
+  last = @words.last() else return true
+  bit_count = 64 * @words.size - last.leading_zeros()
+  last != 0 and bit_count - @length() <= @butt_mm
+}
+
 // Returns the diameter at a grid point, or none if the stem has no such point. The butt is point 0.
 pub fn Staircase.diameter_at(self, point: Int) -> u16? {
   if point <= 0 {

@@ -10,7 +10,7 @@ fn words_of(profile: [u16]) -> List<u64> {
 fn expect_reads_back(profile: [u16]) {
   words = words_of(profile)
   stairs = Staircase { butt_mm: profile[0], words }
-  expect stairs.length() == profile.size - 1
+  expect stairs.is_well_formed() and stairs.length() == profile.size - 1
   expect stairs.diameter_at(-1) is none and stairs.diameter_at(profile.size) is none
   expect stairs.points_at_least(0) == profile.size
 

@@ -15,3 +15,12 @@
 5. No other way to cut a stem on the measuring grid is worth more than its plan.
 6. A stand's total is exactly the sum of its stems' plans.
 7. A saved stand loads as it was, and a damaged one is refused.
+
+## Other rules
+- Where several plans are worth the same, the choice depends only on the stem and the list. Of two
+  identical rows, the earlier one gets the logs.
+- A row whose value is 0 is never cut.
+- Logs lie as near the butt as they can. Wood between or below them is skipped only where a log's top
+  would be thicker than its row allows.
+- A maximum top diameter is judged by the stored diameter, so a bulge at the cut may exceed it.
+- A stem with one reading has no length. It's stored, and yields nothing.

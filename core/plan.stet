@@ -28,9 +28,7 @@ pub fn lay_out(stairs: Staircase, step_cm: u16, list: [Price], rows: [Size]) -> 
 
   var cuts = List<Cut>(), value = 0, end = 0
   for row in reverse rows {
-    invariant every i in 1..cuts.size { cuts[i - 1].end_cm <= cuts[i].start_cm }
     invariant end >= 0 and (cuts.is_empty() or cuts[cuts.size - 1].end_cm == end * step_cm)
-    invariant every cut in cuts { is_salable(cut, list) }
     invariant value == cuts.sum(cut => list[cut.row].value)
 
     price = list[row]

@@ -65,16 +65,17 @@ The search never unpacks a stem. It counts bits to find where each diameter clas
 runs a dynamic program up the stem, 16 grid points at a time (core/search.stet).
 
 ## Speed
-bench/main.stet gave these times for 2 million stems and a list of 108 prices, on a four-core server
-processor. Its arguments are the number of stems and the step.
+bench/main.stet times a season's harvest. Build it, and run it with the arguments `2000000 10 2` for
+two stands of 2 million stems. It gave these times on a four-core server processor.
 
 | Job | Every 10 cm | Every 2 cm |
 |-|-:|-:|
-| `total`, on four cores | 0.17 s | 0.47 s |
-| `each_plan`, on one | 0.9 s | 2.1 s |
-| `add` | 0.9 s | 4.3 s |
-| `from_bytes` | 0.05 s | 0.09 s |
-| Saved bytes for each stem | 69 | 181 |
+| `add` | 0.73 s | 3.3 s |
+| `to_bytes` and `from_bytes` | 0.16 s | 0.37 s |
+| `total`, under 20 lists of 100 to 400 rows | 3.7 s | 9.4 s |
+| `each_plan`, under one | 0.88 s | 2.1 s |
+| `best_cuts`, `diameter_at` and `length_at`, on 20,000 stems | 0.32 s | 0.35 s |
+| Saved bytes for each stem | 68 | 168 |
 
 The search slows down if a log on the list is shorter than 16 steps.
 

@@ -110,6 +110,7 @@ fn expect_sound_and_best(found: Plan, readings: [u16], list: [Price], step_cm: S
 
   expect found.value == value
   expect value == plain.best_value(profile, list, step_cm)
+  expect found == plain.best_plan(profile, list, step_cm)
 }
 
 test "a plan is sound and the best, for stems like real ones" (_round: u8) {

@@ -1,6 +1,7 @@
 // Slow and obvious versions of the search, and inputs to compare them on. These are written from
 // the spec's words, and call none of the package's code.
 import sim
+import ./plan { Cut, Plan }
 import ./prices { Price }
 
 pub fn thinnest_so_far(readings: [u16]) -> List<u16> {
@@ -43,6 +44,48 @@ pub fn best_value(profile: [u16], list: [Price], step_cm: Int) -> Int {
   from[0]
 }
 
+// Returns the one plan that the package has to give, of all those that are worth the most. From the
+// top down, each log is of the earliest row that can end a best plan. A log doesn't count where one
+// that's no longer pays as much.
+pub fn best_plan(profile: [u16], list: [Price], step_cm: Int) -> Plan {
+  steps = list.map(price => steps_taken(price, step_cm))
+  by_length =
+    List.filled_by(list.size, row => row).sorted_by(row => { (steps[row], -Int(list[row].value)) })
+
+  var best = List.filled(profile.size, 0), top_rows = List.filled(profile.size, 0)
+  for end in 1..profile.size {
+    (best[end], top_rows[end]) = (best[end - 1], top_rows[end - 1])
+    var most_paid = 0
+    for row in by_length {
+      if not accepts(list[row], profile[end]) or list[row].value <= most_paid { continue }
+      if steps[row] > end { break }
+      most_paid = list[row].value
+      value = best[end - steps[row]] + most_paid
+      if value > best[end] or (value == best[end] and row < top_rows[end]) {
+        (best[end], top_rows[end]) = (value, row)
+      }
+    }
+  }
+
+  var rows = List<Size>(), point = profile.size - 1
+  while best[point] > 0 {
+    row = top_rows[point]
+    rows.push(row)
+    while not accepts(list[row], profile[point]) { point -= 1 }
+    point -= steps[row]
+  }
+
+  var cuts = List<Cut>(), top = 0
+  for row in reverse rows {
+    top += steps[row]
+    while not accepts(list[row], profile[top]) { top += 1 }
+    start_cm = (top - steps[row]) * step_cm
+    cuts.push(Cut { row, start_cm, end_cm: top * step_cm, top_mm: profile[top] })
+  }
+
+  Plan { cuts, value: best[profile.size - 1] }
+}
+
 // Readings that start near 300 mm, with bulges and the odd sudden drop.
 pub fn any_readings(max_points: Int) -> List<u16> {
   var readings = List<u16>(), diameter = 200 + Sim.below(200)
@@ -73,8 +116,9 @@ pub fn any_prices(max_length_cm: Int, max_value: Int) -> List<Price> {
   list
 }
 
-test "the two plain versions agree" (_round: u8) {
+test "the plain versions agree" (_round: u8) {
   profile = thinnest_so_far(any_readings(10))
   list = any_prices(16, 9)
   expect best_value(profile, list, 3) == best_of_all_ways(profile, list, 3)
+  expect best_plan(profile, list, 3).value == best_value(profile, list, 3)
 }

@@ -81,8 +81,8 @@ The search slows down if a log on the list is shorter than 16 steps.
 
 ## What's proved, and what isn't
 **Proved**
-- Smoothing gives a profile that never widens, never exceeds a reading, and is no thinner than that
-  requires. Turning it into bits and reading them back is only tested.
+- The plain version of smoothing gives a profile that never widens, never exceeds a reading, and is
+  no thinner than that requires. `add` runs vector code, which is only tested against it.
 - A plan's logs never overlap, none starts below the butt or is shorter than its row says, and the
   plan's value is the sum of their prices.
 

@@ -8,11 +8,11 @@ pub module
 part saving
 
 import parallel
+import ./core/encode
 import ./core/plan
 import ./core/prices
 import ./core/search { Search }
 import ./core/staircase { Staircase }
-import ./core/taper
 
 // Each part of a stand that's totaled on a core of its own has to copy the search first.
 const min_stems_per_part = 1024
@@ -64,7 +64,7 @@ pub fn Stand.add(edit self, diameters_mm: [u16]) fails NoReadings {
   claim if succeeds { @size() == (old self).size() + 1 } else { identical(self, old self) }
 
   if diameters_mm.is_empty() { fail NoReadings {} }
-  staircase.write(taper.smooth(diameters_mm), edit @words)
+  encode.write(diameters_mm, edit @words)
   @end_stem(diameters_mm[0], diameters_mm.size - 1)
 }
 

@@ -1,9 +1,10 @@
 import sim
+import ./encode
 import ./plain
 
 fn Search.rows_for(edit self, profile: [u16]) -> List<Size> {
   var words = List<u64>(), rows = List<Size>()
-  staircase.write(profile, edit words)
+  encode.write(profile, edit words)
   @choose(Staircase { butt_mm: profile[0], words }, edit rows)
   rows
 }

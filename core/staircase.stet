@@ -7,26 +7,6 @@
 // The words are borrowed, usually from a list that holds a whole stand's.
 pub data Staircase { butt_mm: u16, words: [u64] }
 
-// Appends the words of a profile's staircase.
-pub fn write(profile: [u16], edit out: List<u64>) {
-  proved require profile.size > 0, every i in 1..profile.size { profile[i] <= profile[i - 1] }
-
-  butt_mm = Int(profile[0])
-  bit_count = profile.size - 1 + butt_mm - profile[profile.size - 1]
-  start = out.size
-  out.grow_by(bit_count.ceil_div(64), 0)
-
-  // Each pass stores the word so far, so that there's no branch to mispredict where one fills up.
-  edit words = out[start..]
-  var word = u64(0), word_index = 0
-  for steps_before, diameter in profile[1..] {
-    bit = steps_before + butt_mm - diameter
-    word = (if bit >> 6 == word_index { word } else { 0 }) | (u64(1) << (bit & 63))
-    word_index = bit >> 6
-    words[word_index] = word
-  }
-}
-
 // Returns the number of steps along, which is also the number of the last grid point.
 pub fn Staircase.length(self) -> Size { @words.sum(word => word.count_ones()) }
 

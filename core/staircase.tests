@@ -1,8 +1,9 @@
+import ./encode
 import ./taper
 
 fn words_of(profile: [u16]) -> List<u64> {
   var words = List<u64>()
-  write(taper.smooth(profile), edit words)
+  encode.write(profile, edit words)
   words
 }
 
@@ -31,7 +32,7 @@ test "the format, worked by hand" {
 
 test "writing leaves the earlier words alone" {
   var words: List<u64> = [7]
-  write([9, 8], edit words)
+  encode.write([9, 8], edit words)
   expect words == [7, 0b10]
 }
 

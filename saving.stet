@@ -33,14 +33,17 @@ LoadError is Shown {
 
 pub fn Stand.to_bytes(self) -> List<u8> {
   var out = copy magic.bytes
-  out.reserve(8 * @words.size + 3 * @size() + 7)
+  out.reserve(8 * @store.word_count() + 3 * @size() + 7)
   out.push(version)
   out.put_le16(@step_cm)
-  for index in 0..@size() {
-    stairs = @staircase(index)
-    out.put_le16(stairs.butt_mm)
-    leb128.put(edit out, u64(stairs.words.size))
-    for word in stairs.words { out.put_le64(word) }
+  for number in 0..@store.section_count() {
+    section = @store.section(number)
+    for place in 0..section.size() {
+      stairs = section.staircase(place)
+      out.put_le16(stairs.butt_mm)
+      leb128.put(edit out, u64(stairs.words.size))
+      out.put_le64s(stairs.words, word => word)
+    }
   }
 
   out.put_le32(crc.crc32(0, out))
@@ -60,16 +63,16 @@ pub fn Stand.from_bytes(bytes: [u8]) -> Stand fails LoadError {
 fn read_stems(body: [u8]) -> Stand {
   var input = cursor.new(body)
   var stand = Stand.new(StepCm.of(input.le16()) else fail LoadError.malformed)
-  stand.words.reserve(body.size / 8)
+  var words = List<u64>()
   while not input.is_at_end() {
     butt_mm = input.le16()
     stored = input.bytes(8 * input.varint_size())
-    start = stand.words.size
-    for index in 0..stored.size / 8 { stand.words.push(stored.load_le64(8 * index)) }
+    words.clear()
+    for index in 0..stored.size / 8 { words.push(stored.load_le64(8 * index)) }
 
-    stairs = Staircase { butt_mm, words: stand.words[start..] }
+    stairs = Staircase { butt_mm, words }
     if not stairs.is_well_formed() { fail LoadError.malformed }
-    stand.end_stem(butt_mm, stairs.length())
+    stand.store.add_staircase(stairs)
   }
 
   stand

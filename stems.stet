@@ -8,15 +8,14 @@ pub module
 part saving
 
 import parallel
-import ./core/encode
 import ./core/plan
 import ./core/prices
 import ./core/search { Search }
 import ./core/staircase { Staircase }
+import ./core/store { Store }
 
 // Each part of a stand that's totaled on a core of its own has to copy the search first.
-const min_stems_per_part = 1024
-const max_parts = 64
+const max_parts = 128
 
 pub type Price = prices.Price
 pub type Plan = plan.Plan
@@ -26,17 +25,7 @@ pub type Cut = plan.Cut
 pub type StepCm = u16 where it > 0
 
 // Any number of stems that were measured on the same grid.
-pub type Stand {
-  pub readonly step_cm: StepCm,
-  butts_mm: List<u16>,
-
-  // Stem i's staircase is words[starts[i]..starts[i + 1]].
-  starts: List<Size>,
-  words: List<u64>,
-
-  // The steps in the longest stem, which is what a search needs room for.
-  max_length: Size,
-} where starts.size == butts_mm.size + 1
+pub type Stand { pub readonly step_cm: StepCm, store: Store }
 
 // One stem of a stand. It borrows the stand's bits.
 pub type Stem { step_cm: StepCm, stairs: Staircase }
@@ -50,12 +39,10 @@ NoReadings is Shown {
   fn text(self) -> Text { "a stem needs at least one diameter" }
 }
 
-pub fn Stand.new(step_cm: StepCm) -> Stand {
-  Stand { step_cm, butts_mm: [], starts: [0], words: [], max_length: 0 }
-}
+pub fn Stand.new(step_cm: StepCm) -> Stand { Stand { step_cm, store: Store.new() } }
 
 // Returns the number of stems.
-pub fn Stand.size(self) -> Size { @butts_mm.size }
+pub fn Stand.size(self) -> Size { @store.size() }
 
 // Smooths a stem and stores it as the stand's last. The first reading is at the butt, and each of
 // the others is one step further up.
@@ -64,28 +51,25 @@ pub fn Stand.add(edit self, diameters_mm: [u16]) fails NoReadings {
   claim if succeeds { @size() == (old self).size() + 1 } else { identical(self, old self) }
 
   if diameters_mm.is_empty() { fail NoReadings {} }
-  encode.write(diameters_mm, edit @words)
-  @end_stem(diameters_mm[0], diameters_mm.size - 1)
-}
-
-// Makes a stem of the words that were appended since the last one.
-fn Stand.end_stem(edit self, butt_mm: u16, length: Size) {
-  @butts_mm.push(butt_mm)
-  @starts.push(@words.size)
-  @max_length = max(@max_length, length)
+  @store.add(diameters_mm)
 }
 
 // Returns a stem by the order in which it was added, counting from 0.
 pub fn Stand.stem(self, index: Int) -> Stem? {
-  if 0 <= index < @size() { Stem { step_cm: @step_cm, stairs: @staircase(index) } } else { none }
+  if 0 <= index < @size() {
+    Stem { step_cm: @step_cm, stairs: @store.staircase(index) }
+  } else {
+    none
+  }
 }
 
 // Returns what the stand would yield if every stem were cut as `best_cuts` says. It uses all cores.
 pub fn Stand.total(self, list: [Price]) -> Yield {
-  search = Search.new(list, @step_cm, @max_length)
-  parts = min(@size().ceil_div(min_stems_per_part), max_parts)
+  search = Search.new(list, @step_cm, @store.max_length)
+  sections = @store.section_count()
+  parts = min(sections, max_parts)
   counts_by_part = parallel.filled_by(parts, part => {
-    @count_logs(search, list.size, @size() * part / parts, @size() * (part + 1) / parts)
+    @count_logs(search, list.size, sections * part / parts, sections * (part + 1) / parts)
   })
 
   var value = i128(0), log_counts = List<Size>()
@@ -98,7 +82,7 @@ pub fn Stand.total(self, list: [Price]) -> Yield {
   Yield { value, log_counts }
 }
 
-// Returns how many logs of each row the stems in from..to give.
+// Returns how many logs of each row the sections in from..to give.
 fn Stand.count_logs(
   self,
   take search: Search,
@@ -107,9 +91,12 @@ fn Stand.count_logs(
   to: Size,
 ) -> List<Size> {
   var counts = List<Size>.filled(row_count, 0), rows = List<Size>()
-  for index in from..to {
-    search.choose(@staircase(index), edit rows)
-    for row in rows { counts[row] += 1 }
+  for number in from..to {
+    section = @store.section(number)
+    for place in 0..section.size() {
+      search.choose(section.staircase(place), edit rows)
+      for row in rows { counts[row] += 1 }
+    }
   }
 
   counts
@@ -118,16 +105,15 @@ fn Stand.count_logs(
 // Calls visit with each stem's index and best cuts, in order, and stops if it fails. This prepares
 // the price list once, so it's much faster than calling `best_cuts` on each stem.
 pub fn Stand.each_plan<E>(self, list: [Price], visit: fn(Size, Plan) fails E) fails E {
-  var search = Search.new(list, @step_cm, @max_length), rows = List<Size>()
-  for index in 0..@size() {
-    stairs = @staircase(index)
-    search.choose(stairs, edit rows)
-    visit(index, plan.lay_out(stairs, @step_cm, list, rows))
+  var search = Search.new(list, @step_cm, @store.max_length), rows = List<Size>()
+  for number in 0..@store.section_count() {
+    section = @store.section(number)
+    for place in 0..section.size() {
+      stairs = section.staircase(place)
+      search.choose(stairs, edit rows)
+      visit(section.first_stem + place, plan.lay_out(stairs, @step_cm, list, rows))
+    }
   }
-}
-
-fn Stand.staircase(self, index: Int) -> Staircase {
-  Staircase { butt_mm: @butts_mm[index], words: @words[@starts[index]..@starts[index + 1]] }
 }
 
 // Returns the distance from the butt to the last reading.

@@ -153,7 +153,7 @@ test "a stand's total is the sum of its stems' plans" (_round: u8) {
 }
 
 test "no stem is lost or counted twice where a stand is split into parts" {
-  size = each(1023, 1024, 1025, 2049, 65_537)
+  size = each(1023, 1024, 1025, 2049, 4095, 4096, 4097, 65_537)
   var stand = Stand.new(300)
   for index in 0..size {
     stand.add([250, if index % 3 == 0 { 200 } else { 100 }])

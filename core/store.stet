@@ -1,0 +1,96 @@
+// Holds the staircases of any number of stems, end to end in one list of words.
+//
+// The stems are divided into sections, in the order that they were added. A section is small enough
+// to stay in a core's cache, and for 16 bits to say where in it a stem starts.
+
+import ./encode
+import ./staircase { Staircase }
+
+const max_section_stems = 4096
+
+// A section's first stem and first word.
+data Boundary { stem: Size, word: Size }
+
+pub type Store {
+  words: List<u64> = [],
+  butts_mm: List<u16> = [],
+
+  // Where each stem's words start in its section.
+  starts: List<u16> = [],
+
+  // The last section is the one that's being filled, and may be empty.
+  boundaries: List<Boundary> = [Boundary { stem: 0, word: 0 }],
+
+  // The steps in the longest stem.
+  pub readonly max_length: Size = 0,
+}
+
+pub data Section { first_stem: Size, butts_mm: [u16], starts: [u16], words: [u64] }
+
+pub fn Store.new() -> Store { Store {} }
+
+pub fn Store.size(self) -> Size { @butts_mm.size }
+
+pub fn Store.word_count(self) -> Size { @words.size }
+
+// Smooths a stem's readings, and stores it as the last.
+pub fn Store.add(edit self, readings: [u16]) {
+  require readings.size > 0
+  claim @size() == (old self).size() + 1
+
+  start = @words.size
+  encode.write(readings, edit @words)
+  @end_stem(start, readings[0], readings.size - 1)
+}
+
+// Stores a stem that's already a staircase.
+pub fn Store.add_staircase(edit self, stairs: Staircase) {
+  start = @words.size
+  @words.extend(stairs.words)
+  @end_stem(start, stairs.butt_mm, stairs.length())
+}
+
+// Makes a stem of the words from `start` on.
+fn Store.end_stem(edit self, start: Size, butt_mm: u16, length: Size) {
+  open = @boundaries[@boundaries.size - 1]
+  @butts_mm.push(butt_mm)
+  @starts.push(u16(start - open.word))
+  @max_length = max(@max_length, length)
+  if is_full(@size() - open.stem, @words.size - open.word) {
+    @boundaries.push(Boundary { stem: @size(), word: @words.size })
+  }
+}
+
+fn is_full(stem_count: Int, word_count: Int) -> Bool {
+  stem_count == max_section_stems or word_count > u16.max_value()
+}
+
+pub fn Store.section_count(self) -> Size { @boundaries.size }
+
+pub fn Store.section(self, number: Int) -> Section {
+  from = @boundaries[number]
+  to = @boundaries.get(number + 1) else Boundary { stem: @size(), word: @words.size }
+  Section {
+    first_stem: from.stem,
+    butts_mm: @butts_mm[from.stem..to.stem],
+    starts: @starts[from.stem..to.stem],
+    words: @words[from.word..to.word],
+  }
+}
+
+pub fn Store.staircase(self, index: Int) -> Staircase {
+  section = @section(@boundaries.partition_point(boundary => boundary.stem <= index) - 1)
+  section.staircase(index - section.first_stem)
+}
+
+pub fn Section.size(self) -> Size { @butts_mm.size }
+
+// Returns a stem by its place in the section.
+pub inline fn Section.staircase(self, place: Int) -> Staircase {
+  Staircase { butt_mm: @butts_mm[place], words: @words[@starts[place]..@end_of(place)] }
+}
+
+// Returns where a stem's words end.
+pub inline fn Section.end_of(self, place: Int) -> Size {
+  if place + 1 < @starts.size { @starts[place + 1] } else { @words.size }
+}

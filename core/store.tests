@@ -1,0 +1,35 @@
+// Stem i has a butt of 1000 + i % 1000 mm, and is as thick all the way up.
+fn store_of(lengths: [Int]) -> Store {
+  var store = Store.new()
+  for index, length in lengths { store.add(List.filled(length + 1, u16(1000 + index % 1000))) }
+  store
+}
+
+fn expect_holds(store: Store, lengths: [Int]) {
+  expect store.size() == lengths.size and store.max_length == (lengths.max() else 0)
+  for index, length in lengths {
+    stairs = store.staircase(index)
+    expect stairs.butt_mm == 1000 + index % 1000 and stairs.length() == length
+  }
+}
+
+fn Store.section_sizes(self) -> List<Size> {
+  List.filled_by(@section_count(), number => @section(number).size())
+}
+
+test "a section ends when it has enough stems" {
+  lengths = List.filled_by(each(0, 4095, 4096, 8200), index => index % 70)
+  store = store_of(lengths)
+  expect_holds(store, lengths)
+  expect store.section_sizes() == List.filled(lengths.size / 4096, 4096) + [lengths.size % 4096]
+}
+
+test "a section ends when the next stem would start too far in, however long its last is" {
+  word_count = each(65_534, 65_535, 70_000)
+  var store = store_of([64])
+  store.add_staircase(Staircase { butt_mm: 1001, words: List.filled(word_count, u64.max_value()) })
+  store.add([1002])
+  expect_holds(store, [64, 64 * word_count, 0])
+  expected: List<Size> = if word_count == 65_534 { [3] } else { [2, 1] }
+  expect store.section_sizes() == expected
+}

@@ -65,7 +65,7 @@ pub fn Stand.stem(self, index: Int) -> Stem? {
 
 // Returns what the stand would yield if every stem were cut as `best_cuts` says. It uses all cores.
 pub fn Stand.total(self, list: [Price]) -> Yield {
-  search = Search.new(list, @step_cm, @store.max_length)
+  search = Search.new(prices.bands(list, @step_cm), @store.max_length)
   sections = @store.section_count()
   parts = min(sections, max_parts)
   counts_by_part = parallel.filled_by(parts, part => {
@@ -105,7 +105,7 @@ fn Stand.count_logs(
 // Calls visit with each stem's index and best cuts, in order, and stops if it fails. This prepares
 // the price list once, so it's much faster than calling `best_cuts` on each stem.
 pub fn Stand.each_plan<E>(self, list: [Price], visit: fn(Size, Plan) fails E) fails E {
-  var search = Search.new(list, @step_cm, @store.max_length), rows = List<Size>()
+  var search = Search.new(prices.bands(list, @step_cm), @store.max_length), rows = List<Size>()
   for number in 0..@store.section_count() {
     section = @store.section(number)
     for place in 0..section.size() {
@@ -138,7 +138,7 @@ pub fn Stem.best_cuts(self, list: [Price]) -> Plan {
   claim every cut in result.cuts { plan.is_salable(cut, list) }
   claim result.value == result.cuts.sum(cut => list[cut.row].value)
 
-  var search = Search.new(list, @step_cm, @stairs.length()), rows = List<Size>()
+  var search = Search.new(prices.bands(list, @step_cm), @stairs.length()), rows = List<Size>()
   search.choose(@stairs, edit rows)
   plan.lay_out(@stairs, @step_cm, list, rows)
 }

@@ -2,6 +2,7 @@
 
 pub trait Lane: Plain + Ordered {
   from_wide(n: i128) -> Self
+  key(value: u32, tag_bits: Int, tag: Int) -> Self
   lowest() -> Self
   wrapping_sum(self, other: Self) -> Self
   bits_in(self, mask: Self) -> Int
@@ -10,6 +11,7 @@ pub trait Lane: Plain + Ordered {
 
 pub i32 is Lane {
   fn from_wide(n: i128) -> i32 { i32(n) }
+  fn key(value: u32, tag_bits: Int, tag: Int) -> i32 { i32((Int(value) << tag_bits) + tag) }
   fn lowest() -> i32 { i32.min_value() }
   fn wrapping_sum(self, other: i32) -> i32 { self +% other }
   fn bits_in(self, mask: i32) -> Int { self & mask }
@@ -18,6 +20,7 @@ pub i32 is Lane {
 
 pub Int is Lane {
   fn from_wide(n: i128) -> Int { Int(n) }
+  fn key(value: u32, tag_bits: Int, tag: Int) -> Int { (Int(value) << tag_bits) + tag }
   fn lowest() -> Int { Int.min_value() }
   fn wrapping_sum(self, other: Int) -> Int { self +% other }
   fn bits_in(self, mask: Int) -> Int { self & mask }
@@ -26,6 +29,7 @@ pub Int is Lane {
 
 pub i128 is Lane {
   fn from_wide(n: i128) -> i128 { n }
+  fn key(value: u32, tag_bits: Int, tag: Int) -> i128 { (i128(value) << tag_bits) + tag }
   fn lowest() -> i128 { i128.min_value() }
   fn wrapping_sum(self, other: i128) -> i128 { self +% other }
   fn bits_in(self, mask: i128) -> Int { Int(self & mask) }

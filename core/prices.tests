@@ -1,5 +1,8 @@
 fn rows_by_band(prices: [Price]) -> List<(u16, List<Size>)> {
-  bands(prices, 10).map(band => (band.min_top_mm, band.offers.map(offer => offer.row)))
+  found = bands(prices, 10)
+  List.filled_by(found.size(), band => {
+    (found.min_tops_mm[band], found.offers_in(band).map(offer => offer.row))
+  })
 }
 
 test "a length that's off the grid is rounded up" {
@@ -19,4 +22,19 @@ test "an offer is dropped if it pays nothing, or no more than one that's as shor
   long = Price { ..short, length_cm: 400 }
   free = Price { ..short, length_cm: 10, value: 0 }
   expect rows_by_band([long, short, short, free]) == [(60, [1])]
+}
+
+test "a list with too many bands and lengths for one table" {
+  list = List.filled_by(100, row => Price {
+    length_cm: u16(10 + 10 * row),
+    min_top_mm: u16(2 * row),
+    max_top_mm: u16(2 * row + 2),
+    value: u32(1 + row),
+  })
+
+  found = rows_by_band(list)
+  expect found.size == 200
+  for (top_mm, rows) in found {
+    expect rows == List.filled_by(100, row => row).filter(row => 0 <= top_mm - 2 * row <= 2)
+  }
 }

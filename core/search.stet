@@ -14,7 +14,7 @@
 // same max that finds the best value also records which log to cut.
 
 import ./lane { Lane }
-import ./prices { Price }
+import ./prices { Bands }
 import ./staircase { Climber, Staircase }
 
 const block_size = 16
@@ -24,22 +24,14 @@ const block_size = 16
 pub type Search = narrow(SearchWith<i32>) | wide(SearchWith<Int>) | widest(SearchWith<i128>)
 
 // Prepares to search stems of up to max_length steps.
-pub fn Search.new(list: [Price], step_cm: u16, max_length: Size) -> Search {
-  require step_cm > 0
-
-  // No mix of logs earns more than a whole stem of the kind that pays most for each step.
-  var value_limit = i128(0)
-  for price in list {
-    value_limit = max(value_limit, i128(price.value) * (max_length / price.steps(step_cm) + 1))
-  }
-
-  key_limit = (value_limit + 1) << list.size.bit_width()
+pub fn Search.new(take bands: Bands, max_length: Size) -> Search {
+  key_limit = (bands.value_limit(max_length) + 1) << bands.spans.size.bit_width()
   if key_limit <= i32.max_value() {
-    :narrow(SearchWith<i32>.new(list, step_cm, max_length))
+    :narrow(SearchWith<i32>.new(bands, max_length))
   } else if key_limit <= Int.max_value() {
-    :wide(SearchWith<Int>.new(list, step_cm, max_length))
+    :wide(SearchWith<Int>.new(bands, max_length))
   } else {
-    :widest(SearchWith<i128>.new(list, step_cm, max_length))
+    :widest(SearchWith<i128>.new(bands, max_length))
   }
 }
 
@@ -55,17 +47,12 @@ pub fn Search.choose(edit self, stairs: Staircase, edit rows: List<Size>) {
 // A log that ends at point i starts at best[i + start_offset].
 data KeyedOffer<K: Lane> { start_offset: u16, key: K }
 
-// A block can't advance by more than the shortest log, or it would read its own results.
-data KeyedBand<K: Lane> { min_top_mm: u16, advance: u16, offers: List<KeyedOffer<K>> }
-
-// What's needed to walk back over a log. The band is the thinnest that it can be sold in.
-data TaggedRow { row: Size, steps: u16, band: Size }
-
 type SearchWith<K: Lane> {
-  bands: List<KeyedBand<K>>,
+  bands: Bands,
 
-  // A key's low bits are an index into this. Earlier rows have higher tags, so that they win ties.
-  tagged_rows: List<TaggedRow>,
+  // One for each of the bands' offers. A key's low bits are a tag, which counts the rows after its
+  // own, so that earlier rows win ties.
+  offers: List<KeyedOffer<K>>,
   tag_mask: K,
   shortest_log: u16,
   longest_log: u16,
@@ -78,59 +65,50 @@ type SearchWith<K: Lane> {
   band_ends: List<Size>,
 }
 
-fn SearchWith.new(list: [Price], step_cm: u16, max_length: Size) -> SearchWith<K> {
-  bands = prices.bands(list, step_cm)
-  tag_bits = list.size.bit_width()
-  steps = list.map(price => price.steps(step_cm))
-  longest_log = steps.max() else 1
-
-  var tagged_rows = List<TaggedRow>()
-  for row in reverse 0..list.size {
-    band = bands.partition_point(each => each.min_top_mm > list[row].min_top_mm)
-    tagged_rows.push(TaggedRow { row, steps: steps[row], band })
-  }
-
-  keyed_bands = bands.map(band => KeyedBand {
-    min_top_mm: band.min_top_mm,
-    advance: min(band.offers.first()?.steps else block_size, block_size),
-    offers: band.offers.map(offer => KeyedOffer {
-      start_offset: longest_log - offer.steps,
-      key: K.from_wide((i128(offer.value) << tag_bits) + (list.size - 1 - offer.row)),
-    }),
-  })
-
-  keys = List.filled(max_length + block_size, K.from_wide(0))
+fn SearchWith.new(take bands: Bands, max_length: Size) -> SearchWith<K> {
+  row_count = bands.spans.size
+  tag_bits = row_count.bit_width()
+  longest_log = bands.lengths.last() else 1
+  var best = List.filled(longest_log + max_length + block_size, K.from_wide(0))
+  best[..longest_log].fill(K.lowest())
   SearchWith {
-    bands: keyed_bands,
-    tagged_rows,
+    offers: bands.offers.map(offer => KeyedOffer {
+      start_offset: longest_log - offer.steps,
+      key: K.key(offer.value, tag_bits, row_count - 1 - offer.row),
+    }),
     tag_mask: K.from_wide((1 << tag_bits) - 1),
-    shortest_log: steps.min() else 1,
+    shortest_log: bands.lengths.first() else 1,
     longest_log,
-    best: List.filled(longest_log, K.lowest()) + keys,
-    keys,
-    band_ends: List.filled(bands.size, 0),
+    keys: List.filled(max_length + block_size, K.from_wide(0)),
+    best,
+    band_ends: List.filled(bands.size(), 0),
+    bands,
   }
 }
 
 simd fn SearchWith.choose(edit self, stairs: Staircase, edit rows: List<Size>) {
   var climber = Climber.new()
-  for index, band in @bands {
-    @band_ends[index] = climber.points_at_least(stairs, band.min_top_mm)
+  for band, min_top_mm in @bands.min_tops_mm {
+    @band_ends[band] = climber.points_at_least(stairs, min_top_mm)
   }
 
   // No log can end below this point, so those items are 0 for every stem.
   var point = Int(@shortest_log), key = K.from_wide(0)
-  for index, band in @bands {
-    end = @band_ends[index]
+  for band, end in @band_ends {
+    if point >= end { continue }
+    offers = @offers[@bands.starts[band]..@bands.starts[band + 1]]
+
+    // A block can't advance by more than the shortest log, or it would read its own results.
+    advance = min(@bands.offers_in(band).first()?.steps else block_size, block_size)
     while point < end {
       edit window = @best[point..point + @longest_log + block_size]
-      block = best_of_block(window, band.offers, key)
+      block = best_of_block(window, offers, key)
       edit block_keys = @keys[point..point + block_size]
       for k in 0..block_size { block_keys[k] = block[k] }
       edit block_best = window[@longest_log..][..block_size]
       for k in 0..block_size { block_best[k] = block[k].without(@tag_mask) }
 
-      point = min(point + band.advance, end)
+      point = min(point + advance, end)
       key = @keys[point - 1]
     }
   }
@@ -140,9 +118,10 @@ simd fn SearchWith.choose(edit self, stairs: Staircase, edit rows: List<Size>) {
   rows.clear()
   point -= 1
   while key > K.from_wide(0) {
-    log = @tagged_rows[key.bits_in(@tag_mask)]
-    rows.push(log.row)
-    point = min(point, @band_ends[log.band] - 1) - log.steps
+    row = @bands.spans.size - 1 - key.bits_in(@tag_mask)
+    rows.push(row)
+    span = @bands.spans[row]
+    point = min(point, @band_ends[span.last_band] - 1) - span.steps
     key = @keys[point]
   }
 }

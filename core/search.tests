@@ -1,6 +1,7 @@
 import sim
 import ./encode
 import ./plain
+import ./prices { Price }
 
 fn Search.rows_for(edit self, profile: [u16]) -> List<Size> {
   var words = List<u64>(), rows = List<Size>()
@@ -26,7 +27,7 @@ test "two short logs beat the most valuable one" {
     Price { length_cm: 2, min_top_mm: 80, value: 6 },
   ]
 
-  var search = Search.new(list, 1, 4)
+  var search = Search.new(prices.bands(list, 1), 4)
   expect search.rows_for([99, 95, 90, 85, 80]) == [1, 1]
   expect search.rows_for([99, 95, 90, 85, 79]) == [0]
   expect search.rows_for([99, 95]).is_empty()
@@ -36,8 +37,8 @@ test "two short logs beat the most valuable one" {
 test "the logs fit, and are worth what the plain search finds" (_round: u8) {
   step_cm = u16(1 + Sim.below(3))
   list = plain.any_prices(sim.one_of([6, 40, 120]), sim.one_of([3, 1000, 4_294_967_295]))
-  var search = Search.new(list, step_cm, 149)
-  var widest = Search.widest(SearchWith<i128>.new(list, step_cm, 149))
+  var search = Search.new(prices.bands(list, step_cm), 149)
+  var widest = Search.widest(SearchWith<i128>.new(prices.bands(list, step_cm), 149))
   for _ in 0..3 {
     profile = plain.thinnest_so_far(plain.any_readings(150))
     rows = search.rows_for(profile)
@@ -49,7 +50,7 @@ test "the logs fit, and are worth what the plain search finds" (_round: u8) {
 
 test "values on each side of what narrow keys can hold" {
   value = u32(each(10_631_107, 10_631_108, 10_737_419, 4_294_967_295))
-  var search = Search.new([Price { length_cm: 1, min_top_mm: 0, value }], 1, 100)
+  var search = Search.new(prices.bands([Price { length_cm: 1, min_top_mm: 0, value }], 1), 100)
   expect (search is :narrow(_)) == (value == 10_631_107)
   expect search.rows_for(List.filled(101, 50)).size == 100
 }
@@ -57,7 +58,7 @@ test "values on each side of what narrow keys can hold" {
 test "a stem and a list whose keys don't fit in 64 bits" {
   var list = List.filled(1 << 15, Price { length_cm: 1, min_top_mm: 0, value: 1 })
   list[7].value = u32.max_value()
-  var search = Search.new(list, 1, 40_000)
+  var search = Search.new(prices.bands(list, 1), 40_000)
   expect search is :widest(_)
   expect search.rows_for(List.filled(40_001, 50)) == List.filled(40_000, 7)
 }

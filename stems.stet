@@ -9,6 +9,7 @@ part saving
 
 import parallel
 import ./core/plan
+import ./core/planner { Planner, Scratch }
 import ./core/prices
 import ./core/search { Search }
 import ./core/staircase { Staircase }
@@ -65,11 +66,11 @@ pub fn Stand.stem(self, index: Int) -> Stem? {
 
 // Returns what the stand would yield if every stem were cut as `best_cuts` says. It uses all cores.
 pub fn Stand.total(self, list: [Price]) -> Yield {
-  search = Search.new(prices.bands(list, @step_cm), @store.max_length)
+  planner = Planner.new(prices.bands(list, @step_cm), @store.max_length)
   sections = @store.section_count()
   parts = min(sections, max_parts)
   counts_by_part = parallel.filled_by(parts, part => {
-    @count_logs(search, list.size, sections * part / parts, sections * (part + 1) / parts)
+    @count_logs(planner, list.size, sections * part / parts, sections * (part + 1) / parts)
   })
 
   var value = i128(0), log_counts = List<Size>()
@@ -83,20 +84,15 @@ pub fn Stand.total(self, list: [Price]) -> Yield {
 }
 
 // Returns how many logs of each row the sections in from..to give.
-fn Stand.count_logs(
-  self,
-  take search: Search,
-  row_count: Size,
-  from: Size,
-  to: Size,
-) -> List<Size> {
-  var counts = List<Size>.filled(row_count, 0), rows = List<Size>()
+fn Stand.count_logs(self, planner: Planner, row_count: Size, from: Size, to: Size) -> List<Size> {
+  // The extra count is for lanes that have no log.
+  var counts = List<Size>.filled(row_count + 1, 0), scratch = Scratch.new()
   for number in from..to {
-    section = @store.section(number)
-    for place in 0..section.size() {
-      search.choose(section.staircase(place), edit rows)
-      for row in rows { counts[row] += 1 }
-    }
+    planner.choose(@store.section(number), edit scratch, (places, picks) => {
+      for rows in picks {
+        for row in rows[..places.size] { counts[row] += 1 }
+      }
+    })
   }
 
   counts

@@ -116,6 +116,36 @@ pub fn any_prices(max_length_cm: Int, max_value: Int) -> List<Price> {
   list
 }
 
+// A price for each of a few lengths in each of many diameter classes, and then some for any
+// diameter. The lengths are multiples of unit_cm. A thinner class may pay the same, or more.
+pub fn any_classes(unit_cm: Int) -> List<Price> {
+  var list = List<Price>()
+  class_mm = sim.one_of([3, 10, 25])
+  scatter = sim.one_of([1, 3, 40])
+  rise = Sim.below(3)
+  overlap_mm = Sim.below(3) - 1
+  for _ in 0..=Sim.below(3) {
+    units = 8 + Sim.below(12)
+    for class in 0..Sim.below(45) {
+      top_mm = 150 + class * class_mm
+      list.push(Price {
+        length_cm: u16(units * unit_cm),
+        min_top_mm: u16(top_mm),
+        max_top_mm: u16(top_mm + class_mm - 1 + overlap_mm),
+        value: u32(2 * units + rise * class + Sim.below(scatter)),
+      })
+    }
+  }
+
+  for _ in 0..Sim.below(3) {
+    units = 8 + Sim.below(12)
+    value = u32(units + Sim.below(20))
+    list.push(Price { length_cm: u16(units * unit_cm), min_top_mm: u16(Sim.below(99)), value })
+  }
+
+  if Sim.below(2) == 0 { list } else { list.reversed() }
+}
+
 test "the plain versions agree" (_round: u8) {
   profile = thinnest_so_far(any_readings(10))
   list = any_prices(16, 9)

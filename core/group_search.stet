@@ -1,0 +1,278 @@
+// The search of search.stet, for a group of stems at once, with one in each lane of a vector. It
+// has the same keys, and so makes the same choices.
+//
+// Every lane is at the same grid point, but each is in its own band. So for each length of log, a
+// vector holds its keys in 16 bands in a row, and a shuffle gives each lane the key for its band.
+
+import masks
+import cpu/simd512
+import ./group { Group, Row, group_size, highest, lowest }
+import ./prices { Bands }
+import ./store { Section }
+
+// The points that are worked out together. No log may be shorter than this.
+const block_size = 8
+
+// The bands that one shuffle can choose from.
+const window_size = 16
+
+// The lengths that are on offer are a mask of this many bits.
+const max_lengths = 64
+
+// This bounds the scratch space. Longer stems are left to the other search.
+const max_steps = 1 << 14
+
+const key_limit = 1 << 30
+
+// Two of these can be added without overflow.
+type Key = i32 where -key_limit <= it < key_limit
+
+type Keys = [Key; group_size]
+
+// For each stem, a row of the price list, or the number of rows where there's no log.
+pub type Picks = [Size; group_size]
+
+// What's needed to walk back over a log. `last_band` is the thinnest that it can be sold in.
+data Log { row: Size, steps: i32, last_band: Size }
+
+// A price list, arranged for this search.
+pub type Tables {
+  min_tops_mm: List<u16>,
+  lengths: List<u16>,
+
+  // The key for a length and a band is at length * line_size + band. It's 0 or less if there's no
+  // such offer, as there isn't in the band after the last.
+  keys: List<Key>,
+  line_size: Size,
+
+  // The lengths that are on offer from a band to n after it are at window_size * band + n.
+  lengths_on_offer: List<u64>,
+
+  // By tag. Tag 0 is for a stem that has no more logs.
+  logs: List<Log>,
+  tag_mask: i32,
+
+  // The longest stem whose keys are sure to fit.
+  max_length: Size,
+}
+
+// Returns none for a list that this search doesn't suit.
+pub fn Tables.new(bands: Bands) -> Tables? {
+  shortest = try bands.lengths.first()
+  if shortest < block_size or bands.lengths.size > max_lengths { return none }
+
+  row_count = bands.spans.size
+  tag_bits = row_count.bit_width()
+  var max_length = max_steps
+  while (bands.value_limit(max_length + block_size) + 1) << tag_bits > key_limit {
+    max_length = max_length * 7 / 8
+    if max_length < shortest { return none }
+  }
+
+  line_size = bands.size() + window_size
+  var keys = List<Key>.filled(bands.lengths.size * line_size, -key_limit)
+  var lengths_in_band = List.filled(line_size, u64(0))
+  for band in 0..bands.size() {
+    for offer in bands.offers_in(band) {
+      length = bands.lengths.partition_point(steps => steps < offer.steps)
+      keys[length * line_size + band] = Key((Int(offer.value) << tag_bits) + row_count - offer.row)
+      lengths_in_band[band] |= u64(1) << length
+    }
+  }
+
+  var lengths_on_offer = List<u64>()
+  for band in 0..=bands.size() {
+    var so_far = u64(0)
+    for in_band in lengths_in_band[band..band + window_size] {
+      so_far |= in_band
+      lengths_on_offer.push(so_far)
+    }
+  }
+
+  var logs: List<Log> = [Log { row: row_count, steps: 0, last_band: bands.size() }]
+  for row, span in reverse bands.spans {
+    logs.push(Log { row, steps: span.steps, last_band: span.last_band })
+  }
+
+  Tables {
+    min_tops_mm: bands.min_tops_mm,
+    lengths: bands.lengths,
+    keys,
+    line_size,
+    lengths_on_offer,
+    logs,
+    tag_mask: i32((1 << tag_bits) - 1),
+    max_length,
+  }
+}
+
+// The bands that a block's first point has in its thickest lane, and its last in its thinnest.
+data Reach { first: Size = 0, last: Size = 0 }
+
+// Scratch space, and the last group's logs.
+pub type GroupSearch {
+  group: Group = Group.new(),
+
+  // The first point past each band, and after those, points that no stem reaches.
+  band_ends: List<Row> = [],
+  reaches: List<Reach> = [],
+
+  // These are by point. `best` has the keys without their tags, after a block that stands for
+  // points below the butt.
+  keys: List<Keys> = [],
+  best: List<Keys> = [],
+
+  // Each stem's logs, from the top down.
+  pub readonly picks: List<Picks> = [],
+}
+
+pub fn GroupSearch.new() -> GroupSearch { GroupSearch {} }
+
+// Finds the picks for the stems at these places. Returns false if one of them is too long.
+pub fn GroupSearch.choose(edit self, tables: Tables, section: Section, places: [u16]) -> Bool {
+  require 0 < places.size <= group_size
+
+  length = @group.load(section, places) else return false
+  if length > tables.max_length { return false }
+
+  band_count = tables.min_tops_mm.size
+  @band_ends.grow_to(band_count + window_size, [i32(2 * max_steps); group_size])
+  @group.count_points(tables.min_tops_mm, edit @band_ends[..band_count])
+
+  @best.grow_to(block_size, [-key_limit; group_size])
+  @best.grow_to(length + 2 * block_size, [0; group_size])
+  @keys.grow_to(length + block_size, [0; group_size])
+  find_reaches(tables.lengths[0], @band_ends[..band_count], edit @reaches)
+  climb(tables, @band_ends, @reaches, edit @keys, edit @best)
+  walk_back(tables, @band_ends, @keys, edit @picks)
+  true
+}
+
+// Notes the block at which each band comes into reach, and the one by which every lane is in it.
+// The blocks start where the shortest log ends, and the last one has the highest salable point.
+simd fn find_reaches(shortest: u16, band_ends: [Row], edit reaches: List<Reach>) {
+  simd512.enable()
+  points = max(Int(highest(band_ends[band_ends.size - 1])) - shortest, 0)
+  block_count = points.ceil_div(block_size)
+  reaches.clear()
+  reaches.grow_to(block_count + 1, Reach {})
+  for band, ends in band_ends {
+    reaches[max(Int(highest(ends)) - shortest + block_size - 1, 0) / block_size].first = band + 1
+    reaches[max(Int(lowest(ends)) - shortest, 0) / block_size].last = band + 1
+  }
+
+  reaches.truncate(block_count)
+}
+
+simd fn climb(
+  tables: Tables,
+  band_ends: [Row],
+  reaches: [Reach],
+  edit keys: [Keys],
+  edit best: [Keys],
+) {
+  simd512.enable()
+  var below = [Key(0); group_size], first = 0, last = 0
+  for number, reach in reaches {
+    point = tables.lengths[0] + block_size * number
+    first = max(first, reach.first)
+    last = max(last, reach.last)
+    var block = best_in_window(tables, band_ends, best, point, first, last)
+
+    // Lanes that were past the window have the wrong keys, which a later window replaces.
+    for start in first + window_size..=last by window_size {
+      later = best_in_window(tables, band_ends, best, point, start, last)
+      for at in 0..block_size {
+        for k in 0..group_size {
+          is_in_window = band_ends[start - 1][k] <= i32(point + at)
+          block[at][k] = if is_in_window { later[at][k] } else { block[at][k] }
+        }
+      }
+    }
+
+    edit block_keys = keys[point..point + block_size]
+    edit block_best = best[point + block_size..point + 2 * block_size]
+    for at in 0..block_size {
+      for k in 0..group_size { below[k] = Key(max(block[at][k], below[k])) }
+      block_keys[at] = below
+      for k in 0..group_size { block_best[at][k] = below[k] & ~tables.tag_mask }
+    }
+  }
+}
+
+// Returns the best key of a log that ends at each point of a block, in the lanes whose bands are in
+// the window that starts at `first`.
+inline fn best_in_window(
+  tables: Tables,
+  band_ends: [Row],
+  best: [Keys],
+  point: Int,
+  first: Int,
+  last: Int,
+) -> [Row; block_size] {
+  // Each 4 bits of a lane count the bands that it has left by one point of the block.
+  ends = band_ends[first..first + window_size - 1]
+  var passed = [u32(0); group_size]
+  for index in 0..7 { count_passed(edit passed, ends[index], point) }
+  if last - first > 7 {
+    for index in 7..window_size - 1 { count_passed(edit passed, ends[index], point) }
+  }
+
+  var bands = [[u32(0); group_size]; block_size], block = [[i32(0); group_size]; block_size]
+  for at in 0..block_size {
+    for k in 0..group_size { bands[at][k] = passed[k] >> (4 * at) }
+  }
+
+  var on_offer = tables.lengths_on_offer[window_size * first + min(last - first, window_size - 1)]
+  while on_offer != 0 {
+    length = masks.first_set_bit(on_offer)
+    on_offer = masks.clear_first_set_bit(on_offer)
+    start = point + block_size - tables.lengths[length]
+    if start <= 0 { break }
+
+    line = tables.keys[length * tables.line_size + first..][..window_size]
+    var offers = [Key(0); window_size]
+    for k in 0..window_size { offers[k] = line[k] }
+    starts = best[start..start + block_size]
+    for at in 0..block_size {
+      for k in 0..group_size {
+        block[at][k] = max(block[at][k], starts[at][k] + offers[Int(bands[at][k] & 15)])
+      }
+    }
+  }
+
+  block
+}
+
+inline fn count_passed(edit passed: [u32; group_size], ends: Row, point: Int) {
+  for k in 0..group_size {
+    within = max(ends[k] - i32(point), 0)
+    passed[k] += if within < block_size { u32(0x1111_1111) <<% (4 * within) } else { 0 }
+  }
+}
+
+// A key may have been carried up from where its log ended, so the log is slid up as far as its
+// diameter allows. The stems take turns, so that none waits for its own loads.
+fn walk_back(tables: Tables, band_ends: [Row], keys: [Keys], edit picks: List<Picks>) {
+  var points = [0; group_size], tags = [0; group_size], any_tag = 0
+  for k in 0..group_size {
+    points[k] = max(band_ends[tables.min_tops_mm.size - 1][k] - 1, 0)
+    tags[k] = keys[points[k]][k] & tables.tag_mask
+    any_tag |= tags[k]
+  }
+
+  picks.clear()
+  while any_tag != 0 {
+    var rows = [Size(0); group_size]
+    any_tag = 0
+    for k in 0..group_size {
+      log = tables.logs[tags[k]]
+      rows[k] = log.row
+      points[k] = min(points[k], band_ends[log.last_band][k] - 1) - log.steps
+      tags[k] = keys[points[k]][k] & tables.tag_mask
+      any_tag |= tags[k]
+    }
+
+    picks.push(rows)
+  }
+}

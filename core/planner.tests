@@ -1,0 +1,73 @@
+import sim
+import ./plain
+import ./prices { Price }
+import ./store { Store }
+
+// Returns each stem's rows from the top down, and how many stems were searched in a group with
+// others.
+fn rows_by_stem(stems: [List<u16>], list: [Price], step_cm: u16) -> (List<List<Size>>, Int) {
+  var store = Store.new()
+  for readings in stems { store.add(readings) }
+  planner = Planner.new(prices.bands(list, step_cm), store.max_length)
+
+  var found = List.filled(stems.size, List<Size>()), grouped = 0, scratch = Scratch.new()
+  planner.choose(store.section(0), edit scratch, (places, picks) => {
+    if places.size > 1 { grouped += places.size }
+    for lane, place in places {
+      found[place].extend(picks.map(rows => rows[lane]).filter(row => row < list.size))
+    }
+  })
+
+  (found, grouped)
+}
+
+fn expect_same_as_plain(stems: [List<u16>], list: [Price], step_cm: u16) {
+  (found, _) = rows_by_stem(stems, list, step_cm)
+  for index, readings in stems {
+    expected = plain.best_plan(plain.thinnest_so_far(readings), list, step_cm)
+    expect found[index].reversed() == expected.cuts.map(cut => cut.row)
+  }
+}
+
+fn any_stems(max_points: Int) -> List<List<u16>> {
+  List.filled_by(1 + Sim.below(36), _ => plain.any_readings(max_points))
+}
+
+test "groups get the plain search's logs, from rows that overlap and tie" (_round: u8) {
+  list = plain.any_prices(sim.one_of([20, 60]), sim.one_of([3, 1000, 3_000_000]))
+  expect_same_as_plain(any_stems(120), list.map(price => longer(price, 7)), 1)
+}
+
+fn longer(price: Price, more_cm: u16) -> Price {
+  Price { ..price, length_cm: price.length_cm + more_cm }
+}
+
+test "groups get the plain search's logs, from a mill's classes" (_round: u8) {
+  expect_same_as_plain(any_stems(100), plain.any_classes(1), 1)
+}
+
+const log = Price { length_cm: 8, min_top_mm: 0, value: 5 }
+
+test "a list is searched in groups unless it has a short log, a huge value or many lengths" {
+  stems = [List.filled(30, u16(100)), List.filled(20, u16(100))]
+  by_length = List.filled_by(65, row => Price { ..log, length_cm: u16(8 + row) })
+  expect rows_by_stem(stems, [log], 1) == ([[0, 0, 0], [0, 0]], 2)
+  expect rows_by_stem(stems, by_length[..64], 1) == ([[0, 0, 0], [0, 0]], 2)
+  expect rows_by_stem(stems, by_length, 1) == ([[0, 0, 0], [0, 0]], 0)
+  expect rows_by_stem(stems, [Price { ..log, length_cm: 7 }], 1) == ([[0, 0, 0, 0], [0, 0]], 0)
+  expect rows_by_stem(stems, [Price { ..log, value: 1 << 29 }], 1) == ([[0, 0, 0], [0, 0]], 0)
+}
+
+test "stems on each side of the longest that a group takes" {
+  steps = each(16_384, 16_385)
+  (found, grouped) = rows_by_stem([List.filled(steps + 1, u16(100)), [100]], [log], 1)
+  expect found == [List.filled(2048, 0), []] and grouped == if steps == 16_384 { 2 } else { 0 }
+}
+
+test "stems of every length, up to and past what a group's keys can hold" {
+  list = [Price { ..log, value: 50_000_000 }]
+  for steps in 0..100 {
+    (found, _) = rows_by_stem([List.filled(steps + 1, u16(100))], list, 1)
+    expect found[0].size == steps / 8
+  }
+}

@@ -88,7 +88,7 @@ fn Stand.count_logs(self, planner: Planner, row_count: Size, from: Size, to: Siz
   // The extra count is for lanes that have no log.
   var counts = List<Size>.filled(row_count + 1, 0), scratch = Scratch.new()
   for number in from..to {
-    planner.choose(@store.section(number), edit scratch, (places, picks) => {
+    planner.choose(@store, number, edit scratch, (places, picks) => {
       for rows in picks {
         for row in rows[..places.size] { counts[row] += 1 }
       }

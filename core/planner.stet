@@ -4,7 +4,7 @@ import ./group { group_size }
 import ./group_search { GroupSearch, Picks, Tables }
 import ./prices { Bands }
 import ./search { Search }
-import ./store { Section }
+import ./store { Store }
 
 // A price list that's ready for any stem of a store. The cores can share one.
 pub type Planner { bands: Bands, max_length: Size, tables: Tables? }
@@ -19,8 +19,15 @@ pub fn Planner.new(take bands: Bands, max_length: Size) -> Planner {
 }
 
 // Calls visit with the places of a section's stems, up to a group at a time, and their picks.
-pub fn Planner.choose(self, section: Section, edit scratch: Scratch, visit: fn([u16], [Picks])) {
-  var left = List.filled_by(section.size(), place => u16(place))
+pub fn Planner.choose(
+  self,
+  store: Store,
+  number: Int,
+  edit scratch: Scratch,
+  visit: fn([u16], [Picks]),
+) {
+  section = store.section(number)
+  var left = store.search_order(number)
   if @tables is some(tables) {
     var too_long = List<u16>()
     for places in left.chunks(group_size) {

@@ -11,7 +11,7 @@ fn rows_by_stem(stems: [List<u16>], list: [Price], step_cm: u16) -> (List<List<S
   planner = Planner.new(prices.bands(list, step_cm), store.max_length)
 
   var found = List.filled(stems.size, List<Size>()), grouped = 0, scratch = Scratch.new()
-  planner.choose(store.section(0), edit scratch, (places, picks) => {
+  planner.choose(store, 0, edit scratch, (places, picks) => {
     if places.size > 1 { grouped += places.size }
     for lane, place in places {
       found[place].extend(picks.map(rows => rows[lane]).filter(row => row < list.size))

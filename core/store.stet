@@ -4,6 +4,7 @@
 // to stay in a core's cache, and for 16 bits to say where in it a stem starts.
 
 import ./encode
+import ./order
 import ./staircase { Staircase }
 
 const max_section_stems = 4096
@@ -20,6 +21,10 @@ pub type Store {
 
   // The last section is the one that's being filled, and may be empty.
   boundaries: List<Boundary> = [Boundary { stem: 0, word: 0 }],
+
+  // The order to search each full section in, and the lengths that the last one's will come from.
+  orders: List<u16> = [],
+  open_lengths: List<Size> = [],
 
   // The steps in the longest stem.
   pub readonly max_length: Size = 0,
@@ -56,7 +61,10 @@ fn Store.end_stem(edit self, start: Size, butt_mm: u16, length: Size) {
   @butts_mm.push(butt_mm)
   @starts.push(u16(start - open.word))
   @max_length = max(@max_length, length)
+  @open_lengths.push(length)
   if is_full(@size() - open.stem, @words.size - open.word) {
+    @orders.append(order.alike_together(@open_lengths, @butts_mm[open.stem..]))
+    @open_lengths.clear()
     @boundaries.push(Boundary { stem: @size(), word: @words.size })
   }
 }
@@ -76,6 +84,14 @@ pub fn Store.section(self, number: Int) -> Section {
     starts: @starts[from.stem..to.stem],
     words: @words[from.word..to.word],
   }
+}
+
+// Returns the places of a section's stems, with those that are alike together.
+pub fn Store.search_order(self, number: Int) -> List<u16> {
+  from = @boundaries[number].stem
+  to = @boundaries.get(number + 1)
+    else return order.alike_together(@open_lengths, @butts_mm[from..])
+  copy @orders[from..to.stem]
 }
 
 pub fn Store.staircase(self, index: Int) -> Staircase {

@@ -11,6 +11,10 @@ fn expect_holds(store: Store, lengths: [Int]) {
     stairs = store.staircase(index)
     expect stairs.butt_mm == 1000 + index % 1000 and stairs.length() == length
   }
+
+  for number, size in store.section_sizes() {
+    expect store.search_order(number).sorted() == List.filled_by(size, place => u16(place))
+  }
 }
 
 fn Store.section_sizes(self) -> List<Size> {

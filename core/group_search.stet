@@ -35,15 +35,17 @@ pub type Picks = [Size; group_size]
 // What's needed to walk back over a log. `last_band` is the thinnest that it can be sold in.
 data Log { row: Size, steps: i32, last_band: Size }
 
+// One length of log. Its key in a band is at keys_at + band.
+data Line { steps: u16 where it >= block_size, keys_at: u32 }
+
 // A price list, arranged for this search.
 pub type Tables {
   min_tops_mm: List<u16>,
-  lengths: List<u16>,
+  shortest: u16,
+  lines: [Line; max_lengths],
 
-  // The key for a length and a band is at length * line_size + band. It's 0 or less if there's no
-  // such offer, as there isn't in the band after the last.
+  // A key is negative where there's no such offer, as there isn't in the band after the last.
   keys: List<Key>,
-  line_size: Size,
 
   // The lengths that are on offer from a band to n after it are at window_size * band + n.
   lengths_on_offer: List<u64>,
@@ -51,6 +53,7 @@ pub type Tables {
   // By tag. Tag 0 is for a stem that has no more logs.
   logs: List<Log>,
   tag_mask: i32,
+  value_mask: i32 where 0 <= it < key_limit,
 
   // The longest stem whose keys are sure to fit.
   max_length: Size,
@@ -70,6 +73,11 @@ pub fn Tables.new(bands: Bands) -> Tables? {
   }
 
   line_size = bands.size() + window_size
+  var lines = [Line { steps: shortest, keys_at: 0 }; max_lengths]
+  for length, steps in bands.lengths {
+    lines[length] = Line { steps, keys_at: u32(length * line_size) }
+  }
+
   var keys = List<Key>.filled(bands.lengths.size * line_size, -key_limit)
   var lengths_in_band = List.filled(line_size, u64(0))
   for band in 0..bands.size() {
@@ -96,12 +104,13 @@ pub fn Tables.new(bands: Bands) -> Tables? {
 
   Tables {
     min_tops_mm: bands.min_tops_mm,
-    lengths: bands.lengths,
+    shortest,
+    lines,
     keys,
-    line_size,
     lengths_on_offer,
     logs,
     tag_mask: i32((1 << tag_bits) - 1),
+    value_mask: i32(key_limit - (1 << tag_bits)),
     max_length,
   }
 }
@@ -119,7 +128,7 @@ pub type GroupSearch {
 
   // These are by point. `best` has the keys without their tags, after a block that stands for
   // points below the butt.
-  keys: List<Keys> = [],
+  keys: List<Row> = [],
   best: List<Keys> = [],
 
   // Each stem's logs, from the top down.
@@ -142,7 +151,7 @@ pub fn GroupSearch.choose(edit self, tables: Tables, section: Section, places: [
   @best.grow_to(block_size, [-key_limit; group_size])
   @best.grow_to(length + 2 * block_size, [0; group_size])
   @keys.grow_to(length + block_size, [0; group_size])
-  find_reaches(tables.lengths[0], @band_ends[..band_count], edit @reaches)
+  find_reaches(tables.shortest, @band_ends[..band_count], edit @reaches)
   climb(tables, @band_ends, @reaches, edit @keys, edit @best)
   walk_back(tables, @band_ends, @keys, edit @picks)
   true
@@ -168,13 +177,13 @@ simd fn climb(
   tables: Tables,
   band_ends: [Row],
   reaches: [Reach],
-  edit keys: [Keys],
+  edit keys: [Row],
   edit best: [Keys],
 ) {
   simd512.enable()
-  var below = [Key(0); group_size], first = 0, last = 0
+  var below = [i32(0); group_size], first = 0, last = 0
   for number, reach in reaches {
-    point = tables.lengths[0] + block_size * number
+    point = u16(tables.shortest + block_size * number)
     first = max(first, reach.first)
     last = max(last, reach.last)
     var block = best_in_window(tables, band_ends, best, point, first, last)
@@ -184,20 +193,23 @@ simd fn climb(
       later = best_in_window(tables, band_ends, best, point, start, last)
       for at in 0..block_size {
         for k in 0..group_size {
-          is_in_window = band_ends[start - 1][k] <= i32(point + at)
+          is_in_window = band_ends[start - 1][k] <= i32(Int(point) + at)
           block[at][k] = if is_in_window { later[at][k] } else { block[at][k] }
         }
       }
     }
 
-    edit block_keys = keys[point..point + block_size]
-    edit block_best = best[point + block_size..point + 2 * block_size]
+    edit block_keys = keys[point..][..block_size]
+    edit block_best = best[Int(point) + block_size..][..block_size]
     for at in 0..block_size {
-      for k in 0..group_size { below[k] = Key(max(block[at][k], below[k])) }
+      for k in 0..group_size { below[k] = max(block[at][k], below[k]) }
       block_keys[at] = below
-      for k in 0..group_size { block_best[at][k] = below[k] & ~tables.tag_mask }
+      for k in 0..group_size { block_best[at][k] = below[k] & tables.value_mask }
     }
   }
+
+  // Keys never fall, so this would show any that had been too large for the mask.
+  if highest(below) >= key_limit { panic("a stem is worth more than its list allows") }
 }
 
 // Returns the best key of a log that ends at each point of a block, in the lanes whose bands are in
@@ -206,34 +218,35 @@ inline fn best_in_window(
   tables: Tables,
   band_ends: [Row],
   best: [Keys],
-  point: Int,
+  point: u16,
   first: Int,
   last: Int,
 ) -> [Row; block_size] {
-  // Each 4 bits of a lane count the bands that it has left by one point of the block.
+  // Each lane has a hex digit for each point of the block, which is its band in the window.
   ends = band_ends[first..first + window_size - 1]
-  var passed = [u32(0); group_size]
-  for index in 0..7 { count_passed(edit passed, ends[index], point) }
-  if last - first > 7 {
-    for index in 7..window_size - 1 { count_passed(edit passed, ends[index], point) }
+  var digits = [u32(0); group_size]
+  for band in 1..8 { enter_band(edit digits, band, ends[band - 1], point) }
+  if last - first >= 8 {
+    for band in 8..window_size { enter_band(edit digits, band, ends[band - 1], point) }
   }
 
   var bands = [[u32(0); group_size]; block_size], block = [[i32(0); group_size]; block_size]
   for at in 0..block_size {
-    for k in 0..group_size { bands[at][k] = passed[k] >> (4 * at) }
+    for k in 0..group_size { bands[at][k] = digits[k] >> (4 * at) }
   }
 
   var on_offer = tables.lengths_on_offer[window_size * first + min(last - first, window_size - 1)]
+  keys = tables.keys[first..]
+  below = best[..Int(point) + block_size]
   while on_offer != 0 {
-    length = masks.first_set_bit(on_offer)
+    line = tables.lines[masks.first_set_bit(on_offer)]
     on_offer = masks.clear_first_set_bit(on_offer)
-    start = point + block_size - tables.lengths[length]
-    if start <= 0 { break }
+    if line.steps >= below.size { break }
 
-    line = tables.keys[length * tables.line_size + first..][..window_size]
+    window = keys[line.keys_at..Int(line.keys_at) + window_size]
     var offers = [Key(0); window_size]
-    for k in 0..window_size { offers[k] = line[k] }
-    starts = best[start..start + block_size]
+    for k in 0..window_size { offers[k] = window[k] }
+    starts = below[below.size - line.steps..][..block_size]
     for at in 0..block_size {
       for k in 0..group_size {
         block[at][k] = max(block[at][k], starts[at][k] + offers[Int(bands[at][k] & 15)])
@@ -244,16 +257,25 @@ inline fn best_in_window(
   block
 }
 
-inline fn count_passed(edit passed: [u32; group_size], ends: Row, point: Int) {
+// Item n has the digits for a block's points from the nth on.
+const digits_from: [u32; 16] = [
+  0xffff_ffff, 0xffff_fff0, 0xffff_ff00, 0xffff_f000, 0xffff_0000, 0xfff0_0000, 0xff00_0000,
+  0xf000_0000, 0, 0, 0, 0, 0, 0, 0, 0,
+]
+
+// Puts a band's number in the digits of the points that are at or past its start.
+inline fn enter_band(edit digits: [u32; group_size], band: Int, starts: Row, point: u16) {
+  require 0 <= band < window_size
+
   for k in 0..group_size {
-    within = max(ends[k] - i32(point), 0)
-    passed[k] += if within < block_size { u32(0x1111_1111) <<% (4 * within) } else { 0 }
+    entered = digits_from[Int(min(max(starts[k], i32(point)) - i32(point), block_size))]
+    digits[k] = (digits[k] & ~entered) | (u32(0x1111_1111 * band) & entered)
   }
 }
 
 // A key may have been carried up from where its log ended, so the log is slid up as far as its
 // diameter allows. The stems take turns, so that none waits for its own loads.
-fn walk_back(tables: Tables, band_ends: [Row], keys: [Keys], edit picks: List<Picks>) {
+fn walk_back(tables: Tables, band_ends: [Row], keys: [Row], edit picks: List<Picks>) {
   var points = [0; group_size], tags = [0; group_size], any_tag = 0
   for k in 0..group_size {
     points[k] = max(band_ends[tables.min_tops_mm.size - 1][k] - 1, 0)

@@ -30,7 +30,9 @@ pub fn Planner.choose(
   var left = store.search_order(number)
   if @tables is some(tables) {
     var too_long = List<u16>()
-    for places in left.chunks(group_size) {
+    for from in 0..left.size by group_size {
+      places = left[from..].first_items(group_size)
+      for place in left[from + places.size..].first_items(group_size) { section.prefetch(place) }
       if scratch.by_group.choose(tables, section, places) {
         visit(places, scratch.by_group.picks)
       } else {

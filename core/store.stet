@@ -110,3 +110,8 @@ pub inline fn Section.staircase(self, place: Int) -> Staircase {
 pub inline fn Section.end_of(self, place: Int) -> Size {
   if place + 1 < @starts.size { @starts[place + 1] } else { @words.size }
 }
+
+// Starts to fetch the first cache lines of a stem.
+pub inline fn Section.prefetch(self, place: Int) {
+  for line in 0..4 { @words.prefetch(@starts[place] + 8 * line) }
+}

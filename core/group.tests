@@ -9,9 +9,15 @@ fn Group.expect_counts(edit self, stems: [List<u16>], falling_mm: [u16]) {
   for readings in stems { store.add(readings) }
   places = List.filled_by(1 + Sim.below(group_size), _ => u16(Sim.below(stems.size)))
   longest = places.map(place => stems[place].size - 1).max()
-  expect @load(store.section(0), places) == longest
+  section = store.section(0)
+  if places.any(place => section.staircase(place).words.size > max_words) {
+    expect @load(section, places) is none
+    return
+  }
 
-  var counts = List.filled(falling_mm.size, [i32(-1); group_size])
+  expect @load(section, places) == longest
+
+  var counts = List.filled(falling_mm.size, [Point(7); group_size])
   @count_points(falling_mm, edit counts)
   for lane, place in places {
     profile = plain.thinnest_so_far(stems[place])

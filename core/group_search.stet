@@ -6,7 +6,7 @@
 
 import masks
 import cpu/simd512
-import ./group { Group, Row, group_size, highest, lowest }
+import ./group { Group, Point, Points, Row, group_size, highest, lowest, max_steps }
 import ./prices { Bands }
 import ./store { Section }
 
@@ -18,9 +18,6 @@ const window_size = 16
 
 // The lengths that are on offer are a mask of this many bits.
 const max_lengths = 64
-
-// This bounds the scratch space. Longer stems are left to the other search.
-const max_steps = 1 << 14
 
 const key_limit = 1 << 30
 
@@ -123,7 +120,7 @@ pub type GroupSearch {
   group: Group = Group.new(),
 
   // The first point past each band, and after those, points that no stem reaches.
-  band_ends: List<Row> = [],
+  band_ends: List<Points> = [],
   reaches: List<Reach> = [],
 
   // These are by point. `best` has the keys without their tags, after a block that stands for
@@ -145,7 +142,7 @@ pub fn GroupSearch.choose(edit self, tables: Tables, section: Section, places: [
   if length > tables.max_length { return false }
 
   band_count = tables.min_tops_mm.size
-  @band_ends.grow_to(band_count + window_size, [i32(2 * max_steps); group_size])
+  @band_ends.grow_to(band_count + window_size, [max_steps + 64; group_size])
   @group.count_points(tables.min_tops_mm, edit @band_ends[..band_count])
 
   @best.grow_to(block_size, [-key_limit; group_size])
@@ -159,15 +156,16 @@ pub fn GroupSearch.choose(edit self, tables: Tables, section: Section, places: [
 
 // Notes the block at which each band comes into reach, and the one by which every lane is in it.
 // The blocks start where the shortest log ends, and the last one has the highest salable point.
-simd fn find_reaches(shortest: u16, band_ends: [Row], edit reaches: List<Reach>) {
+simd fn find_reaches(shortest: u16, band_ends: [Points], edit reaches: List<Reach>) {
   simd512.enable()
-  points = max(Int(highest(band_ends[band_ends.size - 1])) - shortest, 0)
+  points = max(Int(highest(k => band_ends[band_ends.size - 1][k])) - shortest, 0)
   block_count = points.ceil_div(block_size)
   reaches.clear()
   reaches.grow_to(block_count + 1, Reach {})
   for band, ends in band_ends {
-    reaches[max(Int(highest(ends)) - shortest + block_size - 1, 0) / block_size].first = band + 1
-    reaches[max(Int(lowest(ends)) - shortest, 0) / block_size].last = band + 1
+    reaches[max(Int(highest(k => ends[k])) - shortest + block_size - 1, 0) / block_size].first =
+      band + 1
+    reaches[max(Int(lowest(k => ends[k])) - shortest, 0) / block_size].last = band + 1
   }
 
   reaches.truncate(block_count)
@@ -175,7 +173,7 @@ simd fn find_reaches(shortest: u16, band_ends: [Row], edit reaches: List<Reach>)
 
 simd fn climb(
   tables: Tables,
-  band_ends: [Row],
+  band_ends: [Points],
   reaches: [Reach],
   edit keys: [Row],
   edit best: [Keys],
@@ -209,14 +207,14 @@ simd fn climb(
   }
 
   // Keys never fall, so this would show any that had been too large for the mask.
-  if highest(below) >= key_limit { panic("a stem is worth more than its list allows") }
+  if highest(k => below[k]) >= key_limit { panic("a stem is worth more than its list allows") }
 }
 
 // Returns the best key of a log that ends at each point of a block, in the lanes whose bands are in
 // the window that starts at `first`.
 inline fn best_in_window(
   tables: Tables,
-  band_ends: [Row],
+  band_ends: [Points],
   best: [Keys],
   point: u16,
   first: Int,
@@ -264,7 +262,7 @@ const digits_from: [u32; 16] = [
 ]
 
 // Puts a band's number in the digits of the points that are at or past its start.
-inline fn enter_band(edit digits: [u32; group_size], band: Int, starts: Row, point: u16) {
+inline fn enter_band(edit digits: [u32; group_size], band: Int, starts: Points, point: u16) {
   require 0 <= band < window_size
 
   for k in 0..group_size {
@@ -275,7 +273,7 @@ inline fn enter_band(edit digits: [u32; group_size], band: Int, starts: Row, poi
 
 // A key may have been carried up from where its log ended, so the log is slid up as far as its
 // diameter allows. The stems take turns, so that none waits for its own loads.
-fn walk_back(tables: Tables, band_ends: [Row], keys: [Row], edit picks: List<Picks>) {
+fn walk_back(tables: Tables, band_ends: [Points], keys: [Row], edit picks: List<Picks>) {
   var points = [0; group_size], tags = [0; group_size], any_tag = 0
   for k in 0..group_size {
     points[k] = max(band_ends[tables.min_tops_mm.size - 1][k] - 1, 0)

@@ -59,9 +59,9 @@ test "a list is searched in groups unless it has a short log, a huge value or ma
 }
 
 test "stems on each side of the longest that a group takes" {
-  steps = each(16_384, 16_385)
+  steps = each(31_744, 31_745)
   (found, grouped) = rows_by_stem([List.filled(steps + 1, u16(100)), [100]], [log], 1)
-  expect found == [List.filled(2048, 0), []] and grouped == if steps == 16_384 { 2 } else { 0 }
+  expect found == [List.filled(3968, 0), []] and grouped == if steps == 31_744 { 2 } else { 0 }
 }
 
 test "stems of every length, up to and past what a group's keys can hold" {

@@ -9,7 +9,7 @@ part saving
 
 import parallel
 import ./core/plan
-import ./core/planner { Planner, Scratch }
+import ./core/planner { Planner }
 import ./core/prices
 import ./core/search { Search }
 import ./core/staircase { Staircase }
@@ -66,7 +66,7 @@ pub fn Stand.stem(self, index: Int) -> Stem? {
 
 // Returns what the stand would yield if every stem were cut as `best_cuts` says. It uses all cores.
 pub fn Stand.total(self, list: [Price]) -> Yield {
-  planner = Planner.new(prices.bands(list, @step_cm), @store.max_length)
+  planner = Planner.new(prices.bands(list, @step_cm))
   sections = @store.section_count()
   parts = min(sections, max_parts)
   counts_by_part = parallel.filled_by(parts, part => {
@@ -86,7 +86,7 @@ pub fn Stand.total(self, list: [Price]) -> Yield {
 // Returns how many logs of each row the sections in from..to give.
 fn Stand.count_logs(self, planner: Planner, row_count: Size, from: Size, to: Size) -> List<Size> {
   // The extra count is for lanes that have no log.
-  var counts = List<Size>.filled(row_count + 1, 0), scratch = Scratch.new()
+  var counts = List<Size>.filled(row_count + 1, 0), scratch = planner.scratch()
   for number in from..to {
     planner.choose(@store, number, edit scratch, (places, picks) => {
       for rows in picks {

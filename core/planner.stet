@@ -1,24 +1,34 @@
-// Chooses the logs for a section's stems, with the quickest search that can handle each.
+// Chooses the logs for a section's stems, with the quickest search that can settle each. That's the
+// group search on a long stride, then the same on every grid point, and then the one for one stem.
 
+import masks
 import ./group { group_size }
-import ./group_search { GroupSearch, Picks, Tables }
+import ./group_search { GroupSearch, Picks }
 import ./prices { Bands }
 import ./search { Search }
-import ./store { Store }
+import ./store { Section, Store }
+import ./tables { Tables, block_size }
+import ./zones
 
 // A price list that's ready for any stem of a store. The cores can share one.
-pub type Planner { bands: Bands, max_length: Size, tables: Tables? }
+pub type Planner { bands: Bands, by_stride: List<Tables> }
 
-// What each core needs for itself.
-pub type Scratch { by_group: GroupSearch = GroupSearch.new(), by_stem: Search? = none }
+// What each core needs for itself, for one planner and one store.
+pub type Scratch { by_stride: List<GroupSearch>, by_stem: Search? = none }
 
-pub fn Scratch.new() -> Scratch { Scratch {} }
-
-pub fn Planner.new(take bands: Bands, max_length: Size) -> Planner {
-  Planner { tables: Tables.new(bands), bands, max_length }
+pub fn Planner.new(take bands: Bands) -> Planner {
+  var strides = List<zones.Stride>()
+  strides.push(zones.longest_stride(bands, block_size))
+  strides.push_unique(1)
+  Planner { by_stride: strides.filter_map(stride => Tables.new(bands, stride)), bands }
 }
 
-// Calls visit with the places of a section's stems, up to a group at a time, and their picks.
+pub fn Planner.scratch(self) -> Scratch {
+  Scratch { by_stride: @by_stride.map(_ => GroupSearch.new()) }
+}
+
+// Calls visit with the places of a section's stems, up to a group at a time, and their picks. A
+// stem may come with no picks at first, and again when a later search has settled it.
 pub fn Planner.choose(
   self,
   store: Store,
@@ -28,23 +38,12 @@ pub fn Planner.choose(
 ) {
   section = store.section(number)
   var left = store.search_order(number)
-  if @tables is some(tables) {
-    var too_long = List<u16>()
-    for from in 0..left.size by group_size {
-      places = left[from..].first_items(group_size)
-      for place in left[from + places.size..].first_items(group_size) { section.prefetch(place) }
-      if scratch.by_group.choose(tables, section, places) {
-        visit(places, scratch.by_group.picks)
-      } else {
-        too_long.extend(places)
-      }
-    }
-
-    left = too_long
+  for index, tables in @by_stride {
+    left = choose_in_groups(tables, section, left, edit scratch.by_stride[index], visit)
   }
 
   if left.is_empty() { return }
-  var search = scratch.by_stem.take() else Search.new(@bands, @max_length)
+  var search = scratch.by_stem.take() else Search.new(@bands, store.max_length)
   var rows = List<Size>(), picks = List<Picks>()
   for place in left {
     search.choose(section.staircase(place), edit rows)
@@ -54,4 +53,28 @@ pub fn Planner.choose(
   }
 
   scratch.by_stem = search
+}
+
+// Returns the places that it couldn't settle.
+fn choose_in_groups(
+  tables: Tables,
+  section: Section,
+  places: [u16],
+  edit search: GroupSearch,
+  visit: fn([u16], [Picks]),
+) -> List<u16> {
+  var left = List<u16>()
+  for from in 0..places.size by group_size {
+    members = places[from..].first_items(group_size)
+    for next in places[from + members.size..].first_items(group_size) { section.prefetch(next) }
+
+    var unsettled = u64(search.choose(tables, section, members))
+    visit(members, search.picks)
+    while masks.first_set_bit(unsettled) < members.size {
+      left.push(members[masks.first_set_bit(unsettled)])
+      unsettled = masks.clear_first_set_bit(unsettled)
+    }
+  }
+
+  left
 }

@@ -8,11 +8,11 @@ import ./store { Store }
 fn rows_by_stem(stems: [List<u16>], list: [Price], step_cm: u16) -> (List<List<Size>>, Int) {
   var store = Store.new()
   for readings in stems { store.add(readings) }
-  planner = Planner.new(prices.bands(list, step_cm), store.max_length)
+  planner = Planner.new(prices.bands(list, step_cm))
 
-  var found = List.filled(stems.size, List<Size>()), grouped = 0, scratch = Scratch.new()
+  var found = List.filled(stems.size, List<Size>()), grouped = 0, scratch = planner.scratch()
   planner.choose(store, 0, edit scratch, (places, picks) => {
-    if places.size > 1 { grouped += places.size }
+    if places.size > 1 and not picks.is_empty() { grouped += places.size }
     for lane, place in places {
       found[place].extend(picks.map(rows => rows[lane]).filter(row => row < list.size))
     }
@@ -44,6 +44,51 @@ fn longer(price: Price, more_cm: u16) -> Price {
 
 test "groups get the plain search's logs, from a mill's classes" (_round: u8) {
   expect_same_as_plain(any_stems(100), plain.any_classes(1), 1)
+}
+
+test "groups on a long stride get the plain search's logs" (_round: u8) {
+  stride = sim.one_of([2, 3, 5])
+  list = if Sim.below(2) == 0 {
+    plain.any_classes(stride)
+  } else {
+    plain.any_prices(12, sim.one_of([2, 1000]))
+      .map(price => Price { ..price, length_cm: u16(stride * (7 + price.length_cm)) })
+  }
+
+  expect_same_as_plain(any_stems(60 * stride), list, 1)
+}
+
+// Each pair gives a diameter and the last point that has it.
+fn stem_of(runs: [(Int, Int)]) -> List<u16> {
+  var readings = List<u16>()
+  for (diameter_mm, last_point) in runs { readings.grow_to(last_point + 1, u16(diameter_mm)) }
+  readings
+}
+
+test "two logs that fit in cells, but not on the grid" {
+  list = [Price { length_cm: 40, min_top_mm: 100, max_top_mm: 199, value: 5 }]
+  stems = [stem_of([(200, 42), (150, 82)]), stem_of([(200, 42), (150, 83)])]
+  expect rows_by_stem(stems, list, 1).0 == [[0], [0, 0]]
+}
+
+test "a cell that has three bands, of which the thinnest pays most" {
+  list = [
+    Price { length_cm: 40, min_top_mm: 200, value: 2 },
+    Price { length_cm: 40, min_top_mm: 150, max_top_mm: 199, value: 1 },
+    Price { length_cm: 40, min_top_mm: 100, max_top_mm: 149, value: 9 },
+  ]
+
+  expect rows_by_stem([stem_of([(200, 40), (150, 41), (100, 43)])], list, 1).0 == [[2]]
+}
+
+test "a shorter log that pays the same wins, though its cell has a band where it isn't sold" {
+  list = [
+    Price { length_cm: 50, min_top_mm: 50, max_top_mm: 199, value: 7 },
+    Price { length_cm: 40, min_top_mm: 100, max_top_mm: 199, value: 7 },
+    Price { length_cm: 40, min_top_mm: 0, max_top_mm: 49, value: 20 },
+  ]
+
+  expect rows_by_stem([stem_of([(150, 51), (90, 60), (40, 91)])], list, 1).0 == [[2, 1]]
 }
 
 const log = Price { length_cm: 8, min_top_mm: 0, value: 5 }

@@ -8,6 +8,7 @@ pub module
 part saving
 
 import parallel
+import ./core/batch { Batch }
 import ./core/plan
 import ./core/planner { Planner }
 import ./core/prices
@@ -17,6 +18,9 @@ import ./core/store { Store }
 
 // Each part of a stand that's totaled on a core of its own has to copy the search first.
 const max_parts = 128
+
+// `each_plan` holds the plans of this many sections at once.
+const max_batches = 16
 
 pub type Price = prices.Price
 pub type Plan = plan.Plan
@@ -98,17 +102,19 @@ fn Stand.count_logs(self, planner: Planner, row_count: Size, from: Size, to: Siz
   counts
 }
 
-// Calls visit with each stem's index and best cuts, in order, and stops if it fails. This prepares
-// the price list once, so it's much faster than calling `best_cuts` on each stem.
+// Calls visit with each stem's index and best cuts, in order, and stops if it fails. The plans are
+// worked out ahead on all cores, so it's much faster than calling `best_cuts` on each stem.
 pub fn Stand.each_plan<E>(self, list: [Price], visit: fn(Size, Plan) fails E) fails E {
-  var search = Search.new(prices.bands(list, @step_cm), @store.max_length), rows = List<Size>()
-  for number in 0..@store.section_count() {
-    section = @store.section(number)
-    for place in 0..section.size() {
-      stairs = section.staircase(place)
-      search.choose(stairs, edit rows)
-      visit(section.first_stem + place, plan.lay_out(stairs, @step_cm, list, rows))
-    }
+  planner = Planner.new(prices.bands(list, @step_cm))
+  sections = @store.section_count()
+  var batches = List.filled_by(min(sections, max_batches), _ => Batch.new(planner))
+  for first in 0..sections by max_batches {
+    batches.truncate(sections - first)
+    batches.parallel_each((index, edit batch) => {
+      batch.fill(planner, list, @step_cm, @store, first + index)
+    })
+
+    for batch in batches { batch.each(visit) }
   }
 }
 
@@ -136,5 +142,7 @@ pub fn Stem.best_cuts(self, list: [Price]) -> Plan {
 
   var search = Search.new(prices.bands(list, @step_cm), @stairs.length()), rows = List<Size>()
   search.choose(@stairs, edit rows)
-  plan.lay_out(@stairs, @step_cm, list, rows)
+  var found = Plan { cuts: [], value: 0 }
+  plan.lay_out(@stairs, @step_cm, list, rows, edit found)
+  found
 }

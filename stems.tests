@@ -161,6 +161,27 @@ test "no stem is lost or counted twice where a stand is split into parts" {
 
   saw_logs = size.ceil_div(3)
   expect stand.total([saw_log, pulpwood]).log_counts == [saw_logs, size - saw_logs]
+
+  var visited = 0
+  stand.each_plan([saw_log, pulpwood], (index, found) => {
+    expect index == visited and found.value == if index % 3 == 0 { 900 } else { 100 }
+    visited += 1
+  })
+
+  expect visited == size
+}
+
+data Enough {}
+
+test "visits stop at the first that fails" {
+  stand = stand_of(300, List.filled(5, [250, 200]))
+  var visited = 0
+  expect stand.each_plan([saw_log], (index, _) => {
+    visited += 1
+    if index == 2 { fail Enough {} }
+  }) fails Enough {}
+
+  expect visited == 3
 }
 
 fn with_checksum(body: [u8]) -> List<u8> {

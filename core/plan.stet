@@ -1,7 +1,7 @@
 // Says where on a stem to cut the logs that the search chose.
 
 import ./prices { Price }
-import ./staircase { Staircase }
+import ./staircase { Gauge, Staircase }
 
 // One log. Its row is its price's position in the list, and top_mm is the stored diameter at
 // end_cm.
@@ -18,25 +18,31 @@ pub spec fn is_salable(cut: Cut, list: [Price]) -> Bool {
     and list[cut.row].min_top_mm <= cut.top_mm <= list[cut.row].max_top_mm
 }
 
-// Puts each log as near the butt as it can go, so wood is only skipped where it's too thick to
-// sell. The rows run from the top down, as the search gives them.
-pub fn lay_out(stairs: Staircase, step_cm: u16, list: [Price], rows: [Size]) -> Plan {
+// Replaces a plan with one that puts each log as near the butt as it can go, so wood is only
+// skipped where it's too thick to sell. The rows run from the top down, as the search gives them.
+pub fn lay_out(stairs: Staircase, step_cm: u16, list: [Price], rows: [Size], edit plan: Plan) {
   require step_cm > 0
-  claim every i in 1..result.cuts.size { result.cuts[i - 1].end_cm <= result.cuts[i].start_cm }
-  claim every cut in result.cuts { is_salable(cut, list) }
-  claim result.value == result.cuts.sum(cut => list[cut.row].value)
+  claim every i in 1..plan.cuts.size { plan.cuts[i - 1].end_cm <= plan.cuts[i].start_cm }
+  claim every cut in plan.cuts { is_salable(cut, list) }
+  claim plan.value == plan.cuts.sum(cut => list[cut.row].value)
 
-  var cuts = List<Cut>(), value = 0, end = 0
+  var cuts = plan.cuts.take(), value = 0, end = 0, gauge = Gauge.new()
+  cuts.clear()
   for row in reverse rows {
     invariant end >= 0 and (cuts.is_empty() or cuts[cuts.size - 1].end_cm == end * step_cm)
     invariant value == cuts.sum(cut => list[cut.row].value)
 
     price = list[row]
     steps = price.steps(step_cm)
-    end = max(end + steps, stairs.points_at_least(Int(price.max_top_mm) + 1))
+    end += steps
 
     // The search isn't proved, so each of its logs is measured again.
-    top_mm = stairs.diameter_at(end) else panic("the search chose a log that's off the stem")
+    var top_mm = gauge.diameter_at(stairs, end) else off_the_stem()
+    if top_mm > price.max_top_mm {
+      end = max(end, stairs.points_at_least(Int(price.max_top_mm) + 1))
+      top_mm = gauge.diameter_at(stairs, end) else off_the_stem()
+    }
+
     if not (price.min_top_mm <= top_mm <= price.max_top_mm) {
       panic("the search chose a log of the wrong diameter")
     }
@@ -45,5 +51,7 @@ pub fn lay_out(stairs: Staircase, step_cm: u16, list: [Price], rows: [Size]) -> 
     value += price.value
   }
 
-  Plan { cuts, value }
+  plan = Plan { cuts, value }
 }
+
+fn off_the_stem() -> never { panic("the search chose a log that's off the stem") }

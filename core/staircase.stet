@@ -19,19 +19,28 @@ pub fn Staircase.is_well_formed(self) -> Bool {
 
 // Returns the diameter at a grid point, or none if the stem has no such point. The butt is point 0.
 pub fn Staircase.diameter_at(self, point: Int) -> u16? {
-  if point <= 0 {
-    return if point == 0 { @butt_mm } else { none }
-  }
+  var gauge = Gauge {}
+  if point > 0 { gauge.diameter_at(self, point) } else if point == 0 { @butt_mm } else { none }
+}
 
-  var ones_before = 0
-  for index, word in @words {
-    if point <= ones_before + word.count_ones() {
-      bit = 64 * index + nth_one(word, point - 1 - ones_before)
+// Remembers how far up a staircase it has read, so that asking for the diameters at a series of
+// rising points takes one pass over the words.
+pub type Gauge { word_index: Size = 0, ones_before: Size = 0 }
+
+pub fn Gauge.new() -> Gauge { Gauge {} }
+
+// Each call has to be given the same staircase, and a point above the butt and not below the last.
+pub inline fn Gauge.diameter_at(edit self, stairs: Staircase, point: Int) -> u16? {
+  while @word_index < stairs.words.size {
+    word = stairs.words[@word_index]
+    if point <= @ones_before + word.count_ones() {
+      bit = 64 * @word_index + nth_one(word, point - 1 - @ones_before)
       zeros_before = bit - (point - 1)
-      return u16(@butt_mm - zeros_before)
+      return u16(stairs.butt_mm - zeros_before)
     }
 
-    ones_before += word.count_ones()
+    @ones_before += word.count_ones()
+    @word_index += 1
   }
 
   none

@@ -15,9 +15,10 @@ fn expect_reads_back(profile: [u16]) {
   expect stairs.diameter_at(-1) is none and stairs.diameter_at(profile.size) is none
   expect stairs.points_at_least(0) == profile.size
 
-  var climber = Climber.new()
+  var climber = Climber.new(), gauge = Gauge.new()
   for point, diameter in profile {
     expect stairs.diameter_at(point) == diameter
+    expect point == 0 or gauge.diameter_at(stairs, point) == diameter
     if point > 0 and profile[point - 1] == diameter { continue }
     expect stairs.points_at_least(Int(diameter) + 1) == point
     expect climber.points_at_least(stairs, diameter) == profile.count(each => each >= diameter)

@@ -1,0 +1,82 @@
+// Works out the plans of a whole section and keeps them, so that several cores can each do that
+// while the plans are still handed over in order.
+
+import ./plan { Cut, Plan }
+import ./planner { Planner, Scratch }
+import ./prices { Price }
+import ./store { Store }
+
+data Range { from: Size = 0, to: Size = 0 }
+
+data Summary { cuts_end: Size, value: Int }
+
+pub type Batch {
+  scratch: Scratch,
+
+  // Each stem's rows from the top down, in the order that the stems were searched.
+  rows: List<Size> = [],
+  row_ranges: List<Range> = [],
+
+  // The plans, in the section's order.
+  cuts: List<Cut> = [],
+  summaries: List<Summary> = [],
+  first_stem: Size = 0,
+}
+
+pub fn Batch.new(planner: Planner) -> Batch { Batch { scratch: planner.scratch() } }
+
+// Replaces the plans with those of a section. The planner has to be for this list and step.
+pub fn Batch.fill(
+  edit self,
+  planner: Planner,
+  list: [Price],
+  step_cm: u16,
+  store: Store,
+  number: Int,
+) {
+  require step_cm > 0
+
+  section = store.section(number)
+  @row_ranges.grow_to(section.size(), Range {})
+  var count = 0
+  planner.choose(store, number, edit @scratch, (places, picks) => {
+    @rows.grow_to(count + places.size * picks.size, 0)
+    for lane, place in places {
+      from = count
+      for rows in picks {
+        @rows[count] = rows[lane]
+        count += Int(rows[lane] < list.size)
+      }
+
+      @row_ranges[place] = Range { from, to: count }
+    }
+  })
+
+  @first_stem = section.first_stem
+  @cuts.clear()
+  @summaries.clear()
+  var laid_out = Plan { cuts: [], value: 0 }
+  for place, range in @row_ranges[..section.size()] {
+    plan.lay_out(
+      section.staircase(place),
+      step_cm,
+      list,
+      @rows[range.from..range.to],
+      edit laid_out,
+    )
+    @cuts.extend(laid_out.cuts)
+    @summaries.push(Summary { cuts_end: @cuts.size, value: laid_out.value })
+  }
+}
+
+// Calls visit with each stem's index in the store, and its plan.
+pub fn Batch.each<E>(self, visit: fn(Size, Plan) fails E) fails E {
+  var current = Plan { cuts: [], value: 0 }, cuts_start = 0
+  for place, summary in @summaries {
+    current.cuts.clear()
+    current.cuts.extend(@cuts[cuts_start..summary.cuts_end])
+    current.value = summary.value
+    visit(@first_stem + place, current)
+    cuts_start = summary.cuts_end
+  }
+}

@@ -10,12 +10,11 @@
 
 part of stems
 
-import crc
-import cursor
-import leb128
+import ./core/checksum
 
 const magic = "STEM"
 const version: u8 = 1
+const header_size = 7
 
 // `:malformed` means that the checksum is right, but no stand would have been saved that way.
 pub type LoadError = not_a_stand | unknown_version(u8) | damaged | malformed
@@ -32,21 +31,12 @@ LoadError is Shown {
 }
 
 pub fn Stand.to_bytes(self) -> List<u8> {
-  var out = copy magic.bytes
-  out.reserve(8 * @store.word_count() + 3 * @size() + 7)
-  out.push(version)
-  out.put_le16(@step_cm)
-  for number in 0..@store.section_count() {
-    section = @store.section(number)
-    for place in 0..section.size() {
-      stairs = section.staircase(place)
-      out.put_le16(stairs.butt_mm)
-      leb128.put(edit out, u64(stairs.words.size))
-      out.put_le64s(stairs.words, word => word)
-    }
-  }
-
-  out.put_le32(crc.crc32(0, out))
+  var out = @store.to_records(before: header_size, after: 4)
+  out[..4].copy_from(magic)
+  out[4] = version
+  out.store_le16(5, @step_cm)
+  checksum_at = out.size - 4
+  out.store_le32(checksum_at, checksum.crc32(out[..checksum_at]))
   out
 }
 
@@ -55,25 +45,11 @@ pub fn Stand.from_bytes(bytes: [u8]) -> Stand fails LoadError {
   if rest.size < 5 { fail :damaged }
   if rest[0] != version { fail :unknown_version(rest[0]) }
   checksum_at = bytes.size - 4
-  if crc.crc32(0, bytes[..checksum_at]) != bytes.load_le32(checksum_at) { fail :damaged }
+  if checksum.crc32(bytes[..checksum_at]) != bytes.load_le32(checksum_at) { fail :damaged }
 
-  read_stems(rest[1..rest.size - 4]) catch cursor.Error(_) { fail :malformed }
-}
-
-fn read_stems(body: [u8]) -> Stand {
-  var input = cursor.new(body)
-  var stand = Stand.new(StepCm.of(input.le16()) else fail LoadError.malformed)
-  var words = List<u64>()
-  while not input.is_at_end() {
-    butt_mm = input.le16()
-    stored = input.bytes(8 * input.varint_size())
-    words.clear()
-    for index in 0..stored.size / 8 { words.push(stored.load_le64(8 * index)) }
-
-    stairs = Staircase { butt_mm, words }
-    if not stairs.is_well_formed() { fail LoadError.malformed }
-    stand.store.add_staircase(stairs)
+  if checksum_at < header_size { fail :malformed }
+  Stand {
+    step_cm: StepCm.of(bytes.load_le16(5)) else fail :malformed,
+    store: Store.from_records(bytes[header_size..checksum_at]) catch _ { fail :malformed },
   }
-
-  stand
 }

@@ -1,3 +1,5 @@
+import crc
+import leb128
 import sim
 import ./core/plain
 
@@ -198,6 +200,21 @@ test "the saved format, worked by hand" {
 test "a saved stand loads as it was" (step_cm: StepCm, stems: List<(u16, List<u16>)>) {
   stand = stand_of(step_cm, stems.map(((butt, rest)) => [butt] + rest))
   expect Stand.from_bytes(stand.to_bytes()) == stand
+}
+
+// The first stem's count of words takes two bytes, and the stems fill a section exactly or not.
+test "a stand of several sections is saved record by record, and loads as it was" {
+  var stand = Stand.new(10), body: List<u8> = [10, 0]
+  for index in 0..each(4096, 4200) {
+    word_count = if index == 0 { 128 } else { index % 3 }
+    stand.add(List.filled(64 * word_count + 1, u16(index)))
+    body.put_le16(u16(index))
+    leb128.put(edit body, u64(word_count))
+    body.grow_by(8 * word_count, 255)
+  }
+
+  expect stand.to_bytes() == with_checksum(body)
+  expect Stand.from_bytes(with_checksum(body)) == stand
 }
 
 test "a saved stand that's cut short, or has any bit flipped, is refused" {

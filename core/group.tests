@@ -1,6 +1,5 @@
 import sim
 import ./plain
-import ./staircase { Staircase }
 import ./store { Store }
 
 // Loads stems into the group in a shuffled order, and compares its counts with their readings.
@@ -49,6 +48,6 @@ test "a group counts the points of any stems" (
 
 test "a stem that's too large for a group is refused" {
   var store = Store.new(), group = Group.new()
-  store.add_staircase(Staircase { butt_mm: 9, words: List.filled(max_words + 1, u64.max_value()) })
+  store.add(List.filled(max_steps + 2, u16(9)))
   expect group.load(store.section(0), [0]) is none
 }

@@ -3,6 +3,8 @@
 // The stems are divided into sections, in the order that they were added. A section is small enough
 // to stay in a core's cache, and for 16 bits to say where in it a stem starts.
 
+part records
+
 import ./encode
 import ./order
 import ./staircase { Staircase }
@@ -36,8 +38,6 @@ pub fn Store.new() -> Store { Store {} }
 
 pub fn Store.size(self) -> Size { @butts_mm.size }
 
-pub fn Store.word_count(self) -> Size { @words.size }
-
 // Smooths a stem's readings, and stores it as the last.
 pub fn Store.add(edit self, readings: [u16]) {
   require readings.size > 0
@@ -45,32 +45,22 @@ pub fn Store.add(edit self, readings: [u16]) {
 
   start = @words.size
   encode.write(readings, edit @words)
-  @end_stem(start, readings[0], readings.size - 1)
-}
-
-// Stores a stem that's already a staircase.
-pub fn Store.add_staircase(edit self, stairs: Staircase) {
-  start = @words.size
-  @words.extend(stairs.words)
-  @end_stem(start, stairs.butt_mm, stairs.length())
-}
-
-// Makes a stem of the words from `start` on.
-fn Store.end_stem(edit self, start: Size, butt_mm: u16, length: Size) {
-  open = @boundaries[@boundaries.size - 1]
-  @butts_mm.push(butt_mm)
-  @starts.push(u16(start - open.word))
-  @max_length = max(@max_length, length)
-  @open_lengths.push(length)
-  if is_full(@size() - open.stem, @words.size - open.word) {
-    @orders.append(order.alike_together(@open_lengths, @butts_mm[open.stem..]))
+  @max_length = max(@max_length, readings.size - 1)
+  @open_lengths.push(readings.size - 1)
+  if @end_stem(readings[0], start, @words.size) {
+    @orders.append(order.alike_together(@open_lengths, @butts_mm.last_items(@open_lengths.size)))
     @open_lengths.clear()
-    @boundaries.push(Boundary { stem: @size(), word: @words.size })
   }
 }
 
-fn is_full(stem_count: Int, word_count: Int) -> Bool {
-  stem_count == max_section_stems or word_count > u16.max_value()
+// Makes a stem of the words in start..end. Returns true if that fills a section.
+inline fn Store.end_stem(edit self, butt_mm: u16, start: Int, end: Int) -> Bool {
+  open = @boundaries[@boundaries.size - 1]
+  @butts_mm.push(butt_mm)
+  @starts.push(u16(start - open.word))
+  is_full = @size() - open.stem == max_section_stems or end - open.word > u16.max_value()
+  if is_full { @boundaries.push(Boundary { stem: @size(), word: end }) }
+  is_full
 }
 
 pub fn Store.section_count(self) -> Size { @boundaries.size }

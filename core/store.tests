@@ -1,3 +1,5 @@
+import leb128
+
 // Stem i has a butt of 1000 + i % 1000 mm, and is as thick all the way up.
 fn store_of(lengths: [Int]) -> Store {
   var store = Store.new()
@@ -30,9 +32,12 @@ test "a section ends when it has enough stems" {
 
 test "a section ends when the next stem would start too far in, however long its last is" {
   word_count = each(65_534, 65_535, 70_000)
-  var store = store_of([64])
-  store.add_staircase(Staircase { butt_mm: 1001, words: List.filled(word_count, u64.max_value()) })
+  var records: List<u8> = [232, 3, 1, 255, 255, 255, 255, 255, 255, 255, 255, 233, 3]
+  leb128.put(edit records, u64(word_count))
+  records.grow_by(8 * word_count, 255)
+  var store = Store.from_records(records)
   store.add([1002])
+  expect store.to_records(0, 0) == records + [234, 3, 0]
   expect_holds(store, [64, 64 * word_count, 0])
   expected: List<Size> = if word_count == 65_534 { [3] } else { [2, 1] }
   expect store.section_sizes() == expected

@@ -9,6 +9,7 @@ part saving
 
 import parallel
 import ./core/batch { Batch }
+import ./core/group { group_size }
 import ./core/plan
 import ./core/planner { Planner }
 import ./core/prices
@@ -47,7 +48,7 @@ NoReadings is Shown {
 pub fn Stand.new(step_cm: StepCm) -> Stand { Stand { step_cm, store: Store.new() } }
 
 // Returns the number of stems.
-pub fn Stand.size(self) -> Size { @store.size() }
+pub fn Stand.size(self) -> Size { @store.size }
 
 // Smooths a stem and stores it as the stand's last. The first reading is at the butt, and each of
 // the others is one step further up.
@@ -90,16 +91,16 @@ pub fn Stand.total(self, list: [Price]) -> Yield {
 // Returns how many logs of each row the sections in from..to give.
 fn Stand.count_logs(self, planner: Planner, row_count: Size, from: Size, to: Size) -> List<Size> {
   // The extra count is for lanes that have no log.
-  var counts = List<Size>.filled(row_count + 1, 0), scratch = planner.scratch()
+  var counts = List.filled(row_count + 1, [0; group_size]), scratch = planner.scratch()
   for number in from..to {
-    planner.choose(@store, number, edit scratch, (places, picks) => {
+    planner.choose(@store, number, edit scratch, (slots, picks) => {
       for rows in picks {
-        for row in rows[..places.size] { counts[row] += 1 }
+        for lane in 0..min(slots.size, group_size) { counts[rows[lane]][lane] += 1 }
       }
     })
   }
 
-  counts
+  counts.map(by_lane => Size(by_lane.sum()))
 }
 
 // Calls visit with each stem's index and best cuts, in order, and stops if it fails. The plans are

@@ -13,11 +13,11 @@ data Summary { cuts_end: Size, value: Int }
 pub type Batch {
   scratch: Scratch,
 
-  // Each stem's rows from the top down, in the order that the stems were searched.
+  // Each stem's rows from the top down, and the range of them for each slot.
   rows: List<Size> = [],
   row_ranges: List<Range> = [],
 
-  // The plans, in the section's order.
+  // The plans, by place.
   cuts: List<Cut> = [],
   summaries: List<Summary> = [],
   first_stem: Size = 0,
@@ -39,16 +39,16 @@ pub fn Batch.fill(
   section = store.section(number)
   @row_ranges.grow_to(section.size(), Range {})
   var count = 0
-  planner.choose(store, number, edit @scratch, (places, picks) => {
-    @rows.grow_to(count + places.size * picks.size, 0)
-    for lane, place in places {
+  planner.choose(store, number, edit @scratch, (slots, picks) => {
+    @rows.grow_to(count + slots.size * picks.size, 0)
+    for lane, slot in slots {
       from = count
       for rows in picks {
         @rows[count] = rows[lane]
         count += Int(rows[lane] < list.size)
       }
 
-      @row_ranges[place] = Range { from, to: count }
+      @row_ranges[slot] = Range { from, to: count }
     }
   })
 
@@ -56,14 +56,10 @@ pub fn Batch.fill(
   @cuts.clear()
   @summaries.clear()
   var laid_out = Plan { cuts: [], value: 0 }
-  for place, range in @row_ranges[..section.size()] {
-    plan.lay_out(
-      section.staircase(place),
-      step_cm,
-      list,
-      @rows[range.from..range.to],
-      edit laid_out,
-    )
+  for place in 0..section.size() {
+    slot = section.slot_of(place)
+    range = @row_ranges[slot]
+    plan.lay_out(section.staircase(slot), step_cm, list, @rows[range.from..range.to], edit laid_out)
     @cuts.extend(laid_out.cuts)
     @summaries.push(Summary { cuts_end: @cuts.size, value: laid_out.value })
   }

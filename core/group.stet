@@ -42,20 +42,20 @@ pub type Group {
 
 pub fn Group.new() -> Group { Group {} }
 
-// Replaces the group's stems with those at these places, and repeats the last in any spare lanes.
+// Replaces the group's stems with those at these slots, and repeats the last in any spare lanes.
 // Returns the steps in the longest, or none if one is too large for a group.
-pub simd fn Group.load(edit self, section: Section, places: [u16]) -> Int? {
-  require 0 < places.size <= group_size
+pub simd fn Group.load(edit self, section: Section, slots: [u16]) -> Int? {
+  require 0 < slots.size <= group_size
 
   simd512.enable()
   var starts = [0; group_size], counts = [i32(0); group_size], diameters_mm = [i32(0); group_size]
   for k in 0..group_size {
-    place = places[min(k, places.size - 1)]
-    starts[k] = section.starts[place]
-    count = section.end_of(place) - starts[k]
+    slot = slots[min(k, slots.size - 1)]
+    starts[k] = section.starts[slot]
+    count = section.end_of(slot) - starts[k]
     if count > max_words { return none }
     counts[k] = i32(count)
-    diameters_mm[k] = section.butts_mm[place]
+    diameters_mm[k] = section.butts_mm[slot]
   }
 
   @word_count = highest(k => counts[k])

@@ -6,20 +6,20 @@ import ./store { Store }
 fn Group.expect_counts(edit self, stems: [List<u16>], falling_mm: [u16]) {
   var store = Store.new()
   for readings in stems { store.add(readings) }
-  places = List.filled_by(1 + Sim.below(group_size), _ => u16(Sim.below(stems.size)))
-  longest = places.map(place => stems[place].size - 1).max()
+  slots = List.filled_by(1 + Sim.below(group_size), _ => u16(Sim.below(stems.size)))
+  longest = slots.map(slot => stems[slot].size - 1).max()
   section = store.section(0)
-  if places.any(place => section.staircase(place).words.size > max_words) {
-    expect @load(section, places) is none
+  if slots.any(slot => section.staircase(slot).words.size > max_words) {
+    expect @load(section, slots) is none
     return
   }
 
-  expect @load(section, places) == longest
+  expect @load(section, slots) == longest
 
   var counts = List.filled(falling_mm.size, [Point(7); group_size])
   @count_points(falling_mm, edit counts)
-  for lane, place in places {
-    profile = plain.thinnest_so_far(stems[place])
+  for lane, slot in slots {
+    profile = plain.thinnest_so_far(stems[slot])
     for index, diameter_mm in falling_mm {
       expect counts[index][lane] == profile.count(each => each >= diameter_mm)
     }

@@ -5,6 +5,7 @@
 // Every lane is at the same cell, but each is in its own zone. So for each length of log, a vector
 // holds its keys in 16 zones in a row, and a shuffle gives each lane the key for its zone.
 
+import hint
 import masks
 import cpu/simd512
 import ./group { Group, Point, Points, Row, group_size, highest, lowest, max_steps }
@@ -41,13 +42,13 @@ pub type GroupSearch {
 
 pub fn GroupSearch.new() -> GroupSearch { GroupSearch {} }
 
-// Finds the picks for the stems at these places. Returns a mask of the lanes that it couldn't
+// Finds the picks for the stems at these slots. Returns a mask of the lanes that it couldn't
 // settle, and those have no picks.
-pub fn GroupSearch.choose(edit self, tables: Tables, section: Section, places: [u16]) -> u16 {
-  require 0 < places.size <= group_size
+pub fn GroupSearch.choose(edit self, tables: Tables, section: Section, slots: [u16]) -> u16 {
+  require 0 < slots.size <= group_size
 
   @picks.clear()
-  length = @group.load(section, places) else return u16.max_value()
+  length = @group.load(section, slots) else return u16.max_value()
   if length > tables.max_length { return u16.max_value() }
 
   band_count = tables.min_tops_mm.size
@@ -62,9 +63,10 @@ pub fn GroupSearch.choose(edit self, tables: Tables, section: Section, places: [
   cell_count = tables.divider.cell_of(i32(length)) + block_size
   @keys.grow_to(cell_count, [0; group_size])
   @best.grow_to(block_size + cell_count, [0; group_size])
-  climb(tables, @zone_ends, @reaches, edit @keys, edit @best)
+  next_words = section.words[section.end_of(slots[slots.size - 1])..]
+  climb(tables, @zone_ends, @reaches, next_words, edit @keys, edit @best)
 
-  unsettled = crowded | walk_back(tables, @band_starts, @keys, edit @picks)
+  unsettled = crowded | walk_back(tables, @band_starts, @keys, slots.size, edit @picks)
   if unsettled != 0 {
     for edit rows in @picks {
       for k in 0..group_size {
@@ -128,12 +130,16 @@ simd fn climb(
   tables: Tables,
   zone_ends: [Row],
   reaches: [Reach],
+  next_words: [u64],
   edit keys: [Row],
   edit best: [Keys],
 ) {
   simd512.enable()
   var below = [i32(0); group_size], first = 0, last = 0
   for number, reach in reaches {
+    // The next group is fetched a little at a time, since asking for all of it at once would stall.
+    for line in 0..4 { next_words.prefetch(32 * number + 8 * line) }
+
     cell = u16(tables.first_cell() + block_size * number)
     first = max(first, reach.first)
     last = max(last, reach.last)
@@ -230,29 +236,46 @@ inline fn enter_zone(edit digits: [u32; group_size], zone: Int, starts: Row, cel
 // A key may have been carried up from where its log ended, so the log is slid up as far as its
 // diameter allows. Returns a mask of the lanes where one is still too thick, so that its plan can't
 // be cut. The stems take turns, so that none waits for its own loads.
-fn walk_back(tables: Tables, band_starts: [Points], keys: [Row], edit picks: List<Picks>) -> u16 {
-  var points = [i32(0); group_size], tags = [0; group_size], any_tag = 0, too_thick = u16(0)
-  for k in 0..group_size {
-    points[k] = max(band_starts[tables.min_tops_mm.size][k] - 1, 0)
-    tags[k] = keys[tables.divider.cell_of(points[k])][k] & tables.tag_mask
+fn walk_back(
+  tables: Tables,
+  band_starts: [Points],
+  keys: [Row],
+  lanes: Int,
+  edit picks: List<Picks>,
+) -> u16 {
+  require 0 < lanes <= group_size
+
+  hint.no_inline()
+  divider = tables.divider
+  tag_mask = tables.tag_mask
+  logs = tables.logs[..]
+  var points = [u16(0); group_size], tags = [u32(0); group_size], any_tag = u32(0), too_thick = 0
+  for k in 0..lanes {
+    points[k] = u16(max(band_starts[tables.min_tops_mm.size][k] - 1, 0))
+    tags[k] = u32(keys[divider.cell_of(points[k])][k] & tag_mask)
     any_tag |= tags[k]
   }
 
   while any_tag != 0 {
-    var rows = [Size(0); group_size]
+    picks.push([0; group_size])
+    edit rows = picks[picks.size - 1]
     any_tag = 0
-    for k in 0..group_size {
-      log = tables.logs[tags[k]]
+    for k in 0..lanes {
+      log = logs[tags[k]]
       rows[k] = log.row
-      top = min(points[k], band_starts[log.to][k] - 1)
-      too_thick |= u16(top < band_starts[log.from][k]) << k
-      points[k] = top - log.steps
-      tags[k] = keys[tables.divider.cell_of(points[k])][k] & tables.tag_mask
-      any_tag |= tags[k]
-    }
+      top = min(Int(points[k]), Int(band_starts[log.to][k]) - 1)
+      if top < band_starts[log.from][k] {
+        hint.cold_path()
+        too_thick |= 1 << k
+      }
 
-    picks.push(rows)
+      point = top - log.steps
+      points[k] = u16(point)
+      tag = u32(keys[(point * divider.multiplier) >> divider.shift][k] & tag_mask)
+      tags[k] = tag
+      any_tag |= tag
+    }
   }
 
-  too_thick
+  u16(too_thick)
 }

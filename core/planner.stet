@@ -27,7 +27,7 @@ pub fn Planner.scratch(self) -> Scratch {
   Scratch { by_stride: @by_stride.map(_ => GroupSearch.new()) }
 }
 
-// Calls visit with the places of a section's stems, up to a group at a time, and their picks. A
+// Calls visit with the slots of a section's stems, up to a group at a time, and their picks. A
 // stem may come with no picks at first, and again when a later search has settled it.
 pub fn Planner.choose(
   self,
@@ -37,7 +37,7 @@ pub fn Planner.choose(
   visit: fn([u16], [Picks]),
 ) {
   section = store.section(number)
-  var left = store.search_order(number)
+  var left = List.filled_by(section.size(), slot => u16(slot))
   for index, tables in @by_stride {
     left = choose_in_groups(tables, section, left, edit scratch.by_stride[index], visit)
   }
@@ -45,29 +45,27 @@ pub fn Planner.choose(
   if left.is_empty() { return }
   var search = scratch.by_stem.take() else Search.new(@bands, store.max_length)
   var rows = List<Size>(), picks = List<Picks>()
-  for place in left {
-    search.choose(section.staircase(place), edit rows)
+  for slot in left {
+    search.choose(section.staircase(slot), edit rows)
     picks.grow_to(rows.size, [0; group_size])
     for depth, row in rows { picks[depth][0] = row }
-    visit([place], picks[..rows.size])
+    visit([slot], picks[..rows.size])
   }
 
   scratch.by_stem = search
 }
 
-// Returns the places that it couldn't settle.
+// Returns the slots that it couldn't settle.
 fn choose_in_groups(
   tables: Tables,
   section: Section,
-  places: [u16],
+  slots: [u16],
   edit search: GroupSearch,
   visit: fn([u16], [Picks]),
 ) -> List<u16> {
   var left = List<u16>()
-  for from in 0..places.size by group_size {
-    members = places[from..].first_items(group_size)
-    for next in places[from + members.size..].first_items(group_size) { section.prefetch(next) }
-
+  for from in 0..slots.size by group_size {
+    members = slots[from..].first_items(group_size)
     var unsettled = u64(search.choose(tables, section, members))
     visit(members, search.picks)
     while masks.first_set_bit(unsettled) < members.size {

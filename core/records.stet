@@ -22,8 +22,8 @@ pub fn Store.to_records(self, before: Size, after: Size) -> List<u8> {
 
 fn Section.saved_size(self) -> Int {
   var size = 8 * @words.size
-  for place in 0..@size() {
-    size += 2 + max(@staircase(place).words.size.bit_width(), 1).ceil_div(7)
+  for slot in 0..@size() {
+    size += 2 + max(@staircase(slot).words.size.bit_width(), 1).ceil_div(7)
   }
 
   size
@@ -32,7 +32,7 @@ fn Section.saved_size(self) -> Int {
 fn Section.save(self, edit out: [u8]) {
   var at = 0
   for place in 0..@size() {
-    stairs = @staircase(place)
+    stairs = @staircase(@slot_of(place))
     out.store_le16(at, stairs.butt_mm)
     at += 2
 
@@ -50,56 +50,63 @@ fn Section.save(self, edit out: [u8]) {
 }
 
 pub fn Store.from_records(bytes: [u8]) -> Store fails Impossible {
-  // Only the records' sizes say where each starts, so one core has to skim them all first.
-  var store = Store {}, byte_bounds: List<Size> = [0], word_count = 0, input = cursor.new(bytes)
-  while not input.is_at_end() {
-    bytes.prefetch(input.position() + 2048)
-    (butt_mm, stored) = read_record(edit input)
-    start = word_count
-    word_count += stored.size / 8
-    if store.end_stem(butt_mm, start, word_count) { byte_bounds.push(input.position()) }
-  }
+  (boundaries, byte_starts) = find_sections(bytes)
+  last = boundaries.size - 1
+  open = read_section(bytes[byte_starts[last]..])
 
-  byte_bounds.push(bytes.size)
-  word_bounds = store.boundaries.map(boundary => Int(boundary.word)) + [word_count]
-  var words = List.filled(word_count, u64(0))
-  found = parallel.map_parts(edit words, word_bounds, (number, edit part) => {
-    lengths = read_section(bytes[byte_bounds[number]..byte_bounds[number + 1]], edit part)
-    max_length = lengths.max() else 0
-    if number == store.section_count() - 1 { return Loaded { max_length, open_lengths: lengths } }
-
-    butts_mm = store.butts_mm[store.boundaries[number].stem..][..lengths.size]
-    Loaded { max_length, order: order.alike_together(lengths, butts_mm) }
+  var words = List.filled(boundaries[last].word, u64(0))
+  word_starts = boundaries.map(boundary => Int(boundary.word))
+  sections = parallel.map_parts(edit words, word_starts, (number, edit part) => {
+    stems = read_section(bytes[byte_starts[number]..byte_starts[number + 1]])
+    (stems.sort_into(edit part), stems.lengths.max() else 0)
   })
 
-  store.words = words
-  for loaded in found {
-    store.max_length = max(store.max_length, loaded.max_length)
-    store.orders.extend(loaded.order)
-    store.open_lengths.extend(loaded.open_lengths)
+  var index = Index {}, max_length = open.lengths.max() else 0
+  for (section_index, longest) in sections {
+    index.extend(section_index)
+    max_length = max(max_length, longest)
   }
 
-  store
+  size = boundaries[last].stem + open.starts.size
+  Store { words, index, boundaries, open, size, max_length }
 }
 
-// What a section adds to the store, apart from its words.
-data Loaded { max_length: Size, order: List<u16> = [], open_lengths: List<Size> = [] }
-
-// Copies and checks a section's words, and returns its stems' lengths.
-fn read_section(bytes: [u8], edit words: [u64]) -> List<Size> fails Impossible {
-  var input = cursor.new(bytes), lengths = List<Size>(), start = 0
+// Returns each section's boundary and first byte. Only the records' sizes say where each starts, so
+// one core has to skim them all.
+fn find_sections(bytes: [u8]) -> (List<Boundary>, List<Size>) fails Impossible {
+  var from = Boundary { stem: 0, word: 0 }, to = copy from, input = cursor.new(bytes)
+  var boundaries: List<Boundary> = [from], byte_starts: List<Size> = [0]
   while not input.is_at_end() {
-    (butt_mm, stored) = read_record(edit input)
-    edit own = words[start..][..stored.size / 8]
-    for index in 0..own.size { own[index] = stored.load_le64(8 * index) }
-
-    stairs = Staircase { butt_mm, words: own }
-    if not stairs.is_well_formed() { fail Impossible {} }
-    lengths.push(stairs.length())
-    start += own.size
+    bytes.prefetch(input.position() + 2048)
+    (_, stored) = read_record(edit input)
+    to = Boundary { stem: to.stem + 1, word: to.word + stored.size / 8 }
+    if is_full(to.stem - from.stem, to.word - from.word) {
+      boundaries.push(to)
+      byte_starts.push(input.position())
+      from = to
+    }
   }
 
-  lengths
+  (boundaries, byte_starts)
+}
+
+fn read_section(bytes: [u8]) -> Open fails Impossible {
+  var input = cursor.new(bytes), stems = Open { words: List.filled(bytes.size / 8, 0) }, start = 0
+  while not input.is_at_end() {
+    (butt_mm, stored) = read_record(edit input)
+    edit words = stems.words[start..][..stored.size / 8]
+    for index in 0..words.size { words[index] = stored.load_le64(8 * index) }
+
+    stairs = Staircase { butt_mm, words }
+    if not stairs.is_well_formed() { fail Impossible {} }
+    stems.lengths.push(stairs.length())
+    stems.butts_mm.push(butt_mm)
+    stems.starts.push(u16(start))
+    start += stored.size / 8
+  }
+
+  stems.words.truncate(start)
+  stems
 }
 
 // Returns a stem's butt, and the bytes of its words.

@@ -1,7 +1,9 @@
 // Holds the staircases of any number of stems, end to end in one list of words.
 //
 // The stems are divided into sections, in the order that they were added. A section is small enough
-// to stay in a core's cache, and for 16 bits to say where in it a stem starts.
+// to stay in a core's cache, and for 16 bits to say where in it a stem starts. When one is full,
+// its stems are moved so that those that are alike lie together. So a stem has a place in its
+// section, which is the order that it came in, and a slot, which is where it lies.
 
 part records
 
@@ -11,97 +13,130 @@ import ./staircase { Staircase }
 
 const max_section_stems = 4096
 
+// The section that's being filled, where each stem's slot is still its place.
+type Open {
+  words: List<u64> = [],
+  butts_mm: List<u16> = [],
+  starts: List<u16> = [],
+  lengths: List<Size> = [],
+}
+
+// The butts, and where the words start in their section, are by slot. The slots are by place.
+type Index { butts_mm: List<u16> = [], starts: List<u16> = [], slots: List<u16> = [] }
+
 // A section's first stem and first word.
 data Boundary { stem: Size, word: Size }
 
 pub type Store {
   words: List<u64> = [],
-  butts_mm: List<u16> = [],
+  index: Index = Index {},
 
-  // Where each stem's words start in its section.
-  starts: List<u16> = [],
-
-  // The last section is the one that's being filled, and may be empty.
+  // The last boundary is the open section's.
   boundaries: List<Boundary> = [Boundary { stem: 0, word: 0 }],
-
-  // The order to search each full section in, and the lengths that the last one's will come from.
-  orders: List<u16> = [],
-  open_lengths: List<Size> = [],
+  open: Open = Open {},
+  pub readonly size: Size = 0,
 
   // The steps in the longest stem.
   pub readonly max_length: Size = 0,
 }
 
-pub data Section { first_stem: Size, butts_mm: [u16], starts: [u16], words: [u64] }
+// The open section's `slots` is empty.
+pub data Section { first_stem: Size, butts_mm: [u16], starts: [u16], slots: [u16], words: [u64] }
 
 pub fn Store.new() -> Store { Store {} }
-
-pub fn Store.size(self) -> Size { @butts_mm.size }
 
 // Smooths a stem's readings, and stores it as the last.
 pub fn Store.add(edit self, readings: [u16]) {
   require readings.size > 0
-  claim @size() == (old self).size() + 1
+  claim @size == old @size + 1
 
-  start = @words.size
-  encode.write(readings, edit @words)
+  @open.starts.push(u16(@open.words.size))
+  @open.butts_mm.push(readings[0])
+  @open.lengths.push(readings.size - 1)
+  encode.write(readings, edit @open.words)
+  @size += 1
   @max_length = max(@max_length, readings.size - 1)
-  @open_lengths.push(readings.size - 1)
-  if @end_stem(readings[0], start, @words.size) {
-    @orders.append(order.alike_together(@open_lengths, @butts_mm.last_items(@open_lengths.size)))
-    @open_lengths.clear()
+  if is_full(@open.starts.size, @open.words.size) {
+    start = @words.size
+    @words.grow_by(@open.words.size, 0)
+    @index.extend(@open.sort_into(edit @words[start..]))
+    @boundaries.push(Boundary { stem: @size, word: @words.size })
+    @open.clear()
   }
 }
 
-// Makes a stem of the words in start..end. Returns true if that fills a section.
-inline fn Store.end_stem(edit self, butt_mm: u16, start: Int, end: Int) -> Bool {
-  open = @boundaries[@boundaries.size - 1]
-  @butts_mm.push(butt_mm)
-  @starts.push(u16(start - open.word))
-  is_full = @size() - open.stem == max_section_stems or end - open.word > u16.max_value()
-  if is_full { @boundaries.push(Boundary { stem: @size(), word: end }) }
-  is_full
+fn is_full(stem_count: Int, word_count: Int) -> Bool {
+  stem_count == max_section_stems or word_count > u16.max_value()
+}
+
+// Copies the stems to their slots. The last stays last, since it may be too long for another to
+// start after it.
+fn Open.sort_into(self, edit words: [u64]) -> Index {
+  size = @starts.size
+  section = @section(0)
+  zeros = List.filled(size, u16(0))
+  var index = Index { butts_mm: zeros, starts: zeros, slots: zeros }, start = 0
+  places = order.alike_together(@lengths[..size - 1], @butts_mm[..size - 1]) + [u16(size - 1)]
+  for slot, place in places {
+    stairs = section.staircase(place)
+    index.butts_mm[slot] = stairs.butt_mm
+    index.starts[slot] = u16(start)
+    index.slots[place] = u16(slot)
+    words[start..][..stairs.words.size].copy_from(stairs.words)
+    start += stairs.words.size
+  }
+
+  index
+}
+
+fn Open.section(self, first_stem: Size) -> Section {
+  Section { first_stem, butts_mm: @butts_mm, starts: @starts, slots: [], words: @words }
+}
+
+fn Open.clear(edit self) {
+  @words.clear()
+  @butts_mm.clear()
+  @starts.clear()
+  @lengths.clear()
+}
+
+fn Index.extend(edit self, more: Index) {
+  @butts_mm.extend(more.butts_mm)
+  @starts.extend(more.starts)
+  @slots.extend(more.slots)
 }
 
 pub fn Store.section_count(self) -> Size { @boundaries.size }
 
 pub fn Store.section(self, number: Int) -> Section {
   from = @boundaries[number]
-  to = @boundaries.get(number + 1) else Boundary { stem: @size(), word: @words.size }
+  to = @boundaries.get(number + 1) else return @open.section(from.stem)
   Section {
     first_stem: from.stem,
-    butts_mm: @butts_mm[from.stem..to.stem],
-    starts: @starts[from.stem..to.stem],
+    butts_mm: @index.butts_mm[from.stem..to.stem],
+    starts: @index.starts[from.stem..to.stem],
+    slots: @index.slots[from.stem..to.stem],
     words: @words[from.word..to.word],
   }
 }
 
-// Returns the places of a section's stems, with those that are alike together.
-pub fn Store.search_order(self, number: Int) -> List<u16> {
-  from = @boundaries[number].stem
-  to = @boundaries.get(number + 1)
-    else return order.alike_together(@open_lengths, @butts_mm[from..])
-  copy @orders[from..to.stem]
-}
-
+// Returns a stem by the order in which it was added.
 pub fn Store.staircase(self, index: Int) -> Staircase {
   section = @section(@boundaries.partition_point(boundary => boundary.stem <= index) - 1)
-  section.staircase(index - section.first_stem)
+  section.staircase(section.slot_of(index - section.first_stem))
 }
 
 pub fn Section.size(self) -> Size { @butts_mm.size }
 
-// Returns a stem by its place in the section.
-pub inline fn Section.staircase(self, place: Int) -> Staircase {
-  Staircase { butt_mm: @butts_mm[place], words: @words[@starts[place]..@end_of(place)] }
+pub inline fn Section.slot_of(self, place: Int) -> Int {
+  if @slots.is_empty() { place } else { @slots[place] }
+}
+
+pub inline fn Section.staircase(self, slot: Int) -> Staircase {
+  Staircase { butt_mm: @butts_mm[slot], words: @words[@starts[slot]..@end_of(slot)] }
 }
 
 // Returns where a stem's words end.
-pub inline fn Section.end_of(self, place: Int) -> Size {
-  if place + 1 < @starts.size { @starts[place + 1] } else { @words.size }
-}
-
-// Starts to fetch the first cache lines of a stem.
-pub inline fn Section.prefetch(self, place: Int) {
-  for line in 0..4 { @words.prefetch(@starts[place] + 8 * line) }
+pub inline fn Section.end_of(self, slot: Int) -> Size {
+  if slot + 1 < @starts.size { @starts[slot + 1] } else { @words.size }
 }

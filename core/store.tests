@@ -8,14 +8,10 @@ fn store_of(lengths: [Int]) -> Store {
 }
 
 fn expect_holds(store: Store, lengths: [Int]) {
-  expect store.size() == lengths.size and store.max_length == (lengths.max() else 0)
+  expect store.size == lengths.size and store.max_length == (lengths.max() else 0)
   for index, length in lengths {
     stairs = store.staircase(index)
     expect stairs.butt_mm == 1000 + index % 1000 and stairs.length() == length
-  }
-
-  for number, size in store.section_sizes() {
-    expect store.search_order(number).sorted() == List.filled_by(size, place => u16(place))
   }
 }
 
@@ -41,4 +37,11 @@ test "a section ends when the next stem would start too far in, however long its
   expect_holds(store, [64, 64 * word_count, 0])
   expected: List<Size> = if word_count == 65_534 { [3] } else { [2, 1] }
   expect store.section_sizes() == expected
+}
+
+test "a full section has its shortest stems first, but its last stays last" {
+  store = store_of(List.filled_by(4096, index => if index % 16 == 15 { 1 } else { 50 }))
+  section = store.section(0)
+  expect List.filled_by(256, slot => section.staircase(slot).length()).count(n => n == 1) == 255
+  expect section.slot_of(4095) == 4095
 }

@@ -28,16 +28,23 @@ type Bits = [Bit; group_size]
 
 type Halves = [u32; group_size]
 
-// One word of each stem, inverted so that a 1 is a step thinner. A stem that has run out of words
-// only gets thinner. The diameter and the number of grid points are those below the word.
-data Words { low: Halves, high: Halves, diameters_mm: Row, points: [PointsBelow; group_size] }
+// One word of each stem, inverted so that a 1 is a step thinner, and how many of those came before
+// it. A stem that has run out of words only gets thinner.
+data Words { low: Halves, high: Halves, fallen: Halves }
 
-type PointsBelow = i32 where 0 <= it <= max_steps + 1
+const past_top: Halves = [u32.max_value(); group_size]
+
+type WordIndex = i32 where 0 <= it <= max_words
+
+// A word of each stem that a search has got to.
+data Found { words: Words, indexes: [WordIndex; group_size] }
 
 pub type Group {
+  butts_mm: [u16; group_size] = [0; group_size],
+
   // The first word_count + 1 of these are in use, and the last of those is past every stem's top.
   words: List<Words> = [],
-  word_count: Size = 0,
+  word_count: WordIndex = 0,
 }
 
 pub fn Group.new() -> Group { Group {} }
@@ -48,27 +55,26 @@ pub simd fn Group.load(edit self, section: Section, slots: [u16]) -> Int? {
   require 0 < slots.size <= group_size
 
   simd512.enable()
-  var starts = [0; group_size], counts = [i32(0); group_size], diameters_mm = [i32(0); group_size]
+  var starts = [0; group_size], counts = [i32(0); group_size], word_count = 0
   for k in 0..group_size {
     slot = slots[min(k, slots.size - 1)]
     starts[k] = section.starts[slot]
     count = section.end_of(slot) - starts[k]
     if count > max_words { return none }
     counts[k] = i32(count)
-    diameters_mm[k] = section.butts_mm[slot]
+    word_count = max(word_count, count)
+    @butts_mm[k] = section.butts_mm[slot]
   }
 
-  @word_count = highest(k => counts[k])
-  var points = [PointsBelow(1); group_size]
-  blank = [u32(0); group_size]
-  @words.grow_to(@word_count + 9, Words { low: blank, high: blank, diameters_mm, points })
-
-  for from in 0..@word_count by 8 {
+  @word_count = WordIndex(word_count)
+  var fallen = [u32(0); group_size]
+  @words.grow_to(word_count + 9, Words { low: past_top, high: past_top, fallen })
+  for from in 0..word_count by 8 {
     first = eight_words_of_each(section.words, starts[..8], from)
     second = eight_words_of_each(section.words, starts[8..], from)
     edit eight = @words[from..from + 8]
     for index in 0..8 {
-      var low = blank, high = blank
+      var low = past_top, high = past_top
       for k in 0..group_size {
         word = if k < 8 { first[index][k] } else { second[index][k - 8] }
         (low[k], high[k]) = (u32.wrap(word), u32(word >> 32))
@@ -80,18 +86,16 @@ pub simd fn Group.load(edit self, section: Section, slots: [u16]) -> Int? {
         high[k] = if is_own { ~high[k] } else { u32.max_value() }
       }
 
-      eight[index] = Words { low, high, diameters_mm, points }
+      eight[index] = Words { low, high, fallen }
       for k in 0..group_size {
-        fall = i32(low[k].count_ones()) + i32(high[k].count_ones())
-        diameters_mm[k] -= fall
-        points[k] += 64 - fall
+        fallen[k] += u32(low[k].count_ones()) + u32(high[k].count_ones())
       }
     }
   }
 
-  past_top = [u32.max_value(); group_size]
-  @words[@word_count.round_up(8)] = Words { low: past_top, high: past_top, diameters_mm, points }
-  highest(k => points[k]) - 1
+  read_count = word_count.round_up(8)
+  @words[read_count] = Words { low: past_top, high: past_top, fallen }
+  64 * read_count - lowest(k => i32(fallen[k]))
 }
 
 // Returns eight rows, each with a word of eight stems. Those past a stem's end are arbitrary.
@@ -135,88 +139,100 @@ pub simd fn Group.count_points(self, falling_mm: [u16], edit counts: [Points]) {
 
   simd512.enable()
   words = @words[..@word_count + 1]
-  thickest_mm = highest(k => words[0].diameters_mm[k])
-  var index = 0, first = 0
-  while index < falling_mm.size and falling_mm[index] > thickest_mm {
-    counts[index] = [0; group_size]
-    index += 1
-  }
+  thickest_mm = highest(k => @butts_mm[k])
+  skipped = falling_mm.find_where(diameter_mm => diameter_mm <= thickest_mm) else falling_mm.size
+  counts[..skipped].fill([0; group_size])
 
   // Each count is a long chain of steps, which is why a batch of them take turns.
-  while index < falling_mm.size {
-    var batch_mm = [u16(0); batch_size], found = [words[first]; batch_size]
+  var first = WordIndex(0)
+  for from in skipped..falling_mm.size by batch_size {
+    // How far each stem may fall, but no further than into the word that's past its top.
+    var batch_mm = [u16(0); batch_size], allowed = [[u32(0); group_size]; batch_size]
     for at in 0..batch_size {
-      batch_mm[at] = falling_mm[min(index + at, falling_mm.size - 1)]
+      batch_mm[at] = falling_mm[min(from + at, falling_mm.size - 1)]
+      for k in 0..group_size {
+        spare_mm = u32(@butts_mm[k]).saturating_sub(batch_mm[at])
+        allowed[at][k] = min(spare_mm, words[@word_count].fallen[k] | 63)
+      }
     }
 
-    // A stem's answer is in the last word that it starts with at least the diameter.
-    for later in words[first + 1..] {
-      thick_lanes = masks.bitmask_x16(k => later.diameters_mm[k] >= batch_mm[batch_size - 1])
+    // A stem's answer is in the last word that it starts without having fallen too far.
+    var found = [Found { words: words[first], indexes: [first; group_size] }; batch_size]
+    for index in first + 1..=@word_count {
+      later = words[index]
+      thick_lanes = masks.bitmask_x16(k => later.fallen[k] <= allowed[batch_size - 1][k])
       if thick_lanes == 0 { break }
-      first += Int(thick_lanes == u16.max_value())
-      for at in 0..batch_size { found[at].replace_where_thick(later, batch_mm[at]) }
+      if thick_lanes == u16.max_value() { first = index }
+      for at in 0..batch_size { found[at].move_up(later, index, allowed[at]) }
     }
 
-    batch = count_in_words(found, batch_mm)
-    for at in 0..batch_size { counts[min(index + at, counts.size - 1)] = batch[at] }
-    index += batch_size
+    bits = bits_at(found, allowed)
+    for at in 0..batch_size {
+      var count = [Point(0); group_size]
+      for k in 0..group_size {
+        is_thick = @butts_mm[k] >= batch_mm[at]
+        count[k] =
+          i32(if is_thick { u32(bits[at][k] + 1).saturating_sub(allowed[at][k]) } else { 0 })
+      }
+
+      counts[min(from + at, counts.size - 1)] = count
+    }
   }
 }
 
-inline fn Words.replace_where_thick(edit self, later: Words, diameter_mm: u16) {
+inline fn Found.move_up(edit self, later: Words, index: WordIndex, allowed: Halves) {
   for k in 0..group_size {
-    is_thick = later.diameters_mm[k] >= diameter_mm
-    @low[k] = if is_thick { later.low[k] } else { @low[k] }
-    @high[k] = if is_thick { later.high[k] } else { @high[k] }
-    @points[k] = if is_thick { later.points[k] } else { @points[k] }
-    @diameters_mm[k] = if is_thick { later.diameters_mm[k] } else { @diameters_mm[k] }
+    is_thick = later.fallen[k] <= allowed[k]
+    @words.low[k] = if is_thick { later.low[k] } else { @words.low[k] }
+    @words.high[k] = if is_thick { later.high[k] } else { @words.high[k] }
+    @indexes[k] = if is_thick { index } else { @indexes[k] }
+    @words.fallen[k] = if is_thick { later.fallen[k] } else { @words.fallen[k] }
   }
 }
 
-// Counts the points before the step thinner that's one too many, which a binary search finds.
-inline fn count_in_words(
-  found: [Words; batch_size],
-  batch_mm: [u16; batch_size],
-) -> [Points; batch_size] {
-  var allowed = [[Bit(0); group_size]; batch_size], bits = [[u32(0); group_size]; batch_size]
-  var left = copy allowed, positions = copy allowed
+type Position = i32 where 0 <= it < max_steps + 64
+type Positions = [Position; group_size]
+
+// Returns where in each staircase the step thinner is that's one too many, by a binary search.
+inline fn bits_at(
+  found: [Found; batch_size],
+  allowed: [Halves; batch_size],
+) -> [Positions; batch_size] {
+  var bits = [past_top; batch_size], left = [past_top; batch_size]
+  var within = [[Bit(0); group_size]; batch_size]
   for at in 0..batch_size {
-    wanted = i32(batch_mm[at])
+    words = found[at].words
     for k in 0..group_size {
-      allowed[at][k] = min(max(found[at].diameters_mm[k], wanted) - wanted, 63)
-      below = i32(found[at].low[k].count_ones())
-      is_above = allowed[at][k] >= below
-      bits[at][k] = if is_above { found[at].high[k] } else { found[at].low[k] }
-      positions[at][k] = if is_above { 32 } else { 0 }
-      left[at][k] = if is_above { allowed[at][k] - below } else { allowed[at][k] }
+      to_pass = allowed[at][k].saturating_sub(words.fallen[k])
+      below = u32(words.low[k].count_ones())
+      is_above = to_pass >= below
+      bits[at][k] = if is_above { words.high[k] } else { words.low[k] }
+      within[at][k] = if is_above { 32 } else { 0 }
+      left[at][k] = if is_above { to_pass - below } else { to_pass }
     }
   }
 
-  for at in 0..batch_size { halve(edit bits[at], edit left[at], edit positions[at], 16) }
-  for at in 0..batch_size { halve(edit bits[at], edit left[at], edit positions[at], 8) }
-  for at in 0..batch_size { halve(edit bits[at], edit left[at], edit positions[at], 4) }
+  for at in 0..batch_size { halve(edit bits[at], edit left[at], edit within[at], 16) }
+  for at in 0..batch_size { halve(edit bits[at], edit left[at], edit within[at], 8) }
+  for at in 0..batch_size { halve(edit bits[at], edit left[at], edit within[at], 4) }
 
-  var counts = [[Point(0); group_size]; batch_size]
+  var positions: [Positions; batch_size] = [[0; group_size]; batch_size]
   for at in 0..batch_size {
     for k in 0..group_size {
       in_nibble = (ones_in_nibble[Int(bits[at][k] & 15)] >> Int(2 * (left[at][k] & 3))) & 3
-      reached = found[at].points[k] + (positions[at][k] | i32(in_nibble))
-
-      // Only a stem whose butt is too thin has no word that's thick enough.
-      is_thick = found[at].diameters_mm[k] >= batch_mm[at]
-      counts[at][k] = max(reached - (if is_thick { allowed[at][k] } else { reached }), 0)
+      positions[at][k] = 64 * found[at].indexes[k] + (within[at][k] | i32(in_nibble))
     }
   }
 
-  counts
+  positions
 }
 
 // Moves to the upper of two parts of this width, if the lower has no more 1s than are left to pass.
-inline fn halve(edit bits: Halves, edit left: Bits, edit positions: Bits, width: Bit) {
+inline fn halve(edit bits: Halves, edit left: Halves, edit positions: Bits, width: Bit) {
   require width <= 16
 
   for k in 0..group_size {
-    below = i32((bits[k] & ((u32(1) << width) - 1)).count_ones())
+    below = u32((bits[k] & ((u32(1) << width) - 1)).count_ones())
     is_above = left[k] >= below
     bits[k] = if is_above { bits[k] >> width } else { bits[k] }
     positions[k] = if is_above { positions[k] | width } else { positions[k] }

@@ -80,7 +80,7 @@ pub fn Stand.total(self, list: [Price]) -> Yield {
 
   var value = i128(0), log_counts = List<Size>()
   for row, price in list {
-    count = counts_by_part.sum(counts => counts[row])
+    count = counts_by_part.sum(counts => counts[list.size - row])
     log_counts.push(count)
     value += i128(count) * price.value
   }
@@ -88,14 +88,14 @@ pub fn Stand.total(self, list: [Price]) -> Yield {
   Yield { value, log_counts }
 }
 
-// Returns how many logs of each row the sections in from..to give.
+// Returns how many logs with each tag the sections in from..to give.
 fn Stand.count_logs(self, planner: Planner, row_count: Size, from: Size, to: Size) -> List<Size> {
-  // The extra count is for lanes that have no log.
+  // Stems that are alike get the same logs, so each lane has its own counts to avoid waiting.
   var counts = List.filled(row_count + 1, [0; group_size]), scratch = planner.scratch()
   for number in from..to {
     planner.choose(@store, number, edit scratch, (slots, picks) => {
-      for rows in picks {
-        for lane in 0..min(slots.size, group_size) { counts[rows[lane]][lane] += 1 }
+      for tags in picks {
+        for lane in 0..min(slots.size, group_size) { counts[tags[lane]][lane] += 1 }
       }
     })
   }

@@ -43,9 +43,9 @@ pub fn Batch.fill(
     @rows.grow_to(count + slots.size * picks.size, 0)
     for lane, slot in slots {
       from = count
-      for rows in picks {
-        @rows[count] = rows[lane]
-        count += Int(rows[lane] < list.size)
+      for tags in picks {
+        @rows[count] = list.size - tags[lane]
+        count += Int(tags[lane] != 0)
       }
 
       @row_ranges[slot] = Range { from, to: count }

@@ -16,7 +16,8 @@ const past_every_top: Points = [max_steps + 64; group_size]
 
 type Keys = [Key; group_size]
 
-// For each stem, a row of the price list, or the number of rows where there's no log.
+// A log of each stem, as its tag. That's the number of rows in the price list from its own to the
+// end, or 0 where there's no log.
 pub type Picks = [Size; group_size]
 
 // The zones that a block's first cell has in its thickest lane, and its last in its thinnest.
@@ -68,9 +69,9 @@ pub fn GroupSearch.choose(edit self, tables: Tables, section: Section, slots: [u
 
   unsettled = crowded | walk_back(tables, @band_starts, @keys, slots.size, edit @picks)
   if unsettled != 0 {
-    for edit rows in @picks {
+    for edit tags in @picks {
       for k in 0..group_size {
-        rows[k] = if (unsettled >> k) & 1 == 1 { tables.logs[0].row } else { rows[k] }
+        tags[k] = if (unsettled >> k) & 1 == 1 { 0 } else { tags[k] }
       }
     }
   }
@@ -235,7 +236,7 @@ inline fn enter_zone(edit digits: [u32; group_size], zone: Int, starts: Row, cel
 
 // A key may have been carried up from where its log ended, so the log is slid up as far as its
 // diameter allows. Returns a mask of the lanes where one is still too thick, so that its plan can't
-// be cut. The stems take turns, so that none waits for its own loads.
+// be cut.
 fn walk_back(
   tables: Tables,
   band_starts: [Points],
@@ -246,36 +247,54 @@ fn walk_back(
   require 0 < lanes <= group_size
 
   hint.no_inline()
-  divider = tables.divider
-  tag_mask = tables.tag_mask
-  logs = tables.logs[..]
-  var points = [u16(0); group_size], tags = [u32(0); group_size], any_tag = u32(0), too_thick = 0
-  for k in 0..lanes {
-    points[k] = u16(max(band_starts[tables.min_tops_mm.size][k] - 1, 0))
-    tags[k] = u32(keys[divider.cell_of(points[k])][k] & tag_mask)
-    any_tag |= tags[k]
+  if tables.divider.stride == 1 {
+    walk(tables, band_starts, keys, lanes, edit picks, has_cells: false)
+  } else {
+    walk(tables, band_starts, keys, lanes, edit picks, has_cells: true)
+  }
+}
+
+// The stems take turns, so that none waits for its own loads. This is quicker than gathering them
+// into vectors, which a fixed count of lanes would have the compiler do.
+inline fn walk(
+  tables: Tables,
+  band_starts: [Points],
+  keys: [Row],
+  lanes: Int,
+  edit picks: List<Picks>,
+  has_cells: Bool,
+) -> u16 {
+  require 0 < lanes <= group_size
+
+  (divider, tag_mask, logs) = (tables.divider, tables.tag_mask, tables.logs[..])
+  var points = [0; group_size], too_thick = u16(0)
+  for k in 0..group_size {
+    points[k] = max(band_starts[tables.min_tops_mm.size][k] - 1, 0)
   }
 
-  while any_tag != 0 {
+  loop {
     picks.push([0; group_size])
-    edit rows = picks[picks.size - 1]
-    any_tag = 0
+    edit tags = picks[picks.size - 1]
+    var any_tag = 0
+    for k in 0..lanes {
+      cell = if has_cells { Int(divider.cell_of(i32(points[k]))) } else { points[k] }
+      tags[k] = keys[cell][k] & tag_mask
+      any_tag |= tags[k]
+    }
+
+    if any_tag == 0 { break }
     for k in 0..lanes {
       log = logs[tags[k]]
-      rows[k] = log.row
-      top = min(Int(points[k]), Int(band_starts[log.to][k]) - 1)
-      if top < band_starts[log.from][k] {
+      top = min(points[k], band_starts[log.to][k] - 1)
+      if has_cells and top < band_starts[log.from][k] {
         hint.cold_path()
-        too_thick |= 1 << k
+        too_thick |= u16(1) << k
       }
 
-      point = top - log.steps
-      points[k] = u16(point)
-      tag = u32(keys[(point * divider.multiplier) >> divider.shift][k] & tag_mask)
-      tags[k] = tag
-      any_tag |= tag
+      points[k] = top - log.steps
     }
   }
 
-  u16(too_thick)
+  picks.pop()
+  too_thick
 }

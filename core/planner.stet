@@ -48,7 +48,7 @@ pub fn Planner.choose(
   for slot in left {
     search.choose(section.staircase(slot), edit rows)
     picks.grow_to(rows.size, [0; group_size])
-    for depth, row in rows { picks[depth][0] = row }
+    for depth, row in rows { picks[depth][0] = @bands.spans.size - row }
     visit([slot], picks[..rows.size])
   }
 

@@ -14,7 +14,9 @@ fn rows_by_stem(stems: [List<u16>], list: [Price], step_cm: u16) -> (List<List<S
   planner.choose(store, 0, edit scratch, (places, picks) => {
     if places.size > 1 and not picks.is_empty() { grouped += places.size }
     for lane, place in places {
-      found[place].extend(picks.map(rows => rows[lane]).filter(row => row < list.size))
+      found[place].extend(
+        picks.map(tags => Size(list.size - tags[lane])).filter(row => row < list.size)
+      )
     }
   })
 

@@ -23,7 +23,7 @@ pub type Key = i32 where -key_limit <= it < key_limit
 pub data Line { cells: u16 where it >= block_size, keys_at: u32 }
 
 // What's needed to walk back over a log, which has to end in one of the bands in from..to.
-pub data Log { row: Size, steps: u16, from: u32, to: u32 }
+pub data Log { steps: u16, from: u32, to: u32 }
 
 // Divides a grid point by the stride, with a multiplication that vectors can do.
 pub data Divider {
@@ -133,18 +133,11 @@ fn logs_by_tag(bands: Bands, stride: Stride) -> List<Log> {
   var offered = List<Offer?>.filled(bands.spans.size, none)
   for offer in bands.offers { offered[offer.row] = offer }
 
-  var logs: List<Log> = [
-    Log { row: bands.spans.size, steps: 0, from: 0, to: u32(bands.size() + 1) },
-  ]
+  var logs: List<Log> = [Log { steps: 0, from: 0, to: u32(bands.size() + 1) }]
   for row, span in reverse bands.spans {
     is_doubtful = stride > 1 and offered[row] is some(offer) and zones.is_ever_matched(bands, offer)
     to = u32(span.last_band) + 1
-    logs.push(Log {
-      row,
-      steps: span.steps,
-      from: if is_doubtful { to } else { span.first_band },
-      to,
-    })
+    logs.push(Log { steps: span.steps, from: if is_doubtful { to } else { span.first_band }, to })
   }
 
   logs

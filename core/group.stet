@@ -13,7 +13,7 @@ const max_words = 496
 pub const max_steps = 64 * max_words
 
 // How many diameters are looked for at once.
-const batch_size = 2
+const batch_size = 3
 
 // A number for each stem.
 pub type Row = [i32; group_size]

@@ -28,11 +28,42 @@ pub simd fn write(readings: [u16], edit out: List<u64>) {
   simd512.enable()
   start = out.size
   out.grow_by((readings.size + readings[0]) / 64 + 2, 0)
-  edit words = out[start..]
+  top_mm = if readings.size <= chunk_size {
+    write_singly(readings, edit out[start..])
+  } else {
+    write_in_chunks(readings, edit out[start..])
+  }
 
-  // A chunk is smoothed while the one before it is written, since each is a long chain of steps.
+  // This takes off the steps along that pad the last chunk.
+  bit_count = readings.size - 1 + readings[0] - top_mm
+  out[start + (bit_count >> 6)] &= (u64(1) << (bit_count & 63)) - 1
+  out.truncate(start + bit_count.ceil_div(64))
+}
+
+// Returns the thinnest reading. Each pass stores the word so far, so that there's no branch to
+// mispredict where one fills up.
+inline fn write_singly(readings: [u16], edit words: [u64]) -> u16 {
+  require readings.size > 0
+
+  var thinnest = readings[0], word = u64(0), word_index = 0
+  for steps_before, reading in readings[1..] {
+    thinnest = min(thinnest, reading)
+    bit = steps_before + readings[0] - thinnest
+    word = (if bit >> 6 == word_index { word } else { 0 }) | (u64(1) << (bit & 63))
+    word_index = bit >> 6
+    words[word_index] = word
+  }
+
+  thinnest
+}
+
+// Returns the thinnest reading. A chunk is smoothed while the one before it is written, since each
+// is a long chain of steps.
+inline fn write_in_chunks(readings: [u16], edit words: [u64]) -> u16 {
+  require readings.size > chunk_size
+
   var bits = BitWriter {}, thinnest = [readings[0]; chunk_size], at = 1 + chunk_size
-  var falls = falls_in(padded_chunk(readings, 1), edit thinnest)
+  var falls = falls_in(chunk_at(readings, 1), edit thinnest)
   while at + chunk_size <= readings.size {
     next = falls_in(chunk_at(readings, at), edit thinnest)
     bits.put_chunk(edit words, falls)
@@ -44,11 +75,7 @@ pub simd fn write(readings: [u16], edit out: List<u64>) {
   bits.put_chunk(edit words, falls)
   bits.put_chunk(edit words, last)
   words[bits.index] = bits.word
-
-  // The padding's steps along are taken off again.
-  bit_count = readings.size - 1 + readings[0] - thinnest[0]
-  words[bit_count >> 6] &= (u64(1) << (bit_count & 63)) - 1
-  out.truncate(start + bit_count.ceil_div(64))
+  thinnest[0]
 }
 
 inline fn chunk_at(readings: [u16], at: Size) -> Chunk {
@@ -61,14 +88,9 @@ inline fn chunk_at(readings: [u16], at: Size) -> Chunk {
 
 // The same, but the last reading is repeated as often as it takes.
 inline fn padded_chunk(readings: [u16], at: Size) -> Chunk {
-  require readings.size > 0
+  require readings.size >= chunk_size
 
-  var chunk = [readings[readings.size - 1]; chunk_size]
-  if readings.size < chunk_size {
-    for index in at..readings.size { chunk[index - at] = readings[index] }
-    return chunk
-  }
-
+  var chunk = [u16(0); chunk_size]
   from = min(at, readings.size - chunk_size)
   whole = chunk_at(readings, from)
   skipped = u16(min(at - from, chunk_size))
@@ -100,7 +122,6 @@ inline fn look_down(chunk: Chunk, distance: Size) -> Chunk {
 // The word that's being filled, where it goes, and how many of its bits are used.
 type BitWriter { index: Size = 0, word: u64 = 0, used: Int where 0 <= it < 64 = 0 }
 
-// Each call stores the word so far, so that there's no branch to mispredict where one fills up.
 inline fn BitWriter.put(edit self, edit words: [u64], bits: u64, count: Int) {
   require 0 <= count <= 64
 

@@ -5,7 +5,6 @@
 // Every lane is at the same cell, but each is in its own zone. So for each length of log, a vector
 // holds its keys in 16 zones in a row, and a shuffle gives each lane the key for its zone.
 
-import hint
 import masks
 import cpu/simd512
 import ./group { Group, Point, Points, Row, group_size, highest, lowest, max_steps }
@@ -236,8 +235,8 @@ inline fn enter_zone(edit digits: [u32; group_size], zone: Int, starts: Row, cel
 
 // A key may have been carried up from where its log ended, so the log is slid up as far as its
 // diameter allows. Returns a mask of the lanes where one is still too thick, so that its plan can't
-// be cut.
-fn walk_back(
+// be cut. It's `simd` only so that it isn't inlined, which would leave it short of registers.
+simd fn walk_back(
   tables: Tables,
   band_starts: [Points],
   keys: [Row],
@@ -246,7 +245,6 @@ fn walk_back(
 ) -> u16 {
   require 0 < lanes <= group_size
 
-  hint.no_inline()
   if tables.divider.stride == 1 {
     walk(tables, band_starts, keys, lanes, edit picks, has_cells: false)
   } else {
@@ -286,11 +284,7 @@ inline fn walk(
     for k in 0..lanes {
       log = logs[tags[k]]
       top = min(points[k], band_starts[log.to][k] - 1)
-      if has_cells and top < band_starts[log.from][k] {
-        hint.cold_path()
-        too_thick |= u16(1) << k
-      }
-
+      if has_cells and top < band_starts[log.from][k] { too_thick |= u16(1) << k }
       points[k] = top - log.steps
     }
   }

@@ -1,15 +1,15 @@
-// Runs a million stems through a built program. Ordinary tests run parallel loops in order, so only
-// this one totals a stand on several threads.
+// Runs a million stems through a built program, and then a finely measured harvest. Ordinary tests
+// run parallel loops in order, so only this one works on a stand with several threads.
 import random
-import stems { Price, Stand }
+import stems { Price, Stand, StepCm }
+import ../bench/harvest
 import ../demo/forest
 
-const stem_count = 1_000_000
 const checked_every = 1000
-const step_cm = 10
+const compared_every = 97
 
 // Tries every row of the list at every point, straight from the readings.
-fn plain_value(readings: [u16], list: [Price]) -> Int {
+fn plain_value(readings: [u16], list: [Price], step_cm: StepCm) -> Int {
   var best = List.filled(readings.size, 0), top_mm = readings[0]
   for end in 1..readings.size {
     top_mm = min(top_mm, readings[end])
@@ -31,8 +31,12 @@ fn check_list(stand: Stand, samples: [List<u16>], list: [Price]) {
     value += plan.value
     for cut in plan.cuts { log_counts[cut.row] += 1 }
     if index % checked_every == 0
-        and plan.value != plain_value(samples[index / checked_every], list) {
+        and plan.value != plain_value(samples[index / checked_every], list, stand.step_cm) {
       panic("stem {index}'s plan isn't the best")
+    }
+
+    if index % compared_every == 0 and stand.stem(index)?.best_cuts(list) != plan {
+      panic("stem {index}'s plan in its stand isn't the one that it gets alone")
     }
   })
 
@@ -42,15 +46,21 @@ fn check_list(stand: Stand, samples: [List<u16>], list: [Price]) {
   }
 }
 
-fn main() {
-  var stand = Stand.new(step_cm), samples = List<List<u16>>(), rng = random.new(7)
-  for index in 0..stem_count {
-    readings = forest.readings(edit rng, step_cm)
+// Returns a stand that has been saved and loaded, and the readings of the stems to check.
+fn grown(step_cm: StepCm, size: Int, next: fn() -> List<u16>) -> (Stand, List<List<u16>>) {
+  var stand = Stand.new(step_cm), samples = List<List<u16>>()
+  for index in 0..size {
+    readings = next()
     stand.add(readings)
     if index % checked_every == 0 { samples.push(readings) }
   }
 
-  loaded = Stand.from_bytes(stand.to_bytes())
+  (Stand.from_bytes(stand.to_bytes()), samples)
+}
+
+fn main() {
+  var rng = random.new(7)
+  (loaded, samples) = grown(10, 1_000_000, () => forest.readings(edit rng, 10))
   list = forest.price_list(5)
   check_list(loaded, samples, list)
 
@@ -61,4 +71,8 @@ fn main() {
     samples,
     list.map(price => Price { ..price, value: price.value * 30_000 }) + [offcut],
   )
+
+  // These lists are searched on a stride of 5, and some pay more for a thinner log.
+  (fine, fine_samples) = grown(2, 60_000, () => harvest.readings(edit rng, 2))
+  for _ in 0..4 { check_list(fine, fine_samples, harvest.price_list(edit rng)) }
 }

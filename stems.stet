@@ -17,7 +17,7 @@ import ./core/search { Search }
 import ./core/staircase { Staircase }
 import ./core/store { Store }
 
-// Each part of a stand that's totaled on a core of its own has to copy the search first.
+// Each part of a stand that's totaled on a core of its own needs its own scratch space.
 const max_parts = 128
 
 // `each_plan` holds the plans of this many sections at once.

@@ -61,14 +61,14 @@ pub fn Store.from_records(bytes: [u8]) -> Store fails Impossible {
     (stems.sort_into(edit part), stems.lengths.max() else 0)
   })
 
-  var index = Index {}, max_length = open.lengths.max() else 0
-  for (section_index, longest) in sections {
-    index.extend(section_index)
+  var indexes = List<Index>(), max_length = open.lengths.max() else 0
+  for (index, longest) in take sections {
+    indexes.push(index)
     max_length = max(max_length, longest)
   }
 
   size = boundaries[last].stem + open.starts.size
-  Store { words, index, boundaries, open, size, max_length }
+  Store { words, indexes, boundaries, open, size, max_length }
 }
 
 // Returns each section's boundary and first byte. Only the records' sizes say where each starts, so

@@ -21,15 +21,15 @@ type Open {
   lengths: List<Size> = [],
 }
 
-// The butts, and where the words start in their section, are by slot. The slots are by place.
-type Index { butts_mm: List<u16> = [], starts: List<u16> = [], slots: List<u16> = [] }
+// A full section's butts and the starts of its stems' words, by slot, and its slots by place.
+type Index { butts_mm: List<u16>, starts: List<u16>, slots: List<u16> }
 
 // A section's first stem and first word.
 data Boundary { stem: Size, word: Size }
 
 pub type Store {
   words: List<u64> = [],
-  index: Index = Index {},
+  indexes: List<Index> = [],
 
   // The last boundary is the open section's.
   boundaries: List<Boundary> = [Boundary { stem: 0, word: 0 }],
@@ -59,7 +59,7 @@ pub fn Store.add(edit self, readings: [u16]) {
   if is_full(@open.starts.size, @open.words.size) {
     start = @words.size
     @words.grow_by(@open.words.size, 0)
-    @index.extend(@open.sort_into(edit @words[start..]))
+    @indexes.push(@open.sort_into(edit @words[start..]))
     @boundaries.push(Boundary { stem: @size, word: @words.size })
     @open.clear()
   }
@@ -100,22 +100,17 @@ fn Open.clear(edit self) {
   @lengths.clear()
 }
 
-fn Index.extend(edit self, more: Index) {
-  @butts_mm.extend(more.butts_mm)
-  @starts.extend(more.starts)
-  @slots.extend(more.slots)
-}
-
 pub fn Store.section_count(self) -> Size { @boundaries.size }
 
 pub fn Store.section(self, number: Int) -> Section {
   from = @boundaries[number]
   to = @boundaries.get(number + 1) else return @open.section(from.stem)
+  index = @indexes[number]
   Section {
     first_stem: from.stem,
-    butts_mm: @index.butts_mm[from.stem..to.stem],
-    starts: @index.starts[from.stem..to.stem],
-    slots: @index.slots[from.stem..to.stem],
+    butts_mm: index.butts_mm,
+    starts: index.starts,
+    slots: index.slots,
     words: @words[from.word..to.word],
   }
 }

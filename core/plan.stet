@@ -30,6 +30,7 @@ pub fn lay_out(stairs: Staircase, step_cm: u16, list: [Price], rows: [Size], edi
   cuts.clear()
   for row in reverse rows {
     invariant end >= 0 and (cuts.is_empty() or cuts[cuts.size - 1].end_cm == end * step_cm)
+    invariant gauge.is_below(stairs, end + 1)
     invariant value == cuts.sum(cut => list[cut.row].value)
 
     price = list[row]

@@ -6,6 +6,8 @@
 
 part proofs/staircase
 
+import ./taper
+
 // The words are borrowed, usually from a list that holds a whole stand's.
 pub data Staircase { butt_mm: u16, words: [u64] }
 
@@ -51,6 +53,12 @@ pub spec fn Staircase.diameter(self, point: Int) -> Int {
 pub spec fn Staircase.is_thick_for(self, diameter_mm: Int, count: Int) -> Bool {
   0 <= count <= @top() + 1
     and every point in 0..@top() + 1 { (point < count) == (@diameter(point) >= diameter_mm) }
+}
+
+// Whether this is the staircase of some readings: each diameter is the thinnest reading so far.
+pub spec fn Staircase.holds(self, readings: [u16]) -> Bool {
+  @top() == readings.size - 1
+    and every point in 0..readings.size { @diameter(point) == taper.thinnest(readings, point) }
 }
 
 // Returns the number of steps along, which is also the number of the last grid point.

@@ -1,5 +1,4 @@
 import ./encode
-import ./taper
 
 fn words_of(profile: [u16]) -> List<u64> {
   var words = List<u64>()

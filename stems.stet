@@ -28,7 +28,7 @@ pub type Plan = plan.Plan
 pub type Cut = plan.Cut
 
 // The distance between two readings, which is the spacing of the measuring grid.
-pub type StepCm = u16 where it > 0
+pub type StepCm = prices.StepCm
 
 // Any number of stems that were measured on the same grid.
 pub type Stand { pub readonly step_cm: StepCm, store: Store }
@@ -120,17 +120,29 @@ pub fn Stand.each_plan<E>(self, list: [Price], visit: fn(Size, Plan) fails E) fa
 }
 
 // Returns the distance from the butt to the last reading.
-pub fn Stem.length_cm(self) -> Int { @stairs.length() * @step_cm }
+pub fn Stem.length_cm(self) -> Int {
+  claim result == @stairs.top() * @step_cm
+
+  @stairs.length() * @step_cm
+}
 
 // Returns the stored diameter at a length, or none if that's off the stem. Between two readings
 // it's the upper one's, since nothing says that the stem is any thicker there.
 pub fn Stem.diameter_at(self, length_cm: Int) -> u16? {
+  claim (result is not none) == (0 <= length_cm <= @stairs.top() * @step_cm)
+  claim if result is some(mm) { mm == @stairs.diameter(length_cm.ceil_div(@step_cm)) }
+
   if length_cm < 0 { none } else { @stairs.diameter_at(length_cm.ceil_div(@step_cm)) }
 }
 
 // Returns the greatest length at which the stem is still this thick, or none if even its butt
 // isn't.
 pub fn Stem.length_at(self, diameter_mm: Int) -> Int? {
+  claim (result is none) == (@stairs.diameter(0) < diameter_mm)
+  claim if result is some(cm) {
+    cm % @step_cm == 0 and @stairs.is_thick_for(diameter_mm, cm / @step_cm + 1)
+  }
+
   points = @stairs.points_at_least(diameter_mm)
   if points == 0 { none } else { (points - 1) * @step_cm }
 }
@@ -139,6 +151,7 @@ pub fn Stem.length_at(self, diameter_mm: Int) -> Int? {
 pub fn Stem.best_cuts(self, list: [Price]) -> Plan {
   claim every i in 1..result.cuts.size { result.cuts[i - 1].end_cm <= result.cuts[i].start_cm }
   claim every cut in result.cuts { plan.is_salable(cut, list) }
+  claim every cut in result.cuts { plan.is_on_stem(cut, @stairs, @step_cm) }
   claim result.value == result.cuts.sum(cut => list[cut.row].value)
 
   var search = Search.new(prices.bands(list, @step_cm), @stairs.length()), rows = List<Size>()

@@ -132,6 +132,17 @@ test "a plan is sound and the best, for any numbers at all" (
   expect_sound_and_best(plan_for(readings, list, step_cm), readings, list, step_cm)
 }
 
+test "a stem that gives thousands of logs loses none, alone or in a stand" {
+  readings = List.filled_by(20_001, point => u16(290 - point / 100))
+  list = [Price { ..saw_log, length_cm: each(1, 8) }, Price { ..pulpwood, length_cm: 9 }]
+  stand = stand_of(1, [readings])
+  alone = stand.known_stem(0).best_cuts(list)
+  expect alone.cuts.size > 2000
+  expect_sound_and_best(alone, readings, list, 1)
+  stand.each_plan(list, (_, found) => { expect found == alone })
+  expect stand.total(list).log_counts.sum() == alone.cuts.size
+}
+
 test "a stand's total, worked by hand" {
   stand = stand_of(100, [[260, 240, 220, 200, 180, 160], [150, 140, 130, 120, 110], [90, 80, 70]])
   expect stand.total([saw_log, pulpwood]) == Yield { value: 1200, log_counts: [1, 3] }

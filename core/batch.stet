@@ -3,7 +3,7 @@
 
 import ./plan { Cut, Plan }
 import ./planner { Planner, Scratch }
-import ./prices { Price }
+import ./prices { Price, StepCm }
 import ./store { Store }
 
 data Range { from: Size = 0, to: Size = 0 }
@@ -30,12 +30,10 @@ pub fn Batch.fill(
   edit self,
   planner: Planner,
   list: [Price],
-  step_cm: u16,
+  step_cm: StepCm,
   store: Store,
   number: Int,
 ) {
-  require step_cm > 0
-
   section = store.section(number)
   @row_ranges.grow_to(section.size(), Range {})
   var count = 0

@@ -1,6 +1,6 @@
 // Says where on a stem to cut the logs that the search chose.
 
-import ./prices { Price }
+import ./prices { Price, StepCm }
 import ./staircase { Gauge, Staircase }
 
 // One log. Its row is its price's position in the list, and top_mm is the stored diameter at
@@ -18,20 +18,72 @@ pub spec fn is_salable(cut: Cut, list: [Price]) -> Bool {
     and list[cut.row].min_top_mm <= cut.top_mm <= list[cut.row].max_top_mm
 }
 
+// Whether a cut starts and ends at grid points of the stem, and has the diameter that's stored
+// there.
+pub spec fn is_on_stem(cut: Cut, stairs: Staircase, step_cm: StepCm) -> Bool {
+  cut.start_cm % step_cm == 0
+    and cut.end_cm % step_cm == 0
+    and 0 <= cut.end_cm / step_cm <= stairs.top()
+    and cut.top_mm == stairs.diameter(cut.end_cm / step_cm)
+}
+
+// Whether a cut takes no more wood than its row needs, and only starts above the free wood if the
+// log would be too thick one step lower.
+pub spec fn is_snug(
+  cut: Cut,
+  free_from_cm: Int,
+  stairs: Staircase,
+  step_cm: StepCm,
+  price: Price,
+) -> Bool {
+  cut.end_cm - cut.start_cm == price.span(step_cm) * step_cm
+    and (cut.start_cm == free_from_cm
+      or stairs.diameter(cut.end_cm / step_cm - 1) > price.max_top_mm)
+}
+
+// Whether these logs, from the butt up, can all be cut from the stem and sold.
+pub spec fn are_sound(cuts: [Cut], stairs: Staircase, step_cm: StepCm, list: [Price]) -> Bool {
+  (every i in 1..cuts.size { cuts[i - 1].end_cm <= cuts[i].start_cm })
+    and every cut in cuts { is_salable(cut, list) and is_on_stem(cut, stairs, step_cm) }
+}
+
+// Whether a plan is sound and worth what it says, and its logs lie as near the butt as they can.
+pub spec fn is_laid_out(plan: Plan, stairs: Staircase, step_cm: StepCm, list: [Price]) -> Bool {
+  are_sound(plan.cuts, stairs, step_cm, list)
+    and plan.value == plan.cuts.sum(cut => value_of(list, cut.row))
+    and every i, cut in plan.cuts {
+      is_snug(cut, if i == 0 { 0 } else { plan.cuts[i - 1].end_cm }, stairs, step_cm, list[cut.row])
+    }
+}
+
+pub spec fn value_of(list: [Price], row: Int) -> Int {
+  if 0 <= row < list.size { list[row].value } else { 0 }
+}
+
 // Replaces a plan with one that puts each log as near the butt as it can go, so wood is only
 // skipped where it's too thick to sell. The rows run from the top down, as the search gives them.
-pub fn lay_out(stairs: Staircase, step_cm: u16, list: [Price], rows: [Size], edit plan: Plan) {
-  require step_cm > 0
-  claim every i in 1..plan.cuts.size { plan.cuts[i - 1].end_cm <= plan.cuts[i].start_cm }
-  claim every cut in plan.cuts { is_salable(cut, list) }
-  claim plan.value == plan.cuts.sum(cut => list[cut.row].value)
+pub fn lay_out(stairs: Staircase, step_cm: StepCm, list: [Price], rows: [Size], edit plan: Plan) {
+  claim is_laid_out(plan, stairs, step_cm, list)
+
+  // Every log that was chosen is cut, and no other.
+  claim plan.cuts.size == rows.size
+  claim every i, cut in plan.cuts { cut.row == rows[rows.size - 1 - i] }
+  claim plan.value == rows.sum(row => value_of(list, row))
 
   var cuts = plan.cuts.take(), value = 0, end = 0, gauge = Gauge.new()
   cuts.clear()
-  for row in reverse rows {
-    invariant end >= 0 and (cuts.is_empty() or cuts[cuts.size - 1].end_cm == end * step_cm)
+  for left, row in reverse rows {
+    invariant end >= 0
+      and end * step_cm == if cuts.is_empty() { 0 } else { cuts[cuts.size - 1].end_cm }
     invariant gauge.is_below(stairs, end + 1)
-    invariant value == cuts.sum(cut => list[cut.row].value)
+    invariant cuts.size == rows.size - left
+    invariant every i, cut in cuts { cut.row == rows[rows.size - 1 - i] }
+    invariant value == rows[left..].sum(each => value_of(list, each))
+    invariant value == cuts.sum(cut => value_of(list, cut.row))
+    invariant are_sound(cuts, stairs, step_cm, list)
+    invariant every i, cut in cuts {
+      is_snug(cut, if i == 0 { 0 } else { cuts[i - 1].end_cm }, stairs, step_cm, list[cut.row])
+    }
 
     price = list[row]
     steps = price.steps(step_cm)
@@ -48,11 +100,17 @@ pub fn lay_out(stairs: Staircase, step_cm: u16, list: [Price], rows: [Size], edi
       panic("the search chose a log of the wrong diameter")
     }
 
+    proof on_the_grid(end, step_cm)
+    proof on_the_grid(end - steps, step_cm)
     cuts.push(Cut { row, start_cm: (end - steps) * step_cm, end_cm: end * step_cm, top_mm })
     value += price.value
   }
 
   plan = Plan { cuts, value }
+}
+
+proof fn on_the_grid(point: Int, step_cm: StepCm) {
+  claim (point * step_cm) % step_cm == 0 and (point * step_cm) / step_cm == point
 }
 
 fn off_the_stem() -> never { panic("the search chose a log that's off the stem") }

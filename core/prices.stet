@@ -6,6 +6,9 @@ import ./ranks { Ranks }
 // The most cells in the table of bands and lengths. A list that needs more takes several passes.
 const max_table_size = 2048
 
+// The distance between two readings, which is the spacing of the measuring grid.
+pub type StepCm = u16 where it > 0
+
 // One row of a price list: what's paid for a log of this length, if the diameter at its top is
 // within these limits. The value is in any whole unit, such as cents.
 pub data Price {
@@ -15,9 +18,20 @@ pub data Price {
   value: u32,
 } where min_top_mm <= max_top_mm
 
-// Returns the grid steps that a log takes up. It's rounded up, since a log mustn't be short.
-pub fn Price.steps(self, step_cm: u16) -> u16 {
-  require step_cm > 0
+// The grid steps that a log takes up. It's rounded up, since a log mustn't be short.
+pub spec fn Price.span(self, step_cm: StepCm) -> Int {
+  opaque
+
+  claim 1 <= result <= @length_cm
+  claim result * step_cm >= @length_cm and (result - 1) * step_cm < @length_cm
+
+  (@length_cm + step_cm - 1) / step_cm
+}
+
+pub spec fn Price.accepts(self, top_mm: Int) -> Bool { @min_top_mm <= top_mm <= @max_top_mm }
+
+pub fn Price.steps(self, step_cm: StepCm) -> u16 {
+  claim result == @span(step_cm)
   claim result * step_cm >= @length_cm and (result - 1) * step_cm < @length_cm
 
   @length_cm.ceil_div(step_cm)
@@ -62,9 +76,7 @@ pub fn Bands.value_limit(self, length: Size) -> i128 {
   i128(richest.value) * length / richest.steps + most_paid
 }
 
-pub fn bands(list: [Price], step_cm: u16) -> Bands {
-  require step_cm > 0
-
+pub fn bands(list: [Price], step_cm: StepCm) -> Bands {
   // A row with no maximum has no second limit, so it gives its first twice.
   var limits_mm = List.filled(2 * list.size, u16(0)), steps = List.filled(list.size, u16(0))
   for row, price in list {

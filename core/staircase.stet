@@ -49,6 +49,15 @@ pub spec fn Staircase.diameter(self, point: Int) -> Int {
   max(@butt_mm - max(bits_to(@words, point, 64 * @words.size) - max(point, 0), 0), 0)
 }
 
+// How many points are at least this thick.
+pub spec fn Staircase.thick_points(self, diameter_mm: Int) -> Int {
+  opaque
+
+  claim 0 <= result <= @top() + 1
+
+  range_list(0, @top() + 1).count(point => @diameter(point) >= diameter_mm)
+}
+
 // Whether the points that are at least this thick are exactly the first `count`.
 pub spec fn Staircase.is_thick_for(self, diameter_mm: Int, count: Int) -> Bool {
   0 <= count <= @top() + 1
@@ -127,8 +136,9 @@ pub inline fn Gauge.diameter_at(edit self, stairs: Staircase, point: Int) -> u16
 
 // Returns how many grid points are at least this thick. They're the first ones, from the butt.
 pub fn Staircase.points_at_least(self, diameter_mm: Int) -> Size {
-  claim @is_thick_for(diameter_mm, result)
+  claim @is_thick_for(diameter_mm, result) and result == @thick_points(diameter_mm)
 
+  proof thick_points_come_first(self, diameter_mm)
   var climber = Climber {}
   climber.points_at_least(self, diameter_mm)
 }

@@ -232,3 +232,46 @@ pub proof fn never_widens(stairs: Staircase, lower: Int, upper: Int) {
     compare_with_bits(stairs, upper, bits_to(stairs.words, lower, 64 * stairs.words.size))
   }
 }
+
+proof fn count_thick(stairs: Staircase, diameter_mm: Int, size: Int) {
+  spec count = range_list(0, size).count(point => stairs.diameter(point) >= diameter_mm)
+
+  require 0 <= size <= stairs.top() + 1
+
+  claim every point in 0..size { (point < count) == (stairs.diameter(point) >= diameter_mm) }
+
+  decreases size
+
+  if size > 0 {
+    count_thick(stairs, diameter_mm, size - 1)
+    if size > 1 { never_widens(stairs, size - 2, size - 1) }
+  }
+}
+
+// The points that are at least so thick are the first ones, and only one count says which.
+pub proof fn thick_points_come_first(stairs: Staircase, diameter_mm: Int) {
+  claim stairs.is_thick_for(diameter_mm, stairs.thick_points(diameter_mm))
+  claim every count: Int {
+    if stairs.is_thick_for(diameter_mm, count) { count == stairs.thick_points(diameter_mm) }
+  }
+
+  count_thick(stairs, diameter_mm, stairs.top() + 1)
+  unfold stairs.thick_points(diameter_mm)
+  prove every count: Int {
+    if stairs.is_thick_for(diameter_mm, count) { count == stairs.thick_points(diameter_mm) }
+  } by {
+    first = min(count, stairs.thick_points(diameter_mm))
+    prove first > stairs.top() or (first < count) == (stairs.diameter(first) >= diameter_mm)
+  }
+}
+
+pub proof fn thinner_goes_further(stairs: Staircase, thinner_mm: Int, thicker_mm: Int) {
+  require thinner_mm <= thicker_mm
+  claim stairs.thick_points(thicker_mm) <= stairs.thick_points(thinner_mm)
+  claim thicker_mm <= stairs.butt_mm or stairs.thick_points(thicker_mm) == 0
+
+  thick_points_come_first(stairs, thinner_mm)
+  thick_points_come_first(stairs, thicker_mm)
+  last = stairs.thick_points(thicker_mm) - 1
+  prove last < 0 or stairs.diameter(last) >= thicker_mm
+}

@@ -197,6 +197,10 @@ test "visits stop at the first that fails" {
   expect visited == 3
 }
 
+fn Stand.is_like(self, other: Stand) -> Bool {
+  @step_cm == other.step_cm and store.are_alike(@store, other.store)
+}
+
 fn with_checksum(body: [u8]) -> List<u8> {
   var bytes = concat(["STEM", [1], body])
   bytes.put_le32(crc.crc32(0, bytes))
@@ -210,7 +214,7 @@ test "the saved format, worked by hand" {
 
 test "a saved stand loads as it was" (step_cm: StepCm, stems: List<(u16, List<u16>)>) {
   stand = stand_of(step_cm, stems.map(((butt, rest)) => [butt] + rest))
-  expect Stand.from_bytes(stand.to_bytes()) == stand
+  expect Stand.from_bytes(stand.to_bytes()).is_like(stand)
 }
 
 // The first stem's count of words takes two bytes, and the stems fill a section exactly or not.
@@ -225,7 +229,7 @@ test "a stand of several sections is saved record by record, and loads as it was
   }
 
   expect stand.to_bytes() == with_checksum(body)
-  expect Stand.from_bytes(with_checksum(body)) == stand
+  expect Stand.from_bytes(with_checksum(body)).is_like(stand)
 }
 
 test "a saved stand that's cut short, or has any bit flipped, is refused" {
@@ -282,6 +286,6 @@ test "any words that load make a stem that can be planned" (
     stem.diameter_at(100 * point) else panic("off the stem")
   })
 
-  expect stand_of(100, [readings]) == stand
+  expect stand_of(100, [readings]).is_like(stand)
   expect_sound_and_best(stem.best_cuts(list), readings, list, 100)
 }

@@ -4,9 +4,70 @@
 part of store
 
 import cursor
+import leb128
 import parallel
 
 pub data Impossible {}
+
+// The bytes before the words of the first record, or 0 if they're cut short.
+spec fn head_size(bytes: [u8]) -> Int {
+  if bytes.size < 2 or leb128.end(bytes[2..], 0) == 0 { 0 } else { 2 + leb128.end(bytes[2..], 0) }
+}
+
+// The size of the first record, or 0 if it's cut short.
+spec fn record_size(bytes: [u8]) -> Int {
+  claim 0 <= result <= bytes.size
+
+  if head_size(bytes) == 0 { return 0 }
+  size = head_size(bytes) + 8 * leb128.first(bytes[2..])
+  if size <= min(bytes.size, Size.max_items()) { size } else { 0 }
+}
+
+spec fn first_record(bytes: [u8]) -> Staircase {
+  require record_size(bytes) > 0
+
+  Staircase {
+    butt_mm: u16_at(bytes, 0),
+    words: words_in(bytes[head_size(bytes)..record_size(bytes)]),
+  }
+}
+
+spec fn u16_at(bytes: [u8], at: Int) -> u16 {
+  require 0 <= at <= bytes.size - 2
+
+  bytes[at..at + 2].load_le16(0)
+}
+
+spec fn words_in(bytes: [u8]) -> [u64] {
+  range_list(0, bytes.size / 8).map(index => word_at(bytes, 8 * index))
+}
+
+spec fn word_at(bytes: [u8], at: Int) -> u64 {
+  if 0 <= at <= bytes.size - 8 { bytes[at..at + 8].load_le64(0) } else { 0 }
+}
+
+// Whether the bytes are whole records, with nothing left over.
+pub spec fn are_records(bytes: [u8]) -> Bool {
+  decreases bytes.size
+
+  bytes.is_empty() or (record_size(bytes) > 0 and are_records(bytes[record_size(bytes)..]))
+}
+
+// The stems that some records describe.
+pub spec fn stems_in(bytes: [u8]) -> [Staircase] {
+  decreases bytes.size
+
+  if record_size(bytes) == 0 {
+    []
+  } else {
+    [first_record(bytes)] + stems_in(bytes[record_size(bytes)..])
+  }
+}
+
+// Whether these are the records of stems that `add` could have stored.
+pub spec fn can_load(bytes: [u8]) -> Bool {
+  are_records(bytes) and every stairs in stems_in(bytes) { stairs.is_proper() }
+}
 
 // Returns the records, with room for this many bytes before and after them.
 pub fn Store.to_records(self, before: Size, after: Size) -> List<u8> {
@@ -50,66 +111,149 @@ fn Section.save(self, edit out: [u8]) {
 }
 
 pub fn Store.from_records(bytes: [u8]) -> Store fails Impossible {
-  (boundaries, byte_starts) = find_sections(bytes)
-  last = boundaries.size - 1
-  open = read_section(bytes[byte_starts[last]..])
+  claim succeeds == can_load(bytes)
+  claim if succeeds { result.stems == stems_in(bytes) }
 
-  var words = List.filled(boundaries[last].word, u64(0))
-  word_starts = boundaries.map(boundary => Int(boundary.word))
-  sections = parallel.map_parts(edit words, word_starts, (number, edit part) => {
-    stems = read_section(bytes[byte_starts[number]..byte_starts[number + 1]])
-    (stems.sort_into(edit part), stems.lengths.max() else 0)
+  (first_stems, byte_starts) = find_sections(bytes)
+  last = first_stems.size - 1
+  proof piece_is_stretch(bytes, first_stems, byte_starts, last)
+  open = read_section(bytes[byte_starts[last]..])
+  proof has_all_words(open.section(0))
+  sections = parallel.filled_by(last, number => {
+    load_section(bytes[byte_starts[number]..byte_starts[number + 1]])
   })
 
-  var indexes = List<Index>(), max_length = open.lengths.max() else 0
-  for (index, longest) in take sections {
-    indexes.push(index)
+  prove every number in 0..last {
+    is_loaded(sections[number], bytes[byte_starts[number]..byte_starts[number + 1]])
+  }
+
+  spec stems = stems_in(bytes)
+  var full = List<Full>(), max_length = open.lengths.max() else 0
+  for number, each in take sections {
+    invariant full.size == number
+      and every first in first_stems[..number + 1] { first <= stems.size }
+    invariant every n, section in full {
+      is_stretch(section.stems, stems, first_stems[n], first_stems[n + 1])
+    }
+
+    invariant every i in 0..first_stems[number] {
+      stems[i].is_proper() and stems[i].top() <= max_length
+    }
+
+    invariant every stairs in open.stems { stairs.top() <= max_length }
+
+    proof piece_is_stretch(bytes, first_stems, byte_starts, number + 1)
+    (section, longest) = take each else fail Impossible {}
+    full.push(section)
     max_length = max(max_length, longest)
   }
 
-  size = boundaries[last].stem + open.starts.size
-  Store { words, indexes, boundaries, open, size, max_length }
+  size = first_stems[last] + open.starts.size
+  Store { full, open, first_stems, size, max_length, stems: proof_only(stems) }
 }
 
-// Returns each section's boundary and first byte. Only the records' sizes say where each starts, so
-// one core has to skim them all.
-fn find_sections(bytes: [u8]) -> (List<Boundary>, List<Size>) fails Impossible {
-  var from = Boundary { stem: 0, word: 0 }, to = copy from, input = cursor.new(bytes)
-  var boundaries: List<Boundary> = [from], byte_starts: List<Size> = [0]
+// Returns a full section and the steps in its longest stem, or none if a stem is impossible.
+fn load_section(bytes: [u8]) -> (Full, Size)? {
+  proved require is_piece(bytes, stems_in(bytes).size) and stems_in(bytes).size > 0
+  claim is_loaded(result, bytes)
+
+  stems = read_section(bytes) catch _ { return none }
+  (stems.sorted(), stems.lengths.max() else 0)
+}
+
+// Returns each section's first stem and first byte. Only the records' sizes say where each starts,
+// so one core has to skim them all.
+fn find_sections(bytes: [u8]) -> (List<Size>, List<Size>) fails Impossible {
+  claim succeeds == are_records(bytes)
+  claim if succeeds { are_pieces(bytes, result.0, result.1) }
+  claim if succeeds {
+    rest = bytes[result.1[result.1.size - 1]..]
+    is_piece(rest, stems_in(rest).size) and not is_full_of(stems_in(rest))
+  }
+
+  var input = cursor.new(bytes), stem_count = 0, word_count = 0
+  var first_stems: List<Size> = [0], byte_starts: List<Size> = [0]
+  spec var start = 0, at = 0
   while not input.is_at_end() {
+    invariant 0 <= start <= at <= bytes.size
+      and input.rest == bytes[at..]
+      and input.position() == at
+    invariant are_records(bytes) == are_records(bytes[at..])
+    invariant are_pieces(bytes, first_stems, byte_starts)
+    invariant start == byte_starts[byte_starts.size - 1]
+    invariant first_stems[first_stems.size - 1] + stem_count <= at
+    invariant is_piece(bytes[start..at], stem_count) and not is_full_of(stems_in(bytes[start..at]))
+    invariant word_count == words_of(stems_in(bytes[start..at]))
+
     bytes.prefetch(input.position() + 2048)
     (_, stored) = read_record(edit input)
-    to = Boundary { stem: to.stem + 1, word: to.word + stored.size / 8 }
-    if is_full(to.stem - from.stem, to.word - from.word) {
-      boundaries.push(to)
+    proof one_more_record(bytes, start, at)
+    spec at += record_size(bytes[at..])
+    (stem_count, word_count) = (stem_count + 1, word_count + stored.size / 8)
+    if is_full(stem_count, word_count) {
+      first_stems.push(first_stems[first_stems.size - 1] + stem_count)
       byte_starts.push(input.position())
-      from = to
+      (stem_count, word_count) = (0, 0)
+      spec start = at
     }
   }
 
-  (boundaries, byte_starts)
+  (first_stems, byte_starts)
 }
 
 fn read_section(bytes: [u8]) -> Open fails Impossible {
-  var input = cursor.new(bytes), stems = Open { words: List.filled(bytes.size / 8, 0) }, start = 0
-  while not input.is_at_end() {
-    (butt_mm, stored) = read_record(edit input)
-    edit words = stems.words[start..][..stored.size / 8]
-    for index in 0..words.size { words[index] = stored.load_le64(8 * index) }
+  proved require is_piece(bytes, stems_in(bytes).size)
+  claim succeeds == can_load(bytes)
+  claim if succeeds { result.stems == stems_in(bytes) }
 
-    stairs = Staircase { butt_mm, words }
+  var input = cursor.new(bytes), all_words = List.filled(bytes.size / 8, u64(0)), start = 0
+  var butts_mm = List<u16>(), starts = List<u16>(), lengths = List<Size>()
+  spec var stems: [Staircase] = []
+  while not input.is_at_end() {
+    invariant are_records(input.rest) and stems + stems_in(input.rest) == stems_in(bytes)
+    invariant all_words.size == bytes.size / 8 and 0 <= 8 * start <= bytes.size - input.rest.size
+    invariant lengths.size == stems.size and lie_in(stems, butts_mm, starts, [], all_words[..start])
+    invariant every place, stairs in stems { stairs.is_proper() and lengths[place] == stairs.top() }
+
+    spec next = first_record(input.rest)
+    prove stems_in(bytes)[stems.size] == next
+    (butt_mm, stored) = read_record(edit input)
+    spec earlier = all_words[..start]
+    read_words(stored, edit all_words[start..][..stored.size / 8])
+    prove all_words[..start] == earlier
+
+    stairs = Staircase { butt_mm, words: all_words[start..][..stored.size / 8] }
+    prove stairs == next
     if not stairs.is_well_formed() { fail Impossible {} }
-    stems.lengths.push(stairs.length())
-    stems.butts_mm.push(butt_mm)
-    stems.starts.push(u16(start))
+    lengths.push(stairs.length())
+    butts_mm.push(butt_mm)
+    starts.push(u16(start))
     start += stored.size / 8
+    spec stems = stems + [next]
   }
 
-  stems.words.truncate(start)
-  stems
+  all_words.truncate(start)
+  Open { words: all_words, butts_mm, starts, lengths, stems: proof_only(stems) }
+}
+
+inline fn read_words(stored: [u8], edit words: [u64]) {
+  require words.size == stored.size / 8
+  claim words == words_in(stored)
+
+  for index in 0..words.size { words[index] = stored.load_le64(8 * index) }
 }
 
 // Returns a stem's butt, and the bytes of its words.
 inline fn read_record(edit input: cursor.Cursor) -> (u16, [u8]) fails Impossible {
+  spec bytes = old input.rest
+
+  claim succeeds == (record_size(bytes) > 0)
+  claim if succeeds {
+    input.rest == bytes[record_size(bytes)..]
+      and input.position() == (old input).position() + record_size(bytes)
+      and result.0 == first_record(bytes).butt_mm
+      and result.1 == bytes[head_size(bytes)..record_size(bytes)]
+  }
+
   (input.le16(), input.bytes(8 * input.varint_size())) catch cursor.Error(_) { fail Impossible {} }
 }

@@ -70,6 +70,12 @@ pub spec fn Staircase.holds(self, readings: [u16]) -> Bool {
     and every point in 0..readings.size { @diameter(point) == taper.thinnest(readings, point) }
 }
 
+// Whether `write` could have made these words: none is spare, and no diameter is below 0.
+pub spec fn Staircase.is_proper(self) -> Bool {
+  last = @words.last() else return true
+  last != 0 and 64 * @words.size - last.leading_zeros() - @top() <= @butt_mm
+}
+
 // Returns the number of steps along, which is also the number of the last grid point.
 pub fn Staircase.length(self) -> Size {
   claim result == @top()
@@ -78,8 +84,9 @@ pub fn Staircase.length(self) -> Size {
   @words.sum(word => word.count_ones())
 }
 
-// Whether `write` could have made these words: none is spare, and no diameter is below 0.
 pub fn Staircase.is_well_formed(self) -> Bool {
+  claim result == @is_proper()
+
   last = @words.last() else return true
   bit_count = 64 * @words.size - last.leading_zeros()
   last != 0 and bit_count - @length() <= @butt_mm

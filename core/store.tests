@@ -45,3 +45,16 @@ test "a full section has its shortest stems first, but its last stays last" {
   expect List.filled_by(256, slot => section.staircase(slot).length()).count(n => n == 1) == 255
   expect section.slot_of(4095) == 4095
 }
+
+// A store has proof-only fields, and so no `==`. This compares all of its others.
+pub fn are_alike(a: Store, b: Store) -> Bool {
+  (a.first_stems, a.size, a.max_length) == (b.first_stems, b.size, b.max_length)
+    and a.open.lengths == b.open.lengths
+    and every number in 0..a.section_count() {
+      (x, y) = (a.section(number), b.section(number))
+      x.words == y.words
+        and x.butts_mm == y.butts_mm
+        and x.starts == y.starts
+        and x.slots == y.slots
+    }
+}

@@ -377,13 +377,24 @@ proof fn only_zeros_after(words: [u64], from: Int, to: Int) {
 // Counting the bits that were written gives back the smoothed stem.
 pub proof fn reads_back(stairs: Staircase, readings: [u16]) {
   require readings.size > 0, stairs.butt_mm == readings[0], spells(stairs.words, readings)
-  claim stairs.holds(readings)
+  claim stairs.holds(readings) and stairs.is_proper()
 
   last = arrival(readings, readings.size - 1)
   next_step(readings, readings.size)
   ones_between(stairs.words, readings, readings.size - 1, last)
   only_zeros_after(stairs.words, last, 64 * stairs.words.size)
   staircase.starts_at_butt(stairs)
+  if last > 0 {
+    word = stairs.words[(last - 1) / 64]
+    next_step(readings, readings.size - 1)
+    prove is_one(stairs.words, last - 1)
+    prove every j in (last - 1) % 64 + 1..64 { not has_bit(word, j) } by {
+      prove not is_one(stairs.words, 64 * ((last - 1) / 64) + j)
+    }
+
+    highest_bit(word, (last - 1) % 64)
+  }
+
   prove every point in 1..readings.size {
     stairs.diameter(point) == taper.thinnest(readings, point)
   } by {
@@ -418,4 +429,9 @@ proof fn same_words(a: [u64], b: [u64], readings: [u16]) {
 
     lemmas.same_bits_are_equal(a[i], b[i])
   }
+}
+
+proof fn highest_bit(word: u64, at: Int) {
+  require has_bit(word, at), every j in at + 1..64 { not has_bit(word, j) }
+  claim word != 0 and word.leading_zeros() == 63 - at
 }

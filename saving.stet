@@ -10,6 +10,7 @@
 
 part of stems
 
+import crc
 import ./core/checksum
 
 const magic = "STEM"
@@ -30,17 +31,45 @@ LoadError is Shown {
   }
 }
 
+// Whether some bytes have a header and the right checksum.
+spec fn is_intact(bytes: [u8]) -> Bool {
+  header_size + 4 <= bytes.size <= Size.max_items()
+    and bytes[..4] == magic.bytes
+    and bytes[4] == version
+    and bytes.load_le32(bytes.size - 4) == crc.crc32_of(0, bytes[..bytes.size - 4])
+}
+
+// Whether some bytes are a saved form of a stand.
+spec fn describes(bytes: [u8], stand: Stand) -> Bool {
+  is_intact(bytes)
+    and bytes.load_le16(5) == stand.step_cm
+    and store.are_records_of(bytes[header_size..bytes.size - 4], stand.store.stems)
+}
+
 pub fn Stand.to_bytes(self) -> List<u8> {
+  claim describes(result, self)
+
   var out = @store.to_records(before: header_size, after: 4)
+  spec records = out[header_size..out.size - 4]
   out[..4].copy_from(magic)
   out[4] = version
   out.store_le16(5, @step_cm)
   checksum_at = out.size - 4
+  spec summed = out[..checksum_at]
   out.store_le32(checksum_at, checksum.crc32(out[..checksum_at]))
+  prove out[..checksum_at] == summed and out[header_size..checksum_at] == records
   out
 }
 
 pub fn Stand.from_bytes(bytes: [u8]) -> Stand fails LoadError {
+  claim succeeds
+    == (is_intact(bytes)
+      and bytes.load_le16(5) > 0
+      and store.can_load(bytes[header_size..bytes.size - 4]))
+  claim if succeeds { describes(bytes, result) }
+  claim never panics
+  claim terminates
+
   rest = bytes.strip_prefix(magic) else fail :not_a_stand
   if rest.size < 5 { fail :damaged }
   if rest[0] != version { fail :unknown_version(rest[0]) }
@@ -51,5 +80,29 @@ pub fn Stand.from_bytes(bytes: [u8]) -> Stand fails LoadError {
   Stand {
     step_cm: StepCm.of(bytes.load_le16(5)) else fail :malformed,
     store: Store.from_records(bytes[header_size..checksum_at]) catch _ { fail :malformed },
+  }
+}
+
+// A saved stand loads, with the same grid and the same stems in the same order.
+pub proof fn loads_as_it_was(stand: Stand) {
+  claim if stand.to_bytes() returns bytes {
+    Stand.from_bytes(bytes) returns loaded
+      and loaded.step_cm == stand.step_cm
+      and loaded.store.stems == stand.store.stems
+  }
+}
+
+// Bytes that would load are refused once any one of them has changed.
+pub proof fn damage_is_refused(saved: [u8], at: Size, byte: u8) {
+  require is_intact(saved), at < saved.size, byte != saved[at]
+  claim not is_intact(saved.with_item_at(at, byte))
+
+  body = saved[..saved.size - 4]
+  damaged = saved.with_item_at(at, byte)
+  if at < body.size {
+    crc.crc32_shows_change(0, body, at, byte)
+    prove damaged[..body.size] == body.with_item_at(at, byte)
+  } else {
+    prove damaged[..body.size] == body
   }
 }

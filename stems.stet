@@ -16,6 +16,7 @@ import ./core/prices
 import ./core/search { Search }
 import ./core/staircase { Staircase }
 import ./core/store { Store }
+import ./core/taper
 
 // Each part of a stand that's totaled on a core of its own needs its own scratch space.
 const max_parts = 128
@@ -35,6 +36,7 @@ pub type Stand { pub readonly step_cm: StepCm, store: Store }
 
 // One stem of a stand. It borrows the stand's bits.
 pub type Stem { step_cm: StepCm, stairs: Staircase }
+  claim @stairs.is_proper()
 
 // What a stand would yield. log_counts has the number of logs for each row of the price list.
 pub data Yield { value: i128, log_counts: List<Size> }
@@ -56,12 +58,21 @@ pub fn Stand.add(edit self, diameters_mm: [u16]) fails NoReadings {
   claim fails == diameters_mm.is_empty()
   claim if succeeds { @size() == (old self).size() + 1 } else { identical(self, old self) }
 
+  // The new stem has the smoothed readings, and the earlier ones and the grid are as they were.
+  claim if succeeds { @store.stems[(old self).size()].holds(diameters_mm) }
+  claim (old @store.stems).is_prefix_of(@store.stems) and @step_cm == old @step_cm
+
   if diameters_mm.is_empty() { fail NoReadings {} }
   @store.add(diameters_mm)
 }
 
 // Returns a stem by the order in which it was added, counting from 0.
 pub fn Stand.stem(self, index: Int) -> Stem? {
+  claim (result is not none) == (0 <= index < @size())
+  claim if result is some(stem) {
+    stem.step_cm == @step_cm and stem.stairs == @store.stems[index]
+  }
+
   if 0 <= index < @size() {
     Stem { step_cm: @step_cm, stairs: @store.staircase(index) }
   } else {
@@ -131,6 +142,7 @@ pub fn Stem.length_cm(self) -> Int {
 pub fn Stem.diameter_at(self, length_cm: Int) -> u16? {
   claim (result is not none) == (0 <= length_cm <= @stairs.top() * @step_cm)
   claim if result is some(mm) { mm == @stairs.diameter(length_cm.ceil_div(@step_cm)) }
+  claim never panics
 
   if length_cm < 0 { none } else { @stairs.diameter_at(length_cm.ceil_div(@step_cm)) }
 }
@@ -159,4 +171,19 @@ pub fn Stem.best_cuts(self, list: [Price]) -> Plan {
   var found = Plan { cuts: [], value: 0 }
   plan.lay_out(@stairs, @step_cm, list, rows, edit found)
   found
+}
+
+// Once `add` has stored some readings, `diameter_at` gives the thinnest of them up to that length.
+// So it never gives more than was measured there, or anywhere below.
+pub proof fn never_exceeds_a_reading(stem: Stem, readings: [u16], point: Size) {
+  spec stored = stem.diameter_at(point * stem.step_cm)
+
+  require stem.stairs.holds(readings),
+    point < readings.size,
+    point * stem.step_cm <= Int.max_value()
+
+  claim stored is some(mm) and every below in 0..point + 1 { mm <= readings[below] }
+  claim stored is some(mm) and any below in 0..point + 1 { mm == readings[below] }
+
+  taper.is_the_thinnest(readings, point)
 }

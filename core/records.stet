@@ -64,6 +64,10 @@ pub spec fn stems_in(bytes: [u8]) -> [Staircase] {
   }
 }
 
+pub spec fn are_records_of(bytes: [u8], stems: [Staircase]) -> Bool {
+  are_records(bytes) and stems_in(bytes) == stems
+}
+
 // Whether these are the records of stems that `add` could have stored.
 pub spec fn can_load(bytes: [u8]) -> Bool {
   are_records(bytes) and every stairs in stems_in(bytes) { stairs.is_proper() }
@@ -71,42 +75,106 @@ pub spec fn can_load(bytes: [u8]) -> Bool {
 
 // Returns the records, with room for this many bytes before and after them.
 pub fn Store.to_records(self, before: Size, after: Size) -> List<u8> {
+  claim result.size >= before + after
+  claim are_records_of(result[before..result.size - after], @stems)
+
+  sizes = parallel.filled_by(@section_count(), number => @section(number).saved_size())
   var bounds: List<Int> = [before]
-  for size in parallel.filled_by(@section_count(), number => @section(number).saved_size()) {
+  for done, size in sizes {
+    invariant bounds.size == done + 1 and bounds[0] == before
+    invariant every n in 0..done { bounds[n + 1] == bounds[n] + sizes[n] }
+    invariant every bound in bounds { before <= bound <= bounds[done] }
+
     bounds.push(bounds[bounds.size - 1] + size)
   }
 
   var out = List.filled(bounds[bounds.size - 1] + after, u8(0))
-  parallel.parts(edit out, bounds, (number, edit part) => @section(number).save(edit part))
+  parallel.parts(edit out, bounds, (number, edit part) => {
+    invariant out.size == bounds[bounds.size - 1] + after and 0 <= number < bounds.size
+    invariant are_records_of(out[before..bounds[number]], @stems[..@first_stem(number)])
+
+    spec earlier = out[before..bounds[number]]
+    section = @section(number)
+    section.save(edit part)
+    proof records_append(earlier, @stems[..@first_stem(number)], part, section.stems)
+  })
+
   out
 }
 
 fn Section.saved_size(self) -> Int {
+  claim result == bytes_for(@stems) and result >= 0
+
   var size = 8 * @words.size
   for slot in 0..@size() {
-    size += 2 + max(@staircase(slot).words.size.bit_width(), 1).ceil_div(7)
+    invariant size == 8 * @words.size + range_list(0, slot).sum(each => head_for(@at(each)))
+
+    size += 2 + count_size(@staircase(slot).words.size)
   }
 
+  proof sum_by_slot(self, stairs => head_for(stairs))
+  proof has_all_words(self)
   size
 }
 
+// Returns how many bytes a count of words takes.
+inline fn count_size(count: Size) -> Int {
+  claim result == leb128.encoding(count).size
+
+  proof encoding_size(count, max(count.bit_width(), 1).ceil_div(7))
+  max(count.bit_width(), 1).ceil_div(7)
+}
+
 fn Section.save(self, edit out: [u8]) {
+  proved require out.size == bytes_for(@stems)
+  claim are_records_of(out, @stems)
+
   var at = 0
   for place in 0..@size() {
-    stairs = @staircase(@slot_of(place))
-    out.store_le16(at, stairs.butt_mm)
-    at += 2
+    invariant at == bytes_for(@stems[..place]) and 0 <= at <= out.size
+    invariant are_records_of(out[..at], @stems[..place])
 
-    var count = stairs.words.size
-    while count >= 128 {
-      out[at] = u8(128 + count % 128)
-      (count, at) = (count / 128, at + 1)
-    }
+    spec start = at
+    spec earlier = out[..at]
+    at += save_stem(@staircase(@slot_of(place)), edit out[at..])
+    prove out[..start] == earlier
+    proof records_append(earlier, @stems[..place], out[start..at], [@stems[place]])
+    prove earlier + out[start..at] == out[..at]
+    prove @stems[..place] + [@stems[place]] == @stems[..place + 1]
+  }
+}
 
-    out[at] = u8(count)
-    edit stored = out[at + 1..][..8 * stairs.words.size]
-    for index, word in stairs.words { stored.store_le64(8 * index, word) }
-    at += 1 + stored.size
+// Writes a record at the start of `out`, and returns its size.
+inline fn save_stem(stairs: Staircase, edit out: [u8]) -> Size {
+  claim result == head_for(stairs) + 8 * stairs.words.size and result <= out.size
+  claim are_records_of(out[..result], [stairs])
+
+  out.store_le16(0, stairs.butt_mm)
+  var count = stairs.words.size, at = 2
+  while count >= 128 {
+    invariant 2 <= at <= out.size and u16_at(out, 0) == stairs.butt_mm
+    invariant out[2..at] + leb128.encoding(count) == leb128.encoding(stairs.words.size)
+
+    out[at] = u8(128 + count % 128)
+    (count, at) = (count / 128, at + 1)
+  }
+
+  out[at] = u8(count)
+  prove out[2..at + 1] == leb128.encoding(stairs.words.size)
+  size = at + 1 + 8 * stairs.words.size
+  write_words(stairs.words, edit out[at + 1..size])
+  proof record_reads_back(out[..size], stairs)
+  size
+}
+
+inline fn write_words(words: [u64], edit stored: [u8]) {
+  require stored.size == 8 * words.size
+  claim words_in(stored) == words
+
+  for index, word in words {
+    invariant every earlier in 0..index { word_at(stored, 8 * earlier) == words[earlier] }
+
+    stored.store_le64(8 * index, word)
   }
 }
 
@@ -119,6 +187,11 @@ pub fn Store.from_records(bytes: [u8]) -> Store fails Impossible {
   proof piece_is_stretch(bytes, first_stems, byte_starts, last)
   open = read_section(bytes[byte_starts[last]..])
   proof has_all_words(open.section(0))
+  prove every number in 0..last {
+    piece = bytes[byte_starts[number]..byte_starts[number + 1]]
+    is_piece(piece, stems_in(piece).size) and stems_in(piece).size > 0
+  }
+
   sections = parallel.filled_by(last, number => {
     load_section(bytes[byte_starts[number]..byte_starts[number + 1]])
   })
@@ -156,6 +229,8 @@ pub fn Store.from_records(bytes: [u8]) -> Store fails Impossible {
 fn load_section(bytes: [u8]) -> (Full, Size)? {
   proved require is_piece(bytes, stems_in(bytes).size) and stems_in(bytes).size > 0
   claim is_loaded(result, bytes)
+  claim never panics
+  claim terminates
 
   stems = read_section(bytes) catch _ { return none }
   (stems.sorted(), stems.lengths.max() else 0)
@@ -211,12 +286,15 @@ fn read_section(bytes: [u8]) -> Open fails Impossible {
   spec var stems: [Staircase] = []
   while not input.is_at_end() {
     invariant are_records(input.rest) and stems + stems_in(input.rest) == stems_in(bytes)
+    invariant start == words_of(stems)
     invariant all_words.size == bytes.size / 8 and 0 <= 8 * start <= bytes.size - input.rest.size
     invariant lengths.size == stems.size and lie_in(stems, butts_mm, starts, [], all_words[..start])
     invariant every place, stairs in stems { stairs.is_proper() and lengths[place] == stairs.top() }
 
     spec next = first_record(input.rest)
     prove stems_in(bytes)[stems.size] == next
+    proof fewer_words(stems_in(bytes), stems.size, stems_in(bytes).size - 1)
+    prove stems_in(bytes)[..stems.size] == stems and start <= u16.max_value()
     (butt_mm, stored) = read_record(edit input)
     spec earlier = all_words[..start]
     read_words(stored, edit all_words[start..][..stored.size / 8])

@@ -130,6 +130,7 @@ pub inline fn Gauge.diameter_at(edit self, stairs: Staircase, point: Int) -> u16
       bit = 64 * @word_index + nth_one(word, point - 1 - @ones_before)
       proof ones_in_word(stairs.words, @word_index, bit - 64 * @word_index)
       proof diameter_after_one(stairs, bit, point)
+      proof if stairs.is_proper() { never_below_zero(stairs, bit) }
       zeros_before = bit - (point - 1)
       return u16(stairs.butt_mm - zeros_before)
     }

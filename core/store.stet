@@ -157,6 +157,7 @@ fn Open.sorted(self) -> Full {
   var words = List.filled(@words.size, u64(0)), start = 0
   places = order.alike_together(@lengths[..size - 1], @butts_mm[..size - 1]) + [u16(size - 1)]
   proof moves_every_word(section, places)
+  prove words_before(@stems, places, size - 1) == @starts[size - 1]
   for slot, place in places {
     invariant butts_mm.size == size and starts.size == size and slots.size == size
     invariant start == words_before(@stems, places, slot)
@@ -174,6 +175,8 @@ fn Open.sorted(self) -> Full {
       words[starts[earlier]..starts[earlier] + stairs.words.size] == stairs.words
     }
 
+    proof words_before_grow(@stems, places, slot, size - 1)
+    proof words_before_grow(@stems, places, slot + 1, size)
     stairs = section.staircase(place)
     butts_mm[slot] = stairs.butt_mm
     starts[slot] = u16(start)

@@ -275,3 +275,21 @@ pub proof fn thinner_goes_further(stairs: Staircase, thinner_mm: Int, thicker_mm
   last = stairs.thick_points(thicker_mm) - 1
   prove last < 0 or stairs.diameter(last) >= thicker_mm
 }
+
+proof fn none_above_the_highest(word: u64, at: Int) {
+  require word != 0, 64 - word.leading_zeros() <= at <= 64
+  claim low_ones(word, at) == word.count_ones() and not has_bit(word, at)
+}
+
+proof fn never_below_zero(stairs: Staircase, at: Int) {
+  require stairs.is_proper(), is_one(stairs.words, at)
+  claim at - ones(stairs.words, at) <= stairs.butt_mm
+
+  last = stairs.words.size - 1
+  used = 64 - stairs.words[last].leading_zeros()
+  none_above_the_highest(stairs.words[last], used)
+  ones_in_word(stairs.words, last, used)
+  ones_in_word(stairs.words, last, 64)
+  if at >= 64 * last + used { none_above_the_highest(stairs.words[last], at - 64 * last) }
+  ones_grow(stairs.words, at, 64 * last + used)
+}

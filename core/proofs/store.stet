@@ -172,3 +172,50 @@ proof fn piece_is_stretch(bytes: [u8], first_stems: [Size], byte_starts: [Size],
     records_join(bytes[from..], to - from)
   }
 }
+
+spec fn head_for(stairs: Staircase) -> Int { 2 + leb128.encoding(stairs.words.size).size }
+
+spec fn bytes_for(stems: [Staircase]) -> Int {
+  claim result >= 0
+
+  stems.sum(stairs => head_for(stairs)) + 8 * words_of(stems)
+}
+
+proof fn encoding_size(count: Int, size: Int) {
+  require 1 <= size <= 9, 0 <= count < 1 << (7 * size), size == 1 or count >= 1 << (7 * (size - 1))
+  claim leb128.encoding(count).size == size
+  decreases size
+
+  if size > 1 { encoding_size(count / 128, size - 1) }
+}
+
+proof fn record_reads_back(bytes: [u8], stairs: Staircase) {
+  require bytes.size == head_for(stairs) + 8 * stairs.words.size, bytes.size <= Size.max_items()
+  require u16_at(bytes, 0) == stairs.butt_mm
+  require bytes[2..head_for(stairs)] == leb128.encoding(stairs.words.size)
+  require words_in(bytes[head_for(stairs)..]) == stairs.words
+  claim are_records_of(bytes, [stairs])
+
+  leb128.reads_back(bytes[2..], u64(stairs.words.size))
+  prove record_size(bytes) == bytes.size and first_record(bytes) == stairs
+  prove are_records_of(bytes[bytes.size..], [])
+}
+
+proof fn records_append(first: [u8], stems: [Staircase], second: [u8], more: [Staircase]) {
+  require are_records_of(first, stems), are_records_of(second, more)
+  claim are_records_of(first + second, stems + more)
+
+  prove (first + second)[..first.size] == first and (first + second)[first.size..] == second
+
+  records_join(first + second, first.size)
+}
+
+proof fn fewer_words(stems: [Staircase], fewer: Int, more: Int) {
+  require 0 <= fewer <= more <= stems.size
+  claim words_of(stems[..fewer]) <= words_of(stems[..more])
+}
+
+proof fn words_before_grow(stems: [Staircase], places: [u16], fewer: Int, more: Int) {
+  require 0 <= fewer <= more <= places.size
+  claim words_before(stems, places, fewer) <= words_before(stems, places, more)
+}

@@ -366,14 +366,6 @@ proof fn ones_between(words: [u64], readings: [u16], point: Int, at: Int) {
   }
 }
 
-proof fn only_zeros_after(words: [u64], from: Int, to: Int) {
-  require 0 <= from <= to, every at in from..to { not is_one(words, at) }
-  claim staircase.ones(words, to) == staircase.ones(words, from)
-  decreases to
-
-  if from < to { only_zeros_after(words, from, to - 1) }
-}
-
 // Counting the bits that were written gives back the smoothed stem.
 pub proof fn reads_back(stairs: Staircase, readings: [u16]) {
   require readings.size > 0, stairs.butt_mm == readings[0], spells(stairs.words, readings)
@@ -382,7 +374,7 @@ pub proof fn reads_back(stairs: Staircase, readings: [u16]) {
   last = arrival(readings, readings.size - 1)
   next_step(readings, readings.size)
   ones_between(stairs.words, readings, readings.size - 1, last)
-  only_zeros_after(stairs.words, last, 64 * stairs.words.size)
+  staircase.only_zeros_between(stairs.words, last, 64 * stairs.words.size)
   staircase.starts_at_butt(stairs)
   if last > 0 {
     word = stairs.words[(last - 1) / 64]

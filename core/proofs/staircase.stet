@@ -142,6 +142,14 @@ pub proof fn ones_grow(words: [u64], from: Int, to: Int) {
   if from < to { ones_grow(words, from, to - 1) }
 }
 
+pub proof fn only_zeros_between(words: [u64], from: Int, to: Int) {
+  require 0 <= from <= to, every at in from..to { not is_one(words, at) }
+  claim ones(words, to) == ones(words, from)
+  decreases to
+
+  if from < to { only_zeros_between(words, from, to - 1) }
+}
+
 pub proof fn no_ones_past_the_end(words: [u64], count: Int) {
   require count >= 64 * words.size
   claim ones(words, count) == ones(words, 64 * words.size)

@@ -1,5 +1,6 @@
 // Says where on a stem to cut the logs that the search chose.
 
+import ./cutting { best_value, value_of }
 import ./prices { Price, StepCm }
 import ./staircase { Gauge, Staircase }
 
@@ -56,8 +57,29 @@ pub spec fn is_laid_out(plan: Plan, stairs: Staircase, step_cm: StepCm, list: [P
     }
 }
 
-pub spec fn value_of(list: [Price], row: Int) -> Int {
-  if 0 <= row < list.size { list[row].value } else { 0 }
+// No sound way to cut a stem is worth more than its best value.
+pub proof fn nothing_is_worth_more(cuts: [Cut], stairs: Staircase, step_cm: StepCm, list: [Price]) {
+  require are_sound(cuts, stairs, step_cm, list)
+  claim cuts.sum(cut => value_of(list, cut.row)) <= best_value(stairs, list, step_cm, stairs.top())
+
+  fits_below(cuts, stairs, step_cm, list, stairs.top())
+}
+
+proof fn fits_below(cuts: [Cut], stairs: Staircase, step_cm: StepCm, list: [Price], point: Int) {
+  require are_sound(cuts, stairs, step_cm, list)
+  require cuts.is_empty() or cuts[cuts.size - 1].end_cm / step_cm <= point
+  claim cuts.sum(cut => value_of(list, cut.row)) <= best_value(stairs, list, step_cm, point)
+  decreases cuts.size
+
+  if cuts.last() is some(cut) {
+    (start, end, steps) =
+      (cut.start_cm / step_cm, cut.end_cm / step_cm, list[cut.row].span(step_cm))
+    prove (end - start) * step_cm > (steps - 1) * step_cm
+    prove 0 <= start <= end - steps
+    fits_below(cuts[..cuts.size - 1], stairs, step_cm, list, end - steps)
+    cutting.no_log_beats_it(stairs, list, step_cm, cut.row, end)
+    cutting.more_wood_is_no_worse(stairs, list, step_cm, end, point)
+  }
 }
 
 // Replaces a plan with one that puts each log as near the butt as it can go, so wood is only

@@ -9,6 +9,7 @@ part saving
 
 import parallel
 import ./core/batch { Batch }
+import ./core/cutting
 import ./core/group { group_size }
 import ./core/plan
 import ./core/planner { Planner }
@@ -165,11 +166,27 @@ pub fn Stem.best_cuts(self, list: [Price]) -> Plan {
   claim every cut in result.cuts { plan.is_salable(cut, list) }
   claim every cut in result.cuts { plan.is_on_stem(cut, @stairs, @step_cm) }
   claim result.value == result.cuts.sum(cut => list[cut.row].value)
+  claim plan.is_best(result, @stairs, @step_cm, list)
+
+  // No other logs that can be cut and sold are worth more.
+  claim every others: List<Cut> {
+    if plan.are_sound(others, @stairs, @step_cm, list) {
+      others.sum(cut => cutting.value_of(list, cut.row)) <= result.value
+    }
+  }
 
   var search = Search.new(prices.bands(list, @step_cm), @stairs.length()), rows = List<Size>()
   search.choose(@stairs, edit rows)
   var found = Plan { cuts: [], value: 0 }
   plan.lay_out(@stairs, @step_cm, list, rows, edit found)
+  prove every others: List<Cut> {
+    if plan.are_sound(others, @stairs, @step_cm, list) {
+      others.sum(cut => cutting.value_of(list, cut.row)) <= found.value
+    }
+  } by {
+    plan.nothing_is_worth_more(others, @stairs, @step_cm, list)
+  }
+
   found
 }
 

@@ -2,6 +2,7 @@
 
 pub trait Lane: Plain + Ordered {
   from_wide(n: i128) -> Self
+  wide(self) -> i128
   key(value: u32, tag_bits: Int, tag: Int) -> Self
   lowest() -> Self
   wrapping_sum(self, other: Self) -> Self
@@ -11,6 +12,7 @@ pub trait Lane: Plain + Ordered {
 
 pub i32 is Lane {
   fn from_wide(n: i128) -> i32 { i32(n) }
+  fn wide(self) -> i128 { self }
   fn key(value: u32, tag_bits: Int, tag: Int) -> i32 { i32((Int(value) << tag_bits) + tag) }
   fn lowest() -> i32 { i32.min_value() }
   fn wrapping_sum(self, other: i32) -> i32 { self +% other }
@@ -20,6 +22,7 @@ pub i32 is Lane {
 
 pub Int is Lane {
   fn from_wide(n: i128) -> Int { Int(n) }
+  fn wide(self) -> i128 { self }
   fn key(value: u32, tag_bits: Int, tag: Int) -> Int { (Int(value) << tag_bits) + tag }
   fn lowest() -> Int { Int.min_value() }
   fn wrapping_sum(self, other: Int) -> Int { self +% other }
@@ -29,6 +32,7 @@ pub Int is Lane {
 
 pub i128 is Lane {
   fn from_wide(n: i128) -> i128 { n }
+  fn wide(self) -> i128 { self }
   fn key(value: u32, tag_bits: Int, tag: Int) -> i128 { (i128(value) << tag_bits) + tag }
   fn lowest() -> i128 { i128.min_value() }
   fn wrapping_sum(self, other: i128) -> i128 { self +% other }

@@ -57,6 +57,11 @@ pub spec fn is_laid_out(plan: Plan, stairs: Staircase, step_cm: StepCm, list: [P
     }
 }
 
+pub spec fn is_best(plan: Plan, stairs: Staircase, step_cm: StepCm, list: [Price]) -> Bool {
+  is_laid_out(plan, stairs, step_cm, list)
+    and plan.value == best_value(stairs, list, step_cm, stairs.top())
+}
+
 // No sound way to cut a stem is worth more than its best value.
 pub proof fn nothing_is_worth_more(cuts: [Cut], stairs: Staircase, step_cm: StepCm, list: [Price]) {
   require are_sound(cuts, stairs, step_cm, list)

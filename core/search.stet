@@ -13,8 +13,11 @@
 // Each sum is a key, which is a value shifted left with the offer's row in its low bits. So the
 // same max that finds the best value also records which log to cut.
 
+part proofs/search
+
+import ./cutting { are_best, band_end, best_for, room_under, unit_for, unit_is_a_shift, worth }
 import ./lane { Lane }
-import ./prices { Bands }
+import ./prices { Bands, Offer, Price, StepCm }
 import ./staircase { Climber, Staircase }
 
 const block_size = 16
@@ -23,20 +26,51 @@ const block_size = 16
 // Ordinary price lists get the first.
 pub type Search = narrow(SearchWith<i32>) | wide(SearchWith<Int>) | widest(SearchWith<i128>)
 
+spec fn Search.bands(self) -> Bands {
+  match self {
+    :narrow(search) => search.bands
+    :wide(search) => search.bands
+    :widest(search) => search.bands
+  }
+}
+
+pub spec fn Search.list(self) -> [Price] { @bands().list }
+pub spec fn Search.step_cm(self) -> StepCm { @bands().step_cm }
+
+pub fn Search.max_length(self) -> Size {
+  match self {
+    :narrow(search) => search.max_length
+    :wide(search) => search.max_length
+    :widest(search) => search.max_length
+  }
+}
+
+pub spec fn Search.is_for(self, list: [Price], step_cm: StepCm, max_length: Int) -> Bool {
+  @list() == list and @step_cm() == step_cm and @max_length() == max_length
+}
+
 // Prepares to search stems of up to max_length steps.
 pub fn Search.new(take bands: Bands, max_length: Size) -> Search {
-  key_limit = (bands.value_limit(max_length) + 1) << bands.spans.size.bit_width()
+  claim result.is_for((old bands).list, (old bands).step_cm, max_length)
+
+  value_limit = bands.value_limit(max_length)
+  proof unit_is_a_shift(bands, value_limit + 1)
+  key_limit = (value_limit + 1) << bands.spans.size.bit_width()
   if key_limit <= i32.max_value() {
-    :narrow(SearchWith<i32>.new(bands, max_length))
+    :narrow(SearchWith<i32>.new(bands, max_length, proof_only(value_limit)))
   } else if key_limit <= Int.max_value() {
-    :wide(SearchWith<Int>.new(bands, max_length))
+    :wide(SearchWith<Int>.new(bands, max_length, proof_only(value_limit)))
   } else {
-    :widest(SearchWith<i128>.new(bands, max_length))
+    :widest(SearchWith<i128>.new(bands, max_length, proof_only(value_limit)))
   }
 }
 
 // Replaces `rows` with the price list's row for each of a stem's best logs, from the top down.
 pub fn Search.choose(edit self, stairs: Staircase, edit rows: List<Size>) {
+  require stairs.length() <= @max_length()
+  claim are_best(rows, stairs, @list(), @step_cm())
+  claim @is_for((old self).list(), (old self).step_cm(), (old self).max_length())
+
   match edit self {
     :narrow(search) => search.choose(stairs, edit rows)
     :wide(search) => search.choose(stairs, edit rows)
@@ -63,11 +97,36 @@ type SearchWith<K: Lane> {
   keys: List<K>,
   best: List<K>,
   band_ends: List<Size>,
-}
 
-fn SearchWith.new(take bands: Bands, max_length: Size) -> SearchWith<K> {
+  max_length: Size,
+  value_limit: ProofOnly<i128>,
+}
+  claim @offers.size == @bands.offers.size and @band_ends.size == @bands.min_tops_mm.size
+  claim @keys.size == @max_length + block_size and @best.size == @longest_log + @keys.size
+  claim @shortest_log > 0
+    and every steps in @bands.lengths { @shortest_log <= steps <= @longest_log }
+  claim @tag_mask.wide() == unit_for(@bands) - 1
+  claim has_room<K>(@bands, @max_length, @value_limit)
+  claim every i, offer in @bands.offers { is_keyed(@offers[i], offer, @bands, @longest_log) }
+  claim starts_empty(@keys, @best, @shortest_log, @longest_log)
+
+fn SearchWith.new(
+  take bands: Bands,
+  max_length: Size,
+  value_limit: ProofOnly<i128>,
+) -> SearchWith<K> {
+  proved require has_room<K>(bands, max_length, value_limit)
+  claim identical(result.bands, old bands) and result.max_length == max_length
+
   row_count = bands.spans.size
   tag_bits = row_count.bit_width()
+  prove every offer in bands.offers {
+    offer.value << tag_bits == offer.value * unit_for(bands)
+  } by {
+    unit_is_a_shift(bands, offer.value)
+  }
+
+  proof unit_is_a_shift(bands, 1)
   longest_log = bands.lengths.last() else 1
   var best = List.filled(longest_log + max_length + block_size, K.from_wide(0))
   best[..longest_log].fill(K.lowest())
@@ -83,31 +142,65 @@ fn SearchWith.new(take bands: Bands, max_length: Size) -> SearchWith<K> {
     best,
     band_ends: List.filled(bands.size(), 0),
     bands,
+    max_length,
+    value_limit,
   }
 }
 
 simd fn SearchWith.choose(edit self, stairs: Staircase, edit rows: List<Size>) {
-  var climber = Climber.new()
-  for band, min_top_mm in @bands.min_tops_mm {
-    @band_ends[band] = climber.points_at_least(stairs, min_top_mm)
-  }
+  proved require stairs.top() <= @max_length
+  claim are_best(rows, stairs, @bands.list, @bands.step_cm)
+  claim identical(@bands, old @bands) and @max_length == old @max_length
+
+  find_band_ends(stairs, @bands, edit @band_ends)
 
   // No log can end below this point, so those items are 0 for every stem.
   var point = Int(@shortest_log), key = K.from_wide(0)
+  proof starts_right(stairs, @bands, @keys, @best, @shortest_log, @longest_log)
   for band, end in @band_ends {
+    invariant point >= max(band_end(stairs, @bands, band - 1), @shortest_log)
+    invariant @keys.size == @max_length + block_size and @best.size == @longest_log + @keys.size
+    invariant starts_empty(@keys, @best, @shortest_log, @longest_log)
+    invariant is_climbed(stairs, @bands, @keys, @best, @longest_log, point)
+    invariant is_key(key.wide(), stairs, @bands, point - 1)
+
     if point >= end { continue }
+    proof prices.offers_are_right(@bands, band)
     offers = @offers[@bands.starts[band]..@bands.starts[band + 1]]
 
     // A block can't advance by more than the shortest log, or it would read its own results.
     advance = min(@bands.offers_in(band).first()?.steps else block_size, block_size)
+    prove advance > 0
+      and every offer in @bands.on_offer(band) { advance <= offer.steps <= @longest_log }
     while point < end {
-      edit window = @best[point..point + @longest_log + block_size]
-      block = best_of_block(window, offers, key)
-      edit block_keys = @keys[point..point + block_size]
-      for k in 0..block_size { block_keys[k] = block[k] }
-      edit block_best = window[@longest_log..][..block_size]
-      for k in 0..block_size { block_best[k] = block[k].without(@tag_mask) }
+      invariant point >= max(band_end(stairs, @bands, band - 1), @shortest_log)
+      invariant @keys.size == @max_length + block_size and @best.size == @longest_log + @keys.size
+      invariant starts_empty(@keys, @best, @shortest_log, @longest_log)
+      invariant is_climbed(stairs, @bands, @keys, @best, @longest_log, point)
+      invariant is_key(key.wide(), stairs, @bands, point - 1)
+      decreases end - point
 
+      spec count = min(advance, end - point)
+      spec keys_before = @keys
+      spec best_before = @best
+      block = best_of_block(@best[point..point + @longest_log + block_size], offers, key)
+      prove every k in 0..count { is_key(block[k].wide(), stairs, @bands, point + k) } by {
+        lane_has_key(
+          stairs, @bands, band, @keys, @best, @longest_log, offers, key, point, k, @max_length,
+          @value_limit,
+        )
+      }
+
+      keep_block(
+        block,
+        @tag_mask,
+        edit @keys[point..point + block_size],
+        edit @best[point + @longest_log..][..block_size],
+      )
+      proof climbs_a_block(
+        stairs, @bands, keys_before, best_before, @keys, @best, @longest_log, @tag_mask, block,
+        point, count,
+      )
       point = min(point + advance, end)
       key = @keys[point - 1]
     }
@@ -117,12 +210,39 @@ simd fn SearchWith.choose(edit self, stairs: Staircase, edit rows: List<Size>) {
   // its diameter allows, which leaves at least as much wood for those below it.
   rows.clear()
   point -= 1
+  spec climbed = point + 1
+  proof cutting.nothing_past_the_bands(stairs, @bands, point, stairs.top())
   while key > K.from_wide(0) {
+    invariant 0 <= point < climbed and is_key(key.wide(), stairs, @bands, point)
+    invariant min(point, stairs.top()) <= room_under(stairs, @bands.list, @bands.step_cm, rows)
+    invariant worth(@bands.list, rows) + best_for(stairs, @bands, point)
+      >= best_for(stairs, @bands, stairs.top())
+    decreases point
+
+    proof splits(key, @tag_mask, @bands)
     row = @bands.spans.size - 1 - key.bits_in(@tag_mask)
+    proof walks_a_log(stairs, @bands, key.wide(), point, rows)
     rows.push(row)
     span = @bands.spans[row]
     point = min(point, @band_ends[span.last_band] - 1) - span.steps
     key = @keys[point]
+  }
+
+  proof unfold is_key(0, stairs, @bands, point)
+  proof cutting.reaching_the_bound_is_best(stairs, @bands.list, @bands.step_cm, rows)
+}
+
+inline fn find_band_ends(stairs: Staircase, bands: Bands, edit ends: [Size]) {
+  require ends.size == bands.min_tops_mm.size
+  claim every band, end in ends { end == band_end(stairs, bands, band) }
+
+  var climber = Climber.new()
+  for band, min_top_mm in bands.min_tops_mm {
+    invariant band == ends.size or climber.is_below(stairs, bands.min_tops_mm[band])
+    invariant every earlier in 0..band { ends[earlier] == band_end(stairs, bands, earlier) }
+
+    proof staircase.thick_points_come_first(stairs, min_top_mm)
+    ends[band] = climber.points_at_least(stairs, min_top_mm)
   }
 }
 
@@ -134,11 +254,27 @@ inline fn best_of_block<K: Lane>(
   offers: [KeyedOffer<K>],
   below: K,
 ) -> [K; block_size] {
+  claim every k in 0..block_size {
+    result[k] == best_of_lane(window, offers, below, k, offers.size)
+  }
+
   var block = [below; block_size]
-  for offer in offers {
+  for done, offer in offers {
+    invariant every k in 0..block_size { block[k] == best_of_lane(window, offers, below, k, done) }
+
     starts = window[offer.start_offset..Int(offer.start_offset) + block_size]
     for k in 0..block_size { block[k] = max(block[k], starts[k].wrapping_sum(offer.key)) }
   }
 
   block
+}
+
+inline fn keep_block<K: Lane>(block: [K; block_size], tag_mask: K, edit keys: [K], edit best: [K]) {
+  require keys.size == block_size, best.size == block_size
+  claim every k in 0..block_size {
+    keys[k] == block[k] and best[k] == block[k].without(tag_mask)
+  }
+
+  for k in 0..block_size { keys[k] = block[k] }
+  for k in 0..block_size { best[k] = block[k].without(tag_mask) }
 }

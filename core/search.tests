@@ -38,7 +38,9 @@ test "the logs fit, and are worth what the plain search finds" (_round: u8) {
   step_cm = u16(1 + Sim.below(3))
   list = plain.any_prices(sim.one_of([6, 40, 120]), sim.one_of([3, 1000, 4_294_967_295]))
   var search = Search.new(prices.bands(list, step_cm), 149)
-  var widest = Search.widest(SearchWith<i128>.new(prices.bands(list, step_cm), 149))
+  bands = prices.bands(list, step_cm)
+  limit = bands.value_limit(149)
+  var widest = Search.widest(SearchWith<i128>.new(bands, 149, proof_only(limit)))
   for _ in 0..3 {
     profile = plain.thinnest_so_far(plain.any_readings(150))
     rows = search.rows_for(profile)

@@ -337,3 +337,29 @@ pub proof fn is_within_the_limit(
   more_wood_is_no_worse(stairs, bands.list, bands.step_cm, point, length)
   is_within_the_rate(stairs, bands, limit, length, length, bands.list.size)
 }
+
+// Both searches keep a value and a tag in one key. This is what a value of 1 counts for there.
+pub spec fn unit_for(bands: Bands) -> Int {
+  opaque
+
+  claim result > bands.spans.size
+
+  1 << bands.spans.size.bit_width()
+}
+
+pub proof fn unit_is_a_shift(bands: Bands, value: Int) {
+  claim value << bands.spans.size.bit_width() == value * unit_for(bands)
+  claim unit_for(bands) == 1 << bands.spans.size.bit_width()
+
+  unfold unit_for(bands)
+}
+
+pub proof fn key_parts(value: Int, tag: Int, unit: Int) {
+  require value >= 0, 0 <= tag < unit
+  claim (value * unit + tag) / unit == value and (value * unit + tag) % unit == tag
+}
+
+pub proof fn higher_key_is_worth_as_much(lower: Int, higher: Int, unit: Int) {
+  require 0 <= lower <= higher, unit > 0
+  claim lower / unit <= higher / unit
+}

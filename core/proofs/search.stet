@@ -1,0 +1,483 @@
+// What a key says, and why each block of them says it.
+
+part of search
+
+// Whether every key that a stem of this length can have fits in a K.
+spec fn has_room<K: Lane>(bands: Bands, max_length: Int, value_limit: Int) -> Bool {
+  bands.is_value_limit(value_limit, max_length)
+    and (value_limit + 1) * unit_for(bands) <= -K.lowest().wide()
+}
+
+spec fn key_of(offer: Offer, bands: Bands) -> Int {
+  offer.value * unit_for(bands) + bands.spans.size - 1 - offer.row
+}
+
+spec fn is_keyed<K: Lane>(
+  keyed: KeyedOffer<K>,
+  offer: Offer,
+  bands: Bands,
+  longest_log: Int,
+) -> Bool {
+  keyed.start_offset == longest_log - offer.steps and keyed.key.wide() == key_of(offer, bands)
+}
+
+// Whether the scratch space is right for the points that are too low for any log to end.
+spec fn starts_empty<K: Lane>(keys: [K], best: [K], shortest_log: Int, longest_log: Int) -> Bool {
+  longest_log >= 0
+    and best.size == longest_log + keys.size
+    and (every at in 0..longest_log { best[at] == K.lowest() })
+    and every point in 0..min(shortest_log, keys.size) {
+      keys[point].wide() == 0 and best[longest_log + point].wide() == 0
+    }
+}
+
+// Whether a key is 0, or names a row that can be the top log of a plan that's worth what it says.
+spec fn is_sound(key: Int, stairs: Staircase, bands: Bands, point: Int) -> Bool {
+  opaque
+
+  if key <= 0 { return key == 0 }
+  price = bands.list.get(bands.spans.size - 1 - key % unit_for(bands)) else return false
+  end = cutting.highest_end(stairs, price, point)
+  cutting.can_end_at(stairs, price, bands.step_cm, end)
+    and key / unit_for(bands) <= cutting.with_log(stairs, bands.list, bands.step_cm, price, end)
+}
+
+spec fn is_key(key: Int, stairs: Staircase, bands: Bands, point: Int) -> Bool {
+  opaque
+
+  key >= 0
+    and is_sound(key, stairs, bands, point)
+    and key / unit_for(bands) == best_for(stairs, bands, point)
+}
+
+// Whether the scratch space is right for all the points below this one.
+spec fn is_climbed<K: Lane>(
+  stairs: Staircase,
+  bands: Bands,
+  keys: [K],
+  best: [K],
+  longest_log: Int,
+  point: Int,
+) -> Bool {
+  longest_log >= 0
+    and best.size == longest_log + keys.size
+    and every below in 0..min(point, keys.size) {
+      is_key(keys[below].wide(), stairs, bands, below)
+        and best[longest_log + below].wide() == scaled_best(stairs, bands, below)
+    }
+}
+
+spec fn scaled_best(stairs: Staircase, bands: Bands, point: Int) -> Int {
+  opaque
+
+  best_for(stairs, bands, point) * unit_for(bands)
+}
+
+spec fn best_of_lane<K: Lane>(
+  window: [K],
+  offers: [KeyedOffer<K>],
+  below: K,
+  k: Int,
+  count: Int,
+) -> K {
+  require count <= offers.size
+  decreases count
+
+  if count <= 0 { return below }
+  start = window.get(offers[count - 1].start_offset + k) else below
+  max(best_of_lane(window, offers, below, k, count - 1), start.wrapping_sum(offers[count - 1].key))
+}
+
+proof fn splits<K: Lane>(key: K, tag_mask: K, bands: Bands) {
+  require key.wide() >= 0, tag_mask.wide() == unit_for(bands) - 1
+  claim key.bits_in(tag_mask) == key.wide() % unit_for(bands)
+  claim key.without(tag_mask).wide() == key.wide() / unit_for(bands) * unit_for(bands)
+
+  unit_is_a_shift(bands, 1)
+  splits_at(key, tag_mask, bands.spans.size.bit_width())
+}
+
+proof fn splits_at<K: Lane>(key: K, tag_mask: K, tag_bits: Int) {
+  require key.wide() >= 0, 0 <= tag_bits < 60, tag_mask.wide() == (1 << tag_bits) - 1
+  claim key.bits_in(tag_mask) == key.wide() % (1 << tag_bits)
+  claim key.without(tag_mask).wide() == key.wide() - key.bits_in(tag_mask)
+}
+
+proof fn starts_right<K: Lane>(
+  stairs: Staircase,
+  bands: Bands,
+  keys: [K],
+  best: [K],
+  shortest_log: Int,
+  longest_log: Int,
+) {
+  require starts_empty(keys, best, shortest_log, longest_log), shortest_log > 0
+  require every steps in bands.lengths { shortest_log <= steps }
+  claim is_climbed(stairs, bands, keys, best, longest_log, shortest_log)
+  claim is_key(0, stairs, bands, shortest_log - 1)
+
+  prove every point in 0..shortest_log {
+    is_key(0, stairs, bands, point) and scaled_best(stairs, bands, point) == 0
+  } by {
+    cutting.nothing_below_the_shortest(stairs, bands, point)
+    unfold is_key(0, stairs, bands, point)
+    unfold is_sound(0, stairs, bands, point)
+    unfold scaled_best(stairs, bands, point)
+  }
+}
+
+proof fn stays_sound(key: Int, stairs: Staircase, bands: Bands, lower: Int, upper: Int) {
+  require is_sound(key, stairs, bands, lower), lower <= upper
+  claim is_sound(key, stairs, bands, upper)
+  claim key >= 0 and key / unit_for(bands) <= best_for(stairs, bands, upper)
+
+  unfold is_sound(key, stairs, bands, lower)
+  unfold is_sound(key, stairs, bands, upper)
+  if key > 0 {
+    (list, step_cm, row) = (bands.list, bands.step_cm, bands.spans.size - 1 - key % unit_for(bands))
+    (low, high) =
+      (cutting.highest_end(stairs, list[row], lower), cutting.highest_end(stairs, list[row], upper))
+    cutting.ends_are_a_run(stairs, list[row], step_cm, low)
+    cutting.ends_are_a_run(stairs, list[row], step_cm, high)
+    cutting.more_wood_is_no_worse(
+      stairs,
+      list,
+      step_cm,
+      low - list[row].span(step_cm),
+      high - list[row].span(step_cm),
+    )
+    cutting.no_log_beats_it(stairs, list, step_cm, row, high)
+    cutting.more_wood_is_no_worse(stairs, list, step_cm, high, upper)
+  }
+}
+
+// Whether a point is in a band, or one that follows it within the same run.
+spec fn is_in_band(stairs: Staircase, bands: Bands, band: Int, point: Int) -> Bool {
+  0 <= band < bands.min_tops_mm.size
+    and band_end(stairs, bands, band - 1) <= point < band_end(stairs, bands, band)
+}
+
+spec fn offer_key(stairs: Staircase, bands: Bands, offer: Offer, point: Int) -> Int {
+  scaled_best(stairs, bands, point - offer.steps) + key_of(offer, bands)
+}
+
+proof fn offer_is_sound(stairs: Staircase, bands: Bands, band: Int, offer: Offer, point: Int) {
+  spec key = offer_key(stairs, bands, offer, point)
+
+  require is_in_band(stairs, bands, band, point), offer.steps <= point
+  require prices.is_offer(offer, bands.list, bands.spans), bands.spans[offer.row].covers(band)
+
+  claim is_sound(key, stairs, bands, point)
+  claim key / unit_for(bands) == offer.value + best_for(stairs, bands, point - offer.steps)
+
+  span = bands.spans[offer.row]
+  value = offer.value + best_for(stairs, bands, point - offer.steps)
+  unfold scaled_best(stairs, bands, point - offer.steps)
+  prove key == value * unit_for(bands) + bands.spans.size - 1 - offer.row
+  cutting.key_parts(value, bands.spans.size - 1 - offer.row, unit_for(bands))
+  cutting.ends_in_its_bands(stairs, bands, offer.row, point)
+  cutting.band_ends_rise(stairs, bands, span.first_band - 1, band - 1)
+  cutting.band_ends_rise(stairs, bands, band, span.last_band)
+  unfold is_sound(key, stairs, bands, point)
+}
+
+proof fn key_fits(key: Int, value_limit: Int, unit: Int) {
+  require key >= 0, unit > 0, key / unit <= value_limit
+  claim key < (value_limit + 1) * unit
+}
+
+// Whether a lane's sum for each offer is its true key, or is negative if it starts below the butt.
+spec fn adds_up<K: Lane>(
+  window: [K],
+  offers: [KeyedOffer<K>],
+  k: Int,
+  stairs: Staircase,
+  bands: Bands,
+  band: Int,
+  point: Int,
+) -> Bool {
+  offers.size == bands.on_offer(band).size and every i, offer in bands.on_offer(band) {
+    is_sum(window, offers[i], k, stairs, bands, offer, point)
+  }
+}
+
+spec fn is_sum<K: Lane>(
+  window: [K],
+  keyed: KeyedOffer<K>,
+  k: Int,
+  stairs: Staircase,
+  bands: Bands,
+  offer: Offer,
+  point: Int,
+) -> Bool {
+  start = window.get(keyed.start_offset + k) else return false
+  sum = start.wrapping_sum(keyed.key).wide()
+  if offer.steps > point { sum < 0 } else { sum == offer_key(stairs, bands, offer, point) }
+}
+
+proof fn lane_takes_the_best<K: Lane>(
+  window: [K],
+  offers: [KeyedOffer<K>],
+  below: K,
+  k: Int,
+  stairs: Staircase,
+  bands: Bands,
+  band: Int,
+  point: Int,
+  count: Int,
+) {
+  spec key = best_of_lane(window, offers, below, k, count).wide()
+
+  require is_in_band(stairs, bands, band, point),
+    adds_up(window, offers, k, stairs, bands, band, point)
+  require is_sound(below.wide(), stairs, bands, point), 0 <= below.wide(), 0 <= count <= offers.size
+
+  claim is_sound(key, stairs, bands, point) and key >= below.wide()
+  claim every offer in bands.on_offer(band)[..count] {
+    offer.steps > point or key >= offer_key(stairs, bands, offer, point)
+  }
+
+  decreases count
+
+  if count > 0 {
+    lane_takes_the_best(window, offers, below, k, stairs, bands, band, point, count - 1)
+    prices.offers_are_right(bands, band)
+    offer = bands.on_offer(band)[count - 1]
+    if offer.steps <= point { offer_is_sound(stairs, bands, band, offer, point) }
+  }
+}
+
+// Keys that beat every offer at the end of a run beat them all along it.
+proof fn bounds_the_run(
+  stairs: Staircase,
+  bands: Bands,
+  band: Int,
+  from: Int,
+  point: Int,
+  to: Int,
+  bound: Int,
+) {
+  require is_in_band(stairs, bands, band, from),
+    is_in_band(stairs, bands, band, to),
+    from - 1 <= point <= to
+  require best_for(stairs, bands, from - 1) <= bound
+  require every offer in bands.on_offer(band) {
+    offer.steps > to or offer.value + best_for(stairs, bands, to - offer.steps) <= bound
+  }
+
+  claim best_for(stairs, bands, point) <= bound
+  decreases point - from + 1
+
+  if point >= from {
+    bounds_the_run(stairs, bands, band, from, point - 1, to, bound)
+    prove every offer in bands.on_offer(band) {
+      best_for(stairs, bands, point - offer.steps) <= best_for(stairs, bands, to - offer.steps)
+    } by {
+      cutting.more_wood_is_no_worse(
+        stairs,
+        bands.list,
+        bands.step_cm,
+        point - offer.steps,
+        to - offer.steps,
+      )
+    }
+
+    cutting.offers_are_enough(stairs, bands, band, point, bound)
+  }
+}
+
+proof fn sum_is_exact<K: Lane>(
+  stairs: Staircase,
+  bands: Bands,
+  band: Int,
+  keys: [K],
+  best: [K],
+  longest_log: Int,
+  i: Int,
+  keyed: KeyedOffer<K>,
+  point: Int,
+  k: Int,
+  max_length: Int,
+  value_limit: Int,
+) {
+  require has_room<K>(bands, max_length, value_limit),
+    stairs.top() <= max_length,
+    keys.size == max_length + block_size
+  require is_climbed(stairs, bands, keys, best, longest_log, point),
+    every at in 0..longest_log { best[at] == K.lowest() }
+  require 0 <= k < block_size,
+    point >= 0,
+    is_in_band(stairs, bands, band, point + k),
+    0 <= i < bands.on_offer(band).size
+  require is_keyed(keyed, bands.on_offer(band)[i], bands, longest_log),
+    k < bands.on_offer(band)[i].steps
+  claim is_sum(
+    best[point..point + longest_log + block_size],
+    keyed,
+    k,
+    stairs,
+    bands,
+    bands.on_offer(band)[i],
+    point + k,
+  )
+
+  prices.offers_are_right(bands, band)
+  offer = bands.on_offer(band)[i]
+  prove keyed.key.wide() >= 0
+  if offer.steps <= point + k {
+    key = offer_key(stairs, bands, offer, point + k)
+    offer_is_sound(stairs, bands, band, offer, point + k)
+    stays_sound(key, stairs, bands, point + k, point + k)
+    cutting.is_within_the_limit(stairs, bands, value_limit, max_length, point + k)
+    key_fits(key, value_limit, unit_for(bands))
+    prove best[longest_log + point + k - offer.steps].wide() + keyed.key.wide() == key
+  }
+}
+
+proof fn lane_has_key<K: Lane>(
+  stairs: Staircase,
+  bands: Bands,
+  band: Int,
+  keys: [K],
+  best: [K],
+  longest_log: Int,
+  offers: [KeyedOffer<K>],
+  below: K,
+  point: Int,
+  k: Int,
+  max_length: Int,
+  value_limit: Int,
+) {
+  spec window = best[point..point + longest_log + block_size]
+  spec key = best_of_lane(window, offers, below, k, offers.size).wide()
+
+  require has_room<K>(bands, max_length, value_limit),
+    stairs.top() <= max_length,
+    keys.size == max_length + block_size
+  require is_climbed(stairs, bands, keys, best, longest_log, point),
+    every at in 0..longest_log { best[at] == K.lowest() }
+  require 0 <= k < block_size,
+    is_in_band(stairs, bands, band, point),
+    is_in_band(stairs, bands, band, point + k)
+  require is_key(below.wide(), stairs, bands, point - 1), offers.size == bands.on_offer(band).size
+  require every i, offer in bands.on_offer(band) {
+    is_keyed(offers[i], offer, bands, longest_log) and k < offer.steps
+  }
+
+  claim is_key(key, stairs, bands, point + k)
+
+  prove every i, offer in bands.on_offer(band) {
+    is_sum(window, offers[i], k, stairs, bands, offer, point + k)
+  } by {
+    sum_is_exact(
+      stairs,
+      bands,
+      band,
+      keys,
+      best,
+      longest_log,
+      i,
+      offers[i],
+      point,
+      k,
+      max_length,
+      value_limit,
+    )
+  }
+
+  unfold is_key(below.wide(), stairs, bands, point - 1)
+  stays_sound(below.wide(), stairs, bands, point - 1, point + k)
+  lane_takes_the_best(window, offers, below, k, stairs, bands, band, point + k, offers.size)
+  highest_is_the_key(stairs, bands, band, below.wide(), key, point, point + k)
+}
+
+proof fn highest_is_the_key(
+  stairs: Staircase,
+  bands: Bands,
+  band: Int,
+  below: Int,
+  key: Int,
+  from: Int,
+  to: Int,
+) {
+  require is_in_band(stairs, bands, band, from), is_in_band(stairs, bands, band, to), from <= to
+  require is_key(below, stairs, bands, from - 1), is_sound(key, stairs, bands, to), key >= below
+  require every offer in bands.on_offer(band) {
+    offer.steps > to or key >= offer_key(stairs, bands, offer, to)
+  }
+
+  claim is_key(key, stairs, bands, to)
+
+  unit = unit_for(bands)
+  unfold is_key(below, stairs, bands, from - 1)
+  cutting.higher_key_is_worth_as_much(below, key, unit)
+  prices.offers_are_right(bands, band)
+  prove every offer in bands.on_offer(band) {
+    offer.steps > to or offer.value + best_for(stairs, bands, to - offer.steps) <= key / unit
+  } by {
+    offer_is_sound(stairs, bands, band, offer, to)
+    stays_sound(offer_key(stairs, bands, offer, to), stairs, bands, to, to)
+    cutting.higher_key_is_worth_as_much(offer_key(stairs, bands, offer, to), key, unit)
+  }
+
+  bounds_the_run(stairs, bands, band, from, to, to, key / unit)
+  stays_sound(key, stairs, bands, to, to)
+  unfold is_key(key, stairs, bands, to)
+}
+
+proof fn climbs_a_block<K: Lane>(
+  stairs: Staircase,
+  bands: Bands,
+  keys: [K],
+  best: [K],
+  new_keys: [K],
+  new_best: [K],
+  longest_log: Int,
+  tag_mask: K,
+  block: [K; block_size],
+  point: Int,
+  count: Int,
+) {
+  require is_climbed(stairs, bands, keys, best, longest_log, point),
+    tag_mask.wide() == unit_for(bands) - 1
+  require 0 <= count <= block_size, 0 <= point <= keys.size - block_size
+  require new_keys.size == keys.size, new_best.size == best.size
+  require new_keys[..point] == keys[..point],
+    new_best[..longest_log + point] == best[..longest_log + point]
+  require every k in 0..count {
+    is_key(block[k].wide(), stairs, bands, point + k)
+      and new_keys[point + k] == block[k]
+      and new_best[longest_log + point + k] == block[k].without(tag_mask)
+  }
+
+  claim is_climbed(stairs, bands, new_keys, new_best, longest_log, point + count)
+
+  prove every at in point..point + count {
+    is_key(new_keys[at].wide(), stairs, bands, at)
+      and new_best[longest_log + at].wide() == scaled_best(stairs, bands, at)
+  } by {
+    prove new_keys[at] == block[at - point]
+    unfold is_key(new_keys[at].wide(), stairs, bands, at)
+    unfold scaled_best(stairs, bands, at)
+    splits(new_keys[at], tag_mask, bands)
+  }
+}
+
+proof fn walks_a_log(stairs: Staircase, bands: Bands, key: Int, point: Int, rows: [Size]) {
+  spec row = bands.spans.size - 1 - key % unit_for(bands)
+  spec start =
+    min(point, band_end(stairs, bands, bands.spans[row].last_band) - 1) - bands.spans[row].steps
+
+  require key > 0, is_key(key, stairs, bands, point)
+  require min(point, stairs.top()) <= room_under(stairs, bands.list, bands.step_cm, rows)
+
+  claim 0 <= row < bands.spans.size and 0 <= start < point
+  claim start <= room_under(stairs, bands.list, bands.step_cm, rows + [row])
+  claim worth(bands.list, rows + [row]) + best_for(stairs, bands, start)
+    >= worth(bands.list, rows) + best_for(stairs, bands, point)
+
+  unfold is_key(key, stairs, bands, point)
+  unfold is_sound(key, stairs, bands, point)
+  cutting.ends_in_its_bands(stairs, bands, row, point)
+  cutting.one_more_log(stairs, bands.list, bands.step_cm, rows, row, start + bands.spans[row].steps)
+}

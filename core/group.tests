@@ -17,7 +17,7 @@ fn Group.expect_counts(edit self, stems: [List<u16>], falling_mm: [u16]) {
   expect @load(section, slots) == longest
 
   var counts = List.filled(falling_mm.size, [Point(7); group_size])
-  @count_points(falling_mm, edit counts)
+  @count_points(falling_mm, edit counts, proof_only(lanes_of(section, slots)))
   for lane, slot in slots {
     profile = plain.thinnest_so_far(stems[slot])
     for index, diameter_mm in falling_mm {

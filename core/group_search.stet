@@ -53,7 +53,8 @@ pub fn GroupSearch.choose(edit self, tables: Tables, section: Section, slots: [u
 
   band_count = tables.min_tops_mm.size
   @band_starts.grow_to(band_count + 2, past_every_top)
-  @group.count_points(tables.min_tops_mm, edit @band_starts[1..band_count + 1])
+  spec stems = group.lanes_of(section, slots)
+  @group.count_points(tables.min_tops_mm, edit @band_starts[1..band_count + 1], proof_only(stems))
 
   @zone_ends.grow_to(tables.zones.size + window_size, [past_every_top[0]; group_size])
   edit zone_ends = @zone_ends[..tables.zones.size]

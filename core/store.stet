@@ -100,6 +100,7 @@ pub type Section {
 }
   claim @butts_mm.size == @starts.size and @starts.size <= max_section_stems
   claim @slots.is_empty() or @slots.size == @starts.size
+  claim every stairs in @stems { stairs.is_proper() }
   claim lie_in(@stems, @butts_mm, @starts, @slots, @words)
 
 pub fn Store.new() -> Store {
@@ -279,5 +280,8 @@ pub inline fn Section.staircase(self, slot: Int) -> Staircase {
 
 // Returns where a stem's words end.
 pub inline fn Section.end_of(self, slot: Int) -> Size {
+  require 0 <= slot < @size()
+  claim @starts[slot] <= result <= @words.size and @at(slot).words == @words[@starts[slot]..result]
+
   if slot + 1 < @starts.size { @starts[slot + 1] } else { @words.size }
 }

@@ -94,7 +94,7 @@ proof fn table_is_right(byte: Int, n: Int) {
 
 const is_table_right: Bool = check_table()
 
-proof fn low_ones_step(word: u64, count: Int) {
+pub proof fn low_ones_step(word: u64, count: Int) {
   require 0 <= count < 64
   claim low_ones(word, count + 1) == low_ones(word, count) + Int(has_bit(word, count)) by bits
 }
@@ -202,7 +202,8 @@ proof fn compare_with_bits(stairs: Staircase, point: Int, count: Int) {
 
 // A stem is too thin from the first 0 that's one too many.
 pub proof fn thick_until_zero(stairs: Staircase, diameter_mm: Int, at: Int) {
-  require 0 < diameter_mm, 0 <= at, not is_one(stairs.words, at)
+  require 0 < diameter_mm or (diameter_mm == 0 and stairs.is_proper())
+  require 0 <= at, not is_one(stairs.words, at)
   require at - ones(stairs.words, at) == stairs.butt_mm - diameter_mm
   claim stairs.is_thick_for(diameter_mm, ones(stairs.words, at) + 1)
 
@@ -217,6 +218,14 @@ pub proof fn thick_until_zero(stairs: Staircase, diameter_mm: Int, at: Int) {
   } by {
     compare_with_bits(stairs, point, at)
     compare_with_bits(stairs, point, at + 1)
+    if diameter_mm == 0 and at < 64 * stairs.words.size {
+      prove every later in at..64 * stairs.words.size { not is_one(stairs.words, later) } by {
+        never_below_zero(stairs, later)
+        ones_grow(stairs.words, at + 1, later)
+      }
+
+      only_zeros_between(stairs.words, at, 64 * stairs.words.size)
+    }
   }
 }
 

@@ -219,3 +219,16 @@ proof fn words_before_grow(stems: [Staircase], places: [u16], fewer: Int, more: 
   require 0 <= fewer <= more <= places.size
   claim words_before(stems, places, fewer) <= words_before(stems, places, more)
 }
+
+// Whatever lies at a slot is one of the section's stems.
+pub proof fn slot_has_a_stem(section: Section, slot: Int) {
+  require 0 <= slot < section.starts.size
+  claim section.stems.has(section.at(slot)) and section.at(slot).is_proper()
+
+  if section.slots.is_empty() {
+    prove section.at(slot) == section.stems[slot]
+  } else {
+    order.has_every_place(section.slots)
+    prove section.at(slot) == section.stems[order.position_in(section.slots, slot)]
+  }
+}

@@ -7,7 +7,11 @@
 // A cell at the edge of a band usually needs only the thicker band's offers. But where the thinner
 // one may pay more, the cell needs both. A zone is one band, or such a pair of them.
 
-import ./prices { Bands, Offer }
+part proofs/zones
+
+import ./cutting { band_end }
+import ./prices { Bands, Offer, is_matched }
+import ./staircase { Staircase }
 
 pub const max_stride = 256
 
@@ -32,8 +36,12 @@ pub fn longest_stride(bands: Bands, min_cells: Int) -> Stride {
 
 // Returns the zones from the thickest to the thinnest.
 pub fn zones(bands: Bands, stride: Stride) -> List<Zone> {
+  claim are_zones(result, bands, stride)
+
   var found = List<Zone>()
   for band in 0..bands.size() {
+    invariant are_zones_up_to(found, bands, stride, band) and found.size <= 2 * band
+
     has_pair_next = stride > 1
       and band + 1 < bands.size()
       and may_beat(bands.offers_in(band + 1), bands.offers_in(band))
@@ -46,11 +54,19 @@ pub fn zones(bands: Bands, stride: Stride) -> List<Zone> {
 
 // Whether one of the thinner band's offers would win over the thicker's best that's no longer.
 fn may_beat(thinner: [Offer], thicker: [Offer]) -> Bool {
-  thinner.any(offer => {
+  claim result or are_matched(thinner, thicker)
+
+  for done, offer in thinner {
+    invariant are_matched(thinner[..done], thicker)
+
     count = thicker.partition_point(rival => rival.steps <= offer.steps)
     rival = thicker[..count].last() else return true
-    offer.value > rival.value or (offer.value == rival.value and offer.row < rival.row)
-  })
+    if offer.value > rival.value or (offer.value == rival.value and offer.row < rival.row) {
+      return true
+    }
+  }
+
+  false
 }
 
 // Whether a row is passed over, in one of its own bands, for a shorter log that pays the same. A

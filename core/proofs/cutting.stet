@@ -278,7 +278,7 @@ pub proof fn nothing_past_the_bands(stairs: Staircase, bands: Bands, last: Int, 
   }
 }
 
-proof fn row_is_within_the_rate(bands: Bands, row: Int, limit: Int, length: Int) {
+pub proof fn row_is_within_the_rate(bands: Bands, row: Int, limit: Int, length: Int) {
   require 0 <= row < bands.spans.size, length >= 0, bands.is_value_limit(limit, length)
   claim bands.list[row].value * length < (limit + 1) * bands.spans[row].steps
 

@@ -500,12 +500,18 @@ fn tabulate_nibbles() -> [u32; 16] {
 }
 
 pub inline fn highest(lane: fn(Lane16) -> i32) -> i32 {
+  claim every k in 0..group_size { lane(k) <= result }
+  claim any k in 0..group_size { lane(k) == result }
+
   var found = i32.min_value()
   for k in 0..group_size { found = max(found, lane(k)) }
   found
 }
 
 pub inline fn lowest(lane: fn(Lane16) -> i32) -> i32 {
+  claim every k in 0..group_size { lane(k) >= result }
+  claim any k in 0..group_size { lane(k) == result }
+
   var found = i32.max_value()
   for k in 0..group_size { found = min(found, lane(k)) }
   found

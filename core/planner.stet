@@ -24,7 +24,7 @@ pub fn Planner.new(take bands: Bands) -> Planner {
 }
 
 pub fn Planner.scratch(self) -> Scratch {
-  Scratch { by_stride: @by_stride.map(_ => GroupSearch.new()) }
+  Scratch { by_stride: @by_stride.map(tables => GroupSearch.new(tables)) }
 }
 
 // Calls visit with the slots of a section's stems, up to a group at a time, and their picks. A
@@ -63,11 +63,11 @@ fn choose_in_groups(
   edit search: GroupSearch,
   visit: fn([u16], [Picks]),
 ) -> List<u16> {
-  var left = List<u16>()
+  var left = List<u16>(), picks = List<Picks>()
   for from in 0..slots.size by group_size {
     members = slots[from..].first_items(group_size)
-    var unsettled = u64(search.choose(tables, section, members))
-    visit(members, search.picks)
+    var unsettled = u64(search.choose(tables, section, members, edit picks))
+    visit(members, picks)
     while masks.first_set_bit(unsettled) < members.size {
       left.push(members[masks.first_set_bit(unsettled)])
       unsettled = masks.clear_first_set_bit(unsettled)

@@ -7,10 +7,8 @@ pub module
 
 part saving
 
-import parallel
 import ./core/batch { Batch }
 import ./core/cutting
-import ./core/group { group_size }
 import ./core/plan
 import ./core/planner { Planner }
 import ./core/prices
@@ -18,9 +16,7 @@ import ./core/search { Search }
 import ./core/staircase { Staircase }
 import ./core/store { Store }
 import ./core/taper
-
-// Each part of a stand that's totaled on a core of its own needs its own scratch space.
-const max_parts = 128
+import ./core/totals
 
 // `each_plan` holds the plans of this many sections at once.
 const max_batches = 16
@@ -83,42 +79,29 @@ pub fn Stand.stem(self, index: Int) -> Stem? {
 
 // Returns what the stand would yield if every stem were cut as `best_cuts` says. It uses all cores.
 pub fn Stand.total(self, list: [Price]) -> Yield {
-  planner = Planner.new(prices.bands(list, @step_cm))
-  sections = @store.section_count()
-  parts = min(sections, max_parts)
-  counts_by_part = parallel.filled_by(parts, part => {
-    @count_logs(planner, list.size, sections * part / parts, sections * (part + 1) / parts)
-  })
+  // The value is the sum of the stems' best, each of which is what `best_cuts` gets.
+  claim result.value
+    == @store.stems.sum(stairs => cutting.best_value(stairs, list, @step_cm, stairs.top()))
 
-  var value = i128(0), log_counts = List<Size>()
-  for row, price in list {
-    count = counts_by_part.sum(counts => counts[list.size - row])
-    log_counts.push(count)
-    value += i128(count) * price.value
+  // The counts are of logs that can all be cut, one best plan for each stem, and make up the value.
+  claim any plans: totals.Plans {
+    totals.are_counts_of(result.log_counts, plans, @store.stems, list, @step_cm)
   }
 
-  Yield { value, log_counts }
-}
+  claim result.value
+    == range_list(0, list.size).sum(row => result.log_counts[row] * list[row].value)
 
-// Returns how many logs with each tag the sections in from..to give.
-fn Stand.count_logs(self, planner: Planner, row_count: Size, from: Size, to: Size) -> List<Size> {
-  // Stems that are alike get the same logs, so each lane has its own counts to avoid waiting.
-  var counts = List.filled(row_count + 1, [0; group_size]), scratch = planner.scratch()
-  for number in from..to {
-    planner.choose(@store, number, edit scratch, (slots, picks) => {
-      for tags in picks {
-        for lane in 0..min(slots.size, group_size) { counts[tags[lane]][lane] += 1 }
-      }
-    })
-  }
-
-  counts.map(by_lane => Size(by_lane.sum()))
+  counted = totals.count_logs(@store, list, @step_cm)
+  proof totals.counts_are_worth_the_best(
+    counted.by_row, counted.plans, @store.stems, list, @step_cm,
+  )
+  Yield { value: counted.value(list), log_counts: counted.by_row }
 }
 
 // Calls visit with each stem's index and best cuts, in order, and stops if it fails. The plans are
 // worked out ahead on all cores, so it's much faster than calling `best_cuts` on each stem.
 pub fn Stand.each_plan<E>(self, list: [Price], visit: fn(Size, Plan) fails E) fails E {
-  planner = Planner.new(prices.bands(list, @step_cm))
+  planner = Planner.new(prices.bands(list, @step_cm), @store.max_length)
   sections = @store.section_count()
   var batches = List.filled_by(min(sections, max_batches), _ => Batch.new(planner))
   for first in 0..sections by max_batches {

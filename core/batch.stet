@@ -2,7 +2,7 @@
 // while the plans are still handed over in order.
 
 import ./plan { Cut, Plan }
-import ./planner { Planner, Scratch }
+import ./planner { Chooser, Planner }
 import ./prices { Price, StepCm }
 import ./store { Store }
 
@@ -11,7 +11,7 @@ data Range { from: Size = 0, to: Size = 0 }
 data Summary { cuts_end: Size, value: Int }
 
 pub type Batch {
-  scratch: Scratch,
+  chooser: Chooser,
 
   // Each stem's rows from the top down, and the range of them for each slot.
   rows: List<Size> = [],
@@ -23,7 +23,7 @@ pub type Batch {
   first_stem: Size = 0,
 }
 
-pub fn Batch.new(planner: Planner) -> Batch { Batch { scratch: planner.scratch() } }
+pub fn Batch.new(planner: Planner) -> Batch { Batch { chooser: Chooser.new(planner) } }
 
 // Replaces the plans with those of a section. The planner has to be for this list and step.
 pub fn Batch.fill(
@@ -37,7 +37,10 @@ pub fn Batch.fill(
   section = store.section(number)
   @row_ranges.grow_to(section.size(), Range {})
   var count = 0
-  planner.choose(store, number, edit @scratch, (slots, picks) => {
+  @chooser.start(planner, section)
+  while not @chooser.is_done() {
+    @chooser.choose_next(planner, section)
+    (slots, picks) = (@chooser.slots(), @chooser.picks[..])
     @rows.grow_to(count + slots.size * picks.size, 0)
     for lane, slot in slots {
       from = count
@@ -48,7 +51,7 @@ pub fn Batch.fill(
 
       @row_ranges[slot] = Range { from, to: count }
     }
-  })
+  }
 
   @first_stem = section.first_stem
   @cuts.clear()

@@ -1,78 +1,159 @@
 // Chooses the logs for a section's stems, with the quickest search that can settle each. That's the
 // group search on a long stride, then the same on every grid point, and then the one for one stem.
 
-import masks
+part proofs/planner
+
+import ./cutting { are_best }
 import ./group { group_size }
-import ./group_search { GroupSearch, Picks }
+import ./group_search { GroupSearch, Picks, are_tags, rows_in }
 import ./prices { Bands }
 import ./search { Search }
-import ./store { Section, Store }
+import ./store { Section }
 import ./tables { Tables, block_size }
 import ./zones
 
-// A price list that's ready for any stem of a store. The cores can share one.
-pub type Planner { bands: Bands, by_stride: List<Tables> }
+// A price list that's ready for any stem of up to max_length steps. The cores can share one.
+pub type Planner {
+  pub readonly bands: Bands,
+  pub readonly max_length: Size,
+  by_stride: List<Tables>,
+}
+  claim every tables in @by_stride { identical(tables.bands, @bands) }
 
-// What each core needs for itself, for one planner and one store.
-pub type Scratch { by_stride: List<GroupSearch>, by_stem: Search? = none }
+pub fn Planner.new(take bands: Bands, max_length: Size) -> Planner {
+  claim identical(result.bands, old bands) and result.max_length == max_length
 
-pub fn Planner.new(take bands: Bands) -> Planner {
-  var strides = List<zones.Stride>()
-  strides.push(zones.longest_stride(bands, block_size))
-  strides.push_unique(1)
-  Planner { by_stride: strides.filter_map(stride => Tables.new(bands, stride)), bands }
+  var by_stride = List<Tables>()
+  stride = zones.longest_stride(bands, block_size)
+  if stride > 1 and Tables.new(bands, stride) is some(tables) { by_stride.push(tables) }
+  if Tables.new(bands, 1) is some(tables) { by_stride.push(tables) }
+  Planner { bands, max_length, by_stride }
 }
 
-pub fn Planner.scratch(self) -> Scratch {
-  Scratch { by_stride: @by_stride.map(tables => GroupSearch.new(tables)) }
+// Works through a section with one planner. Each core needs its own.
+pub type Chooser {
+  by_stride: List<GroupSearch>,
+  by_stem: Search? = none,
+  rows: List<Size> = [],
+
+  // The slots in from..to have just been searched, and those up to pass_end get the same search.
+  // One that it can't settle joins the queue again, for the next pass.
+  queue: List<u16> = [],
+  from: Size = 0,
+  to: Size = 0,
+  pass: Size = 0,
+  pass_end: Size = 0,
+
+  // The logs of the stems that have just been searched. A stem may have none at first, and come
+  // again when a later pass has settled it.
+  pub readonly picks: List<Picks> = [],
+
+  // The rows that each slot has been given so far.
+  pub readonly found: ProofOnly<List<List<Size>>> = proof_only([]),
+}
+  claim @from <= @to <= @pass_end <= @queue.size and @to - @from <= group_size
+
+pub fn Chooser.new(planner: Planner) -> Chooser {
+  claim result.is_for(planner)
+
+  Chooser { by_stride: planner.by_stride.map(tables => GroupSearch.new(tables)) }
 }
 
-// Calls visit with the slots of a section's stems, up to a group at a time, and their picks. A
-// stem may come with no picks at first, and again when a later search has settled it.
-pub fn Planner.choose(
-  self,
-  store: Store,
-  number: Int,
-  edit scratch: Scratch,
-  visit: fn([u16], [Picks]),
-) {
-  section = store.section(number)
-  var left = List.filled_by(section.size(), slot => u16(slot))
-  for index, tables in @by_stride {
-    left = choose_in_groups(tables, section, left, edit scratch.by_stride[index], visit)
-  }
+pub fn Chooser.start(edit self, planner: Planner, section: Section) {
+  proved require @is_for(planner)
+    and every stairs in section.stems { stairs.top() <= planner.max_length }
+  claim @is_choosing(planner, section)
+  claim @found.size == section.starts.size and every rows in @found { rows.is_empty() }
 
-  if left.is_empty() { return }
-  var search = scratch.by_stem.take() else Search.new(@bands, store.max_length)
-  var rows = List<Size>(), picks = List<Picks>()
-  for slot in left {
-    search.choose(section.staircase(slot), edit rows)
-    picks.grow_to(rows.size, [0; group_size])
-    for depth, row in rows { picks[depth][0] = @bands.spans.size - row }
-    visit([slot], picks[..rows.size])
-  }
-
-  scratch.by_stem = search
+  @queue = List.filled_by(section.size(), slot => u16(slot))
+  (@from, @to, @pass, @pass_end) = (0, 0, 0, @queue.size)
+  @found = proof_only(range_list(0, section.starts.size).map(_ => List<Size>()))
+  prove every slot in 0..section.starts.size { @queue[slot] == slot }
 }
 
-// Returns the slots that it couldn't settle.
-fn choose_in_groups(
-  tables: Tables,
-  section: Section,
-  slots: [u16],
-  edit search: GroupSearch,
-  visit: fn([u16], [Picks]),
-) -> List<u16> {
-  var left = List<u16>(), picks = List<Picks>()
-  for from in 0..slots.size by group_size {
-    members = slots[from..].first_items(group_size)
-    var unsettled = u64(search.choose(tables, section, members, edit picks))
-    visit(members, picks)
-    while masks.first_set_bit(unsettled) < members.size {
-      left.push(members[masks.first_set_bit(unsettled)])
-      unsettled = masks.clear_first_set_bit(unsettled)
-    }
+// Whether every stem of the section has its logs.
+pub fn Chooser.is_done(self) -> Bool { @to == @queue.size }
+
+// The slots of the stems that have just been searched, by lane.
+pub fn Chooser.slots(self) -> [u16] { @queue[@from..@to] }
+
+// Searches up to a group of the section's stems.
+pub fn Chooser.choose_next(edit self, planner: Planner, section: Section) {
+  spec row_count = planner.bands.list.size
+
+  proved require @is_choosing(planner, section) and not @is_done()
+  claim @is_choosing(planner, section) and @work_left() < (old self).work_left()
+  claim are_tags(@picks, row_count) and are_fresh(@slots(), old @found)
+  claim @found == with_picks(old @found, @slots(), @picks, row_count, @slots().size)
+
+  if @to == @pass_end { (@pass, @pass_end) = (@pass + 1, @queue.size) }
+  @from = @to
+  var unsettled = u16(0)
+  if planner.by_stride.get(@pass) is some(tables) {
+    @to = min(@from + group_size, @pass_end)
+    unsettled = @by_stride[@pass].choose(tables, section, @queue[@from..@to], edit @picks)
+    queue_again(edit @queue, @from, @to - @from, unsettled)
+  } else {
+    @to = @from + 1
+    var search = @by_stem.take() else Search.new(planner.bands, planner.max_length)
+    proof store.slot_has_a_stem(section, @queue[@from])
+    search.choose(section.staircase(@queue[@from]), edit @rows)
+    @by_stem = search
+    proof cutting.fitting_rows_are_listed(
+      section.at(@queue[@from]),
+      planner.bands.list,
+      planner.bands.step_cm,
+      @rows,
+    )
+    to_picks(@rows, planner.bands.spans.size, edit @picks)
   }
 
-  left
+  spec slots = @queue[@from..@to]
+  prove (old @queue)[@from..][..slots.size] == slots
+  prove @queue[@to..]
+    == (old @queue)[@from..][slots.size..] + unsettled_of(slots, unsettled, slots.size)
+  proof settles_a_group(
+    (old @queue)[@from..],
+    slots.size,
+    unsettled,
+    @found,
+    @picks,
+    planner.bands,
+    section,
+  )
+  @found = proof_only(with_picks(@found, slots, @picks, row_count, slots.size))
+}
+
+// Appends the slots of the lanes that are set in a mask, of those that start at `from`.
+inline fn queue_again(edit queue: List<u16>, from: Size, lanes: Size, unsettled: u16) {
+  require lanes <= group_size, from + lanes <= queue.size
+  claim queue == old queue + unsettled_of((old queue)[from..from + lanes], unsettled, lanes)
+
+  if unsettled == 0 {
+    proof none_unsettled(queue[from..from + lanes], lanes)
+    return
+  }
+
+  for lane in 0..lanes {
+    invariant queue == old queue + unsettled_of((old queue)[from..from + lanes], unsettled, lane)
+
+    if (unsettled >> lane) & 1 == 1 { queue.push(queue[from + lane]) }
+  }
+}
+
+// Replaces the picks with one stem's rows, in the first lane.
+fn to_picks(rows: [Size], row_count: Size, edit picks: List<Picks>) {
+  proved require row_count <= Size.max_items() and every row in rows { row < row_count }
+  claim are_tags(picks, row_count) and rows_in(picks, 0, row_count) == rows
+
+  picks.clear()
+  for done, row in rows {
+    invariant are_tags(picks, row_count) and rows_in(picks, 0, row_count) == rows[..done]
+
+    spec above = picks
+    var tags: Picks = [0; group_size]
+    tags[0] = row_count - row
+    picks.push(tags)
+    prove picks[..picks.size - 1] == above
+  }
 }

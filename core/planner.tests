@@ -8,17 +8,21 @@ import ./store { Store }
 fn rows_by_stem(stems: [List<u16>], list: [Price], step_cm: u16) -> (List<List<Size>>, Int) {
   var store = Store.new()
   for readings in stems { store.add(readings) }
-  planner = Planner.new(prices.bands(list, step_cm))
+  planner = Planner.new(prices.bands(list, step_cm), store.max_length)
 
-  var found = List.filled(stems.size, List<Size>()), grouped = 0, scratch = planner.scratch()
-  planner.choose(store, 0, edit scratch, (places, picks) => {
+  var found = List.filled(stems.size, List<Size>()), grouped = 0, chooser = Chooser.new(planner)
+  section = store.section(0)
+  chooser.start(planner, section)
+  while not chooser.is_done() {
+    chooser.choose_next(planner, section)
+    (places, picks) = (chooser.slots(), chooser.picks[..])
     if places.size > 1 and not picks.is_empty() { grouped += places.size }
     for lane, place in places {
       found[place].extend(
         picks.map(tags => Size(list.size - tags[lane])).filter(row => row < list.size)
       )
     }
-  })
+  }
 
   (found, grouped)
 }

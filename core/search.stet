@@ -37,7 +37,7 @@ spec fn Search.bands(self) -> Bands {
 pub spec fn Search.list(self) -> [Price] { @bands().list }
 pub spec fn Search.step_cm(self) -> StepCm { @bands().step_cm }
 
-pub fn Search.max_length(self) -> Size {
+pub spec fn Search.max_length(self) -> Int {
   match self {
     :narrow(search) => search.max_length
     :wide(search) => search.max_length
@@ -67,7 +67,7 @@ pub fn Search.new(take bands: Bands, max_length: Size) -> Search {
 
 // Replaces `rows` with the price list's row for each of a stem's best logs, from the top down.
 pub fn Search.choose(edit self, stairs: Staircase, edit rows: List<Size>) {
-  require stairs.length() <= @max_length()
+  proved require stairs.top() <= @max_length()
   claim are_best(rows, stairs, @list(), @step_cm())
   claim @is_for((old self).list(), (old self).step_cm(), (old self).max_length())
 
@@ -98,7 +98,7 @@ type SearchWith<K: Lane> {
   best: List<K>,
   band_ends: List<Size>,
 
-  max_length: Size,
+  max_length: ProofOnly<Size>,
   value_limit: ProofOnly<i128>,
 }
   claim @offers.size == @bands.offers.size and @band_ends.size == @bands.min_tops_mm.size
@@ -142,7 +142,7 @@ fn SearchWith.new(
     best,
     band_ends: List.filled(bands.size(), 0),
     bands,
-    max_length,
+    max_length: proof_only(max_length),
     value_limit,
   }
 }

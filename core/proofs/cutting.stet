@@ -363,3 +363,22 @@ pub proof fn higher_key_is_worth_as_much(lower: Int, higher: Int, unit: Int) {
   require 0 <= lower <= higher, unit > 0
   claim lower / unit <= higher / unit
 }
+
+// If some rows' logs fit, so do the top ones, and each row is on the list.
+pub proof fn fitting_rows_are_listed(
+  stairs: Staircase,
+  list: [Price],
+  step_cm: StepCm,
+  rows: [Size],
+) {
+  require room_under(stairs, list, step_cm, rows) >= 0
+  claim every row in rows { row < list.size }
+  claim every count in 0..rows.size + 1 { room_under(stairs, list, step_cm, rows[..count]) >= 0 }
+  decreases rows.size
+
+  if rows.size > 0 {
+    above = rows[..rows.size - 1]
+    fitting_rows_are_listed(stairs, list, step_cm, above)
+    prove every count in 0..rows.size { rows[..count] == above[..count] }
+  }
+}

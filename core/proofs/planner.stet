@@ -1,0 +1,183 @@
+// Why each stem of a section is settled exactly once.
+
+part of planner
+
+pub spec fn Chooser.is_for(self, planner: Planner) -> Bool {
+  @by_stride.size == planner.by_stride.size
+    and (every pass, search in @by_stride { search.is_for(planner.by_stride[pass]) })
+    and if @by_stem is some(search) {
+      search.is_for(planner.bands.list, planner.bands.step_cm, planner.max_length)
+    } else {
+      true
+    }
+}
+
+// Whether these slots are all different, and none has been given any rows.
+pub spec fn are_fresh(slots: [u16], found: [List<Size>]) -> Bool {
+  slots.all_distinct(slot => slot)
+    and every slot in slots { slot < found.size and found[slot].is_empty() }
+}
+
+// Whether every slot is still waiting or has its best rows.
+spec fn are_settled_except(
+  waiting: [u16],
+  found: [List<Size>],
+  bands: Bands,
+  section: Section,
+) -> Bool {
+  found.size == section.starts.size
+    and waiting.size <= found.size
+    and are_fresh(waiting, found)
+    and every slot, rows in found {
+      is_waiting(waiting, slot) or are_best(rows, section.at(slot), bands.list, bands.step_cm)
+    }
+}
+
+spec fn is_waiting(waiting: [u16], slot: Int) -> Bool {
+  any each in waiting { each == slot }
+}
+
+pub spec fn Chooser.is_choosing(self, planner: Planner, section: Section) -> Bool {
+  @is_for(planner)
+    and (every stairs in section.stems { stairs.top() <= planner.max_length })
+    and (@pass < @by_stride.size or (@pass == @by_stride.size and @pass_end == @queue.size))
+    and are_settled_except(@queue[@to..], @found, planner.bands, section)
+}
+
+pub spec fn Chooser.work_left(self) -> Int {
+  claim result >= 0
+
+  max(@by_stride.size - @pass, 0) * 65_536 + @pass_end - @to
+}
+
+// What each slot has been given, once the first lanes have their picks.
+pub spec fn with_picks(
+  found: [List<Size>],
+  slots: [u16],
+  picks: [Picks],
+  row_count: Int,
+  lanes: Int,
+) -> [List<Size>] {
+  require lanes <= min(slots.size, group_size), row_count <= Size.max_items()
+  claim result.size == found.size
+  decreases lanes
+
+  if lanes <= 0 { return found }
+  earlier = with_picks(found, slots, picks, row_count, lanes - 1)
+  if slots[lanes - 1] >= found.size { return earlier }
+  earlier.with_item_at(slots[lanes - 1], rows_in(picks, lanes - 1, row_count))
+}
+
+pub proof fn picks_go_to_their_slots(
+  found: [List<Size>],
+  slots: [u16],
+  picks: [Picks],
+  row_count: Int,
+  lanes: Int,
+) {
+  spec after = with_picks(found, slots, picks, row_count, lanes)
+
+  require are_fresh(slots, found),
+    0 <= lanes <= min(slots.size, group_size),
+    row_count <= Size.max_items()
+
+  claim every lane in 0..lanes { after[slots[lane]] == rows_in(picks, lane, row_count) }
+  claim every slot in 0..found.size {
+    is_waiting(slots[..lanes], slot) or after[slot] == found[slot]
+  }
+
+  decreases lanes
+
+  if lanes > 0 {
+    picks_go_to_their_slots(found, slots, picks, row_count, lanes - 1)
+  }
+}
+
+spec fn unsettled_of(slots: [u16], unsettled: u16, lanes: Int) -> [u16] {
+  require lanes <= slots.size
+  claim result.size <= max(lanes, 0)
+  decreases lanes
+
+  if lanes <= 0 { return [] }
+  unsettled_of(slots, unsettled, lanes - 1)
+    + if has_bit(unsettled, lanes - 1) { [slots[lanes - 1]] } else { [] }
+}
+
+proof fn none_unsettled(slots: [u16], lanes: Int) {
+  require lanes <= slots.size
+  claim unsettled_of(slots, 0, lanes).is_empty()
+}
+
+proof fn keeps_the_unsettled(slots: [u16], unsettled: u16, lanes: Int) {
+  spec again = unsettled_of(slots, unsettled, lanes)
+
+  require 0 <= lanes <= slots.size, slots.all_distinct(slot => slot)
+
+  claim every slot in again {
+    any lane in 0..lanes { slots[lane] == slot and has_bit(unsettled, lane) }
+  }
+
+  claim every lane in 0..lanes { not has_bit(unsettled, lane) or again.has(slots[lane]) }
+  claim again.all_distinct(slot => slot)
+
+  decreases lanes
+
+  if lanes > 0 { keeps_the_unsettled(slots, unsettled, lanes - 1) }
+}
+
+proof fn settles_a_group(
+  waiting: [u16],
+  lanes: Int,
+  unsettled: u16,
+  found: [List<Size>],
+  picks: [Picks],
+  bands: Bands,
+  section: Section,
+) {
+  spec slots = waiting[..lanes]
+  spec left = waiting[lanes..] + unsettled_of(slots, unsettled, lanes)
+  spec after = with_picks(found, slots, picks, bands.list.size, lanes)
+
+  require are_settled_except(waiting, found, bands, section),
+    0 <= lanes <= min(waiting.size, group_size)
+  require every lane, slot in slots {
+    rows = rows_in(picks, lane, bands.list.size)
+    if has_bit(unsettled, lane) {
+      rows.is_empty()
+    } else {
+      are_best(rows, section.at(slot), bands.list, bands.step_cm)
+    }
+  }
+
+  claim are_fresh(slots, found) and are_settled_except(left, after, bands, section)
+
+  again = unsettled_of(slots, unsettled, lanes)
+  keeps_the_unsettled(slots, unsettled, lanes)
+  picks_go_to_their_slots(found, slots, picks, bands.list.size, lanes)
+  prove every slot in waiting[lanes..] {
+    not is_waiting(slots, slot) and not again.has(slot) and after[slot].is_empty()
+  }
+
+  prove are_fresh(again, after)
+  prove are_fresh(left, after)
+  prove every slot, rows in after {
+    is_waiting(left, slot) or are_best(rows, section.at(slot), bands.list, bands.step_cm)
+  } by {
+    if waiting.find_where(each => each == slot) is some(at) {
+      if at >= lanes {
+        prove left[at - lanes] == slot
+      } else if again.find(slots[at]) is some(position) {
+        prove left[waiting.size - lanes + position] == slot
+      }
+    }
+  }
+}
+
+// When the queue is empty, every slot has its best rows.
+pub proof fn done_is_best(chooser: Chooser, planner: Planner, section: Section) {
+  require chooser.is_choosing(planner, section), chooser.is_done()
+  claim chooser.found.size == section.starts.size
+  claim every slot, rows in chooser.found {
+    are_best(rows, section.at(slot), planner.bands.list, planner.bands.step_cm)
+  }
+}

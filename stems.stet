@@ -101,16 +101,40 @@ pub fn Stand.total(self, list: [Price]) -> Yield {
 // Calls visit with each stem's index and best cuts, in order, and stops if it fails. The plans are
 // worked out ahead on all cores, so it's much faster than calling `best_cuts` on each stem.
 pub fn Stand.each_plan<E>(self, list: [Price], visit: fn(Size, Plan) fails E) fails E {
+  // Each stem comes once, in order, with a plan that can be cut and is the best.
+  claim before batch.hand_over(index, found, _) {
+    index == batch.hand_over.calls.size
+      and index < @store.stems.size
+      and plan.is_best(found, @store.stems[index], @step_cm, list)
+  } except [visit]
+
+  claim if succeeds { batch.hand_over.calls.size == @size() } except [visit]
+
   planner = Planner.new(prices.bands(list, @step_cm), @store.max_length)
   sections = @store.section_count()
   var batches = List.filled_by(min(sections, max_batches), _ => Batch.new(planner))
-  for first in 0..sections by max_batches {
+  for round in 0..sections.ceil_div(max_batches) {
+    invariant batch.hand_over.calls.size == @store.first_stem(round * max_batches)
+    invariant round * max_batches >= sections or batches.size == min(sections, max_batches)
+    invariant every each in batches { each.is_for(planner) }
+
+    first = round * max_batches
     batches.truncate(sections - first)
-    batches.parallel_each((index, edit batch) => {
-      batch.fill(planner, list, @step_cm, @store, first + index)
+    batches.parallel_each((index, edit filled) => {
+      invariant batches.size == min(sections - first, max_batches)
+      invariant every other in batches { other.is_for(planner) }
+      invariant every earlier in 0..index {
+        batches[earlier].has_plans(@store, first + earlier, list, @step_cm)
+      }
+
+      filled.fill(planner, list, @step_cm, @store, first + index)
     })
 
-    for batch in batches { batch.each(visit) }
+    for index, filled in batches {
+      invariant batch.hand_over.calls.size == @store.first_stem(first + index)
+
+      filled.each(visit)
+    }
   }
 }
 

@@ -1,10 +1,14 @@
 // Works out the plans of a whole section and keeps them, so that several cores can each do that
 // while the plans are still handed over in order.
 
+import ./cutting { are_best }
+import ./group
+import ./group_search { Picks, rows_in }
 import ./plan { Cut, Plan }
-import ./planner { Chooser, Planner }
+import ./planner { Chooser, Planner, with_picks }
 import ./prices { Price, StepCm }
-import ./store { Store }
+import ./staircase { Staircase }
+import ./store { Section, Store }
 
 data Range { from: Size = 0, to: Size = 0 }
 
@@ -23,9 +27,70 @@ pub type Batch {
   first_stem: Size = 0,
 }
 
-pub fn Batch.new(planner: Planner) -> Batch { Batch { chooser: Chooser.new(planner) } }
+pub fn Batch.new(planner: Planner) -> Batch {
+  claim result.is_for(planner)
 
-// Replaces the plans with those of a section. The planner has to be for this list and step.
+  Batch { chooser: Chooser.new(planner) }
+}
+
+pub spec fn Batch.is_for(self, planner: Planner) -> Bool { @chooser.is_for(planner) }
+
+// Whether the batch has the best plan for each stem of a section.
+pub spec fn Batch.has_plans(
+  self,
+  store: Store,
+  number: Int,
+  list: [Price],
+  step_cm: StepCm,
+) -> Bool {
+  @first_stem == store.first_stem(number)
+    and @first_stem + @summaries.size == store.first_stem(number + 1)
+    and are_plans(@cuts, @summaries, store.stems[@first_stem..], list, step_cm)
+}
+
+spec fn cuts_start(summaries: [Summary], place: Int) -> Int {
+  summaries.get(place - 1)?.cuts_end else 0
+}
+
+spec fn are_plans(
+  cuts: [Cut],
+  summaries: [Summary],
+  stems: [Staircase],
+  list: [Price],
+  step_cm: StepCm,
+) -> Bool {
+  summaries.size <= stems.size and every place, summary in summaries {
+    cuts_start(summaries, place) <= summary.cuts_end <= cuts.size
+      and is_plan(
+        cuts[cuts_start(summaries, place)..summary.cuts_end],
+        summary.value,
+        stems[place],
+        list,
+        step_cm,
+      )
+  }
+}
+
+spec fn is_plan(
+  cuts: [Cut],
+  value: Int,
+  stairs: Staircase,
+  list: [Price],
+  step_cm: StepCm,
+) -> Bool {
+  opaque
+
+  plan.is_best(Plan { cuts, value }, stairs, step_cm, list)
+}
+
+// Whether each slot's range has the rows that it was given, among the first that are in use.
+spec fn have_rows(ranges: [Range], rows: [Size], count: Int, found: [List<Size>]) -> Bool {
+  ranges.size == found.size and 0 <= count <= rows.size and every slot, range in ranges {
+    range.from <= range.to <= count and rows[range.from..range.to] == found[slot]
+  }
+}
+
+// Replaces the plans with those of a section.
 pub fn Batch.fill(
   edit self,
   planner: Planner,
@@ -34,46 +99,179 @@ pub fn Batch.fill(
   store: Store,
   number: Int,
 ) {
+  require 0 <= number < store.section_count()
+  proved require @is_for(planner) and planner.max_length == store.max_length
+  proved require planner.bands.list == list and planner.bands.step_cm == step_cm
+  claim @is_for(planner) and @has_plans(store, number, list, step_cm)
+
   section = store.section(number)
-  @row_ranges.grow_to(section.size(), Range {})
-  var count = 0
-  @chooser.start(planner, section)
-  while not @chooser.is_done() {
-    @chooser.choose_next(planner, section)
-    (slots, picks) = (@chooser.slots(), @chooser.picks[..])
-    @rows.grow_to(count + slots.size * picks.size, 0)
-    for lane, slot in slots {
-      from = count
-      for tags in picks {
-        @rows[count] = list.size - tags[lane]
-        count += Int(tags[lane] != 0)
-      }
-
-      @row_ranges[slot] = Range { from, to: count }
-    }
-  }
-
+  choose_rows(planner, section, edit @chooser, edit @rows, edit @row_ranges)
   @first_stem = section.first_stem
   @cuts.clear()
   @summaries.clear()
   var laid_out = Plan { cuts: [], value: 0 }
   for place in 0..section.size() {
+    invariant @summaries.size == place and @cuts.size == cuts_start(@summaries, place)
+    invariant are_plans(@cuts, @summaries, store.stems[@first_stem..], list, step_cm)
+
     slot = section.slot_of(place)
     range = @row_ranges[slot]
     plan.lay_out(section.staircase(slot), step_cm, list, @rows[range.from..range.to], edit laid_out)
+    proof one_more_plan(@cuts, @summaries, laid_out, store.stems[@first_stem..], list, step_cm)
     @cuts.extend(laid_out.cuts)
     @summaries.push(Summary { cuts_end: @cuts.size, value: laid_out.value })
   }
 }
 
+// Finds each stem's rows, and the range of them for each slot.
+fn choose_rows(
+  planner: Planner,
+  section: Section,
+  edit chooser: Chooser,
+  edit rows: List<Size>,
+  edit ranges: List<Range>,
+) {
+  proved require chooser.is_for(planner)
+    and every stairs in section.stems { stairs.top() <= planner.max_length }
+  claim chooser.is_for(planner) and ranges.size == section.starts.size
+  claim every slot, range in ranges {
+    range.from <= range.to <= rows.size
+      and are_best(
+        rows[range.from..range.to],
+        section.at(slot),
+        planner.bands.list,
+        planner.bands.step_cm,
+      )
+  }
+
+  row_count = planner.bands.spans.size
+  ranges.clear()
+  ranges.grow_to(section.size(), Range {})
+  chooser.start(planner, section)
+  var count: Size = 0
+  while not chooser.is_done() {
+    invariant chooser.is_choosing(planner, section)
+      and have_rows(ranges, rows, count, chooser.found)
+    decreases chooser.work_left()
+
+    spec found = chooser.found
+    chooser.choose_next(planner, section)
+    (slots, picks) = (chooser.slots(), chooser.picks[..])
+    rows.grow_to(count + slots.size * picks.size, 0)
+    for lane, slot in slots {
+      invariant have_rows(ranges, rows, count, with_picks(found, slots, picks, row_count, lane))
+
+      spec before = rows
+      to = copy_rows(picks, lane, row_count, edit rows, count)
+      proof one_more_range(
+        ranges,
+        before,
+        rows,
+        count,
+        to,
+        slot,
+        with_picks(found, slots, picks, row_count, lane),
+      )
+      ranges[slot] = Range { from: count, to }
+      count = to
+    }
+  }
+}
+
+// Copies a lane's rows to a position, and returns where they end. Each is written before it's known
+// to be a log, so that there's no branch to mispredict.
+inline fn copy_rows(
+  picks: [Picks],
+  lane: Size,
+  row_count: Size,
+  edit rows: [Size],
+  from: Size,
+) -> Size {
+  proved require lane < group.group_size and from <= rows.size and row_count <= Size.max_items()
+  claim from <= result <= rows.size and rows[..from] == (old rows)[..from]
+  claim rows[from..result] == rows_in(picks, lane, row_count)
+
+  var to = from
+  for depth, tags in picks {
+    invariant from <= to <= rows.size and rows[..from] == (old rows)[..from]
+    invariant rows[from..to] == rows_in(picks[..depth], lane, row_count)
+
+    prove picks[..depth + 1][..depth] == picks[..depth]
+    rows[to] = row_count - tags[lane]
+    to += Int(tags[lane] != 0)
+  }
+
+  to
+}
+
 // Calls visit with each stem's index in the store, and its plan.
-pub fn Batch.each<E>(self, visit: fn(Size, Plan) fails E) fails E {
-  var current = Plan { cuts: [], value: 0 }, cuts_start = 0
+pub inline fn Batch.each<E>(self, visit: fn(Size, Plan) fails E) fails E {
+  claim if succeeds { hand_over.calls.size == @summaries.size } except [visit]
+
+  var current = Plan { cuts: [], value: 0 }, start = 0
   for place, summary in @summaries {
+    invariant start == cuts_start(@summaries, place) and hand_over.calls.size == place
+
     current.cuts.clear()
-    current.cuts.extend(@cuts[cuts_start..summary.cuts_end])
+    current.cuts.extend(@cuts[start..summary.cuts_end])
     current.value = summary.value
-    visit(@first_stem + place, current)
-    cuts_start = summary.cuts_end
+    hand_over(@first_stem + place, current, visit)
+    start = summary.cuts_end
+  }
+}
+
+// Every visit goes through here, so that a claim can say what it's given.
+pub inline fn hand_over<E>(index: Size, found: Plan, visit: fn(Size, Plan) fails E) fails E {
+  visit(index, found)
+}
+
+proof fn one_more_range(
+  ranges: [Range],
+  before: [Size],
+  rows: [Size],
+  from: Size,
+  to: Size,
+  slot: Int,
+  found: [List<Size>],
+) {
+  require have_rows(ranges, before, from, found), 0 <= slot < found.size
+  require from <= to <= rows.size, rows[..from] == before[..from]
+  claim have_rows(
+    ranges.with_item_at(slot, Range { from, to }),
+    rows,
+    to,
+    found.with_item_at(slot, rows[from..to]),
+  )
+
+  prove every range in ranges { rows[range.from..range.to] == before[range.from..range.to] }
+}
+
+proof fn one_more_plan(
+  cuts: [Cut],
+  summaries: [Summary],
+  next: Plan,
+  stems: [Staircase],
+  list: [Price],
+  step_cm: StepCm,
+) {
+  spec all = cuts + next.cuts
+
+  require are_plans(cuts, summaries, stems, list, step_cm),
+    cuts.size == cuts_start(summaries, summaries.size)
+  require summaries.size < stems.size, plan.is_best(next, stems[summaries.size], step_cm, list)
+
+  claim are_plans(
+    all,
+    summaries + [Summary { cuts_end: all.size, value: next.value }],
+    stems,
+    list,
+    step_cm,
+  )
+
+  prove all[cuts.size..] == next.cuts
+  unfold is_plan(next.cuts, next.value, stems[summaries.size], list, step_cm)
+  prove every place, summary in summaries {
+    all[cuts_start(summaries, place)..summary.cuts_end]
+      == cuts[cuts_start(summaries, place)..summary.cuts_end]
   }
 }

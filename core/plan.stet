@@ -1,6 +1,6 @@
 // Says where on a stem to cut the logs that the search chose.
 
-import ./cutting { best_value, value_of }
+import ./cutting { best_value, room_under, value_of }
 import ./prices { Price, StepCm }
 import ./staircase { Gauge, Staircase }
 
@@ -90,6 +90,7 @@ proof fn fits_below(cuts: [Cut], stairs: Staircase, step_cm: StepCm, list: [Pric
 // Replaces a plan with one that puts each log as near the butt as it can go, so wood is only
 // skipped where it's too thick to sell. The rows run from the top down, as the search gives them.
 pub fn lay_out(stairs: Staircase, step_cm: StepCm, list: [Price], rows: [Size], edit plan: Plan) {
+  proved require room_under(stairs, list, step_cm, rows) >= 0
   claim is_laid_out(plan, stairs, step_cm, list)
 
   // Every log that was chosen is cut, and no other.
@@ -103,6 +104,7 @@ pub fn lay_out(stairs: Staircase, step_cm: StepCm, list: [Price], rows: [Size], 
     invariant end >= 0
       and end * step_cm == if cuts.is_empty() { 0 } else { cuts[cuts.size - 1].end_cm }
     invariant gauge.is_below(stairs, end + 1)
+    invariant end <= room_under(stairs, list, step_cm, rows[..left])
     invariant cuts.size == rows.size - left
     invariant every i, cut in cuts { cut.row == rows[rows.size - 1 - i] }
     invariant value == rows[left..].sum(each => value_of(list, each))
@@ -112,19 +114,16 @@ pub fn lay_out(stairs: Staircase, step_cm: StepCm, list: [Price], rows: [Size], 
       is_snug(cut, if i == 0 { 0 } else { cuts[i - 1].end_cm }, stairs, step_cm, list[cut.row])
     }
 
+    proof next_log_fits(stairs, list, step_cm, rows[..left + 1], end)
+    prove rows[..left + 1][..left] == rows[..left]
     price = list[row]
     steps = price.steps(step_cm)
     end += steps
 
-    // The search isn't proved, so each of its logs is measured again.
-    var top_mm = gauge.diameter_at(stairs, end) else off_the_stem()
+    var top_mm = gauge.diameter_at(stairs, end) else never
     if top_mm > price.max_top_mm {
       end = max(end, stairs.points_at_least(Int(price.max_top_mm) + 1))
-      top_mm = gauge.diameter_at(stairs, end) else off_the_stem()
-    }
-
-    if not (price.min_top_mm <= top_mm <= price.max_top_mm) {
-      panic("the search chose a log of the wrong diameter")
+      top_mm = gauge.diameter_at(stairs, end) else never
     }
 
     proof on_the_grid(end, step_cm)
@@ -140,4 +139,27 @@ proof fn on_the_grid(point: Int, step_cm: StepCm) {
   claim (point * step_cm) % step_cm == 0 and (point * step_cm) / step_cm == point
 }
 
-fn off_the_stem() -> never { panic("the search chose a log that's off the stem") }
+// The lowest of some logs that fit can also end as near above a point as its diameter allows.
+proof fn next_log_fits(
+  stairs: Staircase,
+  list: [Price],
+  step_cm: StepCm,
+  rows: [Size],
+  start: Int,
+) {
+  spec price = list[rows[rows.size - 1]]
+  spec lowest = start + price.span(step_cm)
+  spec end = max(lowest, stairs.thick_points(price.max_top_mm + 1))
+
+  require rows.size > 0, 0 <= start <= room_under(stairs, list, step_cm, rows)
+
+  claim rows[rows.size - 1] < list.size
+    and end <= room_under(stairs, list, step_cm, rows[..rows.size - 1])
+  claim price.accepts(stairs.diameter(end))
+    and (end > lowest) == (stairs.diameter(lowest) > price.max_top_mm)
+
+  above = room_under(stairs, list, step_cm, rows[..rows.size - 1])
+  cutting.ends_are_a_run(stairs, price, step_cm, cutting.highest_end(stairs, price, above))
+  cutting.ends_are_a_run(stairs, price, step_cm, end)
+  staircase.thick_points_come_first(stairs, price.max_top_mm + 1)
+}

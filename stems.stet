@@ -5,21 +5,19 @@
 
 pub module
 
+must only panic explicitly
+must terminate
+
 part saving
 
-import ./core/batch { Batch }
+import ./core/batch
 import ./core/cutting
 import ./core/plan
-import ./core/planner { Planner }
 import ./core/prices
-import ./core/search { Search }
 import ./core/staircase { Staircase }
 import ./core/store { Store }
 import ./core/taper
 import ./core/totals
-
-// `each_plan` holds the plans of this many sections at once.
-const max_batches = 16
 
 pub type Price = prices.Price
 pub type Plan = plan.Plan
@@ -33,7 +31,6 @@ pub type Stand { pub readonly step_cm: StepCm, store: Store }
 
 // One stem of a stand. It borrows the stand's bits.
 pub type Stem { step_cm: StepCm, stairs: Staircase }
-  claim @stairs.is_proper()
 
 // What a stand would yield. log_counts has the number of logs for each row of the price list.
 pub data Yield { value: i128, log_counts: List<Size> }
@@ -110,39 +107,14 @@ pub fn Stand.each_plan<E>(self, list: [Price], visit: fn(Size, Plan) fails E) fa
 
   claim if succeeds { batch.hand_over.calls.size == @size() } except [visit]
 
-  planner = Planner.new(prices.bands(list, @step_cm), @store.max_length)
-  sections = @store.section_count()
-  var batches = List.filled_by(min(sections, max_batches), _ => Batch.new(planner))
-  for round in 0..sections.ceil_div(max_batches) {
-    invariant batch.hand_over.calls.size == @store.first_stem(round * max_batches)
-    invariant round * max_batches >= sections or batches.size == min(sections, max_batches)
-    invariant every each in batches { each.is_for(planner) }
-
-    first = round * max_batches
-    batches.truncate(sections - first)
-    batches.parallel_each((index, edit filled) => {
-      invariant batches.size == min(sections - first, max_batches)
-      invariant every other in batches { other.is_for(planner) }
-      invariant every earlier in 0..index {
-        batches[earlier].has_plans(@store, first + earlier, list, @step_cm)
-      }
-
-      filled.fill(planner, list, @step_cm, @store, first + index)
-    })
-
-    for index, filled in batches {
-      invariant batch.hand_over.calls.size == @store.first_stem(first + index)
-
-      filled.each(visit)
-    }
-  }
+  batch.each_plan(@store, list, @step_cm, visit)
 }
 
 // Returns the distance from the butt to the last reading.
 pub fn Stem.length_cm(self) -> Int {
   claim result == @stairs.top() * @step_cm
 
-  @stairs.length() * @step_cm
+  prices.point_cm(@stairs.length(), @step_cm)
 }
 
 // Returns the stored diameter at a length, or none if that's off the stem. Between two readings
@@ -164,7 +136,7 @@ pub fn Stem.length_at(self, diameter_mm: Int) -> Int? {
   }
 
   points = @stairs.points_at_least(diameter_mm)
-  if points == 0 { none } else { (points - 1) * @step_cm }
+  if points == 0 { none } else { prices.point_cm(points - 1, @step_cm) }
 }
 
 // Returns the most valuable way to cut the stem at its grid points.
@@ -182,10 +154,7 @@ pub fn Stem.best_cuts(self, list: [Price]) -> Plan {
     }
   }
 
-  var search = Search.new(prices.bands(list, @step_cm), @stairs.length()), rows = List<Size>()
-  search.choose(@stairs, edit rows)
-  var found = Plan { cuts: [], value: 0 }
-  plan.lay_out(@stairs, @step_cm, list, rows, edit found)
+  found = plan.best_for(@stairs, @step_cm, list)
   prove every others: List<Cut> {
     if plan.are_sound(others, @stairs, @step_cm, list) {
       others.sum(cut => cutting.value_of(list, cut.row)) <= found.value

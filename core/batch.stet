@@ -3,18 +3,60 @@
 
 import ./cutting { are_best }
 import ./group
-import ./group_search { Picks, rows_in }
+import ./group_search { Picks, are_tags, rows_in }
 import ./plan { Cut, Plan }
 import ./planner { Chooser, Planner, with_picks }
 import ./prices { Price, StepCm }
 import ./staircase { Staircase }
 import ./store { Section, Store }
 
+// `each_plan` holds the plans of this many sections at once.
+const max_batches = 16
+
+// Calls visit with each stem's index and best plan, in order.
+pub fn each_plan<E>(store: Store, list: [Price], step_cm: StepCm, visit: fn(Size, Plan) fails E)
+    fails E {
+  claim before hand_over(index, found, _) {
+    index == hand_over.calls.size
+      and index < store.stems.size
+      and plan.is_best(found, store.stems[index], step_cm, list)
+  } except [visit]
+
+  claim if succeeds { hand_over.calls.size == store.size } except [visit]
+
+  planner = Planner.new(prices.bands(list, step_cm), store.max_length)
+  sections = store.section_count()
+  var batches = List.filled_by(min(sections, max_batches), _ => Batch.new(planner))
+  for round in 0..sections.ceil_div(max_batches) {
+    invariant hand_over.calls.size == store.first_stem(round * max_batches)
+    invariant round * max_batches >= sections or batches.size == min(sections, max_batches)
+    invariant every each in batches { each.is_for(planner) }
+
+    first = round * max_batches
+    batches.truncate(sections - first)
+    batches.parallel_each((index, edit filled) => {
+      invariant batches.size == min(sections - first, max_batches)
+      invariant every other in batches { other.is_for(planner) }
+      invariant every earlier in 0..index {
+        batches[earlier].has_plans(store, first + earlier, list, step_cm)
+      }
+
+      filled.fill(planner, list, step_cm, store, first + index)
+    })
+
+    for index, filled in batches {
+      invariant hand_over.calls.size == store.first_stem(first + index)
+
+      filled.each(visit)
+    }
+  }
+}
+
 data Range { from: Size = 0, to: Size = 0 }
 
 data Summary { cuts_end: Size, value: Int }
 
-pub type Batch {
+type Batch {
   chooser: Chooser,
 
   // Each stem's rows from the top down, and the range of them for each slot.
@@ -27,22 +69,16 @@ pub type Batch {
   first_stem: Size = 0,
 }
 
-pub fn Batch.new(planner: Planner) -> Batch {
+fn Batch.new(planner: Planner) -> Batch {
   claim result.is_for(planner)
 
   Batch { chooser: Chooser.new(planner) }
 }
 
-pub spec fn Batch.is_for(self, planner: Planner) -> Bool { @chooser.is_for(planner) }
+spec fn Batch.is_for(self, planner: Planner) -> Bool { @chooser.is_for(planner) }
 
 // Whether the batch has the best plan for each stem of a section.
-pub spec fn Batch.has_plans(
-  self,
-  store: Store,
-  number: Int,
-  list: [Price],
-  step_cm: StepCm,
-) -> Bool {
+spec fn Batch.has_plans(self, store: Store, number: Int, list: [Price], step_cm: StepCm) -> Bool {
   @first_stem == store.first_stem(number)
     and @first_stem + @summaries.size == store.first_stem(number + 1)
     and are_plans(@cuts, @summaries, store.stems[@first_stem..], list, step_cm)
@@ -91,7 +127,7 @@ spec fn have_rows(ranges: [Range], rows: [Size], count: Int, found: [List<Size>]
 }
 
 // Replaces the plans with those of a section.
-pub fn Batch.fill(
+fn Batch.fill(
   edit self,
   planner: Planner,
   list: [Price],
@@ -157,10 +193,10 @@ fn choose_rows(
     spec found = chooser.found
     chooser.choose_next(planner, section)
     (slots, picks) = (chooser.slots(), chooser.picks[..])
-    rows.grow_to(count + slots.size * picks.size, 0)
     for lane, slot in slots {
       invariant have_rows(ranges, rows, count, with_picks(found, slots, picks, row_count, lane))
 
+      rows.grow_to(count + picks.size, 0)
       spec before = rows
       to = copy_rows(picks, lane, row_count, edit rows, count)
       proof one_more_range(
@@ -188,12 +224,13 @@ inline fn copy_rows(
   from: Size,
 ) -> Size {
   proved require lane < group.group_size and from <= rows.size and row_count <= Size.max_items()
+  proved require from + picks.size <= rows.size and are_tags(picks, row_count)
   claim from <= result <= rows.size and rows[..from] == (old rows)[..from]
   claim rows[from..result] == rows_in(picks, lane, row_count)
 
   var to = from
   for depth, tags in picks {
-    invariant from <= to <= rows.size and rows[..from] == (old rows)[..from]
+    invariant from <= to <= from + depth and rows[..from] == (old rows)[..from]
     invariant rows[from..to] == rows_in(picks[..depth], lane, row_count)
 
     prove picks[..depth + 1][..depth] == picks[..depth]
@@ -205,23 +242,40 @@ inline fn copy_rows(
 }
 
 // Calls visit with each stem's index in the store, and its plan.
-pub inline fn Batch.each<E>(self, visit: fn(Size, Plan) fails E) fails E {
+inline fn Batch.each<E>(self, visit: fn(Size, Plan) fails E) fails E {
+  proved require @is_readable()
   claim if succeeds { hand_over.calls.size == @summaries.size } except [visit]
 
-  var current = Plan { cuts: [], value: 0 }, start = 0
-  for place, summary in @summaries {
-    invariant start == cuts_start(@summaries, place) and hand_over.calls.size == place
+  var current = Plan { cuts: [], value: 0 }
+  for place in 0..@summaries.size {
+    invariant hand_over.calls.size == place
 
-    current.cuts.clear()
-    current.cuts.extend(@cuts[start..summary.cuts_end])
-    current.value = summary.value
-    hand_over(@first_stem + place, current, visit)
-    start = summary.cuts_end
+    index = @read_plan(place, edit current)
+    hand_over(index, current, visit)
   }
 }
 
+spec fn Batch.is_readable(self) -> Bool {
+  @first_stem + @summaries.size <= Size.largest() and every place, summary in @summaries {
+    cuts_start(@summaries, place) <= summary.cuts_end <= @cuts.size
+  }
+}
+
+// Copies out a stem's plan, and returns its index in the store.
+fn Batch.read_plan(self, place: Size, edit found: Plan) -> Size {
+  proved require @is_readable() and place < @summaries.size
+  claim result == @first_stem + place and found.value == @summaries[place].value
+  claim found.cuts == @cuts[cuts_start(@summaries, place)..@summaries[place].cuts_end]
+
+  start = if place == 0 { 0 } else { @summaries[place - 1].cuts_end }
+  found.cuts.clear()
+  found.cuts.extend(@cuts[start..@summaries[place].cuts_end])
+  found.value = @summaries[place].value
+  @first_stem + place
+}
+
 // Every visit goes through here, so that a claim can say what it's given.
-pub inline fn hand_over<E>(index: Size, found: Plan, visit: fn(Size, Plan) fails E) fails E {
+inline fn hand_over<E>(index: Size, found: Plan, visit: fn(Size, Plan) fails E) fails E {
   visit(index, found)
 }
 

@@ -62,7 +62,7 @@ pub spec fn lanes_of(section: Section, slots: [u16]) -> [Staircase] {
 
 // Replaces the group's stems with those at these slots, and repeats the last in any spare lanes.
 // Returns the steps in the longest, or none if one is too large for a group.
-pub simd fn Group.load(edit self, section: Section, slots: [u16]) -> Int? {
+internal simd fn Group.load(edit self, section: Section, slots: [u16]) -> Int? {
   spec stems = lanes_of(section, slots)
 
   require 0 < slots.size <= group_size
@@ -124,6 +124,7 @@ pub simd fn Group.load(edit self, section: Section, slots: [u16]) -> Int? {
 
   @words[read_count] = Words { low: past_top, high: past_top, fallen }
   proof ends_past_the_top(@words[read_count], stems, read_count)
+  prove every k in 0..group_size { fallen[k] <= max_steps }
   64 * read_count - lowest(k => i32(fallen[k]))
 }
 
@@ -192,6 +193,7 @@ inline fn inverted(
 }
 
 inline fn fallen_after(words: Words) -> Halves {
+  proved require every k in 0..group_size { words.fallen[k] <= 2 * max_steps }
   claim every k in 0..group_size {
     result[k] == words.fallen[k] + words.low[k].count_ones() + words.high[k].count_ones()
   }
@@ -207,6 +209,7 @@ inline fn fallen_after(words: Words) -> Halves {
 // Returns eight rows, each with a word of eight stems. Those past a stem's end are arbitrary.
 inline fn eight_words_of_each(words: [u64], starts: [Int], from: Int) -> [[u64; 8]; 8] {
   require starts.size == 8
+  proved require 0 <= from <= max_words and every start in starts { 0 <= start <= words.size }
   claim every index in 0..8 {
     every stem in 0..8 {
       is_read(result[index][stem], words, starts[stem] + from + index)
@@ -232,7 +235,7 @@ inline fn eight_words_of_each(words: [u64], starts: [Int], from: Int) -> [[u64; 
   transposed(rows)
 }
 
-fn padded_words(words: [u64], at: Int) -> [u64; 8] {
+fn padded_words(words: [u64], at: Size) -> [u64; 8] {
   claim every index in 0..8 { is_read(result[index], words, at + index) }
 
   var padded = [u64(0); 8]
@@ -266,7 +269,7 @@ inline fn interleaved(rows: [[u64; 8]; 8]) -> [[u64; 8]; 8] {
 }
 
 // For each of some falling diameters, finds how many grid points of each stem are that thick.
-pub simd fn Group.count_points(
+internal simd fn Group.count_points(
   self,
   falling_mm: [u16],
   edit counts: [Points],

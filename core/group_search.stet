@@ -75,7 +75,7 @@ pub fn GroupSearch.new(tables: Tables) -> GroupSearch {
 
 // Replaces the picks with the logs of the stems at these slots, from the top down. Returns a mask
 // of the lanes that it couldn't settle, and those have no picks.
-pub fn GroupSearch.choose(
+internal fn GroupSearch.choose(
   edit self,
   tables: Tables,
   section: Section,
@@ -723,6 +723,8 @@ inline fn step_down(
   has_cells: Bool,
 ) {
   require 0 < lanes <= group_size
+  proved require band_starts.size == tables.min_tops_mm.size + 2
+  proved require every k in 0..lanes { tags[k] < tables.logs.size and points[k] >= 0 }
   claim every k in 0..lanes {
     has_stepped(
       tables,

@@ -1,12 +1,22 @@
 // The arithmetic that the search needs, for each width of number that it can run on.
 
-pub trait Lane: Plain + Ordered {
+internal trait Lane: Plain + Ordered {
   from_wide(n: i128) -> Self
+    proved require 0 <= n < -Self.lowest().wide()
+
   wide(self) -> i128
+
   key(value: u32, tag_bits: Int, tag: Int) -> Self
+    proved require 0 <= tag_bits < 60
+      and tag >= 0
+      and (value << tag_bits) + tag < -Self.lowest().wide()
+
   lowest() -> Self
   wrapping_sum(self, other: Self) -> Self
+
   bits_in(self, mask: Self) -> Int
+    proved require 0 <= mask.wide() <= Int.max_value()
+
   without(self, mask: Self) -> Self
 }
 

@@ -85,6 +85,7 @@ fn rough_ranks(numbers: [Size]) -> List<u16> {
       next[key] == between(keys, 0, key, keys.size) + between(keys, key, key + 1, done)
     }
 
+    proof rank_is_in_its_bucket(keys, done, keys[done] + 1)
     ranks[done] = next[number >> shift]
     next[number >> shift] += 1
   }

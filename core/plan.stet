@@ -1,7 +1,9 @@
 // Says where on a stem to cut the logs that the search chose.
 
 import ./cutting { best_value, room_under, value_of }
+import ./limits { too_large }
 import ./prices { Price, StepCm }
+import ./search { Search }
 import ./staircase { Gauge, Staircase }
 
 // One log. Its row is its price's position in the list, and top_mm is the stored diameter at
@@ -87,9 +89,26 @@ proof fn fits_below(cuts: [Cut], stairs: Staircase, step_cm: StepCm, list: [Pric
   }
 }
 
+// Returns the most valuable way to cut one stem.
+pub fn best_for(stairs: Staircase, step_cm: StepCm, list: [Price]) -> Plan {
+  claim is_best(result, stairs, step_cm, list)
+
+  var search = Search.new(prices.bands(list, step_cm), stairs.length()), rows = List<Size>()
+  search.choose(stairs, edit rows)
+  var found = Plan { cuts: [], value: 0 }
+  lay_out(stairs, step_cm, list, rows, edit found)
+  found
+}
+
 // Replaces a plan with one that puts each log as near the butt as it can go, so wood is only
 // skipped where it's too thick to sell. The rows run from the top down, as the search gives them.
-pub fn lay_out(stairs: Staircase, step_cm: StepCm, list: [Price], rows: [Size], edit plan: Plan) {
+internal fn lay_out(
+  stairs: Staircase,
+  step_cm: StepCm,
+  list: [Price],
+  rows: [Size],
+  edit plan: Plan,
+) {
   proved require room_under(stairs, list, step_cm, rows) >= 0
   claim is_laid_out(plan, stairs, step_cm, list)
 
@@ -128,8 +147,9 @@ pub fn lay_out(stairs: Staircase, step_cm: StepCm, list: [Price], rows: [Size], 
 
     proof on_the_grid(end, step_cm)
     proof on_the_grid(end - steps, step_cm)
-    cuts.push(Cut { row, start_cm: (end - steps) * step_cm, end_cm: end * step_cm, top_mm })
-    value += price.value
+    end_cm = prices.point_cm(end, step_cm)
+    cuts.push(Cut { row, start_cm: end_cm - Int(steps) * step_cm, end_cm, top_mm })
+    value = value.checked_add(price.value) else too_large()
   }
 
   plan = Plan { cuts, value }

@@ -59,7 +59,7 @@ pub fn Chooser.new(planner: Planner) -> Chooser {
   Chooser { by_stride: planner.by_stride.map(tables => GroupSearch.new(tables)) }
 }
 
-pub fn Chooser.start(edit self, planner: Planner, section: Section) {
+internal fn Chooser.start(edit self, planner: Planner, section: Section) {
   proved require @is_for(planner)
     and every stairs in section.stems { stairs.top() <= planner.max_length }
   claim @is_choosing(planner, section)
@@ -78,7 +78,7 @@ pub fn Chooser.is_done(self) -> Bool { @to == @queue.size }
 pub fn Chooser.slots(self) -> [u16] { @queue[@from..@to] }
 
 // Searches up to a group of the section's stems.
-pub fn Chooser.choose_next(edit self, planner: Planner, section: Section) {
+internal fn Chooser.choose_next(edit self, planner: Planner, section: Section) {
   spec row_count = planner.bands.list.size
 
   proved require @is_choosing(planner, section) and not @is_done()

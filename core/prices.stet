@@ -3,6 +3,7 @@
 
 part proofs/prices
 
+import ./limits { too_large }
 import ./ranks { Ranks, is_rising }
 
 // The most cells in the table of bands and lengths. A list that needs more takes several passes.
@@ -10,6 +11,13 @@ const max_table_size = 2048
 
 // The distance between two readings, which is the spacing of the measuring grid.
 pub type StepCm = u16 where it > 0
+
+// Returns the distance from the butt to a grid point.
+pub inline fn point_cm(point: Int, step_cm: StepCm) -> Int {
+  claim result == point * step_cm
+
+  point.checked_mul(step_cm) else too_large()
+}
 
 // One row of a price list: what's paid for a log of this length, if the diameter at its top is
 // within these limits. The value is in any whole unit, such as cents.
@@ -234,6 +242,7 @@ pub fn bands(list: [Price], step_cm: StepCm) -> Bands {
 
 inline fn span_in(limits: Ranks, price: Price, step_cm: StepCm) -> Span {
   proved require limits.has(price.min_top_mm) and limits.has(second_limit(price))
+  proved require limits.members.size <= 65_536
   claim is_span_of(result, price, step_cm, limits.members.reversed())
 
   count = limits.members.size
@@ -255,7 +264,7 @@ fn offers_by_band(
   lengths: Ranks,
   count: Size,
 ) -> (List<Offer>, List<Size>) {
-  require spans.size == list.size
+  require spans.size == list.size, count <= 65_536
   proved require every span in spans { lengths.has(span.steps) }
   claim have_offers(result.0, result.1, count, list, spans)
 
@@ -307,7 +316,7 @@ inline fn add_worthwhile(line: [Offer], edit offers: List<Offer>) {
 // Returns a table with a line for each band in from..to, and a column for each length. Each cell
 // has the earliest of the rows that pay most for that log, or a value of 0.
 fn best_offers(list: [Price], spans: [Span], lengths: Ranks, from: Size, to: Size) -> List<Offer> {
-  require spans.size == list.size, from <= to
+  require spans.size == list.size, from <= to <= 65_536
   proved require every span in spans { lengths.has(span.steps) }
   claim result.size == (to - from) * lengths.members.size
   claim every band in from..to {
@@ -318,6 +327,7 @@ fn best_offers(list: [Price], spans: [Span], lengths: Ranks, from: Size, to: Siz
   }
 
   width = lengths.members.size
+  proof fits_16_bits(lengths.members, width)
   var table = List.filled((to - from) * width, Offer { row: 0, steps: 0, value: 0 })
   for row, span in spans {
     invariant table.size == (to - from) * width

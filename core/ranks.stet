@@ -74,7 +74,7 @@ pub fn Ranks.of(numbers: [u16]) -> Ranks {
 }
 
 // Returns a member's position in `members`.
-pub inline fn Ranks.rank(self, member: u16) -> Size {
+internal inline fn Ranks.rank(self, member: u16) -> Size {
   proved require @has(member)
   claim result < @members.size and @members[result] == member
 

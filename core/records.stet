@@ -6,6 +6,7 @@ part of store
 import cursor
 import leb128
 import parallel
+import ./limits { too_large }
 
 pub data Impossible {}
 
@@ -55,6 +56,7 @@ pub spec fn are_records(bytes: [u8]) -> Bool {
 
 // The stems that some records describe.
 pub spec fn stems_in(bytes: [u8]) -> [Staircase] {
+  claim result.size <= bytes.size
   decreases bytes.size
 
   if record_size(bytes) == 0 {
@@ -85,10 +87,10 @@ pub fn Store.to_records(self, before: Size, after: Size) -> List<u8> {
     invariant every n in 0..done { bounds[n + 1] == bounds[n] + sizes[n] }
     invariant every bound in bounds { before <= bound <= bounds[done] }
 
-    bounds.push(bounds[bounds.size - 1] + size)
+    bounds.push(bounds[bounds.size - 1].checked_add(size) else too_large())
   }
 
-  var out = List.filled(bounds[bounds.size - 1] + after, u8(0))
+  var out = List.filled(bounds[bounds.size - 1].checked_add(after) else too_large(), u8(0))
   parallel.parts(edit out, bounds, (number, edit part) => {
     invariant out.size == bounds[bounds.size - 1] + after and 0 <= number < bounds.size
     invariant are_records_of(out[before..bounds[number]], @stems[..@first_stem(number)])
@@ -136,6 +138,8 @@ fn Section.save(self, edit out: [u8]) {
 
     spec start = at
     spec earlier = out[..at]
+    prove @stems == @stems[..place] + [@stems[place]] + @stems[place + 1..]
+    prove bytes_for(@stems) == at + bytes_for([@stems[place]]) + bytes_for(@stems[place + 1..])
     at += save_stem(@staircase(@slot_of(place)), edit out[at..])
     prove out[..start] == earlier
     proof records_append(earlier, @stems[..place], out[start..at], [@stems[place]])
@@ -146,7 +150,8 @@ fn Section.save(self, edit out: [u8]) {
 
 // Writes a record at the start of `out`, and returns its size.
 inline fn save_stem(stairs: Staircase, edit out: [u8]) -> Size {
-  claim result == head_for(stairs) + 8 * stairs.words.size and result <= out.size
+  proved require head_for(stairs) + 8 * stairs.words.size <= out.size
+  claim result == head_for(stairs) + 8 * stairs.words.size
   claim are_records_of(out[..result], [stairs])
 
   out.store_le16(0, stairs.butt_mm)

@@ -17,6 +17,7 @@ part proofs/search
 
 import ./cutting { are_best, band_end, best_for, room_under, unit_for, unit_is_a_shift, worth }
 import ./lane { Lane }
+import ./limits { too_large }
 import ./prices { Bands, Offer, Price, StepCm }
 import ./staircase { Climber, Staircase }
 
@@ -54,8 +55,9 @@ pub fn Search.new(take bands: Bands, max_length: Size) -> Search {
   claim result.is_for((old bands).list, (old bands).step_cm, max_length)
 
   value_limit = bands.value_limit(max_length)
-  proof unit_is_a_shift(bands, value_limit + 1)
-  key_limit = (value_limit + 1) << bands.spans.size.bit_width()
+  proof unit_is_a_shift(bands, 1)
+  unit = i128(1) << bands.spans.size.bit_width()
+  key_limit = (value_limit + 1).checked_mul(unit) else too_large()
   if key_limit <= i32.max_value() {
     :narrow(SearchWith<i32>.new(bands, max_length, proof_only(value_limit)))
   } else if key_limit <= Int.max_value() {
@@ -66,7 +68,7 @@ pub fn Search.new(take bands: Bands, max_length: Size) -> Search {
 }
 
 // Replaces `rows` with the price list's row for each of a stem's best logs, from the top down.
-pub fn Search.choose(edit self, stairs: Staircase, edit rows: List<Size>) {
+internal fn Search.choose(edit self, stairs: Staircase, edit rows: List<Size>) {
   proved require stairs.top() <= @max_length()
   claim are_best(rows, stairs, @list(), @step_cm())
   claim @is_for((old self).list(), (old self).step_cm(), (old self).max_length())
@@ -126,7 +128,12 @@ fn SearchWith.new(
     unit_is_a_shift(bands, offer.value)
   }
 
+  prove every offer in bands.offers { 0 <= key_of(offer, bands) < -K.lowest().wide() } by {
+    prove offer.value * unit_for(bands) <= value_limit * unit_for(bands)
+  }
+
   proof unit_is_a_shift(bands, 1)
+  prove 0 <= value_limit * unit_for(bands) and unit_for(bands) <= -K.lowest().wide()
   longest_log = bands.lengths.last() else 1
   var best = List.filled(longest_log + max_length + block_size, K.from_wide(0))
   best[..longest_log].fill(K.lowest())
@@ -151,6 +158,7 @@ simd fn SearchWith.choose(edit self, stairs: Staircase, edit rows: List<Size>) {
   proved require stairs.top() <= @max_length
   claim are_best(rows, stairs, @bands.list, @bands.step_cm)
   claim identical(@bands, old @bands) and @max_length == old @max_length
+  claim terminates
 
   find_band_ends(stairs, @bands, edit @band_ends)
 
@@ -254,6 +262,7 @@ inline fn best_of_block<K: Lane>(
   offers: [KeyedOffer<K>],
   below: K,
 ) -> [K; block_size] {
+  proved require every offer in offers { offer.start_offset + block_size <= window.size }
   claim every k in 0..block_size {
     result[k] == best_of_lane(window, offers, below, k, offers.size)
   }

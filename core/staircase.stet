@@ -115,7 +115,7 @@ pub spec fn Gauge.is_below(self, stairs: Staircase, point: Int) -> Bool {
     and @ones_before < point
 }
 
-pub inline fn Gauge.diameter_at(edit self, stairs: Staircase, point: Int) -> u16? {
+internal inline fn Gauge.diameter_at(edit self, stairs: Staircase, point: Int) -> u16? {
   proved require @is_below(stairs, point)
   claim @is_below(stairs, point)
   claim (result is not none) == (point <= stairs.top())
@@ -130,9 +130,10 @@ pub inline fn Gauge.diameter_at(edit self, stairs: Staircase, point: Int) -> u16
       bit = 64 * @word_index + nth_one(word, point - 1 - @ones_before)
       proof ones_in_word(stairs.words, @word_index, bit - 64 * @word_index)
       proof diameter_after_one(stairs, bit, point)
-      proof if stairs.is_proper() { never_below_zero(stairs, bit) }
       zeros_before = bit - (point - 1)
-      return u16(stairs.butt_mm - zeros_before)
+
+      // No stem that a store takes falls below 0, but any words make a Staircase.
+      return u16(max(stairs.butt_mm - zeros_before, 0))
     }
 
     @ones_before += word.count_ones()
@@ -164,12 +165,9 @@ pub spec fn Climber.is_below(self, stairs: Staircase, diameter_mm: Int) -> Bool 
     and @zeros_before <= max(stairs.butt_mm - diameter_mm, 0)
 }
 
-pub inline fn Climber.points_at_least(edit self, stairs: Staircase, diameter_mm: Int) -> Size {
-  spec was_below = (old self).is_below(stairs, diameter_mm)
-
-  claim if was_below {
-    @is_below(stairs, diameter_mm) and stairs.is_thick_for(diameter_mm, result)
-  }
+internal inline fn Climber.points_at_least(edit self, stairs: Staircase, diameter_mm: Int) -> Size {
+  proved require @is_below(stairs, diameter_mm)
+  claim @is_below(stairs, diameter_mm) and stairs.is_thick_for(diameter_mm, result)
 
   if diameter_mm > stairs.butt_mm { return 0 }
   if diameter_mm <= 0 { return stairs.length() + 1 }
@@ -177,14 +175,14 @@ pub inline fn Climber.points_at_least(edit self, stairs: Staircase, diameter_mm:
   // The answer is the butt, and a point for each 1 before the first 0 that's one too many.
   zeros_allowed = stairs.butt_mm - diameter_mm
   while @word_index < stairs.words.size {
-    invariant if was_below { @is_below(stairs, diameter_mm) }
+    invariant @is_below(stairs, diameter_mm)
 
     zeros = ~stairs.words[@word_index]
     proof zeros_in_word(stairs.words, @word_index, 64)
     if zeros_allowed < @zeros_before + zeros.count_ones() {
       bit = 64 * @word_index + nth_one(zeros, zeros_allowed - @zeros_before)
       proof zeros_in_word(stairs.words, @word_index, bit - 64 * @word_index)
-      proof if was_below { thick_until_zero(stairs, diameter_mm, bit) }
+      proof thick_until_zero(stairs, diameter_mm, bit)
       return bit - zeros_allowed + 1
     }
 
@@ -192,7 +190,7 @@ pub inline fn Climber.points_at_least(edit self, stairs: Staircase, diameter_mm:
     @word_index += 1
   }
 
-  proof if was_below { thick_to_the_top(stairs, diameter_mm) }
+  proof thick_to_the_top(stairs, diameter_mm)
   64 * @word_index - @zeros_before + 1
 }
 

@@ -109,6 +109,10 @@ pub fn Tables.new(bands: Bands, stride: Stride) -> Tables? {
   }
 
   proof unit_is_a_shift(bands, value_limit + 1)
+  prove every offer in bands.offers { key_of(offer, bands) < key_limit } by {
+    prove offer.value * unit_for(bands) <= value_limit * unit_for(bands)
+  }
+
   all_zones = zones.zones(bands, stride)
   (keys, lines_by_zone) = keys_by_line(bands, all_zones)
   lines_on_offer = by_window(lines_by_zone)
@@ -131,7 +135,11 @@ pub fn Tables.new(bands: Bands, stride: Stride) -> Tables? {
 
 fn lines_of(bands: Bands, stride: Stride, line_size: Size) -> [Line; max_lengths] {
   require 0 < bands.lengths.size <= max_lengths
-  proved require every steps in bands.lengths { steps % stride == 0 }
+  proved require line_size <= 1 << 18
+  proved require every steps in bands.lengths {
+    steps % stride == 0 and steps / stride >= block_size
+  }
+
   claim are_lines(result, bands, stride, line_size)
 
   var lines = [Line { cells: block_size, keys_at: 0 }; max_lengths]
@@ -149,6 +157,13 @@ fn lines_of(bands: Bands, stride: Stride, line_size: Size) -> [Line; max_lengths
 // Returns the keys, and for each zone a mask of the lines that it has on offer.
 fn keys_by_line(bands: Bands, all_zones: [Zone]) -> (List<Key>, List<u64>) {
   require bands.lengths.size <= max_lengths
+  proved require all_zones.size <= 1 << 17
+    and every offer in bands.offers { key_of(offer, bands) < key_limit }
+  proved require every zone in all_zones {
+    zone.first_band <= zone.last_band <= zone.first_band + 1
+      and zone.last_band < bands.min_tops_mm.size
+  }
+
   claim are_keys(result.0, bands, all_zones, all_zones.size)
   claim are_masks(result.1, bands, all_zones, all_zones.size)
 
@@ -160,6 +175,8 @@ fn keys_by_line(bands: Bands, all_zones: [Zone]) -> (List<Key>, List<u64>) {
     invariant are_keys(keys, bands, all_zones, number)
       and are_masks(lines_by_zone, bands, all_zones, number)
 
+    proof prices.offers_are_right(bands, zone.first_band)
+    proof prices.offers_are_right(bands, zone.last_band)
     offers = bands.offers[bands.starts[zone.first_band]..bands.starts[zone.last_band + 1]]
     prove offers == offers_of(bands, all_zones, number)
     lines_by_zone[number] = add_zone(bands, offers, number, line_size, edit keys)
@@ -181,7 +198,10 @@ inline fn add_zone(
   proved require zone < line_size
     and keys.size == line_count * line_size
     and line_count <= max_lengths
-  proved require every offer in offers { prices.is_offer(offer, bands.list, bands.spans) }
+  proved require every offer in offers {
+    prices.is_offer(offer, bands.list, bands.spans) and key_of(offer, bands) < key_limit
+  }
+
   proved require every line in 0..line_count { key_at(keys, line_size, line, zone) == -key_limit }
   claim is_mask(result, bands, offers, offers.size)
   claim has_zone(keys, old keys, bands, offers, offers.size, zone, line_size)
@@ -254,6 +274,10 @@ fn logs_by_tag(bands: Bands, stride: Stride) -> List<Log> {
   for offer in bands.offers { offered[offer.row] = offer }
 
   var logs: List<Log> = [Log { steps: 0, from: 0, to: u32(bands.size() + 1) }]
+  prove every each in offered {
+    if each is some(offer) { offer.row < bands.spans.size }
+  }
+
   for row, span in reverse bands.spans {
     invariant logs.size == bands.spans.size - row + 1 and are_first_logs(logs, bands)
 

@@ -6,6 +6,7 @@ import parallel
 import ./cutting { are_best, best_value, value_of, worth }
 import ./group { group_size }
 import ./group_search { Picks, are_tags, rows_in }
+import ./limits { too_large }
 import ./order
 import ./planner { Chooser, Planner }
 import ./prices { Price, StepCm }
@@ -99,7 +100,7 @@ inline fn add_counts(edit counts: [Size], more: [Size]) {
   require counts.size == more.size
   claim every row, count in counts { count == (old counts)[row] + more[row] }
 
-  for row, count in more { counts[row] += count }
+  for row, count in more { counts[row] = Size.of(counts[row] + count) else too_large() }
 }
 
 // Counts the logs of the sections in from..to.
@@ -131,13 +132,26 @@ fn count_part(store: Store, planner: Planner, from: Size, to: Size) -> Counted {
     spec plans = plans + by_place(chooser.found, section)
   }
 
-  by_row = List.filled_by(row_count, row => Size(counts[row_count - row].sum()))
+  by_row = List.filled_by(row_count, row => all_lanes(counts[row_count - row]))
   Counted { by_row, plans: proof_only(Plans { rows: plans }) }
 }
 
 // Stems that are alike get the same logs, so for each tag, each lane has its own count to avoid
 // waiting.
 type LaneCounts = [Int; group_size]
+
+fn all_lanes(counts: LaneCounts) -> Size {
+  claim result == sum_of_lanes(counts, group_size)
+
+  var sum = 0
+  for lane, count in counts {
+    invariant sum == sum_of_lanes(counts, lane)
+
+    sum = sum.checked_add(count) else too_large()
+  }
+
+  Size.of(sum) else too_large()
+}
 
 fn count_section(
   planner: Planner,
@@ -177,7 +191,7 @@ fn count_section(
 }
 
 inline fn count_picks(picks: [Picks], lanes: Size, edit counts: [LaneCounts]) {
-  proved require counts.size > 0 and lanes <= group_size
+  proved require counts.size > 0 and lanes <= group_size and are_tags(picks, counts.size - 1)
   claim have_picks(counts, old counts, picks, lanes)
 
   for depth, tags in picks {
@@ -209,7 +223,7 @@ pub fn Counted.value(self, list: [Price]) -> i128 {
     invariant value == value_of_counts(@by_row, list, row)
     invariant value == range_list(0, row).sum(each => @by_row[each] * list[each].value)
 
-    value += i128(@by_row[row]) * price.value
+    value = value.checked_add(i128(@by_row[row]) * price.value) else too_large()
   }
 
   value

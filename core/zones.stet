@@ -71,7 +71,9 @@ fn may_beat(thinner: [Offer], thicker: [Offer]) -> Bool {
 
 // Whether a row is passed over, in one of its own bands, for a shorter log that pays the same. A
 // plan on cells can't tell whether the search on the grid would have chosen such a row.
-pub fn is_ever_matched(bands: Bands, offer: Offer) -> Bool {
+internal fn is_ever_matched(bands: Bands, offer: Offer) -> Bool {
+  proved require offer.row < bands.spans.size
+
   span = bands.spans[offer.row]
   for band in Int(span.first_band)..=span.last_band {
     rivals = bands.offers_in(band)

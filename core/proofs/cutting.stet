@@ -342,7 +342,7 @@ pub proof fn is_within_the_limit(
 pub spec fn unit_for(bands: Bands) -> Int {
   opaque
 
-  claim result > bands.spans.size
+  claim bands.spans.size < result <= 1 << 49
 
   1 << bands.spans.size.bit_width()
 }

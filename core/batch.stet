@@ -185,11 +185,13 @@ fn choose_rows(
   ranges.grow_to(section.size(), Range {})
   chooser.start(planner, section)
   var count: Size = 0
-  while not chooser.is_done() {
+  rounds = chooser.work_left()
+  for round in 0..rounds {
     invariant chooser.is_choosing(planner, section)
       and have_rows(ranges, rows, count, chooser.found)
-    decreases chooser.work_left()
+    invariant chooser.work_left() <= rounds - round
 
+    if chooser.is_done() { break }
     spec found = chooser.found
     chooser.choose_next(planner, section)
     (slots, picks) = (chooser.slots(), chooser.picks[..])

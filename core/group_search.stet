@@ -652,15 +652,18 @@ inline fn walk(
   }
 
   proof starts_walking(points, tables, stems, lanes)
-  loop {
-    invariant are_tags(picks, row_count)
+  for depth in 0..max_steps + 1 {
+    invariant picks.size == depth
+      and are_tags(picks, row_count)
       and are_walking(picks, points, too_thick, tables, stems, lanes)
-    decreases points_left(points, lanes)
 
     spec above = picks
     picks.push([0; group_size])
     edit tags = picks[picks.size - 1]
-    if not read_tags(tables, keys, points, lanes, edit tags, stems, has_cells) { break }
+    if not read_tags(tables, keys, points, lanes, edit tags, stems, has_cells) {
+      picks.pop()
+      break
+    }
 
     spec before = points
     spec were_thick = too_thick
@@ -673,7 +676,6 @@ inline fn walk(
     prove picks == above + [found]
   }
 
-  picks.pop()
   proof walk_is_over(picks, points, too_thick, tables, stems, lanes)
   too_thick
 }

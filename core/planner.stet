@@ -18,6 +18,7 @@ pub type Planner {
   pub readonly max_length: Size,
   by_stride: List<Tables>,
 }
+  claim @by_stride.size <= 2
   claim every tables in @by_stride { identical(tables.bands, @bands) }
 
 pub fn Planner.new(take bands: Bands, max_length: Size) -> Planner {
@@ -51,6 +52,7 @@ pub type Chooser {
   // The rows that each slot has been given so far.
   pub readonly found: ProofOnly<List<List<Size>>> = proof_only([]),
 }
+  claim @by_stride.size <= 2
   claim @from <= @to <= @pass_end <= @queue.size and @to - @from <= group_size
 
 pub fn Chooser.new(planner: Planner) -> Chooser {
@@ -73,6 +75,12 @@ internal fn Chooser.start(edit self, planner: Planner, section: Section) {
 
 // Whether every stem of the section has its logs.
 pub fn Chooser.is_done(self) -> Bool { @to == @queue.size }
+
+// Returns a number of calls of `choose_next` that's sure to finish the section. Each takes at least
+// one slot, and a pass has no more than a section does.
+pub fn Chooser.work_left(self) -> Int {
+  max(@by_stride.size - @pass, 0) * store.max_section_stems + @pass_end - @to
+}
 
 // The slots of the stems that have just been searched, by lane.
 pub fn Chooser.slots(self) -> [u16] { @queue[@from..@to] }

@@ -12,6 +12,9 @@ const max_table_size = 2048
 // The distance between two readings, which is the spacing of the measuring grid.
 pub type StepCm = u16 where it > 0
 
+// The length of a log on the grid.
+pub type Steps = u16 where it > 0
+
 // Returns the distance from the butt to a grid point.
 pub inline fn point_cm(point: Int, step_cm: StepCm) -> Int {
   claim result == point * step_cm
@@ -48,10 +51,10 @@ pub fn Price.steps(self, step_cm: StepCm) -> u16 {
 }
 
 // A row of the price list, on the grid.
-pub data Offer { row: Size, steps: u16, value: u32 }
+pub data Offer { row: Size, steps: Steps, value: u32 }
 
 // A row's length on the grid, and the thickest and thinnest of the bands that it applies to.
-pub data Span { steps: u16, first_band: u16, last_band: u16 }
+pub data Span { steps: Steps, first_band: u16, last_band: u16 }
 
 // Whether a span has a row's length, and its bands have exactly the diameters that the row accepts.
 pub spec fn is_span_of(span: Span, price: Price, step_cm: StepCm, min_tops_mm: [u16]) -> Bool {
@@ -328,7 +331,7 @@ fn best_offers(list: [Price], spans: [Span], lengths: Ranks, from: Size, to: Siz
 
   width = lengths.members.size
   proof fits_16_bits(lengths.members, width)
-  var table = List.filled((to - from) * width, Offer { row: 0, steps: 0, value: 0 })
+  var table = List.filled((to - from) * width, Offer { row: 0, steps: 1, value: 0 })
   for row, span in spans {
     invariant table.size == (to - from) * width
     invariant every band in from..to {

@@ -158,7 +158,6 @@ simd fn SearchWith.choose(edit self, stairs: Staircase, edit rows: List<Size>) {
   proved require stairs.top() <= @max_length
   claim are_best(rows, stairs, @bands.list, @bands.step_cm)
   claim identical(@bands, old @bands) and @max_length == old @max_length
-  claim terminates
 
   find_band_ends(stairs, @bands, edit @band_ends)
 

@@ -11,7 +11,7 @@ import ./encode
 import ./order
 import ./staircase { Staircase }
 
-const max_section_stems = 4096
+pub const max_section_stems = 4096
 
 // Returns where a stem's words end.
 spec fn end_in(starts: [u16], word_count: Int, slot: Int) -> Int {

@@ -174,14 +174,16 @@ fn count_section(
 
   chooser.start(planner, section)
   proof no_rows_no_logs(chooser.found, bands.list.size)
-  while not chooser.is_done() {
+  rounds = chooser.work_left()
+  for round in 0..rounds {
     invariant chooser.is_choosing(planner, section)
     invariant every row in 0..bands.list.size {
       logs_of(counts, row) == logs_of(old counts, row) + tally(chooser.found, row)
     }
 
-    decreases chooser.work_left()
+    invariant chooser.work_left() <= rounds - round
 
+    if chooser.is_done() { break }
     spec found = chooser.found
     spec before = counts
     chooser.choose_next(planner, section)

@@ -692,17 +692,10 @@ spec fn are_walking(
 ) -> Bool {
   lanes <= min(stems.size, group_size) and every k in 0..lanes {
     0 <= points[k] <= cells.top_point(tables, stems[k])
+      and (points[k] + picks.size <= max_steps or cells.tag_at(tables, stems[k], points[k]) == 0)
       and (has_bit(too_thick, k)
         or cells.is_walked(tables, stems[k], rows_in(picks, k, tables.bands.list.size), points[k]))
   }
-}
-
-spec fn points_left(points: [Int; group_size], lanes: Int) -> Int {
-  require lanes <= group_size
-  claim result >= 0
-  decreases lanes
-
-  if lanes <= 0 { 0 } else { points_left(points, lanes - 1) + max(points[lanes - 1], 0) }
 }
 
 spec fn are_read(
@@ -747,7 +740,7 @@ proof fn sets_a_lane(mask: u16, k: Int) {
 }
 
 proof fn starts_walking(points: [Int; group_size], tables: Tables, stems: [Staircase], lanes: Int) {
-  require stems.size == group_size, lanes <= group_size
+  require fit(stems, tables), lanes <= group_size
   require every k in 0..group_size { points[k] == cells.top_point(tables, stems[k]) }
   claim are_walking([], points, 0, tables, stems, lanes)
 
@@ -790,18 +783,6 @@ proof fn tags_name_logs(
   }
 }
 
-proof fn fewer_points_left(before: [Int; group_size], after: [Int; group_size], lanes: Int) {
-  require 0 <= lanes <= group_size, every k in 0..lanes { 0 <= after[k] <= before[k] }
-  claim every k in 0..lanes {
-    points_left(after, lanes) + before[k] - after[k] <= points_left(before, lanes)
-  }
-
-  claim points_left(after, lanes) <= points_left(before, lanes)
-  decreases lanes
-
-  if lanes > 0 { fewer_points_left(before, after, lanes - 1) }
-}
-
 proof fn walks_a_round(
   above: [Picks],
   tags: Picks,
@@ -819,7 +800,6 @@ proof fn walks_a_round(
   require fit(stems, tables), are_band_starts(band_starts, tables, stems), lanes >= 0
   require are_walking(above, before, were_thick, tables, stems, lanes),
     are_read(tags, before, tables, stems, lanes)
-  require any k in 0..lanes { tags[k] != 0 }
   require every k in 0..lanes {
     has_stepped(
       tables,
@@ -835,12 +815,11 @@ proof fn walks_a_round(
   }
 
   claim are_walking(above + [tags], points, too_thick, tables, stems, lanes)
-  claim points_left(points, lanes) < points_left(before, lanes)
 
   prove (above + [tags])[..above.size] == above
   prove every k in 0..lanes {
     0 <= points[k] <= before[k]
-      and (tags[k] == 0 or points[k] < before[k])
+      and (tags[k] == 0) == (points[k] == before[k])
       and (has_bit(too_thick, k)
         or cells.is_walked(tables, stems[k], rows_in(above + [tags], k, row_count), points[k]))
   } by {
@@ -851,8 +830,6 @@ proof fn walks_a_round(
       prove points[k] == before[k]
     }
   }
-
-  fewer_points_left(before, points, lanes)
 }
 
 proof fn walk_is_over(

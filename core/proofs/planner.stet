@@ -44,12 +44,6 @@ pub spec fn Chooser.is_choosing(self, planner: Planner, section: Section) -> Boo
     and are_settled_except(@queue[@to..], @found, planner.bands, section)
 }
 
-pub spec fn Chooser.work_left(self) -> Int {
-  claim result >= 0
-
-  max(@by_stride.size - @pass, 0) * 65_536 + @pass_end - @to
-}
-
 // What each slot has been given, once the first lanes have their picks.
 pub spec fn with_picks(
   found: [List<Size>],

@@ -87,7 +87,7 @@ spec fn best_offer(list: [Price], spans: [Span], band: Int, steps: Int, rows: In
 
   decreases rows
 
-  if rows <= 0 { return Offer { row: 0, steps: 0, value: 0 } }
+  if rows <= 0 { return Offer { row: 0, steps: 1, value: 0 } }
   earlier = best_offer(list, spans, band, steps, rows - 1)
   (span, value) = (spans[rows - 1], list[rows - 1].value)
   is_better = span.covers(band) and span.steps == steps and value > earlier.value
@@ -95,7 +95,7 @@ spec fn best_offer(list: [Price], spans: [Span], band: Int, steps: Int, rows: In
 }
 
 spec fn cell_at(table: [Offer], width: Int, line: Int, column: Int) -> Offer {
-  table.get(line * width + column) else Offer { row: 0, steps: 0, value: 0 }
+  table.get(line * width + column) else Offer { row: 0, steps: 1, value: 0 }
 }
 
 pub proof fn is_in_table(height: Int, width: Int, line: Int, column: Int) {

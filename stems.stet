@@ -41,10 +41,18 @@ NoReadings is Shown {
   fn text(self) -> Text { "a stem needs at least one diameter" }
 }
 
-pub fn Stand.new(step_cm: StepCm) -> Stand { Stand { step_cm, store: Store.new() } }
+pub fn Stand.new(step_cm: StepCm) -> Stand {
+  claim result.step_cm == step_cm and result.size() == 0
+
+  Stand { step_cm, store: Store.new() }
+}
 
 // Returns the number of stems.
-pub fn Stand.size(self) -> Size { @store.size }
+pub fn Stand.size(self) -> Size {
+  claim result == @store.stems.size
+
+  @store.size
+}
 
 // Smooths a stem and stores it as the stand's last. The first reading is at the butt, and each of
 // the others is one step further up.
@@ -166,17 +174,30 @@ pub fn Stem.best_cuts(self, list: [Price]) -> Plan {
   found
 }
 
-// Once `add` has stored some readings, `diameter_at` gives the thinnest of them up to that length.
-// So it never gives more than was measured there, or anywhere below.
-pub proof fn never_exceeds_a_reading(stem: Stem, readings: [u16], point: Size) {
-  spec stored = stem.diameter_at(point * stem.step_cm)
+// Once `add` has stored some readings, `diameter_at` gives the thinnest of them up to the next grid
+// point. So it never gives more than was measured on either side of a length, or anywhere below.
+pub proof fn never_exceeds_a_reading(stand: Stand, index: Size, readings: [u16], length_cm: Size) {
+  spec next = length_cm.ceil_div(stand.step_cm)
+  spec stored = stand.stem(index)?.diameter_at(length_cm)
 
-  require stem.stairs.holds(readings),
-    point < readings.size,
-    point * stem.step_cm <= Int.max_value()
+  require index < stand.size(), stand.store.stems[index].holds(readings)
+  require length_cm <= (readings.size - 1) * stand.step_cm
 
-  claim stored is some(mm) and every below in 0..point + 1 { mm <= readings[below] }
-  claim stored is some(mm) and any below in 0..point + 1 { mm == readings[below] }
+  claim stored is some(mm) and every point in 0..next + 1 { mm <= readings[point] }
+  claim stored is some(mm) and any point in 0..next + 1 { mm == readings[point] }
 
-  taper.is_the_thinnest(readings, point)
+  taper.is_the_thinnest(readings, next)
+}
+
+// A mill never gets a log that runs past the last reading, or was measured anywhere along it to be
+// thinner than its row allows.
+pub proof fn no_log_is_too_thin(stem: Stem, readings: [u16], list: [Price], found: Plan, cut: Cut) {
+  require stem.stairs.holds(readings), plan.is_best(found, stem.stairs, stem.step_cm, list)
+  require found.cuts.has(cut)
+  claim 0 <= cut.start_cm < cut.end_cm <= (readings.size - 1) * stem.step_cm
+  claim every point, reading in readings {
+    point * stem.step_cm > cut.end_cm or reading >= list[cut.row].min_top_mm
+  }
+
+  taper.is_the_thinnest(readings, cut.end_cm / stem.step_cm)
 }

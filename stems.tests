@@ -270,6 +270,43 @@ test "an impossible stand is refused even if its checksum is right" {
   }
 }
 
+test "an impossible stem is refused wherever it lies among the sections" {
+  bad = each(0, 4095, 4096, 8191, 8192)
+  var body: List<u8> = [10, 0]
+  for index in 0..8193 {
+    body.extend([if index == bad { 1 } else { 2 }, 0, 1, 0b100, 0, 0, 0, 0, 0, 0, 0])
+  }
+
+  expect load_error(with_checksum(body)) == :malformed
+}
+
+// The proofs allow any plan that's worth the most, so only tests say which of those it is.
+test "ties are settled alike in a total, in each plan and alone, after sorting and loading" {
+  shortest_cm = each(80, 160)
+  list = List.filled_by(6, row => Price {
+    length_cm: u16(shortest_cm + 20 * (row % 3)),
+    min_top_mm: u16(100 + 20 * (row / 2)),
+    max_top_mm: u16(230 - 10 * row),
+    value: u32(2 + row % 3 / 2),
+  })
+
+  kinds = List.filled_by(61, kind => {
+    List.filled_by(10 + kind, point => u16(270 - kind - (1 + kind % 2) * point))
+  })
+
+  expected = kinds.map(readings => plain.best_plan(readings, list, 10))
+  saved = stand_of(10, List.filled_by(4200, index => kinds[index % 61])).to_bytes()
+  stand = Stand.from_bytes(saved)
+  var log_counts = List<Size>.filled(list.size, 0)
+  stand.each_plan(list, (index, found) => {
+    expect found == expected[index % 61]
+    if index < 61 { expect stand.known_stem(index).best_cuts(list) == found }
+    for cut in found.cuts { log_counts[cut.row] += 1 }
+  })
+
+  expect stand.total(list).log_counts == log_counts and log_counts.sum() > stand.size()
+}
+
 test "any words that load make a stem that can be planned" (
   butt_mm: u16,
   words: List<u64>,

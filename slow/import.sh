@@ -1,0 +1,32 @@
+#!/bin/sh
+# Adds the package to an empty program, as a user would. `stet add` proves the guards again without
+# proofs/found/, which takes a minute or two on a new machine. Run this from the package's folder.
+set -eu
+package=$PWD
+work=$(mktemp -d)
+trap 'rm -rf "$work"' EXIT
+cd "$work"
+stet new app tool empty > /dev/null
+cd app
+stet add "$package" forestry/stems > added.txt
+cat added.txt
+if grep -q 'may not terminate' added.txt; then exit 1; fi
+
+cat > src/main.stet <<'END'
+import forestry/stems { Price, Stand }
+
+fn main() {
+  var stand = Stand.new(100)
+  stand.add([260, 240, 243, 205])
+  loaded = Stand.from_bytes(stand.to_bytes())
+  list = [Price { length_cm: 300, min_top_mm: 200, value: 900 }]
+  loaded.each_plan(list, (_, plan) => Console.print("{plan.value} {loaded.total(list).value}"))
+}
+END
+
+[ "$(stet run)" = "900 900" ]
+
+# A `proved require` on a `pub` function would leave every user to prove the package's claims.
+stet prove > proved.txt
+cat proved.txt
+if grep -q 'claims' proved.txt; then exit 1; fi

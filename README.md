@@ -3,7 +3,8 @@ Stores each harvested stem's taper as a string of step bits, and tries log price
 against millions of stems. A 22 m stem that was measured every 10 cm takes about 70 bytes when it's
 saved, and a price list is tried on a million of them in a fiftieth of a second.
 
-Add it to a program with `stet add PATH_TO_THIS_FOLDER forestry/stems`.
+Add it to a program with `stet add PATH_TO_THIS_FOLDER forestry/stems`. The first time on a machine,
+that takes a minute or two, since it proves the package's guards again.
 
 ```stet
 import forestry/stems { Price, Stand }
@@ -82,8 +83,8 @@ two stands of 2 million stems. It gave these times on a four-core server process
 | `best_cuts`, `diameter_at` and `length_at`, on 20,000 stems | 0.09 s | 0.1 s |
 | Saved bytes for each stem | 68 | 168 |
 
-A stand in memory takes 3 bytes a stem more than a saved one. These make `total` and `each_plan`
-slower:
+A stand in memory takes 3 bytes a stem more than a saved one, and the allocator adds a few percent.
+These make `total` and `each_plan` slower:
 - A processor with only AVX2 takes nearly three times as long for a total.
 - On the 2 cm grid, lengths such as 313 and 343 cm, whose steps have no common factor, take three
   times as long as 310 and 340.
@@ -92,22 +93,45 @@ slower:
   billion divided by twice the number of rows.
 
 ## What's proved, and what isn't
-**Proved**
-- The plain version of smoothing gives a profile that never widens, never exceeds a reading, and is
-  no thinner than that requires. `add` runs vector code, which is only tested against it.
-- The logs from `best_cuts` never overlap, none starts below the butt or is shorter than its row
-  says, and the plan's value is the sum of their prices. `each_plan` lays its plans out with the same
-  proved function, but handing them over intact is only tested.
+The claims are on the public calls, in stems.stet and saving.stet, and are about the code that runs,
+vectors and all. core/plan.stet says what a sound plan is, and core/cutting.stet what the best value
+is. The longer lemmas are in core/proofs/.
 
-**Checked on every call** of `best_cuts` and `each_plan`, which would panic and not return such a log
-- Each log ends on the stem, and the stored diameter at its top is within its row's limits.
+**Proved,** for any readings, grid and price list
+- `add` takes any stem that has a reading, and leaves the earlier stems as they were. `stem(i)` is
+  the one that was added ith.
+- `diameter_at` gives the thinnest reading up to the next grid point, so it never exceeds the one
+  that was measured there. `length_at` gives the last grid point that's still that thick.
+- The logs from `best_cuts` never overlap, and lie between the butt and the last reading, as near the
+  butt as they can. Each has its row's length, rounded up to the grid. Its `top_mm` is the stored
+  diameter at its end and is within its row's limits, and no reading along it is below the minimum.
+- A plan's value is the sum of its logs' prices, and no other logs that could be cut on the grid and
+  sold are worth more.
+- `each_plan` hands over each stem once and in order, until a visit fails, with a plan of which all
+  that is true too.
+- A total's value is the sum of its stems' best values. Its counts make up that value, and are those
+  of one best plan for each stem, whose logs can all be cut.
+- A saved stand loads, with the same grid and the same stems in the same order. Changing any one of
+  its bytes gets it refused. `from_bytes` ends and doesn't panic, whatever it's given, and takes
+  just the bytes that have the right header and CRC-32, and a possible step and stems.
+- Every loop ends, and no index is out of range. Nothing overflows, short of the limits below.
+
+**Where the proofs stop**
+- They're about calls that return. Memory can run out, and the package has one panic of its own, for
+  a stem of billions of readings or a stand that's too large for 64-bit arithmetic
+  (core/limits.stet). Two counters, of stems and of logs, are checked for overflow as they go up.
+- `stet add` proves the guards again by itself, and is left with 7, which are checked at run time.
+- They take a parallel loop's turns in order. test/large_stand.stet runs them on real threads.
+- They say what `each_plan` gives to a visitor, and nothing of what the visitor does.
 
 **Only tested**
-- Stored diameters and lengths match the readings, on generated stems and at the edges of words.
-- A plan's value is the greatest possible. It's compared with a plain search, which is itself
-  compared with trying every way to cut a short stem. Both versions of the search have to give the
-  plain one's very logs, ties included.
-- A total equals the sum of the plans, on generated stands and on a million stems. `total` counts the
-  search's logs without measuring them again.
-- A saved stand loads as it was, and one that's cut short or has a bit flipped is refused.
-- The searches end, and don't overflow or index out of range.
+- Which plan is chosen, where several are worth the same, and that a row of value 0 is never cut. So
+  it's proved that `best_cuts`, `each_plan` and `total` agree on the value, and only tested that they
+  agree on the very logs. Both searches have to give a plain search's logs, ties included.
+- A saved stand that's cut short is refused, and each kind of bad file gets the right error. Damage
+  to several bytes is left to the CRC-32, which misses about one case in four billion.
+- The saved bytes are those that earlier versions wrote, by one case that was worked by hand.
+- The usual lists and stems take the fast search. Speed itself is only measured, by bench/main.stet.
+
+slow/import.sh adds the package to an empty program and runs that. The gate doesn't run it, so do so
+after changing a proof.

@@ -50,14 +50,11 @@ pub fn Stand.to_bytes(self) -> List<u8> {
   claim describes(result, self)
 
   var out = @store.to_records(before: header_size, after: 4)
-  spec records = out[header_size..out.size - 4]
   out[..4].copy_from(magic)
   out[4] = version
   out.store_le16(5, @step_cm)
   checksum_at = out.size - 4
-  spec summed = out[..checksum_at]
   out.store_le32(checksum_at, checksum.crc32(out[..checksum_at]))
-  prove out[..checksum_at] == summed and out[header_size..checksum_at] == records
   out
 }
 
@@ -98,11 +95,5 @@ pub proof fn damage_is_refused(saved: [u8], at: Size, byte: u8) {
   claim not is_intact(saved.with_item_at(at, byte))
 
   body = saved[..saved.size - 4]
-  damaged = saved.with_item_at(at, byte)
-  if at < body.size {
-    crc.crc32_shows_change(0, body, at, byte)
-    prove damaged[..body.size] == body.with_item_at(at, byte)
-  } else {
-    prove damaged[..body.size] == body
-  }
+  if at < body.size { crc.crc32_shows_change(0, body, at, byte) }
 }

@@ -35,8 +35,6 @@ pub fn each_plan<E>(store: Store, list: [Price], step_cm: StepCm, visit: fn(Size
     first = round * max_batches
     batches.truncate(sections - first)
     batches.parallel_each((index, edit filled) => {
-      invariant batches.size == min(sections - first, max_batches)
-      invariant every other in batches { other.is_for(planner) }
       invariant every earlier in 0..index {
         batches[earlier].has_plans(store, first + earlier, list, step_cm)
       }
@@ -147,7 +145,6 @@ fn Batch.fill(
   @summaries.clear()
   var laid_out = Plan { cuts: [], value: 0 }
   for place in 0..section.size() {
-    invariant @summaries.size == place and @cuts.size == cuts_start(@summaries, place)
     invariant are_plans(@cuts, @summaries, store.stems[@first_stem..], list, step_cm)
 
     slot = section.slot_of(place)
@@ -199,17 +196,7 @@ fn choose_rows(
       invariant have_rows(ranges, rows, count, with_picks(found, slots, picks, row_count, lane))
 
       rows.grow_to(count + picks.size, 0)
-      spec before = rows
       to = copy_rows(picks, lane, row_count, edit rows, count)
-      proof one_more_range(
-        ranges,
-        before,
-        rows,
-        count,
-        to,
-        slot,
-        with_picks(found, slots, picks, row_count, lane),
-      )
       ranges[slot] = Range { from: count, to }
       count = to
     }
@@ -231,11 +218,7 @@ inline fn copy_rows(
   claim rows[from..result] == rows_in(picks, lane, row_count)
 
   var to = from
-  for depth, tags in picks {
-    invariant from <= to <= from + depth and rows[..from] == (old rows)[..from]
-    invariant rows[from..to] == rows_in(picks[..depth], lane, row_count)
-
-    prove picks[..depth + 1][..depth] == picks[..depth]
+  for tags in picks {
     rows[to] = row_count - tags[lane]
     to += Int(tags[lane] != 0)
   }
@@ -281,27 +264,6 @@ inline fn hand_over<E>(index: Size, found: Plan, visit: fn(Size, Plan) fails E) 
   visit(index, found)
 }
 
-proof fn one_more_range(
-  ranges: [Range],
-  before: [Size],
-  rows: [Size],
-  from: Size,
-  to: Size,
-  slot: Int,
-  found: [List<Size>],
-) {
-  require have_rows(ranges, before, from, found), 0 <= slot < found.size
-  require from <= to <= rows.size, rows[..from] == before[..from]
-  claim have_rows(
-    ranges.with_item_at(slot, Range { from, to }),
-    rows,
-    to,
-    found.with_item_at(slot, rows[from..to]),
-  )
-
-  prove every range in ranges { rows[range.from..range.to] == before[range.from..range.to] }
-}
-
 proof fn one_more_plan(
   cuts: [Cut],
   summaries: [Summary],
@@ -323,11 +285,4 @@ proof fn one_more_plan(
     list,
     step_cm,
   )
-
-  prove all[cuts.size..] == next.cuts
-  unfold is_plan(next.cuts, next.value, stems[summaries.size], list, step_cm)
-  prove every place, summary in summaries {
-    all[cuts_start(summaries, place)..summary.cuts_end]
-      == cuts[cuts_start(summaries, place)..summary.cuts_end]
-  }
 }

@@ -120,25 +120,6 @@ pub proof fn zone_is_found(tables: Tables, stairs: Staircase, cell: Int) {
   )
 
   passes_in_order(tables, stairs, cell, tables.zones.size)
-  unfold zone_of(tables, stairs, cell)
-}
-
-pub proof fn keys_rise(tables: Tables, stairs: Staircase, lower: Int, upper: Int) {
-  require lower <= upper
-  claim cell_key(tables, stairs, lower) <= cell_key(tables, stairs, upper)
-  claim cell_value(tables, stairs, lower) <= cell_value(tables, stairs, upper)
-  decreases upper - lower
-
-  if lower < upper {
-    keys_rise(tables, stairs, lower, upper - 1)
-    unfold cell_key(tables, stairs, upper)
-    unfold cell_key(tables, stairs, upper - 1)
-    cutting.higher_key_is_worth_as_much(
-      cell_key(tables, stairs, lower),
-      cell_key(tables, stairs, upper),
-      unit_for(tables.bands),
-    )
-  }
 }
 
 proof fn offers_of_a_zone(tables: Tables, z: Int) {
@@ -172,19 +153,6 @@ spec fn is_sound(key: Int, tables: Tables, stairs: Staircase, cell: Int) -> Bool
     and key / unit <= cell_value(tables, stairs, end - span.steps / stride) + bands.list[row].value
 }
 
-proof fn stays_sound(key: Int, tables: Tables, stairs: Staircase, cell: Int) {
-  require is_sound(key, tables, stairs, cell - 1)
-  claim is_sound(key, tables, stairs, cell)
-
-  unfold is_sound(key, tables, stairs, cell - 1)
-  unfold is_sound(key, tables, stairs, cell)
-  if key > 0 {
-    span = tables.bands.spans[tables.bands.spans.size - key % unit_for(tables.bands)]
-    start = cell - span.steps / tables.divider.stride
-    keys_rise(tables, stairs, start - 1, start)
-  }
-}
-
 // Whether a key's value is no more than the list's best rate pays for the wood up to a cell.
 spec fn is_modest(key: Int, tables: Tables, cell: Int) -> Bool {
   opaque
@@ -197,13 +165,6 @@ spec fn is_modest(key: Int, tables: Tables, cell: Int) -> Bool {
 proof fn modest_keys_fit(key: Int, tables: Tables, cell: Int) {
   require is_modest(key, tables, cell)
   claim key < key_limit and key / unit_for(tables.bands) * unit_for(tables.bands) <= key
-
-  unfold is_modest(key, tables, cell)
-  (unit, limit) = (unit_for(tables.bands), tables.value_limit)
-  prove (limit + 1) * min(cell * tables.divider.stride, tables.max_length)
-    <= (limit + 1) * tables.max_length
-  prove key / unit <= limit
-  prove key < (limit + 1) * unit
 }
 
 proof fn rates_add(
@@ -220,9 +181,6 @@ proof fn rates_add(
   require below == 0 or below * length < rate * min(start, length)
   require value * length < rate * steps
   claim total * length < rate * end
-
-  prove rate * min(start, length) <= rate * start and 0 <= rate * start
-  prove rate * (start + steps) <= rate * end and total * length <= (below + value) * length
 }
 
 proof fn sound_keys_are_modest(key: Int, tables: Tables, stairs: Staircase, cell: Int) {
@@ -230,8 +188,6 @@ proof fn sound_keys_are_modest(key: Int, tables: Tables, stairs: Staircase, cell
   require every lower in 0..cell { is_modest(cell_key(tables, stairs, lower), tables, lower) }
   claim is_modest(key, tables, cell)
 
-  unfold is_sound(key, tables, stairs, cell)
-  unfold is_modest(key, tables, cell)
   if key > 0 {
     (bands, stride, length) = (tables.bands, tables.divider.stride, tables.max_length)
     row = bands.spans.size - key % unit_for(bands)
@@ -240,7 +196,6 @@ proof fn sound_keys_are_modest(key: Int, tables: Tables, stairs: Staircase, cell
     start = end - span.steps / stride
     unfold is_modest(cell_key(tables, stairs, start), tables, start)
     cutting.row_is_within_the_rate(bands, row, tables.value_limit, length)
-    prove start * stride + span.steps == end * stride and end * stride <= min(cell * stride, length)
     rates_add(
       cell_value(tables, stairs, start),
       bands.list[row].value,
@@ -271,7 +226,6 @@ proof fn offer_is_sound(tables: Tables, stairs: Staircase, cell: Int, offer: Off
   prices.offers_are_right(bands, zone.last_band)
   prove prices.is_offer(offer, bands.list, bands.spans)
   span = bands.spans[offer.row]
-  prove span.covers(zone.first_band) or span.covers(zone.last_band)
   value = cell_value(tables, stairs, cell - cells) + offer.value
   prove key == value * unit_for(bands) + bands.spans.size - offer.row
   cutting.key_parts(value, bands.spans.size - offer.row, unit_for(bands))
@@ -285,8 +239,6 @@ proof fn offer_is_sound(tables: Tables, stairs: Staircase, cell: Int, offer: Off
     zones.starts_past_thicker_bands(stairs, bands, tables.zones, stride, z)
     cutting.band_ends_rise(stairs, bands, span.first_band - 1, zone.first_band - 1)
   }
-
-  unfold is_sound(key, tables, stairs, cell)
 }
 
 proof fn lines_are_sound(tables: Tables, stairs: Staircase, cell: Int, count: Int) {
@@ -295,8 +247,6 @@ proof fn lines_are_sound(tables: Tables, stairs: Staircase, cell: Int, count: In
   claim is_sound(lines_key(tables, stairs, cell, count), tables, stairs, cell)
   decreases count
 
-  unfold lines_key(tables, stairs, cell, count)
-  unfold is_sound(0, tables, stairs, cell)
   if count > 0 {
     lines_are_sound(tables, stairs, cell, count - 1)
     (bands, z, cells) = (tables.bands, zone_of(tables, stairs, cell), tables.lines[count - 1].cells)
@@ -319,10 +269,8 @@ proof fn keys_are_sound(tables: Tables, stairs: Staircase, cell: Int) {
   decreases cell + 1
 
   unfold cell_key(tables, stairs, cell)
-  unfold is_sound(0, tables, stairs, cell)
   if cell >= 0 {
     keys_are_sound(tables, stairs, cell - 1)
-    stays_sound(cell_key(tables, stairs, cell - 1), tables, stairs, cell)
     lines_are_sound(tables, stairs, cell, tables.bands.lengths.size)
     sound_keys_are_modest(cell_key(tables, stairs, cell), tables, stairs, cell)
   }
@@ -342,7 +290,6 @@ pub proof fn lines_only_add(tables: Tables, stairs: Staircase, cell: Int, fewer:
   claim lines_key(tables, stairs, cell, fewer) <= lines_key(tables, stairs, cell, more)
   decreases more
 
-  unfold lines_key(tables, stairs, cell, more)
   if fewer < more { lines_only_add(tables, stairs, cell, fewer, more - 1) }
 }
 
@@ -361,14 +308,10 @@ proof fn no_offer_beats_a_cell(tables: Tables, stairs: Staircase, point: Int, of
   prove bands.lengths.has(bands.spans[offer.row].steps)
   line = bands.lengths.find(offer.steps) else 0
   cells = tables.lines[line].cells
-  prove cells * stride == offer.steps and tables.lines[0].cells * stride <= offer.steps
   prove tables.lines[0].cells <= cells <= cell and (point - offer.steps) / stride == cell - cells
   offer_is_sound(tables, stairs, cell, offer, cells)
   key = start_key(tables, stairs, cell - cells) + key_of(offer, bands)
-  unfold lines_key(tables, stairs, cell, line + 1)
-  prove key <= lines_key(tables, stairs, cell, line + 1)
   lines_only_add(tables, stairs, cell, line + 1, bands.lengths.size)
-  unfold cell_key(tables, stairs, cell)
   cutting.higher_key_is_worth_as_much(key, cell_key(tables, stairs, cell), unit_for(bands))
 }
 
@@ -388,8 +331,6 @@ proof fn band_is_bounded(tables: Tables, stairs: Staircase, band: Int, point: In
 
   prices.offers_are_right(bands, band)
   prove bands.lengths.has(bands.spans[offer.row].steps)
-  prove tables.lines[0].cells * stride <= offer.steps
-  prove tables.lines[0].cells <= point / stride
   z = zone_of(tables, stairs, point / stride)
   zone_is_found(tables, stairs, point / stride)
   zones.zone_covers_the_point(
@@ -404,8 +345,6 @@ proof fn band_is_bounded(tables: Tables, stairs: Staircase, band: Int, point: In
   )
   own = min(band, tables.zones[z].last_band)
   offers_of_a_zone(tables, z)
-  prices.offers_are_right(bands, own)
-  unfold zones.is_no_better(bands, band, own)
   if bands.on_offer(own)
         .first_where(rival => rival.steps <= offer.steps and rival.value >= offer.value)
       is some(rival) {
@@ -417,7 +356,6 @@ proof fn band_is_bounded(tables: Tables, stairs: Staircase, band: Int, point: In
       point - offer.steps,
       point - rival.steps,
     )
-    prove rival.steps > 0
   }
 }
 
@@ -440,7 +378,6 @@ proof fn point_is_bounded(tables: Tables, stairs: Staircase, band: Int, point: I
     point_is_bounded(tables, stairs, band - 1, point)
   } else {
     bound = cell_value(tables, stairs, point / stride)
-    keys_rise(tables, stairs, (point - 1) / stride, point / stride)
     prove every offer in bands.on_offer(band) {
       offer.steps > point or offer.value + best_for(stairs, bands, point - offer.steps) <= bound
     } by {
@@ -461,9 +398,7 @@ proof fn cells_bound_the_grid(tables: Tables, stairs: Staircase, point: Int) {
 
   decreases point
 
-  if point == 0 {
-    cutting.more_wood_is_no_worse(stairs, tables.bands.list, tables.bands.step_cm, 0, 0)
-  } else {
+  if point > 0 {
     cells_bound_the_grid(tables, stairs, point - 1)
     point_is_bounded(tables, stairs, tables.bands.min_tops_mm.size - 1, point)
   }
@@ -511,7 +446,6 @@ pub proof fn walks_a_log(tables: Tables, stairs: Staircase, rows: [Size], point:
 
   stride = tables.divider.stride
   keys_are_sound(tables, stairs, point / stride)
-  unfold is_sound(cell_key(tables, stairs, point / stride), tables, stairs, point / stride)
   row = bands.spans.size - tag
   span = bands.spans[row]
   last = band_end(stairs, bands, span.last_band) - 1
@@ -521,11 +455,9 @@ pub proof fn walks_a_log(tables: Tables, stairs: Staircase, rows: [Size], point:
   prove (top - span.steps) / stride == top / stride - span.steps / stride
   if is_walked(tables, stairs, rows, point)
       and (stride == 1 or top >= band_end(stairs, bands, log.from - 1)) {
-    unfold is_walked(tables, stairs, rows, point)
     cutting.band_ends_rise(stairs, bands, span.first_band - 1, log.from - 1)
     cutting.ends_in_its_bands(stairs, bands, row, top)
     cutting.one_more_log(stairs, bands.list, bands.step_cm, rows, row, top)
-    unfold is_walked(tables, stairs, rows + [row], top - log.steps)
   }
 }
 
@@ -536,9 +468,7 @@ pub proof fn finished_walk_is_best(tables: Tables, stairs: Staircase, rows: [Siz
   claim cutting.are_best(rows, stairs, tables.bands.list, tables.bands.step_cm)
 
   cell = point / tables.divider.stride
-  unfold is_walked(tables, stairs, rows, point)
   keys_are_sound(tables, stairs, cell)
-  unfold is_sound(cell_key(tables, stairs, cell), tables, stairs, cell)
   cells_bound_the_grid(tables, stairs, top_point(tables, stairs))
   cutting.nothing_past_the_bands(stairs, tables.bands, top_point(tables, stairs), stairs.top())
   cutting.reaching_the_bound_is_best(stairs, tables.bands.list, tables.bands.step_cm, rows)

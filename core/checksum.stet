@@ -31,7 +31,6 @@ pub fn crc32(bytes: [u8], piece_size: Size = 1 << 20) -> u32 {
 
     invariant done <= bytes.size and sum == crc.crc32_of(0, bytes[..done])
 
-    prove pieces[number * piece_size..][..piece_size] == bytes[done..done + piece_size]
     proof sums_join(bytes, done, piece_size)
     proof product_shifts(sum, 8 * piece_size)
     sum = multiply(sum, shift) ^ next

@@ -47,12 +47,10 @@ fn plain_write(readings: [u16], edit out: List<u64>) {
     invariant out.size == start + (arrival(readings, steps_before) + 63) / 64
     invariant out[..start] == old out and has_only(out[start..], readings, steps_before)
 
-    spec before = out[start..]
     bit = steps_before + profile[0] - diameter
     proof next_step(readings, steps_before + 1)
     out.grow_to(start + bit / 64 + 1, 0)
     out[start + bit / 64] |= u64(1) << (bit % 64)
-    proof adds_a_step(before, out[start..], readings, steps_before + 1)
   }
 }
 
@@ -94,17 +92,14 @@ inline fn write_singly(readings: [u16], edit words: [u64]) -> u16 {
     invariant thinnest == taper.thinnest(readings, steps_before)
     invariant word_index == max(arrival(readings, steps_before) - 1, 0) / 64
     invariant word_index < words.size and words[word_index] == word
-    invariant every later in word_index + 1..words.size { words[later] == 0 }
     invariant has_only(words, readings, steps_before)
 
-    spec before = words
     proof next_step(readings, steps_before + 1)
     thinnest = min(thinnest, reading)
     bit = steps_before + readings[0] - thinnest
     word = (if bit >> 6 == word_index { word } else { 0 }) | (u64(1) << (bit & 63))
     word_index = bit >> 6
     words[word_index] = word
-    proof adds_a_step(before, words, readings, steps_before + 1)
   }
 
   thinnest
@@ -122,8 +117,7 @@ inline fn write_in_chunks(readings: [u16], edit words: [u64]) -> u16 {
   var thinnest = [readings[0]; chunk_size], at = 1 + chunk_size
   var falls = falls_in(chunk_at(readings, 1), edit thinnest, bits.readings, proof_only(1))
   while at + chunk_size <= readings.size {
-    invariant chunk_size < at <= readings.size and bits.readings == readings
-    invariant every k in 0..chunk_size { thinnest[k] == taper.thinnest(readings, at - 1) }
+    // The falls are worked out one chunk ahead of the bits.
     invariant are_falls(falls, readings, at - chunk_size)
     invariant bits.has_written(words) and bits.position() == arrival(readings, at - chunk_size - 1)
 
@@ -216,7 +210,6 @@ inline fn BitWriter.put(edit self, edit words: [u64], bits: u64, count: Int) {
   claim @has_written(words) and @position() == (old self).position() + count
   claim @readings == old @readings
 
-  proof joins_bits(@word, @used, bits, count, @readings, 64 * @index)
   word = @word | (bits <<% @used)
   words[@index] = word
   is_full = @used + count >= 64
@@ -234,7 +227,6 @@ inline fn BitWriter.put_chunk(edit self, edit words: [u64], falls: Chunk, at: Pr
 
   ones = ones_for(falls)
   bit_count = chunk_size + Int(falls[chunk_size - 1])
-  proof falls_add_up(falls, @readings, at)
   if bit_count <= 64 {
     word = only_word(ones, proof_only(falls))
     proof word_has_steps(word, falls, 0, @readings, at)
@@ -243,11 +235,9 @@ inline fn BitWriter.put_chunk(edit self, edit words: [u64], falls: Chunk, at: Pr
   }
 
   for index in 0..bit_count.ceil_div(64) {
-    invariant @has_written(words) and @readings == old @readings
     invariant @position() == (old self).position() + min(64 * index, bit_count)
 
     word = word_at(ones, falls, index)
-    proof word_has_steps(word, falls, index, @readings, at)
     @put(edit words, word, min(bit_count - 64 * index, 64))
   }
 }
@@ -291,8 +281,6 @@ inline fn word_at(ones: Ones, falls: Chunk, index: Size) -> u64 {
 
   var merged = [u64(0); 8]
   for member in 0..4 {
-    invariant every k in 0..8 { merged[k] == merged_ones(ones, falls, index, k, member) }
-
     wide = every_fourth(falls, member)
     for k in 0..8 {
       is_in_word = (wide[k] + u64(4 * k + member)) >> 6 == u64(index)

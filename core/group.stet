@@ -153,10 +153,8 @@ inline fn load_eight(
 
   for index in 0..8 {
     invariant have_fallen(fallen, stems, from + index)
-    invariant every earlier in 0..index { are_words(eight[earlier], stems, from + earlier) }
 
     words = inverted(first[index], second[index], counts, i32(from + index), fallen)
-    prove are_words(words, stems, from + index) by { unfold are_words(words, stems, from + index) }
     proof falls_by_a_word(words, stems, from + index)
     eight[index] = words
     fallen = fallen_after(words)
@@ -288,16 +286,12 @@ internal simd fn Group.count_points(
   thickest_mm = highest(k => @butts_mm[k])
   skipped = falling_mm.find_where(diameter_mm => diameter_mm <= thickest_mm) else falling_mm.size
   counts[..skipped].fill([0; group_size])
-  prove every i in 0..skipped { are_counts(counts[i], stems, falling_mm[i]) } by {
-    none_is_that_thick(counts[i], stems, falling_mm[i])
-  }
 
   // Each count is a long chain of steps, which is why a batch of them take turns.
   var first: WordIndex = 0, from = skipped
   proof unfold are_words(words[0], stems, 0)
   while from < falling_mm.size {
     invariant from >= 0 and first <= @word_count
-    invariant every i in 0..min(from, counts.size) { are_counts(counts[i], stems, falling_mm[i]) }
     invariant from >= falling_mm.size
       or every k in 0..group_size { words[first].fallen[k] <= @allowance(falling_mm[from], k) }
     decreases max(falling_mm.size - from, 0)
@@ -362,8 +356,6 @@ inline fn find_words(
 
   var found = [Found { words: words[first], indexes: [first; group_size] }; batch_size]
   for index in first + 1..words.size {
-    invariant first < words.size
-    invariant every k in 0..group_size { words[first].fallen[k] <= allowed[batch_size - 1][k] }
     invariant every at in 0..batch_size { is_found(found[at], words, allowed[at], index) }
 
     later = words[index]

@@ -181,6 +181,8 @@ simd fn find_zone_ends(
   for number, zone in tables.zones {
     invariant is_padded(zone_ends, tables) and are_ends(before, tables, stems, number)
     invariant every z in 0..number { are_ends(zone_ends[z], tables, stems, z + 1) }
+
+    // A lane is marked once any of its zones is crowded.
     invariant every k in 0..group_size {
       has_bit(crowded, k) or every z in 0..number { not cells.is_crowded(tables, stems[k], z) }
     }
@@ -192,10 +194,6 @@ simd fn find_zone_ends(
 
     if zone.has_pair_next {
       lanes = masks.bitmask_x16(k => (ends[k] < before[k]) & (ends[k] >= tables.first_cell()))
-      prove every k in 0..group_size {
-        has_bit(crowded | lanes, k) == (has_bit(crowded, k) or has_bit(lanes, k))
-      }
-
       crowded |= lanes
     }
 
@@ -326,9 +324,7 @@ simd fn climb(
   var below = [i32(0); group_size], first: Size = 0, last: Size = 0
   proof starts_right(keys, best, tables, stems)
   for number, reach in reaches {
-    invariant starts_empty(keys, best, first_cell)
     invariant is_climbed(keys, best, tables, stems, first_cell + block_size * number)
-    invariant are_keys(below, tables, stems, first_cell + block_size * number - 1)
     invariant is_passed(tables, stems, first, number)
       and last == last_by(reaches, number)
       and last <= tables.zones.size
@@ -342,8 +338,6 @@ simd fn climb(
     proof block_is_in_reach(reaches, tables, stems, first, number)
     block = best_in_block(tables, zone_ends, best, cell, first, last, stems)
 
-    spec keys_before = keys
-    spec best_before = best
     keep_block(
       tables,
       block,
@@ -353,7 +347,6 @@ simd fn climb(
       stems,
       proof_only(cell),
     )
-    proof climbs_a_block(keys_before, best_before, keys, best, tables, stems, cell)
   }
 }
 
@@ -378,12 +371,6 @@ inline fn keep_block(
   }
 
   for at in 0..block_size {
-    invariant are_keys(below, tables, stems, cell + at - 1)
-    invariant every each in 0..at {
-      are_keys(keys[each], tables, stems, cell + each)
-        and are_starts(best[each], tables, stems, cell + each)
-    }
-
     spec before = below
     below = higher(block[at], below)
     keys[at] = below
@@ -476,15 +463,12 @@ inline fn best_in_window(
   proof digits_tell_zones(digits, in_window, zone_ends, tables, stems, cell, first, last)
 
   all_lines = tables.lines_on_offer[window_size * first + min(last - first, window_size - 1)]
-  prove is_on_offer(all_lines, tables, first, end)
   var on_offer = all_lines, block = [[i32(0); group_size]; block_size]
   keys = tables.keys[first..]
   below = best[..Int(cell) + block_size]
   spec var done = 0
   proof starts_with_no_lines(block, tables, stems, cell, first, end)
   while on_offer != 0 {
-    invariant 0 <= done <= tables.bands.lengths.size
-      and has_tried(block, tables, stems, cell, first, end, done)
     invariant every line in 0..64 {
       has_bit(on_offer, line) == (line >= done and has_bit(all_lines, line))
     }
@@ -673,7 +657,6 @@ inline fn walk(
     proof walks_a_round(
       above, found, before, points, were_thick, too_thick, band_starts, tables, stems, lanes,
     )
-    prove picks == above + [found]
   }
 
   proof walk_is_over(picks, points, too_thick, tables, stems, lanes)
@@ -702,7 +685,6 @@ inline fn read_tags(
   (divider, tag_mask) = (tables.divider, tables.tag_mask)
   var any_tag = 0
   for k in 0..lanes {
-    invariant are_read(tags, points, tables, stems, k)
     invariant any_tag >= 0 and (any_tag != 0) == any j in 0..k { tags[j] != 0 }
 
     proof reads_a_tag(keys, tables, stems, k, points[k])
@@ -747,23 +729,8 @@ inline fn step_down(
       points[j] == (old points)[j] and has_bit(too_thick, j) == has_bit(old too_thick, j)
     }
 
-    invariant every j in 0..k {
-      has_stepped(
-        tables,
-        band_starts,
-        tags[j],
-        j,
-        (old points)[j],
-        points[j],
-        has_bit(old too_thick, j),
-        has_bit(too_thick, j),
-        has_cells,
-      )
-    }
-
     log = logs[tags[k]]
     top = min(points[k], band_starts[log.to][k] - 1)
-    proof sets_a_lane(too_thick, k)
     if has_cells and top < band_starts[log.from][k] { too_thick |= u16(1) << k }
     points[k] = top - log.steps
   }

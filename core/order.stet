@@ -21,12 +21,7 @@ pub fn alike_together(lengths: [Size], butts_mm: [u16]) -> List<u16> {
   length_ranks = rough_ranks(lengths)
   var by_butt = List.filled(lengths.size, u16(0))
   butt_ranks = rough_ranks(butts_mm.map(butt_mm => Size(butt_mm)))
-  for place, rank in butt_ranks {
-    invariant by_butt.size == lengths.size
-    invariant every earlier in 0..place { by_butt[butt_ranks[earlier]] == earlier }
-
-    by_butt[rank] = u16(place)
-  }
+  for place, rank in butt_ranks { by_butt[rank] = u16(place) }
 
   proof inverse_is_order(butt_ranks, by_butt)
   spec ranks = by_butt.map(place => length_ranks[place])
@@ -35,7 +30,6 @@ pub fn alike_together(lengths: [Size], butts_mm: [u16]) -> List<u16> {
   var order = List.filled(lengths.size, u16(0))
   var next = List.filled_by(lengths.size.ceil_div(strip_size), strip => strip * strip_size)
   for done, place in by_butt {
-    invariant order.size == lengths.size and next.size == lengths.size.ceil_div(strip_size)
     invariant every strip in 0..next.size { next[strip] == next_in_strip(ranks, strip, done) }
     invariant every earlier in 0..done { order[spot(ranks, earlier)] == by_butt[earlier] }
 
@@ -56,11 +50,7 @@ fn rough_ranks(numbers: [Size]) -> List<u16> {
   shift = ((numbers.max() else 0) / bucket_count).bit_width()
   spec keys = numbers.map(number => number >> shift)
   var next = [u16(0); bucket_count]
-  for done, number in numbers {
-    invariant every key in 0..bucket_count { next[key] == between(keys, key, key + 1, done) }
-
-    next[number >> shift] += 1
-  }
+  for number in numbers { next[number >> shift] += 1 }
 
   var before = u16(0)
   for bucket, edit count in next {
@@ -80,7 +70,6 @@ fn rough_ranks(numbers: [Size]) -> List<u16> {
 
   var ranks = List.filled(numbers.size, u16(0))
   for done, number in numbers {
-    invariant ranks.size == numbers.size and every i in 0..done { ranks[i] == rank_of(keys, i) }
     invariant every key in 0..bucket_count {
       next[key] == between(keys, 0, key, keys.size) + between(keys, key, key + 1, done)
     }

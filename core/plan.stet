@@ -81,8 +81,6 @@ proof fn fits_below(cuts: [Cut], stairs: Staircase, step_cm: StepCm, list: [Pric
   if cuts.last() is some(cut) {
     (start, end, steps) =
       (cut.start_cm / step_cm, cut.end_cm / step_cm, list[cut.row].span(step_cm))
-    prove (end - start) * step_cm > (steps - 1) * step_cm
-    prove 0 <= start <= end - steps
     fits_below(cuts[..cuts.size - 1], stairs, step_cm, list, end - steps)
     cutting.no_log_beats_it(stairs, list, step_cm, cut.row, end)
     cutting.more_wood_is_no_worse(stairs, list, step_cm, end, point)
@@ -123,18 +121,12 @@ internal fn lay_out(
     invariant end >= 0
       and end * step_cm == if cuts.is_empty() { 0 } else { cuts[cuts.size - 1].end_cm }
     invariant gauge.is_below(stairs, end + 1)
-    invariant end <= room_under(stairs, list, step_cm, rows[..left])
-    invariant cuts.size == rows.size - left
-    invariant every i, cut in cuts { cut.row == rows[rows.size - 1 - i] }
     invariant value == rows[left..].sum(each => value_of(list, each))
-    invariant value == cuts.sum(cut => value_of(list, cut.row))
-    invariant are_sound(cuts, stairs, step_cm, list)
-    invariant every i, cut in cuts {
-      is_snug(cut, if i == 0 { 0 } else { cuts[i - 1].end_cm }, stairs, step_cm, list[cut.row])
-    }
+
+    // No log ends higher than it would if they were cut from the top down, so the rest still fit.
+    invariant end <= room_under(stairs, list, step_cm, rows[..left])
 
     proof next_log_fits(stairs, list, step_cm, rows[..left + 1], end)
-    prove rows[..left + 1][..left] == rows[..left]
     price = list[row]
     steps = price.steps(step_cm)
     end += steps
@@ -146,7 +138,6 @@ internal fn lay_out(
     }
 
     proof on_the_grid(end, step_cm)
-    proof on_the_grid(end - steps, step_cm)
     end_cm = prices.point_cm(end, step_cm)
     cuts.push(Cut { row, start_cm: end_cm - Int(steps) * step_cm, end_cm, top_mm })
     value = value.checked_add(price.value) else too_large()
@@ -178,8 +169,6 @@ proof fn next_log_fits(
   claim price.accepts(stairs.diameter(end))
     and (end > lowest) == (stairs.diameter(lowest) > price.max_top_mm)
 
-  above = room_under(stairs, list, step_cm, rows[..rows.size - 1])
-  cutting.ends_are_a_run(stairs, price, step_cm, cutting.highest_end(stairs, price, above))
   cutting.ends_are_a_run(stairs, price, step_cm, end)
   staircase.thick_points_come_first(stairs, price.max_top_mm + 1)
 }

@@ -70,7 +70,6 @@ internal fn Chooser.start(edit self, planner: Planner, section: Section) {
   @queue = List.filled_by(section.size(), slot => u16(slot))
   (@from, @to, @pass, @pass_end) = (0, 0, 0, @queue.size)
   @found = proof_only(range_list(0, section.starts.size).map(_ => List<Size>()))
-  prove every slot in 0..section.starts.size { @queue[slot] == slot }
 }
 
 // Whether every stem of the section has its logs.
@@ -117,9 +116,6 @@ internal fn Chooser.choose_next(edit self, planner: Planner, section: Section) {
   }
 
   spec slots = @queue[@from..@to]
-  prove (old @queue)[@from..][..slots.size] == slots
-  prove @queue[@to..]
-    == (old @queue)[@from..][slots.size..] + unsettled_of(slots, unsettled, slots.size)
   proof settles_a_group(
     (old @queue)[@from..],
     slots.size,
@@ -137,14 +133,9 @@ inline fn queue_again(edit queue: List<u16>, from: Size, lanes: Size, unsettled:
   require lanes <= group_size, from + lanes <= queue.size
   claim queue == old queue + unsettled_of((old queue)[from..from + lanes], unsettled, lanes)
 
-  if unsettled == 0 {
-    proof none_unsettled(queue[from..from + lanes], lanes)
-    return
-  }
+  if unsettled == 0 { return }
 
   for lane in 0..lanes {
-    invariant queue == old queue + unsettled_of((old queue)[from..from + lanes], unsettled, lane)
-
     if (unsettled >> lane) & 1 == 1 { queue.push(queue[from + lane]) }
   }
 }
@@ -155,13 +146,9 @@ fn to_picks(rows: [Size], row_count: Size, edit picks: List<Picks>) {
   claim are_tags(picks, row_count) and rows_in(picks, 0, row_count) == rows
 
   picks.clear()
-  for done, row in rows {
-    invariant are_tags(picks, row_count) and rows_in(picks, 0, row_count) == rows[..done]
-
-    spec above = picks
+  for row in rows {
     var tags: Picks = [0; group_size]
     tags[0] = row_count - row
     picks.push(tags)
-    prove picks[..picks.size - 1] == above
   }
 }

@@ -148,7 +148,6 @@ pub fn Bands.offers_in(self, band: Int) -> [Offer] {
   require 0 <= band < @size()
   claim result == @on_offer(band)
 
-  proof offers_are_right(self, band)
   @offers[@starts[band]..@starts[band + 1]]
 }
 
@@ -167,26 +166,16 @@ pub fn Bands.value_limit(self, length: Size) -> i128 {
   // No mix of logs earns more than a whole stem of the kind that pays most for each step.
   var richest = Offer { row: 0, steps: 1, value: 0 }, most_paid = u32(0)
   for done, offer in @offers {
-    invariant richest.steps > 0
     invariant every other in @offers[..done] {
       other.value <= most_paid and pays_no_more(other, richest)
     }
 
-    if Int(offer.value) * richest.steps > Int(richest.value) * offer.steps {
-      prove every other in @offers[..done] { pays_no_more(other, offer) } by {
-        rates_chain(other, richest, offer)
-      }
-
-      richest = offer
-    }
+    if Int(offer.value) * richest.steps > Int(richest.value) * offer.steps { richest = offer }
 
     most_paid = max(most_paid, offer.value)
   }
 
   limit = i128(richest.value) * length / richest.steps
-  prove every offer in @offers { offer.value * length < (limit + most_paid + 1) * offer.steps } by {
-    rate_gives_limit(offer, richest, length, most_paid)
-  }
 
   limit + most_paid
 }
@@ -197,7 +186,6 @@ pub fn bands(list: [Price], step_cm: StepCm) -> Bands {
   // A row with no maximum has no second limit, so it gives its first twice.
   var limits_mm = List.filled(2 * list.size, u16(0)), steps = List.filled(list.size, u16(0))
   for row, price in list {
-    invariant limits_mm.size == 2 * list.size and steps.size == list.size
     invariant every earlier in 0..row {
       limits_mm[earlier] == list[earlier].min_top_mm
         and limits_mm[list.size + earlier] == second_limit(list[earlier])
@@ -220,7 +208,6 @@ pub fn bands(list: [Price], step_cm: StepCm) -> Bands {
     invariant spans.size == row
     invariant every earlier, span in spans { is_span_of(span, list[earlier], step_cm, min_tops_mm) }
 
-    prove limits.has(limits_mm[row]) and limits.has(limits_mm[list.size + row])
     spans.push(span_in(limits, price, step_cm))
   }
 
@@ -228,7 +215,6 @@ pub fn bands(list: [Price], step_cm: StepCm) -> Bands {
     lengths.has(span.steps) and lengths.members.has(span.steps)
   } by {
     prove span.steps == steps[row]
-    prove lengths.members[lengths.rank(span.steps)] == span.steps
   }
 
   (offers, starts) = offers_by_band(list, spans, lengths, count)
@@ -284,14 +270,10 @@ fn offers_by_band(
     to = min(from + bands_per_pass, count)
     table = best_offers(list, spans, lengths, from, to)
     for band in from..to {
-      invariant have_offers(offers, starts, band, list, spans)
-
       spec earlier = offers
       line = table[(band - from) * width..][..width]
-      prove every column in 0..width { line[column] == cell_at(table, width, band - from, column) }
       add_worthwhile(line, edit offers)
       proof worthwhile_are_offers(line, offers[earlier.size..], band, list, spans, lengths)
-      proof one_more_band(earlier, starts, offers, list, spans)
       starts.push(offers.size)
     }
   }
@@ -330,10 +312,8 @@ fn best_offers(list: [Price], spans: [Span], lengths: Ranks, from: Size, to: Siz
   }
 
   width = lengths.members.size
-  proof fits_16_bits(lengths.members, width)
   var table = List.filled((to - from) * width, Offer { row: 0, steps: 1, value: 0 })
   for row, span in spans {
-    invariant table.size == (to - from) * width
     invariant every band in from..to {
       every column, steps in lengths.members {
         cell_at(table, width, band - from, column) == best_offer(list, spans, band, steps, row)
@@ -343,7 +323,6 @@ fn best_offers(list: [Price], spans: [Span], lengths: Ranks, from: Size, to: Siz
     offer = Offer { row, steps: span.steps, value: list[row].value }
     column = lengths.rank(span.steps)
     for band in max(span.first_band, from)..min(Int(span.last_band) + 1, to) {
-      invariant table.size == (to - from) * width
       invariant every each in from..to {
         every other, steps in lengths.members {
           rows = if each < band { row + 1 } else { row }
@@ -351,11 +330,8 @@ fn best_offers(list: [Price], spans: [Span], lengths: Ranks, from: Size, to: Siz
         }
       }
 
-      spec before = table
-      proof is_in_table(to - from, width, band - from, column)
       edit cell = table[(band - from) * width + column]
       if offer.value > cell.value { cell = offer }
-      proof changes_one_cell(before, table, to - from, width, band - from, column)
     }
   }
 

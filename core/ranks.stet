@@ -40,10 +40,8 @@ pub fn Ranks.of(numbers: [u16]) -> Ranks {
 
   var bits = List.filled((numbers.max() else 0) / 64 + 1, u64(0))
   for done, number in numbers {
-    invariant bits.size <= 1024 and every each in numbers { each < 64 * bits.size }
     invariant every at in 0..64 * bits.size { is_one(bits, at) == numbers[..done].has(u16(at)) }
 
-    proof set_bit_if(bits[number / 64], number % 64, true)
     bits[number / 64] |= u64(1) << (number % 64)
   }
 
@@ -66,8 +64,6 @@ pub fn Ranks.of(numbers: [u16]) -> Ranks {
       rest = masks.clear_first_set_bit(rest)
       spec from = at + 1
     }
-
-    proof skips_zeros(members, bits, 64 * index + from, 64 * index + 64)
   }
 
   Ranks { bits, counts_before, members }
@@ -88,6 +84,4 @@ proof fn skips_zeros(members: [u16], bits: [u64], from: Int, to: Int) {
     are_listed(members, bits, from),
     every at in from..to { not is_one(bits, at) }
   claim are_listed(members, bits, to)
-
-  staircase.only_zeros_between(bits, from, to)
 }

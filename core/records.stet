@@ -85,14 +85,13 @@ pub fn Store.to_records(self, before: Size, after: Size) -> List<u8> {
   for done, size in sizes {
     invariant bounds.size == done + 1 and bounds[0] == before
     invariant every n in 0..done { bounds[n + 1] == bounds[n] + sizes[n] }
-    invariant every bound in bounds { before <= bound <= bounds[done] }
 
     bounds.push(bounds[bounds.size - 1].checked_add(size) else too_large())
   }
 
   var out = List.filled(bounds[bounds.size - 1].checked_add(after) else too_large(), u8(0))
   parallel.parts(edit out, bounds, (number, edit part) => {
-    invariant out.size == bounds[bounds.size - 1] + after and 0 <= number < bounds.size
+    // The parts are joined end to end, so the earlier ones are the records of the earlier stems.
     invariant are_records_of(out[before..bounds[number]], @stems[..@first_stem(number)])
 
     spec earlier = out[before..bounds[number]]
@@ -123,7 +122,6 @@ fn Section.saved_size(self) -> Int {
 inline fn count_size(count: Size) -> Int {
   claim result == leb128.encoding(count).size
 
-  proof encoding_size(count, max(count.bit_width(), 1).ceil_div(7))
   max(count.bit_width(), 1).ceil_div(7)
 }
 
@@ -134,11 +132,9 @@ fn Section.save(self, edit out: [u8]) {
   var at = 0
   for place in 0..@size() {
     invariant at == bytes_for(@stems[..place]) and 0 <= at <= out.size
-    invariant are_records_of(out[..at], @stems[..place])
 
     spec start = at
     spec earlier = out[..at]
-    prove @stems == @stems[..place] + [@stems[place]] + @stems[place + 1..]
     prove bytes_for(@stems) == at + bytes_for([@stems[place]]) + bytes_for(@stems[place + 1..])
     at += save_stem(@staircase(@slot_of(place)), edit out[at..])
     prove out[..start] == earlier
@@ -165,10 +161,8 @@ inline fn save_stem(stairs: Staircase, edit out: [u8]) -> Size {
   }
 
   out[at] = u8(count)
-  prove out[2..at + 1] == leb128.encoding(stairs.words.size)
   size = at + 1 + 8 * stairs.words.size
   write_words(stairs.words, edit out[at + 1..size])
-  proof record_reads_back(out[..size], stairs)
   size
 }
 
@@ -259,7 +253,6 @@ fn find_sections(bytes: [u8]) -> (List<Size>, List<Size>) fails Impossible {
       and input.rest == bytes[at..]
       and input.position() == at
     invariant are_records(bytes) == are_records(bytes[at..])
-    invariant are_pieces(bytes, first_stems, byte_starts)
     invariant start == byte_starts[byte_starts.size - 1]
     invariant first_stems[first_stems.size - 1] + stem_count <= at
     invariant is_piece(bytes[start..at], stem_count) and not is_full_of(stems_in(bytes[start..at]))
@@ -299,14 +292,10 @@ fn read_section(bytes: [u8]) -> Open fails Impossible {
     spec next = first_record(input.rest)
     prove stems_in(bytes)[stems.size] == next
     proof fewer_words(stems_in(bytes), stems.size, stems_in(bytes).size - 1)
-    prove stems_in(bytes)[..stems.size] == stems and start <= u16.max_value()
     (butt_mm, stored) = read_record(edit input)
-    spec earlier = all_words[..start]
     read_words(stored, edit all_words[start..][..stored.size / 8])
-    prove all_words[..start] == earlier
 
     stairs = Staircase { butt_mm, words: all_words[start..][..stored.size / 8] }
-    prove stairs == next
     if not stairs.is_well_formed() { fail Impossible {} }
     lengths.push(stairs.length())
     butts_mm.push(butt_mm)

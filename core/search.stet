@@ -55,7 +55,6 @@ pub fn Search.new(take bands: Bands, max_length: Size) -> Search {
   claim result.is_for((old bands).list, (old bands).step_cm, max_length)
 
   value_limit = bands.value_limit(max_length)
-  proof unit_is_a_shift(bands, 1)
   unit = i128(1) << bands.spans.size.bit_width()
   key_limit = (value_limit + 1).checked_mul(unit) else too_large()
   if key_limit <= i32.max_value() {
@@ -122,18 +121,8 @@ fn SearchWith.new(
 
   row_count = bands.spans.size
   tag_bits = row_count.bit_width()
-  prove every offer in bands.offers {
-    offer.value << tag_bits == offer.value * unit_for(bands)
-  } by {
-    unit_is_a_shift(bands, offer.value)
-  }
+  prove every offer in bands.offers { offer.value << tag_bits == offer.value * unit_for(bands) }
 
-  prove every offer in bands.offers { 0 <= key_of(offer, bands) < -K.lowest().wide() } by {
-    prove offer.value * unit_for(bands) <= value_limit * unit_for(bands)
-  }
-
-  proof unit_is_a_shift(bands, 1)
-  prove 0 <= value_limit * unit_for(bands) and unit_for(bands) <= -K.lowest().wide()
   longest_log = bands.lengths.last() else 1
   var best = List.filled(longest_log + max_length + block_size, K.from_wide(0))
   best[..longest_log].fill(K.lowest())
@@ -166,10 +155,7 @@ simd fn SearchWith.choose(edit self, stairs: Staircase, edit rows: List<Size>) {
   proof starts_right(stairs, @bands, @keys, @best, @shortest_log, @longest_log)
   for band, end in @band_ends {
     invariant point >= max(band_end(stairs, @bands, band - 1), @shortest_log)
-    invariant @keys.size == @max_length + block_size and @best.size == @longest_log + @keys.size
-    invariant starts_empty(@keys, @best, @shortest_log, @longest_log)
     invariant is_climbed(stairs, @bands, @keys, @best, @longest_log, point)
-    invariant is_key(key.wide(), stairs, @bands, point - 1)
 
     if point >= end { continue }
     proof prices.offers_are_right(@bands, band)
@@ -177,14 +163,9 @@ simd fn SearchWith.choose(edit self, stairs: Staircase, edit rows: List<Size>) {
 
     // A block can't advance by more than the shortest log, or it would read its own results.
     advance = min(@bands.offers_in(band).first()?.steps else block_size, block_size)
-    prove advance > 0
-      and every offer in @bands.on_offer(band) { advance <= offer.steps <= @longest_log }
     while point < end {
-      invariant point >= max(band_end(stairs, @bands, band - 1), @shortest_log)
-      invariant @keys.size == @max_length + block_size and @best.size == @longest_log + @keys.size
-      invariant starts_empty(@keys, @best, @shortest_log, @longest_log)
+      // Each point so far has the key of the best logs below it.
       invariant is_climbed(stairs, @bands, @keys, @best, @longest_log, point)
-      invariant is_key(key.wide(), stairs, @bands, point - 1)
       decreases end - point
 
       spec count = min(advance, end - point)
@@ -221,6 +202,8 @@ simd fn SearchWith.choose(edit self, stairs: Staircase, edit rows: List<Size>) {
   proof cutting.nothing_past_the_bands(stairs, @bands, point, stairs.top())
   while key > K.from_wide(0) {
     invariant 0 <= point < climbed and is_key(key.wide(), stairs, @bands, point)
+
+    // The logs so far fit above the point, and with the best below it they're the best of all.
     invariant min(point, stairs.top()) <= room_under(stairs, @bands.list, @bands.step_cm, rows)
     invariant worth(@bands.list, rows) + best_for(stairs, @bands, point)
       >= best_for(stairs, @bands, stairs.top())
@@ -235,7 +218,6 @@ simd fn SearchWith.choose(edit self, stairs: Staircase, edit rows: List<Size>) {
     key = @keys[point]
   }
 
-  proof unfold is_key(0, stairs, @bands, point)
   proof cutting.reaching_the_bound_is_best(stairs, @bands.list, @bands.step_cm, rows)
 }
 
@@ -246,7 +228,6 @@ inline fn find_band_ends(stairs: Staircase, bands: Bands, edit ends: [Size]) {
   var climber = Climber.new()
   for band, min_top_mm in bands.min_tops_mm {
     invariant band == ends.size or climber.is_below(stairs, bands.min_tops_mm[band])
-    invariant every earlier in 0..band { ends[earlier] == band_end(stairs, bands, earlier) }
 
     proof staircase.thick_points_come_first(stairs, min_top_mm)
     ends[band] = climber.points_at_least(stairs, min_top_mm)
@@ -267,9 +248,7 @@ inline fn best_of_block<K: Lane>(
   }
 
   var block = [below; block_size]
-  for done, offer in offers {
-    invariant every k in 0..block_size { block[k] == best_of_lane(window, offers, below, k, done) }
-
+  for offer in offers {
     starts = window[offer.start_offset..Int(offer.start_offset) + block_size]
     for k in 0..block_size { block[k] = max(block[k], starts[k].wrapping_sum(offer.key)) }
   }

@@ -128,7 +128,6 @@ internal inline fn Gauge.diameter_at(edit self, stairs: Staircase, point: Int) -
     proof ones_in_word(stairs.words, @word_index, 64)
     if point <= @ones_before + word.count_ones() {
       bit = 64 * @word_index + nth_one(word, point - 1 - @ones_before)
-      proof ones_in_word(stairs.words, @word_index, bit - 64 * @word_index)
       proof diameter_after_one(stairs, bit, point)
       zeros_before = bit - (point - 1)
 

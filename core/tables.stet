@@ -109,9 +109,6 @@ pub fn Tables.new(bands: Bands, stride: Stride) -> Tables? {
   }
 
   proof unit_is_a_shift(bands, value_limit + 1)
-  prove every offer in bands.offers { key_of(offer, bands) < key_limit } by {
-    prove offer.value * unit_for(bands) <= value_limit * unit_for(bands)
-  }
 
   all_zones = zones.zones(bands, stride)
   (keys, lines_by_zone) = keys_by_line(bands, all_zones)
@@ -144,10 +141,6 @@ fn lines_of(bands: Bands, stride: Stride, line_size: Size) -> [Line; max_lengths
 
   var lines = [Line { cells: block_size, keys_at: 0 }; max_lengths]
   for line, steps in bands.lengths {
-    invariant every earlier in 0..line {
-      is_line(lines[earlier], bands.lengths[earlier], stride, earlier * line_size)
-    }
-
     lines[line] = Line { cells: u16(steps / stride), keys_at: u32(line * line_size) }
   }
 
@@ -170,15 +163,11 @@ fn keys_by_line(bands: Bands, all_zones: [Zone]) -> (List<Key>, List<u64>) {
   line_size = all_zones.size + window_size
   var keys = List<Key>.filled(bands.lengths.size * line_size, -key_limit)
   var lines_by_zone = List.filled(line_size, u64(0))
-  proof starts_with_no_keys(keys, lines_by_zone, bands, all_zones)
   for number, zone in all_zones {
     invariant are_keys(keys, bands, all_zones, number)
       and are_masks(lines_by_zone, bands, all_zones, number)
 
-    proof prices.offers_are_right(bands, zone.first_band)
-    proof prices.offers_are_right(bands, zone.last_band)
     offers = bands.offers[bands.starts[zone.first_band]..bands.starts[zone.last_band + 1]]
-    prove offers == offers_of(bands, all_zones, number)
     lines_by_zone[number] = add_zone(bands, offers, number, line_size, edit keys)
   }
 
@@ -209,17 +198,14 @@ inline fn add_zone(
   (row_count, tag_bits) = (bands.spans.size, bands.spans.size.bit_width())
   var lines = u64(0)
   for done, offer in offers {
-    invariant is_mask(lines, bands, offers, done)
     invariant has_zone(keys, old keys, bands, offers, done, zone, line_size)
 
     line = line_of(bands, offer.steps)
     spec before = keys
-    proof prices.is_in_table(line_count, line_size, line, zone)
     proof unit_is_a_shift(bands, offer.value)
     edit key = keys[line * line_size + zone]
     key = max(key, Key((Int(offer.value) << tag_bits) + row_count - offer.row))
     proof changes_one_key(before, keys, line_count, line_size, line, zone)
-    proof set_bit_if(lines, line, true)
     lines |= u64(1) << line
   }
 
@@ -245,7 +231,6 @@ fn by_window(lines_by_zone: [u64]) -> List<u64> {
 
   var found = List<u64>()
   for first in 0..lines_by_zone.size - window_size + 1 {
-    invariant found.size == window_size * first
     invariant every at, lines in found {
       lines == union_of(lines_by_zone, at / window_size, at % window_size + 1)
     }
@@ -254,9 +239,6 @@ fn by_window(lines_by_zone: [u64]) -> List<u64> {
     for n in 0..window_size {
       invariant found.size == window_size * first + n
         and so_far == union_of(lines_by_zone, first, n)
-      invariant every at, lines in found {
-        lines == union_of(lines_by_zone, at / window_size, at % window_size + 1)
-      }
 
       so_far |= lines_by_zone[first + n]
       found.push(so_far)
@@ -279,8 +261,6 @@ fn logs_by_tag(bands: Bands, stride: Stride) -> List<Log> {
   }
 
   for row, span in reverse bands.spans {
-    invariant logs.size == bands.spans.size - row + 1 and are_first_logs(logs, bands)
-
     is_doubtful = stride > 1 and offered[row] is some(offer) and zones.is_ever_matched(bands, offer)
     to = u32(span.last_band) + 1
     logs.push(Log { steps: span.steps, from: if is_doubtful { to } else { span.first_band }, to })

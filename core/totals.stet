@@ -55,9 +55,6 @@ pub fn count_logs(store: Store, list: [Price], step_cm: StepCm) -> Counted {
   planner = Planner.new(prices.bands(list, step_cm), store.max_length)
   sections = store.section_count()
   parts = min(sections, max_parts)
-  prove every part in 0..parts {
-    0 <= sections * part / parts <= sections * (part + 1) / parts <= sections
-  }
 
   by_part = parallel.filled_by(parts, part => {
     count_part(store, planner, sections * part / parts, sections * (part + 1) / parts)
@@ -70,6 +67,7 @@ pub fn count_logs(store: Store, list: [Price], step_cm: StepCm) -> Counted {
   var by_row = List<Size>.filled(list.size, 0)
   spec var plans: [List<Size>] = []
   for part, counted in by_part {
+    // The counts so far are those of the stems before this part.
     invariant are_counts_of(
       by_row,
       Plans { rows: plans },
@@ -144,11 +142,7 @@ fn all_lanes(counts: LaneCounts) -> Size {
   claim result == sum_of_lanes(counts, group_size)
 
   var sum = 0
-  for lane, count in counts {
-    invariant sum == sum_of_lanes(counts, lane)
-
-    sum = sum.checked_add(count) else too_large()
-  }
+  for count in counts { sum = sum.checked_add(count) else too_large() }
 
   Size.of(sum) else too_large()
 }
@@ -173,15 +167,14 @@ fn count_section(
   }
 
   chooser.start(planner, section)
-  proof no_rows_no_logs(chooser.found, bands.list.size)
   rounds = chooser.work_left()
   for round in 0..rounds {
-    invariant chooser.is_choosing(planner, section)
+    invariant chooser.work_left() <= rounds - round
+
+    // Just the logs of the stems that have been settled are counted.
     invariant every row in 0..bands.list.size {
       logs_of(counts, row) == logs_of(old counts, row) + tally(chooser.found, row)
     }
-
-    invariant chooser.work_left() <= rounds - round
 
     if chooser.is_done() { break }
     spec found = chooser.found
@@ -196,9 +189,7 @@ inline fn count_picks(picks: [Picks], lanes: Size, edit counts: [LaneCounts]) {
   proved require counts.size > 0 and lanes <= group_size and are_tags(picks, counts.size - 1)
   claim have_picks(counts, old counts, picks, lanes)
 
-  for depth, tags in picks {
-    invariant have_picks(counts, old counts, picks[..depth], lanes)
-
+  for tags in picks {
     spec before = counts
     for lane in 0..min(lanes, group_size) {
       invariant every tag in 0..counts.size {
@@ -209,8 +200,6 @@ inline fn count_picks(picks: [Picks], lanes: Size, edit counts: [LaneCounts]) {
 
       counts[tags[lane]][lane] += 1
     }
-
-    prove picks[..depth + 1][..depth] == picks[..depth]
   }
 }
 
@@ -222,7 +211,6 @@ pub fn Counted.value(self, list: [Price]) -> i128 {
 
   var value = i128(0)
   for row, price in list {
-    invariant value == value_of_counts(@by_row, list, row)
     invariant value == range_list(0, row).sum(each => @by_row[each] * list[each].value)
 
     value = value.checked_add(i128(@by_row[row]) * price.value) else too_large()

@@ -56,9 +56,7 @@ pub fn zones(bands: Bands, stride: Stride) -> List<Zone> {
 fn may_beat(thinner: [Offer], thicker: [Offer]) -> Bool {
   claim result or are_matched(thinner, thicker)
 
-  for done, offer in thinner {
-    invariant are_matched(thinner[..done], thicker)
-
+  for offer in thinner {
     count = thicker.partition_point(rival => rival.steps <= offer.steps)
     rival = thicker[..count].last() else return true
     if offer.value > rival.value or (offer.value == rival.value and offer.row < rival.row) {

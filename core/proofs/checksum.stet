@@ -57,8 +57,6 @@ proof fn shifts_double(byte_count: Int) {
 
   product_shifts(half, 8 * byte_count)
   crc.shift_bits_add(one, polynomial, 8 * byte_count, 8 * byte_count)
-  times_one(0, 8)
-  product_shifts(whole, 8)
   crc.shift_bits_add(one, polynomial, 16 * byte_count, 8)
 }
 

@@ -15,7 +15,6 @@ proof fn rows_only_add(stairs: Staircase, list: [Price], step_cm: StepCm, point:
 
   decreases rows
 
-  unfold best_of_rows(stairs, list, step_cm, point, rows)
   if rows > 0 { rows_only_add(stairs, list, step_cm, point, rows - 1) }
 }
 
@@ -42,10 +41,7 @@ pub proof fn more_wood_is_no_worse(
   claim upper > 0 or best_value(stairs, list, step_cm, upper) == 0
   decreases upper - lower
 
-  if upper <= 0 {
-    unfold best_of_rows(stairs, list, step_cm, lower, list.size)
-    unfold best_of_rows(stairs, list, step_cm, upper, list.size)
-  } else if lower < upper {
+  if upper > 0 and lower < upper {
     more_wood_is_no_worse(stairs, list, step_cm, lower, upper - 1)
     rows_only_add(stairs, list, step_cm, upper, list.size)
   }
@@ -83,7 +79,6 @@ pub proof fn is_bounded(
   claim best_of_rows(stairs, list, step_cm, point, rows) <= bound
   decreases rows
 
-  unfold best_of_rows(stairs, list, step_cm, point, rows)
   if rows > 0 { is_bounded(stairs, list, step_cm, point, rows - 1, bound) }
 }
 
@@ -149,15 +144,7 @@ pub proof fn one_more_log(
   claim room_under(stairs, list, step_cm, rows + [row]) >= end - list[row].span(step_cm)
   claim worth(list, rows + [row]) == worth(list, rows) + list[row].value
 
-  prove (rows + [row])[..rows.size] == rows
-
   ends_are_a_run(stairs, list[row], step_cm, end)
-  ends_are_a_run(
-    stairs,
-    list[row],
-    step_cm,
-    highest_end(stairs, list[row], room_under(stairs, list, step_cm, rows)),
-  )
 }
 
 // The first point that's too thin for a band. Band -1 ends at the butt.
@@ -171,15 +158,6 @@ pub spec fn band_end(stairs: Staircase, bands: Bands, band: Int) -> Int {
 pub proof fn band_ends_rise(stairs: Staircase, bands: Bands, thicker: Int, thinner: Int) {
   require thicker <= thinner
   claim band_end(stairs, bands, thicker) <= band_end(stairs, bands, thinner)
-
-  last = bands.min_tops_mm.size - 1
-  if thicker >= 0 and last >= 0 {
-    staircase.thinner_goes_further(
-      stairs,
-      bands.min_tops_mm[min(thinner, last)],
-      bands.min_tops_mm[min(thicker, last)],
-    )
-  }
 }
 
 // A row's log can end just in its own bands.
@@ -196,7 +174,6 @@ pub proof fn ends_in_its_bands(stairs: Staircase, bands: Bands, row: Int, point:
   claim stairs.thick_points(bands.list[row].min_top_mm) == band_end(stairs, bands, span.last_band)
 
   ends_are_a_run(stairs, bands.list[row], bands.step_cm, point)
-  staircase.thinner_goes_further(stairs, 0, 65_536)
 }
 
 pub spec fn best_for(stairs: Staircase, bands: Bands, point: Int) -> Int {
@@ -222,8 +199,6 @@ pub proof fn offers_are_enough(stairs: Staircase, bands: Bands, band: Int, point
   } by {
     span = bands.spans[row]
     ends_in_its_bands(stairs, bands, row, point)
-    if span.last_band < band { band_ends_rise(stairs, bands, span.last_band, band - 1) }
-    if span.first_band > band { band_ends_rise(stairs, bands, band, span.first_band - 1) }
     more_wood_is_no_worse(stairs, list, step_cm, point - span.steps, point - 1)
     if bands.on_offer(band)
           .first_where(offer => offer.steps <= span.steps and offer.value >= price.value)
@@ -240,12 +215,8 @@ pub proof fn nothing_below_the_shortest(stairs: Staircase, bands: Bands, point: 
   claim best_for(stairs, bands, point) == 0
   decreases max(point, 0)
 
-  more_wood_is_no_worse(stairs, bands.list, bands.step_cm, point, point)
   if point > 0 {
     nothing_below_the_shortest(stairs, bands, point - 1)
-    prove every row, price in bands.list { point < price.span(bands.step_cm) } by {
-      prove bands.lengths.has(bands.spans[row].steps)
-    }
 
     is_bounded(stairs, bands.list, bands.step_cm, point, bands.list.size, 0)
   }
@@ -264,7 +235,6 @@ pub proof fn nothing_past_the_bands(stairs: Staircase, bands: Bands, last: Int, 
       not can_end_at(stairs, price, bands.step_cm, point)
     } by {
       ends_in_its_bands(stairs, bands, row, point)
-      band_ends_rise(stairs, bands, bands.spans[row].last_band, bands.min_tops_mm.size - 1)
     }
 
     is_bounded(
@@ -309,7 +279,6 @@ proof fn is_within_the_rate(
 
   decreases (point, rows)
 
-  unfold best_of_rows(stairs, bands.list, bands.step_cm, point, rows)
   if point > 0 and rows == 0 {
     is_within_the_rate(stairs, bands, limit, length, point - 1, bands.list.size)
   }
@@ -350,8 +319,6 @@ pub spec fn unit_for(bands: Bands) -> Int {
 pub proof fn unit_is_a_shift(bands: Bands, value: Int) {
   claim value << bands.spans.size.bit_width() == value * unit_for(bands)
   claim unit_for(bands) == 1 << bands.spans.size.bit_width()
-
-  unfold unit_for(bands)
 }
 
 pub proof fn key_parts(value: Int, tag: Int, unit: Int) {
@@ -379,6 +346,5 @@ pub proof fn fitting_rows_are_listed(
   if rows.size > 0 {
     above = rows[..rows.size - 1]
     fitting_rows_are_listed(stairs, list, step_cm, above)
-    prove every count in 0..rows.size { rows[..count] == above[..count] }
   }
 }

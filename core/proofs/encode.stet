@@ -72,8 +72,6 @@ spec fn is_word_of(word: u64, falls: Chunk, index: Int) -> Bool {
 proof fn arrivals_rise(readings: [u16], lower: Int, upper: Int) {
   require lower <= upper
   claim arrival(readings, upper) - arrival(readings, lower) >= upper - lower
-
-  taper.only_narrows(readings, lower, upper)
 }
 
 // Between two points there are 0s and then one 1.
@@ -84,40 +82,8 @@ proof fn next_step(readings: [u16], point: Int) {
     is_step(readings, at) == (at + 1 == arrival(readings, point))
   }
 
-  arrivals_rise(readings, 0, point - 1)
   prove every other in 1..point { arrival(readings, other) <= arrival(readings, point - 1) } by {
     arrivals_rise(readings, other, point - 1)
-  }
-
-  prove every other in point..arrival(readings, point) + 1 {
-    arrival(readings, other) >= arrival(readings, point)
-  } by {
-    arrivals_rise(readings, point, other)
-  }
-
-  prove every at in arrival(readings, point - 1)..arrival(readings, point) {
-    is_step(readings, at) == (at + 1 == arrival(readings, point))
-  } by {
-    unfold is_step(readings, at)
-  }
-}
-
-proof fn adds_a_step(before: [u64], after: [u64], readings: [u16], point: Int) {
-  spec bit = arrival(readings, point) - 1
-
-  require point > 0, has_only(before, readings, point - 1)
-  require before.size <= after.size, 0 <= bit < 64 * after.size
-  require every i in 0..after.size {
-    after[i] == (before.get(i) else 0) | (if i == bit / 64 { u64(1) <<% (bit % 64) } else { 0 })
-  }
-
-  claim has_only(after, readings, point)
-
-  next_step(readings, point)
-  prove every at in 0..64 * after.size {
-    is_one(after, at) == (is_one(before, at) or at == bit)
-  } by {
-    set_bit_if(before.get(at / 64) else 0, bit % 64, at / 64 == bit / 64)
   }
 }
 
@@ -132,17 +98,6 @@ proof fn drops_the_padding(padded: [u64], words: [u64], readings: [u16]) {
   }
 
   claim spells(words, readings)
-
-  prove every at in 0..64 * words.size {
-    is_one(words, at) == (at < count and is_one(padded, at))
-  } by {
-    keeps_low_bits(padded[at / 64], count % 64, at % 64)
-  }
-}
-
-proof fn keeps_low_bits(word: u64, count: Int, j: Int) {
-  require 0 <= count < 64, 0 <= j < 64
-  claim has_bit(word & ((u64(1) <<% count) -% 1), j) == (j < count and has_bit(word, j))
 }
 
 // The thinnest of this many lanes that end with lane k.
@@ -180,7 +135,6 @@ proof fn look_doubles(chunk: Chunk, before: Chunk, after: Chunk, distance: Size)
   require has_looked_down(after, before, distance)
   claim has_looked_over(after, chunk, 2 * distance)
 
-  below_the_first_lane(chunk, 0, distance)
   prove every k in 0..chunk_size { after[k] == thinnest_of_last(chunk, k, 2 * distance) } by {
     lanes_join(chunk, k, distance, distance)
     if k < distance { below_the_first_lane(chunk, k - distance, distance) }
@@ -196,10 +150,6 @@ proof fn doubling_reaches_the_butt(chunk: Chunk) {
   claim every k in 1..chunk_size { by_32[k] == min(by_32[k - 1], chunk[k]) }
 
   look_doubles(chunk, chunk, look_down(chunk, 1), 1)
-  look_doubles(chunk, look_down(chunk, 1), by_4, 2)
-  look_doubles(chunk, by_4, look_down(by_4, 4), 4)
-  look_doubles(chunk, look_down(by_4, 4), by_16, 8)
-  look_doubles(chunk, by_16, by_32, 16)
   is_running_minimum(chunk, by_32, chunk_size)
 }
 
@@ -219,12 +169,7 @@ proof fn enough_lanes(chunk: Chunk, k: Int, count: Int) {
   claim thinnest_of_last(chunk, k, count + 1) == thinnest_of_last(chunk, k, count)
   decreases k
 
-  if k > 0 {
-    enough_lanes(chunk, k - 1, count - 1)
-  } else {
-    below_the_first_lane(chunk, 0, count)
-    below_the_first_lane(chunk, 0, count + 1)
-  }
+  if k > 0 { enough_lanes(chunk, k - 1, count - 1) }
 }
 
 proof fn smooths_a_chunk(chunk: Chunk, smoothed: Chunk, readings: [u16], at: Int) {
@@ -232,21 +177,6 @@ proof fn smooths_a_chunk(chunk: Chunk, smoothed: Chunk, readings: [u16], at: Int
   require every k in 1..chunk_size { smoothed[k] == min(smoothed[k - 1], chunk[k]) }
   claim every k in 0..chunk_size {
     taper.thinnest(readings, at + k) == min(taper.thinnest(readings, at - 1), Int(smoothed[k]))
-  }
-
-  prove every k in 0..chunk_size {
-    taper.thinnest(readings, at + k) == min(taper.thinnest(readings, at + k - 1), Int(chunk[k]))
-  } by {
-    if at + k >= readings.size { taper.only_narrows(readings, readings.size - 1, at + k - 1) }
-  }
-}
-
-proof fn falls_add_up(falls: Chunk, readings: [u16], at: Int) {
-  require at > 0, are_falls(falls, readings, at)
-  claim every k in 0..chunk_size { falls[k] <= falls[chunk_size - 1] }
-
-  prove every k in 0..chunk_size { falls[k] <= falls[chunk_size - 1] } by {
-    taper.only_narrows(readings, at + k, at + chunk_size - 1)
   }
 }
 
@@ -313,40 +243,11 @@ proof fn word_has_steps(word: u64, falls: Chunk, index: Int, readings: [u16], at
 
   claim has_steps(word, readings, from, count)
 
-  prove every k in 0..chunk_size {
-    arrival(readings, at + k) == arrival(readings, at - 1) + falls[k] + k + 1
-  }
-
   prove every j in 0..64 {
     has_bit(word, j) == (j < count and is_step(readings, from + j))
   } by {
     steps_between(readings, at, chunk_size, from + j)
   }
-}
-
-proof fn joins_bits(word: u64, used: Int, bits: u64, count: Int, readings: [u16], from: Int) {
-  require 0 <= used < 64, 0 <= count <= 64
-  require has_steps(word, readings, from, used), has_steps(bits, readings, from + used, count)
-  claim has_steps(word | (bits <<% used), readings, from, min(used + count, 64))
-  claim has_steps((bits >> 1) >> (63 - used), readings, from + 64, used + count - 64)
-
-  prove every j in 0..64 {
-    has_bit(word | (bits <<% used), j) == (has_bit(word, j) or has_bit(bits, j - used))
-  } by {
-    shifted_bit(word, bits, used, j)
-  }
-
-  prove every j in 0..64 {
-    has_bit((bits >> 1) >> (63 - used), j) == has_bit(bits, j + 64 - used)
-  } by {
-    shifted_bit(word, bits, used, j)
-  }
-}
-
-proof fn shifted_bit(word: u64, bits: u64, used: Int, j: Int) {
-  require 0 <= used < 64, 0 <= j < 64
-  claim has_bit(word | (bits <<% used), j) == (has_bit(word, j) or has_bit(bits, j - used))
-  claim has_bit((bits >> 1) >> (63 - used), j) == has_bit(bits, j + 64 - used)
 }
 
 proof fn ones_between(words: [u64], readings: [u16], point: Int, at: Int) {
@@ -358,9 +259,7 @@ proof fn ones_between(words: [u64], readings: [u16], point: Int, at: Int) {
   next_step(readings, point + 1)
   if at > arrival(readings, point) {
     ones_between(words, readings, point, at - 1)
-    if point + 1 < readings.size { arrivals_rise(readings, point + 1, readings.size - 1) }
   } else if point > 0 {
-    next_step(readings, point)
     arrivals_rise(readings, point, readings.size - 1)
     ones_between(words, readings, point - 1, at - 1)
   }
@@ -372,17 +271,10 @@ pub proof fn reads_back(stairs: Staircase, readings: [u16]) {
   claim stairs.holds(readings) and stairs.is_proper()
 
   last = arrival(readings, readings.size - 1)
-  next_step(readings, readings.size)
   ones_between(stairs.words, readings, readings.size - 1, last)
-  staircase.only_zeros_between(stairs.words, last, 64 * stairs.words.size)
   staircase.starts_at_butt(stairs)
   if last > 0 {
     word = stairs.words[(last - 1) / 64]
-    next_step(readings, readings.size - 1)
-    prove is_one(stairs.words, last - 1)
-    prove every j in (last - 1) % 64 + 1..64 { not has_bit(word, j) } by {
-      prove not is_one(stairs.words, 64 * ((last - 1) / 64) + j)
-    }
 
     highest_bit(word, (last - 1) % 64)
   }
@@ -390,7 +282,6 @@ pub proof fn reads_back(stairs: Staircase, readings: [u16]) {
   prove every point in 1..readings.size {
     stairs.diameter(point) == taper.thinnest(readings, point)
   } by {
-    next_step(readings, point)
     arrivals_rise(readings, point, readings.size - 1)
     ones_between(stairs.words, readings, point - 1, arrival(readings, point) - 1)
     staircase.diameter_after_one(stairs, arrival(readings, point) - 1, point)
@@ -414,13 +305,7 @@ proof fn same_words(a: [u64], b: [u64], readings: [u16]) {
   require spells(a, readings), spells(b, readings)
   claim a == b
 
-  prove every i in 0..a.size { a[i] == b[i] } by {
-    prove every j in 0..64 { has_bit(a[i], j) == has_bit(b[i], j) } by {
-      prove is_one(a, 64 * i + j) == is_one(b, 64 * i + j)
-    }
-
-    lemmas.same_bits_are_equal(a[i], b[i])
-  }
+  prove every i in 0..a.size { a[i] == b[i] } by { lemmas.same_bits_are_equal(a[i], b[i]) }
 }
 
 proof fn highest_bit(word: u64, at: Int) {

@@ -92,9 +92,7 @@ proof fn counts_the_zeros(stairs: Staircase, index: Int, count: Int) {
   if index < stairs.words.size {
     staircase.zeros_in_word(stairs.words, index, count)
   } else {
-    staircase.no_ones_past_the_end(stairs.words, 64 * index)
-    staircase.no_ones_past_the_end(stairs.words, 64 * index + count)
-    prove low_ones(u64.max_value(), count) == count by { cases count }
+    prove low_ones(u64.max_value(), count) == count
   }
 }
 
@@ -111,7 +109,6 @@ proof fn falls_by_a_word(words: Words, stems: [Staircase], index: Int) {
       == words.fallen[k] + words.low[k].count_ones() + words.high[k].count_ones()
   }
 
-  unfold are_words(words, stems, index)
   prove every k in 0..group_size {
     fall_before(stems[k], index + 1)
       == words.fallen[k] + words.low[k].count_ones() + words.high[k].count_ones()
@@ -127,19 +124,8 @@ proof fn ends_past_the_top(words: Words, stems: [Staircase], index: Int) {
   claim are_words(words, stems, index)
   claim every k in 0..group_size { stems[k].top() == 64 * index - words.fallen[k] }
 
-  unfold are_words(words, stems, index)
   prove every k in 0..group_size { stems[k].top() == 64 * index - words.fallen[k] } by {
     staircase.no_ones_past_the_end(stems[k].words, 64 * index)
-  }
-}
-
-proof fn none_is_that_thick(counts: Points, stems: [Staircase], diameter_mm: Int) {
-  require stems.size == group_size
-  require every k in 0..group_size { counts[k] == 0 and stems[k].butt_mm < diameter_mm }
-  claim are_counts(counts, stems, diameter_mm)
-
-  prove every k in 0..group_size { stems[k].thick_points(diameter_mm) == 0 } by {
-    staircase.thinner_goes_further(stems[k], 0, diameter_mm)
   }
 }
 
@@ -213,9 +199,6 @@ proof fn halving_narrows(probe: Probe, word: u64, n: Int, width: Bit) {
   probe_counts(probe, word, n, 2 * width, width)
   prove (probe.bits & ((u32(1) <<% width) -% 1)).count_ones() == low_ones(probe.bits, width)
   prove probe.start | width == probe.start + width
-  prove every j in 0..width {
-    has_bit(probe.bits >> width, j) == has_bit(probe.bits, j + width)
-  }
 }
 
 proof fn nibble_has_it(bits: u32, left: u32) {
@@ -224,8 +207,6 @@ proof fn nibble_has_it(bits: u32, left: u32) {
   require left < low_ones(bits, 4)
 
   claim is_nth_one(bits, left, within)
-
-  cases bits & 15, left & 3
 }
 
 proof fn search_finds_it(words: Words, allowed: Halves, k: Int, word: u64) {
@@ -245,7 +226,6 @@ proof fn search_finds_it(words: Words, allowed: Halves, k: Int, word: u64) {
   }
 
   halving_narrows(first, word, n, 16)
-  halving_narrows(halved(first, 16), word, n, 8)
   halving_narrows(halved(halved(first, 16), 8), word, n, 4)
   nibble_finishes(last_probe(words, allowed, k), word, n)
 }
@@ -285,10 +265,8 @@ proof fn zero_gives_the_count(
   if allowed == stairs.butt_mm - diameter_mm {
     staircase.thick_until_zero(stairs, diameter_mm, at)
   } else {
-    staircase.no_ones_past_the_end(stairs.words, 64 * word_count)
     if at < 64 * word_count { staircase.ones_grow(stairs.words, at + 1, 64 * word_count) }
     staircase.no_ones_past_the_end(stairs.words, at)
-    staircase.thick_to_the_top(stairs, diameter_mm)
   }
 }
 
@@ -316,7 +294,6 @@ proof fn counts_are_right(
 
   prove every k in 0..group_size { counts[k] == stems[k].thick_points(diameter_mm) } by {
     (stairs, index, last) = (stems[k], found.indexes[k], group.word_count)
-    staircase.thinner_goes_further(stairs, 0, diameter_mm)
     unfold are_words(words[index], stems, index)
     unfold are_words(words[last], stems, last)
     if index < last { unfold are_words(words[index + 1], stems, index + 1) }

@@ -107,11 +107,6 @@ spec fn stay_within(tables: Tables, stems: [Staircase], number: Int, z: Int) -> 
   }
 }
 
-proof fn last_by_ignores_the_rest(reaches: [Reach], size: Int, count: Int) {
-  require 0 <= count <= size <= reaches.size
-  claim last_by(reaches[..size], count) == last_by(reaches, count)
-}
-
 proof fn reaches_cover(
   reaches: [Reach],
   earliest_blocks: [Int],
@@ -127,14 +122,6 @@ proof fn reaches_cover(
 
   claim every number in 0..kept.size {
     stay_within(tables, stems, number, last_by(kept, number + 1))
-  }
-
-  prove every number in 0..kept.size {
-    stay_within(tables, stems, number, last_by(kept, number + 1))
-  } by {
-    last_by_ignores_the_rest(reaches, kept.size, number + 1)
-    z = last_by(reaches, number + 1)
-    prove z >= tables.zones.size or earliest_blocks[z] > number
   }
 }
 
@@ -160,9 +147,7 @@ proof fn blocks_have_room(tables: Tables, stems: [Staircase], blocks: Int, lengt
   } by {
     points = zones.salable_points(stairs, tables.bands)
     zones.zone_ends_rise(stairs, tables.bands, tables.zones, stride, 0, tables.zones.size)
-    zones.starts_past_thicker_bands(stairs, tables.bands, tables.zones, stride, tables.zones.size)
     prove points == 0 or zones.cells_for(points, stride) == (points - 1) / stride + 1
-    prove cells.top_point(tables, stairs) / stride <= length / stride
   }
 }
 
@@ -194,9 +179,6 @@ proof fn block_is_in_reach(
     }
   } by {
     cells.zone_is_found(tables, stems[k], block_start(tables, number) + at)
-    prove zone_end(tables, stems[k], first) <= block_start(tables, number)
-    prove last >= tables.zones.size
-      or zone_end(tables, stems[k], last + 1) > block_start(tables, number) + at
   }
 
   prove first <= zone_of(tables, stems[0], block_start(tables, number) + 0) <= last
@@ -237,14 +219,6 @@ proof fn starts_right(keys: [Row], best: [Keys], tables: Tables, stems: [Stairca
 
   claim is_climbed(keys, best, tables, stems, first_cell)
     and are_keys([0; group_size], tables, stems, first_cell - 1)
-
-  prove every cell in 0..first_cell {
-    every k in 0..group_size {
-      cell_key(tables, stems[k], cell) == 0 and start_key(tables, stems[k], cell) == 0
-    }
-  } by {
-    unfold cell_key(tables, stems[k], cell)
-  }
 }
 
 proof fn masks_split(key: i32, tables: Tables) {
@@ -254,7 +228,6 @@ proof fn masks_split(key: i32, tables: Tables) {
 
   claim key & tables.tag_mask == key % unit and key & tables.value_mask == key / unit * unit
 
-  cutting.unit_is_a_shift(tables.bands, 1)
   masks_split_at(key, tables.tag_mask, tables.value_mask, tables.bands.spans.size.bit_width())
 }
 
@@ -287,44 +260,8 @@ proof fn climbs_a_cell(
   prove every k in 0..group_size {
     keys[k] == cell_key(tables, stems[k], cell) and starts[k] == start_key(tables, stems[k], cell)
   } by {
-    unfold cell_key(tables, stems[k], cell)
     cells.keys_fit(tables, stems[k], cell)
     masks_split(keys[k], tables)
-  }
-}
-
-proof fn climbs_a_block(
-  keys: [Row],
-  best: [Keys],
-  new_keys: [Row],
-  new_best: [Keys],
-  tables: Tables,
-  stems: [Staircase],
-  cell: Int,
-) {
-  require is_climbed(keys, best, tables, stems, cell),
-    starts_empty(keys, best, tables.lines[0].cells)
-  require tables.lines[0].cells <= cell <= keys.size - block_size,
-    new_keys.size == keys.size,
-    new_best.size == best.size
-  require new_keys[..cell] == keys[..cell],
-    new_best[..cell + block_size] == best[..cell + block_size]
-  require every at in 0..block_size {
-    are_keys(new_keys[cell..][..block_size][at], tables, stems, cell + at)
-      and are_starts(new_best[cell + block_size..][..block_size][at], tables, stems, cell + at)
-  }
-
-  claim is_climbed(new_keys, new_best, tables, stems, cell + block_size)
-    and starts_empty(new_keys, new_best, tables.lines[0].cells)
-
-  prove every at in cell..cell + block_size { are_keys(new_keys[at], tables, stems, at) } by {
-    prove new_keys[at] == new_keys[cell..][..block_size][at - cell]
-  }
-
-  prove every at in cell + block_size..cell + 2 * block_size {
-    are_starts(new_best[at], tables, stems, at - block_size)
-  } by {
-    prove new_best[at] == new_best[cell + block_size..][..block_size][at - cell - block_size]
   }
 }
 
@@ -393,7 +330,6 @@ proof fn ends_tell_zones(
     }
   } by {
     cells.zone_is_found(tables, stems[k], cell + at)
-    prove count > tables.zones.size or zone_ends[count - 1][k] == zone_end(tables, stems[k], count)
   }
 }
 
@@ -495,7 +431,6 @@ proof fn digits_tell_zones(
     }
   } by {
     enters_its_zone(zone_ends, tables, stems, cell, first, at, k, count)
-    prove in_window[at][k] & 15 == digit(digits[k], at)
   }
 }
 
@@ -517,26 +452,12 @@ proof fn starts_with_no_lines(
     }
 
   claim has_tried(block, tables, stems, cell, from, to, 0)
-
-  prove every at in 0..block_size {
-    every k in 0..group_size { lines_key(tables, stems[k], cell + at, 0) == 0 }
-  } by {
-    unfold lines_key(tables, stems[k], cell + at, 0)
-  }
 }
 
 proof fn lines_rise(tables: Tables, shorter: Int) {
   require shorter >= 0
   claim every line in shorter..tables.bands.lengths.size {
     tables.lines[shorter].cells <= tables.lines[line].cells
-  }
-
-  prove every line in shorter..tables.bands.lengths.size {
-    tables.lines[shorter].cells <= tables.lines[line].cells
-  } by {
-    prove tables.bands.lengths[shorter] <= tables.bands.lengths[line]
-    prove tables.lines[shorter].cells * tables.divider.stride
-      <= tables.lines[line].cells * tables.divider.stride
   }
 }
 
@@ -552,7 +473,6 @@ proof fn lane_skips_lines(tables: Tables, stairs: Staircase, cell: Int, done: In
 
   if done < count {
     lane_skips_lines(tables, stairs, cell, done, count - 1)
-    unfold lines_key(tables, stairs, cell, count)
     start = cell - tables.lines[count - 1].cells
     if start >= 0 { cells.keys_fit(tables, stairs, start) }
   }
@@ -597,14 +517,6 @@ proof fn line_is_in_the_keys(tables: Tables, line: Int, first: Int) {
   claim every n in 0..window_size {
     tables.keys[from + n] == zone_key(tables.bands, tables.zones, first + n, line)
   }
-
-  line_size = tables.zones.size + window_size
-  prices.is_in_table(tables.bands.lengths.size, line_size, line, first + window_size - 1)
-  prove every n in 0..window_size {
-    tables.keys[from + n] == zone_key(tables.bands, tables.zones, first + n, line)
-  } by {
-    prove tables.keys[from + n] == key_at(tables.keys, line_size, line, first + n)
-  }
 }
 
 proof fn adds_a_line(
@@ -648,7 +560,6 @@ proof fn adds_a_line(
     }
   } by {
     prove best[start + at][k] == start_key(tables, stems[k], cell + at - tables.lines[line].cells)
-    unfold lines_key(tables, stems[k], cell + at, line + 1)
   }
 }
 
@@ -732,21 +643,10 @@ spec fn has_stepped(
         and (not has_cells or (log.from < band_starts.size and top >= band_starts[log.from][k]))))
 }
 
-proof fn sets_a_lane(mask: u16, k: Int) {
-  require 0 <= k < group_size
-  claim every j in 0..group_size {
-    has_bit(mask | (u16(1) <<% k), j) == (has_bit(mask, j) or j == k)
-  }
-}
-
 proof fn starts_walking(points: [Int; group_size], tables: Tables, stems: [Staircase], lanes: Int) {
   require fit(stems, tables), lanes <= group_size
   require every k in 0..group_size { points[k] == cells.top_point(tables, stems[k]) }
   claim are_walking([], points, 0, tables, stems, lanes)
-
-  prove every k in 0..lanes { cells.is_walked(tables, stems[k], [], points[k]) } by {
-    unfold cells.is_walked(tables, stems[k], [], points[k])
-  }
 }
 
 proof fn reads_a_tag(keys: [Row], tables: Tables, stems: [Staircase], k: Int, point: Int) {
@@ -816,7 +716,6 @@ proof fn walks_a_round(
 
   claim are_walking(above + [tags], points, too_thick, tables, stems, lanes)
 
-  prove (above + [tags])[..above.size] == above
   prove every k in 0..lanes {
     0 <= points[k] <= before[k]
       and (tags[k] == 0) == (points[k] == before[k])
@@ -825,9 +724,6 @@ proof fn walks_a_round(
   } by {
     if tags[k] != 0 {
       cells.walks_a_log(tables, stems[k], rows_in(above, k, row_count), before[k])
-      prove points[k] == cells.log_top(tables, stems[k], before[k]) - tables.logs[tags[k]].steps
-    } else {
-      prove points[k] == before[k]
     }
   }
 }

@@ -43,18 +43,9 @@ proof fn ranges_join(keys: [Int], low: Int, middle: Int, high: Int, count: Int) 
   claim between(keys, low, low, count) == 0
 }
 
-proof fn counts_grow(keys: [Int], low: Int, high: Int, fewer: Int, more: Int) {
-  require fewer <= more <= keys.size
-  claim between(keys, low, high, fewer) <= between(keys, low, high, more)
-}
-
 proof fn rank_is_in_its_bucket(keys: [Int], i: Int, higher: Int) {
   require 0 <= i < keys.size, 0 <= keys[i] < higher
   claim rank_of(keys, i) < between(keys, 0, higher, keys.size)
-
-  counts_grow(keys, keys[i], keys[i] + 1, i + 1, keys.size)
-  ranges_join(keys, 0, keys[i], keys[i] + 1, keys.size)
-  ranges_join(keys, 0, keys[i] + 1, higher, keys.size)
 }
 
 proof fn ranks_are_an_order(keys: [Int], ranks: [u16]) {
@@ -70,14 +61,7 @@ proof fn ranks_are_an_order(keys: [Int], ranks: [u16]) {
     every j in 0..i { ranks[i] != ranks[j] }
   } by {
     if keys[i] < keys[j] { rank_is_in_its_bucket(keys, i, keys[j]) }
-    if keys[j] < keys[i] { rank_is_in_its_bucket(keys, j, keys[i]) }
-    counts_grow(keys, keys[j], keys[j] + 1, j + 1, i)
   }
-}
-
-proof fn strips_grow(ranks: [u16], strip: Int, fewer: Int, more: Int) {
-  require fewer <= more <= ranks.size
-  claim next_in_strip(ranks, strip, fewer) <= next_in_strip(ranks, strip, more)
 }
 
 proof fn strip_counts(ranks: [u16], strip: Int, done: Int) {
@@ -93,7 +77,6 @@ proof fn spot_is_in_its_strip(ranks: [u16], i: Int) {
 
   claim spot(ranks, i) < min(strip_size * (strip + 1), ranks.size)
 
-  strips_grow(ranks, strip, i + 1, ranks.size)
   strip_counts(ranks, strip, ranks.size)
   members = ranks.filter(rank => rank / strip_size == strip)
   end = min(strip_size * (strip + 1), ranks.size)
@@ -109,14 +92,6 @@ proof fn strips_have_room(ranks: [u16]) {
 
   prove every i in 0..ranks.size { 0 <= spot(ranks, i) < ranks.size } by {
     spot_is_in_its_strip(ranks, i)
-  }
-
-  prove every i in 0..ranks.size {
-    every j in 0..i { spot(ranks, i) != spot(ranks, j) }
-  } by {
-    spot_is_in_its_strip(ranks, i)
-    spot_is_in_its_strip(ranks, j)
-    strips_grow(ranks, ranks[j] / strip_size, j + 1, i)
   }
 }
 
@@ -134,11 +109,6 @@ pub proof fn has_every_place(places: [u16]) {
   }
 
   pigeonhole_in_range(places, place => place, 0, places.size)
-  prove every place in 0..places.size {
-    0 <= position_in(places, place) < places.size and places[position_in(places, place)] == place
-  } by {
-    unfold position_in(places, place)
-  }
 }
 
 pub proof fn inverse_is_order(places: [u16], inverse: [u16]) {
@@ -148,7 +118,6 @@ pub proof fn inverse_is_order(places: [u16], inverse: [u16]) {
   claim every i in 0..places.size { places[inverse[i]] == i }
 
   has_every_place(places)
-  prove every i in 0..places.size { inverse[i] == position_in(places, i) }
 }
 
 proof fn scatter_is_order(places: [u16], spots: [Int], out: [u16]) {
@@ -158,9 +127,6 @@ proof fn scatter_is_order(places: [u16], spots: [Int], out: [u16]) {
   claim is_order(out)
 
   pigeonhole_in_range(spots, at => at, 0, spots.size)
-  sources = range_list(0, out.size).map(at => spots.find(at) else 0)
-  prove every at in 0..out.size { 0 <= sources[at] < out.size and spots[sources[at]] == at }
-  prove every at in 0..out.size { out[at] == places[sources[at]] }
 }
 
 // A sum is the same whichever order it's taken in.
@@ -168,14 +134,7 @@ pub proof fn sum_in_order(places: [u16], amounts: [Int]) {
   require is_order(places), amounts.size == places.size
   claim places.sum(place => amounts.get(place) else 0) == amounts.sum()
 
-  has_every_place(places)
-  prove every place in 0..places.size { places.has(places[position_in(places, place)]) }
   sum_below(places, amounts, places.size)
-  sum_same(
-    places,
-    place => if place < places.size { amounts.get(place) else 0 } else { 0 },
-    place => amounts.get(place) else 0,
-  )
 }
 
 proof fn sum_below(places: [u16], amounts: [Int], limit: Int) {

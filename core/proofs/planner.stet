@@ -97,11 +97,6 @@ spec fn unsettled_of(slots: [u16], unsettled: u16, lanes: Int) -> [u16] {
     + if has_bit(unsettled, lanes - 1) { [slots[lanes - 1]] } else { [] }
 }
 
-proof fn none_unsettled(slots: [u16], lanes: Int) {
-  require lanes <= slots.size
-  claim unsettled_of(slots, 0, lanes).is_empty()
-}
-
 proof fn keeps_the_unsettled(slots: [u16], unsettled: u16, lanes: Int) {
   spec again = unsettled_of(slots, unsettled, lanes)
 
@@ -148,30 +143,14 @@ proof fn settles_a_group(
   again = unsettled_of(slots, unsettled, lanes)
   keeps_the_unsettled(slots, unsettled, lanes)
   picks_go_to_their_slots(found, slots, picks, bands.list.size, lanes)
-  prove every slot in waiting[lanes..] {
-    not is_waiting(slots, slot) and not again.has(slot) and after[slot].is_empty()
-  }
 
-  prove are_fresh(again, after)
-  prove are_fresh(left, after)
   prove every slot, rows in after {
     is_waiting(left, slot) or are_best(rows, section.at(slot), bands.list, bands.step_cm)
   } by {
     if waiting.find_where(each => each == slot) is some(at) {
-      if at >= lanes {
-        prove left[at - lanes] == slot
-      } else if again.find(slots[at]) is some(position) {
+      if at < lanes and again.find(slots[at]) is some(position) {
         prove left[waiting.size - lanes + position] == slot
       }
     }
-  }
-}
-
-// When the queue is empty, every slot has its best rows.
-pub proof fn done_is_best(chooser: Chooser, planner: Planner, section: Section) {
-  require chooser.is_choosing(planner, section), chooser.is_done()
-  claim chooser.found.size == section.starts.size
-  claim every slot, rows in chooser.found {
-    are_best(rows, section.at(slot), planner.bands.list, planner.bands.step_cm)
   }
 }

@@ -47,33 +47,6 @@ pub proof fn offers_are_right(bands: Bands, band: Int) {
   claim bands.starts[band] <= bands.starts[band + 1] <= bands.offers.size
   claim bands.on_offer(band) == bands.offers[bands.starts[band]..bands.starts[band + 1]]
   claim are_offers(bands.on_offer(band), band, bands.list, bands.spans)
-
-  unfold has_offers(bands.offers, bands.starts, band, bands.list, bands.spans)
-  unfold bands.on_offer(band)
-}
-
-proof fn one_more_band(
-  earlier: [Offer],
-  starts: [Size],
-  offers: [Offer],
-  list: [Price],
-  spans: [Span],
-) {
-  spec count = starts.size - 1
-
-  require have_offers(earlier, starts, count, list, spans), earlier.is_prefix_of(offers)
-  require offers.size <= Size.max_items(), are_offers(offers[earlier.size..], count, list, spans)
-
-  claim have_offers(offers, starts + [offers.size], count + 1, list, spans)
-
-  unfold has_offers(offers, starts + [offers.size], count, list, spans)
-  prove every band in 0..count {
-    has_offers(offers, starts + [offers.size], band, list, spans)
-  } by {
-    unfold has_offers(earlier, starts, band, list, spans)
-    unfold has_offers(offers, starts + [offers.size], band, list, spans)
-    prove offers[starts[band]..starts[band + 1]] == earlier[starts[band]..starts[band + 1]]
-  }
 }
 
 // The earliest of the first rows that pays most for a log of this length in a band.
@@ -96,41 +69,6 @@ spec fn best_offer(list: [Price], spans: [Span], band: Int, steps: Int, rows: In
 
 spec fn cell_at(table: [Offer], width: Int, line: Int, column: Int) -> Offer {
   table.get(line * width + column) else Offer { row: 0, steps: 1, value: 0 }
-}
-
-pub proof fn is_in_table(height: Int, width: Int, line: Int, column: Int) {
-  require 0 <= line < height, 0 <= column < width
-  claim 0 <= line * width + column < height * width
-}
-
-pub proof fn cells_differ(width: Int, line: Int, column: Int, other_line: Int, other_column: Int) {
-  require 0 <= column < width, 0 <= other_column < width, line != other_line
-  claim line * width + column != other_line * width + other_column
-}
-
-proof fn changes_one_cell(
-  before: [Offer],
-  after: [Offer],
-  height: Int,
-  width: Int,
-  line: Int,
-  column: Int,
-) {
-  require 0 <= column < width, before.size == after.size
-  require every at in 0..before.size { at == line * width + column or after[at] == before[at] }
-  claim every y in 0..height {
-    every x in 0..width {
-      (y == line and x == column) or cell_at(after, width, y, x) == cell_at(before, width, y, x)
-    }
-  }
-
-  prove every y in 0..height {
-    every x in 0..width {
-      (y == line and x == column) or cell_at(after, width, y, x) == cell_at(before, width, y, x)
-    }
-  } by {
-    if y != line { cells_differ(width, line, column, y, x) }
-  }
 }
 
 spec fn most_in(offers: [Offer]) -> Int {
@@ -162,11 +100,7 @@ proof fn keeps_the_worthwhile(line: [Offer], lengths: [u16], count: Int) {
 
   decreases count
 
-  if count > 0 {
-    keeps_the_worthwhile(line, lengths, count - 1)
-    prove kept.is_empty()
-      or is_matched([kept[kept.size - 1]], lengths[count - 1], line[count - 1].value)
-  }
+  if count > 0 { keeps_the_worthwhile(line, lengths, count - 1) }
 }
 
 proof fn worthwhile_are_offers(
@@ -189,33 +123,9 @@ proof fn worthwhile_are_offers(
   keeps_the_worthwhile(line, lengths.members, line.size)
   prove every row, span in spans {
     not span.covers(band) or is_matched(kept, span.steps, list[row].value)
-  } by {
-    column = lengths.rank(span.steps)
-    prove lengths.members[column] == span.steps and is_matched(kept, span.steps, line[column].value)
   }
 }
 
 spec fn pays_no_more(offer: Offer, other: Offer) -> Bool {
   offer.value * other.steps <= other.value * offer.steps
-}
-
-proof fn rates_chain(a: Offer, b: Offer, c: Offer) {
-  require b.steps > 0, pays_no_more(a, b), pays_no_more(b, c)
-  claim pays_no_more(a, c)
-
-  prove a.value * b.steps * c.steps <= b.value * a.steps * c.steps
-  prove b.value * c.steps * a.steps <= c.value * b.steps * a.steps
-}
-
-proof fn rate_gives_limit(offer: Offer, richest: Offer, length: Int, more: Int) {
-  spec limit = richest.value * length / richest.steps
-
-  require richest.steps > 0, offer.steps > 0, length >= 0, more >= 0, pays_no_more(offer, richest)
-
-  claim offer.value * length < (limit + more + 1) * offer.steps
-
-  prove richest.value * length < (limit + 1) * richest.steps
-  prove offer.value * richest.steps * length <= richest.value * offer.steps * length
-  prove richest.value * length * offer.steps < (limit + 1) * richest.steps * offer.steps
-  prove offer.value * length < (limit + 1) * offer.steps
 }

@@ -93,7 +93,6 @@ proof fn splits<K: Lane>(key: K, tag_mask: K, bands: Bands) {
   claim key.bits_in(tag_mask) == key.wide() % unit_for(bands)
   claim key.without(tag_mask).wide() == key.wide() / unit_for(bands) * unit_for(bands)
 
-  unit_is_a_shift(bands, 1)
   splits_at(key, tag_mask, bands.spans.size.bit_width())
 }
 
@@ -120,9 +119,6 @@ proof fn starts_right<K: Lane>(
     is_key(0, stairs, bands, point) and scaled_best(stairs, bands, point) == 0
   } by {
     cutting.nothing_below_the_shortest(stairs, bands, point)
-    unfold is_key(0, stairs, bands, point)
-    unfold is_sound(0, stairs, bands, point)
-    unfold scaled_best(stairs, bands, point)
   }
 }
 
@@ -131,14 +127,11 @@ proof fn stays_sound(key: Int, stairs: Staircase, bands: Bands, lower: Int, uppe
   claim is_sound(key, stairs, bands, upper)
   claim key >= 0 and key / unit_for(bands) <= best_for(stairs, bands, upper)
 
-  unfold is_sound(key, stairs, bands, lower)
-  unfold is_sound(key, stairs, bands, upper)
   if key > 0 {
     (list, step_cm, row) = (bands.list, bands.step_cm, bands.spans.size - 1 - key % unit_for(bands))
     (low, high) =
       (cutting.highest_end(stairs, list[row], lower), cutting.highest_end(stairs, list[row], upper))
     cutting.ends_are_a_run(stairs, list[row], step_cm, low)
-    cutting.ends_are_a_run(stairs, list[row], step_cm, high)
     cutting.more_wood_is_no_worse(
       stairs,
       list,
@@ -172,13 +165,10 @@ proof fn offer_is_sound(stairs: Staircase, bands: Bands, band: Int, offer: Offer
 
   span = bands.spans[offer.row]
   value = offer.value + best_for(stairs, bands, point - offer.steps)
-  unfold scaled_best(stairs, bands, point - offer.steps)
   prove key == value * unit_for(bands) + bands.spans.size - 1 - offer.row
-  cutting.key_parts(value, bands.spans.size - 1 - offer.row, unit_for(bands))
   cutting.ends_in_its_bands(stairs, bands, offer.row, point)
   cutting.band_ends_rise(stairs, bands, span.first_band - 1, band - 1)
   cutting.band_ends_rise(stairs, bands, band, span.last_band)
-  unfold is_sound(key, stairs, bands, point)
 }
 
 proof fn key_fits(key: Int, value_limit: Int, unit: Int) {
@@ -323,14 +313,12 @@ proof fn sum_is_exact<K: Lane>(
 
   prices.offers_are_right(bands, band)
   offer = bands.on_offer(band)[i]
-  prove keyed.key.wide() >= 0
   if offer.steps <= point + k {
     key = offer_key(stairs, bands, offer, point + k)
     offer_is_sound(stairs, bands, band, offer, point + k)
     stays_sound(key, stairs, bands, point + k, point + k)
     cutting.is_within_the_limit(stairs, bands, value_limit, max_length, point + k)
     key_fits(key, value_limit, unit_for(bands))
-    prove best[longest_log + point + k - offer.steps].wide() + keyed.key.wide() == key
   }
 }
 
@@ -385,7 +373,6 @@ proof fn lane_has_key<K: Lane>(
     )
   }
 
-  unfold is_key(below.wide(), stairs, bands, point - 1)
   stays_sound(below.wide(), stairs, bands, point - 1, point + k)
   lane_takes_the_best(window, offers, below, k, stairs, bands, band, point + k, offers.size)
   highest_is_the_key(stairs, bands, band, below.wide(), key, point, point + k)
@@ -409,20 +396,9 @@ proof fn highest_is_the_key(
   claim is_key(key, stairs, bands, to)
 
   unit = unit_for(bands)
-  unfold is_key(below, stairs, bands, from - 1)
-  cutting.higher_key_is_worth_as_much(below, key, unit)
-  prices.offers_are_right(bands, band)
-  prove every offer in bands.on_offer(band) {
-    offer.steps > to or offer.value + best_for(stairs, bands, to - offer.steps) <= key / unit
-  } by {
-    offer_is_sound(stairs, bands, band, offer, to)
-    stays_sound(offer_key(stairs, bands, offer, to), stairs, bands, to, to)
-    cutting.higher_key_is_worth_as_much(offer_key(stairs, bands, offer, to), key, unit)
-  }
 
   bounds_the_run(stairs, bands, band, from, to, to, key / unit)
   stays_sound(key, stairs, bands, to, to)
-  unfold is_key(key, stairs, bands, to)
 }
 
 proof fn climbs_a_block<K: Lane>(
@@ -456,9 +432,6 @@ proof fn climbs_a_block<K: Lane>(
     is_key(new_keys[at].wide(), stairs, bands, at)
       and new_best[longest_log + at].wide() == scaled_best(stairs, bands, at)
   } by {
-    prove new_keys[at] == block[at - point]
-    unfold is_key(new_keys[at].wide(), stairs, bands, at)
-    unfold scaled_best(stairs, bands, at)
     splits(new_keys[at], tag_mask, bands)
   }
 }
@@ -477,7 +450,5 @@ proof fn walks_a_log(stairs: Staircase, bands: Bands, key: Int, point: Int, rows
     >= worth(bands.list, rows) + best_for(stairs, bands, point)
 
   unfold is_key(key, stairs, bands, point)
-  unfold is_sound(key, stairs, bands, point)
   cutting.ends_in_its_bands(stairs, bands, row, point)
-  cutting.one_more_log(stairs, bands.list, bands.step_cm, rows, row, start + bands.spans[row].steps)
 }

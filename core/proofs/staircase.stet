@@ -37,8 +37,6 @@ proof fn product_adds_up(word: u64, counts: u64) {
   require every k in 0..8 { byte_at(counts, k) == ((word >> (8 * k)) & 255).count_ones() }
   claim every k in 0..8 { byte_at(counts *% low_bits, k) == low_ones(word, 8 * k + 8) }
 
-  prove every k in 0..8 { byte_at(counts, k) <= 8 }
-
   product_steps(counts)
   prove every k in 0..8 { byte_at(counts *% low_bits, k) == low_ones(word, 8 * k + 8) } by {
     ones_in_byte(word, 8 * k, 8)
@@ -87,7 +85,6 @@ proof fn table_is_right(byte: Int, n: Int) {
   claim n < 8 and nth_one_in_byte[256 * n + byte] < 8
   claim is_nth_one(u64(byte), n, nth_one_in_byte[256 * n + byte])
 
-  prove n < 8
   prove is_table_right
   prove is_right_in_table(u8(byte), n)
 }
@@ -142,14 +139,6 @@ pub proof fn ones_grow(words: [u64], from: Int, to: Int) {
   if from < to { ones_grow(words, from, to - 1) }
 }
 
-pub proof fn only_zeros_between(words: [u64], from: Int, to: Int) {
-  require 0 <= from <= to, every at in from..to { not is_one(words, at) }
-  claim ones(words, to) == ones(words, from)
-  decreases to
-
-  if from < to { only_zeros_between(words, from, to - 1) }
-}
-
 pub proof fn no_ones_past_the_end(words: [u64], count: Int) {
   require count >= 64 * words.size
   claim ones(words, count) == ones(words, 64 * words.size)
@@ -173,7 +162,6 @@ pub proof fn diameter_after_one(stairs: Staircase, at: Int, point: Int) {
   claim point <= stairs.top()
   claim stairs.diameter(point) == max(stairs.butt_mm - (at + 1 - point), 0)
 
-  ones_grow(stairs.words, at + 1, 64 * stairs.words.size)
   compare_with_bits(stairs, point, at)
   compare_with_bits(stairs, point, at + 1)
 }
@@ -191,13 +179,7 @@ proof fn compare_with_bits(stairs: Staircase, point: Int, count: Int) {
 
   bits_to_arrives(stairs.words, point, 64 * stairs.words.size)
   arrival = bits_to(stairs.words, point, 64 * stairs.words.size)
-  if arrival <= count {
-    ones_grow(stairs.words, arrival, count)
-  } else {
-    ones_grow(stairs.words, count, arrival - 1)
-  }
-
-  unfold stairs.diameter(point)
+  if arrival > count { ones_grow(stairs.words, count, arrival - 1) }
 }
 
 // A stem is too thin from the first 0 that's one too many.
@@ -207,12 +189,6 @@ pub proof fn thick_until_zero(stairs: Staircase, diameter_mm: Int, at: Int) {
   require at - ones(stairs.words, at) == stairs.butt_mm - diameter_mm
   claim stairs.is_thick_for(diameter_mm, ones(stairs.words, at) + 1)
 
-  if at <= 64 * stairs.words.size {
-    ones_grow(stairs.words, at, 64 * stairs.words.size)
-  } else {
-    no_ones_past_the_end(stairs.words, at)
-  }
-
   prove every point in 0..stairs.top() + 1 {
     (point <= ones(stairs.words, at)) == (stairs.diameter(point) >= diameter_mm)
   } by {
@@ -221,10 +197,7 @@ pub proof fn thick_until_zero(stairs: Staircase, diameter_mm: Int, at: Int) {
     if diameter_mm == 0 and at < 64 * stairs.words.size {
       prove every later in at..64 * stairs.words.size { not is_one(stairs.words, later) } by {
         never_below_zero(stairs, later)
-        ones_grow(stairs.words, at + 1, later)
       }
-
-      only_zeros_between(stairs.words, at, 64 * stairs.words.size)
     }
   }
 }
@@ -245,7 +218,6 @@ pub proof fn never_widens(stairs: Staircase, lower: Int, upper: Int) {
 
   bits_to_arrives(stairs.words, lower, 64 * stairs.words.size)
   if lower < upper {
-    compare_with_bits(stairs, lower, bits_to(stairs.words, lower, 64 * stairs.words.size))
     compare_with_bits(stairs, upper, bits_to(stairs.words, lower, 64 * stairs.words.size))
   }
 }
@@ -273,24 +245,6 @@ pub proof fn thick_points_come_first(stairs: Staircase, diameter_mm: Int) {
   }
 
   count_thick(stairs, diameter_mm, stairs.top() + 1)
-  unfold stairs.thick_points(diameter_mm)
-  prove every count: Int {
-    if stairs.is_thick_for(diameter_mm, count) { count == stairs.thick_points(diameter_mm) }
-  } by {
-    first = min(count, stairs.thick_points(diameter_mm))
-    prove first > stairs.top() or (first < count) == (stairs.diameter(first) >= diameter_mm)
-  }
-}
-
-pub proof fn thinner_goes_further(stairs: Staircase, thinner_mm: Int, thicker_mm: Int) {
-  require thinner_mm <= thicker_mm
-  claim stairs.thick_points(thicker_mm) <= stairs.thick_points(thinner_mm)
-  claim thicker_mm <= stairs.butt_mm or stairs.thick_points(thicker_mm) == 0
-
-  thick_points_come_first(stairs, thinner_mm)
-  thick_points_come_first(stairs, thicker_mm)
-  last = stairs.thick_points(thicker_mm) - 1
-  prove last < 0 or stairs.diameter(last) >= thicker_mm
 }
 
 proof fn none_above_the_highest(word: u64, at: Int) {

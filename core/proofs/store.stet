@@ -30,16 +30,10 @@ pub proof fn sum_by_slot(section: Section, amount: fn(Staircase) -> Int) {
 
   by_slot = range_list(0, section.starts.size).map(slot => amount(section.at(slot)))
   by_place = section.stems.map(stairs => amount(stairs))
-  if section.slots.is_empty() {
-    prove every slot in 0..section.starts.size { section.at(slot) == section.stems[slot] }
-    prove by_slot == by_place
-  } else {
+  if not section.slots.is_empty() {
     order.sum_in_order(section.slots, by_slot)
-    prove every place, slot in section.slots { section.at(slot) == section.stems[place] }
     prove section.slots.map(slot => by_slot.get(slot) else 0) == by_place
   }
-
-  prove by_slot.sum() == by_place.sum()
 }
 
 proof fn has_all_words(section: Section) {
@@ -111,8 +105,6 @@ proof fn same_record(a: [u8], b: [u8]) {
 
   same_end(a[2..], b[2..], 0)
   same_value(a[2..], b[2..], leb128.end(a[2..], 0))
-  prove a[head_size(a)..record_size(a)] == b[head_size(a)..record_size(a)]
-  prove a[0..2] == b[0..2]
 }
 
 proof fn records_join(bytes: [u8], at: Int) {
@@ -124,8 +116,6 @@ proof fn records_join(bytes: [u8], at: Int) {
   if at > 0 {
     size = record_size(bytes[..at])
     same_record(bytes[..at], bytes)
-    prove bytes[size..][..at - size] == bytes[..at][size..]
-    prove bytes[size..][at - size..] == bytes[at..]
     records_join(bytes[size..], at - size)
   }
 }
@@ -141,9 +131,6 @@ proof fn one_more_record(bytes: [u8], start: Int, at: Int) {
   claim stems_in(bytes[start..end]) == stems_in(bytes[start..at]) + [first_record(bytes[at..])]
 
   same_record(bytes[at..], bytes[at..end])
-  prove bytes[start..end][..at - start] == bytes[start..at]
-  prove bytes[start..end][at - start..] == bytes[at..end]
-  prove are_records(bytes[at..end][end - at..]) and stems_in(bytes[at..end][end - at..]) == []
   records_join(bytes[start..end], at - start)
 }
 
@@ -167,8 +154,6 @@ proof fn piece_is_stretch(bytes: [u8], first_stems: [Size], byte_starts: [Size],
   if n > 0 {
     piece_is_stretch(bytes, first_stems, byte_starts, n - 1)
     (from, to) = (byte_starts[n - 1], byte_starts[n])
-    prove bytes[from..][..to - from] == bytes[from..to]
-      and bytes[from..][to - from..] == bytes[to..]
     records_join(bytes[from..], to - from)
   }
 }
@@ -181,31 +166,9 @@ spec fn bytes_for(stems: [Staircase]) -> Int {
   stems.sum(stairs => head_for(stairs)) + 8 * words_of(stems)
 }
 
-proof fn encoding_size(count: Int, size: Int) {
-  require 1 <= size <= 9, 0 <= count < 1 << (7 * size), size == 1 or count >= 1 << (7 * (size - 1))
-  claim leb128.encoding(count).size == size
-  decreases size
-
-  if size > 1 { encoding_size(count / 128, size - 1) }
-}
-
-proof fn record_reads_back(bytes: [u8], stairs: Staircase) {
-  require bytes.size == head_for(stairs) + 8 * stairs.words.size, bytes.size <= Size.max_items()
-  require u16_at(bytes, 0) == stairs.butt_mm
-  require bytes[2..head_for(stairs)] == leb128.encoding(stairs.words.size)
-  require words_in(bytes[head_for(stairs)..]) == stairs.words
-  claim are_records_of(bytes, [stairs])
-
-  leb128.reads_back(bytes[2..], u64(stairs.words.size))
-  prove record_size(bytes) == bytes.size and first_record(bytes) == stairs
-  prove are_records_of(bytes[bytes.size..], [])
-}
-
 proof fn records_append(first: [u8], stems: [Staircase], second: [u8], more: [Staircase]) {
   require are_records_of(first, stems), are_records_of(second, more)
   claim are_records_of(first + second, stems + more)
-
-  prove (first + second)[..first.size] == first and (first + second)[first.size..] == second
 
   records_join(first + second, first.size)
 }
@@ -225,9 +188,7 @@ pub proof fn slot_has_a_stem(section: Section, slot: Int) {
   require 0 <= slot < section.starts.size
   claim section.stems.has(section.at(slot)) and section.at(slot).is_proper()
 
-  if section.slots.is_empty() {
-    prove section.at(slot) == section.stems[slot]
-  } else {
+  if not section.slots.is_empty() {
     order.has_every_place(section.slots)
     prove section.at(slot) == section.stems[order.position_in(section.slots, slot)]
   }

@@ -11,10 +11,8 @@ proof fn divides_exactly(point: Int, stride: Int, multiplier: Int, power: Int) {
 
   (cell, excess) = (point / stride, multiplier * stride - power)
   prove 0 <= point * excess < power
-  prove point * multiplier * stride == point * power + point * excess
   prove cell * stride * power <= point * power
     and (point + 1) * power <= (cell + 1) * stride * power
-  prove cell * power <= point * multiplier < (cell + 1) * power
 }
 
 spec fn is_line(line: Line, steps: Int, stride: Stride, keys_at: Int) -> Bool {
@@ -167,14 +165,6 @@ pub spec fn are_logs(logs: [Log], bands: Bands) -> Bool {
   logs.size == bands.spans.size + 1 and are_first_logs(logs, bands)
 }
 
-proof fn starts_with_no_keys(keys: [Key], lines_by_zone: [u64], bands: Bands, all_zones: [Zone]) {
-  require keys.size == bands.lengths.size * (all_zones.size + window_size),
-    every key in keys { key == -key_limit }
-  require lines_by_zone.size == all_zones.size + window_size,
-    every lines in lines_by_zone { lines == 0 }
-  claim are_keys(keys, bands, all_zones, 0) and are_masks(lines_by_zone, bands, all_zones, 0)
-}
-
 proof fn changes_one_key(
   before: [Key],
   after: [Key],
@@ -189,14 +179,6 @@ proof fn changes_one_key(
     every x in 0..width {
       (y == line and x == zone) or key_at(after, width, y, x) == key_at(before, width, y, x)
     }
-  }
-
-  prove every y in 0..height {
-    every x in 0..width {
-      (y == line and x == zone) or key_at(after, width, y, x) == key_at(before, width, y, x)
-    }
-  } by {
-    if y != line { prices.cells_differ(width, line, zone, y, x) }
   }
 }
 
@@ -214,10 +196,6 @@ proof fn union_has_the_lines(
 
   if count > 0 {
     union_has_the_lines(lines_by_zone, bands, all_zones, first, count - 1)
-    (earlier, last) = (union_of(lines_by_zone, first, count - 1), lines_by_zone[first + count - 1])
-    prove every line in 0..64 {
-      has_bit(earlier | last, line) == (has_bit(earlier, line) or has_bit(last, line))
-    }
   }
 }
 

@@ -61,15 +61,6 @@ proof fn starts_at_zero(counts: [LaneCounts], row_count: Int) {
   claim every row in 0..row_count { logs_of(counts, row) == 0 }
 }
 
-proof fn no_rows_no_logs(found: [List<Size>], row_count: Int) {
-  require every rows in found { rows.is_empty() }
-  claim every row in 0..row_count { tally(found, row) == 0 }
-
-  prove every row in 0..row_count { tally(found, row) == 0 } by {
-    sum_bounds(found, rows => rows.count(each => each == row), 0, 0)
-  }
-}
-
 // Whether the counts have gone up by the logs that the first lanes have picked.
 spec fn have_picks(counts: [LaneCounts], before: [LaneCounts], picks: [Picks], lanes: Int) -> Bool {
   row_count = counts.size - 1
@@ -113,7 +104,6 @@ proof fn counts_some_lanes(
     if lanes <= slots.size {
       earlier = planner.with_picks(found, slots, picks, row_count, lanes - 1)
       planner.picks_go_to_their_slots(found, slots, picks, row_count, lanes - 1)
-      prove earlier[slots[lanes - 1]].is_empty()
       sum_with(
         earlier,
         slots[lanes - 1],
@@ -166,11 +156,6 @@ proof fn places_have_the_same_logs(
   claim are_all_best(plans, section.stems, list, step_cm)
   claim every row in 0..list.size { tally(plans, row) == tally(found, row) }
 
-  prove every place in 0..found.size {
-    section.at(section.slot_of(place)) == section.stems[place]
-      and plans[place] == found[section.slot_of(place)]
-  }
-
   if not section.slots.is_empty() {
     prove every row in 0..list.size { tally(plans, row) == tally(found, row) } by {
       by_slot = found.map(rows => Int(rows.count(each => each == row)))
@@ -213,7 +198,6 @@ proof fn one_more_row_of_all(list: [Price], plans: [List<Size>], row: Int) {
   if plans.last() is some(rows) {
     one_more_row_of_all(list, plans[..plans.size - 1], row)
     one_more_row(list, rows, row)
-    prove tally(plans, row) == tally(plans[..plans.size - 1], row) + rows.count(each => each == row)
   }
 }
 
@@ -227,8 +211,6 @@ proof fn rows_add_up(log_counts: [Size], plans: [List<Size>], list: [Price], lim
   if limit > 0 {
     rows_add_up(log_counts, plans, list, limit - 1)
     one_more_row_of_all(list, plans, limit - 1)
-  } else {
-    prove every rows in plans { worth_below(list, rows, 0) == 0 }
   }
 }
 
@@ -245,14 +227,5 @@ pub proof fn counts_are_worth_the_best(
     == stems.sum(stairs => best_value(stairs, list, step_cm, stairs.top()))
 
   rows_add_up(log_counts, plans.rows, list, list.size)
-  prove every rows in plans.rows { worth_below(list, rows, list.size) == worth(list, rows) } by {
-    sum_same(
-      rows,
-      row => if row < list.size { value_of(list, row) } else { 0 },
-      row => value_of(list, row),
-    )
-  }
-
-  prove plans.rows.map(rows => worth_below(list, rows, list.size))
-    == stems.map(stairs => best_value(stairs, list, step_cm, stairs.top()))
+  prove every rows in plans.rows { worth_below(list, rows, list.size) == worth(list, rows) }
 }

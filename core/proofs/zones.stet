@@ -128,9 +128,6 @@ pub proof fn zone_ends_rise(
 
   if more > 0 {
     zone_ends_rise(stairs, bands, zones, stride, min(fewer, more - 1), more - 1)
-    band = min(zones[more - 1].first_band, bands.min_tops_mm.size - 1)
-    cutting.band_ends_rise(stairs, bands, band, bands.min_tops_mm.size - 1)
-    prove band_end(stairs, bands, zones[more - 1].first_band) == band_end(stairs, bands, band)
   }
 }
 
@@ -159,10 +156,6 @@ pub proof fn starts_past_thicker_bands(
 proof fn matches_chain(bands: Bands, thinnest: Int, middle: Int, thickest: Int) {
   require is_no_better(bands, thinnest, middle), is_no_better(bands, middle, thickest)
   claim is_no_better(bands, thinnest, thickest)
-
-  unfold is_no_better(bands, thinnest, middle)
-  unfold is_no_better(bands, middle, thickest)
-  unfold is_no_better(bands, thinnest, thickest)
 }
 
 // The bands that start and end inside one cell pay no more, or else the stem is crowded.
@@ -198,13 +191,9 @@ proof fn passed_bands_are_no_better(
   decreases zones.size - z
 
   own = zones[z].first_band
-  if own == band {
-    unfold is_no_better(bands, band, band)
-  } else {
+  if own != band {
     cutting.band_ends_rise(stairs, bands, own - 1, own)
     cutting.band_ends_rise(stairs, bands, own, band - 1)
-    prove band_end(stairs, bands, own) / stride == cell
-    prove not is_crowded(stairs, bands, zones, stride, first_cell, z) and not zones[z].has_pair_next
     passed_bands_are_no_better(stairs, bands, zones, stride, first_cell, z + 1, band, point)
     matches_chain(bands, band, own + 1, own)
   }
@@ -238,16 +227,10 @@ pub proof fn zone_covers_the_point(
 
   starts_past_thicker_bands(stairs, bands, zones, stride, z)
   cutting.band_ends_rise(stairs, bands, band, bands.min_tops_mm.size - 1)
-  prove cell < cells_for(band_end(stairs, bands, band), stride)
-  prove z < zones.size
   own = zones[z].first_band
   if own > band { cutting.band_ends_rise(stairs, bands, band, own - 1) }
-  prove own <= band
-  unfold is_no_better(bands, band, band)
   if zones[z].last_band < band {
     cutting.band_ends_rise(stairs, bands, own, band - 1)
-    prove band_end(stairs, bands, own) / stride <= cell < own_end(stairs, bands, zones[z], stride)
-    prove stride > 1 and not zones[z].has_pair_next and band_end(stairs, bands, own) > cell * stride
     passed_bands_are_no_better(stairs, bands, zones, stride, first_cell, z + 1, band, point)
     if zones[z].last_band == own { matches_chain(bands, band, own + 1, own) }
   }

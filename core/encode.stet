@@ -2,7 +2,6 @@
 
 part proofs/encode
 
-import lemmas
 import cpu/simd512
 import ./staircase { Staircase, is_one }
 import ./taper

@@ -305,7 +305,12 @@ proof fn same_words(a: [u64], b: [u64], readings: [u16]) {
   require spells(a, readings), spells(b, readings)
   claim a == b
 
-  prove every i in 0..a.size { a[i] == b[i] } by { lemmas.same_bits_are_equal(a[i], b[i]) }
+  prove every i in 0..a.size { a[i] == b[i] } by { same_bits(a[i], b[i]) }
+}
+
+proof fn same_bits(a: u64, b: u64) {
+  require every at in 0..64 { has_bit(a, at) == has_bit(b, at) }
+  claim a == b
 }
 
 proof fn highest_bit(word: u64, at: Int) {

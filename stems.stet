@@ -115,6 +115,10 @@ pub fn Stand.each_plan<E>(self, list: [Price], visit: fn(Size, Plan) fails E) fa
 
   claim if succeeds { batch.hand_over.calls.size == @size() } except [visit]
 
+  // A visit that fails is the last, and the caller always hears of it.
+  claim before batch.hand_over(_, _, _) { batch.hand_over never failed } except [visit]
+  claim succeeds == (batch.hand_over never failed) except [visit]
+
   batch.each_plan(@store, list, @step_cm, visit)
 }
 

@@ -259,8 +259,8 @@ fn Batch.read_plan(self, place: Size, edit found: Plan) -> Size {
   @first_stem + place
 }
 
-// Every visit goes through here, so that a claim can say what it's given.
-inline fn hand_over<E>(index: Size, found: Plan, visit: fn(Size, Plan) fails E) fails E {
+// Every visit goes through here, so that a claim can say what it's given. proved.stet checks that.
+pub inline fn hand_over<E>(index: Size, found: Plan, visit: fn(Size, Plan) fails E) fails E {
   visit(index, found)
 }
 

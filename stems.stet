@@ -12,6 +12,7 @@ part saving
 
 import ./core/batch
 import ./core/cutting
+import ./core/limits
 import ./core/plan
 import ./core/prices
 import ./core/staircase { Staircase }
@@ -122,9 +123,14 @@ pub fn Stand.each_plan<E>(self, list: [Price], visit: fn(Size, Plan) fails E) fa
   batch.each_plan(@store, list, @step_cm, visit)
 }
 
+// Whether the stem has at most some two billion readings, so that no question about it may panic.
+spec fn Stem.is_short_enough(self) -> Bool { @stairs.top() < 1 << 31 }
+
 // Returns the distance from the butt to the last reading.
 pub fn Stem.length_cm(self) -> Int {
   claim result == @stairs.top() * @step_cm
+  claim never panics except [limits.too_large]
+  claim if @is_short_enough() { limits.too_large never called }
 
   prices.point_cm(@stairs.length(), @step_cm)
 }
@@ -147,6 +153,9 @@ pub fn Stem.length_at(self, diameter_mm: Int) -> Int? {
     cm % @step_cm == 0 and @stairs.is_thick_for(diameter_mm, cm / @step_cm + 1)
   }
 
+  claim never panics except [limits.too_large]
+  claim if @is_short_enough() { limits.too_large never called }
+
   points = @stairs.points_at_least(diameter_mm)
   if points == 0 { none } else { prices.point_cm(points - 1, @step_cm) }
 }
@@ -165,6 +174,9 @@ pub fn Stem.best_cuts(self, list: [Price]) -> Plan {
       others.sum(cut => cutting.value_of(list, cut.row)) <= result.value
     }
   }
+
+  claim never panics except [limits.too_large]
+  claim if @is_short_enough() { limits.too_large never called }
 
   found = plan.best_for(@stairs, @step_cm, list)
   prove every others: List<Cut> {

@@ -143,6 +143,18 @@ test "a stem that gives thousands of logs loses none, alone or in a stand" {
   expect stand.total(list).log_counts.sum() == alone.cuts.size
 }
 
+// No claim says how large a stand may be before `total` or `each_plan` panics.
+test "long stems at the highest price are planned and totaled exactly" {
+  stand = stand_of(65_535, List.filled(3, List.filled(20_001, u16.max_value())))
+  list = [Price { length_cm: 65_535, min_top_mm: 65_535, value: u32.max_value() }]
+  value = 20_000 * Int(u32.max_value())
+  stand.each_plan(list, (_, found) => {
+    expect found.value == value and found.cuts.last()?.end_cm == 20_000 * 65_535
+  })
+
+  expect stand.total(list) == Yield { value: 3 * value, log_counts: [60_000] }
+}
+
 test "a stand's total, worked by hand" {
   stand = stand_of(100, [[260, 240, 220, 200, 180, 160], [150, 140, 130, 120, 110], [90, 80, 70]])
   expect stand.total([saw_log, pulpwood]) == Yield { value: 1200, log_counts: [1, 3] }

@@ -122,6 +122,7 @@ internal fn lay_out(
       and end * step_cm == if cuts.is_empty() { 0 } else { cuts[cuts.size - 1].end_cm }
     invariant gauge.is_below(stairs, end + 1)
     invariant value == rows[left..].sum(each => value_of(list, each))
+    invariant 0 <= value <= u32.max_value() * end
 
     // No log ends higher than it would if they were cut from the top down, so the rest still fit.
     invariant end <= room_under(stairs, list, step_cm, rows[..left])

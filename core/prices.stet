@@ -161,7 +161,7 @@ pub spec fn Bands.is_value_limit(self, limit: Int, length: Int) -> Bool {
 
 // Returns a value that no log exceeds, and nor does any plan for a stem of that many steps.
 pub fn Bands.value_limit(self, length: Size) -> i128 {
-  claim @is_value_limit(result, length) and 0 <= result < 1 << 89
+  claim @is_value_limit(result, length) and 0 <= result <= u32.max_value() * (length + 1)
 
   // No mix of logs earns more than a whole stem of the kind that pays most for each step.
   var richest = Offer { row: 0, steps: 1, value: 0 }, most_paid = u32(0)

@@ -64,6 +64,33 @@ test "groups on a long stride get the plain search's logs" (_round: u8) {
   expect_same_as_plain(any_stems(60 * stride), list, 1)
 }
 
+// A few rows that pay nearly the same, in classes a millimeter or two wide, so that most stems have
+// several best plans, and one cell often has several bands.
+test "groups on any stride settle ties as the plain search does" (_round: u8) {
+  stride = each(2, 3, 4, 7)
+  list = List.filled_by(2 + Sim.below(6), _ => {
+    min_top_mm = u16(Sim.below(6))
+    Price {
+      length_cm: u16(stride * (8 + Sim.below(3))),
+      min_top_mm,
+      max_top_mm: min_top_mm + u16(Sim.below(4)),
+      value: u32(1 + Sim.below(2)),
+    }
+  })
+
+  stems = List.filled_by(32, _ => {
+    var last_points = List<Int>(), point = 7 * stride
+    for _ in 0..7 {
+      point += Sim.below(sim.one_of([2, 3 * stride, 10 * stride]))
+      last_points.push(point)
+    }
+
+    stem_of(List.filled_by(7, run => (6 - run, last_points[run])))
+  })
+
+  expect_same_as_plain(stems, list, 1)
+}
+
 // Each pair gives a diameter and the last point that has it.
 fn stem_of(runs: [(Int, Int)]) -> List<u16> {
   var readings = List<u16>()
@@ -107,6 +134,12 @@ test "a list is searched in groups unless it has a short log, a huge value or ma
   expect rows_by_stem(stems, by_length, 1) == ([[0, 0, 0], [0, 0]], 0)
   expect rows_by_stem(stems, [Price { ..log, length_cm: 7 }], 1) == ([[0, 0, 0, 0], [0, 0]], 0)
   expect rows_by_stem(stems, [Price { ..log, value: 1 << 29 }], 1) == ([[0, 0, 0], [0, 0]], 0)
+}
+
+test "a list whose lengths have a common factor is tried on that stride first" {
+  list = [Price { ..log, length_cm: 310 }, Price { ..log, length_cm: 340 }]
+  strides = Planner.new(prices.bands(list, 2), 1000).by_stride.map(tables => tables.divider.stride)
+  expect strides == [5, 1]
 }
 
 test "stems on each side of the longest that a group takes" {

@@ -1,5 +1,6 @@
 // Runs a million stems through a built program, and then a finely measured harvest. Ordinary tests
 // run parallel loops in order, so only this one works on a stand with several threads.
+import parallel
 import random
 import stems { Price, Stand, StepCm }
 import ../bench/harvest
@@ -74,5 +75,14 @@ fn main() {
 
   // These lists are searched on a stride of 5, and some pay more for a thinner log.
   (fine, fine_samples) = grown(2, 60_000, () => harvest.readings(edit rng, 2))
-  for _ in 0..4 { check_list(fine, fine_samples, harvest.price_list(edit rng)) }
+  lists = List.filled_by(4, _ => harvest.price_list(edit rng))
+  for each in lists { check_list(fine, fine_samples, each) }
+
+  // Callers may share a stand, and all work on it at the same time.
+  together = parallel.map(lists, each => {
+    check_list(fine, fine_samples, each)
+    Stand.from_bytes(fine.to_bytes()).total(each)
+  })
+
+  if together != lists.map(each => fine.total(each)) { panic("callers disturbed each other") }
 }

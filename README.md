@@ -92,10 +92,16 @@ These make `total` and `each_plan` slower:
   than 8 steps, if the list has more than 64 lengths, or if a stem could be worth more than about a
   billion divided by twice the number of rows.
 
+A price list's tables can grow as its distinct lengths times its distinct diameter limits, and each
+call builds them anew. A mill's list makes that small. But 8,000 rows that all differ in both took
+1.1 GB for one stem, and `total` and `each_plan` can hold many copies. So limit the size of a list
+that comes from outside.
+
 ## What's proved, and what isn't
 The claims are on the public calls, in stems.stet and saving.stet, and are about the code that runs,
 vectors and all. core/plan.stet says what a sound plan is, and core/cutting.stet what the best value
-is. The longer lemmas are in core/proofs/.
+is. proved.stet ties the claims on `each_plan` to what a visitor gets. The longer lemmas are in
+core/proofs/.
 
 **Proved,** for any readings, grid and price list
 - `add` takes any stem that has a reading, and leaves the earlier stems as they were. `stem(i)` is
@@ -107,20 +113,23 @@ is. The longer lemmas are in core/proofs/.
   diameter at its end and is within its row's limits, and no reading along it is below the minimum.
 - A plan's value is the sum of its logs' prices, and no other logs that could be cut on the grid and
   sold are worth more.
-- `each_plan` hands over each stem once and in order, until a visit fails, with a plan of which all
-  that is true too.
+- `each_plan` hands over each stem once and in order, with a plan of which all that is true too. If
+  a visit fails, it makes no more, and fails too.
 - A total's value is the sum of its stems' best values. Its counts make up that value, and are those
   of one best plan for each stem, whose logs can all be cut.
 - A saved stand loads, with the same grid and the same stems in the same order. Changing any one of
   its bytes gets it refused. `from_bytes` ends and doesn't panic, whatever it's given, and takes
   just the bytes that have the right header and CRC-32, and a possible step and stems.
+- `length_cm`, `diameter_at`, `length_at` and `best_cuts` never panic on a stem of up to two billion
+  readings.
 - Every loop ends, and no index is out of range. Nothing overflows, short of the limits below.
 
 **Where the proofs stop**
 - They're about calls that return. Memory can run out, and the package has one panic of its own, for
   a stem of billions of readings or a stand that's too large for 64-bit arithmetic
   (core/limits.stet). Two counters, of stems and of logs, are checked for overflow as they go up.
-- `stet add` proves the guards again by itself, and is left with 7, which are checked at run time.
+- `stet add` proves the guards again by itself, and is left with 7. An importer's build still checks
+  about 150 at run time, since it doesn't rely on the claims. `stet prove deps` proves those there.
 - They take a parallel loop's turns in order. test/large_stand.stet runs them on real threads.
 - They say what `each_plan` gives to a visitor, and nothing of what the visitor does.
 
@@ -128,8 +137,10 @@ is. The longer lemmas are in core/proofs/.
 - Which plan is chosen, where several are worth the same, and that a row of value 0 is never cut. So
   it's proved that `best_cuts`, `each_plan` and `total` agree on the value, and only tested that they
   agree on the very logs. Both searches have to give a plain search's logs, ties included.
-- A saved stand that's cut short is refused, and each kind of bad file gets the right error. Damage
-  to several bytes is left to the CRC-32, which misses about one case in four billion.
+- That `total`, `each_plan` and `to_bytes` don't reach the panic for a stand of a real size.
+- Each kind of bad file gets the right error. Damage to several bytes is left to the CRC-32, which
+  misses about one case in four billion. So is a file that's cut short, since it doesn't record its
+  size. If the CRC misses that, the first stems load without the rest.
 - The saved bytes are those that earlier versions wrote, by one case that was worked by hand.
 - The usual lists and stems take the fast search. Speed itself is only measured, by bench/main.stet.
 

@@ -269,6 +269,20 @@ fn load_error(bytes: [u8]) -> LoadError? {
   none
 }
 
+// The second stem's record begins with the CRC-32 that format 1 would have after the first.
+fn three_stems() -> Stand {
+  stand_of(100, [[212, 203, 191], [525, 525, 521, 519], [300, 290, 280]])
+}
+
+test "a cut is refused even where the next stem's readings look like a checksum" {
+  saved = three_stems().to_bytes()
+  expect Stand.from_bytes(saved).size() == 3
+  for size in 0..saved.size {
+    expected: LoadError = if size < 4 { :not_a_stand } else { :damaged }
+    expect load_error(saved[..size]) == expected
+  }
+}
+
 test "an impossible stand is refused even if its checksum is right" {
   expect load_error(with_checksum([10, 0, 2, 0, 1, 0b100, 0, 0, 0, 0, 0, 0, 0])) is none
 

@@ -89,6 +89,19 @@ pub proof fn loads_as_it_was(stand: Stand) {
   }
 }
 
+// A saved stand is refused if any bytes are missing from its end, or any at all are added there.
+pub proof fn another_length_is_refused(stand: Stand, other: [u8]) {
+  claim if stand.to_bytes() returns saved
+      and other.size != saved.size
+      and (other.is_prefix_of(saved) or saved.is_prefix_of(other)) {
+    if other.size < 4 {
+      Stand.from_bytes(other) fails :not_a_stand
+    } else {
+      Stand.from_bytes(other) fails :damaged
+    }
+  }
+}
+
 // Bytes that would load are refused once any one of them has changed.
 pub proof fn damage_is_refused(saved: [u8], at: Size, byte: u8) {
   require is_intact(saved), at < saved.size, byte != saved[at]

@@ -213,11 +213,12 @@ fn Stand.is_like(self, other: Stand) -> Bool {
   @step_cm == other.step_cm and store.are_alike(@store, other.store)
 }
 
-fn with_checksum(body: [u8]) -> List<u8> {
-  var bytes = concat(["STEM", [1], body])
+fn sealed(take bytes: List<u8>) -> List<u8> {
   bytes.put_le32(crc.crc32(0, bytes))
   bytes
 }
+
+fn with_checksum(body: [u8]) -> List<u8> { sealed(concat(["STEM", [1], body])) }
 
 test "the saved format, worked by hand" {
   expect stand_of(10, [[300, 300, 298, 297], [7]]).to_bytes()
@@ -281,6 +282,38 @@ test "a cut is refused even where the next stem's readings look like a checksum"
     expected: LoadError = if size < 4 { :not_a_stand } else { :damaged }
     expect load_error(saved[..size]) == expected
   }
+}
+
+// A checksum at the new end is the worst that any readings, or any added bytes, could spell.
+fn expect_other_lengths_refused(saved: [u8], added: [u8]) {
+  for size in 5..saved.size - 4 { expect load_error(sealed(saved[..size])) == :damaged }
+  for longer in [
+    concat([saved, [0], added]),
+    sealed(concat([saved, added])),
+    concat([saved, saved]),
+  ] {
+    expect load_error(longer) == :damaged
+  }
+}
+
+test "three stems are refused at another length, even with the right checksum for it" {
+  expect_other_lengths_refused(three_stems().to_bytes(), [])
+}
+
+test "any stand is refused at another length, even with the right checksum for it" (
+  step_cm: StepCm,
+  stems: List<(u8, List<u8>)>,
+  added: List<u8>,
+) {
+  measured = stems.map(((butt, rest)) => ([butt] + rest).map(mm => u16(mm)))
+  expect_other_lengths_refused(stand_of(step_cm, measured).to_bytes(), added)
+}
+
+test "an empty stand loads on its grid, but not without its last byte" {
+  saved = Stand.new(10).to_bytes()
+  loaded = Stand.from_bytes(saved)
+  expect loaded.size() == 0 and loaded.step_cm == 10
+  expect load_error(saved[..saved.size - 1]) == :damaged
 }
 
 test "an impossible stand is refused even if its checksum is right" {

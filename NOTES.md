@@ -10,10 +10,6 @@
   diameter, since the bulges are gone. So readings of 320, 310, 299 and 340 give a log with a top of
   340 mm to a row whose maximum is 299. The spec only promises the minimum. Promising the maximum
   would take a second staircase for each stem, of the thickest readings.
-- **Should a saved stand record its size?** It doesn't, so only the CRC-32 shows that a file was cut
-  short. Readings can be chosen so that a cut file passes, and loads without its later stems. By
-  chance, that's rarer than one cut in four billion. A size would rule it out, but takes a new
-  format, which today's builds couldn't read.
 - **Should there be a limit on a price list?** There's none, and one with thousands of distinct
   lengths and diameters can take gigabytes (README.md). A limit would give three calls a failure.
 
@@ -24,7 +20,8 @@
 4. No planned log is thinner at its top than its price allows.
 5. No other way to cut a stem on the measuring grid is worth more than its plan.
 6. A stand's total is exactly the sum of its stems' plans.
-7. A saved stand loads as it was, and one that doesn't match its checksum is refused.
+7. A saved stand loads as it was. It's refused if it's been cut short, added to, or changed in one
+   byte. Of those, only the last is sure for a stand that was saved in format 1.
 
 ## Other rules
 - Where several plans are worth the same, the choice depends only on the stem and the list. Of two
@@ -32,4 +29,6 @@
 - A row whose value is 0 is never cut.
 - Logs lie as near the butt as they can. Wood between or below them is skipped only where a log's top
   would be thicker than its row allows.
+- A saved stand of the wrong length is refused as `:damaged`, or as `:not_a_stand` if fewer than
+  four bytes are left.
 - A stem with one reading has no length. It's stored, and yields nothing.

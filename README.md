@@ -48,13 +48,19 @@ demo/main.stet compares three price lists on a made-up forest. Build it with
 | `stem.best_cuts(prices)` | Returns the most valuable logs, from the butt up, and their value. |
 | `stand.total(prices)` | Returns the stand's value, and how many logs each row gets. It uses all cores. |
 | `stand.each_plan(prices, (index, plan) => …)` | Visits every stem's best cuts in order. They're worked out ahead on all cores, up to 65,536 stems at a time. |
-| `stand.to_bytes()`, `Stand.from_bytes(bytes)` | Saves and loads a stand, with a checksum. They use all cores. |
+| `stand.to_bytes()`, `Stand.from_bytes(bytes)` | Saves and loads a stand, with its size and a checksum. They use all cores. |
 
 A `Price` is what one log earns, in any whole unit, if it has that length and the diameter at its top
 is within the limits. Rows may overlap, and needn't be in order. A log's length is rounded up to the
 grid, and should include any allowance for the saw and for trimming. Keep a stand for each species
 that's priced differently. A length or a step of 0, or a maximum below its minimum, is the caller's
 mistake and panics, so check any that come from outside.
+
+A saved stand that's been cut short, added to or changed in one byte is refused. Stands are saved in
+format 2, which builds that only know format 1 refuse. Those that were saved in format 1 still load,
+but they don't record their size, so a cut in one can't always be seen. If the bytes before the cut
+happen to end in their own CRC-32, the first stems load without the rest. Loading such a stand and
+saving it again gives format 2.
 
 ## How it works
 Smoothing replaces each reading with the thinnest so far. That profile is stored as the butt's
@@ -117,9 +123,11 @@ core/proofs/.
   a visit fails, it makes no more, and fails too.
 - A total's value is the sum of its stems' best values. Its counts make up that value, and are those
   of one best plan for each stem, whose logs can all be cut.
-- A saved stand loads, with the same grid and the same stems in the same order. Changing any one of
-  its bytes gets it refused. `from_bytes` ends and doesn't panic, whatever it's given, and takes
-  just the bytes that have the right header and CRC-32, and a possible step and stems.
+- A saved stand loads, with the same grid and the same stems in the same order. It's refused if any
+  bytes are missing from its end or added there, as `:damaged`, or as `:not_a_stand` if fewer than
+  four are left. In either format, changing any one byte gets it refused.
+- `from_bytes` ends and doesn't panic, whatever it's given. It takes just the bytes that have the
+  right header and CRC-32, in format 2 the right size, and a possible step and stems.
 - `length_cm`, `diameter_at`, `length_at` and `best_cuts` never panic on a stem of up to two billion
   readings.
 - Every loop ends, and no index is out of range. Nothing overflows, short of the limits below.
@@ -138,10 +146,10 @@ core/proofs/.
   it's proved that `best_cuts`, `each_plan` and `total` agree on the value, and only tested that they
   agree on the very logs. Both searches have to give a plain search's logs, ties included.
 - That `total`, `each_plan` and `to_bytes` don't reach the panic for a stand of a real size.
-- Each kind of bad file gets the right error. Damage to several bytes is left to the CRC-32, which
-  misses about one case in four billion. So is a file that's cut short, since it doesn't record its
-  size. If the CRC misses that, the first stems load without the rest.
-- The saved bytes are those that earlier versions wrote, by one case that was worked by hand.
+- Each other kind of bad file gets the right error. Damage to several bytes is left to the CRC-32,
+  which misses about one case in four billion. So is a change of length in format 1.
+- The bytes of each format are as saving.stet describes them, and a stand that an earlier version
+  wrote loads.
 - The usual lists and stems take the fast search. Speed itself is only measured, by bench/main.stet.
 
 slow/import.sh adds the package to an empty program and runs that. The gate doesn't run it, so do so

@@ -1,3 +1,4 @@
+import codec
 import crc
 import leb128
 import sim
@@ -218,11 +219,19 @@ fn sealed(take bytes: List<u8>) -> List<u8> {
   bytes
 }
 
-fn with_checksum(body: [u8]) -> List<u8> { sealed(concat(["STEM", [1], body])) }
+// Returns the saved form of a step and the records after it.
+fn in_format(format: u8, body: [u8]) -> List<u8> {
+  var bytes = concat(["STEM", [format], body.first_items(2)])
+  if format == 2 { bytes.put_le64(u64(5 + 8 + body.size + 4)) }
+  bytes.extend(body[min(2, body.size)..])
+  sealed(bytes)
+}
 
 test "the saved format, worked by hand" {
-  expect stand_of(10, [[300, 300, 298, 297], [7]]).to_bytes()
-    == with_checksum([10, 0, 44, 1, 1, 0b101001, 0, 0, 0, 0, 0, 0, 0, 7, 0, 0])
+  stand = stand_of(10, [[300, 300, 298, 297], [7]])
+  records: List<u8> = [44, 1, 1, 0b101001, 0, 0, 0, 0, 0, 0, 0, 7, 0, 0]
+  expect stand.to_bytes() == sealed(concat(["STEM", [2, 10, 0, 33, 0, 0, 0, 0, 0, 0, 0], records]))
+  expect Stand.from_bytes(sealed(concat(["STEM", [1, 10, 0], records]))).is_like(stand)
 }
 
 test "a saved stand loads as it was" (step_cm: StepCm, stems: List<(u16, List<u16>)>) {
@@ -241,12 +250,14 @@ test "a stand of several sections is saved record by record, and loads as it was
     body.grow_by(8 * word_count, 255)
   }
 
-  expect stand.to_bytes() == with_checksum(body)
-  expect Stand.from_bytes(with_checksum(body)).is_like(stand)
+  expect stand.to_bytes() == in_format(2, body)
+  expect Stand.from_bytes(in_format(1, body)).is_like(stand)
+  expect Stand.from_bytes(in_format(2, body)).is_like(stand)
 }
 
 test "a saved stand that's cut short, or has any bit flipped, is refused" {
-  saved = stand_of(10, [[300, 290, 200, 100], [7], [90, 80]]).to_bytes()
+  written = stand_of(10, [[300, 290, 200, 100], [7], [90, 80]]).to_bytes()
+  saved = in_format(each(1, 2), concat([written[5..7], written[15..written.size - 4]]))
   for size in 0..saved.size {
     expected: LoadError = if size < 4 { :not_a_stand } else { :damaged }
     expect load_error(saved[..size]) == expected
@@ -309,6 +320,30 @@ test "any stand is refused at another length, even with the right checksum for i
   expect_other_lengths_refused(stand_of(step_cm, measured).to_bytes(), added)
 }
 
+fn three_stems_in_format_1() -> List<u8> {
+  codec.from_hex(
+    "5354454d016400d400010002400000000000"
+      + "0d02012101000000000000"
+      + "2c01010004200000000000"
+      + "4944a7c0"
+  ) else panic("it's hex")
+}
+
+test "a stand in format 1 loads, and is saved again in format 2" {
+  stand = Stand.from_bytes(three_stems_in_format_1())
+  expect stand.size() == 3 and stand.known_stem(0).diameter_at(200) == 191
+  expect stand.known_stem(1).diameter_at(300) == 519 and stand.known_stem(2).diameter_at(100) == 290
+  expect stand.total([Price { length_cm: 200, min_top_mm: 200, value: 7 }])
+    == Yield { value: 14, log_counts: [2] }
+  expect stand.to_bytes() == three_stems().to_bytes()
+}
+
+test "a stand in one format can't pass for the other" {
+  var older = three_stems_in_format_1(), newer = three_stems().to_bytes()
+  (older[4], newer[4]) = (2, 1)
+  expect load_error(older) == :damaged and load_error(newer) == :damaged
+}
+
 test "an empty stand loads on its grid, but not without its last byte" {
   saved = Stand.new(10).to_bytes()
   loaded = Stand.from_bytes(saved)
@@ -317,16 +352,19 @@ test "an empty stand loads on its grid, but not without its last byte" {
 }
 
 test "an impossible stand is refused even if its checksum is right" {
-  expect load_error(with_checksum([10, 0, 2, 0, 1, 0b100, 0, 0, 0, 0, 0, 0, 0])) is none
+  format: u8 = each(1, 2)
+  expect load_error(in_format(format, [10, 0, 2, 0, 1, 0b100, 0, 0, 0, 0, 0, 0, 0])) is none
 
   too_thin: List<u8> = [10, 0, 1, 0, 1, 0b100, 0, 0, 0, 0, 0, 0, 0]
   spare_word: List<u8> = [10, 0, 99, 0, 1, 0, 0, 0, 0, 0, 0, 0, 0]
   huge_count: List<u8> = [10, 0, 99, 0, 255, 255, 255, 255, 255, 255, 255, 255, 127]
   missing_words: List<u8> = [10, 0, 99, 0, 255, 255, 255, 255, 255, 255, 255, 127]
   no_step: List<u8> = [0, 0]
-  for body in [too_thin, spare_word, huge_count, missing_words, no_step, []] {
-    expect load_error(with_checksum(body)) == :malformed
+  for body in [too_thin, spare_word, huge_count, missing_words, no_step] {
+    expect load_error(in_format(format, body)) == :malformed
   }
+
+  expect load_error(in_format(1, [])) == :malformed
 }
 
 test "an impossible stem is refused wherever it lies among the sections" {
@@ -336,7 +374,7 @@ test "an impossible stem is refused wherever it lies among the sections" {
     body.extend([if index == bad { 1 } else { 2 }, 0, 1, 0b100, 0, 0, 0, 0, 0, 0, 0])
   }
 
-  expect load_error(with_checksum(body)) == :malformed
+  expect load_error(in_format(each(1, 2), body)) == :malformed
 }
 
 // The proofs allow any plan that's worth the most, so only tests say which of those it is.
@@ -375,7 +413,7 @@ test "any words that load make a stem that can be planned" (
   body.put_le16(butt_mm)
   body.push(u8(min(words.size, 4)))
   for word in words.first_items(4) { body.put_le64(word) }
-  stand = Stand.from_bytes(with_checksum(body)) catch :malformed { return }
+  stand = Stand.from_bytes(in_format(each(1, 2), body)) catch :malformed { return }
 
   stem = stand.known_stem(0)
   readings = List.filled_by(stem.length_cm() / 100 + 1, point => {

@@ -1,12 +1,10 @@
 // Checks that `each_plan` stays within its memory when the stems yield many logs. Only a built
 // program shows that. The peak is the whole run's, so the first stand that's named is at fault.
+import random { Rng }
 import stems { Price, Stand }
 import unix { Process }
 
 const max_bytes = 200_000_000
-
-// Sells all the wood of a stem on a grid of 2 cm, a step at a time.
-const by_length = [Price { length_cm: 2, min_top_mm: 0, value: 1 }]
 
 data Enough {}
 
@@ -15,31 +13,57 @@ fn check_memory(what: Str) {
   if peak_bytes >= max_bytes { panic("{what} took {peak_bytes / 1_000_000} MB") }
 }
 
-fn even_stand(size: Int, steps: Int) -> Stand {
+// Sells all the wood of a stem on a grid of 2 cm, in logs of this many steps.
+fn one_row(log_steps: Int) -> List<Price> {
+  [Price { length_cm: u16(2 * log_steps), min_top_mm: 0, value: 1 }]
+}
+
+// Returns a stand whose stems have these many steps, and never narrow.
+fn stand_of(lengths: [Int]) -> Stand {
   var stand = Stand.new(2)
-  readings = List.filled(steps + 1, u16(300))
-  for _ in 0..size { stand.add(readings) }
+  readings = List.filled((lengths.max() else 0) + 1, u16(300))
+  for steps in lengths { stand.add(readings[..steps + 1]) }
   stand
 }
 
-fn check_even_stand(size: Int, steps: Int) {
-  stand = even_stand(size, steps)
+fn check_plans(what: Str, lengths: [Int], log_steps: Int) {
   var visited = 0
-  stand.each_plan(by_length, (index, plan) => {
-    if index != visited or plan.cuts.size != steps or plan.value != steps {
-      panic("visit {visited} got the wrong plan")
+  stand_of(lengths).each_plan(one_row(log_steps), (index, plan) => {
+    logs = lengths[visited] / log_steps
+    if index != visited or plan.cuts.size != logs or plan.value != logs {
+      panic("visit {visited} of {what} got the wrong plan")
     }
 
     visited += 1
   })
 
-  if visited != size or stand.total(by_length).value != size * steps { panic("a stem was lost") }
-  check_memory("{size} stems of {steps} steps")
+  if visited != lengths.size { panic("a stem of {what} wasn't visited") }
+  check_memory(what)
+}
+
+// Returns runs of stems that yield from one log to a million each, and some 20 million in all.
+fn any_lengths(edit rng: Rng, log_steps: Int) -> List<Int> {
+  var lengths = List<Int>()
+  for _ in 0..10 {
+    most_logs = 1 << rng.between(0, 20)
+    for _ in 0..min(2_500_000 / most_logs, 20_000) {
+      lengths.push(rng.between(most_logs / 2, most_logs) * log_steps + rng.below(log_steps))
+    }
+  }
+
+  if rng.below(2) == 0 { rng.shuffle(edit lengths) }
+  lengths
+}
+
+fn check_even_stand(size: Int, steps: Int) {
+  lengths = List.filled(size, steps)
+  check_plans("{size} stems of {steps} steps", lengths, 1)
+  if stand_of(lengths).total(one_row(1)).value != size * steps { panic("the total is wrong") }
 }
 
 fn check_stopping(size: Int, steps: Int, last: Int) {
   var visited = 0
-  even_stand(size, steps).each_plan(by_length, (index, _) => {
+  stand_of(List.filled(size, steps)).each_plan(one_row(1), (index, _) => {
     visited += 1
     if index == last { fail Enough {} }
   }) catch Enough(_) {
@@ -54,7 +78,18 @@ fn check_stopping(size: Int, steps: Int, last: Int) {
 }
 
 fn main() {
-  check_memory("starting")
+  var rng = random.new(1)
+  for log_steps in [1, 1, 1, 2, 3, 8] {
+    check_plans(
+      "a mixed stand in logs of {log_steps} steps",
+      any_lengths(edit rng, log_steps),
+      log_steps,
+    )
+  }
+
+  // One of these plans takes 64 MB, so a few of them mustn't wait together.
+  check_plans("a few giant stems", List.filled(5, 2_000_000), 1)
+
   check_even_stand(100_000, 1000)
   check_stopping(100_000, 1000, last: 70_000)
   check_even_stand(5000, 20_000)

@@ -19,9 +19,11 @@
 3. Planned logs never overlap, and never run off the stem.
 4. No planned log is thinner at its top than its price allows.
 5. No other way to cut a stem on the measuring grid is worth more than its plan.
-6. A stand's total is exactly the sum of its stems' plans.
+6. Every stem's best plan is visited once, in order, and the stand's total is exactly their sum.
 7. A saved stand loads as it was. It's refused if it's been cut short, added to, or changed in one
    byte. Of those, only the last is sure for a stand that was saved in format 1.
+8. However many logs the stems yield, the plans that wait for their visit fit in 200 MB, unless one
+   stem's plan alone is too large.
 
 ## Other rules
 - Where several plans are worth the same, the choice depends only on the stem and the list. Of two

@@ -47,7 +47,7 @@ demo/main.stet compares three price lists on a made-up forest. Build it with
 | `stem.length_at(mm)` | Returns the greatest length at which the stem is still that thick. |
 | `stem.best_cuts(prices)` | Returns the most valuable logs, from the butt up, and their value. |
 | `stand.total(prices)` | Returns the stand's value, and how many logs each row gets. It uses all cores. |
-| `stand.each_plan(prices, (index, plan) => …)` | Visits every stem's best cuts in order. They're worked out ahead on all cores, up to 65,536 stems at a time. |
+| `stand.each_plan(prices, (index, plan) => …)` | Visits every stem's best cuts in order. They're worked out ahead on all cores, up to about a million logs at a time. |
 | `stand.to_bytes()`, `Stand.from_bytes(bytes)` | Saves and loads a stand, with its size and a checksum. They use all cores. |
 
 A `Price` is what one log earns, in any whole unit, if it has that length and the diameter at its top
@@ -76,6 +76,12 @@ runs a dynamic program up the stem. There are two versions, which give the same 
   If every log's length is a multiple of several steps, they climb that many at a time, and go back
   over the few stems whose plans then can't be cut (core/zones.stet).
 
+`each_plan` divides a stand into pieces by how many of the list's shortest log its stems have room
+for (core/pieces.stet), and plans up to 16 pieces at a time. So however many logs the stems yield,
+the plans that wait for their visit take under 100 MB, unless one stem's alone is larger, at 32
+bytes a log. The searches take memory besides, which only matters for stems of tens of thousands of
+readings: up to 70 MB for the groups, and 8 to 32 bytes a reading for a stem that's searched alone.
+
 ## Speed
 bench/main.stet times a season's harvest. Build it, and run it with the arguments `2000000 10 2` for
 two stands of 2 million stems. It gave these times on a four-core server processor with AVX-512.
@@ -97,6 +103,8 @@ These make `total` and `each_plan` slower:
 - Stems are searched one at a time, which takes 4 to 8 times as long or more, if a log is shorter
   than 8 steps, if the list has more than 64 lengths, or if a stem could be worth more than about a
   billion divided by twice the number of rows.
+- `each_plan` takes up to half as long again if the stems have room for more than 16 of the shortest
+  log on average, since it then measures each stem, and plans fewer at a time.
 
 A price list's tables can grow as its distinct lengths times its distinct diameter limits, and each
 call builds them anew. A mill's list makes that small. But 8,000 rows that all differ in both took
@@ -150,6 +158,8 @@ core/proofs/.
   which misses about one case in four billion. So is a change of length in format 1.
 - The bytes of each format are as saving.stet describes them, and a stand that an earlier version
   wrote loads.
+- That `each_plan` holds few plans at once. test/many_logs.stet keeps a whole program under 200 MB,
+  on stands of up to 100 million logs and stems of up to two million.
 - The usual lists and stems take the fast search. Speed itself is only measured, by bench/main.stet.
 
 slow/import.sh adds the package to an empty program and runs that. The gate doesn't run it, so do so

@@ -1,21 +1,24 @@
-// Works out the plans of a whole section and keeps them, so that several cores can each do that
+// Works out the plans of a piece of a store and keeps them, so that several cores can each do that
 // while the plans are still handed over in order.
 
 import ./cutting { are_best }
 import ./group
 import ./group_search { Picks, are_tags, rows_in }
+import ./pieces { Limits, Piece, stem_after }
 import ./plan { Cut, Plan }
 import ./planner { Chooser, Planner, with_picks }
 import ./prices { Price, StepCm }
 import ./staircase { Staircase }
 import ./store { Section, Store }
 
-// `each_plan` holds the plans of this many sections at once.
-const max_batches = 16
-
 // Calls visit with each stem's index and best plan, in order.
-pub fn each_plan<E>(store: Store, list: [Price], step_cm: StepCm, visit: fn(Size, Plan) fails E)
-    fails E {
+pub fn each_plan<E>(
+  store: Store,
+  list: [Price],
+  step_cm: StepCm,
+  visit: fn(Size, Plan) fails E,
+  limits: Limits = Limits {},
+) fails E {
   claim before hand_over(index, found, _) {
     index == hand_over.calls.size
       and index < store.stems.size
@@ -23,31 +26,60 @@ pub fn each_plan<E>(store: Store, list: [Price], step_cm: StepCm, visit: fn(Size
   } except [visit]
 
   claim if succeeds { hand_over.calls.size == store.size } except [visit]
+  claim before hand_over(_, _, _) { hand_over never failed } except [visit]
+  claim succeeds == (hand_over never failed) except [visit]
 
-  planner = Planner.new(prices.bands(list, step_cm), store.max_length)
-  sections = store.section_count()
-  var batches = List.filled_by(min(sections, max_batches), _ => Batch.new(planner))
-  for round in 0..sections.ceil_div(max_batches) {
-    invariant hand_over.calls.size == store.first_stem(round * max_batches)
-    invariant round * max_batches >= sections or batches.size == min(sections, max_batches)
+  bands = prices.bands(list, step_cm)
+  room = limits.room(bands)
+  planner = Planner.new(bands, min(store.max_length, room.stem))
+  all = pieces.split(store, room)
+  var batches = List.filled_by(min(all.size, pieces.max_pieces), _ => Batch.new(planner))
+  var first = 0
+  while first < all.size {
+    invariant 0 <= first <= all.size and hand_over.calls.size == stem_after(all, first, 0)
+    invariant hand_over never failed
+    invariant batches.size == min(all.size, pieces.max_pieces)
     invariant every each in batches { each.is_for(planner) }
+    decreases all.size - first
 
-    first = round * max_batches
-    batches.truncate(sections - first)
-    batches.parallel_each((index, edit filled) => {
-      invariant every earlier in 0..index {
-        batches[earlier].has_plans(store, first + earlier, list, step_cm)
-      }
+    count = pieces.round_size(all[first..], room)
+    fill_batches(edit batches, planner, list, step_cm, store, all[first..first + count])
+    for index in 0..count {
+      invariant hand_over.calls.size == stem_after(all, first + index, 0)
+      invariant hand_over never failed
 
-      filled.fill(planner, list, step_cm, store, first + index)
-    })
-
-    for index, filled in batches {
-      invariant hand_over.calls.size == store.first_stem(first + index)
-
-      filled.each(visit)
+      batches[index].each(visit)
     }
+
+    first += count
   }
+}
+
+// Gives the first batches the plans of a piece each, on all cores.
+fn fill_batches(
+  edit batches: [Batch],
+  planner: Planner,
+  list: [Price],
+  step_cm: StepCm,
+  store: Store,
+  round: [Piece],
+) {
+  proved require round.size <= batches.size and every each in batches { each.is_for(planner) }
+  proved require every piece in round { piece.is_in(store, planner.max_length) }
+  proved require planner.bands.list == list and planner.bands.step_cm == step_cm
+  claim every each in batches { each.is_for(planner) }
+  claim every index, piece in round { batches[index].has_plans(store, piece, list, step_cm) }
+
+  // The last round's long plans all go first, even from batches that this one doesn't use.
+  for edit each in batches { each.long_plan = none }
+
+  batches[..round.size].parallel_each((index, edit filled) => {
+    invariant every earlier in 0..index {
+      batches[earlier].has_plans(store, round[earlier], list, step_cm)
+    }
+
+    filled.fill(planner, list, step_cm, store, round[index])
+  })
 }
 
 data Range { from: Size = 0, to: Size = 0 }
@@ -61,10 +93,13 @@ type Batch {
   rows: List<Size> = [],
   row_ranges: List<Range> = [],
 
-  // The plans, by place.
+  // The plans, in the stems' order.
   cuts: List<Cut> = [],
   summaries: List<Summary> = [],
   first_stem: Size = 0,
+
+  // A long stem's plan is here instead, since those lists keep their memory from round to round.
+  long_plan: Plan? = none,
 }
 
 fn Batch.new(planner: Planner) -> Batch {
@@ -75,12 +110,20 @@ fn Batch.new(planner: Planner) -> Batch {
 
 spec fn Batch.is_for(self, planner: Planner) -> Bool { @chooser.is_for(planner) }
 
-// Whether the batch has the best plan for each stem of a section.
-spec fn Batch.has_plans(self, store: Store, number: Int, list: [Price], step_cm: StepCm) -> Bool {
-  @first_stem == store.first_stem(number)
-    and @first_stem + @summaries.size == store.first_stem(number + 1)
+// Whether the batch has the best plan for each stem of a piece.
+spec fn Batch.has_plans(self, store: Store, piece: Piece, list: [Price], step_cm: StepCm) -> Bool {
+  @first_stem == piece.from
+    and @first_stem + @plan_count() == piece.to
+    and piece.to <= store.stems.size
     and are_plans(@cuts, @summaries, store.stems[@first_stem..], list, step_cm)
+    and if @long_plan is some(found) {
+      @summaries.is_empty() and plan.is_best(found, store.stems[@first_stem], step_cm, list)
+    } else {
+      true
+    }
 }
+
+spec fn Batch.plan_count(self) -> Int { @summaries.size + Int(@long_plan is not none) }
 
 spec fn cuts_start(summaries: [Summary], place: Int) -> Int {
   summaries.get(place - 1)?.cuts_end else 0
@@ -124,27 +167,40 @@ spec fn have_rows(ranges: [Range], rows: [Size], count: Int, found: [List<Size>]
   }
 }
 
-// Replaces the plans with those of a section.
+// Replaces the plans with those of a piece.
 fn Batch.fill(
   edit self,
   planner: Planner,
   list: [Price],
   step_cm: StepCm,
   store: Store,
-  number: Int,
+  piece: Piece,
 ) {
-  require 0 <= number < store.section_count()
-  proved require @is_for(planner) and planner.max_length == store.max_length
+  proved require @is_for(planner) and @long_plan is none and piece.is_in(store, planner.max_length)
   proved require planner.bands.list == list and planner.bands.step_cm == step_cm
-  claim @is_for(planner) and @has_plans(store, number, list, step_cm)
+  claim @is_for(planner) and @has_plans(store, piece, list, step_cm)
 
-  section = store.section(number)
-  choose_rows(planner, section, edit @chooser, edit @rows, edit @row_ranges)
-  @first_stem = section.first_stem
+  @first_stem = piece.from
   @cuts.clear()
   @summaries.clear()
+  if piece.is_long {
+    @long_plan = plan.best_for(store.staircase(piece.from), step_cm, list)
+    return
+  }
+
+  section = store.section(piece.section)
+  (from, to) = (piece.from - section.first_stem, piece.to - section.first_stem)
+  choose_rows(
+    planner,
+    section,
+    section.slots_of(from, to),
+    edit @chooser,
+    edit @rows,
+    edit @row_ranges,
+  )
   var laid_out = Plan { cuts: [], value: 0 }
-  for place in 0..section.size() {
+  for place in from..to {
+    invariant @summaries.size == place - from
     invariant are_plans(@cuts, @summaries, store.stems[@first_stem..], list, step_cm)
 
     slot = section.slot_of(place)
@@ -156,18 +212,19 @@ fn Batch.fill(
   }
 }
 
-// Finds each stem's rows, and the range of them for each slot.
+// Finds the rows of the stems at some slots, and the range of them for each.
 fn choose_rows(
   planner: Planner,
   section: Section,
+  take wanted: List<u16>,
   edit chooser: Chooser,
   edit rows: List<Size>,
   edit ranges: List<Range>,
 ) {
-  proved require chooser.is_for(planner)
-    and every stairs in section.stems { stairs.top() <= planner.max_length }
+  proved require chooser.is_for(planner) and planner.can_search(section, wanted)
   claim chooser.is_for(planner) and ranges.size == section.starts.size
-  claim every slot, range in ranges {
+  claim every slot in old wanted {
+    range = ranges[slot]
     range.from <= range.to <= rows.size
       and are_best(
         rows[range.from..range.to],
@@ -180,13 +237,13 @@ fn choose_rows(
   row_count = planner.bands.spans.size
   ranges.clear()
   ranges.grow_to(section.size(), Range {})
-  chooser.start(planner, section)
+  chooser.start(planner, section, wanted)
   var count: Size = 0
   rounds = chooser.work_left()
   for round in 0..rounds {
     invariant chooser.is_choosing(planner, section)
       and have_rows(ranges, rows, count, chooser.found)
-    invariant chooser.work_left() <= rounds - round
+    invariant chooser.work_left() <= rounds - round and chooser.wanted == old wanted
 
     if chooser.is_done() { break }
     spec found = chooser.found
@@ -229,11 +286,15 @@ inline fn copy_rows(
 // Calls visit with each stem's index in the store, and its plan.
 inline fn Batch.each<E>(self, visit: fn(Size, Plan) fails E) fails E {
   proved require @is_readable()
-  claim if succeeds { hand_over.calls.size == @summaries.size } except [visit]
+  claim if succeeds { hand_over.calls.size == @plan_count() } except [visit]
+  claim succeeds == (hand_over never failed) except [visit]
+
+  if @long_plan is some(found) { hand_over(@first_stem, found, visit) }
 
   var current = Plan { cuts: [], value: 0 }
   for place in 0..@summaries.size {
-    invariant hand_over.calls.size == place
+    invariant hand_over.calls.size == place + Int(@long_plan is not none)
+    invariant hand_over never failed
 
     index = @read_plan(place, edit current)
     hand_over(index, current, visit)

@@ -49,7 +49,8 @@ pub type Chooser {
   // again when a later pass has settled it.
   pub readonly picks: List<Picks> = [],
 
-  // The rows that each slot has been given so far.
+  // The slots that it was started on, and the rows that each slot has been given so far.
+  pub readonly wanted: ProofOnly<List<u16>> = proof_only([]),
   pub readonly found: ProofOnly<List<List<Size>>> = proof_only([]),
 }
   claim @by_stride.size <= 2
@@ -61,21 +62,22 @@ pub fn Chooser.new(planner: Planner) -> Chooser {
   Chooser { by_stride: planner.by_stride.map(tables => GroupSearch.new(tables)) }
 }
 
-internal fn Chooser.start(edit self, planner: Planner, section: Section) {
-  proved require @is_for(planner)
-    and every stairs in section.stems { stairs.top() <= planner.max_length }
-  claim @is_choosing(planner, section)
+// Begins on the stems at some slots, which it groups in the order given.
+internal fn Chooser.start(edit self, planner: Planner, section: Section, take slots: List<u16>) {
+  proved require @is_for(planner) and planner.can_search(section, slots)
+  claim @is_choosing(planner, section) and @wanted == old slots
   claim @found.size == section.starts.size and every rows in @found { rows.is_empty() }
 
-  @queue = List.filled_by(section.size(), slot => u16(slot))
+  @wanted = proof_only(slots)
+  @queue = slots
   (@from, @to, @pass, @pass_end) = (0, 0, 0, @queue.size)
   @found = proof_only(range_list(0, section.starts.size).map(_ => List<Size>()))
 }
 
-// Whether every stem of the section has its logs.
+// Whether every stem that was wanted has its logs.
 pub fn Chooser.is_done(self) -> Bool { @to == @queue.size }
 
-// Returns a number of calls of `choose_next` that's sure to finish the section. Each takes at least
+// Returns a number of calls of `choose_next` that's sure to finish them. Each takes at least
 // one slot, and a pass has no more than a section does.
 pub fn Chooser.work_left(self) -> Int {
   max(@by_stride.size - @pass, 0) * store.max_section_stems + @pass_end - @to
@@ -90,6 +92,7 @@ internal fn Chooser.choose_next(edit self, planner: Planner, section: Section) {
 
   proved require @is_choosing(planner, section) and not @is_done()
   claim @is_choosing(planner, section) and @work_left() < (old self).work_left()
+  claim @wanted == old @wanted
   claim are_tags(@picks, row_count) and are_fresh(@slots(), old @found)
   claim @found == with_picks(old @found, @slots(), @picks, row_count, @slots().size)
 
@@ -117,6 +120,7 @@ internal fn Chooser.choose_next(edit self, planner: Planner, section: Section) {
 
   spec slots = @queue[@from..@to]
   proof settles_a_group(
+    @wanted,
     (old @queue)[@from..],
     slots.size,
     unsettled,

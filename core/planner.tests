@@ -12,7 +12,7 @@ fn rows_by_stem(stems: [List<u16>], list: [Price], step_cm: u16) -> (List<List<S
 
   var found = List.filled(stems.size, List<Size>()), grouped = 0, chooser = Chooser.new(planner)
   section = store.section(0)
-  chooser.start(planner, section)
+  chooser.start(planner, section, section.slots_of(0, section.size()))
   while not chooser.is_done() {
     chooser.choose_next(planner, section)
     (places, picks) = (chooser.slots(), chooser.picks[..])

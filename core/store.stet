@@ -52,12 +52,13 @@ type Open {
   claim every place, stairs in @stems { stairs.is_proper() and @lengths[place] == stairs.top() }
 
 // A full section's words, its butts and the starts of its stems' words by slot, and its slots by
-// place.
+// place. `steps` is the length of all its stems together.
 type Full {
   words: List<u64>,
   butts_mm: List<u16>,
   starts: List<u16>,
   slots: List<u16>,
+  steps: Size,
   stems: ProofOnly<List<Staircase>>,
 }
   claim @butts_mm.size == @starts.size and @slots.size == @starts.size
@@ -187,7 +188,18 @@ fn Open.sorted(self) -> Full {
   }
 
   proof order.inverse_is_order(places, slots)
-  Full { words, butts_mm, starts, slots, stems: @stems }
+  Full { words, butts_mm, starts, slots, steps: @steps(), stems: @stems }
+}
+
+fn Open.steps(self) -> Size {
+  var steps = 0
+  for place, length in @lengths {
+    invariant 0 <= steps <= 64 * end_in(@starts, @words.size, place - 1)
+
+    steps += length
+  }
+
+  steps
 }
 
 fn Open.section(self, first_stem: Size) -> Section {
@@ -244,6 +256,13 @@ pub fn Store.section(self, number: Int) -> Section {
   }
 }
 
+// Returns the length of all a section's stems together.
+pub fn Store.steps_in(self, number: Size) -> Size {
+  require number < @section_count()
+
+  @full.get(number)?.steps else @open.steps()
+}
+
 // Returns a stem by the order in which it was added.
 pub fn Store.staircase(self, index: Int) -> Staircase {
   require 0 <= index < @size
@@ -269,6 +288,32 @@ pub inline fn Section.slot_of(self, place: Int) -> Int {
   claim 0 <= result < @size() and @at(result) == @stems[place]
 
   if @slots.is_empty() { place } else { @slots[place] }
+}
+
+// Returns the slots of the stems at the places from..to, in rising order.
+pub fn Section.slots_of(self, from: Size, to: Size) -> List<u16> {
+  require from <= to <= @size()
+  claim result.size == to - from and result.all_distinct(slot => slot)
+  claim every place in from..to {
+    any slot in result { slot == @slot_of(place) }
+  }
+
+  claim every slot in result {
+    any place in from..to { slot == @slot_of(place) }
+  }
+
+  claim if to - from == @size() { result == range_list(0, @size()).map(slot => u16(slot)) }
+
+  if to - from == @size() {
+    all = List.filled_by(@size(), slot => u16(slot))
+    proof slots_are_an_order(self)
+    prove every place in from..to { all[@slot_of(place)] == @slot_of(place) }
+    return all
+  }
+
+  var slots = List.filled_by(to - from, nth => u16(@slot_of(from + nth)))
+  slots.sort()
+  slots
 }
 
 pub inline fn Section.staircase(self, slot: Int) -> Staircase {

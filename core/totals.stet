@@ -166,7 +166,7 @@ fn count_section(
     logs_of(counts, row) == logs_of(old counts, row) + tally(chooser.found, row)
   }
 
-  chooser.start(planner, section)
+  chooser.start(planner, section, section.slots_of(0, section.size()))
   rounds = chooser.work_left()
   for round in 0..rounds {
     invariant chooser.work_left() <= rounds - round

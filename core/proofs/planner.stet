@@ -12,14 +12,22 @@ pub spec fn Chooser.is_for(self, planner: Planner) -> Bool {
     }
 }
 
+// Whether these are different slots of a section, and none has a stem that's too long.
+pub spec fn Planner.can_search(self, section: Section, slots: [u16]) -> Bool {
+  slots.size <= section.starts.size and slots.all_distinct(slot => slot) and every slot in slots {
+    slot < section.starts.size and section.at(slot).top() <= @max_length
+  }
+}
+
 // Whether these slots are all different, and none has been given any rows.
 pub spec fn are_fresh(slots: [u16], found: [List<Size>]) -> Bool {
   slots.all_distinct(slot => slot)
     and every slot in slots { slot < found.size and found[slot].is_empty() }
 }
 
-// Whether every slot is still waiting or has its best rows.
+// Whether every slot that's wanted is still waiting or has its best rows, and no other waits.
 spec fn are_settled_except(
+  wanted: [u16],
   waiting: [u16],
   found: [List<Size>],
   bands: Bands,
@@ -28,8 +36,11 @@ spec fn are_settled_except(
   found.size == section.starts.size
     and waiting.size <= found.size
     and are_fresh(waiting, found)
-    and every slot, rows in found {
-      is_waiting(waiting, slot) or are_best(rows, section.at(slot), bands.list, bands.step_cm)
+    and (every slot in waiting { wanted.has(slot) })
+    and every slot in wanted {
+      slot < found.size
+        and (is_waiting(waiting, slot)
+          or are_best(found[slot], section.at(slot), bands.list, bands.step_cm))
     }
 }
 
@@ -39,9 +50,9 @@ spec fn is_waiting(waiting: [u16], slot: Int) -> Bool {
 
 pub spec fn Chooser.is_choosing(self, planner: Planner, section: Section) -> Bool {
   @is_for(planner)
-    and (every stairs in section.stems { stairs.top() <= planner.max_length })
+    and (every slot in @wanted { section.at(slot).top() <= planner.max_length })
     and (@pass < @by_stride.size or (@pass == @by_stride.size and @pass_end == @queue.size))
-    and are_settled_except(@queue[@to..], @found, planner.bands, section)
+    and are_settled_except(@wanted, @queue[@to..], @found, planner.bands, section)
 }
 
 // What each slot has been given, once the first lanes have their picks.
@@ -115,6 +126,7 @@ proof fn keeps_the_unsettled(slots: [u16], unsettled: u16, lanes: Int) {
 }
 
 proof fn settles_a_group(
+  wanted: [u16],
   waiting: [u16],
   lanes: Int,
   unsettled: u16,
@@ -127,7 +139,7 @@ proof fn settles_a_group(
   spec left = waiting[lanes..] + unsettled_of(slots, unsettled, lanes)
   spec after = with_picks(found, slots, picks, bands.list.size, lanes)
 
-  require are_settled_except(waiting, found, bands, section),
+  require are_settled_except(wanted, waiting, found, bands, section),
     0 <= lanes <= min(waiting.size, group_size)
   require every lane, slot in slots {
     rows = rows_in(picks, lane, bands.list.size)
@@ -138,14 +150,14 @@ proof fn settles_a_group(
     }
   }
 
-  claim are_fresh(slots, found) and are_settled_except(left, after, bands, section)
+  claim are_fresh(slots, found) and are_settled_except(wanted, left, after, bands, section)
 
   again = unsettled_of(slots, unsettled, lanes)
   keeps_the_unsettled(slots, unsettled, lanes)
   picks_go_to_their_slots(found, slots, picks, bands.list.size, lanes)
 
-  prove every slot, rows in after {
-    is_waiting(left, slot) or are_best(rows, section.at(slot), bands.list, bands.step_cm)
+  prove every slot in wanted {
+    is_waiting(left, slot) or are_best(after[slot], section.at(slot), bands.list, bands.step_cm)
   } by {
     if waiting.find_where(each => each == slot) is some(at) {
       if at < lanes and again.find(slots[at]) is some(position) {

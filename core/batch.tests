@@ -1,0 +1,53 @@
+import sim
+import ./plain
+
+data Enough {}
+
+// Limits this small put every kind of piece, and several rounds, in a stand of a few stems.
+fn any_limits() -> Limits {
+  Limits { stem_logs: sim.one_of([0, 2, 5, 100]), piece_logs: sim.one_of([0, 3, 10, 200]) }
+}
+
+test "the plans, their order and where they stop don't depend on the limits" (_round: u8) {
+  stems = List.filled_by(Sim.below(40), _ => plain.any_readings(sim.one_of([3, 80])))
+  extra_cm: u16 = sim.one_of([0, 7])
+  list = plain.any_prices(12, sim.one_of([3, 1000]))
+    .map(price => Price { ..price, length_cm: price.length_cm + extra_cm })
+
+  var store = Store.new()
+  for readings in stems { store.add(readings) }
+
+  last = Sim.below(2 * stems.size + 1)
+  var visited = 0, has_failed = false
+  each_plan(store, list, 1, (index, found) => {
+    expect index == visited
+    expect found == plain.best_plan(plain.thinnest_so_far(stems[index]), list, 1)
+    visited += 1
+    if index == last { fail Enough {} }
+  }, any_limits()) catch Enough(_) {
+    has_failed = true
+  }
+
+  expect visited == min(last + 1, stems.size) and has_failed == (last < stems.size)
+}
+
+test "each stem gets its own plan where pieces divide a sorted section" {
+  list = [Price { length_cm: each(1, 8), min_top_mm: 100, value: 3 }]
+  kinds = List.filled_by(37, kind => List.filled_by(1 + kind * 11 % 37, point => u16(130 - point)))
+  expected = kinds.map(readings => plain.best_plan(readings, list, 1))
+  var store = Store.new(), visited = 0
+  for index in 0..4200 { store.add(kinds[index % 37]) }
+
+  each_plan(
+    store,
+    list,
+    1,
+    (index, found) => {
+      expect index == visited and found == expected[index % 37]
+      visited += 1
+    },
+    Limits { stem_logs: 35, piece_logs: 500 },
+  )
+
+  expect visited == 4200
+}

@@ -1,17 +1,6 @@
 # Notes
 ## Open questions
-- **Should one bad reading be allowed to thin the rest of a stem?** The profile has to narrow, and
-  may never exceed a measurement, so a dip holds for everything above it. A reading of 0 from a
-  sensor that lost contact makes the rest worthless. The package follows the spec, and a caller has
-  to mend such readings first.
-- **Is a price for one log, or for a cubic meter?** The spec says "prices by log size". Here it's
-  for one log, since mills differ in how they work out a volume.
-- **Should a maximum top diameter hold for the measured wood too?** It's judged by the stored
-  diameter, since the bulges are gone. So readings of 320, 310, 299 and 340 give a log with a top of
-  340 mm to a row whose maximum is 299. The spec only promises the minimum. Promising the maximum
-  would take a second staircase for each stem, of the thickest readings.
-- **Should there be a limit on a price list?** There's none, and one with thousands of distinct
-  lengths and diameters can take gigabytes (README.md). A limit would give three calls a failure.
+None.
 
 ## Rules that must always hold
 1. A stored diameter never exceeds the one that was measured at that point.
@@ -28,6 +17,7 @@
 ## Other rules
 - Where several plans are worth the same, the choice depends only on the stem and the list. Of two
   identical rows, the earlier one gets the logs.
+- A maximum top diameter is judged by the stored diameter, so a bulge at the cut may exceed it.
 - A row whose value is 0 is never cut.
 - Logs lie as near the butt as they can. Wood between or below them is skipped only where a log's top
   would be thicker than its row allows.

@@ -56,6 +56,10 @@ grid, and should include any allowance for the saw and for trimming. Keep a stan
 that's priced differently. A length or a step of 0, or a maximum below its minimum, is the caller's
 mistake and panics, so check any that come from outside.
 
+One low reading thins everything above it, since the package can't tell a bad reading from a thin
+place. Readings of 400, 120, 390 and 385 are stored as 400, 120, 120 and 120, and a 0 from a sensor
+that lost contact makes the rest of the stem worthless. So mend such readings before you add them.
+
 A saved stand that's been cut short, added to or changed in one byte is refused. Stands are saved in
 format 2, which builds that only know format 1 refuse. Those that were saved in format 1 still load,
 but they don't record their size, so a cut in one can't always be seen. If the bytes before the cut
@@ -106,10 +110,10 @@ These make `total` and `each_plan` slower:
 - `each_plan` takes up to half as long again if the stems have room for more than 16 of the shortest
   log on average, since it then measures each stem, and plans fewer at a time.
 
-A price list's tables can grow as its distinct lengths times its distinct diameter limits, and each
-call builds them anew. A mill's list makes that small. But 8,000 rows that all differ in both took
-1.1 GB for one stem, and `total` and `each_plan` can hold many copies. So limit the size of a list
-that comes from outside.
+A price list has no limit. Its tables can grow as its distinct lengths times its distinct diameter
+limits, and each call builds them anew. A mill's list makes that small. But 8,000 rows that all
+differ in both took 1.1 GB for one stem, and `total` and `each_plan` can hold many copies. So limit
+the size of a list that comes from outside.
 
 ## What's proved, and what isn't
 The claims are on the public calls, in stems.stet and saving.stet, and are about the code that runs,

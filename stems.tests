@@ -72,6 +72,19 @@ test "a bulge can't pass a log that's too thin" {
   expect plan_for([260, 240, 199, 230], [saw_log]).cuts.is_empty()
 }
 
+const narrow_log = Price { length_cm: 300, min_top_mm: 200, max_top_mm: 299, value: 5 }
+
+test "a maximum top is judged by the stored diameter, so a bulge at the cut may exceed it" {
+  expect plan_for([320, 310, 299, 340], [narrow_log])
+    == Plan { cuts: [Cut { row: 0, start_cm: 0, end_cm: 300, top_mm: 299 }], value: 5 }
+}
+
+test "one low reading thins everything above it" {
+  stand = stand_of(100, [[400, 120, 390, 385]])
+  stem = stand.known_stem(0)
+  expect stem.diameter_at(300) == 120 and stem.best_cuts([narrow_log]).cuts.is_empty()
+}
+
 test "a butt that's too thick to sell is skipped, but no more of it than has to be" {
   expect plan_for([400, 380, 360, 330, 300, 299, 280], [saw_log]).cuts
     == [Cut { row: 0, start_cm: 200, end_cm: 500, top_mm: 299 }]

@@ -107,8 +107,8 @@ These make `total` and `each_plan` slower:
 - Stems are searched one at a time, which takes 4 to 8 times as long or more, if a log is shorter
   than 8 steps, if the list has more than 64 lengths, or if a stem could be worth more than about a
   billion divided by twice the number of rows.
-- `each_plan` takes up to half as long again if the stems have room for more than 16 of the shortest
-  log on average, since it then measures each stem, and plans fewer at a time.
+- If the stems have room for more than 16 of the shortest log on average, `each_plan` measures each
+  stem and plans fewer at a time, which took up to 40% longer.
 
 A price list has no limit. Its tables can grow as its distinct lengths times its distinct diameter
 limits, and each call builds them anew. A mill's list makes that small. But 8,000 rows that all

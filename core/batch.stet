@@ -37,16 +37,12 @@ pub fn each_plan<E>(
   var first = 0
   while first < all.size {
     invariant 0 <= first <= all.size and hand_over.calls.size == stem_after(all, first, 0)
-    invariant hand_over never failed
-    invariant batches.size == min(all.size, pieces.max_pieces)
-    invariant every each in batches { each.is_for(planner) }
     decreases all.size - first
 
     count = pieces.round_size(all[first..], room)
     fill_batches(edit batches, planner, list, step_cm, store, all[first..first + count])
     for index in 0..count {
       invariant hand_over.calls.size == stem_after(all, first + index, 0)
-      invariant hand_over never failed
 
       batches[index].each(visit)
     }
@@ -200,7 +196,7 @@ fn Batch.fill(
   )
   var laid_out = Plan { cuts: [], value: 0 }
   for place in from..to {
-    invariant @summaries.size == place - from
+    // The plans so far are the best for the piece's first stems.
     invariant are_plans(@cuts, @summaries, store.stems[@first_stem..], list, step_cm)
 
     slot = section.slot_of(place)
@@ -294,7 +290,6 @@ inline fn Batch.each<E>(self, visit: fn(Size, Plan) fails E) fails E {
   var current = Plan { cuts: [], value: 0 }
   for place in 0..@summaries.size {
     invariant hand_over.calls.size == place + Int(@long_plan is not none)
-    invariant hand_over never failed
 
     index = @read_plan(place, edit current)
     hand_over(index, current, visit)

@@ -9,8 +9,8 @@ import ./store { Store }
 // The most pieces whose plans wait at once.
 pub const max_pieces = 16
 
-// The most logs that a stem may have room for and still share a piece, and that those who share one
-// may. A log takes 40 bytes while it waits, and about 170 more while its stem is searched.
+// The most logs that a stem may have room for before it's long, and that a piece of several stems
+// may. A log takes 40 bytes while it waits, and about 170 more while a batch searches its stem.
 pub data Limits { stem_logs: u32 = 1 << 12, piece_logs: u32 = 1 << 16 }
 
 // The same limits in steps of wood, and one for all the pieces that wait at once.

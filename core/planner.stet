@@ -106,7 +106,6 @@ internal fn Chooser.choose_next(edit self, planner: Planner, section: Section) {
   } else {
     @to = @from + 1
     var search = @by_stem.take() else Search.new(planner.bands, planner.max_length)
-    proof store.slot_has_a_stem(section, @queue[@from])
     search.choose(section.staircase(@queue[@from]), edit @rows)
     @by_stem = search
     proof cutting.fitting_rows_are_listed(

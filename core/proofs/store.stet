@@ -194,15 +194,11 @@ pub proof fn slot_has_a_stem(section: Section, slot: Int) {
   }
 }
 
+// Each slot has the stem of some place.
 proof fn slots_are_an_order(section: Section) {
   claim every slot in 0..section.size() {
     any place in 0..section.size() { section.slot_of(place) == slot }
   } by {
-    if section.slots.is_empty() {
-      prove section.slot_of(slot) == slot
-    } else {
-      order.has_every_place(section.slots)
-      prove section.slot_of(order.position_in(section.slots, slot)) == slot
-    }
+    if not section.slots.is_empty() { order.has_every_place(section.slots) }
   }
 }

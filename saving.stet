@@ -96,6 +96,7 @@ pub fn Stand.from_bytes(bytes: [u8]) -> Stand fails LoadError {
   Stand {
     step_cm: StepCm.of(bytes.load_le16(5)) else fail :malformed,
     store: Store.from_records(bytes[records_at..checksum_at]) catch _ { fail :malformed },
+    marks: Marks.new(),
   }
 }
 

@@ -12,7 +12,9 @@ part saving
 
 import ./core/batch
 import ./core/cutting
+import ./core/grades { Flaw }
 import ./core/limits
+import ./core/marks { Marks, are_flaws_of, leave_clear }
 import ./core/plan
 import ./core/prices
 import ./core/staircase { Staircase }
@@ -20,6 +22,7 @@ import ./core/store { Store }
 import ./core/taper
 import ./core/totals
 
+pub type Mark = marks.Mark
 pub type Price = prices.Price
 pub type Plan = plan.Plan
 pub type Cut = plan.Cut
@@ -28,10 +31,12 @@ pub type Cut = plan.Cut
 pub type StepCm = prices.StepCm
 
 // Any number of stems that were measured on the same grid.
-pub type Stand { pub readonly step_cm: StepCm, store: Store }
+pub type Stand { pub readonly step_cm: StepCm, store: Store, marks: Marks }
+  claim marks.lie_on(@marks.flaws, @store.stems)
 
-// One stem of a stand. It borrows the stand's bits.
-pub type Stem { step_cm: StepCm, stairs: Staircase }
+// One stem of a stand. It borrows the stand's bits and marks.
+pub type Stem { step_cm: StepCm, stairs: Staircase, flaws: [Flaw] }
+  claim grades.are_sorted(@flaws)
 
 // What a stand would yield. log_counts has the number of logs for each row of the price list.
 pub data Yield { value: i128, log_counts: List<Size> }
@@ -42,10 +47,19 @@ NoReadings is Shown {
   fn text(self) -> Text { "a stem needs at least one diameter" }
 }
 
+// The position is that of the mark in its list, counting from 0.
+pub data BadMark { position: Size }
+
+BadMark is Shown {
+  fn text(self) -> Text {
+    "mark {@position} starts below 0, or doesn't end above its start"
+  }
+}
+
 pub fn Stand.new(step_cm: StepCm) -> Stand {
   claim result.step_cm == step_cm and result.size() == 0
 
-  Stand { step_cm, store: Store.new() }
+  Stand { step_cm, store: Store.new(), marks: Marks.new() }
 }
 
 // Returns the number of stems.
@@ -64,8 +78,45 @@ pub fn Stand.add(edit self, diameters_mm: [u16]) fails NoReadings {
   // The new stem has the smoothed readings, and the earlier ones and the grid are as they were.
   claim if succeeds { @store.stems[(old self).size()].holds(diameters_mm) }
   claim (old @store.stems).is_prefix_of(@store.stems) and @step_cm == old @step_cm
+  claim identical(@marks, old @marks) and @marks.of((old self).size()).is_empty()
 
   if diameters_mm.is_empty() { fail NoReadings {} }
+  @store.add(diameters_mm)
+}
+
+// Adds a stem as `add` does, with marks that may overlap and come in any order. A mark counts for
+// every step of the grid that it reaches into, up to the last reading.
+pub fn Stand.add_marked(edit self, diameters_mm: [u16], marked: [Mark]) fails NoReadings | BadMark {
+  spec index = (old self).size()
+  spec first_bad = marked.find_where(mark => not (0 <= mark.start_cm < mark.end_cm))
+
+  claim if diameters_mm.is_empty() {
+    fails NoReadings {}
+  } else if first_bad is some(position) {
+    fails BadMark { position }
+  } else {
+    succeeds
+  }
+
+  claim if succeeds { @size() == index + 1 } else { identical(self, old self) }
+
+  // The new stem has the smoothed readings and the marks' grades.
+  claim if succeeds { @store.stems[index].holds(diameters_mm) }
+  claim if succeeds {
+    are_flaws_of(@marks.of(index), marked, diameters_mm.size - 1, @step_cm)
+  }
+
+  // The earlier stems, their marks and the grid are as they were.
+  claim (old @store.stems).is_prefix_of(@store.stems) and @step_cm == old @step_cm
+  claim every earlier in 0..index { @marks.of(earlier) == (old @marks).of(earlier) }
+
+  if diameters_mm.is_empty() { fail NoReadings {} }
+  if marked.find_where(mark => mark.start_cm < 0 or mark.end_cm <= mark.start_cm)
+      is some(position) {
+    fail BadMark { position }
+  }
+
+  @marks.add(@store.size, diameters_mm.size - 1, @step_cm, marked)
   @store.add(diameters_mm)
 }
 
@@ -73,11 +124,13 @@ pub fn Stand.add(edit self, diameters_mm: [u16]) fails NoReadings {
 pub fn Stand.stem(self, index: Int) -> Stem? {
   claim (result is not none) == (0 <= index < @size())
   claim if result is some(stem) {
-    stem.step_cm == @step_cm and stem.stairs == @store.stems[index]
+    stem.step_cm == @step_cm
+      and stem.stairs == @store.stems[index]
+      and stem.flaws == @marks.of(index)
   }
 
   if 0 <= index < @size() {
-    Stem { step_cm: @step_cm, stairs: @store.staircase(index) }
+    Stem { step_cm: @step_cm, stairs: @store.staircase(index), flaws: @marks.on(index) }
   } else {
     none
   }
@@ -160,6 +213,21 @@ pub fn Stem.length_at(self, diameter_mm: Int) -> Int? {
   if points == 0 { none } else { prices.point_cm(points - 1, @step_cm) }
 }
 
+// Returns the worst grade of the steps that a stretch reaches into. It's none if the stretch is
+// empty, runs backward or isn't wholly on the stem.
+pub fn Stem.grade_between(self, start_cm: Int, end_cm: Int) -> u8? {
+  claim (result is not none) == (0 <= start_cm < end_cm <= @stairs.top() * @step_cm)
+  claim if result is some(grade) {
+    grades.is_grade(@flaws, start_cm / @step_cm, end_cm.ceil_div(@step_cm), grade)
+  }
+
+  claim never panics
+
+  if start_cm < 0 or end_cm <= start_cm { return none }
+  (from, to) = (start_cm / @step_cm, end_cm.ceil_div(@step_cm))
+  if to <= @stairs.length() { grades.grade_of(@flaws, from, to) } else { none }
+}
+
 // Returns the most valuable way to cut the stem at its grid points.
 pub fn Stem.best_cuts(self, list: [Price]) -> Plan {
   claim every i in 1..result.cuts.size { result.cuts[i - 1].end_cm <= result.cuts[i].start_cm }
@@ -203,6 +271,20 @@ pub proof fn never_exceeds_a_reading(stand: Stand, index: Size, readings: [u16],
   claim stored is some(mm) and any point in 0..next + 1 { mm == readings[point] }
 
   taper.is_the_thinnest(readings, next)
+}
+
+// Once `add_marked` has stored some marks, a stretch's grade is the worst of those that reach into
+// it, when it's widened to the grid.
+pub proof fn has_the_worst_marks_grade(stem: Stem, marked: [Mark], start_cm: Int, end_cm: Int) {
+  spec low_cm = start_cm / stem.step_cm * stem.step_cm
+  spec high_cm = end_cm.ceil_div(stem.step_cm) * stem.step_cm
+
+  require are_flaws_of(stem.flaws, marked, stem.stairs.top(), stem.step_cm)
+  require 0 <= start_cm < end_cm <= stem.stairs.top() * stem.step_cm
+
+  claim stem.grade_between(start_cm, end_cm) is some(grade)
+    and leave_clear(marked, low_cm, high_cm, grade)
+    and (grade == 0 or not leave_clear(marked, low_cm, high_cm, grade - 1))
 }
 
 // A mill never gets a log that runs past the last reading, or was measured anywhere along it to be

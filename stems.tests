@@ -50,6 +50,76 @@ test "each stored diameter is the thinnest reading so far" (
   }
 }
 
+// The stem that most of the marks are tried on, with readings 100 cm apart.
+const ten_meters: List<u16> = [300, 290, 280, 270, 260, 250, 240, 230, 220, 210, 200]
+
+fn mark(grade: u8, start_cm: Int, end_cm: Int) -> Mark { Mark { start_cm, end_cm, grade } }
+
+fn marked_stand(marks_by_stem: [List<Mark>]) -> Stand {
+  var stand = Stand.new(100)
+  for marked in marks_by_stem { stand.add_marked(ten_meters, marked) }
+  stand
+}
+
+const two_marks: List<Mark> = [mark(2, 250, 260), mark(1, 0, 500)]
+
+fn expect_grades_of_two_marks(stem: Stem) {
+  expect stem.grade_between(0, 200) == 1 and stem.grade_between(200, 210) == 2
+  expect stem.grade_between(300, 600) == 1 and stem.grade_between(500, 1000) == 0
+  expect stem.grade_between(900, 1001) is none and stem.grade_between(300, 300) is none
+  expect stem.diameter_at(300) == 270 and stem.length_cm() == 1000
+}
+
+test "a stretch has the worst grade of the steps that it reaches into" {
+  stand = marked_stand([[], two_marks, []])
+  expect_grades_of_two_marks(stand.known_stem(1))
+  expect stand.known_stem(each(0, 2)).grade_between(0, 1000) == 0
+}
+
+test "a stretch that runs backward or off the stem has no grade" {
+  stand = marked_stand([[mark(255, 0, Int.max_value())]])
+  stem = stand.known_stem(0)
+  expect stem.grade_between(999, 1000) == 255
+  expect stem.grade_between(each(Int.min_value(), -1, 201, Int.max_value()), 200) is none
+  expect stem.grade_between(200, each(Int.min_value(), 199, 1001, Int.max_value())) is none
+}
+
+test "a stem with a bad mark is refused for the first, and the stand stays as it was" {
+  var stand = marked_stand([two_marks])
+  saved = stand.to_bytes()
+  marked = [mark(1, 0, 100), mark(1, 300, 300), mark(1, -1, 50)]
+  expect stand.add_marked(ten_meters, marked) fails BadMark { position: 1 }
+  expect stand.add_marked(ten_meters, marked[2..]) fails BadMark { position: 0 }
+  expect stand.add_marked(ten_meters, [mark(1, 300, 200)]) fails BadMark { position: 0 }
+  expect stand.add_marked(ten_meters, [mark(0, 2000, 2000)]) fails BadMark { position: 0 }
+  expect stand.add_marked([], marked) fails NoReadings {}
+  expect stand.size() == 1 and stand.to_bytes() == saved
+
+  stand.add(ten_meters)
+  expect stand.known_stem(1).grade_between(0, 1000) == 0
+}
+
+test "every stretch has the grade that its own stem's marks give it" (_round: u8) {
+  step_cm = u16(1 + Sim.below(3))
+  stems = List.filled_by(4, _ => {
+    readings = plain.any_readings(8)
+    (readings, plain.any_marks((readings.size - 1) * step_cm))
+  })
+
+  var stand = Stand.new(step_cm)
+  for (readings, marked) in stems { stand.add_marked(readings, marked) }
+  for index, (readings, marked) in stems {
+    by_step = plain.step_grades(marked, readings.size, step_cm)
+    by_cm = by_step.flat_map(grade => List.filled(step_cm, grade))
+    for end_cm in 0..=by_cm.size {
+      for start_cm in 0..=end_cm {
+        expect stand.known_stem(index).grade_between(start_cm, end_cm)
+          == by_cm[start_cm..end_cm].max()
+      }
+    }
+  }
+}
+
 fn plan_for(readings: List<u16>, list: [Price], step_cm: StepCm = 100) -> Plan {
   stand = stand_of(step_cm, [readings])
   stand.known_stem(0).best_cuts(list)

@@ -1,6 +1,7 @@
 // Slow and obvious versions of the search, and inputs to compare them on. These are written from
 // the spec's words, and call none of the package's code.
 import sim
+import ./marks { Mark }
 import ./plan { Cut, Plan }
 import ./prices { Price }
 
@@ -8,6 +9,15 @@ pub fn thinnest_so_far(readings: [u16]) -> List<u16> {
   var profile = List<u16>()
   for reading in readings { profile.push(min(reading, profile.last() else reading)) }
   profile
+}
+
+// Returns each step's grade, which is the worst of the marks that reach into it.
+pub fn step_grades(marks: [Mark], points: Int, step_cm: Int) -> List<u8> {
+  List.filled_by(points - 1, step => {
+    inside =
+      marks.filter(mark => mark.start_cm < (step + 1) * step_cm and mark.end_cm > step * step_cm)
+    inside.map(mark => mark.grade).max() else 0
+  })
 }
 
 pub fn steps_taken(price: Price, step_cm: Int) -> Int { (price.length_cm + step_cm - 1) / step_cm }
@@ -96,6 +106,17 @@ pub fn any_readings(max_points: Int) -> List<u16> {
   }
 
   readings
+}
+
+pub fn any_grade() -> u8 { sim.one_of([0, 1, 1, 2, 3, 254, 255]) }
+
+// Marks of any length in any order, which may overlap, and may run past a stem of this length.
+pub fn any_marks(length_cm: Int) -> List<Mark> {
+  List.filled_by(Sim.below(sim.one_of([3, 3, 12])), _ => {
+    start_cm = Sim.below(length_cm + 3)
+    end_cm = start_cm + 1 + Sim.below(sim.one_of([3, 1 + length_cm / 6, 1 + length_cm]))
+    Mark { start_cm, end_cm, grade: any_grade() }
+  })
 }
 
 // The limits are multiples of 25 mm or near them, so that rows overlap, touch and leave gaps.

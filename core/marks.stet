@@ -1,0 +1,84 @@
+// Holds the marks of a stand's stems, apart from their staircases, so that a stem without any costs
+// nothing here.
+
+import ./grades { Flaw, are_sorted, is_clear }
+import ./prices { StepCm }
+import ./staircase { Staircase }
+
+// A place where a harvester found rot, a crook or the like. A higher grade is worse, and unmarked
+// wood is grade 0.
+pub data Mark { start_cm: Int, end_cm: Int, grade: u8 }
+
+// Whether no mark that's worse than a grade reaches into a stretch. Touching it doesn't count.
+pub spec fn leave_clear(marks: [Mark], start_cm: Int, end_cm: Int, max_grade: Int) -> Bool {
+  every mark in marks {
+    mark.grade <= max_grade or mark.end_cm <= start_cm or mark.start_cm >= end_cm
+  }
+}
+
+// Whether some flaws grade every run of a stem's steps as its marks do.
+pub spec fn are_flaws_of(flaws: [Flaw], marks: [Mark], length: Int, step_cm: StepCm) -> Bool {
+  every from in 0..length {
+    every to in from + 1..length + 1 {
+      every grade in 0..256 {
+        is_clear(flaws, from, to, grade) == leave_clear(marks, from * step_cm, to * step_cm, grade)
+      }
+    }
+  }
+}
+
+// Whether flaws are in order of their stems, and each stem's in order of where they start.
+spec fn are_in_order(flaws: [Flaw]) -> Bool {
+  every j in 0..flaws.size {
+    every i in 0..j {
+      (flaws[i].stem, flaws[i].from) <= (flaws[j].stem, flaws[j].from)
+    }
+  }
+}
+
+// Whether each flaw has some wood of one of these stems, and is worse than grade 0.
+pub spec fn lie_on(flaws: [Flaw], stems: [Staircase]) -> Bool {
+  every flaw in flaws {
+    flaw.stem < stems.size and flaw.from < flaw.to <= stems[flaw.stem].top() and flaw.grade > 0
+  }
+}
+
+pub type Marks { pub readonly flaws: List<Flaw> = [] }
+  claim are_in_order(@flaws)
+
+pub fn Marks.new() -> Marks {
+  claim result.flaws.is_empty()
+
+  Marks {}
+}
+
+pub spec fn Marks.of(self, stem: Int) -> [Flaw] { @flaws.filter(flaw => flaw.stem == stem) }
+
+// Returns a stem's flaws.
+pub fn Marks.on(self, stem: Int) -> [Flaw] {
+  claim result == @of(stem) and are_sorted(result)
+
+  rest = @flaws[@flaws.partition_point(flaw => flaw.stem < stem)..]
+  rest[..rest.partition_point(flaw => flaw.stem == stem)]
+}
+
+// Stores the marks of a stem of this many steps, which comes after all that have any so far.
+pub fn Marks.add(edit self, stem: Size, length: Size, step_cm: StepCm, marks: [Mark]) {
+  require every mark in marks { 0 <= mark.start_cm < mark.end_cm }
+  require @flaws.is_empty() or @flaws[@flaws.size - 1].stem < stem
+  claim are_flaws_of(@of(stem), marks, length, step_cm)
+  claim every other: Int { other == stem or @of(other) == (old self).of(other) }
+  claim every flaw in @flaws {
+    (old @flaws).has(flaw)
+      or (flaw.stem == stem and flaw.from < flaw.to <= length and flaw.grade > 0)
+  }
+
+  var flaws = List<Flaw>()
+  for mark in marks {
+    (from, to) = (mark.start_cm / step_cm, min(mark.end_cm.ceil_div(step_cm), length))
+    if from < to and mark.grade > 0 { flaws.push(Flaw { stem, from, to, grade: mark.grade }) }
+  }
+
+  flaws.sort_by_int(flaw => flaw.from)
+  @flaws.extend(flaws)
+}

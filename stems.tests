@@ -294,7 +294,9 @@ test "visits stop at the first that fails" {
 }
 
 fn Stand.is_like(self, other: Stand) -> Bool {
-  @step_cm == other.step_cm and store.are_alike(@store, other.store)
+  @step_cm == other.step_cm
+    and @marks.flaws == other.marks.flaws
+    and store.are_alike(@store, other.store)
 }
 
 fn sealed(take bytes: List<u8>) -> List<u8> {
@@ -305,7 +307,7 @@ fn sealed(take bytes: List<u8>) -> List<u8> {
 // Returns the saved form of a step and the records after it.
 fn in_format(format: u8, body: [u8]) -> List<u8> {
   var bytes = concat(["STEM", [format], body.first_items(2)])
-  if format == 2 { bytes.put_le64(u64(5 + 8 + body.size + 4)) }
+  if format > 1 { bytes.put_le64(u64(5 + 8 + body.size + 4)) }
   bytes.extend(body[min(2, body.size)..])
   sealed(bytes)
 }
@@ -351,7 +353,7 @@ test "a saved stand that's cut short, or has any bit flipped, is refused" {
     flipped[bit / 8] ^= u8(1) << (bit % 8)
     expected: LoadError = match bit / 8 {
       0..=3 => :not_a_stand
-      4 => :unknown_version(flipped[4])
+      4 if flipped[4] != 3 => :unknown_version(flipped[4])
       else => :damaged
     }
 
@@ -458,6 +460,91 @@ test "an impossible stem is refused wherever it lies among the sections" {
   }
 
   expect load_error(in_format(each(1, 2), body)) == :malformed
+}
+
+// Returns format 3 for two stems of 200 and 0 steps, with any bytes for their marks.
+fn with_marks(saved_marks: [u8], marks_size: u64? = none) -> List<u8> {
+  unmarked = stand_of(10, [List.filled(201, 300), [7]]).to_bytes()
+  size = marks_size else u64(saved_marks.size)
+  in_format(3, concat([[10, 0], size.le_bytes(), saved_marks, unmarked[15..unmarked.size - 4]]))
+}
+
+test "the saved format with marks, worked by hand" {
+  var stand = Stand.new(10)
+  stand.add_marked(List.filled(201, 300), [mark(9, 1275, 5000), mark(255, 15, 21)])
+  stand.add([7])
+  saved = with_marks([0, 1, 3, 255, 0, 127, 200, 1, 9])
+  expect stand.to_bytes() == saved and Stand.from_bytes(saved).is_like(stand)
+}
+
+test "a stand with no wood that's worse than grade 0 is saved in format 2" {
+  stand = marked_stand([[], [mark(0, 0, 500)], [mark(2, 1000, 1100)]])
+  expect stand.to_bytes() == stand_of(100, List.filled(3, ten_meters)).to_bytes()
+  expect stand.to_bytes()[4] == 2
+}
+
+test "a saved stand loads with its marks, which take at most 16 bytes each" (_round: u8) {
+  var stand = Stand.new(2), unmarked = Stand.new(2), mark_count = 0
+  for _ in 0..Sim.below(6) {
+    readings = plain.any_readings(300)
+    marked = plain.any_marks(2 * readings.size)
+    stand.add_marked(readings, marked)
+    unmarked.add(readings)
+    mark_count += marked.size
+  }
+
+  saved = stand.to_bytes()
+  expect Stand.from_bytes(saved).is_like(stand)
+  expect saved.size <= unmarked.to_bytes().size + 16 * mark_count
+}
+
+const four_stems: List<List<Mark>> = [[], [mark(1, 0, 150)], [mark(2, 0, 150)], two_marks]
+
+test "a saved stand with marks is refused if it's cut short, added to or changed in one byte" {
+  saved = marked_stand(four_stems).to_bytes()
+  loaded = Stand.from_bytes(saved)
+  expect_grades_of_two_marks(loaded.known_stem(3))
+  expect_other_lengths_refused(saved, [])
+  for at in 0..saved.size {
+    expected: LoadError = if at < 4 { :not_a_stand } else { :damaged }
+    expect load_error(saved[..at]) == expected
+    for change in 1..256 {
+      var changed = copy saved
+      changed[at] ^= u8(change)
+      is_unknown = changed[4] is not 1..=3
+      expect load_error(changed) == if is_unknown { :unknown_version(changed[4]) } else { expected }
+    }
+  }
+}
+
+test "impossible marks are refused even if the checksum is right" {
+  expect load_error(with_marks([0, 5, 200, 1, 1, 0, 5, 6, 1])) is none
+
+  past_the_top: List<u8> = [0, 5, 201, 1, 1]
+  past_its_own_top: List<u8> = [0, 0, 1, 1, 1, 0, 1, 1]
+  no_such_stem: List<u8> = [2, 0, 1, 1]
+  no_length: List<u8> = [0, 5, 5, 1]
+  grade_0: List<u8> = [0, 5, 6, 0]
+  out_of_order: List<u8> = [0, 5, 6, 1, 0, 4, 6, 1]
+  no_grade: List<u8> = [0, 5, 6]
+  huge_end: List<u8> = [0, 5, 255, 255, 255, 255, 255, 255, 255, 255, 127, 1]
+  saved_marks = each(
+    past_the_top,
+    past_its_own_top,
+    no_such_stem,
+    no_length,
+    grade_0,
+    out_of_order,
+    no_grade,
+    huge_end,
+    [],
+  )
+  expect load_error(with_marks(saved_marks)) == :malformed
+}
+
+test "marks of the wrong size are refused even if the checksum is right" {
+  size: u64 = each(0, 3, 5, 42, 43, u64.max_value())
+  expect load_error(with_marks([0, 5, 6, 1], size)) == :malformed
 }
 
 // The proofs allow any plan that's worth the most, so only tests say which of those it is.

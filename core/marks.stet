@@ -1,6 +1,8 @@
 // Holds the marks of a stand's stems, apart from their staircases, so that a stem without any costs
 // nothing here.
 
+part mark_records
+
 import ./grades { Flaw, are_sorted, is_clear }
 import ./prices { StepCm }
 import ./staircase { Staircase }

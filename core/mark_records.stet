@@ -1,0 +1,116 @@
+// A stand's marks as the records of a saved stand, which saving.stet describes.
+
+part of marks
+
+import cursor
+import leb128
+import ./store { Impossible, Store }
+
+// The bytes that the first few numbers take, or -1 if one is cut short or is too large for a Size.
+spec fn numbers_size(bytes: [u8], count: Int) -> Int {
+  claim -1 <= result <= bytes.size
+  decreases count
+
+  if count <= 0 { return 0 }
+  at = numbers_size(bytes, count - 1)
+  if at < 0 or leb128.end(bytes[at..], 0) == 0 { return -1 }
+  if leb128.first(bytes[at..]) <= Size.largest() { at + leb128.end(bytes[at..], 0) } else { -1 }
+}
+
+// The size of the first record, or 0 if it isn't whole.
+spec fn record_size(bytes: [u8]) -> Int {
+  claim 0 <= result <= bytes.size
+
+  if 0 <= numbers_size(bytes, 3) < bytes.size { numbers_size(bytes, 3) + 1 } else { 0 }
+}
+
+spec fn first_record(bytes: [u8]) -> Flaw {
+  require record_size(bytes) > 0
+
+  Flaw {
+    stem: Size(leb128.first(bytes)),
+    from: Size(leb128.first(bytes[numbers_size(bytes, 1)..])),
+    to: Size(leb128.first(bytes[numbers_size(bytes, 2)..])),
+    grade: bytes[numbers_size(bytes, 3)],
+  }
+}
+
+// Whether the bytes are whole records, with nothing left over.
+spec fn are_records(bytes: [u8]) -> Bool {
+  decreases bytes.size
+
+  bytes.is_empty() or (record_size(bytes) > 0 and are_records(bytes[record_size(bytes)..]))
+}
+
+// The flaws that some records describe.
+spec fn flaws_in(bytes: [u8]) -> [Flaw] {
+  decreases bytes.size
+
+  if record_size(bytes) == 0 { return [] }
+  [first_record(bytes)] + flaws_in(bytes[record_size(bytes)..])
+}
+
+pub spec fn are_records_of(bytes: [u8], flaws: [Flaw]) -> Bool {
+  are_records(bytes) and flaws_in(bytes) == flaws
+}
+
+// Whether these are the records of marks that `add` could have stored for some stems.
+pub spec fn can_load(bytes: [u8], stems: [Staircase]) -> Bool {
+  are_records(bytes) and are_in_order(flaws_in(bytes)) and lie_on(flaws_in(bytes), stems)
+}
+
+pub fn Marks.to_records(self) -> List<u8> {
+  claim are_records_of(result, @flaws) and result.is_empty() == @flaws.is_empty()
+
+  var out = List<u8>()
+  for flaw in @flaws {
+    leb128.put(edit out, u64(flaw.stem))
+    leb128.put(edit out, u64(flaw.from))
+    leb128.put(edit out, u64(flaw.to))
+    out.push(flaw.grade)
+  }
+
+  out
+}
+
+pub fn Marks.from_records(bytes: [u8], store: Store) -> Marks fails Impossible {
+  claim succeeds == can_load(bytes, store.stems)
+  claim if succeeds { are_records_of(bytes, result.flaws) }
+
+  var input = cursor.new(bytes), flaws = List<Flaw>(), length = 0
+  while not input.is_at_end() {
+    flaw = read_record(edit input)
+    if flaws.last() is some(last) and (flaw.stem, flaw.from) < (last.stem, last.from) {
+      fail Impossible {}
+    }
+
+    if flaw.stem >= store.size { fail Impossible {} }
+
+    // A stem is only measured once, however many flaws it has.
+    if flaws.last()?.stem != flaw.stem { length = store.staircase(flaw.stem).length() }
+    if flaw.from >= flaw.to or flaw.to > length or flaw.grade == 0 { fail Impossible {} }
+    flaws.push(flaw)
+  }
+
+  Marks { flaws }
+}
+
+fn read_record(edit input: cursor.Cursor) -> Flaw fails Impossible {
+  spec bytes = old input.rest
+
+  claim succeeds == (record_size(bytes) > 0)
+  claim if succeeds {
+    result == first_record(bytes) and input.rest == bytes[record_size(bytes)..]
+  }
+
+  (stem, from, to, grade) = (
+    input.varint_size(),
+    input.varint_size(),
+    input.varint_size(),
+    input.u8(),
+  ) catch cursor.Error(_) {
+    fail Impossible {}
+  }
+
+  Flaw { stem, from, to, grade }
+}

@@ -140,7 +140,7 @@ pub fn Stand.stem(self, index: Int) -> Stem? {
 pub fn Stand.total(self, list: [Price]) -> Yield {
   // The value is the sum of the stems' best, each of which is what `best_cuts` gets.
   claim result.value
-    == @store.stems.sum(stairs => cutting.best_value(stairs, list, @step_cm, stairs.top()))
+    == @store.stems.sum(stairs => cutting.best_value(stairs, [], list, @step_cm, stairs.top()))
 
   // The counts are of logs that can all be cut, one best plan for each stem, and make up the value.
   claim any plans: totals.Plans {
@@ -164,7 +164,7 @@ pub fn Stand.each_plan<E>(self, list: [Price], visit: fn(Size, Plan) fails E) fa
   claim before batch.hand_over(index, found, _) {
     index == batch.hand_over.calls.size
       and index < @store.stems.size
-      and plan.is_best(found, @store.stems[index], @step_cm, list)
+      and plan.is_best(found, @store.stems[index], [], @step_cm, list)
   } except [visit]
 
   claim if succeeds { batch.hand_over.calls.size == @size() } except [visit]
@@ -228,17 +228,18 @@ pub fn Stem.grade_between(self, start_cm: Int, end_cm: Int) -> u8? {
   if to <= @stairs.length() { grades.grade_of(@flaws, from, to) } else { none }
 }
 
-// Returns the most valuable way to cut the stem at its grid points.
+// Returns the most valuable way to cut the stem at its grid points, with no log of a worse grade
+// than its row accepts.
 pub fn Stem.best_cuts(self, list: [Price]) -> Plan {
   claim every i in 1..result.cuts.size { result.cuts[i - 1].end_cm <= result.cuts[i].start_cm }
   claim every cut in result.cuts { plan.is_salable(cut, list) }
-  claim every cut in result.cuts { plan.is_on_stem(cut, @stairs, @step_cm) }
+  claim every cut in result.cuts { plan.is_on_stem(cut, @stairs, @flaws, @step_cm) }
   claim result.value == result.cuts.sum(cut => list[cut.row].value)
-  claim plan.is_best(result, @stairs, @step_cm, list)
+  claim plan.is_best(result, @stairs, @flaws, @step_cm, list)
 
   // No other logs that can be cut and sold are worth more.
   claim every others: List<Cut> {
-    if plan.are_sound(others, @stairs, @step_cm, list) {
+    if plan.are_sound(others, @stairs, @flaws, @step_cm, list) {
       others.sum(cut => cutting.value_of(list, cut.row)) <= result.value
     }
   }
@@ -246,13 +247,13 @@ pub fn Stem.best_cuts(self, list: [Price]) -> Plan {
   claim never panics except [limits.too_large]
   claim if @is_short_enough() { limits.too_large never called }
 
-  found = plan.best_for(@stairs, @step_cm, list)
+  found = plan.best_for(@stairs, @flaws, @step_cm, list)
   prove every others: List<Cut> {
-    if plan.are_sound(others, @stairs, @step_cm, list) {
+    if plan.are_sound(others, @stairs, @flaws, @step_cm, list) {
       others.sum(cut => cutting.value_of(list, cut.row)) <= found.value
     }
   } by {
-    plan.nothing_is_worth_more(others, @stairs, @step_cm, list)
+    plan.nothing_is_worth_more(others, @stairs, @flaws, @step_cm, list)
   }
 
   found
@@ -290,7 +291,8 @@ pub proof fn has_the_worst_marks_grade(stem: Stem, marked: [Mark], start_cm: Int
 // A mill never gets a log that runs past the last reading, or was measured anywhere along it to be
 // thinner than its row allows.
 pub proof fn no_log_is_too_thin(stem: Stem, readings: [u16], list: [Price], found: Plan, cut: Cut) {
-  require stem.stairs.holds(readings), plan.is_best(found, stem.stairs, stem.step_cm, list)
+  require stem.stairs.holds(readings),
+    plan.is_best(found, stem.stairs, stem.flaws, stem.step_cm, list)
   require found.cuts.has(cut)
   claim 0 <= cut.start_cm < cut.end_cm <= (readings.size - 1) * stem.step_cm
   claim every point, reading in readings {
@@ -298,4 +300,15 @@ pub proof fn no_log_is_too_thin(stem: Stem, readings: [u16], list: [Price], foun
   }
 
   taper.is_the_thinnest(readings, cut.end_cm / stem.step_cm)
+}
+
+// Nor does it get a log with any wood in it that was marked worse than its row accepts.
+pub proof fn no_log_has_bad_wood(stem: Stem, marked: [Mark], list: [Price], found: Plan, cut: Cut) {
+  require are_flaws_of(stem.flaws, marked, stem.stairs.top(), stem.step_cm)
+  require plan.is_best(found, stem.stairs, stem.flaws, stem.step_cm, list), found.cuts.has(cut)
+  claim every mark in marked {
+    mark.grade <= list[cut.row].max_grade
+      or mark.end_cm <= cut.start_cm
+      or mark.start_cm >= cut.end_cm
+  }
 }

@@ -178,25 +178,136 @@ test "nothing is cut with no prices, prices of 0, or no length" {
   expect plan_for([260], [saw_log]) == nothing
 }
 
-// Judges a plan by the readings themselves, with none of the package's code.
-fn expect_sound_and_best(found: Plan, readings: [u16], list: [Price], step_cm: StepCm) {
+const saw_or_pulp: List<Price> = [
+  Price { length_cm: 400, min_top_mm: 215, value: 100 },
+  Price { length_cm: 300, min_top_mm: 80, max_grade: 1, value: 20 },
+]
+
+// Returns each log's row, start, end and grade, and their value.
+fn logs_with(marked: List<Mark>, list: [Price] = saw_or_pulp) -> (List<(Size, Int, Int, u8)>, Int) {
+  stand = marked_stand([marked])
+  found = stand.known_stem(0).best_cuts(list)
+  (found.cuts.map(cut => (cut.row, cut.start_cm, cut.end_cm, cut.grade)), found.value)
+}
+
+test "a marked butt goes to a row that accepts it, or else is skipped" {
+  expect logs_with([]) == ([(0, 0, 400, 0), (0, 400, 800, 0)], 200)
+  expect logs_with([mark(1, 0, 150)])
+    == ([(1, 0, 300, 1), (0, 300, 700, 0), (1, 700, 1000, 0)], 140)
+  expect logs_with([mark(2, 0, 150)]) == ([(0, 200, 600, 0), (1, 600, 900, 0)], 120)
+  expect logs_with([mark(2, 0, 150)], saw_or_pulp.map(price => Price { ..price, max_grade: 255 }))
+    == ([(0, 0, 400, 2), (0, 400, 800, 0)], 200)
+}
+
+test "a mark spoils the steps that it reaches into, and not those that it touches" {
+  expect logs_with([mark(1, 410, 430)])
+    == ([(0, 0, 400, 0), (1, 400, 700, 1), (1, 700, 1000, 0)], 140)
+  expect logs_with([each(mark(2, 800, 5000), mark(2, 1000, 1100))]) == logs_with([])
+
+  (logs, value) = logs_with([mark(2, 799, 5000)])
+  expect logs.map(log => log.0).sorted() == [0, 1] and value == 120
+}
+
+test "where marks overlap, the worst counts" {
+  expect logs_with(each(two_marks, two_marks.reversed()))
+    == ([(1, 300, 600, 1), (1, 600, 900, 0)], 40)
+}
+
+test "a log skips both wood that's too thick and wood that's marked" {
+  list = [Price { length_cm: 200, min_top_mm: 200, max_top_mm: 265, value: 5 }]
+  expect logs_with([mark(1, 250, 260)], list)
+    == ([(0, 300, 500, 0), (0, 500, 700, 0), (0, 700, 900, 0)], 15)
+}
+
+test "a longer log that pays less is cut where only its row accepts the wood" {
+  list = [
+    Price { length_cm: 200, min_top_mm: 0, value: 50 },
+    Price { length_cm: 300, min_top_mm: 0, max_grade: 1, value: 10 },
+  ]
+
+  expect logs_with([mark(1, 0, 1000)], list)
+    == ([(1, 0, 300, 1), (1, 300, 600, 1), (1, 600, 900, 1)], 30)
+}
+
+test "a log's grade includes the wood that rounds it up to the grid" {
+  list = [Price { length_cm: 901, min_top_mm: 0, max_grade: 3, value: 1 }]
+  expect logs_with([mark(3, 950, 951)], list) == ([(0, 0, 1000, 3)], 1)
+  expect logs_with([mark(4, 950, 951)], list) == ([], 0)
+}
+
+test "on a marked stem too, the earlier of two identical rows wins, and one of value 0 is never cut" {
+  free = Price { length_cm: 100, min_top_mm: 0, max_grade: 255, value: 0 }
+  expect logs_with(two_marks, [free, saw_or_pulp[1], saw_or_pulp[1]]) == logs_with(two_marks)
+  expect logs_with(two_marks, []) == ([], 0)
+}
+
+// Judges a plan by the readings and marks themselves, with none of the package's code.
+fn expect_sound_and_best(
+  found: Plan,
+  readings: [u16],
+  list: [Price],
+  step_cm: StepCm,
+  marked: [Mark] = [],
+) {
   profile = plain.thinnest_so_far(readings)
+  by_step = plain.step_grades(marked, readings.size, step_cm)
   var free_from_cm = 0, value = 0
   for cut in found.cuts {
     price = list[cut.row]
+    steps = plain.steps_taken(price, step_cm)
     expect cut.start_cm >= free_from_cm and cut.start_cm % step_cm == 0
-    expect cut.end_cm == cut.start_cm + plain.steps_taken(price, step_cm) * step_cm
+    expect cut.end_cm == cut.start_cm + steps * step_cm
     end = cut.end_cm / step_cm
     expect cut.top_mm == profile[end] and plain.accepts(price, cut.top_mm)
     expect readings[cut.start_cm / step_cm..end + 1].all(reading => reading >= price.min_top_mm)
-    expect cut.start_cm == free_from_cm or profile[end - 1] > price.max_top_mm
+    inside = marked.filter(each => each.start_cm < cut.end_cm and each.end_cm > cut.start_cm)
+    expect cut.grade == (inside.map(each => each.grade).max() else 0)
+      and cut.grade <= price.max_grade
+    for lower in free_from_cm / step_cm + steps..end {
+      expect not plain.can_end(price, profile, by_step, step_cm, lower)
+    }
+
     free_from_cm = cut.end_cm
     value += price.value
   }
 
   expect found.value == value
-  expect value == plain.best_value(profile, list, step_cm)
-  expect found == plain.best_plan(profile, list, step_cm)
+  expect value == plain.best_value(profile, list, step_cm, by_step)
+  expect found == plain.best_plan(profile, list, step_cm, by_step)
+}
+
+fn marked_plan_for(readings: [u16], marked: [Mark], list: [Price], step_cm: StepCm) -> Plan {
+  var stand = Stand.new(step_cm)
+  stand.add_marked(readings, marked)
+  stand.known_stem(0).best_cuts(list)
+}
+
+test "a plan is sound and the best, for marked stems" (_round: u8) {
+  step_cm = u16(1 + Sim.below(10))
+  readings = plain.any_readings(sim.one_of([20, 200]))
+  marked = plain.any_marks(readings.size * step_cm)
+  list = plain.any_prices(sim.one_of([4, 20, 50]) * step_cm, sim.one_of([3, 50_000, 4_294_967_295]))
+  found = marked_plan_for(readings, marked, list, step_cm)
+  expect_sound_and_best(found, readings, list, step_cm, marked)
+}
+
+test "a plan is sound and the best, for any marks at all" (
+  step_cm: StepCm,
+  readings: List<u16>,
+  marked: List<Mark>,
+  list: List<Price>,
+) {
+  measured = [u16.max_value()] + readings.sorted().reversed()
+  valid = marked.filter(each => 0 <= each.start_cm < each.end_cm)
+  found = marked_plan_for(measured, valid, list, step_cm)
+  expect_sound_and_best(found, measured, list, step_cm, valid)
+}
+
+test "marks change no log if every row accepts any grade" (_round: u8) {
+  readings = plain.any_readings(150)
+  list = plain.any_prices(30, 3).map(price => Price { ..price, max_grade: 255 })
+  found = marked_plan_for(readings, plain.any_marks(readings.size), list, 1)
+  expect found.cuts.map(cut => Cut { ..cut, grade: 0 }) == plan_for(readings, list, 1).cuts
 }
 
 test "a plan is sound and the best, for stems like real ones" (_round: u8) {

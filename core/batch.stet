@@ -22,7 +22,7 @@ pub fn each_plan<E>(
   claim before hand_over(index, found, _) {
     index == hand_over.calls.size
       and index < store.stems.size
-      and plan.is_best(found, store.stems[index], step_cm, list)
+      and plan.is_best(found, store.stems[index], [], step_cm, list)
   } except [visit]
 
   claim if succeeds { hand_over.calls.size == store.size } except [visit]
@@ -113,7 +113,7 @@ spec fn Batch.has_plans(self, store: Store, piece: Piece, list: [Price], step_cm
     and piece.to <= store.stems.size
     and are_plans(@cuts, @summaries, store.stems[@first_stem..], list, step_cm)
     and if @long_plan is some(found) {
-      @summaries.is_empty() and plan.is_best(found, store.stems[@first_stem], step_cm, list)
+      @summaries.is_empty() and plan.is_best(found, store.stems[@first_stem], [], step_cm, list)
     } else {
       true
     }
@@ -153,7 +153,7 @@ spec fn is_plan(
 ) -> Bool {
   opaque
 
-  plan.is_best(Plan { cuts, value }, stairs, step_cm, list)
+  plan.is_best(Plan { cuts, value }, stairs, [], step_cm, list)
 }
 
 // Whether each slot's range has the rows that it was given, among the first that are in use.
@@ -180,7 +180,7 @@ fn Batch.fill(
   @cuts.clear()
   @summaries.clear()
   if piece.is_long {
-    @long_plan = plan.best_for(store.staircase(piece.from), step_cm, list)
+    @long_plan = plan.best_for(store.staircase(piece.from), [], step_cm, list)
     return
   }
 
@@ -201,7 +201,14 @@ fn Batch.fill(
 
     slot = section.slot_of(place)
     range = @row_ranges[slot]
-    plan.lay_out(section.staircase(slot), step_cm, list, @rows[range.from..range.to], edit laid_out)
+    plan.lay_out(
+      section.staircase(slot),
+      [],
+      step_cm,
+      list,
+      @rows[range.from..range.to],
+      edit laid_out,
+    )
     proof one_more_plan(@cuts, @summaries, laid_out, store.stems[@first_stem..], list, step_cm)
     @cuts.extend(laid_out.cuts)
     @summaries.push(Summary { cuts_end: @cuts.size, value: laid_out.value })
@@ -225,6 +232,7 @@ fn choose_rows(
       and are_best(
         rows[range.from..range.to],
         section.at(slot),
+        [],
         planner.bands.list,
         planner.bands.step_cm,
       )
@@ -332,7 +340,7 @@ proof fn one_more_plan(
 
   require are_plans(cuts, summaries, stems, list, step_cm),
     cuts.size == cuts_start(summaries, summaries.size)
-  require summaries.size < stems.size, plan.is_best(next, stems[summaries.size], step_cm, list)
+  require summaries.size < stems.size, plan.is_best(next, stems[summaries.size], [], step_cm, list)
 
   claim are_plans(
     all,

@@ -323,10 +323,10 @@ proof fn band_is_bounded(tables: Tables, stairs: Staircase, band: Int, point: In
   require band_end(stairs, bands, band - 1) <= point < band_end(stairs, bands, band)
   require bands.on_offer(band).has(offer), offer.steps <= point
   require every lower in 0..point {
-    best_for(stairs, bands, lower) <= cell_value(tables, stairs, lower / stride)
+    best_for(stairs, [], bands, lower) <= cell_value(tables, stairs, lower / stride)
   }
 
-  claim offer.value + best_for(stairs, bands, point - offer.steps)
+  claim offer.value + best_for(stairs, [], bands, point - offer.steps)
     <= cell_value(tables, stairs, point / stride)
 
   prices.offers_are_right(bands, band)
@@ -351,6 +351,7 @@ proof fn band_is_bounded(tables: Tables, stairs: Staircase, band: Int, point: In
     no_offer_beats_a_cell(tables, stairs, point, rival)
     cutting.more_wood_is_no_worse(
       stairs,
+      [],
       bands.list,
       bands.step_cm,
       point - offer.steps,
@@ -367,10 +368,10 @@ proof fn point_is_bounded(tables: Tables, stairs: Staircase, band: Int, point: I
     0 <= band < bands.min_tops_mm.size,
     0 < point < band_end(stairs, bands, band)
   require every lower in 0..point {
-    best_for(stairs, bands, lower) <= cell_value(tables, stairs, lower / stride)
+    best_for(stairs, [], bands, lower) <= cell_value(tables, stairs, lower / stride)
   }
 
-  claim best_for(stairs, bands, point) <= cell_value(tables, stairs, point / stride)
+  claim best_for(stairs, [], bands, point) <= cell_value(tables, stairs, point / stride)
 
   decreases band
 
@@ -379,7 +380,7 @@ proof fn point_is_bounded(tables: Tables, stairs: Staircase, band: Int, point: I
   } else {
     bound = cell_value(tables, stairs, point / stride)
     prove every offer in bands.on_offer(band) {
-      offer.steps > point or offer.value + best_for(stairs, bands, point - offer.steps) <= bound
+      offer.steps > point or offer.value + best_for(stairs, [], bands, point - offer.steps) <= bound
     } by {
       band_is_bounded(tables, stairs, band, point, offer)
     }
@@ -392,7 +393,7 @@ proof fn point_is_bounded(tables: Tables, stairs: Staircase, band: Int, point: I
 proof fn cells_bound_the_grid(tables: Tables, stairs: Staircase, point: Int) {
   require is_roomy(tables, stairs), 0 <= point <= top_point(tables, stairs)
   claim every lower in 0..point + 1 {
-    best_for(stairs, tables.bands, lower)
+    best_for(stairs, [], tables.bands, lower)
       <= cell_value(tables, stairs, lower / tables.divider.stride)
   }
 
@@ -419,7 +420,7 @@ pub spec fn is_walked(tables: Tables, stairs: Staircase, rows: [Size], point: In
   opaque
 
   (bands, stride) = (tables.bands, tables.divider.stride)
-  0 <= point <= room_under(stairs, bands.list, bands.step_cm, rows)
+  0 <= point <= room_under(stairs, [], bands.list, bands.step_cm, rows)
     and worth(bands.list, rows) + cell_value(tables, stairs, point / stride)
       >= cell_value(tables, stairs, top_point(tables, stairs) / stride)
 }
@@ -456,8 +457,8 @@ pub proof fn walks_a_log(tables: Tables, stairs: Staircase, rows: [Size], point:
   if is_walked(tables, stairs, rows, point)
       and (stride == 1 or top >= band_end(stairs, bands, log.from - 1)) {
     cutting.band_ends_rise(stairs, bands, span.first_band - 1, log.from - 1)
-    cutting.ends_in_its_bands(stairs, bands, row, top)
-    cutting.one_more_log(stairs, bands.list, bands.step_cm, rows, row, top)
+    cutting.ends_in_its_bands(stairs, [], bands, row, top)
+    cutting.one_more_log(stairs, [], bands.list, bands.step_cm, rows, row, top)
   }
 }
 
@@ -465,11 +466,11 @@ pub proof fn walks_a_log(tables: Tables, stairs: Staircase, rows: [Size], point:
 pub proof fn finished_walk_is_best(tables: Tables, stairs: Staircase, rows: [Size], point: Int) {
   require stairs.top() <= tables.max_length, is_roomy(tables, stairs)
   require is_walked(tables, stairs, rows, point), tag_at(tables, stairs, point) == 0
-  claim cutting.are_best(rows, stairs, tables.bands.list, tables.bands.step_cm)
+  claim cutting.are_best(rows, stairs, [], tables.bands.list, tables.bands.step_cm)
 
   cell = point / tables.divider.stride
   keys_are_sound(tables, stairs, cell)
   cells_bound_the_grid(tables, stairs, top_point(tables, stairs))
-  cutting.nothing_past_the_bands(stairs, tables.bands, top_point(tables, stairs), stairs.top())
-  cutting.reaching_the_bound_is_best(stairs, tables.bands.list, tables.bands.step_cm, rows)
+  cutting.nothing_past_the_bands(stairs, [], tables.bands, top_point(tables, stairs), stairs.top())
+  cutting.reaching_the_bound_is_best(stairs, [], tables.bands.list, tables.bands.step_cm, rows)
 }

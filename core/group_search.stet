@@ -92,7 +92,7 @@ internal fn GroupSearch.choose(
     if has_bit(result, lane) {
       rows.is_empty()
     } else {
-      are_best(rows, section.at(slot), bands.list, bands.step_cm)
+      are_best(rows, section.at(slot), [], bands.list, bands.step_cm)
     }
   }
 

@@ -24,14 +24,34 @@ pub fn steps_taken(price: Price, step_cm: Int) -> Int { (price.length_cm + step_
 
 pub fn accepts(price: Price, top_mm: u16) -> Bool { price.min_top_mm <= top_mm <= price.max_top_mm }
 
+// The worst of the steps from..to. A stem without marks needs no grades.
+pub fn grade_of(grades: [u8], from: Int, to: Int) -> u8 {
+  if grades.is_empty() { 0 } else { grades[from..to].max() else panic("a log has a step") }
+}
+
+// Whether a row takes the log that ends at a point.
+pub fn can_end(price: Price, profile: [u16], grades: [u8], step_cm: Int, end: Int) -> Bool {
+  start = end - steps_taken(price, step_cm)
+  start >= 0
+    and end < profile.size
+    and accepts(price, profile[end])
+    and grade_of(grades, start, end) <= price.max_grade
+}
+
 // Tries every way to cut the profile from `start` up, so it's only for very short stems.
-pub fn best_of_all_ways(profile: [u16], list: [Price], step_cm: Int, start: Int = 0) -> Int {
+pub fn best_of_all_ways(
+  profile: [u16],
+  list: [Price],
+  step_cm: Int,
+  grades: [u8],
+  start: Int = 0,
+) -> Int {
   if start >= profile.size { return 0 }
-  var best = best_of_all_ways(profile, list, step_cm, start + 1)
+  var best = best_of_all_ways(profile, list, step_cm, grades, start + 1)
   for price in list {
     end = start + steps_taken(price, step_cm)
-    if end < profile.size and accepts(price, profile[end]) {
-      best = max(best, price.value + best_of_all_ways(profile, list, step_cm, end))
+    if can_end(price, profile, grades, step_cm, end) {
+      best = max(best, price.value + best_of_all_ways(profile, list, step_cm, grades, end))
     }
   }
 
@@ -39,13 +59,13 @@ pub fn best_of_all_ways(profile: [u16], list: [Price], step_cm: Int, start: Int 
 }
 
 // The same, but remembers the answer for each start.
-pub fn best_value(profile: [u16], list: [Price], step_cm: Int) -> Int {
+pub fn best_value(profile: [u16], list: [Price], step_cm: Int, grades: [u8] = []) -> Int {
   var from = List.filled(profile.size + 1, 0)
   for start in reverse 0..profile.size {
     from[start] = from[start + 1]
     for price in list {
       end = start + steps_taken(price, step_cm)
-      if end < profile.size and accepts(price, profile[end]) {
+      if can_end(price, profile, grades, step_cm, end) {
         from[start] = max(from[start], price.value + from[end])
       }
     }
@@ -56,19 +76,25 @@ pub fn best_value(profile: [u16], list: [Price], step_cm: Int) -> Int {
 
 // Returns the one plan that the package has to give, of all those that are worth the most. From the
 // top down, each log is of the earliest row that can end a best plan. A log doesn't count where one
-// that's no longer pays as much.
-pub fn best_plan(profile: [u16], list: [Price], step_cm: Int) -> Plan {
+// that's no longer pays as much, and on a stem with any bad wood, has a row for the same grade.
+pub fn best_plan(profile: [u16], list: [Price], step_cm: Int, grades: [u8] = []) -> Plan {
   steps = list.map(price => steps_taken(price, step_cm))
-  by_length =
-    List.filled_by(list.size, row => row).sorted_by(row => { (steps[row], -Int(list[row].value)) })
+  is_sound = grades.all(grade => grade == 0)
+  kinds = list.map(price => if is_sound { 0 } else { Int(price.max_grade) })
+  by_length = List
+    .filled_by(list.size, row => row)
+    .sorted_by(row => (kinds[row], steps[row], -Int(list[row].value)))
 
   var best = List.filled(profile.size, 0), top_rows = List.filled(profile.size, 0)
   for end in 1..profile.size {
     (best[end], top_rows[end]) = (best[end - 1], top_rows[end - 1])
-    var most_paid = 0
+    var most_paid = 0, kind = 0
     for row in by_length {
-      if not accepts(list[row], profile[end]) or list[row].value <= most_paid { continue }
-      if steps[row] > end { break }
+      if kinds[row] != kind { (most_paid, kind) = (0, kinds[row]) }
+      if list[row].value <= most_paid or not can_end(list[row], profile, grades, step_cm, end) {
+        continue
+      }
+
       most_paid = list[row].value
       value = best[end - steps[row]] + most_paid
       if value > best[end] or (value == best[end] and row < top_rows[end]) {
@@ -81,16 +107,23 @@ pub fn best_plan(profile: [u16], list: [Price], step_cm: Int) -> Plan {
   while best[point] > 0 {
     row = top_rows[point]
     rows.push(row)
-    while not accepts(list[row], profile[point]) { point -= 1 }
+    while not can_end(list[row], profile, grades, step_cm, point) { point -= 1 }
     point -= steps[row]
   }
 
   var cuts = List<Cut>(), top = 0
   for row in reverse rows {
     top += steps[row]
-    while not accepts(list[row], profile[top]) { top += 1 }
-    start_cm = (top - steps[row]) * step_cm
-    cuts.push(Cut { row, start_cm, end_cm: top * step_cm, top_mm: profile[top] })
+    while not can_end(list[row], profile, grades, step_cm, top) { top += 1 }
+    start = top - steps[row]
+    grade = grade_of(grades, start, top)
+    cuts.push(Cut {
+      row,
+      start_cm: start * step_cm,
+      end_cm: top * step_cm,
+      top_mm: profile[top],
+      grade,
+    })
   }
 
   Plan { cuts, value: best[profile.size - 1] }
@@ -130,6 +163,7 @@ pub fn any_prices(max_length_cm: Int, max_value: Int) -> List<Price> {
       length_cm: u16(min_length_cm + Sim.below(max_length_cm / 2)),
       min_top_mm: u16(min_top),
       max_top_mm: u16(max_top),
+      max_grade: any_grade(),
       value: u32(Sim.below(max_value + 1)),
     })
   }
@@ -170,6 +204,7 @@ pub fn any_classes(unit_cm: Int) -> List<Price> {
 test "the plain versions agree" (_round: u8) {
   profile = thinnest_so_far(any_readings(10))
   list = any_prices(16, 9)
-  expect best_value(profile, list, 3) == best_of_all_ways(profile, list, 3)
-  expect best_plan(profile, list, 3).value == best_value(profile, list, 3)
+  grades = step_grades(each([], any_marks(3 * profile.size)), profile.size, 3)
+  expect best_value(profile, list, 3, grades) == best_of_all_ways(profile, list, 3, grades)
+  expect best_plan(profile, list, 3, grades).value == best_value(profile, list, 3, grades)
 }

@@ -106,10 +106,11 @@ internal fn Chooser.choose_next(edit self, planner: Planner, section: Section) {
   } else {
     @to = @from + 1
     var search = @by_stem.take() else Search.new(planner.bands, planner.max_length)
-    search.choose(section.staircase(@queue[@from]), edit @rows)
+    search.choose(section.staircase(@queue[@from]), [], edit @rows)
     @by_stem = search
     proof cutting.fitting_rows_are_listed(
       section.at(@queue[@from]),
+      [],
       planner.bands.list,
       planner.bands.step_cm,
       @rows,

@@ -23,11 +23,13 @@ pub inline fn point_cm(point: Int, step_cm: StepCm) -> Int {
 }
 
 // One row of a price list: what's paid for a log of this length, if the diameter at its top is
-// within these limits. The value is in any whole unit, such as cents.
+// within these limits and none of its wood is worse than max_grade. The value is in any whole unit,
+// such as cents.
 pub data Price {
   length_cm: u16 where it > 0,
   min_top_mm: u16,
   max_top_mm: u16 = 65_535,
+  max_grade: u8 = 0,
   value: u32,
 } where min_top_mm <= max_top_mm
 
@@ -53,12 +55,14 @@ pub fn Price.steps(self, step_cm: StepCm) -> u16 {
 // A row of the price list, on the grid.
 pub data Offer { row: Size, steps: Steps, value: u32 }
 
-// A row's length on the grid, and the thickest and thinnest of the bands that it applies to.
-pub data Span { steps: Steps, first_band: u16, last_band: u16 }
+// A row with its length on the grid, and the thickest and thinnest of the bands that it applies to.
+pub data Span { steps: Steps, first_band: u16, last_band: u16, max_grade: u8, value: u32 }
 
-// Whether a span has a row's length, and its bands have exactly the diameters that the row accepts.
+// Whether a span is of a row, and its bands have exactly the diameters that the row accepts.
 pub spec fn is_span_of(span: Span, price: Price, step_cm: StepCm, min_tops_mm: [u16]) -> Bool {
   span.steps == price.span(step_cm)
+    and span.max_grade == price.max_grade
+    and span.value == price.value
     and span.first_band <= span.last_band < min_tops_mm.size
     and min_tops_mm[span.last_band] == price.min_top_mm
     and price.max_top_mm + 1
@@ -66,6 +70,11 @@ pub spec fn is_span_of(span: Span, price: Price, step_cm: StepCm, min_tops_mm: [
 }
 
 pub spec fn Span.covers(self, band: Int) -> Bool { @first_band <= band <= @last_band }
+
+// Whether a row pays as much as another for no more wood, which may be as bad.
+pub inline fn Span.matches(self, other: Span) -> Bool {
+  @steps <= other.steps and @value >= other.value and @max_grade >= other.max_grade
+}
 
 // Whether an offer is a row of the list that pays something.
 pub spec fn is_offer(offer: Offer, list: [Price], spans: [Span]) -> Bool {
@@ -75,8 +84,9 @@ pub spec fn is_offer(offer: Offer, list: [Price], spans: [Span]) -> Bool {
     and offer.value > 0
 }
 
-// Whether these are a band's offers. Each is longer and pays more than the one before, since a
-// longer log that pays no more would only waste wood. No row that's left out does better.
+// Whether these are a band's offers for sound wood. Each is longer and pays more than the one
+// before, since a longer log that pays no more would only waste wood. No row that's left out does
+// better.
 pub spec fn are_offers(offers: [Offer], band: Int, list: [Price], spans: [Span]) -> Bool {
   (every offer in offers {
     is_offer(offer, list, spans) and spans[offer.row].covers(band)
@@ -243,6 +253,8 @@ inline fn span_in(limits: Ranks, price: Price, step_cm: StepCm) -> Span {
       0
     },
     last_band: u16(count - 1 - limits.rank(price.min_top_mm)),
+    max_grade: price.max_grade,
+    value: price.value,
   }
 }
 

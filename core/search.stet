@@ -13,9 +13,10 @@
 // Each sum is a key, which is a value shifted left with the offer's row in its low bits. So the
 // same max that finds the best value also records which log to cut.
 
-part proofs/search
+part graded_search, proofs/search
 
 import ./cutting { are_best, band_end, best_for, room_under, unit_for, unit_is_a_shift, worth }
+import ./grades { Flaw, Floors }
 import ./lane { Lane }
 import ./limits { too_large }
 import ./prices { Bands, Offer, Price, StepCm }
@@ -67,15 +68,15 @@ pub fn Search.new(take bands: Bands, max_length: Size) -> Search {
 }
 
 // Replaces `rows` with the price list's row for each of a stem's best logs, from the top down.
-internal fn Search.choose(edit self, stairs: Staircase, edit rows: List<Size>) {
-  proved require stairs.top() <= @max_length()
-  claim are_best(rows, stairs, @list(), @step_cm())
+internal fn Search.choose(edit self, stairs: Staircase, flaws: [Flaw], edit rows: List<Size>) {
+  proved require stairs.top() <= @max_length() and grades.are_sorted(flaws)
+  claim are_best(rows, stairs, flaws, @list(), @step_cm())
   claim @is_for((old self).list(), (old self).step_cm(), (old self).max_length())
 
   match edit self {
-    :narrow(search) => search.choose(stairs, edit rows)
-    :wide(search) => search.choose(stairs, edit rows)
-    :widest(search) => search.choose(stairs, edit rows)
+    :narrow(search) => search.choose(stairs, flaws, edit rows)
+    :wide(search) => search.choose(stairs, flaws, edit rows)
+    :widest(search) => search.choose(stairs, flaws, edit rows)
   }
 }
 
@@ -91,6 +92,9 @@ type SearchWith<K: Lane> {
   tag_mask: K,
   shortest_log: u16,
   longest_log: u16,
+
+  // Each band's offers for a stem with flaws. It's empty until the first of those.
+  graded: List<List<GradedOffer<K>>> = [],
 
   // The rest is scratch space. `keys` is by point, and `band_ends` has the first point past each
   // band. `best` has the keys without their tags, after longest_log items that stand for points
@@ -109,6 +113,7 @@ type SearchWith<K: Lane> {
   claim @tag_mask.wide() == unit_for(@bands) - 1
   claim has_room<K>(@bands, @max_length, @value_limit)
   claim every i, offer in @bands.offers { is_keyed(@offers[i], offer, @bands, @longest_log) }
+  claim @graded.is_empty() or are_graded(@graded, @bands)
   claim starts_empty(@keys, @best, @shortest_log, @longest_log)
 
 fn SearchWith.new(
@@ -143,19 +148,31 @@ fn SearchWith.new(
   }
 }
 
-simd fn SearchWith.choose(edit self, stairs: Staircase, edit rows: List<Size>) {
+inline fn SearchWith.choose(edit self, stairs: Staircase, flaws: [Flaw], edit rows: List<Size>) {
+  proved require stairs.top() <= @max_length and grades.are_sorted(flaws)
+  claim are_best(rows, stairs, flaws, @bands.list, @bands.step_cm)
+  claim identical(@bands, old @bands) and @max_length == old @max_length
+
+  if flaws.is_empty() {
+    @choose_sound(stairs, edit rows)
+  } else {
+    @choose_around(stairs, flaws, edit rows)
+  }
+}
+
+simd fn SearchWith.choose_sound(edit self, stairs: Staircase, edit rows: List<Size>) {
   proved require stairs.top() <= @max_length
-  claim are_best(rows, stairs, @bands.list, @bands.step_cm)
+  claim are_best(rows, stairs, [], @bands.list, @bands.step_cm)
   claim identical(@bands, old @bands) and @max_length == old @max_length
 
   find_band_ends(stairs, @bands, edit @band_ends)
 
   // No log can end below this point, so those items are 0 for every stem.
   var point = Int(@shortest_log), key = K.from_wide(0)
-  proof starts_right(stairs, @bands, @keys, @best, @shortest_log, @longest_log)
+  proof starts_right(stairs, [], @bands, @keys, @best, @shortest_log, @longest_log)
   for band, end in @band_ends {
     invariant point >= max(band_end(stairs, @bands, band - 1), @shortest_log)
-    invariant is_climbed(stairs, @bands, @keys, @best, @longest_log, point)
+    invariant is_climbed(stairs, [], @bands, @keys, @best, @longest_log, point)
 
     if point >= end { continue }
     proof prices.offers_are_right(@bands, band)
@@ -165,14 +182,14 @@ simd fn SearchWith.choose(edit self, stairs: Staircase, edit rows: List<Size>) {
     advance = min(@bands.offers_in(band).first()?.steps else block_size, block_size)
     while point < end {
       // Each point so far has the key of the best logs below it.
-      invariant is_climbed(stairs, @bands, @keys, @best, @longest_log, point)
+      invariant is_climbed(stairs, [], @bands, @keys, @best, @longest_log, point)
       decreases end - point
 
       spec count = min(advance, end - point)
       spec keys_before = @keys
       spec best_before = @best
       block = best_of_block(@best[point..point + @longest_log + block_size], offers, key)
-      prove every k in 0..count { is_key(block[k].wide(), stairs, @bands, point + k) } by {
+      prove every k in 0..count { is_key(block[k].wide(), stairs, [], @bands, point + k) } by {
         lane_has_key(
           stairs, @bands, band, @keys, @best, @longest_log, offers, key, point, k, @max_length,
           @value_limit,
@@ -186,8 +203,18 @@ simd fn SearchWith.choose(edit self, stairs: Staircase, edit rows: List<Size>) {
         edit @best[point + @longest_log..][..block_size],
       )
       proof climbs_a_block(
-        stairs, @bands, keys_before, best_before, @keys, @best, @longest_log, @tag_mask, block,
-        point, count,
+        stairs,
+        [],
+        @bands,
+        keys_before,
+        best_before,
+        @keys,
+        @best,
+        @longest_log,
+        @tag_mask,
+        block,
+        point,
+        count,
       )
       point = min(point + advance, end)
       key = @keys[point - 1]
@@ -199,26 +226,26 @@ simd fn SearchWith.choose(edit self, stairs: Staircase, edit rows: List<Size>) {
   rows.clear()
   point -= 1
   spec climbed = point + 1
-  proof cutting.nothing_past_the_bands(stairs, @bands, point, stairs.top())
+  proof cutting.nothing_past_the_bands(stairs, [], @bands, point, stairs.top())
   while key > K.from_wide(0) {
-    invariant 0 <= point < climbed and is_key(key.wide(), stairs, @bands, point)
+    invariant 0 <= point < climbed and is_key(key.wide(), stairs, [], @bands, point)
 
     // The logs so far fit above the point, and with the best below it they're the best of all.
-    invariant min(point, stairs.top()) <= room_under(stairs, @bands.list, @bands.step_cm, rows)
-    invariant worth(@bands.list, rows) + best_for(stairs, @bands, point)
-      >= best_for(stairs, @bands, stairs.top())
+    invariant min(point, stairs.top()) <= room_under(stairs, [], @bands.list, @bands.step_cm, rows)
+    invariant worth(@bands.list, rows) + best_for(stairs, [], @bands, point)
+      >= best_for(stairs, [], @bands, stairs.top())
     decreases point
 
     proof splits(key, @tag_mask, @bands)
     row = @bands.spans.size - 1 - key.bits_in(@tag_mask)
-    proof walks_a_log(stairs, @bands, key.wide(), point, rows)
+    proof walks_a_log(stairs, [], @bands, key.wide(), point, rows)
     rows.push(row)
     span = @bands.spans[row]
     point = min(point, @band_ends[span.last_band] - 1) - span.steps
     key = @keys[point]
   }
 
-  proof cutting.reaching_the_bound_is_best(stairs, @bands.list, @bands.step_cm, rows)
+  proof cutting.reaching_the_bound_is_best(stairs, [], @bands.list, @bands.step_cm, rows)
 }
 
 inline fn find_band_ends(stairs: Staircase, bands: Bands, edit ends: [Size]) {

@@ -1,12 +1,13 @@
 import sim
 import ./encode
+import ./marks { Marks }
 import ./plain
 import ./prices { Price }
 
-fn Search.rows_for(edit self, profile: [u16]) -> List<Size> {
+fn Search.rows_for(edit self, profile: [u16], flaws: [Flaw] = []) -> List<Size> {
   var words = List<u64>(), rows = List<Size>()
   encode.write(profile, edit words)
-  @choose(Staircase { butt_mm: profile[0], words }, edit rows)
+  @choose(Staircase { butt_mm: profile[0], words }, flaws, edit rows)
   rows
 }
 
@@ -50,11 +51,36 @@ test "the logs fit, and are worth what the plain search finds" (_round: u8) {
   }
 }
 
+// Stems with and without flaws share the scratch space.
+test "stems with flaws get the plain search's logs, on keys of any width" (_round: u8) {
+  list = if Sim.below(3) == 0 {
+    plain.any_classes(sim.one_of([1, 2]))
+      .map(price => Price { ..price, max_grade: u8(Sim.below(3)) })
+  } else {
+    plain.any_prices(sim.one_of([6, 40, 80]), sim.one_of([3, 1000, 4_294_967_295]))
+  }
+
+  bands = prices.bands(list, 1)
+  var search = Search.new(bands, 149), marked = Marks.new()
+  var widest = Search.widest(SearchWith<i128>.new(bands, 149, proof_only(bands.value_limit(149))))
+  for stem in 0..3 {
+    profile = plain.thinnest_so_far(plain.any_readings(150))
+    its_marks = plain.any_marks(profile.size)
+    marked.add(stem, profile.size - 1, 1, its_marks)
+    expected = plain.best_plan(profile, list, 1, plain.step_grades(its_marks, profile.size, 1))
+    rows = search.rows_for(profile, marked.on(stem))
+    expect rows.reversed() == expected.cuts.map(cut => cut.row)
+    expect widest.rows_for(profile, marked.on(stem)) == rows
+  }
+}
+
 test "values on each side of what narrow keys can hold" {
   value = u32(each(10_631_107, 10_631_108, 10_737_419, 4_294_967_295))
   var search = Search.new(prices.bands([Price { length_cm: 1, min_top_mm: 0, value }], 1), 100)
   expect (search is :narrow(_)) == (value == 10_631_107)
   expect search.rows_for(List.filled(101, 50)).size == 100
+  expect search.rows_for(List.filled(101, 50), [Flaw { stem: 0, from: 0, to: 1, grade: 1 }]).size
+    == 99
 }
 
 test "a stem and a list whose keys don't fit in 64 bits" {

@@ -43,7 +43,8 @@ spec fn are_all_best(
   list: [Price],
   step_cm: StepCm,
 ) -> Bool {
-  plans.size == stems.size and every i, rows in plans { are_best(rows, stems[i], list, step_cm) }
+  plans.size == stems.size
+    and every i, rows in plans { are_best(rows, stems[i], [], list, step_cm) }
 }
 
 // The number of logs for each row of the price list.
@@ -159,7 +160,7 @@ fn count_section(
   proved require every stairs in section.stems { stairs.top() <= planner.max_length }
   claim chooser.is_for(planner) and chooser.found.size == section.starts.size
   claim every slot, rows in chooser.found {
-    are_best(rows, section.at(slot), bands.list, bands.step_cm)
+    are_best(rows, section.at(slot), [], bands.list, bands.step_cm)
   }
 
   claim every row in 0..bands.list.size {

@@ -589,7 +589,7 @@ spec fn have_best_logs(
   lanes <= min(stems.size, group_size) and are_tags(picks, list.size) and every k in 0..lanes {
     has_bit(too_thick, k)
       or not cells.is_roomy(tables, stems[k])
-      or are_best(rows_in(picks, k, list.size), stems[k], list, step_cm)
+      or are_best(rows_in(picks, k, list.size), stems[k], [], list, step_cm)
   }
 }
 
@@ -748,7 +748,7 @@ proof fn walk_is_over(
   prove every k in 0..lanes {
     has_bit(too_thick, k)
       or not cells.is_roomy(tables, stems[k])
-      or are_best(rows_in(picks, k, bands.list.size), stems[k], bands.list, bands.step_cm)
+      or are_best(rows_in(picks, k, bands.list.size), stems[k], [], bands.list, bands.step_cm)
   } by {
     cells.finished_walk_is_best(tables, stems[k], rows_in(picks, k, bands.list.size), points[k])
   }

@@ -40,7 +40,7 @@ spec fn are_settled_except(
     and every slot in wanted {
       slot < found.size
         and (is_waiting(waiting, slot)
-          or are_best(found[slot], section.at(slot), bands.list, bands.step_cm))
+          or are_best(found[slot], section.at(slot), [], bands.list, bands.step_cm))
     }
 }
 
@@ -146,7 +146,7 @@ proof fn settles_a_group(
     if has_bit(unsettled, lane) {
       rows.is_empty()
     } else {
-      are_best(rows, section.at(slot), bands.list, bands.step_cm)
+      are_best(rows, section.at(slot), [], bands.list, bands.step_cm)
     }
   }
 
@@ -157,7 +157,7 @@ proof fn settles_a_group(
   picks_go_to_their_slots(found, slots, picks, bands.list.size, lanes)
 
   prove every slot in wanted {
-    is_waiting(left, slot) or are_best(after[slot], section.at(slot), bands.list, bands.step_cm)
+    is_waiting(left, slot) or are_best(after[slot], section.at(slot), [], bands.list, bands.step_cm)
   } by {
     if waiting.find_where(each => each == slot) is some(at) {
       if at < lanes and again.find(slots[at]) is some(position) {

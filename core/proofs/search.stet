@@ -32,27 +32,29 @@ spec fn starts_empty<K: Lane>(keys: [K], best: [K], shortest_log: Int, longest_l
 }
 
 // Whether a key is 0, or names a row that can be the top log of a plan that's worth what it says.
-spec fn is_sound(key: Int, stairs: Staircase, bands: Bands, point: Int) -> Bool {
+spec fn is_sound(key: Int, stairs: Staircase, flaws: [Flaw], bands: Bands, point: Int) -> Bool {
   opaque
 
   if key <= 0 { return key == 0 }
   price = bands.list.get(bands.spans.size - 1 - key % unit_for(bands)) else return false
-  end = cutting.highest_end(stairs, price, point)
-  cutting.can_end_at(stairs, price, bands.step_cm, end)
-    and key / unit_for(bands) <= cutting.with_log(stairs, bands.list, bands.step_cm, price, end)
+  end = cutting.highest_end(stairs, flaws, price, bands.step_cm, point)
+  cutting.can_end_at(stairs, flaws, price, bands.step_cm, end)
+    and key / unit_for(bands)
+      <= cutting.with_log(stairs, flaws, bands.list, bands.step_cm, price, end)
 }
 
-spec fn is_key(key: Int, stairs: Staircase, bands: Bands, point: Int) -> Bool {
+spec fn is_key(key: Int, stairs: Staircase, flaws: [Flaw], bands: Bands, point: Int) -> Bool {
   opaque
 
   key >= 0
-    and is_sound(key, stairs, bands, point)
-    and key / unit_for(bands) == best_for(stairs, bands, point)
+    and is_sound(key, stairs, flaws, bands, point)
+    and key / unit_for(bands) == best_for(stairs, flaws, bands, point)
 }
 
 // Whether the scratch space is right for all the points below this one.
 spec fn is_climbed<K: Lane>(
   stairs: Staircase,
+  flaws: [Flaw],
   bands: Bands,
   keys: [K],
   best: [K],
@@ -62,15 +64,15 @@ spec fn is_climbed<K: Lane>(
   longest_log >= 0
     and best.size == longest_log + keys.size
     and every below in 0..min(point, keys.size) {
-      is_key(keys[below].wide(), stairs, bands, below)
-        and best[longest_log + below].wide() == scaled_best(stairs, bands, below)
+      is_key(keys[below].wide(), stairs, flaws, bands, below)
+        and best[longest_log + below].wide() == scaled_best(stairs, flaws, bands, below)
     }
 }
 
-spec fn scaled_best(stairs: Staircase, bands: Bands, point: Int) -> Int {
+spec fn scaled_best(stairs: Staircase, flaws: [Flaw], bands: Bands, point: Int) -> Int {
   opaque
 
-  best_for(stairs, bands, point) * unit_for(bands)
+  best_for(stairs, flaws, bands, point) * unit_for(bands)
 }
 
 spec fn best_of_lane<K: Lane>(
@@ -104,6 +106,7 @@ proof fn splits_at<K: Lane>(key: K, tag_mask: K, tag_bits: Int) {
 
 proof fn starts_right<K: Lane>(
   stairs: Staircase,
+  flaws: [Flaw],
   bands: Bands,
   keys: [K],
   best: [K],
@@ -112,35 +115,45 @@ proof fn starts_right<K: Lane>(
 ) {
   require starts_empty(keys, best, shortest_log, longest_log), shortest_log > 0
   require every steps in bands.lengths { shortest_log <= steps }
-  claim is_climbed(stairs, bands, keys, best, longest_log, shortest_log)
-  claim is_key(0, stairs, bands, shortest_log - 1)
+  claim is_climbed(stairs, flaws, bands, keys, best, longest_log, shortest_log)
+  claim is_key(0, stairs, flaws, bands, shortest_log - 1)
 
   prove every point in 0..shortest_log {
-    is_key(0, stairs, bands, point) and scaled_best(stairs, bands, point) == 0
+    is_key(0, stairs, flaws, bands, point) and scaled_best(stairs, flaws, bands, point) == 0
   } by {
-    cutting.nothing_below_the_shortest(stairs, bands, point)
+    cutting.nothing_below_the_shortest(stairs, flaws, bands, point)
   }
 }
 
-proof fn stays_sound(key: Int, stairs: Staircase, bands: Bands, lower: Int, upper: Int) {
-  require is_sound(key, stairs, bands, lower), lower <= upper
-  claim is_sound(key, stairs, bands, upper)
-  claim key >= 0 and key / unit_for(bands) <= best_for(stairs, bands, upper)
+proof fn stays_sound(
+  key: Int,
+  stairs: Staircase,
+  flaws: [Flaw],
+  bands: Bands,
+  lower: Int,
+  upper: Int,
+) {
+  require is_sound(key, stairs, flaws, bands, lower), lower <= upper
+  claim is_sound(key, stairs, flaws, bands, upper)
+  claim key >= 0 and key / unit_for(bands) <= best_for(stairs, flaws, bands, upper)
 
   if key > 0 {
     (list, step_cm, row) = (bands.list, bands.step_cm, bands.spans.size - 1 - key % unit_for(bands))
-    (low, high) =
-      (cutting.highest_end(stairs, list[row], lower), cutting.highest_end(stairs, list[row], upper))
-    cutting.ends_are_a_run(stairs, list[row], step_cm, low)
+    (low, high) = (
+      cutting.highest_end(stairs, flaws, list[row], step_cm, lower),
+      cutting.highest_end(stairs, flaws, list[row], step_cm, upper),
+    )
+    cutting.ends_are_a_run(stairs, flaws, list[row], step_cm, low)
     cutting.more_wood_is_no_worse(
       stairs,
+      flaws,
       list,
       step_cm,
       low - list[row].span(step_cm),
       high - list[row].span(step_cm),
     )
-    cutting.no_log_beats_it(stairs, list, step_cm, row, high)
-    cutting.more_wood_is_no_worse(stairs, list, step_cm, high, upper)
+    cutting.no_log_beats_it(stairs, flaws, list, step_cm, row, high)
+    cutting.more_wood_is_no_worse(stairs, flaws, list, step_cm, high, upper)
   }
 }
 
@@ -150,23 +163,30 @@ spec fn is_in_band(stairs: Staircase, bands: Bands, band: Int, point: Int) -> Bo
     and band_end(stairs, bands, band - 1) <= point < band_end(stairs, bands, band)
 }
 
-spec fn offer_key(stairs: Staircase, bands: Bands, offer: Offer, point: Int) -> Int {
-  scaled_best(stairs, bands, point - offer.steps) + key_of(offer, bands)
+spec fn offer_key(stairs: Staircase, flaws: [Flaw], bands: Bands, offer: Offer, point: Int) -> Int {
+  scaled_best(stairs, flaws, bands, point - offer.steps) + key_of(offer, bands)
 }
 
-proof fn offer_is_sound(stairs: Staircase, bands: Bands, band: Int, offer: Offer, point: Int) {
-  spec key = offer_key(stairs, bands, offer, point)
+proof fn offer_is_sound(
+  stairs: Staircase,
+  flaws: [Flaw],
+  bands: Bands,
+  band: Int,
+  offer: Offer,
+  point: Int,
+) {
+  spec key = offer_key(stairs, flaws, bands, offer, point)
 
   require is_in_band(stairs, bands, band, point), offer.steps <= point
   require prices.is_offer(offer, bands.list, bands.spans), bands.spans[offer.row].covers(band)
 
-  claim is_sound(key, stairs, bands, point)
-  claim key / unit_for(bands) == offer.value + best_for(stairs, bands, point - offer.steps)
+  claim is_sound(key, stairs, flaws, bands, point)
+  claim key / unit_for(bands) == offer.value + best_for(stairs, flaws, bands, point - offer.steps)
 
   span = bands.spans[offer.row]
-  value = offer.value + best_for(stairs, bands, point - offer.steps)
+  value = offer.value + best_for(stairs, flaws, bands, point - offer.steps)
   prove key == value * unit_for(bands) + bands.spans.size - 1 - offer.row
-  cutting.ends_in_its_bands(stairs, bands, offer.row, point)
+  cutting.ends_in_its_bands(stairs, flaws, bands, offer.row, point)
   cutting.band_ends_rise(stairs, bands, span.first_band - 1, band - 1)
   cutting.band_ends_rise(stairs, bands, band, span.last_band)
 }
@@ -202,7 +222,7 @@ spec fn is_sum<K: Lane>(
 ) -> Bool {
   start = window.get(keyed.start_offset + k) else return false
   sum = start.wrapping_sum(keyed.key).wide()
-  if offer.steps > point { sum < 0 } else { sum == offer_key(stairs, bands, offer, point) }
+  if offer.steps > point { sum < 0 } else { sum == offer_key(stairs, [], bands, offer, point) }
 }
 
 proof fn lane_takes_the_best<K: Lane>(
@@ -220,11 +240,13 @@ proof fn lane_takes_the_best<K: Lane>(
 
   require is_in_band(stairs, bands, band, point),
     adds_up(window, offers, k, stairs, bands, band, point)
-  require is_sound(below.wide(), stairs, bands, point), 0 <= below.wide(), 0 <= count <= offers.size
+  require is_sound(below.wide(), stairs, [], bands, point),
+    0 <= below.wide(),
+    0 <= count <= offers.size
 
-  claim is_sound(key, stairs, bands, point) and key >= below.wide()
+  claim is_sound(key, stairs, [], bands, point) and key >= below.wide()
   claim every offer in bands.on_offer(band)[..count] {
-    offer.steps > point or key >= offer_key(stairs, bands, offer, point)
+    offer.steps > point or key >= offer_key(stairs, [], bands, offer, point)
   }
 
   decreases count
@@ -233,7 +255,7 @@ proof fn lane_takes_the_best<K: Lane>(
     lane_takes_the_best(window, offers, below, k, stairs, bands, band, point, count - 1)
     prices.offers_are_right(bands, band)
     offer = bands.on_offer(band)[count - 1]
-    if offer.steps <= point { offer_is_sound(stairs, bands, band, offer, point) }
+    if offer.steps <= point { offer_is_sound(stairs, [], bands, band, offer, point) }
   }
 }
 
@@ -250,21 +272,23 @@ proof fn bounds_the_run(
   require is_in_band(stairs, bands, band, from),
     is_in_band(stairs, bands, band, to),
     from - 1 <= point <= to
-  require best_for(stairs, bands, from - 1) <= bound
+  require best_for(stairs, [], bands, from - 1) <= bound
   require every offer in bands.on_offer(band) {
-    offer.steps > to or offer.value + best_for(stairs, bands, to - offer.steps) <= bound
+    offer.steps > to or offer.value + best_for(stairs, [], bands, to - offer.steps) <= bound
   }
 
-  claim best_for(stairs, bands, point) <= bound
+  claim best_for(stairs, [], bands, point) <= bound
   decreases point - from + 1
 
   if point >= from {
     bounds_the_run(stairs, bands, band, from, point - 1, to, bound)
     prove every offer in bands.on_offer(band) {
-      best_for(stairs, bands, point - offer.steps) <= best_for(stairs, bands, to - offer.steps)
+      best_for(stairs, [], bands, point - offer.steps)
+        <= best_for(stairs, [], bands, to - offer.steps)
     } by {
       cutting.more_wood_is_no_worse(
         stairs,
+        [],
         bands.list,
         bands.step_cm,
         point - offer.steps,
@@ -293,7 +317,7 @@ proof fn sum_is_exact<K: Lane>(
   require has_room<K>(bands, max_length, value_limit),
     stairs.top() <= max_length,
     keys.size == max_length + block_size
-  require is_climbed(stairs, bands, keys, best, longest_log, point),
+  require is_climbed(stairs, [], bands, keys, best, longest_log, point),
     every at in 0..longest_log { best[at] == K.lowest() }
   require 0 <= k < block_size,
     point >= 0,
@@ -314,10 +338,10 @@ proof fn sum_is_exact<K: Lane>(
   prices.offers_are_right(bands, band)
   offer = bands.on_offer(band)[i]
   if offer.steps <= point + k {
-    key = offer_key(stairs, bands, offer, point + k)
-    offer_is_sound(stairs, bands, band, offer, point + k)
-    stays_sound(key, stairs, bands, point + k, point + k)
-    cutting.is_within_the_limit(stairs, bands, value_limit, max_length, point + k)
+    key = offer_key(stairs, [], bands, offer, point + k)
+    offer_is_sound(stairs, [], bands, band, offer, point + k)
+    stays_sound(key, stairs, [], bands, point + k, point + k)
+    cutting.is_within_the_limit(stairs, [], bands, value_limit, max_length, point + k)
     key_fits(key, value_limit, unit_for(bands))
   }
 }
@@ -342,17 +366,18 @@ proof fn lane_has_key<K: Lane>(
   require has_room<K>(bands, max_length, value_limit),
     stairs.top() <= max_length,
     keys.size == max_length + block_size
-  require is_climbed(stairs, bands, keys, best, longest_log, point),
+  require is_climbed(stairs, [], bands, keys, best, longest_log, point),
     every at in 0..longest_log { best[at] == K.lowest() }
   require 0 <= k < block_size,
     is_in_band(stairs, bands, band, point),
     is_in_band(stairs, bands, band, point + k)
-  require is_key(below.wide(), stairs, bands, point - 1), offers.size == bands.on_offer(band).size
+  require is_key(below.wide(), stairs, [], bands, point - 1),
+    offers.size == bands.on_offer(band).size
   require every i, offer in bands.on_offer(band) {
     is_keyed(offers[i], offer, bands, longest_log) and k < offer.steps
   }
 
-  claim is_key(key, stairs, bands, point + k)
+  claim is_key(key, stairs, [], bands, point + k)
 
   prove every i, offer in bands.on_offer(band) {
     is_sum(window, offers[i], k, stairs, bands, offer, point + k)
@@ -373,7 +398,7 @@ proof fn lane_has_key<K: Lane>(
     )
   }
 
-  stays_sound(below.wide(), stairs, bands, point - 1, point + k)
+  stays_sound(below.wide(), stairs, [], bands, point - 1, point + k)
   lane_takes_the_best(window, offers, below, k, stairs, bands, band, point + k, offers.size)
   highest_is_the_key(stairs, bands, band, below.wide(), key, point, point + k)
 }
@@ -388,21 +413,24 @@ proof fn highest_is_the_key(
   to: Int,
 ) {
   require is_in_band(stairs, bands, band, from), is_in_band(stairs, bands, band, to), from <= to
-  require is_key(below, stairs, bands, from - 1), is_sound(key, stairs, bands, to), key >= below
+  require is_key(below, stairs, [], bands, from - 1),
+    is_sound(key, stairs, [], bands, to),
+    key >= below
   require every offer in bands.on_offer(band) {
-    offer.steps > to or key >= offer_key(stairs, bands, offer, to)
+    offer.steps > to or key >= offer_key(stairs, [], bands, offer, to)
   }
 
-  claim is_key(key, stairs, bands, to)
+  claim is_key(key, stairs, [], bands, to)
 
   unit = unit_for(bands)
 
   bounds_the_run(stairs, bands, band, from, to, to, key / unit)
-  stays_sound(key, stairs, bands, to, to)
+  stays_sound(key, stairs, [], bands, to, to)
 }
 
 proof fn climbs_a_block<K: Lane>(
   stairs: Staircase,
+  flaws: [Flaw],
   bands: Bands,
   keys: [K],
   best: [K],
@@ -414,41 +442,48 @@ proof fn climbs_a_block<K: Lane>(
   point: Int,
   count: Int,
 ) {
-  require is_climbed(stairs, bands, keys, best, longest_log, point),
+  require is_climbed(stairs, flaws, bands, keys, best, longest_log, point),
     tag_mask.wide() == unit_for(bands) - 1
   require 0 <= count <= block_size, 0 <= point <= keys.size - block_size
   require new_keys.size == keys.size, new_best.size == best.size
   require new_keys[..point] == keys[..point],
     new_best[..longest_log + point] == best[..longest_log + point]
   require every k in 0..count {
-    is_key(block[k].wide(), stairs, bands, point + k)
+    is_key(block[k].wide(), stairs, flaws, bands, point + k)
       and new_keys[point + k] == block[k]
       and new_best[longest_log + point + k] == block[k].without(tag_mask)
   }
 
-  claim is_climbed(stairs, bands, new_keys, new_best, longest_log, point + count)
+  claim is_climbed(stairs, flaws, bands, new_keys, new_best, longest_log, point + count)
 
   prove every at in point..point + count {
-    is_key(new_keys[at].wide(), stairs, bands, at)
-      and new_best[longest_log + at].wide() == scaled_best(stairs, bands, at)
+    is_key(new_keys[at].wide(), stairs, flaws, bands, at)
+      and new_best[longest_log + at].wide() == scaled_best(stairs, flaws, bands, at)
   } by {
     splits(new_keys[at], tag_mask, bands)
   }
 }
 
-proof fn walks_a_log(stairs: Staircase, bands: Bands, key: Int, point: Int, rows: [Size]) {
+proof fn walks_a_log(
+  stairs: Staircase,
+  flaws: [Flaw],
+  bands: Bands,
+  key: Int,
+  point: Int,
+  rows: [Size],
+) {
   spec row = bands.spans.size - 1 - key % unit_for(bands)
-  spec start =
-    min(point, band_end(stairs, bands, bands.spans[row].last_band) - 1) - bands.spans[row].steps
+  spec start = cutting.highest_end(stairs, flaws, bands.list[row], bands.step_cm, point)
+    - bands.spans[row].steps
 
-  require key > 0, is_key(key, stairs, bands, point)
-  require min(point, stairs.top()) <= room_under(stairs, bands.list, bands.step_cm, rows)
+  require key > 0, is_key(key, stairs, flaws, bands, point)
+  require min(point, stairs.top()) <= room_under(stairs, flaws, bands.list, bands.step_cm, rows)
 
   claim 0 <= row < bands.spans.size and 0 <= start < point
-  claim start <= room_under(stairs, bands.list, bands.step_cm, rows + [row])
-  claim worth(bands.list, rows + [row]) + best_for(stairs, bands, start)
-    >= worth(bands.list, rows) + best_for(stairs, bands, point)
+  claim start <= room_under(stairs, flaws, bands.list, bands.step_cm, rows + [row])
+  claim worth(bands.list, rows + [row]) + best_for(stairs, flaws, bands, start)
+    >= worth(bands.list, rows) + best_for(stairs, flaws, bands, point)
 
-  unfold is_key(key, stairs, bands, point)
-  cutting.ends_in_its_bands(stairs, bands, row, point)
+  unfold is_key(key, stairs, flaws, bands, point)
+  cutting.ends_in_its_bands(stairs, flaws, bands, row, point)
 }

@@ -151,7 +151,7 @@ proof fn places_have_the_same_logs(
   spec plans = by_place(found, section)
 
   require found.size == section.starts.size,
-    every slot, rows in found { are_best(rows, section.at(slot), list, step_cm) }
+    every slot, rows in found { are_best(rows, section.at(slot), [], list, step_cm) }
 
   claim are_all_best(plans, section.stems, list, step_cm)
   claim every row in 0..list.size { tally(plans, row) == tally(found, row) }
@@ -224,7 +224,7 @@ pub proof fn counts_are_worth_the_best(
 ) {
   require are_counts_of(log_counts, plans, stems, list, step_cm)
   claim value_of_counts(log_counts, list, list.size)
-    == stems.sum(stairs => best_value(stairs, list, step_cm, stairs.top()))
+    == stems.sum(stairs => best_value(stairs, [], list, step_cm, stairs.top()))
 
   rows_add_up(log_counts, plans.rows, list, list.size)
   prove every rows in plans.rows { worth_below(list, rows, list.size) == worth(list, rows) }

@@ -139,20 +139,27 @@ pub fn Stand.stem(self, index: Int) -> Stem? {
 // Returns what the stand would yield if every stem were cut as `best_cuts` says. It uses all cores.
 pub fn Stand.total(self, list: [Price]) -> Yield {
   // The value is the sum of the stems' best, each of which is what `best_cuts` gets.
-  claim result.value
-    == @store.stems.sum(stairs => cutting.best_value(stairs, [], list, @step_cm, stairs.top()))
+  claim result.value == range_list(0, @size())
+    .sum(index => totals.best_value_of(@store, @marks, index, list, @step_cm))
 
   // The counts are of logs that can all be cut, one best plan for each stem, and make up the value.
   claim any plans: totals.Plans {
-    totals.are_counts_of(result.log_counts, plans, @store.stems, list, @step_cm)
+    totals.are_counts_of(result.log_counts, plans, @store, @marks, 0, @size(), list, @step_cm)
   }
 
   claim result.value
     == range_list(0, list.size).sum(row => result.log_counts[row] * list[row].value)
 
-  counted = totals.count_logs(@store, list, @step_cm)
+  counted = totals.count_logs(@store, @marks, list, @step_cm)
   proof totals.counts_are_worth_the_best(
-    counted.by_row, counted.plans, @store.stems, list, @step_cm,
+    counted.by_row,
+    counted.plans,
+    @store,
+    @marks,
+    0,
+    @size(),
+    list,
+    @step_cm,
   )
   Yield { value: counted.value(list), log_counts: counted.by_row }
 }
@@ -164,7 +171,7 @@ pub fn Stand.each_plan<E>(self, list: [Price], visit: fn(Size, Plan) fails E) fa
   claim before batch.hand_over(index, found, _) {
     index == batch.hand_over.calls.size
       and index < @store.stems.size
-      and plan.is_best(found, @store.stems[index], [], @step_cm, list)
+      and plan.is_best(found, @store.stems[index], @marks.of(index), @step_cm, list)
   } except [visit]
 
   claim if succeeds { batch.hand_over.calls.size == @size() } except [visit]
@@ -173,7 +180,7 @@ pub fn Stand.each_plan<E>(self, list: [Price], visit: fn(Size, Plan) fails E) fa
   claim before batch.hand_over(_, _, _) { batch.hand_over never failed } except [visit]
   claim succeeds == (batch.hand_over never failed) except [visit]
 
-  batch.each_plan(@store, list, @step_cm, visit)
+  batch.each_plan(@store, @marks, list, @step_cm, visit)
 }
 
 // Whether the stem has at most some two billion readings, so that no question about it may panic.

@@ -611,6 +611,20 @@ test "a saved stand loads with its marks, which take at most 16 bytes each" (_ro
 
 const four_stems: List<List<Mark>> = [[], [mark(1, 0, 150)], [mark(2, 0, 150)], two_marks]
 
+test "the visits and the total heed marks, before saving and after" {
+  added = marked_stand(four_stems)
+  stand = each(added, Stand.from_bytes(added.to_bytes()))
+  var values = List<Int>()
+  stand.each_plan(saw_or_pulp, (index, found) => {
+    expect found == added.known_stem(index).best_cuts(saw_or_pulp)
+    values.push(found.value)
+  })
+
+  expect values == [200, 140, 120, 40]
+  expect stand.total(saw_or_pulp) == Yield { value: 500, log_counts: [4, 5] }
+  expect_grades_of_two_marks(stand.known_stem(3))
+}
+
 test "a saved stand with marks is refused if it's cut short, added to or changed in one byte" {
   saved = marked_stand(four_stems).to_bytes()
   loaded = Stand.from_bytes(saved)
@@ -683,6 +697,38 @@ test "ties are settled alike in a total, in each plan and alone, after sorting a
   })
 
   expect stand.total(list).log_counts == log_counts and log_counts.sum() > stand.size()
+}
+
+test "marked stems get the same logs in a total, in each plan and alone, after sorting and loading" {
+  list = List.filled_by(6, row => Price {
+    length_cm: u16(160 + 20 * (row % 3)),
+    min_top_mm: u16(100 + 20 * (row / 2)),
+    max_grade: u8(row % 4),
+    value: u32(2 + row % 3 / 2),
+  })
+
+  kinds = List.filled_by(61, kind => {
+    readings = List.filled_by(10 + kind, point => u16(270 - kind - (1 + kind % 2) * point))
+    marked = List.filled_by(kind % 3, nth => mark(u8(1 + kind % 4), 7 * kind * nth, 8 * kind + 5))
+    (readings, marked)
+  })
+
+  expected = kinds.map(((readings, marked)) => {
+    plain.best_plan(readings, list, 10, plain.step_grades(marked, readings.size, 10))
+  })
+
+  var added = Stand.new(10)
+  for index in 0..8300 { added.add_marked(kinds[index % 61].0, kinds[index % 61].1) }
+  stand = Stand.from_bytes(added.to_bytes())
+  var total = Yield { value: 0, log_counts: List.filled(list.size, 0) }
+  stand.each_plan(list, (index, found) => {
+    expect found == expected[index % 61]
+    if index % 62 == 0 { expect stand.known_stem(index).best_cuts(list) == found }
+    total.value += found.value
+    for cut in found.cuts { total.log_counts[cut.row] += 1 }
+  })
+
+  expect stand.total(list) == total and total.log_counts.sum() > stand.size()
 }
 
 test "any words that load make a stem that can be planned" (

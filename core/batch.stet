@@ -2,8 +2,10 @@
 // while the plans are still handed over in order.
 
 import ./cutting { are_best }
+import ./grades { Flaw }
 import ./group
 import ./group_search { Picks, are_tags, rows_in }
+import ./marks { BySlot, Marks }
 import ./pieces { Limits, Piece, stem_after }
 import ./plan { Cut, Plan }
 import ./planner { Chooser, Planner, with_picks }
@@ -14,6 +16,7 @@ import ./store { Section, Store }
 // Calls visit with each stem's index and best plan, in order.
 pub fn each_plan<E>(
   store: Store,
+  marks: Marks,
   list: [Price],
   step_cm: StepCm,
   visit: fn(Size, Plan) fails E,
@@ -22,7 +25,7 @@ pub fn each_plan<E>(
   claim before hand_over(index, found, _) {
     index == hand_over.calls.size
       and index < store.stems.size
-      and plan.is_best(found, store.stems[index], [], step_cm, list)
+      and plan.is_best(found, store.stems[index], marks.of(index), step_cm, list)
   } except [visit]
 
   claim if succeeds { hand_over.calls.size == store.size } except [visit]
@@ -40,7 +43,7 @@ pub fn each_plan<E>(
     decreases all.size - first
 
     count = pieces.round_size(all[first..], room)
-    fill_batches(edit batches, planner, list, step_cm, store, all[first..first + count])
+    fill_batches(edit batches, planner, list, step_cm, store, marks, all[first..first + count])
     for index in 0..count {
       invariant hand_over.calls.size == stem_after(all, first + index, 0)
 
@@ -58,23 +61,24 @@ fn fill_batches(
   list: [Price],
   step_cm: StepCm,
   store: Store,
+  marks: Marks,
   round: [Piece],
 ) {
   proved require round.size <= batches.size and every each in batches { each.is_for(planner) }
   proved require every piece in round { piece.is_in(store, planner.max_length) }
   proved require planner.bands.list == list and planner.bands.step_cm == step_cm
   claim every each in batches { each.is_for(planner) }
-  claim every index, piece in round { batches[index].has_plans(store, piece, list, step_cm) }
+  claim every index, piece in round { batches[index].has_plans(store, marks, piece, list, step_cm) }
 
   // The last round's long plans all go first, even from batches that this one doesn't use.
   for edit each in batches { each.long_plan = none }
 
   batches[..round.size].parallel_each((index, edit filled) => {
     invariant every earlier in 0..index {
-      batches[earlier].has_plans(store, round[earlier], list, step_cm)
+      batches[earlier].has_plans(store, marks, round[earlier], list, step_cm)
     }
 
-    filled.fill(planner, list, step_cm, store, round[index])
+    filled.fill(planner, list, step_cm, store, marks, round[index])
   })
 }
 
@@ -107,13 +111,21 @@ fn Batch.new(planner: Planner) -> Batch {
 spec fn Batch.is_for(self, planner: Planner) -> Bool { @chooser.is_for(planner) }
 
 // Whether the batch has the best plan for each stem of a piece.
-spec fn Batch.has_plans(self, store: Store, piece: Piece, list: [Price], step_cm: StepCm) -> Bool {
+spec fn Batch.has_plans(
+  self,
+  store: Store,
+  marks: Marks,
+  piece: Piece,
+  list: [Price],
+  step_cm: StepCm,
+) -> Bool {
   @first_stem == piece.from
     and @first_stem + @plan_count() == piece.to
     and piece.to <= store.stems.size
-    and are_plans(@cuts, @summaries, store.stems[@first_stem..], list, step_cm)
+    and are_plans(@cuts, @summaries, store, marks, @first_stem, list, step_cm)
     and if @long_plan is some(found) {
-      @summaries.is_empty() and plan.is_best(found, store.stems[@first_stem], [], step_cm, list)
+      @summaries.is_empty()
+        and plan.is_best(found, store.stems[@first_stem], marks.of(@first_stem), step_cm, list)
     } else {
       true
     }
@@ -128,16 +140,19 @@ spec fn cuts_start(summaries: [Summary], place: Int) -> Int {
 spec fn are_plans(
   cuts: [Cut],
   summaries: [Summary],
-  stems: [Staircase],
+  store: Store,
+  marks: Marks,
+  first: Size,
   list: [Price],
   step_cm: StepCm,
 ) -> Bool {
-  summaries.size <= stems.size and every place, summary in summaries {
+  first + summaries.size <= store.stems.size and every place, summary in summaries {
     cuts_start(summaries, place) <= summary.cuts_end <= cuts.size
       and is_plan(
         cuts[cuts_start(summaries, place)..summary.cuts_end],
         summary.value,
-        stems[place],
+        store.stems[first + place],
+        marks.of(first + place),
         list,
         step_cm,
       )
@@ -148,12 +163,13 @@ spec fn is_plan(
   cuts: [Cut],
   value: Int,
   stairs: Staircase,
+  flaws: [Flaw],
   list: [Price],
   step_cm: StepCm,
 ) -> Bool {
   opaque
 
-  plan.is_best(Plan { cuts, value }, stairs, [], step_cm, list)
+  plan.is_best(Plan { cuts, value }, stairs, flaws, step_cm, list)
 }
 
 // Whether each slot's range has the rows that it was given, among the first that are in use.
@@ -170,25 +186,28 @@ fn Batch.fill(
   list: [Price],
   step_cm: StepCm,
   store: Store,
+  marks: Marks,
   piece: Piece,
 ) {
   proved require @is_for(planner) and @long_plan is none and piece.is_in(store, planner.max_length)
   proved require planner.bands.list == list and planner.bands.step_cm == step_cm
-  claim @is_for(planner) and @has_plans(store, piece, list, step_cm)
+  claim @is_for(planner) and @has_plans(store, marks, piece, list, step_cm)
 
   @first_stem = piece.from
   @cuts.clear()
   @summaries.clear()
   if piece.is_long {
-    @long_plan = plan.best_for(store.staircase(piece.from), [], step_cm, list)
+    @long_plan = plan.best_for(store.staircase(piece.from), marks.on(piece.from), step_cm, list)
     return
   }
 
   section = store.section(piece.section)
   (from, to) = (piece.from - section.first_stem, piece.to - section.first_stem)
+  flaws = marks.by_slot(section, from, to)
   choose_rows(
     planner,
     section,
+    flaws,
     section.slots_of(from, to),
     edit @chooser,
     edit @rows,
@@ -197,19 +216,19 @@ fn Batch.fill(
   var laid_out = Plan { cuts: [], value: 0 }
   for place in from..to {
     // The plans so far are the best for the piece's first stems.
-    invariant are_plans(@cuts, @summaries, store.stems[@first_stem..], list, step_cm)
+    invariant are_plans(@cuts, @summaries, store, marks, @first_stem, list, step_cm)
 
     slot = section.slot_of(place)
     range = @row_ranges[slot]
     plan.lay_out(
       section.staircase(slot),
-      [],
+      flaws.at(slot),
       step_cm,
       list,
       @rows[range.from..range.to],
       edit laid_out,
     )
-    proof one_more_plan(@cuts, @summaries, laid_out, store.stems[@first_stem..], list, step_cm)
+    proof one_more_plan(@cuts, @summaries, laid_out, store, marks, @first_stem, list, step_cm)
     @cuts.extend(laid_out.cuts)
     @summaries.push(Summary { cuts_end: @cuts.size, value: laid_out.value })
   }
@@ -219,6 +238,7 @@ fn Batch.fill(
 fn choose_rows(
   planner: Planner,
   section: Section,
+  flaws: BySlot,
   take wanted: List<u16>,
   edit chooser: Chooser,
   edit rows: List<Size>,
@@ -232,7 +252,7 @@ fn choose_rows(
       and are_best(
         rows[range.from..range.to],
         section.at(slot),
-        [],
+        flaws.at(slot),
         planner.bands.list,
         planner.bands.step_cm,
       )
@@ -241,17 +261,17 @@ fn choose_rows(
   row_count = planner.bands.spans.size
   ranges.clear()
   ranges.grow_to(section.size(), Range {})
-  chooser.start(planner, section, wanted)
+  chooser.start(planner, section, flaws, wanted)
   var count: Size = 0
   rounds = chooser.work_left()
   for round in 0..rounds {
-    invariant chooser.is_choosing(planner, section)
+    invariant chooser.is_choosing(planner, section, flaws)
       and have_rows(ranges, rows, count, chooser.found)
     invariant chooser.work_left() <= rounds - round and chooser.wanted == old wanted
 
     if chooser.is_done() { break }
     spec found = chooser.found
-    chooser.choose_next(planner, section)
+    chooser.choose_next(planner, section, flaws)
     (slots, picks) = (chooser.slots(), chooser.picks[..])
     for lane, slot in slots {
       invariant have_rows(ranges, rows, count, with_picks(found, slots, picks, row_count, lane))
@@ -332,20 +352,26 @@ proof fn one_more_plan(
   cuts: [Cut],
   summaries: [Summary],
   next: Plan,
-  stems: [Staircase],
+  store: Store,
+  marks: Marks,
+  first: Size,
   list: [Price],
   step_cm: StepCm,
 ) {
   spec all = cuts + next.cuts
+  spec index = first + summaries.size
 
-  require are_plans(cuts, summaries, stems, list, step_cm),
+  require are_plans(cuts, summaries, store, marks, first, list, step_cm),
     cuts.size == cuts_start(summaries, summaries.size)
-  require summaries.size < stems.size, plan.is_best(next, stems[summaries.size], [], step_cm, list)
+  require index < store.stems.size,
+    plan.is_best(next, store.stems[index], marks.of(index), step_cm, list)
 
   claim are_plans(
     all,
     summaries + [Summary { cuts_end: all.size, value: next.value }],
-    stems,
+    store,
+    marks,
+    first,
     list,
     step_cm,
   )

@@ -4,7 +4,6 @@ part of marks
 
 import cursor
 import leb128
-import ./store { Impossible, Store }
 
 // The bytes that the first few numbers take, or -1 if one is cut short or is too large for a Size.
 spec fn numbers_size(bytes: [u8], count: Int) -> Int {

@@ -6,6 +6,7 @@ part mark_records
 import ./grades { Flaw, are_sorted, is_clear }
 import ./prices { StepCm }
 import ./staircase { Staircase }
+import ./store { Impossible, Section, Store }
 
 // A place where a harvester found rot, a crook or the like. A higher grade is worse, and unmarked
 // wood is grade 0.
@@ -83,4 +84,51 @@ pub fn Marks.add(edit self, stem: Size, length: Size, step_cm: StepCm, marks: [M
 
   flaws.sort_by_int(flaw => flaw.from)
   @flaws.extend(flaws)
+}
+
+// The flaws of a section's stems, for the slots at which those lie. The list is empty if none has
+// any.
+pub type BySlot { runs: List<[Flaw]> }
+  claim every run in @runs { are_sorted(run) }
+
+pub inline fn BySlot.at(self, slot: Int) -> [Flaw] {
+  claim are_sorted(result)
+
+  @runs.get(slot) else []
+}
+
+// Returns the flaws of the stems at a section's places from..to.
+pub fn Marks.by_slot(self, section: Section, from: Size, to: Size) -> BySlot {
+  require from <= to <= section.size()
+  claim every place in from..to {
+    result.at(section.slot_of(place)) == @of(section.first_stem + place)
+  }
+
+  var runs = List<[Flaw]>()
+  var at = @flaws.partition_point(flaw => flaw.stem < section.first_stem + from)
+  while at < @flaws.size and @flaws[at].stem < section.first_stem + to {
+    decreases @flaws.size - at
+
+    stem = @flaws[at].stem
+    count = @flaws[at..].find_where(flaw => flaw.stem != stem) else @flaws.size - at
+    runs.grow_to(section.size(), [])
+    runs[section.slot_of(stem - section.first_stem)] = @flaws[at..at + count]
+    at += count
+  }
+
+  BySlot { runs }
+}
+
+// Returns the same slots, with those that have flaws first.
+pub fn BySlot.flawed_first(self, take slots: List<u16>) -> List<u16> {
+  claim is_permutation(result, old slots) and @has_flawed_first(result)
+
+  if @runs.is_empty() { return slots }
+  slots.filter(slot => not @at(slot).is_empty()) + slots.filter(slot => @at(slot).is_empty())
+}
+
+pub spec fn BySlot.has_flawed_first(self, slots: [u16]) -> Bool {
+  every j in 0..slots.size {
+    every i in 0..j { not @at(slots[i]).is_empty() or @at(slots[j]).is_empty() }
+  }
 }

@@ -1,11 +1,13 @@
 // Chooses the logs for a section's stems, with the quickest search that can settle each. That's the
 // group search on a long stride, then the same on every grid point, and then the one for one stem.
+// Only the last heeds marks, so a stem with flaws goes straight to it.
 
 part proofs/planner
 
 import ./cutting { are_best }
 import ./group { group_size }
 import ./group_search { GroupSearch, Picks, are_tags, rows_in }
+import ./marks { BySlot }
 import ./prices { Bands }
 import ./search { Search }
 import ./store { Section }
@@ -38,7 +40,8 @@ pub type Chooser {
   rows: List<Size> = [],
 
   // The slots in from..to have just been searched, and those up to pass_end get the same search.
-  // One that it can't settle joins the queue again, for the next pass.
+  // One that it can't settle joins the queue again, for the next pass. Stems with flaws come first,
+  // so that they're never in a group.
   queue: List<u16> = [],
   from: Size = 0,
   to: Size = 0,
@@ -63,13 +66,19 @@ pub fn Chooser.new(planner: Planner) -> Chooser {
 }
 
 // Begins on the stems at some slots, which it groups in the order given.
-internal fn Chooser.start(edit self, planner: Planner, section: Section, take slots: List<u16>) {
+internal fn Chooser.start(
+  edit self,
+  planner: Planner,
+  section: Section,
+  flaws: BySlot,
+  take slots: List<u16>,
+) {
   proved require @is_for(planner) and planner.can_search(section, slots)
-  claim @is_choosing(planner, section) and @wanted == old slots
+  claim @is_choosing(planner, section, flaws) and @wanted == old slots
   claim @found.size == section.starts.size and every rows in @found { rows.is_empty() }
 
   @wanted = proof_only(slots)
-  @queue = slots
+  @queue = flaws.flawed_first(slots)
   (@from, @to, @pass, @pass_end) = (0, 0, 0, @queue.size)
   @found = proof_only(range_list(0, section.starts.size).map(_ => List<Size>()))
 }
@@ -87,11 +96,11 @@ pub fn Chooser.work_left(self) -> Int {
 pub fn Chooser.slots(self) -> [u16] { @queue[@from..@to] }
 
 // Searches up to a group of the section's stems.
-internal fn Chooser.choose_next(edit self, planner: Planner, section: Section) {
+internal fn Chooser.choose_next(edit self, planner: Planner, section: Section, flaws: BySlot) {
   spec row_count = planner.bands.list.size
 
-  proved require @is_choosing(planner, section) and not @is_done()
-  claim @is_choosing(planner, section) and @work_left() < (old self).work_left()
+  proved require @is_choosing(planner, section, flaws) and not @is_done()
+  claim @is_choosing(planner, section, flaws) and @work_left() < (old self).work_left()
   claim @wanted == old @wanted
   claim are_tags(@picks, row_count) and are_fresh(@slots(), old @found)
   claim @found == with_picks(old @found, @slots(), @picks, row_count, @slots().size)
@@ -99,18 +108,19 @@ internal fn Chooser.choose_next(edit self, planner: Planner, section: Section) {
   if @to == @pass_end { (@pass, @pass_end) = (@pass + 1, @queue.size) }
   @from = @to
   var unsettled = u16(0)
-  if planner.by_stride.get(@pass) is some(tables) {
+  next_flaws = flaws.at(@queue[@from])
+  if next_flaws.is_empty() and planner.by_stride.get(@pass) is some(tables) {
     @to = min(@from + group_size, @pass_end)
     unsettled = @by_stride[@pass].choose(tables, section, @queue[@from..@to], edit @picks)
     queue_again(edit @queue, @from, @to - @from, unsettled)
   } else {
     @to = @from + 1
     var search = @by_stem.take() else Search.new(planner.bands, planner.max_length)
-    search.choose(section.staircase(@queue[@from]), [], edit @rows)
+    search.choose(section.staircase(@queue[@from]), next_flaws, edit @rows)
     @by_stem = search
     proof cutting.fitting_rows_are_listed(
       section.at(@queue[@from]),
-      [],
+      next_flaws,
       planner.bands.list,
       planner.bands.step_cm,
       @rows,
@@ -128,6 +138,7 @@ internal fn Chooser.choose_next(edit self, planner: Planner, section: Section) {
     @picks,
     planner.bands,
     section,
+    flaws,
   )
   @found = proof_only(with_picks(@found, slots, @picks, row_count, slots.size))
 }

@@ -1,20 +1,31 @@
 import sim
+import ./marks { Mark, Marks }
 import ./plain
 import ./prices { Price }
 import ./store { Store }
 
 // Returns each stem's rows from the top down, and how many stems were searched in a group with
 // others.
-fn rows_by_stem(stems: [List<u16>], list: [Price], step_cm: u16) -> (List<List<Size>>, Int) {
-  var store = Store.new()
+fn rows_by_stem(
+  stems: [List<u16>],
+  list: [Price],
+  step_cm: u16,
+  marks_by_stem: [List<Mark>] = [],
+) -> (List<List<Size>>, Int) {
+  var store = Store.new(), marked = Marks.new()
   for readings in stems { store.add(readings) }
+  for index, its_marks in marks_by_stem {
+    marked.add(index, stems[index].size - 1, step_cm, its_marks)
+  }
+
   planner = Planner.new(prices.bands(list, step_cm), store.max_length)
 
   var found = List.filled(stems.size, List<Size>()), grouped = 0, chooser = Chooser.new(planner)
   section = store.section(0)
-  chooser.start(planner, section, section.slots_of(0, section.size()))
+  flaws = marked.by_slot(section, 0, section.size())
+  chooser.start(planner, section, flaws, section.slots_of(0, section.size()))
   while not chooser.is_done() {
-    chooser.choose_next(planner, section)
+    chooser.choose_next(planner, section, flaws)
     (places, picks) = (chooser.slots(), chooser.picks[..])
     if places.size > 1 and not picks.is_empty() { grouped += places.size }
     for lane, place in places {
@@ -134,6 +145,28 @@ test "a list is searched in groups unless it has a short log, a huge value or ma
   expect rows_by_stem(stems, by_length, 1) == ([[0, 0, 0], [0, 0]], 0)
   expect rows_by_stem(stems, [Price { ..log, length_cm: 7 }], 1) == ([[0, 0, 0, 0], [0, 0]], 0)
   expect rows_by_stem(stems, [Price { ..log, value: 1 << 29 }], 1) == ([[0, 0, 0], [0, 0]], 0)
+}
+
+test "only the stems with flaws are taken out of the groups" {
+  stems = List.filled(4, List.filled(30, u16(100)))
+  rot = Mark { start_cm: 0, end_cm: 10, grade: 1 }
+  expect rows_by_stem(stems, [log], 1, [[], [rot], [Mark { ..rot, grade: 0 }], []])
+    == ([[0, 0, 0], [0, 0], [0, 0, 0], [0, 0, 0]], 3)
+}
+
+test "stems with and without marks get the plain search's logs, on any stride" (_round: u8) {
+  stride = sim.one_of([1, 2, 3])
+  list = plain.any_prices(12, sim.one_of([2, 1000]))
+    .map(price => Price { ..price, length_cm: u16(stride * (7 + price.length_cm)) })
+
+  stems = any_stems(50 * stride)
+  marks_by_stem = stems.map(readings => plain.any_marks(readings.size))
+  (found, _) = rows_by_stem(stems, list, 1, marks_by_stem)
+  for index, readings in stems {
+    by_step = plain.step_grades(marks_by_stem[index], readings.size, 1)
+    expected = plain.best_plan(plain.thinnest_so_far(readings), list, 1, by_step)
+    expect found[index].reversed() == expected.cuts.map(cut => cut.row)
+  }
 }
 
 test "a list whose lengths have a common factor is tried on that stride first" {

@@ -7,10 +7,10 @@ import ./cutting { are_best, best_value, value_of, worth }
 import ./group { group_size }
 import ./group_search { Picks, are_tags, rows_in }
 import ./limits { too_large }
+import ./marks { BySlot, Marks }
 import ./order
 import ./planner { Chooser, Planner }
 import ./prices { Price, StepCm }
-import ./staircase { Staircase }
 import ./store { Section, Store }
 
 // Each part of a store that's totaled on a core of its own needs its own scratch space.
@@ -24,45 +24,65 @@ pub spec fn tally(plans: [List<Size>], row: Int) -> Int {
   plans.sum(rows => rows.count(each => each == row))
 }
 
-// Whether each stem has a plan that can be cut and is the best, and these count just their logs.
+// The most that one of a store's stems can earn.
+pub spec fn best_value_of(
+  store: Store,
+  marks: Marks,
+  index: Int,
+  list: [Price],
+  step_cm: StepCm,
+) -> Int {
+  stairs = store.stems.get(index) else return 0
+  best_value(stairs, marks.of(index), list, step_cm, stairs.top())
+}
+
+// Whether each of the stems from..to has a plan that can be cut and is the best, and these count
+// just their logs.
 pub spec fn are_counts_of(
   log_counts: [Size],
   plans: Plans,
-  stems: [Staircase],
+  store: Store,
+  marks: Marks,
+  from: Int,
+  to: Int,
   list: [Price],
   step_cm: StepCm,
 ) -> Bool {
-  are_all_best(plans.rows, stems, list, step_cm)
+  are_all_best(plans.rows, store, marks, from, to, list, step_cm)
     and log_counts.size == list.size
     and every row, count in log_counts { count == tally(plans.rows, row) }
 }
 
 spec fn are_all_best(
   plans: [List<Size>],
-  stems: [Staircase],
+  store: Store,
+  marks: Marks,
+  from: Int,
+  to: Int,
   list: [Price],
   step_cm: StepCm,
 ) -> Bool {
-  plans.size == stems.size
-    and every i, rows in plans { are_best(rows, stems[i], [], list, step_cm) }
+  0 <= from <= to <= store.stems.size and plans.size == to - from and every i, rows in plans {
+    are_best(rows, store.stems[from + i], marks.of(from + i), list, step_cm)
+  }
 }
 
 // The number of logs for each row of the price list.
 pub data Counted { by_row: List<Size>, plans: ProofOnly<Plans> }
 
-pub fn count_logs(store: Store, list: [Price], step_cm: StepCm) -> Counted {
-  claim are_counts_of(result.by_row, result.plans, store.stems, list, step_cm)
+pub fn count_logs(store: Store, marks: Marks, list: [Price], step_cm: StepCm) -> Counted {
+  claim are_counts_of(result.by_row, result.plans, store, marks, 0, store.size, list, step_cm)
 
   planner = Planner.new(prices.bands(list, step_cm), store.max_length)
   sections = store.section_count()
   parts = min(sections, max_parts)
 
   by_part = parallel.filled_by(parts, part => {
-    count_part(store, planner, sections * part / parts, sections * (part + 1) / parts)
+    count_part(store, marks, planner, sections * part / parts, sections * (part + 1) / parts)
   })
 
   prove every part, counted in by_part {
-    is_part(counted, store, planner, sections * part / parts, sections * (part + 1) / parts)
+    is_part(counted, store, marks, planner, sections * part / parts, sections * (part + 1) / parts)
   }
 
   var by_row = List<Size>.filled(list.size, 0)
@@ -72,7 +92,10 @@ pub fn count_logs(store: Store, list: [Price], step_cm: StepCm) -> Counted {
     invariant are_counts_of(
       by_row,
       Plans { rows: plans },
-      store.stems[..store.first_stem(sections * part / parts)],
+      store,
+      marks,
+      0,
+      store.first_stem(sections * part / parts),
       list,
       step_cm,
     )
@@ -85,6 +108,7 @@ pub fn count_logs(store: Store, list: [Price], step_cm: StepCm) -> Counted {
       counted,
       by_row,
       store,
+      marks,
       planner,
       sections * part / parts,
       sections * (part + 1) / parts,
@@ -103,12 +127,12 @@ inline fn add_counts(edit counts: [Size], more: [Size]) {
 }
 
 // Counts the logs of the sections in from..to.
-fn count_part(store: Store, planner: Planner, from: Size, to: Size) -> Counted {
+fn count_part(store: Store, marks: Marks, planner: Planner, from: Size, to: Size) -> Counted {
   spec bands = planner.bands
 
   require from <= to <= store.section_count()
   proved require planner.max_length == store.max_length
-  claim is_part(result, store, planner, from, to)
+  claim is_part(result, store, marks, planner, from, to)
 
   row_count = planner.bands.spans.size
   var counts = List.filled(row_count + 1, [0; group_size]), chooser = Chooser.new(planner)
@@ -118,7 +142,10 @@ fn count_part(store: Store, planner: Planner, from: Size, to: Size) -> Counted {
     invariant chooser.is_for(planner) and store.first_stem(from) <= store.first_stem(number)
     invariant are_all_best(
       plans,
-      store.stems[store.first_stem(from)..store.first_stem(number)],
+      store,
+      marks,
+      store.first_stem(from),
+      store.first_stem(number),
       bands.list,
       bands.step_cm,
     )
@@ -126,8 +153,9 @@ fn count_part(store: Store, planner: Planner, from: Size, to: Size) -> Counted {
       and every row in 0..row_count { logs_of(counts, row) == tally(plans, row) }
 
     section = store.section(number)
-    count_section(planner, section, edit chooser, edit counts)
-    proof places_have_the_same_logs(chooser.found, section, bands.list, bands.step_cm)
+    flaws = marks.by_slot(section, 0, section.size())
+    count_section(planner, section, flaws, edit chooser, edit counts)
+    proof places_have_the_same_logs(chooser.found, section, flaws, bands.list, bands.step_cm)
     spec plans = plans + by_place(chooser.found, section)
   }
 
@@ -151,6 +179,7 @@ fn all_lanes(counts: LaneCounts) -> Size {
 fn count_section(
   planner: Planner,
   section: Section,
+  flaws: BySlot,
   edit chooser: Chooser,
   edit counts: [LaneCounts],
 ) {
@@ -160,14 +189,14 @@ fn count_section(
   proved require every stairs in section.stems { stairs.top() <= planner.max_length }
   claim chooser.is_for(planner) and chooser.found.size == section.starts.size
   claim every slot, rows in chooser.found {
-    are_best(rows, section.at(slot), [], bands.list, bands.step_cm)
+    are_best(rows, section.at(slot), flaws.at(slot), bands.list, bands.step_cm)
   }
 
   claim every row in 0..bands.list.size {
     logs_of(counts, row) == logs_of(old counts, row) + tally(chooser.found, row)
   }
 
-  chooser.start(planner, section, section.slots_of(0, section.size()))
+  chooser.start(planner, section, flaws, section.slots_of(0, section.size()))
   rounds = chooser.work_left()
   for round in 0..rounds {
     invariant chooser.work_left() <= rounds - round
@@ -180,7 +209,7 @@ fn count_section(
     if chooser.is_done() { break }
     spec found = chooser.found
     spec before = counts
-    chooser.choose_next(planner, section)
+    chooser.choose_next(planner, section, flaws)
     count_picks(chooser.picks, chooser.slots().size, edit counts)
     proof counts_a_group(before, counts, found, chooser.slots(), chooser.picks)
   }

@@ -32,6 +32,7 @@ spec fn are_settled_except(
   found: [List<Size>],
   bands: Bands,
   section: Section,
+  flaws: BySlot,
 ) -> Bool {
   found.size == section.starts.size
     and waiting.size <= found.size
@@ -40,7 +41,7 @@ spec fn are_settled_except(
     and every slot in wanted {
       slot < found.size
         and (is_waiting(waiting, slot)
-          or are_best(found[slot], section.at(slot), [], bands.list, bands.step_cm))
+          or are_best(found[slot], section.at(slot), flaws.at(slot), bands.list, bands.step_cm))
     }
 }
 
@@ -48,11 +49,12 @@ spec fn is_waiting(waiting: [u16], slot: Int) -> Bool {
   any each in waiting { each == slot }
 }
 
-pub spec fn Chooser.is_choosing(self, planner: Planner, section: Section) -> Bool {
+pub spec fn Chooser.is_choosing(self, planner: Planner, section: Section, flaws: BySlot) -> Bool {
   @is_for(planner)
     and (every slot in @wanted { section.at(slot).top() <= planner.max_length })
     and (@pass < @by_stride.size or (@pass == @by_stride.size and @pass_end == @queue.size))
-    and are_settled_except(@wanted, @queue[@to..], @found, planner.bands, section)
+    and flaws.has_flawed_first(@queue[@to..])
+    and are_settled_except(@wanted, @queue[@to..], @found, planner.bands, section, flaws)
 }
 
 // What each slot has been given, once the first lanes have their picks.
@@ -134,30 +136,32 @@ proof fn settles_a_group(
   picks: [Picks],
   bands: Bands,
   section: Section,
+  flaws: BySlot,
 ) {
   spec slots = waiting[..lanes]
   spec left = waiting[lanes..] + unsettled_of(slots, unsettled, lanes)
   spec after = with_picks(found, slots, picks, bands.list.size, lanes)
 
-  require are_settled_except(wanted, waiting, found, bands, section),
+  require are_settled_except(wanted, waiting, found, bands, section, flaws),
     0 <= lanes <= min(waiting.size, group_size)
   require every lane, slot in slots {
     rows = rows_in(picks, lane, bands.list.size)
     if has_bit(unsettled, lane) {
       rows.is_empty()
     } else {
-      are_best(rows, section.at(slot), [], bands.list, bands.step_cm)
+      are_best(rows, section.at(slot), flaws.at(slot), bands.list, bands.step_cm)
     }
   }
 
-  claim are_fresh(slots, found) and are_settled_except(wanted, left, after, bands, section)
+  claim are_fresh(slots, found) and are_settled_except(wanted, left, after, bands, section, flaws)
 
   again = unsettled_of(slots, unsettled, lanes)
   keeps_the_unsettled(slots, unsettled, lanes)
   picks_go_to_their_slots(found, slots, picks, bands.list.size, lanes)
 
   prove every slot in wanted {
-    is_waiting(left, slot) or are_best(after[slot], section.at(slot), [], bands.list, bands.step_cm)
+    is_waiting(left, slot)
+      or are_best(after[slot], section.at(slot), flaws.at(slot), bands.list, bands.step_cm)
   } by {
     if waiting.find_where(each => each == slot) is some(at) {
       if at < lanes and again.find(slots[at]) is some(position) {

@@ -2,12 +2,22 @@
 
 part of totals
 
-spec fn is_part(counted: Counted, store: Store, planner: Planner, from: Int, to: Int) -> Bool {
+spec fn is_part(
+  counted: Counted,
+  store: Store,
+  marks: Marks,
+  planner: Planner,
+  from: Int,
+  to: Int,
+) -> Bool {
   store.first_stem(from) <= store.first_stem(to)
     and are_counts_of(
       counted.by_row,
       counted.plans,
-      store.stems[store.first_stem(from)..store.first_stem(to)],
+      store,
+      marks,
+      store.first_stem(from),
+      store.first_stem(to),
       planner.bands.list,
       planner.bands.step_cm,
     )
@@ -19,6 +29,7 @@ proof fn parts_join(
   counted: Counted,
   after: [Size],
   store: Store,
+  marks: Marks,
   planner: Planner,
   from: Int,
   to: Int,
@@ -29,17 +40,23 @@ proof fn parts_join(
   require are_counts_of(
     before,
     Plans { rows: plans },
-    store.stems[..store.first_stem(from)],
+    store,
+    marks,
+    0,
+    store.first_stem(from),
     list,
     step_cm,
   )
-  require is_part(counted, store, planner, from, to), after.size == before.size
+  require is_part(counted, store, marks, planner, from, to), after.size == before.size
   require every row, count in after { count == before[row] + counted.by_row[row] }
 
   claim are_counts_of(
     after,
     Plans { rows: plans + counted.plans.rows },
-    store.stems[..store.first_stem(to)],
+    store,
+    marks,
+    0,
+    store.first_stem(to),
     list,
     step_cm,
   )
@@ -145,15 +162,21 @@ spec fn by_place(found: [List<Size>], section: Section) -> [List<Size>] {
 proof fn places_have_the_same_logs(
   found: [List<Size>],
   section: Section,
+  flaws: BySlot,
   list: [Price],
   step_cm: StepCm,
 ) {
   spec plans = by_place(found, section)
 
   require found.size == section.starts.size,
-    every slot, rows in found { are_best(rows, section.at(slot), [], list, step_cm) }
+    every slot, rows in found {
+      are_best(rows, section.at(slot), flaws.at(slot), list, step_cm)
+    }
 
-  claim are_all_best(plans, section.stems, list, step_cm)
+  claim plans.size == section.stems.size and every place, rows in plans {
+    are_best(rows, section.stems[place], flaws.at(section.slot_of(place)), list, step_cm)
+  }
+
   claim every row in 0..list.size { tally(plans, row) == tally(found, row) }
 
   if not section.slots.is_empty() {
@@ -218,13 +241,16 @@ proof fn rows_add_up(log_counts: [Size], plans: [List<Size>], list: [Price], lim
 pub proof fn counts_are_worth_the_best(
   log_counts: [Size],
   plans: Plans,
-  stems: [Staircase],
+  store: Store,
+  marks: Marks,
+  from: Int,
+  to: Int,
   list: [Price],
   step_cm: StepCm,
 ) {
-  require are_counts_of(log_counts, plans, stems, list, step_cm)
+  require are_counts_of(log_counts, plans, store, marks, from, to, list, step_cm)
   claim value_of_counts(log_counts, list, list.size)
-    == stems.sum(stairs => best_value(stairs, [], list, step_cm, stairs.top()))
+    == range_list(from, to).sum(index => best_value_of(store, marks, index, list, step_cm))
 
   rows_add_up(log_counts, plans.rows, list, list.size)
   prove every rows in plans.rows { worth_below(list, rows, list.size) == worth(list, rows) }

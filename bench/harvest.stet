@@ -1,6 +1,6 @@
 // A season's made-up stems and price lists, which vary more than the demo's do.
 import random { Rng }
-import stems { Price, StepCm }
+import stems { Mark, Price, StepCm }
 
 // Returns the readings of a stem of 10 to 30 m, from a butt of 150 to 550 mm to a top of about 60.
 pub fn readings(edit rng: Rng, step_cm: StepCm) -> List<u16> {
@@ -24,8 +24,22 @@ pub fn readings(edit rng: Rng, step_cm: StepCm) -> List<u16> {
   })
 }
 
+// Returns a mark or two for a third of the stems: rot at the butt, a crook further up, or both.
+pub fn marks(edit rng: Rng, length_cm: Int) -> List<Mark> {
+  if rng.below(3) > 0 { return [] }
+  rot = Mark { start_cm: 0, end_cm: rng.between(50, 400), grade: u8(rng.between(1, 2)) }
+  crook_cm = rng.below(length_cm)
+  crook = Mark { start_cm: crook_cm, end_cm: crook_cm + rng.between(20, 100), grade: 1 }
+  match rng.below(3) {
+    0 => [rot]
+    1 => [crook]
+    else => [crook, rot]
+  }
+}
+
 // Returns 100 to 400 prices in cents: saw logs of 310 to 610 cm in classes of 10 or 20 mm, and then
-// pulpwood. Some mills adjust each price by a few percent, so a thinner log may pay more.
+// pulpwood, which accepts grade 1. Some mills adjust each price by a few percent, so a thinner log
+// may pay more.
 pub fn price_list(edit rng: Rng) -> List<Price> {
   class_mm = 10 * rng.between(1, 2)
   class_count = if class_mm == 10 { rng.between(20, 35) } else { rng.between(10, 20) }
@@ -57,6 +71,7 @@ pub fn price_list(edit rng: Rng) -> List<Price> {
       length_cm: u16(length_cm),
       min_top_mm: 60,
       max_top_mm: 700,
+      max_grade: 1,
       value: log_price(length_cm, 110, pulp_price),
     })
   }

@@ -1,6 +1,7 @@
 // Times a season's harvest. The arguments are how many stems a stand has, and then each stand's
-// step in centimeters. Digests of the answers go to standard output, so that two builds can be
-// compared, and the times go to standard error.
+// step in centimeters. Each stand is timed without marks, and then with marks on a third of its
+// stems. Digests of the answers go to standard output, so that two builds can be compared, and the
+// times go to standard error.
 import crc
 import random { Rng }
 import stems { Plan, Price, Stand, StepCm }
@@ -38,13 +39,23 @@ fn Timer.time<T: Owned>(edit self, job: Str, work: fn() -> T) -> T {
   outcome
 }
 
-fn harvested(count: Int, step_cm: StepCm, edit rng: Rng, edit timer: Timer) -> Stand {
-  var stand = Stand.new(step_cm), adding = 0s
+fn harvested(
+  count: Int,
+  step_cm: StepCm,
+  has_marks: Bool,
+  edit rng: Rng,
+  edit timer: Timer,
+) -> Stand {
+  var stand = Stand.new(step_cm), adding = 0s, marking = random.new(2)
   while stand.size() < count {
     size = min(batch_size, count - stand.size())
     batch = List.filled_by(size, _ => harvest.readings(edit rng, step_cm))
+    marks = batch.map(readings => harvest.marks(edit marking, (readings.size - 1) * step_cm))
     start = Clock.monotonic()
-    for readings in batch { stand.add(readings) }
+    for nth, readings in batch {
+      if has_marks { stand.add_marked(readings, marks[nth]) } else { stand.add(readings) }
+    }
+
     adding += Clock.monotonic() - start
   }
 
@@ -93,8 +104,14 @@ fn questions(stand: Stand, lists: [List<Price>], edit rng: Rng) -> Digest {
   digest
 }
 
-fn reloaded_stand(count: Int, step_cm: StepCm, edit rng: Rng, edit timer: Timer) -> Stand {
-  bytes = saved(harvested(count, step_cm, edit rng, edit timer), edit timer)
+fn reloaded_stand(
+  count: Int,
+  step_cm: StepCm,
+  has_marks: Bool,
+  edit rng: Rng,
+  edit timer: Timer,
+) -> Stand {
+  bytes = saved(harvested(count, step_cm, has_marks, edit rng, edit timer), edit timer)
   loaded(bytes, edit timer)
 }
 
@@ -106,12 +123,16 @@ fn main() -> u8 {
   lists = List.filled_by(list_count, _ => harvest.price_list(edit rng))
   for number in numbers[1..] {
     step_cm = StepCm.of(number) else return usage()
-    Log.line("Every {step_cm} cm")
-    stand = reloaded_stand(numbers[0], step_cm, edit rng, edit timer)
-    Console.print("totals: {timer.time("totals", () => totals(stand, lists)).state}")
-    Console.print("plans: {timer.time("each_plan", () => plans(stand, lists[0])).state}")
-    answers = timer.time("questions", () => questions(stand, lists, edit rng))
-    Console.print("questions: {answers.state}")
+    same_stems = rng
+    for has_marks in [false, true] {
+      Log.line("Every {step_cm} cm, {if has_marks { "with" } else { "without" }} marks")
+      rng = copy same_stems
+      stand = reloaded_stand(numbers[0], step_cm, has_marks, edit rng, edit timer)
+      Console.print("totals: {timer.time("totals", () => totals(stand, lists)).state}")
+      Console.print("plans: {timer.time("each_plan", () => plans(stand, lists[0])).state}")
+      answers = timer.time("questions", () => questions(stand, lists, edit rng))
+      Console.print("questions: {answers.state}")
+    }
   }
 
   Log.line("In all: {timer.spent.ms()} ms")

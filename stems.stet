@@ -12,9 +12,9 @@ part saving
 
 import ./core/batch
 import ./core/cutting
-import ./core/grades { Flaw }
+import ./core/grades
 import ./core/limits
-import ./core/marks { Marks, are_flaws_of, leave_clear }
+import ./core/marks { Marks, StemMarks, are_flaws_of, leave_clear }
 import ./core/plan
 import ./core/prices
 import ./core/staircase { Staircase }
@@ -35,8 +35,7 @@ pub type Stand { pub readonly step_cm: StepCm, store: Store, marks: Marks }
   claim marks.lie_on(@marks.flaws, @store.stems)
 
 // One stem of a stand. It borrows the stand's bits and marks.
-pub type Stem { step_cm: StepCm, stairs: Staircase, flaws: [Flaw] }
-  claim grades.are_sorted(@flaws)
+pub type Stem { step_cm: StepCm, stairs: Staircase, marks: StemMarks }
 
 // What a stand would yield. log_counts has the number of logs for each row of the price list.
 pub data Yield { value: i128, log_counts: List<Size> }
@@ -126,11 +125,11 @@ pub fn Stand.stem(self, index: Int) -> Stem? {
   claim if result is some(stem) {
     stem.step_cm == @step_cm
       and stem.stairs == @store.stems[index]
-      and stem.flaws == @marks.of(index)
+      and stem.marks.flaws == @marks.of(index)
   }
 
   if 0 <= index < @size() {
-    Stem { step_cm: @step_cm, stairs: @store.staircase(index), flaws: @marks.on(index) }
+    Stem { step_cm: @step_cm, stairs: @store.staircase(index), marks: @marks.on(index) }
   } else {
     none
   }
@@ -225,14 +224,14 @@ pub fn Stem.length_at(self, diameter_mm: Int) -> Int? {
 pub fn Stem.grade_between(self, start_cm: Int, end_cm: Int) -> u8? {
   claim (result is not none) == (0 <= start_cm < end_cm <= @stairs.top() * @step_cm)
   claim if result is some(grade) {
-    grades.is_grade(@flaws, start_cm / @step_cm, end_cm.ceil_div(@step_cm), grade)
+    grades.is_grade(@marks.flaws, start_cm / @step_cm, end_cm.ceil_div(@step_cm), grade)
   }
 
   claim never panics
 
   if start_cm < 0 or end_cm <= start_cm { return none }
   (from, to) = (start_cm / @step_cm, end_cm.ceil_div(@step_cm))
-  if to <= @stairs.length() { grades.grade_of(@flaws, from, to) } else { none }
+  if to <= @stairs.length() { grades.grade_of(@marks.flaws, from, to) } else { none }
 }
 
 // Returns the most valuable way to cut the stem at its grid points, with no log of a worse grade
@@ -240,13 +239,13 @@ pub fn Stem.grade_between(self, start_cm: Int, end_cm: Int) -> u8? {
 pub fn Stem.best_cuts(self, list: [Price]) -> Plan {
   claim every i in 1..result.cuts.size { result.cuts[i - 1].end_cm <= result.cuts[i].start_cm }
   claim every cut in result.cuts { plan.is_salable(cut, list) }
-  claim every cut in result.cuts { plan.is_on_stem(cut, @stairs, @flaws, @step_cm) }
+  claim every cut in result.cuts { plan.is_on_stem(cut, @stairs, @marks.flaws, @step_cm) }
   claim result.value == result.cuts.sum(cut => list[cut.row].value)
-  claim plan.is_best(result, @stairs, @flaws, @step_cm, list)
+  claim plan.is_best(result, @stairs, @marks.flaws, @step_cm, list)
 
   // No other logs that can be cut and sold are worth more.
   claim every others: List<Cut> {
-    if plan.are_sound(others, @stairs, @flaws, @step_cm, list) {
+    if plan.are_sound(others, @stairs, @marks.flaws, @step_cm, list) {
       others.sum(cut => cutting.value_of(list, cut.row)) <= result.value
     }
   }
@@ -254,13 +253,13 @@ pub fn Stem.best_cuts(self, list: [Price]) -> Plan {
   claim never panics except [limits.too_large]
   claim if @is_short_enough() { limits.too_large never called }
 
-  found = plan.best_for(@stairs, @flaws, @step_cm, list)
+  found = plan.best_for(@stairs, @marks, @step_cm, list)
   prove every others: List<Cut> {
-    if plan.are_sound(others, @stairs, @flaws, @step_cm, list) {
+    if plan.are_sound(others, @stairs, @marks.flaws, @step_cm, list) {
       others.sum(cut => cutting.value_of(list, cut.row)) <= found.value
     }
   } by {
-    plan.nothing_is_worth_more(others, @stairs, @flaws, @step_cm, list)
+    plan.nothing_is_worth_more(others, @stairs, @marks.flaws, @step_cm, list)
   }
 
   found
@@ -287,7 +286,7 @@ pub proof fn has_the_worst_marks_grade(stem: Stem, marked: [Mark], start_cm: Int
   spec low_cm = start_cm / stem.step_cm * stem.step_cm
   spec high_cm = end_cm.ceil_div(stem.step_cm) * stem.step_cm
 
-  require are_flaws_of(stem.flaws, marked, stem.stairs.top(), stem.step_cm)
+  require are_flaws_of(stem.marks.flaws, marked, stem.stairs.top(), stem.step_cm)
   require 0 <= start_cm < end_cm <= stem.stairs.top() * stem.step_cm
 
   claim stem.grade_between(start_cm, end_cm) is some(grade)
@@ -299,7 +298,7 @@ pub proof fn has_the_worst_marks_grade(stem: Stem, marked: [Mark], start_cm: Int
 // thinner than its row allows.
 pub proof fn no_log_is_too_thin(stem: Stem, readings: [u16], list: [Price], found: Plan, cut: Cut) {
   require stem.stairs.holds(readings),
-    plan.is_best(found, stem.stairs, stem.flaws, stem.step_cm, list)
+    plan.is_best(found, stem.stairs, stem.marks.flaws, stem.step_cm, list)
   require found.cuts.has(cut)
   claim 0 <= cut.start_cm < cut.end_cm <= (readings.size - 1) * stem.step_cm
   claim every point, reading in readings {
@@ -311,8 +310,9 @@ pub proof fn no_log_is_too_thin(stem: Stem, readings: [u16], list: [Price], foun
 
 // Nor does it get a log with any wood in it that was marked worse than its row accepts.
 pub proof fn no_log_has_bad_wood(stem: Stem, marked: [Mark], list: [Price], found: Plan, cut: Cut) {
-  require are_flaws_of(stem.flaws, marked, stem.stairs.top(), stem.step_cm)
-  require plan.is_best(found, stem.stairs, stem.flaws, stem.step_cm, list), found.cuts.has(cut)
+  require are_flaws_of(stem.marks.flaws, marked, stem.stairs.top(), stem.step_cm)
+  require plan.is_best(found, stem.stairs, stem.marks.flaws, stem.step_cm, list),
+    found.cuts.has(cut)
   claim every mark in marked {
     mark.grade <= list[cut.row].max_grade
       or mark.end_cm <= cut.start_cm

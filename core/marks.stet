@@ -57,12 +57,14 @@ pub fn Marks.new() -> Marks {
 
 pub spec fn Marks.of(self, stem: Int) -> [Flaw] { @flaws.filter(flaw => flaw.stem == stem) }
 
-// Returns a stem's flaws.
-pub fn Marks.on(self, stem: Int) -> [Flaw] {
-  claim result == @of(stem) and are_sorted(result)
+pub type StemMarks { pub readonly flaws: [Flaw] }
+  claim are_sorted(@flaws)
+
+pub fn Marks.on(self, stem: Int) -> StemMarks {
+  claim result.flaws == @of(stem)
 
   rest = @flaws[@flaws.partition_point(flaw => flaw.stem < stem)..]
-  rest[..rest.partition_point(flaw => flaw.stem == stem)]
+  StemMarks { flaws: rest[..rest.partition_point(flaw => flaw.stem == stem)] }
 }
 
 // Stores the marks of a stem of this many steps, which comes after all that have any so far.

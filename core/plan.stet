@@ -3,6 +3,7 @@
 import ./cutting { best_value, can_end_at, room_under, value_of }
 import ./grades { Flaw, Floors }
 import ./limits { too_large }
+import ./marks { StemMarks }
 import ./prices { Price, StepCm }
 import ./search { Search }
 import ./staircase { Gauge, Staircase }
@@ -133,14 +134,13 @@ proof fn fits_below(
 }
 
 // Returns the most valuable way to cut one stem.
-pub fn best_for(stairs: Staircase, flaws: [Flaw], step_cm: StepCm, list: [Price]) -> Plan {
-  require every i in 1..flaws.size { flaws[i - 1].from <= flaws[i].from }
-  claim is_best(result, stairs, flaws, step_cm, list)
+pub fn best_for(stairs: Staircase, marks: StemMarks, step_cm: StepCm, list: [Price]) -> Plan {
+  claim is_best(result, stairs, marks.flaws, step_cm, list)
 
   var search = Search.new(prices.bands(list, step_cm), stairs.length()), rows = List<Size>()
-  search.choose(stairs, flaws, edit rows)
+  search.choose(stairs, marks.flaws, edit rows)
   var found = Plan { cuts: [], value: 0 }
-  lay_out(stairs, flaws, step_cm, list, rows, edit found)
+  lay_out(stairs, marks.flaws, step_cm, list, rows, edit found)
   found
 }
 

@@ -68,9 +68,9 @@ test "stems with flaws get the plain search's logs, on keys of any width" (_roun
     its_marks = plain.any_marks(profile.size)
     marked.add(stem, profile.size - 1, 1, its_marks)
     expected = plain.best_plan(profile, list, 1, plain.step_grades(its_marks, profile.size, 1))
-    rows = search.rows_for(profile, marked.on(stem))
+    rows = search.rows_for(profile, marked.on(stem).flaws)
     expect rows.reversed() == expected.cuts.map(cut => cut.row)
-    expect widest.rows_for(profile, marked.on(stem)) == rows
+    expect widest.rows_for(profile, marked.on(stem).flaws) == rows
   }
 }
 

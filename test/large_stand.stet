@@ -1,23 +1,33 @@
-// Runs a million stems through a built program, and then a finely measured harvest. Ordinary tests
-// run parallel loops in order, so only this one works on a stand with several threads.
+// Runs a million stems through a built program, and then a finely measured harvest, a marked one
+// and a stem with a million marks. Ordinary tests run parallel loops in order, so only this one
+// works on a stand with several threads.
 import parallel
 import random
-import stems { Price, Stand, StepCm }
+import stems { Mark, Price, Stand, StepCm }
 import ../bench/harvest
 import ../demo/forest
 
 const checked_every = 1000
 const compared_every = 97
 
-// Tries every row of the list at every point, straight from the readings.
-fn plain_value(readings: [u16], list: [Price], step_cm: StepCm) -> Int {
+data Measured { readings: List<u16>, marks: List<Mark> = [] }
+
+// Tries every row of the list at every point, straight from the readings and the marks.
+fn plain_value(stem: Measured, list: [Price], step_cm: StepCm) -> Int {
+  readings = stem.readings
   var best = List.filled(readings.size, 0), top_mm = readings[0]
   for end in 1..readings.size {
     top_mm = min(top_mm, readings[end])
     best[end] = best[end - 1]
     for price in list {
       start = end - Int(price.length_cm).ceil_div(step_cm)
-      if start >= 0 and price.min_top_mm <= top_mm <= price.max_top_mm {
+      is_spoiled = stem.marks.any(mark => {
+        mark.grade > price.max_grade
+          and mark.start_cm < end * step_cm
+          and mark.end_cm > start * step_cm
+      })
+
+      if start >= 0 and price.min_top_mm <= top_mm <= price.max_top_mm and not is_spoiled {
         best[end] = max(best[end], best[start] + price.value)
       }
     }
@@ -26,7 +36,7 @@ fn plain_value(readings: [u16], list: [Price], step_cm: StepCm) -> Int {
   best[readings.size - 1]
 }
 
-fn check_list(stand: Stand, samples: [List<u16>], list: [Price]) {
+fn check_list(stand: Stand, samples: [Measured], list: [Price]) {
   var value = i128(0), log_counts = List<Size>.filled(list.size, 0)
   stand.each_plan(list, (index, plan) => {
     value += plan.value
@@ -47,21 +57,63 @@ fn check_list(stand: Stand, samples: [List<u16>], list: [Price]) {
   }
 }
 
-// Returns a stand that has been saved and loaded, and the readings of the stems to check.
-fn grown(step_cm: StepCm, size: Int, next: fn() -> List<u16>) -> (Stand, List<List<u16>>) {
-  var stand = Stand.new(step_cm), samples = List<List<u16>>()
+// Returns a stand that has been saved and loaded, and the stems to check.
+fn grown(step_cm: StepCm, size: Int, next: fn() -> Measured) -> (Stand, List<Measured>) {
+  var stand = Stand.new(step_cm), samples = List<Measured>()
   for index in 0..size {
-    readings = next()
-    stand.add(readings)
-    if index % checked_every == 0 { samples.push(readings) }
+    stem = next()
+    if stem.marks.is_empty() {
+      stand.add(stem.readings)
+    } else {
+      stand.add_marked(stem.readings, stem.marks)
+    }
+
+    if index % checked_every == 0 { samples.push(stem) }
   }
 
   (Stand.from_bytes(stand.to_bytes()), samples)
 }
 
+// Callers may share a stand, and all work on it at the same time.
+fn check_sharing(stand: Stand, samples: [Measured], lists: [List<Price>]) {
+  together = parallel.map(lists, each => {
+    check_list(stand, samples, each)
+    Stand.from_bytes(stand.to_bytes()).total(each)
+  })
+
+  if together != lists.map(each => stand.total(each)) { panic("callers disturbed each other") }
+}
+
+// Every other step is too bad to sell, and each of those marks comes with one that runs to the top.
+// The work mustn't grow as the marks times the steps or the logs.
+fn check_many_marks(steps: Int) {
+  marks = List.filled_by(steps, nth => {
+    start_cm = steps - 1 - nth
+    if start_cm % 2 == 1 {
+      Mark { start_cm, end_cm: start_cm + 1, grade: 255 }
+    } else {
+      Mark { start_cm, end_cm: Int.max_value(), grade: 254 }
+    }
+  })
+
+  var added = Stand.new(1)
+  added.add_marked(List.filled(steps + 1, u16(300)), marks)
+  stand = Stand.from_bytes(added.to_bytes())
+  list = [Price { length_cm: 1, min_top_mm: 0, max_grade: 254, value: 1 }]
+  stand.each_plan(list, (_, plan) => {
+    if plan.cuts.size != steps / 2
+        or plan.cuts.any(cut => cut.start_cm % 2 == 1 or cut.grade != 254) {
+      panic("a stem with many marks got the wrong plan")
+    }
+  })
+
+  if stand.total(list).value != steps / 2 { panic("a stem with many marks has the wrong total") }
+}
+
 fn main() {
   var rng = random.new(7)
-  (loaded, samples) = grown(10, 1_000_000, () => forest.readings(edit rng, 10))
+  (loaded, samples) =
+    grown(10, 1_000_000, () => Measured { readings: forest.readings(edit rng, 10) })
   list = forest.price_list(5)
   check_list(loaded, samples, list)
 
@@ -74,15 +126,18 @@ fn main() {
   )
 
   // These lists are searched on a stride of 5, and some pay more for a thinner log.
-  (fine, fine_samples) = grown(2, 60_000, () => harvest.readings(edit rng, 2))
+  (fine, fine_samples) =
+    grown(2, 60_000, () => Measured { readings: harvest.readings(edit rng, 2) })
   lists = List.filled_by(4, _ => harvest.price_list(edit rng))
   for each in lists { check_list(fine, fine_samples, each) }
+  check_sharing(fine, fine_samples, lists)
 
-  // Callers may share a stand, and all work on it at the same time.
-  together = parallel.map(lists, each => {
-    check_list(fine, fine_samples, each)
-    Stand.from_bytes(fine.to_bytes()).total(each)
+  (marked, marked_samples) = grown(10, 300_000, () => {
+    readings = harvest.readings(edit rng, 10)
+    Measured { readings, marks: harvest.marks(edit rng, 10 * (readings.size - 1)) }
   })
 
-  if together != lists.map(each => fine.total(each)) { panic("callers disturbed each other") }
+  check_list(marked, marked_samples, lists[0])
+  check_sharing(marked, marked_samples, lists)
+  check_many_marks(1_000_000)
 }

@@ -1,7 +1,7 @@
 // Checks that `each_plan` stays within its memory when the stems yield many logs. Only a built
 // program shows that. The peak is the whole run's, so the first stand that's named is at fault.
 import random { Rng }
-import stems { Price, Stand }
+import stems { Mark, Price, Stand }
 import unix { Process }
 
 const max_bytes = 200_000_000
@@ -77,6 +77,28 @@ fn check_stopping(size: Int, steps: Int, last: Int) {
   panic("a visit's failure was lost")
 }
 
+fn check_marked_stand() {
+  var stand = Stand.new(2), visited = 0
+  readings = List.filled(1001, u16(300))
+  for _ in 0..100_000 {
+    stand.add_marked(readings, [Mark { start_cm: 101, end_cm: 199, grade: 1 }])
+  }
+
+  stand.each_plan(one_row(1), (index, plan) => {
+    if index != visited
+        or plan.cuts.size != 950
+        or plan.cuts.any(cut => cut.end_cm > 100 and cut.start_cm < 200) {
+      panic("visit {visited} of the marked stand got the wrong plan")
+    }
+
+    visited += 1
+  })
+
+  if visited != 100_000 { panic("a marked stem wasn't visited") }
+  if stand.total(one_row(1)).value != 95_000_000 { panic("the marked stand's total is wrong") }
+  check_memory("the marked stand")
+}
+
 fn main() {
   var rng = random.new(1)
   for log_steps in [1, 1, 1, 2, 3, 8] {
@@ -93,4 +115,5 @@ fn main() {
   check_even_stand(100_000, 1000)
   check_stopping(100_000, 1000, last: 70_000)
   check_even_stand(5000, 20_000)
+  check_marked_stand()
 }

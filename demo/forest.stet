@@ -1,6 +1,6 @@
 // Made-up spruce stems and a mill's price list, to stand in for real data.
 import random { Rng }
-import stems { Price, StepCm }
+import stems { Mark, Price, StepCm }
 
 // Returns a harvester's readings for one stem, from the butt to a top of about 6 cm.
 pub fn readings(edit rng: Rng, step_cm: StepCm) -> List<u16> {
@@ -19,8 +19,17 @@ pub fn readings(edit rng: Rng, step_cm: StepCm) -> List<u16> {
   diameters
 }
 
+// Returns rot for 15% of the stems. It rises up to 4 m from the butt, and is grade 2 in its lowest
+// quarter, which not even a pulp mill takes.
+pub fn rot(edit rng: Rng) -> List<Mark> {
+  if rng.below(100) >= 15 { return [] }
+  end_cm = rng.between(50, 400)
+  [Mark { start_cm: 0, end_cm, grade: 1 }, Mark { start_cm: 0, end_cm: end_cm / 4, grade: 2 }]
+}
+
 // Returns a price in cents for each of 8 lengths and 13 diameter classes of saw log, followed by 4
-// lengths of pulpwood. The mill pays a percentage extra for saw logs of 490 cm and more.
+// lengths of pulpwood, which may be grade 1. The mill pays a percentage extra for saw logs of 490
+// cm and more.
 pub fn price_list(long_log_bonus: Int) -> List<Price> {
   var list = List<Price>()
   for length_cm in 340..=550 by 30 {
@@ -41,6 +50,7 @@ pub fn price_list(long_log_bonus: Int) -> List<Price> {
       length_cm: u16(length_cm),
       min_top_mm: 70,
       max_top_mm: 700,
+      max_grade: 1,
       value: log_price(length_cm, 110, 3500),
     })
   }

@@ -1,16 +1,34 @@
 // Stores a stand of made-up stems, shows how one would be cut, and then asks what would change if
-// the mill paid more for long logs.
+// the mill paid more for long logs, and what rot would cost.
 import random
-import stems { Stand }
+import stems { Price, Stand }
 import ./forest
 
 fn euros(cents: i128) -> Text {
   "€{Int(cents / 100).with_commas()}.{Int(cents % 100).zero_pad(2)}"
 }
 
+fn show_cost_of_rot(sound: Stand, rotten: Stand, list: [Price]) {
+  (if_sound, with_rot) = (sound.total(list).value, rotten.total(list).value)
+  var bad_logs = 0
+  rotten.each_plan(list, (_, plan) => { bad_logs += plan.cuts.count(cut => cut.grade > 0) })
+  Console.print(
+    "\nWith rot in 15% of the butts: {euros(with_rot)}, and {bad_logs} pulp logs have some."
+  )
+  Console.print("The rot costs {euros(if_sound - with_rot)}.")
+}
+
 fn main() {
-  var stand = Stand.new(10), rng = random.new(2027)
-  for _ in 0..2000 { stand.add(forest.readings(edit rng, stand.step_cm)) }
+  var stand = Stand.new(10)
+  var rotten = Stand.new(10)
+  var rng = random.new(2027)
+  var rot_rng = random.new(15)
+  for _ in 0..2000 {
+    readings = forest.readings(edit rng, stand.step_cm)
+    stand.add(readings)
+    rotten.add_marked(readings, forest.rot(edit rot_rng))
+  }
+
   Console.print("{stand.size()} stems take {stand.to_bytes().size / stand.size()} bytes each.")
 
   stem = stand.stem(0) else panic("the stand has stems")
@@ -42,4 +60,6 @@ fn main() {
       "With {bonus}% extra for long logs: {euros(total.value)}, and {long_logs} of {saw_logs} saw logs are long."
     )
   }
+
+  show_cost_of_rot(stand, rotten, today)
 }

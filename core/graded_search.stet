@@ -24,22 +24,67 @@ fn graded_offers<K: Lane>(
 
   spans = bands.spans[..]
   var rows = List.filled_by(spans.size, row => Size(row))
+  spec unsorted = rows
   rows.sort_by_int(row => {
     (Int(spans[row].max_grade) << 48) + (Int(spans[row].steps) << 32) - spans[row].value
   })
 
+  prove every row in 0..spans.size { rows.has(row) } by { prove unsorted[row] == row }
+
   var by_band = List.filled(bands.size(), List<GradedOffer<K>>())
-  for row in rows {
+  for done, row in rows {
+    invariant by_band.size == bands.min_tops_mm.size
+    invariant every band, offers in by_band {
+      every offer in offers { is_graded(offer, bands, band) }
+    }
+
+    invariant every band, offers in by_band {
+      every i in 0..done { is_offered(offers, bands, band, rows[i]) }
+    }
+
     span = spans[row]
     if span.value == 0 { continue }
+    proof row_key_fits<K>(bands, row, max_length, value_limit)
     key = K.key(span.value, spans.size.bit_width(), spans.size - 1 - row)
+    offer = GradedOffer { row, steps: span.steps, max_grade: span.max_grade, key }
     for band in Int(span.first_band)..Int(span.last_band) + 1 {
-      if by_band[band].last() is some(last) and spans[last.row].matches(span) { continue }
-      by_band[band].push(GradedOffer { row, steps: span.steps, max_grade: span.max_grade, key })
+      invariant by_band.size == bands.min_tops_mm.size
+      invariant every each, offers in by_band {
+        every other in offers { is_graded(other, bands, each) }
+      }
+
+      invariant every each, offers in by_band {
+        every i in 0..done { is_offered(offers, bands, each, rows[i]) }
+      }
+
+      invariant every each in 0..band { is_offered(by_band[each], bands, each, row) }
+
+      add_unless_matched(edit by_band[band], offer, bands, proof_only(band))
     }
   }
 
   by_band
+}
+
+inline fn add_unless_matched<K: Lane>(
+  edit offers: List<GradedOffer<K>>,
+  offer: GradedOffer<K>,
+  bands: Bands,
+  band: ProofOnly<Int>,
+) {
+  proved require is_graded(offer, bands, band)
+    and every other in offers { is_graded(other, bands, band) }
+  claim is_offered(offers, bands, band, offer.row)
+    and every other in offers { is_graded(other, bands, band) }
+  claim every row: Int {
+    is_offered(offers, bands, band, row) or not is_offered(old offers, bands, band, row)
+  }
+
+  if offers.last() is some(last) and bands.spans[last.row].matches(bands.spans[offer.row]) {
+    return
+  }
+
+  offers.push(offer)
 }
 
 simd fn SearchWith.choose_around(
@@ -60,49 +105,156 @@ simd fn SearchWith.choose_around(
 
   var point = Int(@shortest_log), key = K.from_wide(0), floors = Floors.new()
   advance = min(@shortest_log, block_size)
-  for band, band_end in @band_ends {
-    while point < band_end {
-      decreases band_end - point
+  proof starts_right(stairs, flaws, @bands, @keys, @best, @shortest_log, @longest_log)
+  for band, end in @band_ends {
+    invariant point >= max(band_end(stairs, @bands, band - 1), @shortest_log)
+    invariant is_climbed(stairs, flaws, @bands, @keys, @best, @longest_log, point)
+    invariant starts_empty(@keys, @best, @shortest_log, @longest_log)
+    invariant is_key(key.wide(), stairs, flaws, @bands, point - 1) and floors.is_below(flaws, point)
+    invariant key.wide() == 0 or point <= stairs.top() + 1
+
+    offers = @graded[band][..]
+    prove every offer in offers { @shortest_log <= offer.steps <= @longest_log }
+    while point < end {
+      invariant point >= max(band_end(stairs, @bands, band - 1), @shortest_log)
+      invariant is_climbed(stairs, flaws, @bands, @keys, @best, @longest_log, point)
+      invariant starts_empty(@keys, @best, @shortest_log, @longest_log)
+      invariant is_key(key.wide(), stairs, flaws, @bands, point - 1)
+        and floors.is_below(flaws, point)
+      invariant key.wide() == 0 or point <= stairs.top() + 1
+      decreases end - point
 
       floors.rise_to(flaws, point)
+      var next = min(point + advance, end)
+      if flaws.get(floors.passed) is some(flaw) { next = min(next, flaw.from + 1) }
+
+      spec keys_before = @keys
+      spec best_before = @best
       window = @best[point..point + @longest_log + block_size]
-      block = best_of_graded_block(window, @graded[band], floors, point, key)
+      block = best_of_graded_block(window, offers, floors, point, key)
+      prove every k in 0..next - point {
+        is_key(block[k].wide(), stairs, flaws, @bands, point + k)
+      } by {
+        graded_lane_has_key(
+          stairs, flaws, @bands, band, @keys, @best, @longest_log, offers, floors, key, point, k,
+          @max_length, @value_limit,
+        )
+      }
+
       keep_block(
         block,
         @tag_mask,
         edit @keys[point..point + block_size],
         edit @best[point + @longest_log..][..block_size],
       )
-      point = min(point + advance, band_end)
-      if flaws.get(floors.passed) is some(next) { point = min(point, next.from + 1) }
+      proof climbs_a_block(
+        stairs,
+        flaws,
+        @bands,
+        keys_before,
+        best_before,
+        @keys,
+        @best,
+        @longest_log,
+        @tag_mask,
+        block,
+        point,
+        next - point,
+      )
+      point = next
       key = @keys[point - 1]
     }
   }
 
+  // As on a sound stem, each log slides up as far as it can go.
   rows.clear()
   point -= 1
-  var left = flaws[..floors.passed]
+  spec climbed = point + 1
+  var left: Size = flaws.partition_point(flaw => flaw.from < point)
   best = @best[@longest_log..]
+  proof cutting.nothing_past_the_bands(stairs, flaws, @bands, point, stairs.top())
   while key > K.from_wide(0) {
-    decreases point
-
-    row = @bands.spans.size - 1 - key.bits_in(@tag_mask)
-    rows.push(row)
-    span = @bands.spans[row]
-
-    // The log slides up as far as its diameter allows, and then back down below any flaw that's in
-    // its way. It ends where the wood below is already worth this much, so no lower flaw can be.
-    var end = min(point, @band_ends[span.last_band] - 1)
-    while left.last() is some(flaw) and best[flaw.from] >= best[point] {
-      decreases left.size
-
-      if flaw.spoils(end - span.steps, end, span.max_grade) { end = flaw.from }
-      left = left[..left.size - 1]
+    invariant key.wide() == 0 or climbed <= stairs.top() + 1
+    invariant 0 <= point < climbed and is_key(key.wide(), stairs, flaws, @bands, point)
+    invariant left <= flaws.size and every i, flaw in flaws {
+      if i < left { flaw.from < climbed } else { flaw.from >= point }
     }
 
-    point = end - span.steps
+    invariant min(point, stairs.top())
+      <= room_under(stairs, flaws, @bands.list, @bands.step_cm, rows)
+    invariant worth(@bands.list, rows) + best_for(stairs, flaws, @bands, point)
+      >= best_for(stairs, flaws, @bands, stairs.top())
+    decreases point
+
+    proof splits(key, @tag_mask, @bands)
+    row = @bands.spans.size - 1 - key.bits_in(@tag_mask)
+    proof walks_a_log(stairs, flaws, @bands, key.wide(), point, rows)
+    rows.push(row)
+    span = @bands.spans[row]
+    highest = min(point, @band_ends[span.last_band] - 1)
+    spec end = highest_clear(flaws, span.steps, span.max_grade, highest)
+    prove end == cutting.highest_end(stairs, flaws, @bands.list[row], @bands.step_cm, point)
+    prove climbed <= stairs.top() + 1
+    prove every i in 0..left {
+      if best[flaws[i].from] < best[point] {
+        flaws[i].from < end
+      } else {
+        flaws[i].from > end - span.steps
+      }
+    } by {
+      value_rises_along_the_log(stairs, flaws, @bands, key.wide(), point, flaws[i].from)
+    }
+
+    point = clear_end(flaws, edit left, span, highest, best, best[point]) - span.steps
     key = @keys[point]
   }
+
+  proof cutting.reaching_the_bound_is_best(stairs, flaws, @bands.list, @bands.step_cm, rows)
+}
+
+// Returns the highest point, up to `highest`, at which a best plan's top log has no flaw in its
+// way. The wood below that is worth the plan's whole value, so a flaw that starts where it's worth
+// less can't be in the way. Only the first `left` flaws may matter, and each is looked at for one
+// log.
+inline fn clear_end<K: Lane>(
+  flaws: [Flaw],
+  edit left: Size,
+  span: Span,
+  highest: Int,
+  best: [K],
+  value: K,
+) -> Int {
+  spec found = highest_clear(flaws, span.steps, span.max_grade, highest)
+
+  proved require grades.are_sorted(flaws)
+    and left <= flaws.size
+    and 0 <= found
+    and highest < best.size
+  proved require every i in left..flaws.size { flaws[i].from >= highest }
+  proved require every i in 0..left {
+    from = flaws[i].from
+    from < best.size and if best[from] < value { from < found } else { from > found - span.steps }
+  }
+
+  claim result == found and left <= old left
+  claim every i in left..flaws.size { flaws[i].from >= found - span.steps }
+
+  var end = highest
+  while left > 0 and best[flaws[left - 1].from] >= value {
+    invariant found <= end <= highest and left <= old left
+    invariant every i in left..flaws.size {
+      flaws[i].from >= found - span.steps
+        and not flaws[i].spoils(end - span.steps, end, span.max_grade)
+    }
+
+    decreases left
+
+    left -= 1
+    if flaws[left].spoils(end - span.steps, end, span.max_grade) { end = flaws[left].from }
+  }
+
+  prove grades.is_clear(flaws, end - span.steps, end, span.max_grade)
+  end
 }
 
 // Returns the keys of the block of points that starts at `point`, as `best_of_block` does. The
@@ -115,6 +267,9 @@ inline fn best_of_graded_block<K: Lane>(
   below: K,
 ) -> [K; block_size] {
   proved require every offer in offers { offer.steps + block_size <= window.size }
+  claim every k in 0..block_size {
+    result[k] == best_of_graded_lane(window, offers, floors, point, below, k, offers.size)
+  }
 
   var block = [below; block_size]
   for offer in offers {
@@ -127,29 +282,4 @@ inline fn best_of_graded_block<K: Lane>(
   }
 
   block
-}
-
-// Whether each band's offers are rows that it sells, and no row that's left out does better.
-spec fn are_graded<K: Lane>(by_band: [List<GradedOffer<K>>], bands: Bands) -> Bool {
-  by_band.size == bands.min_tops_mm.size and every band, offers in by_band {
-    (every offer in offers { is_graded(offer, bands, band) })
-      and every row in 0..bands.spans.size { is_offered(offers, bands, band, row) }
-  }
-}
-
-spec fn is_graded<K: Lane>(offer: GradedOffer<K>, bands: Bands, band: Int) -> Bool {
-  span = bands.spans.get(offer.row) else return false
-  span.covers(band)
-    and span.value > 0
-    and offer.steps == span.steps
-    and offer.max_grade == span.max_grade
-    and offer.key.wide()
-      == key_of(Offer { row: offer.row, steps: span.steps, value: span.value }, bands)
-}
-
-spec fn is_offered<K: Lane>(offers: [GradedOffer<K>], bands: Bands, band: Int, row: Int) -> Bool {
-  span = bands.spans.get(row) else return true
-  not span.covers(band) or span.value == 0 or any offer in offers {
-    offer.row < bands.spans.size and bands.spans[offer.row].matches(span)
-  }
 }

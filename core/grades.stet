@@ -83,6 +83,17 @@ pub spec fn Floors.is_at(self, flaws: [Flaw], point: Int) -> Bool {
   @is_below(flaws, point) and every i in @passed..flaws.size { flaws[i].from >= point }
 }
 
+pub proof fn clear_above_the_floor(
+  floors: Floors,
+  flaws: [Flaw],
+  start: Int,
+  end: Int,
+  max_grade: u8,
+) {
+  require floors.is_at(flaws, end), start >= 0
+  claim is_clear(flaws, start, end, max_grade) == (floors.of(max_grade) <= start)
+}
+
 internal inline fn Floors.rise_to(edit self, flaws: [Flaw], point: Int) {
   proved require are_sorted(flaws) and @is_below(flaws, point)
   claim @is_at(flaws, point) and @passed >= old @passed

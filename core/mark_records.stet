@@ -62,13 +62,16 @@ pub fn Marks.to_records(self) -> List<u8> {
   claim are_records_of(result, @flaws) and result.is_empty() == @flaws.is_empty()
 
   var out = List<u8>()
-  for flaw in @flaws {
+  for done, flaw in @flaws {
+    invariant out == records_for(@flaws[..done])
+
     leb128.put(edit out, u64(flaw.stem))
     leb128.put(edit out, u64(flaw.from))
     leb128.put(edit out, u64(flaw.to))
     out.push(flaw.grade)
   }
 
+  proof records_read_back(@flaws)
   out
 }
 
@@ -78,7 +81,14 @@ pub fn Marks.from_records(bytes: [u8], store: Store) -> Marks fails Impossible {
 
   var input = cursor.new(bytes), flaws = List<Flaw>(), length = 0
   while not input.is_at_end() {
+    invariant are_records(input.rest) == are_records(bytes)
+      and flaws + flaws_in(input.rest) == flaws_in(bytes)
+    invariant are_in_order(flaws) and lie_on(flaws, store.stems)
+    invariant flaws.is_empty() or length == store.stems[flaws[flaws.size - 1].stem].top()
+    decreases input.rest.size
+
     flaw = read_record(edit input)
+    prove flaws_in(bytes)[flaws.size] == flaw and flaws.is_prefix_of(flaws_in(bytes))
     if flaws.last() is some(last) and (flaw.stem, flaw.from) < (last.stem, last.from) {
       fail Impossible {}
     }

@@ -1,7 +1,7 @@
 // Holds the marks of a stand's stems, apart from their staircases, so that a stem without any costs
 // nothing here.
 
-part mark_records
+part mark_records, proofs/marks
 
 import ./grades { Flaw, are_sorted, is_clear }
 import ./prices { StepCm }
@@ -55,7 +55,9 @@ pub fn Marks.new() -> Marks {
   Marks {}
 }
 
-pub spec fn Marks.of(self, stem: Int) -> [Flaw] { @flaws.filter(flaw => flaw.stem == stem) }
+spec fn flaws_of(flaws: [Flaw], stem: Int) -> [Flaw] { flaws.filter(flaw => flaw.stem == stem) }
+
+pub spec fn Marks.of(self, stem: Int) -> [Flaw] { flaws_of(@flaws, stem) }
 
 pub type StemMarks { pub readonly flaws: [Flaw] }
   claim are_sorted(@flaws)
@@ -63,8 +65,10 @@ pub type StemMarks { pub readonly flaws: [Flaw] }
 pub fn Marks.on(self, stem: Int) -> StemMarks {
   claim result.flaws == @of(stem)
 
-  rest = @flaws[@flaws.partition_point(flaw => flaw.stem < stem)..]
-  StemMarks { flaws: rest[..rest.partition_point(flaw => flaw.stem == stem)] }
+  from = @flaws.partition_point(flaw => flaw.stem < stem)
+  to = @flaws.partition_point(flaw => flaw.stem <= stem)
+  proof stem_is_a_run(@flaws, from, to, stem)
+  StemMarks { flaws: @flaws[from..to] }
 }
 
 // Stores the marks of a stem of this many steps, which comes after all that have any so far.
@@ -79,12 +83,21 @@ pub fn Marks.add(edit self, stem: Size, length: Size, step_cm: StepCm, marks: [M
   }
 
   var flaws = List<Flaw>()
-  for mark in marks {
+  for done, mark in marks {
+    invariant are_flaws_of(flaws, marks[..done], length, step_cm)
+    invariant every flaw in flaws {
+      flaw.stem == stem and flaw.from < flaw.to <= length and flaw.grade > 0
+    }
+
     (from, to) = (mark.start_cm / step_cm, min(mark.end_cm.ceil_div(step_cm), length))
+    proof one_more_mark(flaws, marks[..done + 1], stem, length, step_cm)
     if from < to and mark.grade > 0 { flaws.push(Flaw { stem, from, to, grade: mark.grade }) }
   }
 
+  spec unsorted = flaws
   flaws.sort_by_int(flaw => flaw.from)
+  proof order_is_ignored(unsorted, flaws, marks, length, step_cm)
+  proof one_more_stem(@flaws, flaws, stem)
   @flaws.extend(flaws)
 }
 
@@ -109,13 +122,30 @@ pub fn Marks.by_slot(self, section: Section, from: Size, to: Size) -> BySlot {
   var runs = List<[Flaw]>()
   var at = @flaws.partition_point(flaw => flaw.stem < section.first_stem + from)
   while at < @flaws.size and @flaws[at].stem < section.first_stem + to {
+    invariant 0 <= at <= @flaws.size and (runs.is_empty() or runs.size == section.size())
+    invariant every run in runs { are_sorted(run) }
+    invariant every i in at..@flaws.size { @flaws[i].stem >= section.first_stem + from }
+    invariant at == 0 or at == @flaws.size or @flaws[at - 1].stem < @flaws[at].stem
+    invariant every place in from..to {
+      (runs.get(section.slot_of(place)) else [])
+        == flaws_of(@flaws[..at], section.first_stem + place)
+    }
+
     decreases @flaws.size - at
 
     stem = @flaws[at].stem
     count = @flaws[at..].find_where(flaw => flaw.stem != stem) else @flaws.size - at
+    proof one_more_stem(@flaws[..at], @flaws[at..at + count], stem)
+    prove @flaws[..at] + @flaws[at..at + count] == @flaws[..at + count]
     runs.grow_to(section.size(), [])
     runs[section.slot_of(stem - section.first_stem)] = @flaws[at..at + count]
     at += count
+  }
+
+  prove every place in from..to {
+    flaws_of(@flaws[..at], section.first_stem + place) == @of(section.first_stem + place)
+  } by {
+    later_stems_add_nothing(@flaws, at, section.first_stem + place)
   }
 
   BySlot { runs }

@@ -178,35 +178,86 @@ internal fn lay_out(
     proof next_log_fits(stairs, flaws, list, step_cm, rows[..left + 1], end)
     price = list[row]
     steps = price.steps(step_cm)
-    end += steps
-
-    var top_mm = gauge.diameter_at(stairs, end) else never
-    if top_mm > price.max_top_mm {
-      end = max(end, stairs.points_at_least(Int(price.max_top_mm) + 1))
-      top_mm = gauge.diameter_at(stairs, end) else never
-    }
-
-    var grade = u8(0)
-    if not flaws.is_empty() {
-      end = floors.first_clear_end(flaws, end, steps, price.max_grade)
-      top_mm = gauge.diameter_at(stairs, end) else never
-      grade = floors.grade_from(end - steps)
-    }
+    spec room = room_under(stairs, flaws, list, step_cm, rows[..left])
+    spec highest = cutting.highest_end(stairs, flaws, price, step_cm, room)
+    spec lowest = end + steps
+    place = lowest_place(
+      stairs,
+      flaws,
+      price,
+      step_cm,
+      end + steps,
+      proof_only(highest),
+      edit gauge,
+      edit floors,
+    )
+    end = place.end
 
     proof on_the_grid(end, step_cm)
     end_cm = prices.point_cm(end, step_cm)
-    cuts.push(Cut { row, start_cm: end_cm - Int(steps) * step_cm, end_cm, top_mm, grade })
+    start_cm = end_cm - Int(steps) * step_cm
+    cut = Cut { row, start_cm, end_cm, top_mm: place.top_mm, grade: place.grade }
+    proof on_the_grid(end - steps, step_cm)
+    proof on_the_grid(lowest - steps, step_cm)
+    prove is_salable(cut, list) and is_on_stem(cut, stairs, flaws, step_cm)
+    prove is_snug(cut, (lowest - steps) * step_cm, stairs, flaws, step_cm, price)
+    cuts.push(cut)
     value = value.checked_add(price.value) else too_large()
   }
 
   plan = Plan { cuts, value }
 }
 
+data Place { end: Size, top_mm: u16, grade: u8 }
+
+// Returns the first end, from `lowest` up, at which a price accepts both a log's top and its grade.
+// It's known to accept them at `highest`.
+inline fn lowest_place(
+  stairs: Staircase,
+  flaws: [Flaw],
+  price: Price,
+  step_cm: StepCm,
+  lowest: Int,
+  highest: ProofOnly<Int>,
+  edit gauge: Gauge,
+  edit floors: Floors,
+) -> Place {
+  proved require price.span(step_cm) <= lowest <= highest
+    and can_end_at(stairs, flaws, price, step_cm, highest)
+  proved require gauge.is_below(stairs, lowest)
+    and floors.is_below(flaws, lowest)
+    and grades.are_sorted(flaws)
+  claim gauge.is_below(stairs, result.end) and floors.is_below(flaws, result.end)
+  claim lowest <= result.end <= highest and can_end_at(stairs, flaws, price, step_cm, result.end)
+  claim every lower in lowest..result.end { not can_end_at(stairs, flaws, price, step_cm, lower) }
+  claim result.top_mm == stairs.diameter(result.end) and result.grade <= price.max_grade
+  claim grades.is_grade(flaws, result.end - price.span(step_cm), result.end, result.grade)
+
+  proof staircase.thick_points_come_first(stairs, price.min_top_mm)
+  proof staircase.thick_points_come_first(stairs, price.max_top_mm + 1)
+  var end = lowest, top_mm = gauge.diameter_at(stairs, end) else never
+  if top_mm > price.max_top_mm {
+    end = max(end, stairs.points_at_least(Int(price.max_top_mm) + 1))
+    top_mm = gauge.diameter_at(stairs, end) else never
+  }
+
+  if flaws.is_empty() { return Place { end, top_mm, grade: 0 } }
+
+  steps = price.steps(step_cm)
+  end = floors.first_clear_end(flaws, end, steps, price.max_grade)
+  top_mm = gauge.diameter_at(stairs, end) else never
+  grade = floors.grade_from(end - steps)
+  proof grades.clear_above_the_floor(floors, flaws, end - steps, end, grade)
+  proof grades.clear_above_the_floor(floors, flaws, end - steps, end, max(grade, 1) - 1)
+  Place { end, top_mm, grade }
+}
+
 proof fn on_the_grid(point: Int, step_cm: StepCm) {
   claim (point * step_cm) % step_cm == 0 and (point * step_cm) / step_cm == point
 }
 
-// The lowest of some logs that fit can also end as near above a point as its diameter allows.
+// The lowest of some logs that fit can end at its highest end, which is a log's length above a
+// start.
 proof fn next_log_fits(
   stairs: Staircase,
   flaws: [Flaw],
@@ -216,16 +267,11 @@ proof fn next_log_fits(
   start: Int,
 ) {
   spec price = list[rows[rows.size - 1]]
-  spec lowest = start + price.span(step_cm)
-  spec end = max(lowest, stairs.thick_points(price.max_top_mm + 1))
+  spec room = room_under(stairs, flaws, list, step_cm, rows[..rows.size - 1])
+  spec highest = cutting.highest_end(stairs, flaws, price, step_cm, room)
 
   require rows.size > 0, 0 <= start <= room_under(stairs, flaws, list, step_cm, rows)
 
-  claim rows[rows.size - 1] < list.size
-    and end <= room_under(stairs, flaws, list, step_cm, rows[..rows.size - 1])
-  claim price.accepts(stairs.diameter(end))
-    and (end > lowest) == (stairs.diameter(lowest) > price.max_top_mm)
-
-  cutting.ends_are_a_run(stairs, flaws, price, step_cm, end)
-  staircase.thick_points_come_first(stairs, price.max_top_mm + 1)
+  claim rows[rows.size - 1] < list.size and start + price.span(step_cm) <= highest <= room
+  claim can_end_at(stairs, flaws, price, step_cm, highest)
 }

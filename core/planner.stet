@@ -129,6 +129,10 @@ internal fn Chooser.choose_next(edit self, planner: Planner, section: Section, f
   }
 
   spec slots = @queue[@from..@to]
+  proof flawed_stay_first((old @queue)[@from..], slots.size, unsettled, flaws)
+  prove @queue[@to..]
+    == (old @queue)[@from..][slots.size..]
+      + unsettled_of((old @queue)[@from..][..slots.size], unsettled, slots.size)
   proof settles_a_group(
     @wanted,
     (old @queue)[@from..],

@@ -13,13 +13,15 @@
 // Each sum is a key, which is a value shifted left with the offer's row in its low bits. So the
 // same max that finds the best value also records which log to cut.
 
-part graded_search, proofs/search
+part graded_search, proofs/search, proofs/graded_search
 
-import ./cutting { are_best, band_end, best_for, room_under, unit_for, unit_is_a_shift, worth }
+import ./cutting {
+  are_best, band_end, best_for, highest_clear, room_under, unit_for, unit_is_a_shift, worth,
+}
 import ./grades { Flaw, Floors }
 import ./lane { Lane }
 import ./limits { too_large }
-import ./prices { Bands, Offer, Price, StepCm }
+import ./prices { Bands, Offer, Price, Span, StepCm }
 import ./staircase { Climber, Staircase }
 
 const block_size = 16

@@ -113,6 +113,25 @@ pub proof fn ends_are_a_run(
   staircase.thick_points_come_first(stairs, price.max_top_mm + 1)
 }
 
+// A log that can end at or below a point can end at its highest end there, which is no lower.
+pub proof fn slides_up(
+  stairs: Staircase,
+  flaws: [Flaw],
+  price: Price,
+  step_cm: StepCm,
+  end: Int,
+  point: Int,
+) {
+  spec highest = highest_end(stairs, flaws, price, step_cm, point)
+
+  require can_end_at(stairs, flaws, price, step_cm, end), end <= point
+
+  claim end <= highest <= point and can_end_at(stairs, flaws, price, step_cm, highest)
+
+  ends_are_a_run(stairs, flaws, price, step_cm, end)
+  ends_are_a_run(stairs, flaws, price, step_cm, highest)
+}
+
 proof fn rows_that_fit_are_bounded(
   stairs: Staircase,
   flaws: [Flaw],
@@ -180,7 +199,7 @@ pub proof fn one_more_log(
   claim room_under(stairs, flaws, list, step_cm, rows + [row]) >= end - list[row].span(step_cm)
   claim worth(list, rows + [row]) == worth(list, rows) + list[row].value
 
-  ends_are_a_run(stairs, flaws, list[row], step_cm, end)
+  slides_up(stairs, flaws, list[row], step_cm, end, room_under(stairs, flaws, list, step_cm, rows))
 }
 
 // The first point that's too thin for a band. Band -1 ends at the butt.

@@ -127,6 +127,18 @@ proof fn keeps_the_unsettled(slots: [u16], unsettled: u16, lanes: Int) {
   if lanes > 0 { keeps_the_unsettled(slots, unsettled, lanes - 1) }
 }
 
+// Only stems without flaws are queued again, and none that has any waits behind those.
+proof fn flawed_stay_first(waiting: [u16], lanes: Int, unsettled: u16, flaws: BySlot) {
+  require flaws.has_flawed_first(waiting),
+    0 < lanes <= waiting.size,
+    waiting.all_distinct(slot => slot)
+  require unsettled == 0 or flaws.at(waiting[0]).is_empty()
+  claim flaws.has_flawed_first(waiting[lanes..] + unsettled_of(waiting[..lanes], unsettled, lanes))
+
+  keeps_the_unsettled(waiting[..lanes], unsettled, lanes)
+  prove every slot in unsettled_of(waiting[..lanes], unsettled, lanes) { flaws.at(slot).is_empty() }
+}
+
 proof fn settles_a_group(
   wanted: [u16],
   waiting: [u16],

@@ -38,7 +38,8 @@ spec fn is_sound(key: Int, stairs: Staircase, flaws: [Flaw], bands: Bands, point
   if key <= 0 { return key == 0 }
   price = bands.list.get(bands.spans.size - 1 - key % unit_for(bands)) else return false
   end = cutting.highest_end(stairs, flaws, price, bands.step_cm, point)
-  cutting.can_end_at(stairs, flaws, price, bands.step_cm, end)
+  price.value > 0
+    and cutting.can_end_at(stairs, flaws, price, bands.step_cm, end)
     and key / unit_for(bands)
       <= cutting.with_log(stairs, flaws, bands.list, bands.step_cm, price, end)
 }
@@ -143,7 +144,7 @@ proof fn stays_sound(
       cutting.highest_end(stairs, flaws, list[row], step_cm, lower),
       cutting.highest_end(stairs, flaws, list[row], step_cm, upper),
     )
-    cutting.ends_are_a_run(stairs, flaws, list[row], step_cm, low)
+    cutting.slides_up(stairs, flaws, list[row], step_cm, low, upper)
     cutting.more_wood_is_no_worse(
       stairs,
       flaws,
@@ -179,6 +180,7 @@ proof fn offer_is_sound(
 
   require is_in_band(stairs, bands, band, point), offer.steps <= point
   require prices.is_offer(offer, bands.list, bands.spans), bands.spans[offer.row].covers(band)
+  require grades.is_clear(flaws, point - offer.steps, point, bands.spans[offer.row].max_grade)
 
   claim is_sound(key, stairs, flaws, bands, point)
   claim key / unit_for(bands) == offer.value + best_for(stairs, flaws, bands, point - offer.steps)
@@ -189,6 +191,7 @@ proof fn offer_is_sound(
   cutting.ends_in_its_bands(stairs, flaws, bands, offer.row, point)
   cutting.band_ends_rise(stairs, bands, span.first_band - 1, band - 1)
   cutting.band_ends_rise(stairs, bands, band, span.last_band)
+  cutting.slides_up(stairs, flaws, bands.list[offer.row], bands.step_cm, point, point)
 }
 
 proof fn key_fits(key: Int, value_limit: Int, unit: Int) {
@@ -485,5 +488,15 @@ proof fn walks_a_log(
     >= worth(bands.list, rows) + best_for(stairs, flaws, bands, point)
 
   unfold is_key(key, stairs, flaws, bands, point)
+  unfold is_sound(key, stairs, flaws, bands, point)
   cutting.ends_in_its_bands(stairs, flaws, bands, row, point)
+  cutting.one_more_log(
+    stairs,
+    flaws,
+    bands.list,
+    bands.step_cm,
+    rows,
+    row,
+    start + bands.spans[row].steps,
+  )
 }

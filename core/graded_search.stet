@@ -23,13 +23,16 @@ fn graded_offers<K: Lane>(
   claim are_graded(result, bands)
 
   spans = bands.spans[..]
-  var rows = List.filled_by(spans.size, row => Size(row))
-  spec unsorted = rows
-  rows.sort_by_int(row => {
-    (Int(spans[row].max_grade) << 48) + (Int(spans[row].steps) << 32) - spans[row].value
+  var ranked = List.filled_by(spans.size, row => {
+    (spans[row].max_grade, spans[row].steps, u32.max_value() - spans[row].value, Size(row))
   })
 
-  prove every row in 0..spans.size { rows.has(row) } by { prove unsorted[row] == row }
+  spec unsorted = ranked
+  ranked.sort()
+  rows = ranked.map(rank => rank.3)
+  prove every row in 0..spans.size { rows.has(row) } by {
+    prove unsorted[row].3 == row and ranked.has(unsorted[row])
+  }
 
   var by_band = List.filled(bands.size(), List<GradedOffer<K>>())
   for done, row in rows {

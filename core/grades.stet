@@ -6,6 +6,8 @@
 // A mark on the grid. A stem's steps from..to are of this grade, or worse where flaws overlap.
 pub data Flaw { stem: Size, from: Size, to: Size, grade: u8 }
 
+Flaw is Ordered
+
 // Whether a flaw puts wood that's worse than a grade into the steps from..to.
 pub inline fn Flaw.spoils(self, from: Int, to: Int, max_grade: u8) -> Bool {
   @grade > max_grade and @from < to and @to > from

@@ -95,7 +95,7 @@ pub fn Marks.add(edit self, stem: Size, length: Size, step_cm: StepCm, marks: [M
   }
 
   spec unsorted = flaws
-  flaws.sort_by_int(flaw => flaw.from)
+  flaws.sort()
   proof order_is_ignored(unsorted, flaws, marks, length, step_cm)
   proof one_more_stem(@flaws, flaws, stem)
   @flaws.extend(flaws)

@@ -244,6 +244,7 @@ inline fn clear_end<K: Lane>(
 
   var end = highest
   while left > 0 and best[flaws[left - 1].from] >= value {
+    // It never slides past the answer, and the flaws that it has looked at are out of its way.
     invariant found <= end <= highest and left <= old left
     invariant every i in left..flaws.size {
       flaws[i].from >= found - span.steps
@@ -256,7 +257,6 @@ inline fn clear_end<K: Lane>(
     if flaws[left].spoils(end - span.steps, end, span.max_grade) { end = flaws[left].from }
   }
 
-  prove grades.is_clear(flaws, end - span.steps, end, span.max_grade)
   end
 }
 

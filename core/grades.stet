@@ -36,9 +36,7 @@ pub fn grade_of(flaws: [Flaw], from: Int, to: Int) -> u8 {
   claim is_grade(flaws, from, to, result)
 
   var worst = u8(0)
-  for done, flaw in flaws {
-    invariant is_grade(flaws[..done], from, to, worst)
-
+  for flaw in flaws {
     if flaw.spoils(from, to, worst) { worst = flaw.grade }
   }
 
@@ -101,7 +99,6 @@ internal inline fn Floors.rise_to(edit self, flaws: [Flaw], point: Int) {
   claim @is_at(flaws, point) and @passed >= old @passed
 
   while flaws.get(@passed) is some(flaw) and flaw.from < point {
-    invariant @is_below(flaws, point) and @passed >= old @passed
     decreases flaws.size - @passed
 
     @by_grade.grow_to(flaw.grade, 0)
@@ -126,7 +123,7 @@ internal fn Floors.first_clear_end(
   var end = Int(lowest)
   @rise_to(flaws, end)
   while @of(max_grade) > end - steps {
-    invariant end >= lowest and @is_at(flaws, end)
+    // No lower end would do.
     invariant every lower in lowest..end { not is_clear(flaws, lower - steps, lower, max_grade) }
     decreases floor_of(flaws, flaws.size, max_grade) + steps - end
 

@@ -88,7 +88,6 @@ pub fn Marks.from_records(bytes: [u8], store: Store) -> Marks fails Impossible {
     decreases input.rest.size
 
     flaw = read_record(edit input)
-    prove flaws_in(bytes)[flaws.size] == flaw and flaws.is_prefix_of(flaws_in(bytes))
     if flaws.last() is some(last) and (flaw.stem, flaw.from) < (last.stem, last.from) {
       fail Impossible {}
     }

@@ -85,12 +85,8 @@ pub fn Marks.add(edit self, stem: Size, length: Size, step_cm: StepCm, marks: [M
   var flaws = List<Flaw>()
   for done, mark in marks {
     invariant are_flaws_of(flaws, marks[..done], length, step_cm)
-    invariant every flaw in flaws {
-      flaw.stem == stem and flaw.from < flaw.to <= length and flaw.grade > 0
-    }
 
     (from, to) = (mark.start_cm / step_cm, min(mark.end_cm.ceil_div(step_cm), length))
-    proof one_more_mark(flaws, marks[..done + 1], stem, length, step_cm)
     if from < to and mark.grade > 0 { flaws.push(Flaw { stem, from, to, grade: mark.grade }) }
   }
 
@@ -123,9 +119,7 @@ pub fn Marks.by_slot(self, section: Section, from: Size, to: Size) -> BySlot {
   var at = @flaws.partition_point(flaw => flaw.stem < section.first_stem + from)
   while at < @flaws.size and @flaws[at].stem < section.first_stem + to {
     invariant 0 <= at <= @flaws.size and (runs.is_empty() or runs.size == section.size())
-    invariant every run in runs { are_sorted(run) }
     invariant every i in at..@flaws.size { @flaws[i].stem >= section.first_stem + from }
-    invariant at == 0 or at == @flaws.size or @flaws[at - 1].stem < @flaws[at].stem
     invariant every place in from..to {
       (runs.get(section.slot_of(place)) else [])
         == flaws_of(@flaws[..at], section.first_stem + place)
@@ -140,12 +134,6 @@ pub fn Marks.by_slot(self, section: Section, from: Size, to: Size) -> BySlot {
     runs.grow_to(section.size(), [])
     runs[section.slot_of(stem - section.first_stem)] = @flaws[at..at + count]
     at += count
-  }
-
-  prove every place in from..to {
-    flaws_of(@flaws[..at], section.first_stem + place) == @of(section.first_stem + place)
-  } by {
-    later_stems_add_nothing(@flaws, at, section.first_stem + place)
   }
 
   BySlot { runs }

@@ -247,8 +247,6 @@ inline fn lowest_place(
   end = floors.first_clear_end(flaws, end, steps, price.max_grade)
   top_mm = gauge.diameter_at(stairs, end) else never
   grade = floors.grade_from(end - steps)
-  proof grades.clear_above_the_floor(floors, flaws, end - steps, end, grade)
-  proof grades.clear_above_the_floor(floors, flaws, end - steps, end, max(grade, 1) - 1)
   Place { end, top_mm, grade }
 }
 

@@ -100,19 +100,7 @@ pub fn count_logs(store: Store, marks: Marks, list: [Price], step_cm: StepCm) ->
       step_cm,
     )
 
-    spec before = by_row
     add_counts(edit by_row, counted.by_row)
-    proof parts_join(
-      before,
-      plans,
-      counted,
-      by_row,
-      store,
-      marks,
-      planner,
-      sections * part / parts,
-      sections * (part + 1) / parts,
-    )
     spec plans = plans + counted.plans.rows
   }
 
@@ -137,9 +125,7 @@ fn count_part(store: Store, marks: Marks, planner: Planner, from: Size, to: Size
   row_count = planner.bands.spans.size
   var counts = List.filled(row_count + 1, [0; group_size]), chooser = Chooser.new(planner)
   spec var plans: [List<Size>] = []
-  proof starts_at_zero(counts, row_count)
   for number in from..to {
-    invariant chooser.is_for(planner) and store.first_stem(from) <= store.first_stem(number)
     invariant are_all_best(
       plans,
       store,

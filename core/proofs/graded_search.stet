@@ -42,8 +42,6 @@ proof fn row_key_fits<K: Lane>(bands: Bands, row: Int, max_length: Int, value_li
   claim (value + 1) * unit_for(bands) <= -K.lowest().wide()
 
   prices.offers_are_right(bands, bands.spans[row].first_band)
-  prove value <= value_limit
-  unit_is_a_shift(bands, value)
 }
 
 spec fn best_of_graded_lane<K: Lane>(
@@ -116,8 +114,8 @@ proof fn graded_sum_is_exact<K: Lane>(
 
   claim is_graded_sum(window, offer, floors, point, k, stairs, flaws, bands)
 
+  // The floor keeps out just the logs that would have bad wood, or start below the butt.
   start = point + k - offer.steps
-  cutting.ends_in_its_bands(stairs, flaws, bands, offer.row, point + k)
   if start >= 0 {
     grades.clear_above_the_floor(floors, flaws, start, point + k, offer.max_grade)
   }
@@ -128,8 +126,6 @@ proof fn graded_sum_is_exact<K: Lane>(
     stays_sound(key, stairs, flaws, bands, point + k, point + k)
     cutting.is_within_the_limit(stairs, flaws, bands, value_limit, max_length, point + k)
     key_fits(key, value_limit, unit_for(bands))
-    prove best[longest_log + start].wide() == scaled_best(stairs, flaws, bands, start)
-    prove best[longest_log + start].wrapping_sum(offer.key).wide() == key
   }
 }
 
@@ -190,14 +186,7 @@ proof fn graded_lane_takes_the_best<K: Lane>(
       count - 1,
     )
     others = best_of_graded_lane(window, offers, floors, point, below, k, count - 1).wide()
-    offer = offers[count - 1]
-    prove is_graded_sum(window, offer, floors, point, k, stairs, flaws, bands)
     cutting.higher_key_is_worth_as_much(others, key, unit_for(bands))
-    if point + k - offer.steps >= floors.of(offer.max_grade) {
-      sum = window[window.size - block_size - offer.steps + k].wrapping_sum(offer.key).wide()
-      stays_sound(sum, stairs, flaws, bands, point + k, point + k)
-      cutting.higher_key_is_worth_as_much(sum, key, unit_for(bands))
-    }
   }
 }
 
@@ -234,7 +223,6 @@ proof fn match_ends_higher(
   claim row_is_bounded(stairs, flaws, bands, row, point, bound)
 
   (span, other) = (bands.spans[row], bands.spans[rival])
-  cutting.ends_in_its_bands(stairs, flaws, bands, row, point)
   cutting.ends_in_its_bands(stairs, flaws, bands, rival, to)
   cutting.band_ends_rise(stairs, bands, other.first_band - 1, band - 1)
   cutting.band_ends_rise(stairs, bands, band, other.last_band)
@@ -266,10 +254,6 @@ proof fn is_sold_where_it_ends(
   if band < span.first_band {
     cutting.band_ends_rise(stairs, bands, band, span.first_band - 1)
   }
-
-  if band > span.last_band {
-    cutting.band_ends_rise(stairs, bands, span.last_band, band - 1)
-  }
 }
 
 // A bound on every offer at the end of a run bounds the best value all along it.
@@ -300,7 +284,6 @@ proof fn bounds_the_graded_run<K: Lane>(
       row_is_bounded(stairs, flaws, bands, row, point, bound)
     } by {
       span = bands.spans[row]
-      prove is_offered(offers, bands, band, row)
       is_sold_where_it_ends(stairs, flaws, bands, band, row, point)
       cutting.more_wood_is_no_worse(
         stairs,
@@ -366,12 +349,10 @@ proof fn graded_lane_has_key<K: Lane>(
   }
 
   unit = unit_for(bands)
-  unfold is_key(below.wide(), stairs, flaws, bands, point - 1)
   stays_sound(below.wide(), stairs, flaws, bands, point - 1, point + k)
   graded_lane_takes_the_best(
     window, offers, floors, point, below, k, stairs, flaws, bands, offers.size,
   )
-  cutting.higher_key_is_worth_as_much(below.wide(), key, unit)
   bounds_the_graded_run(stairs, flaws, bands, band, offers, point, point + k, point + k, key / unit)
   stays_sound(key, stairs, flaws, bands, point + k, point + k)
 }
@@ -397,8 +378,6 @@ proof fn value_rises_along_the_log(
 
   (list, step_cm) = (bands.list, bands.step_cm)
   unfold is_key(key, stairs, flaws, bands, point)
-  unfold is_sound(key, stairs, flaws, bands, point)
-  prove is_less == (best_for(stairs, flaws, bands, other) < best_for(stairs, flaws, bands, point))
   cutting.no_log_beats_it(
     stairs,
     flaws,

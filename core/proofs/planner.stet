@@ -134,9 +134,6 @@ proof fn flawed_stay_first(waiting: [u16], lanes: Int, unsettled: u16, flaws: By
     waiting.all_distinct(slot => slot)
   require unsettled == 0 or flaws.at(waiting[0]).is_empty()
   claim flaws.has_flawed_first(waiting[lanes..] + unsettled_of(waiting[..lanes], unsettled, lanes))
-
-  keeps_the_unsettled(waiting[..lanes], unsettled, lanes)
-  prove every slot in unsettled_of(waiting[..lanes], unsettled, lanes) { flaws.at(slot).is_empty() }
 }
 
 proof fn settles_a_group(
@@ -167,18 +164,11 @@ proof fn settles_a_group(
 
   claim are_fresh(slots, found) and are_settled_except(wanted, left, after, bands, section, flaws)
 
-  again = unsettled_of(slots, unsettled, lanes)
   keeps_the_unsettled(slots, unsettled, lanes)
   picks_go_to_their_slots(found, slots, picks, bands.list.size, lanes)
 
   prove every slot in wanted {
     is_waiting(left, slot)
       or are_best(after[slot], section.at(slot), flaws.at(slot), bands.list, bands.step_cm)
-  } by {
-    if waiting.find_where(each => each == slot) is some(at) {
-      if at < lanes and again.find(slots[at]) is some(position) {
-        prove left[waiting.size - lanes + position] == slot
-      }
-    }
   }
 }

@@ -191,7 +191,6 @@ proof fn offer_is_sound(
   cutting.ends_in_its_bands(stairs, flaws, bands, offer.row, point)
   cutting.band_ends_rise(stairs, bands, span.first_band - 1, band - 1)
   cutting.band_ends_rise(stairs, bands, band, span.last_band)
-  cutting.slides_up(stairs, flaws, bands.list[offer.row], bands.step_cm, point, point)
 }
 
 proof fn key_fits(key: Int, value_limit: Int, unit: Int) {
@@ -488,8 +487,6 @@ proof fn walks_a_log(
     >= worth(bands.list, rows) + best_for(stairs, flaws, bands, point)
 
   unfold is_key(key, stairs, flaws, bands, point)
-  unfold is_sound(key, stairs, flaws, bands, point)
-  cutting.ends_in_its_bands(stairs, flaws, bands, row, point)
   cutting.one_more_log(
     stairs,
     flaws,

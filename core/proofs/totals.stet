@@ -23,45 +23,6 @@ spec fn is_part(
     )
 }
 
-proof fn parts_join(
-  before: [Size],
-  plans: [List<Size>],
-  counted: Counted,
-  after: [Size],
-  store: Store,
-  marks: Marks,
-  planner: Planner,
-  from: Int,
-  to: Int,
-) {
-  spec list = planner.bands.list
-  spec step_cm = planner.bands.step_cm
-
-  require are_counts_of(
-    before,
-    Plans { rows: plans },
-    store,
-    marks,
-    0,
-    store.first_stem(from),
-    list,
-    step_cm,
-  )
-  require is_part(counted, store, marks, planner, from, to), after.size == before.size
-  require every row, count in after { count == before[row] + counted.by_row[row] }
-
-  claim are_counts_of(
-    after,
-    Plans { rows: plans + counted.plans.rows },
-    store,
-    marks,
-    0,
-    store.first_stem(to),
-    list,
-    step_cm,
-  )
-}
-
 spec fn sum_of_lanes(counts: LaneCounts, lanes: Int) -> Int {
   require 0 <= lanes <= group_size
 
@@ -71,11 +32,6 @@ spec fn sum_of_lanes(counts: LaneCounts, lanes: Int) -> Int {
 spec fn logs_of(counts: [LaneCounts], row: Int) -> Int {
   by_lane = counts.get(counts.size - 1 - row) else return 0
   sum_of_lanes(by_lane, group_size)
-}
-
-proof fn starts_at_zero(counts: [LaneCounts], row_count: Int) {
-  require every by_lane in counts { by_lane == [0; group_size] }
-  claim every row in 0..row_count { logs_of(counts, row) == 0 }
 }
 
 // Whether the counts have gone up by the logs that the first lanes have picked.

@@ -94,6 +94,19 @@ pub proof fn clear_above_the_floor(
   claim is_clear(flaws, start, end, max_grade) == (floors.of(max_grade) <= start)
 }
 
+inline fn Floors.pass(edit self, flaw: Flaw) {
+  require @passed < Size.largest()
+  claim @passed == old @passed + 1
+  claim every grade: u8 {
+    @of(grade)
+      == if flaw.grade > grade { max((old self).of(grade), flaw.to) } else { (old self).of(grade) }
+  }
+
+  @by_grade.grow_to(flaw.grade, 0)
+  for grade in 0..flaw.grade { @by_grade[grade] = max(@by_grade[grade], flaw.to) }
+  @passed += 1
+}
+
 internal inline fn Floors.rise_to(edit self, flaws: [Flaw], point: Int) {
   proved require are_sorted(flaws) and @is_below(flaws, point)
   claim @is_at(flaws, point) and @passed >= old @passed
@@ -101,9 +114,7 @@ internal inline fn Floors.rise_to(edit self, flaws: [Flaw], point: Int) {
   while flaws.get(@passed) is some(flaw) and flaw.from < point {
     decreases flaws.size - @passed
 
-    @by_grade.grow_to(flaw.grade, 0)
-    for grade in 0..flaw.grade { @by_grade[grade] = max(@by_grade[grade], flaw.to) }
-    @passed += 1
+    @pass(flaw)
   }
 }
 
@@ -120,15 +131,15 @@ internal fn Floors.first_clear_end(
   claim is_clear(flaws, result - steps, result, max_grade)
   claim every end in lowest..result { not is_clear(flaws, end - steps, end, max_grade) }
 
-  var end = Int(lowest)
-  @rise_to(flaws, end)
-  while @of(max_grade) > end - steps {
-    // No lower end would do.
+  var end = max(lowest, @of(max_grade) + steps)
+  while flaws.get(@passed) is some(flaw) and flaw.from < end {
+    // No lower end would do, and the flaws that have been passed are out of this one's way.
     invariant every lower in lowest..end { not is_clear(flaws, lower - steps, lower, max_grade) }
-    decreases floor_of(flaws, flaws.size, max_grade) + steps - end
+    invariant @is_below(flaws, end) and end == max(lowest, @of(max_grade) + steps)
+    decreases flaws.size - @passed
 
-    end = @of(max_grade) + steps
-    @rise_to(flaws, end)
+    @pass(flaw)
+    end = max(lowest, @of(max_grade) + steps)
   }
 
   end

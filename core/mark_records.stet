@@ -103,7 +103,7 @@ pub fn Marks.from_records(bytes: [u8], store: Store) -> Marks fails Impossible {
   Marks { flaws }
 }
 
-fn read_record(edit input: cursor.Cursor) -> Flaw fails Impossible {
+inline fn read_record(edit input: cursor.Cursor) -> Flaw fails Impossible {
   spec bytes = old input.rest
 
   claim succeeds == (record_size(bytes) > 0)

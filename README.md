@@ -33,38 +33,76 @@ fn main() {
 }
 ```
 
-demo/main.stet compares three price lists on a made-up forest. Build it with
-`stet build demo/main.stet -o tmp/demo`, and run `tmp/demo`.
+Rot, crooks and the like are given as marks, and the plans cut around them.
+
+```stet
+import forestry/stems { Mark, Price, Stand }
+
+fn main() {
+  // The butt is rotten for 150 cm. A higher grade is worse, and unmarked wood is grade 0.
+  var stand = Stand.new(100)
+  readings: List<u16> = [300, 290, 280, 270, 260, 250, 240, 230, 220, 210, 200]
+  stand.add_marked(readings, [Mark { start_cm: 0, end_cm: 150, grade: 1 }])
+
+  stem = stand.stem(0) else panic("it was just added")
+  if stem.grade_between(100, 400) is some(grade) { Console.print("grade {grade}") }  // 1
+
+  // The saw mill only takes sound wood, but the pulp mill takes grade 1 too.
+  prices = [
+    Price { length_cm: 400, min_top_mm: 215, value: 100 },
+    Price { length_cm: 300, min_top_mm: 80, max_grade: 1, value: 20 },
+  ]
+
+  // Pulpwood of grade 1 at 0 to 300 cm, and then a saw log and pulpwood of grade 0.
+  for cut in stem.best_cuts(prices).cuts {
+    Console.print("row {cut.row}: {cut.start_cm} to {cut.end_cm} cm, grade {cut.grade}")
+  }
+
+  Console.print("{stand.total(prices).value}")  // 140, where a sound stem gives 200
+}
+```
+
+demo/main.stet compares three price lists on a made-up forest, and shows what rot would cost it.
+Build it with `stet build demo/main.stet -o tmp/demo`, and run `tmp/demo`.
 
 ## Calls
 | Call | What it does |
 |-|-|
 | `Stand.new(step_cm)` | Makes an empty stand, whose readings are that far apart. |
 | `stand.add(diameters_mm)` | Smooths a stem and stores it. It fails if there are no readings. |
+| `stand.add_marked(diameters_mm, marks)` | The same, with any number of marks. It also fails, with `BadMark { position }`, for the first mark that starts below 0 or doesn't end above its start. |
 | `stand.size()`, `stand.stem(index)` | Counts the stems, and returns one. |
 | `stem.length_cm()` | Returns the distance from the butt to the last reading. |
 | `stem.diameter_at(cm)` | Returns the stored diameter. Between two readings, it's the upper one's. |
 | `stem.length_at(mm)` | Returns the greatest length at which the stem is still that thick. |
-| `stem.best_cuts(prices)` | Returns the most valuable logs, from the butt up, and their value. |
+| `stem.grade_between(start_cm, end_cm)` | Returns the worst grade of the steps that a stretch reaches into, or none if it's empty, runs backward or isn't wholly on the stem. |
+| `stem.best_cuts(prices)` | Returns the most valuable logs, from the butt up, with their grades, and their value. |
 | `stand.total(prices)` | Returns the stand's value, and how many logs each row gets. It uses all cores. |
 | `stand.each_plan(prices, (index, plan) => …)` | Visits every stem's best cuts in order. They're worked out ahead on all cores, up to about a million logs at a time. |
 | `stand.to_bytes()`, `Stand.from_bytes(bytes)` | Saves and loads a stand, with its size and a checksum. They use all cores. |
 
-A `Price` is what one log earns, in any whole unit, if it has that length and the diameter at its top
-is within the limits. Rows may overlap, and needn't be in order. A log's length is rounded up to the
-grid, and should include any allowance for the saw and for trimming. Keep a stand for each species
-that's priced differently. A length or a step of 0, or a maximum below its minimum, is the caller's
-mistake and panics, so check any that come from outside.
+A `Price` is what one log earns, in any whole unit, if it has that length and the diameter at its
+top is within the limits. Rows may overlap, and needn't be in order. A log's length is rounded up to
+the grid, and should include any allowance for the saw and for trimming. Keep a stand for each
+species that's priced differently. A length or a step of 0, or a maximum below its minimum, is the
+caller's mistake and panics, so check any that come from outside.
+
+A `Mark` has a start and an end in cm from the butt, and a grade from 0 to 255. Marks may overlap
+and come in any order. One counts for every step of the grid that it reaches into, but not for a
+step that it only touches, and not beyond the last reading. A step has the worst grade of its marks,
+and a log that of its steps. A row only gets a log whose grade is at most its `max_grade`, which is
+0 unless it's given. Marks change no diameter or length.
 
 One low reading thins everything above it, since the package can't tell a bad reading from a thin
 place. Readings of 400, 120, 390 and 385 are stored as 400, 120, 120 and 120, and a 0 from a sensor
 that lost contact makes the rest of the stem worthless. So mend such readings before you add them.
 
-A saved stand that's been cut short, added to or changed in one byte is refused. Stands are saved in
-format 2, which builds that only know format 1 refuse. Those that were saved in format 1 still load,
-but they don't record their size, so a cut in one can't always be seen. If the bytes before the cut
-happen to end in their own CRC-32, the first stems load without the rest. Loading such a stand and
-saving it again gives format 2.
+A saved stand that's been cut short, added to or changed in one byte is refused. A stand that has
+any wood worse than grade 0 is saved in format 3, and any other in format 2. Older builds refuse a
+format that they don't know. A mark takes about 7 bytes, and the first takes 8 more. Stands that
+were saved in format 1 still load, but they don't record their size, so a cut in one can't always be
+seen. If the bytes before the cut happen to end in their own CRC-32, the first stems load without
+the rest. Loading such a stand and saving it again gives format 2.
 
 ## How it works
 Smoothing replaces each reading with the thinnest so far. That profile is stored as the butt's
@@ -79,6 +117,10 @@ runs a dynamic program up the stem. There are two versions, which give the same 
   (core/group_search.stet). For that, a stand keeps stems of like size together (core/store.stet).
   If every log's length is a multiple of several steps, they climb that many at a time, and go back
   over the few stems whose plans then can't be cut (core/zones.stet).
+
+Marks are put on the grid and kept apart from the bits (core/marks.stet). A stem that has any is
+always searched alone, by a form of the first version in which a log has to start above the last
+mark that its row doesn't accept (core/graded_search.stet). Its neighbors stay in their groups.
 
 `each_plan` divides a stand into pieces by how many of the list's shortest log its stems have room
 for (core/pieces.stet), and plans up to 16 pieces at a time. So however many logs the stems yield,
@@ -99,7 +141,18 @@ two stands of 2 million stems. It gave these times on a four-core server process
 | `best_cuts`, `diameter_at` and `length_at`, on 20,000 stems | 0.09 s | 0.1 s |
 | Saved bytes for each stem | 68 | 168 |
 
+It then times the same stands with a mark or two on a third of their stems. On the 10 cm grid, a
+total takes about 2.6 times as long with them. These times are from a slower four-core machine.
+
+| Job | Every 10 cm | With marks | Every 2 cm | With marks |
+|-|-:|-:|-:|-:|
+| `to_bytes` and `from_bytes` | 0.1 s | 0.2 s | 0.25 s | 0.38 s |
+| `total`, under 20 lists | 1.9 s | 5.0 s | 2.4 s | 9.0 s |
+| `each_plan`, under one | 0.23 s | 0.41 s | 0.28 s | 0.7 s |
+| Saved bytes for each stem | 68 | 71 | 168 | 171 |
+
 A stand in memory takes 3 bytes a stem more than a saved one, and the allocator adds a few percent.
+A mark takes 32 bytes there, and `grade_between` looks at each of its stem's marks.
 These make `total` and `each_plan` slower:
 - A processor with only AVX2 takes nearly three times as long for a total.
 - On the 2 cm grid, lengths such as 313 and 343 cm, whose steps have no common factor, take three
@@ -111,9 +164,10 @@ These make `total` and `each_plan` slower:
   stem and plans fewer at a time, which took up to 40% longer.
 
 A price list has no limit. Its tables can grow as its distinct lengths times its distinct diameter
-limits, and each call builds them anew. A mill's list makes that small. But 8,000 rows that all
-differ in both took 1.1 GB for one stem, and `total` and `each_plan` can hold many copies. So limit
-the size of a list that comes from outside.
+limits, and each call builds them anew. Marked stems need one more, which can be as large for each
+distinct `max_grade`. A mill's list makes that small. But 8,000 rows that all differ in both took
+1.1 GB for one stem, and `total` and `each_plan` can hold many copies. So limit the size of a list
+that comes from outside.
 
 ## What's proved, and what isn't
 The claims are on the public calls, in stems.stet and saving.stet, and are about the code that runs,
@@ -121,27 +175,36 @@ vectors and all. core/plan.stet says what a sound plan is, and core/cutting.stet
 is. proved.stet ties the claims on `each_plan` to what a visitor gets. The longer lemmas are in
 core/proofs/.
 
-**Proved,** for any readings, grid and price list
+**Proved,** for any readings, marks, grid and price list
 - `add` takes any stem that has a reading, and leaves the earlier stems as they were. `stem(i)` is
   the one that was added ith.
+- `add_marked` does the same, and leaves the earlier stems' marks as they were. It refuses a stem
+  with no readings, and then one with a bad mark, for the first of those, and no other. A refusal
+  changes nothing.
+- `grade_between` gives the worst grade of the marks that reach into the stretch's steps, and has an
+  answer just if the stretch runs forward and is on the stem.
 - `diameter_at` gives the thinnest reading up to the next grid point, so it never exceeds the one
   that was measured there. `length_at` gives the last grid point that's still that thick.
-- The logs from `best_cuts` never overlap, and lie between the butt and the last reading, as near the
-  butt as they can. Each has its row's length, rounded up to the grid. Its `top_mm` is the stored
-  diameter at its end and is within its row's limits, and no reading along it is below the minimum.
+- The logs from `best_cuts` never overlap, and lie between the butt and the last reading, as near
+  the butt as their tops and grades allow. Each has its row's length, rounded up to the grid. Its
+  `top_mm` is the stored diameter at its end and is within its row's limits, and no reading along it
+  is below the minimum.
+- A log's `grade` is that of its worst step, and no mark that's worse than its row accepts reaches
+  into it.
 - A plan's value is the sum of its logs' prices, and no other logs that could be cut on the grid and
-  sold are worth more.
+  sold, at their grades, are worth more.
 - `each_plan` hands over each stem once and in order, with a plan of which all that is true too. If
   a visit fails, it makes no more, and fails too.
 - A total's value is the sum of its stems' best values. Its counts make up that value, and are those
   of one best plan for each stem, whose logs can all be cut.
-- A saved stand loads, with the same grid and the same stems in the same order. It's refused if any
-  bytes are missing from its end or added there, as `:damaged`, or as `:not_a_stand` if fewer than
-  four are left. In either format, changing any one byte gets it refused.
+- A saved stand loads, with the same grid, the same stems in the same order and the same marks. It's
+  refused if any bytes are missing from its end or added there, as `:damaged`, or as `:not_a_stand`
+  if fewer than four are left. In any format, changing any one byte gets it refused.
+- A stand is saved in format 3 if it has wood worse than grade 0, and otherwise in format 2.
 - `from_bytes` ends and doesn't panic, whatever it's given. It takes just the bytes that have the
-  right header and CRC-32, in format 2 the right size, and a possible step and stems.
-- `length_cm`, `diameter_at`, `length_at` and `best_cuts` never panic on a stem of up to two billion
-  readings.
+  right header and CRC-32, from format 2 on the right size, and a possible step, stems and marks.
+- `length_cm`, `diameter_at`, `length_at`, `grade_between` and `best_cuts` never panic on a stem of
+  up to two billion readings.
 - Every loop ends, and no index is out of range. Nothing overflows, short of the limits below.
 
 **Where the proofs stop**
@@ -155,15 +218,17 @@ core/proofs/.
 
 **Only tested**
 - Which plan is chosen, where several are worth the same, and that a row of value 0 is never cut. So
-  it's proved that `best_cuts`, `each_plan` and `total` agree on the value, and only tested that they
-  agree on the very logs. Both searches have to give a plain search's logs, ties included.
+  it's proved that `best_cuts`, `each_plan` and `total` agree on the value, and only tested that
+  they agree on the very logs. Every search has to give a plain search's logs, ties included. That
+  also checks that a stem without marks gets the same logs whatever grades the rows accept, and
+  whatever marks its neighbors have.
 - That `total`, `each_plan` and `to_bytes` don't reach the panic for a stand of a real size.
 - Each other kind of bad file gets the right error. Damage to several bytes is left to the CRC-32,
   which misses about one case in four billion. So is a change of length in format 1.
 - The bytes of each format are as saving.stet describes them, and a stand that an earlier version
-  wrote loads.
+  wrote loads. That the last version refuses format 3 was tried by hand.
 - That `each_plan` holds few plans at once. test/many_logs.stet keeps a whole program under 200 MB,
-  on stands of up to 100 million logs and stems of up to two million.
+  on stands of up to 100 million logs, with and without marks, and stems of up to two million.
 - The usual lists and stems take the fast search. Speed itself is only measured, by bench/main.stet.
 
 slow/import.sh adds the package to an empty program and runs that. The gate doesn't run it, so do so

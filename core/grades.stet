@@ -151,3 +151,29 @@ pub fn Floors.grade_from(self, start: Size) -> u8 {
 
   u8(@by_grade.find_where(floor => floor <= start) else @by_grade.size)
 }
+
+// Returns a stem's flaws once the steps of a correction have its grade, which may be 0.
+internal fn regraded(flaws: [Flaw], correction: Flaw) -> List<Flaw> {
+  proved require are_sorted(flaws)
+
+  var out = List<Flaw>()
+  for flaw in flaws {
+    if flaw.from < correction.from { out.push(Flaw { ..flaw, to: min(flaw.to, correction.from) }) }
+  }
+
+  if correction.grade > 0 { out.push(correction) }
+
+  // Flaws that run past the correction go on above it, but only those that reach further than any
+  // that's as bad. Otherwise each correction would add a flaw for every one that it cuts in two.
+  var floors = Floors.new()
+  floors.rise_to(flaws, correction.to)
+  for better, end in floors.by_grade {
+    grade = u8(better + 1)
+    if end > max(correction.to, floors.of(grade)) {
+      out.push(Flaw { stem: correction.stem, from: correction.to, to: end, grade })
+    }
+  }
+
+  out.extend(flaws[floors.passed..])
+  out
+}

@@ -55,6 +55,18 @@ BadMark is Shown {
   }
 }
 
+pub data NoSuchStem { index: Int }
+
+NoSuchStem is Shown {
+  fn text(self) -> Text { "the stand has no stem {@index}" }
+}
+
+pub data BadStretch {}
+
+BadStretch is Shown {
+  fn text(self) -> Text { "the stretch starts below 0, or doesn't end above its start" }
+}
+
 pub fn Stand.new(step_cm: StepCm) -> Stand {
   claim result.step_cm == step_cm and result.size() == 0
 
@@ -117,6 +129,17 @@ pub fn Stand.add_marked(edit self, diameters_mm: [u16], marked: [Mark]) fails No
 
   @marks.add(@store.size, diameters_mm.size - 1, @step_cm, marked)
   @store.add(diameters_mm)
+}
+
+// Replaces the grade of a stretch of a stem, for better or worse. Like a mark, the stretch counts
+// for every step of the grid that it reaches into, up to the last reading.
+pub fn Stand.regrade(edit self, index: Int, start_cm: Int, end_cm: Int, grade: u8)
+    fails NoSuchStem | BadStretch {
+  if index < 0 or index >= @size() { fail NoSuchStem { index } }
+  if start_cm < 0 or end_cm <= start_cm { fail BadStretch {} }
+
+  length = @store.staircase(index).length()
+  @marks.regrade(index, length, @step_cm, Mark { start_cm, end_cm, grade })
 }
 
 // Returns a stem by the order in which it was added, counting from 0.

@@ -183,11 +183,14 @@ const saw_or_pulp: List<Price> = [
   Price { length_cm: 300, min_top_mm: 80, max_grade: 1, value: 20 },
 ]
 
-// Returns each log's row, start, end and grade, and their value.
-fn logs_with(marked: List<Mark>, list: [Price] = saw_or_pulp) -> (List<(Size, Int, Int, u8)>, Int) {
-  stand = marked_stand([marked])
+// Returns the row, start, end and grade of each of the first stem's logs, and their value.
+fn logs_of(stand: Stand, list: [Price] = saw_or_pulp) -> (List<(Size, Int, Int, u8)>, Int) {
   found = stand.known_stem(0).best_cuts(list)
   (found.cuts.map(cut => (cut.row, cut.start_cm, cut.end_cm, cut.grade)), found.value)
+}
+
+fn logs_with(marked: List<Mark>, list: [Price] = saw_or_pulp) -> (List<(Size, Int, Int, u8)>, Int) {
+  logs_of(marked_stand([marked]), list)
 }
 
 test "a marked butt goes to a row that accepts it, or else is skipped" {
@@ -749,4 +752,99 @@ test "any words that load make a stem that can be planned" (
 
   expect stand_of(100, [readings]).is_like(stand)
   expect_sound_and_best(stem.best_cuts(list), readings, list, 100)
+}
+
+fn Stem.step_grades(self) -> List<u8> {
+  List.filled_by(@length_cm() / @step_cm, step => {
+    @grade_between(step * @step_cm, (step + 1) * @step_cm) else panic("off the stem")
+  })
+}
+
+test "a correction counts for the steps that it reaches into, and not beyond the last reading" {
+  var stand = stand_of(100, [ten_meters])
+  saved = stand.to_bytes()
+  expect logs_of(stand).1 == 200
+  stand.regrade(0, 1000, 1100, 2)
+  expect stand.to_bytes() == saved
+
+  stand.regrade(0, 0, 150, 1)
+  stem = stand.known_stem(0)
+  expect stem.grade_between(150, 200) == 1 and stem.grade_between(200, 1000) == 0
+  expect logs_of(stand) == ([(1, 0, 300, 1), (0, 300, 700, 0), (1, 700, 1000, 0)], 140)
+  expect stem.diameter_at(100) == 290
+}
+
+test "the later correction stands, and a stand that's sound again saves as if it never had marks" {
+  var stand = marked_stand([[mark(2, 0, 200)]])
+  expect logs_of(stand).1 == 120
+  stand.regrade(0, 0, 200, 1)
+  expect logs_of(stand) == ([(1, 0, 300, 1), (0, 300, 700, 0), (1, 700, 1000, 0)], 140)
+  stand.regrade(0, 0, 200, 0)
+  expect logs_of(stand) == ([(0, 0, 400, 0), (0, 400, 800, 0)], 200)
+  expect stand.to_bytes() == stand_of(100, [ten_meters]).to_bytes()
+}
+
+test "a correction in the middle of a mark leaves both its ends" {
+  var stand = marked_stand([[mark(1, 0, 1000)]])
+  expect logs_of(stand).1 == 60
+  stand.regrade(0, 300, 700, 0)
+  expect logs_of(stand) == ([(1, 0, 300, 1), (0, 300, 700, 0), (1, 700, 1000, 1)], 140)
+}
+
+test "a correction replaces all the marks that overlap there" {
+  var stand = marked_stand([[mark(1, 0, 500), mark(2, 200, 300)]])
+  expect logs_of(stand).1 == 40
+  stand.regrade(0, 100, 400, 1)
+  stand.regrade(0, 950, 5000, 3)
+  expect stand.known_stem(0).step_grades() == [1, 1, 1, 1, 1, 0, 0, 0, 0, 3]
+  expect logs_of(stand) == ([(1, 0, 300, 1), (1, 300, 600, 1), (1, 600, 900, 0)], 60)
+  stand.regrade(0, 0, 5000, 0)
+  expect logs_of(stand).1 == 200
+}
+
+test "a correction is refused for its stem and then for its stretch, and changes nothing" {
+  var stand = marked_stand([each([], two_marks)])
+  saved = stand.to_bytes()
+  bad_stretches = [(-1, 50), (300, 300), (300, 200), (2000, 2000), (Int.min_value(), 50)]
+  for index in [1, -1, Int.min_value(), Int.max_value()] {
+    for (start_cm, end_cm) in [(0, 100), (300, 200)] {
+      expect stand.regrade(index, start_cm, end_cm, 3) fails NoSuchStem { index }
+      expect stand.to_bytes() == saved
+    }
+  }
+
+  for (start_cm, end_cm) in bad_stretches {
+    expect stand.regrade(0, start_cm, end_cm, 3) fails BadStretch {}
+    expect stand.to_bytes() == saved
+  }
+
+  var empty = Stand.new(100)
+  expect empty.regrade(0, 0, 100, 1) fails NoSuchStem { index: 0 }
+}
+
+test "a correction may run to any length, and does nothing to a stem with one reading" {
+  var stand = marked_stand([two_marks])
+  stand.add([300])
+  saved = stand.to_bytes()
+  stand.regrade(1, 0, Int.max_value(), 255)
+  stand.regrade(0, Int.max_value() - 1, Int.max_value(), 255)
+  expect stand.to_bytes() == saved
+
+  stand.regrade(0, 899, Int.max_value(), 255)
+  stand.regrade(0, 299, 301, 0)
+  expect stand.known_stem(0).step_grades() == [1, 1, 0, 0, 1, 0, 0, 0, 255, 255]
+}
+
+test "a loaded stand can be corrected, added to and saved again" {
+  added = marked_stand([[], [mark(2, 0, 200)], [mark(1, 0, 1000)]])
+  var corrected = Stand.from_bytes(added.to_bytes())
+  corrected.regrade(2, 300, 700, 0)
+  corrected.regrade(0, 0, 150, 1)
+  corrected.add_marked(ten_meters, [mark(1, 0, 1000)])
+
+  stand = each(corrected, Stand.from_bytes(corrected.to_bytes()))
+  var visits = List<(Size, Int)>()
+  stand.each_plan(saw_or_pulp, (index, found) => visits.push((index, found.value)))
+  expect visits == [(0, 140), (1, 120), (2, 140), (3, 60)]
+  expect stand.total(saw_or_pulp) == Yield { value: 460, log_counts: [3, 8] }
 }

@@ -12,6 +12,14 @@ import ./store { Impossible, Section, Store }
 // wood is grade 0.
 pub data Mark { start_cm: Int, end_cm: Int, grade: u8 }
 
+// Returns the steps that a mark reaches into on a stem of this many, if there are any.
+inline fn Mark.on_grid(self, stem: Size, length: Size, step_cm: StepCm) -> Flaw? {
+  require 0 <= @start_cm < @end_cm
+
+  (from, to) = (@start_cm / step_cm, min(@end_cm.ceil_div(step_cm), length))
+  if from < to { Flaw { stem, from, to, grade: @grade } } else { none }
+}
+
 // Whether no mark that's worse than a grade reaches into a stretch. Touching it doesn't count.
 pub spec fn leave_clear(marks: [Mark], start_cm: Int, end_cm: Int, max_grade: Int) -> Bool {
   every mark in marks {
@@ -65,10 +73,16 @@ pub type StemMarks { pub readonly flaws: [Flaw] }
 pub fn Marks.on(self, stem: Int) -> StemMarks {
   claim result.flaws == @of(stem)
 
-  from = @flaws.partition_point(flaw => flaw.stem < stem)
-  to = @flaws.partition_point(flaw => flaw.stem <= stem)
+  (from, to) = @run_of(stem)
   proof stem_is_a_run(@flaws, from, to, stem)
   StemMarks { flaws: @flaws[from..to] }
+}
+
+// Returns where a stem's flaws start and end, or where they'd go if it has none.
+inline fn Marks.run_of(self, stem: Int) -> (Int, Int) {
+  from = @flaws.partition_point(flaw => flaw.stem < stem)
+  to = @flaws.partition_point(flaw => flaw.stem <= stem)
+  (from, to)
 }
 
 // Stores the marks of a stem of this many steps, which comes after all that have any so far.
@@ -86,8 +100,7 @@ pub fn Marks.add(edit self, stem: Size, length: Size, step_cm: StepCm, marks: [M
   for done, mark in marks {
     invariant are_flaws_of(flaws, marks[..done], length, step_cm)
 
-    (from, to) = (mark.start_cm / step_cm, min(mark.end_cm.ceil_div(step_cm), length))
-    if from < to and mark.grade > 0 { flaws.push(Flaw { stem, from, to, grade: mark.grade }) }
+    if mark.on_grid(stem, length, step_cm) is some(flaw) and flaw.grade > 0 { flaws.push(flaw) }
   }
 
   spec unsorted = flaws
@@ -95,6 +108,15 @@ pub fn Marks.add(edit self, stem: Size, length: Size, step_cm: StepCm, marks: [M
   proof order_is_ignored(unsorted, flaws, marks, length, step_cm)
   proof one_more_stem(@flaws, flaws, stem)
   @flaws.extend(flaws)
+}
+
+// Gives a mark's grade, better or worse, to the steps that it reaches into on a stem of this many.
+pub fn Marks.regrade(edit self, stem: Size, length: Size, step_cm: StepCm, mark: Mark) {
+  require 0 <= mark.start_cm < mark.end_cm
+
+  correction = mark.on_grid(stem, length, step_cm) else return
+  (from, to) = @run_of(stem)
+  @flaws.replace_range(from, to, grades.regraded(@flaws[from..to], correction))
 }
 
 // The flaws of a section's stems, for the slots at which those lie. The list is empty if none has

@@ -848,3 +848,76 @@ test "a loaded stand can be corrected, added to and saved again" {
   expect visits == [(0, 140), (1, 120), (2, 140), (3, 60)]
   expect stand.total(saw_or_pulp) == Yield { value: 460, log_counts: [3, 8] }
 }
+
+// A stem as the plain versions see it.
+data PlainStem { profile: List<u16>, grades: List<u8> }
+
+fn expect_same_stems(stand: Stand, stems: [PlainStem], list: [Price]) {
+  expect stand.size() == stems.size
+  var total = Yield { value: 0, log_counts: List.filled(list.size, 0) }
+  stand.each_plan(list, (index, found) => {
+    (stem, expected) = (stand.known_stem(index), stems[index])
+    expect stem.step_grades() == expected.grades
+    for point, mm in expected.profile { expect stem.diameter_at(point * stand.step_cm) == mm }
+    expect found == plain.best_plan(expected.profile, list, stand.step_cm, expected.grades)
+    expect found == stem.best_cuts(list)
+    total.value += found.value
+    for cut in found.cuts { total.log_counts[cut.row] += 1 }
+  })
+
+  expect stand.total(list) == total
+}
+
+test "grades, plans and totals follow any series of additions, corrections and loads" (_round: u8) {
+  step_cm = u16(1 + Sim.below(4))
+  list = plain.any_prices(sim.one_of([4, 20]) * step_cm, sim.one_of([3, 50_000]))
+  var stand = Stand.new(step_cm), stems = List<PlainStem>()
+  for _ in 0..10 {
+    if stems.is_empty() or Sim.below(4) == 0 {
+      readings = plain.any_readings(40)
+      marked = plain.any_marks(readings.size * step_cm)
+      stand.add_marked(readings, marked)
+      grades = plain.step_grades(marked, readings.size, step_cm)
+      stems.push(PlainStem { profile: plain.thinnest_so_far(readings), grades })
+    }
+
+    index = Sim.below(stems.size)
+    for correction in plain.any_marks(stems[index].grades.size * step_cm) {
+      stand.regrade(index, correction.start_cm, correction.end_cm, correction.grade)
+      stems[index].grades = plain.corrected(stems[index].grades, correction, step_cm)
+    }
+
+    expect_same_stems(stand, stems, list)
+    loaded = Stand.from_bytes(stand.to_bytes())
+    expect loaded.is_like(stand)
+    if Sim.below(3) == 0 { stand = loaded }
+  }
+
+  // The stand becomes sound a step at a time, in no order.
+  for index, stem in stems {
+    var steps = List.filled_by(stem.grades.size, step => step)
+    while not steps.is_empty() {
+      start_cm = steps.swap_remove(Sim.below(steps.size)) * step_cm + Sim.below(step_cm)
+      stand.regrade(index, start_cm, start_cm + 1, 0)
+    }
+  }
+
+  expect stand.to_bytes() == stand_of(step_cm, stems.map(stem => stem.profile)).to_bytes()
+}
+
+// A full section's stems have been moved, and these differ in length.
+test "a correction finds its own stem in a stand of several sections" {
+  list = [Price { length_cm: 800, min_top_mm: 0, value: 3 }]
+  var stems = List.filled_by(4200, index => {
+    PlainStem { profile: ten_meters[..11 - index % 4], grades: List.filled(10 - index % 4, 0) }
+  })
+
+  var stand = stand_of(100, stems.map(stem => stem.profile))
+  for index in [4199, 0, 4096, 4095, 1, 2002] {
+    stand.regrade(index, 750, 5000, 1)
+    stems[index].grades = plain.corrected(stems[index].grades, mark(1, 750, 5000), 100)
+  }
+
+  expect_same_stems(stand, stems, list)
+  expect Stand.from_bytes(stand.to_bytes()).is_like(stand)
+}

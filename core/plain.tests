@@ -20,6 +20,14 @@ pub fn step_grades(marks: [Mark], points: Int, step_cm: Int) -> List<u8> {
   })
 }
 
+// Returns each step's grade after a correction, which replaces it wherever it reaches.
+pub fn corrected(grades: [u8], correction: Mark, step_cm: Int) -> List<u8> {
+  List.filled_by(grades.size, step => {
+    is_inside = correction.start_cm < (step + 1) * step_cm and correction.end_cm > step * step_cm
+    if is_inside { correction.grade } else { grades[step] }
+  })
+}
+
 pub fn steps_taken(price: Price, step_cm: Int) -> Int { (price.length_cm + step_cm - 1) / step_cm }
 
 pub fn accepts(price: Price, top_mm: u16) -> Bool { price.min_top_mm <= top_mm <= price.max_top_mm }

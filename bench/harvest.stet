@@ -37,6 +37,12 @@ pub fn marks(edit rng: Rng, length_cm: Int) -> List<Mark> {
   }
 }
 
+// Returns what a grader finds on a stem: up to 3 m of any of the usual grades, often at the butt.
+pub fn correction(edit rng: Rng, length_cm: Int) -> Mark {
+  start_cm = if rng.below(2) == 0 { 0 } else { rng.below(length_cm) }
+  Mark { start_cm, end_cm: start_cm + rng.between(20, 300), grade: u8(rng.below(3)) }
+}
+
 // Returns 100 to 400 prices in cents: saw logs of 310 to 610 cm in classes of 10 or 20 mm, and then
 // pulpwood, which accepts grade 1. Some mills adjust each price by a few percent, so a thinner log
 // may pay more.

@@ -9,6 +9,7 @@ import ./harvest
 
 const list_count = 20
 const stems_per_question = 100
+const correction_count = 1000
 
 // The readings are made this many stems at a time, outside the timing.
 const batch_size = 32
@@ -104,6 +105,18 @@ fn questions(stand: Stand, lists: [List<Price>], edit rng: Rng) -> Digest {
   digest
 }
 
+fn correct(edit stand: Stand) {
+  var rng = random.new(3)
+  for _ in 0..correction_count {
+    index = rng.below(stand.size())
+    length_cm = stand.stem(index)?.length_cm() else panic("the index is in the stand")
+    found = harvest.correction(edit rng, max(length_cm, 1))
+    stand.regrade(index, found.start_cm, found.end_cm, found.grade) catch e {
+      panic("a correction was refused: {e}")
+    }
+  }
+}
+
 fn reloaded_stand(
   count: Int,
   step_cm: StepCm,
@@ -127,11 +140,13 @@ fn main() -> u8 {
     for has_marks in [false, true] {
       Log.line("Every {step_cm} cm, {if has_marks { "with" } else { "without" }} marks")
       rng = copy same_stems
-      stand = reloaded_stand(numbers[0], step_cm, has_marks, edit rng, edit timer)
+      var stand = reloaded_stand(numbers[0], step_cm, has_marks, edit rng, edit timer)
       Console.print("totals: {timer.time("totals", () => totals(stand, lists)).state}")
       Console.print("plans: {timer.time("each_plan", () => plans(stand, lists[0])).state}")
       answers = timer.time("questions", () => questions(stand, lists, edit rng))
       Console.print("questions: {answers.state}")
+      timer.time("corrections", () => correct(edit stand))
+      Console.print("corrected total: {stand.total(lists[0]).value}")
     }
   }
 

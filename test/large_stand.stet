@@ -1,8 +1,8 @@
-// Runs a million stems through a built program, and then a finely measured harvest, a marked one
-// and a stem with a million marks. Ordinary tests run parallel loops in order, so only this one
-// works on a stand with several threads.
+// Runs a million stems through a built program, and then a finely measured harvest, a marked one, a
+// corrected one and a stem with a million marks. Ordinary tests run parallel loops in order, so
+// only this one works on a stand with several threads.
 import parallel
-import random
+import random { Rng }
 import stems { Mark, Price, Stand, StepCm }
 import ../bench/harvest
 import ../demo/forest
@@ -84,6 +84,45 @@ fn check_sharing(stand: Stand, samples: [Measured], lists: [List<Price>]) {
   if together != lists.map(each => stand.total(each)) { panic("callers disturbed each other") }
 }
 
+// Corrects each sample, and afterward gives it marks that say the same.
+fn correct_samples(edit stand: Stand, edit samples: List<Measured>, edit rng: Rng) {
+  for nth, edit sample in samples {
+    steps = sample.readings.size - 1
+    found = harvest.correction(edit rng, steps * stand.step_cm)
+    stand.regrade(nth * checked_every, found.start_cm, found.end_cm, found.grade)
+
+    low_cm = found.start_cm / stand.step_cm * stand.step_cm
+    high_cm = found.end_cm.round_up(stand.step_cm)
+    left = sample.marks.flat_map(mark => [
+      Mark { ..mark, end_cm: min(mark.end_cm, low_cm) },
+      Mark { ..mark, start_cm: max(mark.start_cm, high_cm) },
+    ])
+
+    sample.marks = left.filter(mark => mark.start_cm < mark.end_cm) + [found]
+  }
+}
+
+// Each correction cuts through all the marks that are left. A stand that kept every piece would
+// grow as the marks times the corrections.
+fn check_many_corrections(marks: Int, corrections: Int) {
+  var stand = Stand.new(1)
+  steps = 2 * corrections + 1
+  stand.add_marked(
+    List.filled(steps + 1, u16(300)),
+    List.filled_by(marks, nth => Mark { start_cm: 0, end_cm: steps, grade: u8(1 + nth % 255) }),
+  )
+
+  size = stand.to_bytes().size
+  for nth in reverse 0..corrections { stand.regrade(0, 2 * nth + 1, 2 * nth + 2, 0) }
+  saved = stand.to_bytes()
+  if saved.size > size + 16 * corrections { panic("corrections multiplied a stem's marks") }
+
+  list = [Price { length_cm: 1, min_top_mm: 0, max_grade: 254, value: 1 }]
+  if Stand.from_bytes(saved).total(list).value != corrections {
+    panic("a stem with many corrections has the wrong total")
+  }
+}
+
 // Every other step is too bad to sell, and each of those marks comes with one that runs to the top.
 // The work mustn't grow as the marks times the steps or the logs.
 fn check_many_marks(steps: Int) {
@@ -132,12 +171,15 @@ fn main() {
   for each in lists { check_list(fine, fine_samples, each) }
   check_sharing(fine, fine_samples, lists)
 
-  (marked, marked_samples) = grown(10, 300_000, () => {
+  var (marked, marked_samples) = grown(10, 300_000, () => {
     readings = harvest.readings(edit rng, 10)
     Measured { readings, marks: harvest.marks(edit rng, 10 * (readings.size - 1)) }
   })
 
   check_list(marked, marked_samples, lists[0])
   check_sharing(marked, marked_samples, lists)
+  correct_samples(edit marked, edit marked_samples, edit rng)
+  check_sharing(marked, marked_samples, lists)
+  check_many_corrections(10_000, 1000)
   check_many_marks(1_000_000)
 }

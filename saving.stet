@@ -157,6 +157,16 @@ pub proof fn loads_as_it_was(stand: Stand) {
   }
 }
 
+// However a stand came to have only sound wood, no mark is left in it to be saved.
+pub proof fn sound_wood_leaves_no_marks(stand: Stand) {
+  require every index, stairs in stand.store.stems {
+    grades.is_clear(stand.marks.of(index), 0, stairs.top(), 0)
+  }
+
+  claim stand.marks.flaws.is_empty()
+  claim if stand.to_bytes() returns bytes { bytes[4] == 2 }
+}
+
 // A saved stand is refused if any bytes are missing from its end, or any at all are added there.
 pub proof fn another_length_is_refused(stand: Stand, other: [u8]) {
   claim if stand.to_bytes() returns saved

@@ -14,7 +14,7 @@ import ./core/batch
 import ./core/cutting
 import ./core/grades
 import ./core/limits
-import ./core/marks { Marks, StemMarks, are_flaws_of, leave_clear }
+import ./core/marks { Marks, StemMarks, are_corrected, are_flaws_of, leave_clear }
 import ./core/plan
 import ./core/prices
 import ./core/staircase { Staircase }
@@ -135,6 +135,32 @@ pub fn Stand.add_marked(edit self, diameters_mm: [u16], marked: [Mark]) fails No
 // for every step of the grid that it reaches into, up to the last reading.
 pub fn Stand.regrade(edit self, index: Int, start_cm: Int, end_cm: Int, grade: u8)
     fails NoSuchStem | BadStretch {
+  claim if not (0 <= index < (old self).size()) {
+    fails NoSuchStem { index }
+  } else if not (0 <= start_cm < end_cm) {
+    fails BadStretch {}
+  } else {
+    succeeds
+  }
+
+  claim if fails { identical(self, old self) }
+
+  // The steps that the stretch reaches into have the new grade, and the others keep theirs.
+  claim if succeeds {
+    are_corrected(
+      @marks.of(index),
+      (old @marks).of(index),
+      Mark { start_cm, end_cm, grade },
+      @store.stems[index].top(),
+      @step_cm,
+    )
+  }
+
+  // Every diameter and length, the grid and the other stems' marks are as they were.
+  claim identical(@store, old @store) and @step_cm == old @step_cm
+  claim every other: Int { other == index or @marks.of(other) == (old @marks).of(other) }
+  claim never panics
+
   if index < 0 or index >= @size() { fail NoSuchStem { index } }
   if start_cm < 0 or end_cm <= start_cm { fail BadStretch {} }
 
@@ -340,5 +366,74 @@ pub proof fn no_log_has_bad_wood(stem: Stem, marked: [Mark], list: [Price], foun
     mark.grade <= list[cut.row].max_grade
       or mark.end_cm <= cut.start_cm
       or mark.start_cm >= cut.end_cm
+  }
+}
+
+// Once `regrade` has made a correction, any part of its stretch has just the new grade, and a
+// stretch that shares no step with it has the grade that it had.
+pub proof fn has_the_corrected_grade(
+  stand: Stand,
+  before: Stand,
+  index: Size,
+  correction: Mark,
+  start_cm: Int,
+  end_cm: Int,
+) {
+  spec step_cm = stand.step_cm
+  spec from = start_cm / step_cm
+  spec to = end_cm.ceil_div(step_cm)
+  spec length = stand.store.stems[index].top()
+
+  require index < stand.size(), identical(stand.store, before.store), step_cm == before.step_cm
+  require are_corrected(stand.marks.of(index), before.marks.of(index), correction, length, step_cm)
+  require 0 <= start_cm < end_cm <= min(length * step_cm, Int.max_value())
+
+  claim if correction.start_cm <= start_cm and end_cm <= correction.end_cm {
+    stand.stem(index)?.grade_between(start_cm, end_cm) == correction.grade
+  }
+
+  claim if correction.end_cm <= from * step_cm or correction.start_cm >= to * step_cm {
+    stand.stem(index)?.grade_between(start_cm, end_cm)
+      == before.stem(index)?.grade_between(start_cm, end_cm)
+  }
+
+  marks.corrected_stretch(
+    stand.marks.of(index),
+    before.marks.of(index),
+    correction,
+    length,
+    step_cm,
+    from,
+    to,
+  )
+}
+
+// A mill never gets a log with any wood in it that a grader has just found worse than its row
+// accepts.
+pub proof fn no_log_ignores_a_correction(
+  stem: Stem,
+  before: Stem,
+  correction: Mark,
+  list: [Price],
+  found: Plan,
+  cut: Cut,
+) {
+  require correction.start_cm < correction.end_cm
+  require are_corrected(
+    stem.marks.flaws,
+    before.marks.flaws,
+    correction,
+    stem.stairs.top(),
+    stem.step_cm,
+  )
+  require plan.is_best(found, stem.stairs, stem.marks.flaws, stem.step_cm, list),
+    found.cuts.has(cut)
+  claim correction.grade <= list[cut.row].max_grade
+    or correction.end_cm <= cut.start_cm
+    or correction.start_cm >= cut.end_cm
+
+  spec step = max(cut.start_cm, correction.start_cm) / stem.step_cm
+  prove if step < cut.end_cm / stem.step_cm {
+    grades.is_clear(stem.marks.flaws, step, step + 1, list[cut.row].max_grade)
   }
 }

@@ -152,12 +152,53 @@ pub fn Floors.grade_from(self, start: Size) -> u8 {
   u8(@by_grade.find_where(floor => floor <= start) else @by_grade.size)
 }
 
+// Whether a correction's steps now have its grade, and all the others have the grades that they
+// had.
+pub spec fn are_regraded(flaws: [Flaw], before: [Flaw], correction: Flaw) -> Bool {
+  every step: Int {
+    every grade: u8 {
+      is_clear(flaws, step, step + 1, grade)
+        == if correction.from <= step < correction.to {
+          correction.grade <= grade
+        } else {
+          is_clear(before, step, step + 1, grade)
+        }
+    }
+  }
+}
+
+// Whether each flaw has some wood of this stem, and is worse than grade 0.
+pub spec fn belong_to(flaws: [Flaw], stem: Int, length: Int) -> Bool {
+  every flaw in flaws {
+    flaw.stem == stem and flaw.from < flaw.to <= length and flaw.grade > 0
+  }
+}
+
 // Returns a stem's flaws once the steps of a correction have its grade, which may be 0.
 internal fn regraded(flaws: [Flaw], correction: Flaw) -> List<Flaw> {
-  proved require are_sorted(flaws)
+  proved require are_sorted(flaws) and correction.from < correction.to
+  proved require every flaw in flaws { flaw.stem == correction.stem }
+  claim are_sorted(result) and every flaw in result { flaw.stem == correction.stem }
+  claim are_regraded(result, flaws, correction)
+  claim every length: Int {
+    if correction.to <= length and belong_to(flaws, correction.stem, length) {
+      belong_to(result, correction.stem, length)
+    }
+  }
 
   var out = List<Flaw>()
-  for flaw in flaws {
+  for done, flaw in flaws {
+    invariant are_sorted(out) and every kept in out {
+      kept.from < correction.from and every i in done..flaws.size { kept.from <= flaws[i].from }
+    }
+
+    invariant every step: Int {
+      every grade: u8 {
+        is_clear(out, step, step + 1, grade)
+          == (step >= correction.from or is_clear(flaws[..done], step, step + 1, grade))
+      }
+    }
+
     if flaw.from < correction.from { out.push(Flaw { ..flaw, to: min(flaw.to, correction.from) }) }
   }
 
@@ -167,7 +208,17 @@ internal fn regraded(flaws: [Flaw], correction: Flaw) -> List<Flaw> {
   // that's as bad. Otherwise each correction would add a flaw for every one that it cuts in two.
   var floors = Floors.new()
   floors.rise_to(flaws, correction.to)
+  spec lower = out
   for better, end in floors.by_grade {
+    invariant are_sorted(out) and every kept in out { kept.from <= correction.to }
+    invariant every step: Int {
+      every accepted: u8 {
+        is_clear(out, step, step + 1, accepted)
+          == (is_clear(lower, step, step + 1, accepted)
+            and (step < correction.to or floors.of(accepted) <= max(step, floors.of(u8(better)))))
+      }
+    }
+
     grade = u8(better + 1)
     if end > max(correction.to, floors.of(grade)) {
       out.push(Flaw { stem: correction.stem, from: correction.to, to: end, grade })

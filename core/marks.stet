@@ -38,6 +38,26 @@ pub spec fn are_flaws_of(flaws: [Flaw], marks: [Mark], length: Int, step_cm: Ste
   }
 }
 
+// Whether each step that a mark reaches into now has its grade, and each other the one that it had.
+pub spec fn are_corrected(
+  flaws: [Flaw],
+  before: [Flaw],
+  mark: Mark,
+  length: Int,
+  step_cm: StepCm,
+) -> Bool {
+  every step in 0..length {
+    every grade: u8 {
+      is_clear(flaws, step, step + 1, grade)
+        == if mark.start_cm < (step + 1) * step_cm and mark.end_cm > step * step_cm {
+          mark.grade <= grade
+        } else {
+          is_clear(before, step, step + 1, grade)
+        }
+    }
+  }
+}
+
 // Whether flaws are in order of their stems, and each stem's in order of where they start.
 spec fn are_in_order(flaws: [Flaw]) -> Bool {
   every j in 0..flaws.size {
@@ -67,6 +87,13 @@ spec fn flaws_of(flaws: [Flaw], stem: Int) -> [Flaw] { flaws.filter(flaw => flaw
 
 pub spec fn Marks.of(self, stem: Int) -> [Flaw] { flaws_of(@flaws, stem) }
 
+// Whether the flaws below `from` are of earlier stems, and those from `to` on are of later ones.
+spec fn is_run(flaws: [Flaw], from: Int, to: Int, stem: Int) -> Bool {
+  0 <= from <= to <= flaws.size and every i, flaw in flaws {
+    (i < from) == (flaw.stem < stem) and (i < to) == (flaw.stem <= stem)
+  }
+}
+
 pub type StemMarks { pub readonly flaws: [Flaw] }
   claim are_sorted(@flaws)
 
@@ -74,14 +101,16 @@ pub fn Marks.on(self, stem: Int) -> StemMarks {
   claim result.flaws == @of(stem)
 
   (from, to) = @run_of(stem)
-  proof stem_is_a_run(@flaws, from, to, stem)
   StemMarks { flaws: @flaws[from..to] }
 }
 
 // Returns where a stem's flaws start and end, or where they'd go if it has none.
 inline fn Marks.run_of(self, stem: Int) -> (Int, Int) {
+  claim is_run(@flaws, result.0, result.1, stem) and @flaws[result.0..result.1] == @of(stem)
+
   from = @flaws.partition_point(flaw => flaw.stem < stem)
   to = @flaws.partition_point(flaw => flaw.stem <= stem)
+  proof stem_is_a_run(@flaws, from, to, stem)
   (from, to)
 }
 
@@ -113,10 +142,21 @@ pub fn Marks.add(edit self, stem: Size, length: Size, step_cm: StepCm, marks: [M
 // Gives a mark's grade, better or worse, to the steps that it reaches into on a stem of this many.
 pub fn Marks.regrade(edit self, stem: Size, length: Size, step_cm: StepCm, mark: Mark) {
   require 0 <= mark.start_cm < mark.end_cm
+  claim are_corrected(@of(stem), (old self).of(stem), mark, length, step_cm)
+  claim every other: Int { other == stem or @of(other) == (old self).of(other) }
+  claim if grades.belong_to((old self).of(stem), stem, length) {
+    every flaw in @flaws {
+      (old @flaws).has(flaw)
+        or (flaw.stem == stem and flaw.from < flaw.to <= length and flaw.grade > 0)
+    }
+  }
 
   correction = mark.on_grid(stem, length, step_cm) else return
   (from, to) = @run_of(stem)
-  @flaws.replace_range(from, to, grades.regraded(@flaws[from..to], correction))
+  flaws = grades.regraded(@flaws[from..to], correction)
+  proof same_steps(flaws, @flaws[from..to], correction, mark, length, step_cm)
+  proof another_run(@flaws, from, to, flaws, stem)
+  @flaws.replace_range(from, to, flaws)
 }
 
 // The flaws of a section's stems, for the slots at which those lie. The list is empty if none has

@@ -1,4 +1,5 @@
-// Why marks give the same grades once they're on the grid, and once they're saved.
+// Why marks give the same grades once they're on the grid, and once they're saved, and why a
+// correction leaves the other stems' alone.
 
 part of marks
 
@@ -27,16 +28,84 @@ proof fn later_stems_add_nothing(flaws: [Flaw], at: Int, stem: Int) {
 }
 
 proof fn stem_is_a_run(flaws: [Flaw], from: Int, to: Int, stem: Int) {
-  require 0 <= from <= to <= flaws.size
-  require every i, flaw in flaws {
-    (i < from) == (flaw.stem < stem) and (i < to) == (flaw.stem <= stem)
-  }
-
+  require is_run(flaws, from, to, stem)
   claim flaws_of(flaws, stem) == flaws[from..to]
 
   one_more_stem(flaws[..from], flaws[from..to], stem)
   prove flaws[..from] + flaws[from..to] == flaws[..to]
   later_stems_add_nothing(flaws, to, stem)
+}
+
+proof fn another_run(flaws: [Flaw], from: Int, to: Int, run: [Flaw], stem: Int) {
+  spec replaced = flaws[..from] + run + flaws[to..]
+
+  require is_run(flaws, from, to, stem), are_in_order(flaws)
+  require are_sorted(run), every flaw in run { flaw.stem == stem }
+
+  claim are_in_order(replaced)
+  claim every other: Int {
+    flaws_of(replaced, other) == if other == stem { run } else { flaws_of(flaws, other) }
+  }
+
+  prove flaws[..from] + flaws[from..to] + flaws[to..] == flaws
+}
+
+proof fn same_steps(
+  flaws: [Flaw],
+  before: [Flaw],
+  correction: Flaw,
+  mark: Mark,
+  length: Size,
+  step_cm: StepCm,
+) {
+  require 0 <= mark.start_cm < mark.end_cm
+  require mark.on_grid(correction.stem, length, step_cm) == correction
+  require grades.are_regraded(flaws, before, correction)
+  claim are_corrected(flaws, before, mark, length, step_cm)
+}
+
+proof fn clear_step_by_step(flaws: [Flaw], from: Int, to: Int, grade: Int) {
+  require from < to, every flaw in flaws { flaw.from < flaw.to }
+  claim is_clear(flaws, from, to, grade)
+    == every step in from..to { is_clear(flaws, step, step + 1, grade) }
+  decreases to - from
+
+  if from + 1 < to { clear_step_by_step(flaws, from, to - 1, grade) }
+}
+
+// What `are_corrected` says of each step holds for a run of them that's all inside or all outside.
+pub proof fn corrected_stretch(
+  flaws: [Flaw],
+  before: [Flaw],
+  mark: Mark,
+  length: Int,
+  step_cm: StepCm,
+  from: Int,
+  to: Int,
+) {
+  require are_corrected(flaws, before, mark, length, step_cm), 0 <= from < to <= length
+  require every flaw in flaws { flaw.from < flaw.to }
+  require every flaw in before { flaw.from < flaw.to }
+  claim if mark.start_cm < (from + 1) * step_cm and mark.end_cm > (to - 1) * step_cm {
+    every grade: u8 { is_clear(flaws, from, to, grade) == (mark.grade <= grade) }
+  } by {
+    prove every grade: u8 { is_clear(flaws, from, to, grade) == (mark.grade <= grade) } by {
+      clear_step_by_step(flaws, from, to, grade)
+    }
+  }
+
+  claim if mark.end_cm <= from * step_cm or mark.start_cm >= to * step_cm {
+    every grade: u8 {
+      is_clear(flaws, from, to, grade) == is_clear(before, from, to, grade)
+    }
+  } by {
+    prove every grade: u8 {
+      is_clear(flaws, from, to, grade) == is_clear(before, from, to, grade)
+    } by {
+      clear_step_by_step(flaws, from, to, grade)
+      clear_step_by_step(before, from, to, grade)
+    }
+  }
 }
 
 spec fn record_for(flaw: Flaw) -> [u8] {

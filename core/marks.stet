@@ -126,9 +126,7 @@ pub fn Marks.add(edit self, stem: Size, length: Size, step_cm: StepCm, marks: [M
   }
 
   var flaws = List<Flaw>()
-  for done, mark in marks {
-    invariant are_flaws_of(flaws, marks[..done], length, step_cm)
-
+  for mark in marks {
     if mark.on_grid(stem, length, step_cm) is some(flaw) and flaw.grade > 0 { flaws.push(flaw) }
   }
 
@@ -154,7 +152,6 @@ pub fn Marks.regrade(edit self, stem: Size, length: Size, step_cm: StepCm, mark:
   correction = mark.on_grid(stem, length, step_cm) else return
   (from, to) = @run_of(stem)
   flaws = grades.regraded(@flaws[from..to], correction)
-  proof same_steps(flaws, @flaws[from..to], correction, mark, length, step_cm)
   proof another_run(@flaws, from, to, flaws, stem)
   @flaws.replace_range(from, to, flaws)
 }

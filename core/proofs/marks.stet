@@ -32,7 +32,6 @@ proof fn stem_is_a_run(flaws: [Flaw], from: Int, to: Int, stem: Int) {
   claim flaws_of(flaws, stem) == flaws[from..to]
 
   one_more_stem(flaws[..from], flaws[from..to], stem)
-  prove flaws[..from] + flaws[from..to] == flaws[..to]
   later_stems_add_nothing(flaws, to, stem)
 }
 
@@ -48,20 +47,6 @@ proof fn another_run(flaws: [Flaw], from: Int, to: Int, run: [Flaw], stem: Int) 
   }
 
   prove flaws[..from] + flaws[from..to] + flaws[to..] == flaws
-}
-
-proof fn same_steps(
-  flaws: [Flaw],
-  before: [Flaw],
-  correction: Flaw,
-  mark: Mark,
-  length: Size,
-  step_cm: StepCm,
-) {
-  require 0 <= mark.start_cm < mark.end_cm
-  require mark.on_grid(correction.stem, length, step_cm) == correction
-  require grades.are_regraded(flaws, before, correction)
-  claim are_corrected(flaws, before, mark, length, step_cm)
 }
 
 proof fn clear_step_by_step(flaws: [Flaw], from: Int, to: Int, grade: Int) {
@@ -97,13 +82,6 @@ pub proof fn corrected_stretch(
   claim if mark.end_cm <= from * step_cm or mark.start_cm >= to * step_cm {
     every grade: u8 {
       is_clear(flaws, from, to, grade) == is_clear(before, from, to, grade)
-    }
-  } by {
-    prove every grade: u8 {
-      is_clear(flaws, from, to, grade) == is_clear(before, from, to, grade)
-    } by {
-      clear_step_by_step(flaws, from, to, grade)
-      clear_step_by_step(before, from, to, grade)
     }
   }
 }

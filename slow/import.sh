@@ -19,6 +19,8 @@ fn main() {
   var stand = Stand.new(100)
   stand.add([260, 240, 243, 205])
   stand.add_marked([260, 240, 243, 205], [Mark { start_cm: 0, end_cm: 50, grade: 1 }])
+  stand.add([260, 240, 243, 205])
+  stand.regrade(2, 250, 260, 1)
   loaded = Stand.from_bytes(stand.to_bytes())
   list = [Price { length_cm: 300, min_top_mm: 200, value: 900 }]
   loaded.each_plan(list, (_, plan) => Console.print("{plan.value} {loaded.total(list).value}"))
@@ -26,6 +28,7 @@ fn main() {
 END
 
 [ "$(stet run)" = "900 900
+0 900
 0 900" ]
 
 # A `proved require` on a `pub` function would leave every user to prove the package's claims.

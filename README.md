@@ -59,6 +59,10 @@ fn main() {
   }
 
   Console.print("{stand.total(prices).value}")  // 140, where a sound stem gives 200
+
+  // A grader finds that the butt is only stained, and makes it sound again.
+  stand.regrade(0, 0, 150, 0)
+  Console.print("{stand.total(prices).value}")  // 200
 }
 ```
 
@@ -71,6 +75,7 @@ Build it with `stet build demo/main.stet -o tmp/demo`, and run `tmp/demo`.
 | `Stand.new(step_cm)` | Makes an empty stand, whose readings are that far apart. |
 | `stand.add(diameters_mm)` | Smooths a stem and stores it. It fails if there are no readings. |
 | `stand.add_marked(diameters_mm, marks)` | The same, with any number of marks. It also fails, with `BadMark { position }`, for the first mark that starts below 0 or doesn't end above its start. |
+| `stand.regrade(index, start_cm, end_cm, grade)` | Replaces the grade of a stretch of a stem. It fails with `NoSuchStem { index }`, or else with `BadStretch` if the stretch starts below 0 or doesn't end above its start. |
 | `stand.size()`, `stand.stem(index)` | Counts the stems, and returns one. |
 | `stem.length_cm()` | Returns the distance from the butt to the last reading. |
 | `stem.diameter_at(cm)` | Returns the stored diameter. Between two readings, it's the upper one's. |
@@ -92,6 +97,12 @@ and come in any order. One counts for every step of the grid that it reaches int
 step that it only touches, and not beyond the last reading. A step has the worst grade of its marks,
 and a log that of its steps. A row only gets a log whose grade is at most its `max_grade`, which is
 0 unless it's given. Marks change no diameter or length.
+
+A correction by `regrade` lies on the grid as a mark does, but it replaces the grade of its steps,
+for better or worse, and the later of two stands. So grade 0 from 150 to 160 cm, on a grid of 100,
+makes all the wood from 100 to 200 cm sound. Grades, plans, totals and saving then go by the new
+grades. A loaded stand can be corrected too, and stems can be added afterward. A stand that's left
+with only sound wood saves as the same bytes as one that never had marks.
 
 One low reading thins everything above it, since the package can't tell a bad reading from a thin
 place. Readings of 400, 120, 390 and 385 are stored as 400, 120, 120 and 120, and a 0 from a sensor
@@ -121,6 +132,8 @@ runs a dynamic program up the stem. There are two versions, which give the same 
 Marks are put on the grid and kept apart from the bits (core/marks.stet). A stem that has any is
 always searched alone, by a form of the first version in which a log has to start above the last
 mark that its row doesn't accept (core/graded_search.stet). Its neighbors stay in their groups.
+A correction cuts its steps out of the stem's marks, and becomes a mark itself unless it's of grade
+0 (core/grades.stet). So the searches and the saved formats know nothing of corrections.
 
 `each_plan` divides a stand into pieces by how many of the list's shortest log its stems have room
 for (core/pieces.stet), and plans up to 16 pieces at a time. So however many logs the stems yield,
@@ -149,10 +162,12 @@ total takes about 2.6 times as long with them. These times are from a slower fou
 | `to_bytes` and `from_bytes` | 0.1 s | 0.2 s | 0.25 s | 0.38 s |
 | `total`, under 20 lists | 1.9 s | 5.0 s | 2.4 s | 9.0 s |
 | `each_plan`, under one | 0.23 s | 0.41 s | 0.28 s | 0.7 s |
+| `regrade`, 1,000 times | 0.001 s | 0.3 s | 0.001 s | 0.3 s |
 | Saved bytes for each stem | 68 | 71 | 168 | 171 |
 
 A stand in memory takes 3 bytes a stem more than a saved one, and the allocator adds a few percent.
-A mark takes 32 bytes there, and `grade_between` looks at each of its stem's marks.
+A mark takes 32 bytes there, and `grade_between` looks at each of its stem's marks. So does
+`regrade`, which may also move those of all the later stems, and so takes longer in a larger stand.
 These make `total` and `each_plan` slower:
 - A processor with only AVX2 takes nearly three times as long for a total.
 - On the 2 cm grid, lengths such as 313 and 343 cm, whose steps have no common factor, take three
@@ -175,31 +190,36 @@ vectors and all. core/plan.stet says what a sound plan is, and core/cutting.stet
 is. proved.stet ties the claims on `each_plan` to what a visitor gets. The longer lemmas are in
 core/proofs/.
 
-**Proved,** for any readings, marks, grid and price list
+**Proved,** for any readings, marks, corrections, grid and price list
 - `add` takes any stem that has a reading, and leaves the earlier stems as they were. `stem(i)` is
   the one that was added ith.
 - `add_marked` does the same, and leaves the earlier stems' marks as they were. It refuses a stem
   with no readings, and then one with a bad mark, for the first of those, and no other. A refusal
   changes nothing.
-- `grade_between` gives the worst grade of the marks that reach into the stretch's steps, and has an
-  answer just if the stretch runs forward and is on the stem.
+- `regrade` gives its grade to each step that the stretch reaches into. It changes no other step, no
+  other stem, and no diameter or length. It refuses a stem that isn't there, and then a bad stretch,
+  and nothing else. A refusal changes nothing, and it never panics.
+- `grade_between` gives the worst grade of the stretch's steps, and has an answer just if the
+  stretch runs forward and is on the stem. Until it's corrected, a step has the worst grade of the
+  marks that reach into it.
 - `diameter_at` gives the thinnest reading up to the next grid point, so it never exceeds the one
   that was measured there. `length_at` gives the last grid point that's still that thick.
 - The logs from `best_cuts` never overlap, and lie between the butt and the last reading, as near
   the butt as their tops and grades allow. Each has its row's length, rounded up to the grid. Its
   `top_mm` is the stored diameter at its end and is within its row's limits, and no reading along it
   is below the minimum.
-- A log's `grade` is that of its worst step, and no mark that's worse than its row accepts reaches
-  into it.
+- A log's `grade` is that of its worst step, and is one that its row accepts. So no mark or
+  correction that's worse reaches into it, except where a later correction has replaced that.
 - A plan's value is the sum of its logs' prices, and no other logs that could be cut on the grid and
   sold, at their grades, are worth more.
 - `each_plan` hands over each stem once and in order, with a plan of which all that is true too. If
   a visit fails, it makes no more, and fails too.
 - A total's value is the sum of its stems' best values. Its counts make up that value, and are those
   of one best plan for each stem, whose logs can all be cut.
-- A saved stand loads, with the same grid, the same stems in the same order and the same marks. It's
-  refused if any bytes are missing from its end or added there, as `:damaged`, or as `:not_a_stand`
-  if fewer than four are left. In any format, changing any one byte gets it refused.
+- A saved stand loads, with the same grid, the same stems in the same order and the same marks, as
+  any corrections left them. It's refused if any bytes are missing from its end or added there, as
+  `:damaged`, or as `:not_a_stand` if fewer than four are left. In any format, changing any one byte
+  gets it refused.
 - A stand is saved in format 3 if it has wood worse than grade 0, and otherwise in format 2.
 - `from_bytes` ends and doesn't panic, whatever it's given. It takes just the bytes that have the
   right header and CRC-32, from format 2 on the right size, and a possible step, stems and marks.
@@ -227,6 +247,10 @@ core/proofs/.
   which misses about one case in four billion. So is a change of length in format 1.
 - The bytes of each format are as saving.stet describes them, and a stand that an earlier version
   wrote loads. That the last version refuses format 3 was tried by hand.
+- That a stand which corrections have made sound saves as the very bytes of one that never had
+  marks. It's proved to have no marks left, the same stems, and format 2.
+- That a repeated correction adds nothing to a stand, and that corrections don't multiply marks
+  that overlap.
 - That `each_plan` holds few plans at once. test/many_logs.stet keeps a whole program under 200 MB,
   on stands of up to 100 million logs, with and without marks, and stems of up to two million.
 - The usual lists and stems take the fast search. Speed itself is only measured, by bench/main.stet.

@@ -194,46 +194,54 @@ core/proofs/.
 - `add` takes any stem that has a reading, and leaves the earlier stems as they were. `stem(i)` is
   the one that was added ith.
 - `add_marked` does the same, and leaves the earlier stems' marks as they were. It refuses a stem
-  with no readings, and then one with a bad mark, for the first of those, and no other. A refusal
-  changes nothing.
+  only if it has no readings, or else a bad mark, and it names the first bad mark. A refusal changes
+  nothing.
 - `regrade` gives its grade to each step that the stretch reaches into. It changes no other step, no
-  other stem, and no diameter or length. It refuses a stem that isn't there, and then a bad stretch,
-  and nothing else. A refusal changes nothing, and it never panics.
-- `grade_between` gives the worst grade of the stretch's steps, and has an answer just if the
-  stretch runs forward and is on the stem. Until it's corrected, a step has the worst grade of the
+  other stem, and no diameter or length. It's refused only if the stem isn't there, or else if the
+  stretch is bad. A refusal changes nothing.
+- `grade_between` gives the worst grade of a stretch's steps. It gives none if the stretch is empty,
+  runs backward or isn't wholly on the stem. Until it's corrected, a step has the worst grade of the
   marks that reach into it.
 - `diameter_at` gives the thinnest reading up to the next grid point, so it never exceeds the one
   that was measured there. `length_at` gives the last grid point that's still that thick.
-- The logs from `best_cuts` never overlap, and lie between the butt and the last reading, as near
-  the butt as their tops and grades allow. Each has its row's length, rounded up to the grid. Its
-  `top_mm` is the stored diameter at its end and is within its row's limits, and no reading along it
-  is below the minimum.
-- A log's `grade` is that of its worst step, and is one that its row accepts. So no mark or
-  correction that's worse reaches into it, except where a later correction has replaced that.
+- The logs from `best_cuts` never overlap, and lie between the butt and the last reading. Each has
+  its row's length, rounded up to the grid, and lies as low as its row and the log below it allow.
+- A log's `top_mm` is the stored diameter at its end, and is within its row's limits. No reading
+  along it is below the row's minimum.
+- A log's `grade` is that of its worst step, and is one that its row accepts.
 - A plan's value is the sum of its logs' prices, and no other logs that could be cut on the grid and
   sold, at their grades, are worth more.
 - `each_plan` hands over each stem once and in order, with a plan of which all that is true too. If
   a visit fails, it makes no more, and fails too.
 - A total's value is the sum of its stems' best values. Its counts make up that value, and are those
   of one best plan for each stem, whose logs can all be cut.
-- A saved stand loads, with the same grid, the same stems in the same order and the same marks, as
-  any corrections left them. It's refused if any bytes are missing from its end or added there, as
-  `:damaged`, or as `:not_a_stand` if fewer than four are left. In any format, changing any one byte
-  gets it refused.
+- A saved stand loads with the same grid, the same stems in the same order, and the same grades.
+- A stand that this version saved is refused as `:damaged` if any bytes are missing from its end or
+  added there, or as `:not_a_stand` if fewer than four are left. A stand in any format is refused if
+  one byte has changed.
 - A stand is saved in format 3 if it has wood worse than grade 0, and otherwise in format 2.
-- `from_bytes` ends and doesn't panic, whatever it's given. It takes just the bytes that have the
-  right header and CRC-32, from format 2 on the right size, and a possible step, stems and marks.
-- `length_cm`, `diameter_at`, `length_at`, `grade_between` and `best_cuts` never panic on a stem of
-  up to two billion readings.
+- `from_bytes` loads exactly those bytes that have the right header and CRC-32, and a possible step,
+  stems and marks. In formats 2 and 3, they must also have the size that they record.
+- `from_bytes` and `regrade` never panic, whatever they're given. Nor do `length_cm`, `diameter_at`,
+  `length_at`, `grade_between` and `best_cuts`, on a stem of up to two billion readings.
 - Every loop ends, and no index is out of range. Nothing overflows, short of the limits below.
 
 **Where the proofs stop**
+- Plans go by the stored diameters, which can be well below the readings. So a log's measured top
+  may exceed its row's maximum, at a bulge or anywhere above a low reading, and the real stem may be
+  worth more than its best plan.
+- Grades go by whole steps. A correction for the better clears every step that it reaches into, so a
+  log of grade 0 can have marked wood in it that lies just outside the corrected stretch.
+- The proofs take the step and the prices as valid. A step or a length of 0, or a maximum below its
+  minimum, panics in the caller's own code.
 - They're about calls that return. Memory can run out, and the package has one panic of its own, for
   a stem of billions of readings or a stand that's too large for 64-bit arithmetic
   (core/limits.stet). Two counters, of stems and of logs, are checked for overflow as they go up.
-- `stet add` proves the guards again by itself, and is left with 7. An importer's build still checks
-  about 150 at run time, since it doesn't rely on the claims. `stet prove deps` proves those there.
-- They take a parallel loop's turns in order. test/large_stand.stet runs them on real threads.
+- `stet add` reports 7 unproved guards, which are checks on indexes and overflow, and an importer's
+  build keeps about 150 at run time. Neither of those steps uses the package's claims, which prove
+  the rest. Run `stet prove deps` in your program to prove them there.
+- The proofs treat work on several cores as if it ran in order, on one. test/large_stand.stet tests
+  it on real threads.
 - They say what `each_plan` gives to a visitor, and nothing of what the visitor does.
 
 **Only tested**
@@ -243,17 +251,18 @@ core/proofs/.
   also checks that a stem without marks gets the same logs whatever grades the rows accept, and
   whatever marks its neighbors have.
 - That `total`, `each_plan` and `to_bytes` don't reach the panic for a stand of a real size.
-- Each other kind of bad file gets the right error. Damage to several bytes is left to the CRC-32,
-  which misses about one case in four billion. So is a change of length in format 1.
-- The bytes of each format are as saving.stet describes them, and a stand that an earlier version
-  wrote loads. That the last version refuses format 3 was tried by hand.
+- That each other kind of bad file gets the right error. Only the CRC-32 catches damage to several
+  bytes, or a change of length in format 1, and it misses about one case in four billion.
+- That the bytes of each format are as saving.stet describes them, and that a stand that an earlier
+  version wrote loads. That the version before marks refuses format 3 was tried by hand.
 - That a stand which corrections have made sound saves as the very bytes of one that never had
   marks. It's proved to have no marks left, the same stems, and format 2.
 - That a repeated correction adds nothing to a stand, and that corrections don't multiply marks
   that overlap.
 - That `each_plan` holds few plans at once. test/many_logs.stet keeps a whole program under 200 MB,
   on stands of up to 100 million logs, with and without marks, and stems of up to two million.
-- The usual lists and stems take the fast search. Speed itself is only measured, by bench/main.stet.
+- That the usual lists and stems take the fast search. Speed itself is only measured, by
+  bench/main.stet.
 
 slow/import.sh adds the package to an empty program and runs that. The gate doesn't run it, so do so
 after changing a proof.

@@ -802,6 +802,59 @@ test "a correction replaces all the marks that overlap there" {
   expect logs_of(stand).1 == 200
 }
 
+// Returns the first stem's grades by step, and its value, which saving and loading mustn't change.
+fn Stand.grades_and_value(self) -> (List<u8>, Int) {
+  loaded = Stand.from_bytes(@to_bytes())
+  grades = @known_stem(0).step_grades()
+  expect loaded.known_stem(0).step_grades() == grades and logs_of(loaded) == logs_of(self)
+  (grades, logs_of(self).1)
+}
+
+// The ten steps' grades, of which those that aren't given are 0.
+fn from_butt(grades: [u8]) -> List<u8> { concat([grades, List.filled(10 - grades.size, u8(0))]) }
+
+test "rot stays in a step that a correction only passes part of" {
+  (start_cm, end_cm, first, second) =
+    each((0, 150, 0, 2), (50, 200, 2, 0), (99, 101, 2, 2), (150, 160, 2, 2))
+  var stand = marked_stand([[mark(2, 0, 200)]])
+  stand.regrade(0, start_cm, end_cm, 0)
+  expect stand.grades_and_value() == (from_butt([u8(first), u8(second)]), 120)
+
+  stand.regrade(0, 0, 200, 0)
+  expect stand.grades_and_value() == (from_butt([]), 200)
+  expect stand.to_bytes() == stand_of(100, [ten_meters]).to_bytes()
+}
+
+test "two corrections that each cover half a step don't clear it" {
+  var stand = marked_stand([[mark(2, 160, 190)]])
+  stand.regrade(0, 100, 150, 0)
+  expect stand.grades_and_value() == (from_butt([0, 2]), 120)
+  stand.regrade(0, 150, 200, 0)
+  expect stand.grades_and_value() == (from_butt([0, 2]), 120)
+  stand.regrade(0, 50, 250, 0)
+  expect stand.grades_and_value() == (from_butt([]), 200)
+}
+
+test "a step that's partly covered gets the worse of its old grade and the new one" {
+  var stand = marked_stand([[mark(3, 0, 200), mark(1, 200, 600)]])
+  expect logs_of(stand).1 == 40
+  stand.regrade(0, 150, 750, 2)
+  expect stand.grades_and_value() == ([3, 3, 2, 2, 2, 2, 2, 2, 0, 0], 0)
+  stand.regrade(0, 250, 5000, 0)
+  expect stand.grades_and_value() == (from_butt([3, 3, 2]), 120)
+  expect logs_of(stand).0 == [(0, 300, 700, 0), (1, 700, 1000, 0)]
+}
+
+test "a correction with a mark's own ends only clears it if they're on the grid" {
+  var stand = marked_stand([[mark(1, 0, 150), mark(2, 900, 1000)]])
+  stand.regrade(0, 0, 150, 0)
+  stand.regrade(0, 950, 5000, 0)
+  expect stand.grades_and_value().0 == [0, 1, 0, 0, 0, 0, 0, 0, 0, 2]
+  stand.regrade(0, 0, 200, 0)
+  stand.regrade(0, 900, 1001, 0)
+  expect stand.to_bytes() == stand_of(100, [ten_meters]).to_bytes()
+}
+
 test "a correction is refused for its stem and then for its stretch, and changes nothing" {
   var stand = marked_stand([each([], two_marks)])
   saved = stand.to_bytes()

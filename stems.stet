@@ -14,7 +14,9 @@ import ./core/batch
 import ./core/cutting
 import ./core/grades
 import ./core/limits
-import ./core/marks { Marks, StemMarks, are_corrected, are_flaws_of, leave_clear }
+import ./core/marks {
+  Marks, StemMarks, are_corrected, are_flaws_of, hide_nothing, leave_clear, was_passed,
+}
 import ./core/plan
 import ./core/prices
 import ./core/staircase { Staircase }
@@ -117,6 +119,10 @@ pub fn Stand.add_marked(edit self, diameters_mm: [u16], marked: [Mark]) fails No
     are_flaws_of(@marks.of(index), marked, diameters_mm.size - 1, @step_cm)
   }
 
+  claim if succeeds {
+    hide_nothing(@marks.of(index), marked, [], diameters_mm.size - 1, @step_cm)
+  }
+
   // The earlier stems, their marks and the grid are as they were.
   claim (old @store.stems).is_prefix_of(@store.stems) and @step_cm == old @step_cm
   claim every earlier in 0..index { @marks.of(earlier) == (old @marks).of(earlier) }
@@ -154,6 +160,19 @@ pub fn Stand.regrade(edit self, index: Int, start_cm: Int, end_cm: Int, grade: u
       @store.stems[index].top(),
       @step_cm,
     )
+  }
+
+  // Whatever was found on the stem before, no wood gets a better grade than it was last given.
+  claim if succeeds {
+    length = @store.stems[index].top()
+    correction = Mark { start_cm, end_cm, grade }
+    every marked: List<Mark> {
+      every earlier: List<Mark> {
+        if hide_nothing((old @marks).of(index), marked, earlier, length, @step_cm) {
+          hide_nothing(@marks.of(index), marked, earlier + [correction], length, @step_cm)
+        }
+      }
+    }
   }
 
   // Every diameter and length, the grid and the other stems' marks are as they were.
@@ -366,6 +385,23 @@ pub proof fn no_log_has_bad_wood(stem: Stem, marked: [Mark], list: [Price], foun
     mark.grade <= list[cut.row].max_grade
       or mark.end_cm <= cut.start_cm
       or mark.start_cm >= cut.end_cm
+  }
+}
+
+// That still holds after any series of corrections, unless a later one covered that very wood.
+pub proof fn no_corrected_log_has_bad_wood(
+  stem: Stem,
+  marked: [Mark],
+  corrections: [Mark],
+  list: [Price],
+  found: Plan,
+  cut: Cut,
+) {
+  require hide_nothing(stem.marks.flaws, marked, corrections, stem.stairs.top(), stem.step_cm)
+  require plan.is_best(found, stem.stairs, stem.marks.flaws, stem.step_cm, list),
+    found.cuts.has(cut)
+  claim every cm in cut.start_cm..cut.end_cm {
+    was_passed(marked, corrections, cm, list[cut.row].max_grade)
   }
 }
 

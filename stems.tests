@@ -958,6 +958,23 @@ test "grades, plans and totals follow any series of additions, corrections and l
   expect stand.to_bytes() == stand_of(step_cm, stems.map(stem => stem.profile)).to_bytes()
 }
 
+test "no log has wood that was last found worse than its row accepts" (_round: u8) {
+  step_cm = u16(1 + Sim.below(6))
+  readings = plain.any_readings(20)
+  length_cm = (readings.size - 1) * step_cm
+  marked = plain.any_marks(length_cm)
+  list = plain.any_prices(4 * step_cm, 1000)
+  var stand = Stand.new(step_cm), by_cm = plain.step_grades(marked, length_cm + 1, 1)
+  stand.add_marked(readings, marked)
+  for found in plain.any_marks(length_cm) {
+    stand.regrade(0, found.start_cm, found.end_cm, found.grade)
+    for cm in found.start_cm..min(found.end_cm, length_cm) { by_cm[cm] = found.grade }
+    for cut in stand.known_stem(0).best_cuts(list).cuts {
+      expect by_cm[cut.start_cm..cut.end_cm].all(grade => grade <= list[cut.row].max_grade)
+    }
+  }
+}
+
 // A full section's stems have been moved, and these differ in length.
 test "a correction finds its own stem in a stand of several sections" {
   list = [Price { length_cm: 800, min_top_mm: 0, value: 3 }]

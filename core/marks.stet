@@ -58,6 +58,32 @@ pub spec fn are_corrected(
   }
 }
 
+// Whether the centimeter of wood above a length was found to be no worse than a grade. That's by
+// the last correction that covered it, or else by the marks, and has nothing to do with the grid.
+pub spec fn was_passed(marks: [Mark], corrections: [Mark], cm: Int, max_grade: Int) -> Bool {
+  decreases corrections.size
+
+  last = corrections.last() else return leave_clear(marks, cm, cm + 1, max_grade)
+  if last.start_cm <= cm < last.end_cm { return last.grade <= max_grade }
+  was_passed(marks, corrections[..corrections.size - 1], cm, max_grade)
+}
+
+// Whether no step has a better grade than any of its wood was found to have.
+pub spec fn hide_nothing(
+  flaws: [Flaw],
+  marks: [Mark],
+  corrections: [Mark],
+  length: Int,
+  step_cm: StepCm,
+) -> Bool {
+  every cm in 0..length * step_cm {
+    every grade: u8 {
+      not is_clear(flaws, cm / step_cm, cm / step_cm + 1, grade)
+        or was_passed(marks, corrections, cm, grade)
+    }
+  }
+}
+
 // Whether flaws are in order of their stems, and each stem's in order of where they start.
 spec fn are_in_order(flaws: [Flaw]) -> Bool {
   every j in 0..flaws.size {

@@ -7,8 +7,8 @@ None.
 2. Smoothing takes off only the bulges: a stored diameter is the thinnest measured up to that point.
 3. Planned logs never overlap, and never run off the stem.
 4. No planned log is thinner at its top than its price allows.
-5. No planned log has any wood in it that's graded worse than its row accepts. A step's grade is
-   that of the latest correction that reaches into it, or if there's none, the worst of its marks.
+5. No planned log has any wood in it that was marked or regraded worse than its row accepts, unless
+   a later correction covered that very wood.
 6. No other way to cut a stem on the grid that heeds its grades is worth more than its plan.
 7. Every stem's best plan is visited once, in order, and the stand's total is exactly their sum.
 8. A saved stand, corrected or not, loads as it was, with the same grade at every step. It's refused

@@ -60,8 +60,9 @@ fn main() {
 
   Console.print("{stand.total(prices).value}")  // 140, where a sound stem gives 200
 
-  // A grader finds that the butt is only stained, and makes it sound again.
-  stand.regrade(0, 0, 150, 0)
+  // A grader finds that the butt is only stained, and makes it sound again. That takes whole steps,
+  // since 0 to 150 would leave the second as it was.
+  stand.regrade(0, 0, 200, 0)
   Console.print("{stand.total(prices).value}")  // 200
 }
 ```
@@ -75,7 +76,7 @@ Build it with `stet build demo/main.stet -o tmp/demo`, and run `tmp/demo`.
 | `Stand.new(step_cm)` | Makes an empty stand, whose readings are that far apart. |
 | `stand.add(diameters_mm)` | Smooths a stem and stores it. It fails if there are no readings. |
 | `stand.add_marked(diameters_mm, marks)` | The same, with any number of marks. It also fails, with `BadMark { position }`, for the first mark that starts below 0 or doesn't end above its start. |
-| `stand.regrade(index, start_cm, end_cm, grade)` | Replaces the grade of a stretch of a stem. It fails with `NoSuchStem { index }`, or else with `BadStretch` if the stretch starts below 0 or doesn't end above its start. |
+| `stand.regrade(index, start_cm, end_cm, grade)` | Corrects the grade of a stretch of a stem. It fails with `NoSuchStem { index }`, or else with `BadStretch` if the stretch starts below 0 or doesn't end above its start. |
 | `stand.size()`, `stand.stem(index)` | Counts the stems, and returns one. |
 | `stem.length_cm()` | Returns the distance from the butt to the last reading. |
 | `stem.diameter_at(cm)` | Returns the stored diameter. Between two readings, it's the upper one's. |
@@ -98,11 +99,19 @@ step that it only touches, and not beyond the last reading. A step has the worst
 and a log that of its steps. A row only gets a log whose grade is at most its `max_grade`, which is
 0 unless it's given. Marks change no diameter or length.
 
-A correction by `regrade` lies on the grid as a mark does, but it replaces the grade of its steps,
-for better or worse, and the later of two stands. So grade 0 from 150 to 160 cm, on a grid of 100,
-makes all the wood from 100 to 200 cm sound. Grades, plans, totals and saving then go by the new
-grades. A loaded stand can be corrected too, and stems can be added afterward. A stand that's left
-with only sound wood saves as the same bytes as one that never had marks.
+A correction by `regrade` gives its grade, better or worse, to each step that it wholly covers. A
+step that it only partly covers gets the worse of its old grade and the new one. So on a grid of 100,
+grade 0 from 0 to 150 cm makes the first step sound, and leaves the second as it was.
+
+A stand only knows the grades of whole steps, and each correction is judged alone. Two that each
+cover half a step don't clear it, and nor does one with the same off-grid ends as the mark. **So a
+grader should give whole steps:** look at the wood out to the grid points on each side, and regrade
+all of that.
+
+Grades, plans, totals and saving go by the new grades. A loaded stand can be corrected too, and stems
+can be added afterward. A stand that's left with only sound wood saves as the same bytes as one that
+never had marks. One that an earlier version corrected loads with the grades that it was saved with,
+and that version cleared a step that was only partly covered.
 
 One low reading thins everything above it, since the package can't tell a bad reading from a thin
 place. Readings of 400, 120, 390 and 385 are stored as 400, 120, 120 and 120, and a 0 from a sensor
@@ -196,9 +205,10 @@ core/proofs/.
 - `add_marked` does the same, and leaves the earlier stems' marks as they were. It refuses a stem
   only if it has no readings, or else a bad mark, and it names the first bad mark. A refusal changes
   nothing.
-- `regrade` gives its grade to each step that the stretch reaches into. It changes no other step, no
-  other stem, and no diameter or length. It's refused only if the stem isn't there, or else if the
-  stretch is bad. A refusal changes nothing.
+- `regrade` gives its grade to each step that the stretch wholly covers, and the worse of the two
+  grades to one that it partly covers. It changes no other step, no other stem, and no diameter or
+  length. It's refused only if the stem isn't there, or else if the stretch is bad. A refusal changes
+  nothing.
 - `grade_between` gives the worst grade of a stretch's steps. It gives none if the stretch is empty,
   runs backward or isn't wholly on the stem. Until it's corrected, a step has the worst grade of the
   marks that reach into it.
@@ -209,6 +219,8 @@ core/proofs/.
 - A log's `top_mm` is the stored diameter at its end, and is within its row's limits. No reading
   along it is below the row's minimum.
 - A log's `grade` is that of its worst step, and is one that its row accepts.
+- No log has a centimeter of wood that was marked or regraded worse than its row accepts, unless a
+  later correction covered that very centimeter.
 - A plan's value is the sum of its logs' prices, and no other logs that could be cut on the grid and
   sold, at their grades, are worth more.
 - `each_plan` hands over each stem once and in order, with a plan of which all that is true too. If
@@ -230,8 +242,8 @@ core/proofs/.
 - Plans go by the stored diameters, which can be well below the readings. So a log's measured top
   may exceed its row's maximum, at a bulge or anywhere above a low reading, and the real stem may be
   worth more than its best plan.
-- Grades go by whole steps. A correction for the better clears every step that it reaches into, so a
-  log of grade 0 can have marked wood in it that lies just outside the corrected stretch.
+- Grades go by whole steps, so sound wood that shares a step with bad wood is graded as bad, and the
+  real stem may be worth more for that too.
 - The proofs take the step and the prices as valid. A step or a length of 0, or a maximum below its
   minimum, panics in the caller's own code.
 - They're about calls that return. Memory can run out, and the package has one panic of its own, for

@@ -137,8 +137,9 @@ pub fn Stand.add_marked(edit self, diameters_mm: [u16], marked: [Mark]) fails No
   @store.add(diameters_mm)
 }
 
-// Replaces the grade of a stretch of a stem, for better or worse. Like a mark, the stretch counts
-// for every step of the grid that it reaches into, up to the last reading.
+// Corrects the grade of a stretch of a stem, up to the last reading. A step of the grid that the
+// stretch wholly covers gets the new grade, better or worse. One that it only partly covers gets
+// the worse of its old grade and the new one, so give whole steps to clear wood.
 pub fn Stand.regrade(edit self, index: Int, start_cm: Int, end_cm: Int, grade: u8)
     fails NoSuchStem | BadStretch {
   claim if not (0 <= index < (old self).size()) {
@@ -151,7 +152,7 @@ pub fn Stand.regrade(edit self, index: Int, start_cm: Int, end_cm: Int, grade: u
 
   claim if fails { identical(self, old self) }
 
-  // The steps that the stretch reaches into have the new grade, and the others keep theirs.
+  // Each step has the grade that's described above, or keeps its own if the stretch isn't in it.
   claim if succeeds {
     are_corrected(
       @marks.of(index),
@@ -405,8 +406,8 @@ pub proof fn no_corrected_log_has_bad_wood(
   }
 }
 
-// Once `regrade` has made a correction, any part of its stretch has just the new grade, and a
-// stretch that shares no step with it has the grade that it had.
+// Once `regrade` has made a correction, a stretch whose steps it wholly covers has just the new
+// grade, and one that shares no step with it has the grade that it had.
 pub proof fn has_the_corrected_grade(
   stand: Stand,
   before: Stand,
@@ -424,7 +425,7 @@ pub proof fn has_the_corrected_grade(
   require are_corrected(stand.marks.of(index), before.marks.of(index), correction, length, step_cm)
   require 0 <= start_cm < end_cm <= min(length * step_cm, Int.max_value())
 
-  claim if correction.start_cm <= start_cm and end_cm <= correction.end_cm {
+  claim if correction.start_cm <= from * step_cm and to * step_cm <= correction.end_cm {
     stand.stem(index)?.grade_between(start_cm, end_cm) == correction.grade
   }
 

@@ -760,7 +760,7 @@ fn Stem.step_grades(self) -> List<u8> {
   })
 }
 
-test "a correction counts for the steps that it reaches into, and not beyond the last reading" {
+test "a worse grade counts for the steps that it reaches into, and not beyond the last reading" {
   var stand = stand_of(100, [ten_meters])
   saved = stand.to_bytes()
   expect logs_of(stand).1 == 200
@@ -819,7 +819,10 @@ test "rot stays in a step that a correction only passes part of" {
   var stand = marked_stand([[mark(2, 0, 200)]])
   stand.regrade(0, start_cm, end_cm, 0)
   expect stand.grades_and_value() == (from_butt([u8(first), u8(second)]), 120)
+}
 
+test "rot goes from the steps that a correction wholly covers" {
+  var stand = marked_stand([[mark(2, 0, 200)]])
   stand.regrade(0, 0, 200, 0)
   expect stand.grades_and_value() == (from_butt([]), 200)
   expect stand.to_bytes() == stand_of(100, [ten_meters]).to_bytes()
@@ -885,6 +888,8 @@ test "a correction may run to any length, and does nothing to a stem with one re
 
   stand.regrade(0, 899, Int.max_value(), 255)
   stand.regrade(0, 299, 301, 0)
+  expect stand.known_stem(0).step_grades() == [1, 1, 2, 1, 1, 0, 0, 0, 255, 255]
+  stand.regrade(0, 199, 401, 0)
   expect stand.known_stem(0).step_grades() == [1, 1, 0, 0, 1, 0, 0, 0, 255, 255]
 }
 
@@ -950,8 +955,8 @@ test "grades, plans and totals follow any series of additions, corrections and l
   for index, stem in stems {
     var steps = List.filled_by(stem.grades.size, step => step)
     while not steps.is_empty() {
-      start_cm = steps.swap_remove(Sim.below(steps.size)) * step_cm + Sim.below(step_cm)
-      stand.regrade(index, start_cm, start_cm + 1, 0)
+      start_cm = steps.swap_remove(Sim.below(steps.size)) * step_cm
+      stand.regrade(index, start_cm, start_cm + step_cm + Sim.below(step_cm), 0)
     }
   }
 

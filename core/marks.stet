@@ -3,7 +3,7 @@
 
 part mark_records, proofs/marks
 
-import ./grades { Flaw, are_sorted, is_clear }
+import ./grades { Flaw, are_sorted, grade_of, is_clear }
 import ./prices { StepCm }
 import ./staircase { Staircase }
 import ./store { Impossible, Section, Store }
@@ -18,6 +18,18 @@ inline fn Mark.on_grid(self, stem: Size, length: Size, step_cm: StepCm) -> Flaw?
 
   (from, to) = (@start_cm / step_cm, min(@end_cm.ceil_div(step_cm), length))
   if from < to { Flaw { stem, from, to, grade: @grade } } else { none }
+}
+
+// Returns the steps that get a correction's grade, if there are any. It leaves out a step at either
+// end that's worse and is only partly covered, since the grader didn't pass the rest of its wood.
+fn Mark.as_correction(self, flaws: [Flaw], stem: Size, length: Size, step_cm: StepCm) -> Flaw? {
+  require 0 <= @start_cm < @end_cm
+
+  reached = try @on_grid(stem, length, step_cm)
+  var (from, to) = (reached.from, reached.to)
+  if @start_cm % step_cm != 0 and grade_of(flaws, from, from + 1) > @grade { from += 1 }
+  if @end_cm / step_cm < to and grade_of(flaws, to - 1, to) > @grade { to -= 1 }
+  if from < to { Flaw { ..reached, from, to } } else { none }
 }
 
 // Whether no mark that's worse than a grade reaches into a stretch. Touching it doesn't count.
@@ -38,7 +50,8 @@ pub spec fn are_flaws_of(flaws: [Flaw], marks: [Mark], length: Int, step_cm: Ste
   }
 }
 
-// Whether each step that a mark reaches into now has its grade, and each other the one that it had.
+// Whether each step that a mark wholly covers now has its grade, each that it partly covers has the
+// worse of that and the one that it had, and each other is as it was.
 pub spec fn are_corrected(
   flaws: [Flaw],
   before: [Flaw],
@@ -49,8 +62,10 @@ pub spec fn are_corrected(
   every step in 0..length {
     every grade: u8 {
       is_clear(flaws, step, step + 1, grade)
-        == if mark.start_cm < (step + 1) * step_cm and mark.end_cm > step * step_cm {
+        == if mark.start_cm <= step * step_cm and mark.end_cm >= (step + 1) * step_cm {
           mark.grade <= grade
+        } else if mark.start_cm < (step + 1) * step_cm and mark.end_cm > step * step_cm {
+          mark.grade <= grade and is_clear(before, step, step + 1, grade)
         } else {
           is_clear(before, step, step + 1, grade)
         }
@@ -163,7 +178,7 @@ pub fn Marks.add(edit self, stem: Size, length: Size, step_cm: StepCm, marks: [M
   @flaws.extend(flaws)
 }
 
-// Gives a mark's grade, better or worse, to the steps that it reaches into on a stem of this many.
+// Corrects the grades of a stem of this many steps.
 pub fn Marks.regrade(edit self, stem: Size, length: Size, step_cm: StepCm, mark: Mark) {
   require 0 <= mark.start_cm < mark.end_cm
   claim are_corrected(@of(stem), (old self).of(stem), mark, length, step_cm)
@@ -175,8 +190,8 @@ pub fn Marks.regrade(edit self, stem: Size, length: Size, step_cm: StepCm, mark:
     }
   }
 
-  correction = mark.on_grid(stem, length, step_cm) else return
   (from, to) = @run_of(stem)
+  correction = mark.as_correction(@flaws[from..to], stem, length, step_cm) else return
   flaws = grades.regraded(@flaws[from..to], correction)
   proof another_run(@flaws, from, to, flaws, stem)
   @flaws.replace_range(from, to, flaws)

@@ -20,11 +20,19 @@ pub fn step_grades(marks: [Mark], points: Int, step_cm: Int) -> List<u8> {
   })
 }
 
-// Returns each step's grade after a correction, which replaces it wherever it reaches.
+// Returns each step's grade after a correction. A step that it wholly covers gets the new grade,
+// and one that it only partly covers gets the worse of the two.
 pub fn corrected(grades: [u8], correction: Mark, step_cm: Int) -> List<u8> {
   List.filled_by(grades.size, step => {
-    is_inside = correction.start_cm < (step + 1) * step_cm and correction.end_cm > step * step_cm
-    if is_inside { correction.grade } else { grades[step] }
+    covered_cm =
+      min(correction.end_cm, (step + 1) * step_cm) - max(correction.start_cm, step * step_cm)
+    if covered_cm == step_cm {
+      correction.grade
+    } else if covered_cm > 0 {
+      max(correction.grade, grades[step])
+    } else {
+      grades[step]
+    }
   })
 }
 

@@ -91,8 +91,9 @@ fn correct_samples(edit stand: Stand, edit samples: List<Measured>, edit rng: Rn
     found = harvest.correction(edit rng, steps * stand.step_cm)
     stand.regrade(nth * checked_every, found.start_cm, found.end_cm, found.grade)
 
-    low_cm = found.start_cm / stand.step_cm * stand.step_cm
-    high_cm = found.end_cm.round_up(stand.step_cm)
+    // The old marks only go from the steps that are wholly covered.
+    low_cm = found.start_cm.round_up(stand.step_cm)
+    high_cm = found.end_cm / stand.step_cm * stand.step_cm
     left = sample.marks.flat_map(mark => [
       Mark { ..mark, end_cm: min(mark.end_cm, low_cm) },
       Mark { ..mark, start_cm: max(mark.start_cm, high_cm) },

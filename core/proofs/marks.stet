@@ -71,7 +71,7 @@ pub proof fn corrected_stretch(
   require are_corrected(flaws, before, mark, length, step_cm), 0 <= from < to <= length
   require every flaw in flaws { flaw.from < flaw.to }
   require every flaw in before { flaw.from < flaw.to }
-  claim if mark.start_cm < (from + 1) * step_cm and mark.end_cm > (to - 1) * step_cm {
+  claim if mark.start_cm <= from * step_cm and mark.end_cm >= to * step_cm {
     every grade: u8 { is_clear(flaws, from, to, grade) == (mark.grade <= grade) }
   } by {
     prove every grade: u8 { is_clear(flaws, from, to, grade) == (mark.grade <= grade) } by {

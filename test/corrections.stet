@@ -1,7 +1,9 @@
 // Checks that corrections are quick in a large stand. It goes by processor time, since other
 // scripts run beside it.
+import random
 import stems { Mark, Stand }
 import unix { Process }
+import ../bench/harvest
 
 fn time_used() -> Duration {
   :ok(user, system, _) = Process.resource_usage() else panic("the time used isn't known")
@@ -37,7 +39,50 @@ fn check_season(take stand: Stand, corrections: Int, limit: Duration) {
   if corrected != corrections { panic("{corrected} stems were corrected, of {corrections}") }
 }
 
+type Order = rising | falling | scattered
+
+// Corrects every stem twice, which adds marks, cuts them in two and removes them. It gives up once
+// that has taken too long.
+fn time_to_correct(take stand: Stand, order: Order, limit: Duration) -> Duration {
+  var indexes = List.filled_by(stand.size(), index => index), rng = random.new(1)
+  match order {
+    :rising => {}
+    :falling => indexes.reverse()
+    :scattered => rng.shuffle(edit indexes)
+  }
+
+  start = time_used()
+  for nth, index in indexes + indexes {
+    found = harvest.correction(edit rng, 2000)
+    stand.regrade(index, found.start_cm, found.end_cm, found.grade)
+    if nth % 1024 == 1023 and time_used() - start > limit { break }
+  }
+
+  time_used() - start
+}
+
+// The same stems take about as long in one stand as in a thousand. The margin is for the caches,
+// which only hold a small stand.
+fn check_size_is_ignored(mark_count: Int, order: Order, is_loaded: Bool) {
+  marks = knots(mark_count)
+  small = stand_of(200, _ => marks)
+  var in_small = 0s, large = stand_of(200_000, _ => marks)
+  for _ in 0..1000 { in_small += time_to_correct(copy small, order, 1s) }
+
+  if is_loaded { large = Stand.from_bytes(large.to_bytes()) }
+  limit = in_small * 20
+  if time_to_correct(large, order, limit) > limit {
+    panic("{order} corrections with {mark_count} marks a stem slow down in a large stand")
+  }
+}
+
 fn main() {
+  for nth, mark_count in [0, 1, 2, 20] {
+    for order in Order.all {
+      check_size_is_ignored(mark_count, order, is_loaded: nth % 2 == 1)
+    }
+  }
+
   check_season(stand_of(500_000, _ => knots(20)), 1000, 1s)
   check_season(stand_of(2_000_000, index => knots(Int(index % 3 == 0))), 200_000, 5s)
 }

@@ -20,6 +20,7 @@ None.
 11. A correction changes no diameter or length, no other stem, and no step that it doesn't reach
     into. One that's refused changes nothing.
 12. A stand that's left with only sound wood saves as the same bytes as one that never had marks.
+13. A correction takes about as long in a large stand as in a small one, in any order.
 
 ## Other rules
 - Where several plans are worth the same, the choice depends only on the stem, its grades and the

@@ -142,7 +142,8 @@ Marks are put on the grid and kept apart from the bits (core/marks.stet). A stem
 always searched alone, by a form of the first version in which a log has to start above the last
 mark that its row doesn't accept (core/graded_search.stet). Its neighbors stay in their groups.
 A correction cuts its steps out of the stem's marks, and becomes a mark itself unless it's of grade
-0 (core/grades.stet). So the searches and the saved formats know nothing of corrections.
+0 (core/grades.stet). The result is kept by the stem's index, so that no other stem's marks have to
+move. The searches and the saved formats know nothing of corrections.
 
 `each_plan` divides a stand into pieces by how many of the list's shortest log its stems have room
 for (core/pieces.stet), and plans up to 16 pieces at a time. So however many logs the stems yield,
@@ -171,12 +172,15 @@ total takes about 2.6 times as long with them. These times are from a slower fou
 | `to_bytes` and `from_bytes` | 0.1 s | 0.2 s | 0.25 s | 0.38 s |
 | `total`, under 20 lists | 1.9 s | 5.0 s | 2.4 s | 9.0 s |
 | `each_plan`, under one | 0.23 s | 0.41 s | 0.28 s | 0.7 s |
-| `regrade`, 1,000 times | 0.001 s | 0.3 s | 0.001 s | 0.3 s |
+| `regrade`, 1,000 times | 0.001 s | 0.002 s | 0.001 s | 0.002 s |
 | Saved bytes for each stem | 68 | 71 | 168 | 171 |
 
 A stand in memory takes 3 bytes a stem more than a saved one, and the allocator adds a few percent.
 A mark takes 32 bytes there, and `grade_between` looks at each of its stem's marks. So does
-`regrade`, which may also move those of all the later stems, and so takes longer in a larger stand.
+`regrade`, which takes about a microsecond on a usual stem, in a stand of any size and in any order.
+A stem that it changes gets a second list of marks, which takes about 100 bytes besides the marks.
+Saving and loading the stand frees those.
+
 These make `total` and `each_plan` slower:
 - A processor with only AVX2 takes nearly three times as long for a total.
 - On the 2 cm grid, lengths such as 313 and 343 cm, whose steps have no common factor, take three
@@ -273,7 +277,8 @@ core/proofs/.
   that overlap.
 - That `each_plan` holds few plans at once. test/many_logs.stet keeps a whole program under 200 MB,
   on stands of up to 100 million logs, with and without marks, and stems of up to two million.
-- That the usual lists and stems take the fast search. Speed itself is only measured, by
+- That corrections take about as long in a large stand as in a small one (test/corrections.stet).
+- That the usual lists and stems take the fast search. Other speeds are only measured, by
   bench/main.stet.
 
 slow/import.sh adds the package to an empty program and runs that. The gate doesn't run it, so do so

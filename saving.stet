@@ -89,7 +89,7 @@ spec fn records_in(bytes: [u8]) -> [u8] {
 spec fn describes(bytes: [u8], stand: Stand) -> Bool {
   has_parts(bytes)
     and bytes.load_le16(5) == stand.step_cm
-    and marks.are_records_of(marks_in(bytes), stand.marks.flaws)
+    and marks.are_records_of(marks_in(bytes), stand.marks)
     and store.are_records_of(records_in(bytes), stand.store.stems)
 }
 
@@ -97,7 +97,7 @@ pub fn Stand.to_bytes(self) -> List<u8> {
   claim describes(result, self)
 
   // Builds that don't know marks refuse format 3.
-  claim result[4] == if @marks.flaws.is_empty() { 2 } else { 3 }
+  claim result[4] == if @marks.is_empty() { 2 } else { 3 }
 
   saved_marks = @marks.to_records()
   format: u8 = if saved_marks.is_empty() { 2 } else { 3 }
@@ -153,7 +153,11 @@ pub proof fn loads_as_it_was(stand: Stand) {
     Stand.from_bytes(bytes) returns loaded
       and loaded.step_cm == stand.step_cm
       and loaded.store.stems == stand.store.stems
-      and loaded.marks.flaws == stand.marks.flaws
+      and every index: Int { loaded.marks.of(index) == stand.marks.of(index) }
+  }
+
+  if stand.to_bytes() returns bytes {
+    marks.records_can_load(marks_in(bytes), stand.marks, stand.store.stems)
   }
 }
 
@@ -163,7 +167,7 @@ pub proof fn sound_wood_leaves_no_marks(stand: Stand) {
     grades.is_clear(stand.marks.of(index), 0, stairs.top(), 0)
   }
 
-  claim stand.marks.flaws.is_empty()
+  claim stand.marks.is_empty()
   claim if stand.to_bytes() returns bytes { bytes[4] == 2 }
 }
 

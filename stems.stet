@@ -34,7 +34,7 @@ pub type StepCm = prices.StepCm
 
 // Any number of stems that were measured on the same grid.
 pub type Stand { pub readonly step_cm: StepCm, store: Store, marks: Marks }
-  claim marks.lie_on(@marks.flaws, @store.stems)
+  claim @marks.lie_on(@store.stems)
 
 // One stem of a stand. It borrows the stand's bits and marks.
 pub type Stem { step_cm: StepCm, stairs: Staircase, marks: StemMarks }
@@ -184,8 +184,7 @@ pub fn Stand.regrade(edit self, index: Int, start_cm: Int, end_cm: Int, grade: u
   if index < 0 or index >= @size() { fail NoSuchStem { index } }
   if start_cm < 0 or end_cm <= start_cm { fail BadStretch {} }
 
-  length = @store.staircase(index).length()
-  @marks.regrade(index, length, @step_cm, Mark { start_cm, end_cm, grade })
+  @marks.regrade(@store, index, @step_cm, Mark { start_cm, end_cm, grade })
 }
 
 // Returns a stem by the order in which it was added, counting from 0.

@@ -409,8 +409,8 @@ test "visits stop at the first that fails" {
 
 fn Stand.is_like(self, other: Stand) -> Bool {
   @step_cm == other.step_cm
-    and @marks.flaws == other.marks.flaws
     and store.are_alike(@store, other.store)
+    and every index in 0..@size() { @marks.on(index).flaws == other.marks.on(index).flaws }
 }
 
 fn sealed(take bytes: List<u8>) -> List<u8> {

@@ -49,8 +49,10 @@ spec fn flaws_in(bytes: [u8]) -> [Flaw] {
   [first_record(bytes)] + flaws_in(bytes[record_size(bytes)..])
 }
 
-pub spec fn are_records_of(bytes: [u8], flaws: [Flaw]) -> Bool {
-  are_records(bytes) and flaws_in(bytes) == flaws
+pub spec fn are_records_of(bytes: [u8], marks: Marks) -> Bool {
+  are_records(bytes)
+    and are_in_order(flaws_in(bytes))
+    and every stem: Int { flaws_of(flaws_in(bytes), stem) == marks.of(stem) }
 }
 
 // Whether these are the records of marks that `add` could have stored for some stems.
@@ -59,25 +61,55 @@ pub spec fn can_load(bytes: [u8], stems: [Staircase]) -> Bool {
 }
 
 pub fn Marks.to_records(self) -> List<u8> {
-  claim are_records_of(result, @flaws) and result.is_empty() == @flaws.is_empty()
+  claim are_records_of(result, self) and result.is_empty() == @is_empty()
 
-  var out = List<u8>()
-  for done, flaw in @flaws {
-    invariant out == records_for(@flaws[..done])
+  stems = @corrected.keys().sorted()
+  var out = List<u8>(), at = 0
+  spec var written: [Flaw] = []
+  spec var next = 0
+  for done, stem in stems {
+    // The stems before `next` have been written, and those corrected from there on are still to
+    // come.
+    invariant out == records_for(written) and are_all_before(written, self, next)
+    invariant are_before(@added, at, next)
+      and next == if done == 0 { 0 } else { stems[done - 1] + 1 }
+
+    (from, to) = @run_of(stem)
+    prove every other in next..stem { not @corrected.has(other) }
+    proof uncorrected_stems(written, self, at, from, next, stem)
+    proof corrected_stem(written + @added[at..from], self, stem)
+    spec written = written + @added[at..from] + @corrected[stem]
+    spec next = stem + 1
+    write_records(edit out, @added[at..from])
+    write_records(edit out, @corrected[stem])
+    at = to
+  }
+
+  write_records(edit out, @added[at..])
+  prove every other: Int { other < next or not @corrected.has(other) }
+  proof uncorrected_stems(written, self, at, @added.size, next, Size.largest() + 1)
+  spec all = written + @added[at..]
+  proof records_read_back(all)
+  prove all.is_empty() or not @of(all[0].stem).is_empty()
+  out
+}
+
+fn write_records(edit out: List<u8>, flaws: [Flaw]) {
+  claim out == old out + records_for(flaws)
+
+  for done, flaw in flaws {
+    invariant out == old out + records_for(flaws[..done])
 
     leb128.put(edit out, u64(flaw.stem))
     leb128.put(edit out, u64(flaw.from))
     leb128.put(edit out, u64(flaw.to))
     out.push(flaw.grade)
   }
-
-  proof records_read_back(@flaws)
-  out
 }
 
 pub fn Marks.from_records(bytes: [u8], store: Store) -> Marks fails Impossible {
   claim succeeds == can_load(bytes, store.stems)
-  claim if succeeds { are_records_of(bytes, result.flaws) }
+  claim if succeeds { are_records_of(bytes, result) and result.lie_on(store.stems) }
 
   var input = cursor.new(bytes), flaws = List<Flaw>(), length = 0
   while not input.is_at_end() {
@@ -100,7 +132,7 @@ pub fn Marks.from_records(bytes: [u8], store: Store) -> Marks fails Impossible {
     flaws.push(flaw)
   }
 
-  Marks { flaws }
+  Marks { added: flaws }
 }
 
 inline fn read_record(edit input: cursor.Cursor) -> Flaw fails Impossible {

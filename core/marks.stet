@@ -109,24 +109,46 @@ spec fn are_in_order(flaws: [Flaw]) -> Bool {
 }
 
 // Whether each flaw has some wood of one of these stems, and is worse than grade 0.
-pub spec fn lie_on(flaws: [Flaw], stems: [Staircase]) -> Bool {
+spec fn lie_on(flaws: [Flaw], stems: [Staircase]) -> Bool {
   every flaw in flaws {
     flaw.stem < stems.size and flaw.from < flaw.to <= stems[flaw.stem].top() and flaw.grade > 0
   }
 }
 
-pub type Marks { pub readonly flaws: List<Flaw> = [] }
-  claim are_in_order(@flaws)
+pub type Marks {
+  // The flaws that the stems were added or loaded with. One list is the quickest to fill and read.
+  added: List<Flaw> = [],
+
+  // All the flaws of each stem that has been corrected since, which replace those. They're kept
+  // apart so that a correction never moves another stem's.
+  corrected: Map<Size, List<Flaw>> = Map(),
+}
+  claim are_in_order(@added)
+  claim every stem, flaws in @corrected {
+    are_sorted(flaws) and every flaw in flaws { flaw.stem == stem }
+  }
 
 pub fn Marks.new() -> Marks {
-  claim result.flaws.is_empty()
+  claim result.is_empty() and result.lie_on([])
 
   Marks {}
 }
 
 spec fn flaws_of(flaws: [Flaw], stem: Int) -> [Flaw] { flaws.filter(flaw => flaw.stem == stem) }
 
-pub spec fn Marks.of(self, stem: Int) -> [Flaw] { flaws_of(@flaws, stem) }
+pub spec fn Marks.of(self, stem: Int) -> [Flaw] {
+  if @corrected.get(stem) is some(flaws) { flaws } else { flaws_of(@added, stem) }
+}
+
+pub spec fn Marks.is_empty(self) -> Bool {
+  every stem: Int { @of(stem).is_empty() }
+}
+
+// Whether all the flaws and corrections are of these stems.
+pub spec fn Marks.lie_on(self, stems: [Staircase]) -> Bool {
+  lie_on(@added, stems)
+    and every stem, flaws in @corrected { stem < stems.size and lie_on(flaws, stems) }
+}
 
 // Whether the flaws below `from` are of earlier stems, and those from `to` on are of later ones.
 spec fn is_run(flaws: [Flaw], from: Int, to: Int, stem: Int) -> Bool {
@@ -141,28 +163,31 @@ pub type StemMarks { pub readonly flaws: [Flaw] }
 pub fn Marks.on(self, stem: Int) -> StemMarks {
   claim result.flaws == @of(stem)
 
+  if @corrected.get(stem) is some(flaws) { return StemMarks { flaws } }
   (from, to) = @run_of(stem)
-  StemMarks { flaws: @flaws[from..to] }
+  StemMarks { flaws: @added[from..to] }
 }
 
-// Returns where a stem's flaws start and end, or where they'd go if it has none.
+// Returns where a stem's flaws start and end among those that were added, or where they'd go.
 inline fn Marks.run_of(self, stem: Int) -> (Int, Int) {
-  claim is_run(@flaws, result.0, result.1, stem) and @flaws[result.0..result.1] == @of(stem)
+  claim is_run(@added, result.0, result.1, stem)
+  claim @added[result.0..result.1] == flaws_of(@added, stem)
 
-  from = @flaws.partition_point(flaw => flaw.stem < stem)
-  to = @flaws.partition_point(flaw => flaw.stem <= stem)
-  proof stem_is_a_run(@flaws, from, to, stem)
+  from = @added.partition_point(flaw => flaw.stem < stem)
+  to = @added.partition_point(flaw => flaw.stem <= stem)
+  proof stem_is_a_run(@added, from, to, stem)
   (from, to)
 }
 
 // Stores the marks of a stem of this many steps, which comes after all that have any so far.
 pub fn Marks.add(edit self, stem: Size, length: Size, step_cm: StepCm, marks: [Mark]) {
   require every mark in marks { 0 <= mark.start_cm < mark.end_cm }
-  require @flaws.is_empty() or @flaws[@flaws.size - 1].stem < stem
+  require @added.is_empty() or @added[@added.size - 1].stem < stem
+  require not @corrected.has(stem)
   claim are_flaws_of(@of(stem), marks, length, step_cm)
   claim every other: Int { other == stem or @of(other) == (old self).of(other) }
-  claim every flaw in @flaws {
-    (old @flaws).has(flaw)
+  claim identical(@corrected, old @corrected) and every flaw in @added {
+    (old @added).has(flaw)
       or (flaw.stem == stem and flaw.from < flaw.to <= length and flaw.grade > 0)
   }
 
@@ -174,27 +199,27 @@ pub fn Marks.add(edit self, stem: Size, length: Size, step_cm: StepCm, marks: [M
   spec unsorted = flaws
   flaws.sort()
   proof order_is_ignored(unsorted, flaws, marks, length, step_cm)
-  proof one_more_stem(@flaws, flaws, stem)
-  @flaws.extend(flaws)
+  proof one_more_stem(@added, flaws, stem)
+  @added.extend(flaws)
 }
 
-// Corrects the grades of a stem of this many steps.
-pub fn Marks.regrade(edit self, stem: Size, length: Size, step_cm: StepCm, mark: Mark) {
-  require 0 <= mark.start_cm < mark.end_cm
-  claim are_corrected(@of(stem), (old self).of(stem), mark, length, step_cm)
+// Corrects the grades of one of a store's stems.
+pub fn Marks.regrade(edit self, store: Store, stem: Size, step_cm: StepCm, mark: Mark) {
+  require stem < store.size, 0 <= mark.start_cm < mark.end_cm
+  claim are_corrected(@of(stem), (old self).of(stem), mark, store.stems[stem].top(), step_cm)
   claim every other: Int { other == stem or @of(other) == (old self).of(other) }
-  claim if grades.belong_to((old self).of(stem), stem, length) {
-    every flaw in @flaws {
-      (old @flaws).has(flaw)
-        or (flaw.stem == stem and flaw.from < flaw.to <= length and flaw.grade > 0)
-    }
+  claim if (old self).lie_on(store.stems) { @lie_on(store.stems) }
+
+  before = @on(stem).flaws
+  length = store.staircase(stem).length()
+  correction = mark.as_correction(before, stem, length, step_cm) else return
+  flaws = grades.regraded(before, correction)
+  prove if @lie_on(store.stems) { grades.belong_to(flaws, stem, length) } by {
+    prove grades.belong_to(before, stem, length)
   }
 
-  (from, to) = @run_of(stem)
-  correction = mark.as_correction(@flaws[from..to], stem, length, step_cm) else return
-  flaws = grades.regraded(@flaws[from..to], correction)
-  proof another_run(@flaws, from, to, flaws, stem)
-  @flaws.replace_range(from, to, flaws)
+  // Passing wood that's already sound takes no memory.
+  if flaws != before { @corrected[stem] = flaws }
 }
 
 // The flaws of a section's stems, for the slots at which those lie. The list is empty if none has
@@ -216,24 +241,40 @@ pub fn Marks.by_slot(self, section: Section, from: Size, to: Size) -> BySlot {
   }
 
   var runs = List<[Flaw]>()
-  var at = @flaws.partition_point(flaw => flaw.stem < section.first_stem + from)
-  while at < @flaws.size and @flaws[at].stem < section.first_stem + to {
-    invariant 0 <= at <= @flaws.size and (runs.is_empty() or runs.size == section.size())
-    invariant every i in at..@flaws.size { @flaws[i].stem >= section.first_stem + from }
+  var at = @added.partition_point(flaw => flaw.stem < section.first_stem + from)
+  while at < @added.size and @added[at].stem < section.first_stem + to {
+    invariant 0 <= at <= @added.size and (runs.is_empty() or runs.size == section.size())
+    invariant every i in at..@added.size { @added[i].stem >= section.first_stem + from }
     invariant every place in from..to {
       (runs.get(section.slot_of(place)) else [])
-        == flaws_of(@flaws[..at], section.first_stem + place)
+        == flaws_of(@added[..at], section.first_stem + place)
     }
 
-    decreases @flaws.size - at
+    decreases @added.size - at
 
-    stem = @flaws[at].stem
-    count = @flaws[at..].find_where(flaw => flaw.stem != stem) else @flaws.size - at
-    proof one_more_stem(@flaws[..at], @flaws[at..at + count], stem)
-    prove @flaws[..at] + @flaws[at..at + count] == @flaws[..at + count]
+    stem = @added[at].stem
+    count = @added[at..].find_where(flaw => flaw.stem != stem) else @added.size - at
+    proof one_more_stem(@added[..at], @added[at..at + count], stem)
+    prove @added[..at] + @added[at..at + count] == @added[..at + count]
     runs.grow_to(section.size(), [])
-    runs[section.slot_of(stem - section.first_stem)] = @flaws[at..at + count]
+    runs[section.slot_of(stem - section.first_stem)] = @added[at..at + count]
     at += count
+  }
+
+  if @corrected.is_empty() { return BySlot { runs } }
+
+  for place in from..to {
+    invariant runs.is_empty() or runs.size == section.size()
+    invariant every run in runs { are_sorted(run) }
+    invariant every each in from..to {
+      stem = section.first_stem + each
+      (runs.get(section.slot_of(each)) else [])
+        == if each < place { @of(stem) } else { flaws_of(@added, stem) }
+    }
+
+    flaws = @corrected.get(section.first_stem + place) else continue
+    runs.grow_to(section.size(), [])
+    runs[section.slot_of(place)] = flaws
   }
 
   BySlot { runs }

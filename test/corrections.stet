@@ -41,10 +41,16 @@ fn check_season(take stand: Stand, corrections: Int, limit: Duration) {
 
 type Order = rising | falling | scattered
 
-// Corrects every stem twice, which adds marks, cuts them in two and removes them. It gives up once
-// that has taken too long.
-fn time_to_correct(take stand: Stand, order: Order, limit: Duration) -> Duration {
-  var indexes = List.filled_by(stand.size(), index => index), rng = random.new(1)
+const stem_count = 200_000
+
+// Divides the stems among some stands and corrects each twice, which adds marks, cuts them in two
+// and removes them. It gives up once that has taken too long.
+fn time_to_correct(stand_count: Int, mark_count: Int, order: Order, limit: Duration) -> Duration {
+  size = stem_count / stand_count
+  added = stand_of(size, _ => knots(mark_count))
+  stand = if mark_count % 2 == 0 { added } else { Stand.from_bytes(added.to_bytes()) }
+  var stands = List.filled(stand_count, stand)
+  var indexes = List.filled_by(stem_count, index => index), rng = random.new(1)
   match order {
     :rising => {}
     :falling => indexes.reverse()
@@ -54,33 +60,24 @@ fn time_to_correct(take stand: Stand, order: Order, limit: Duration) -> Duration
   start = time_used()
   for nth, index in indexes + indexes {
     found = harvest.correction(edit rng, 2000)
-    stand.regrade(index, found.start_cm, found.end_cm, found.grade)
+    stands[index / size].regrade(index % size, found.start_cm, found.end_cm, found.grade)
     if nth % 1024 == 1023 and time_used() - start > limit { break }
   }
 
   time_used() - start
 }
 
-// The same stems take about as long in one stand as in a thousand. The margin is for the caches,
-// which only hold a small stand.
-fn check_size_is_ignored(mark_count: Int, order: Order, is_loaded: Bool) {
-  marks = knots(mark_count)
-  small = stand_of(200, _ => marks)
-  var in_small = 0s, large = stand_of(200_000, _ => marks)
-  for _ in 0..1000 { in_small += time_to_correct(copy small, order, 1s) }
-
-  if is_loaded { large = Stand.from_bytes(large.to_bytes()) }
-  limit = in_small * 20
-  if time_to_correct(large, order, limit) > limit {
+// The same stems take about as long in one stand as in a thousand.
+fn check_size_is_ignored(mark_count: Int, order: Order) {
+  limit = time_to_correct(1000, mark_count, order, 10s) * 8
+  if time_to_correct(1, mark_count, order, limit) > limit {
     panic("{order} corrections with {mark_count} marks a stem slow down in a large stand")
   }
 }
 
 fn main() {
-  for nth, mark_count in [0, 1, 2, 20] {
-    for order in Order.all {
-      check_size_is_ignored(mark_count, order, is_loaded: nth % 2 == 1)
-    }
+  for mark_count in [0, 1, 2, 20] {
+    for order in Order.all { check_size_is_ignored(mark_count, order) }
   }
 
   check_season(stand_of(500_000, _ => knots(20)), 1000, 1s)

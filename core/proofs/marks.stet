@@ -1,5 +1,4 @@
-// Why marks give the same grades once they're on the grid, and once they're saved, and why a
-// correction leaves the other stems' alone.
+// Why marks give the same grades once they're on the grid, and once they're saved.
 
 part of marks
 
@@ -33,20 +32,6 @@ proof fn stem_is_a_run(flaws: [Flaw], from: Int, to: Int, stem: Int) {
 
   one_more_stem(flaws[..from], flaws[from..to], stem)
   later_stems_add_nothing(flaws, to, stem)
-}
-
-proof fn another_run(flaws: [Flaw], from: Int, to: Int, run: [Flaw], stem: Int) {
-  spec replaced = flaws[..from] + run + flaws[to..]
-
-  require is_run(flaws, from, to, stem), are_in_order(flaws)
-  require are_sorted(run), every flaw in run { flaw.stem == stem }
-
-  claim are_in_order(replaced)
-  claim every other: Int {
-    flaws_of(replaced, other) == if other == stem { run } else { flaws_of(flaws, other) }
-  }
-
-  prove flaws[..from] + flaws[from..to] + flaws[to..] == flaws
 }
 
 proof fn clear_step_by_step(flaws: [Flaw], from: Int, to: Int, grade: Int) {
@@ -86,6 +71,37 @@ pub proof fn corrected_stretch(
   }
 }
 
+// Whether some flaws are in order, and are just those of the stems before `next`.
+spec fn are_all_before(flaws: [Flaw], marks: Marks, next: Int) -> Bool {
+  are_in_order(flaws)
+    and (every flaw in flaws { flaw.stem < next })
+    and every stem: Int { stem >= next or flaws_of(flaws, stem) == marks.of(stem) }
+}
+
+// Whether just the first `count` flaws are of stems before `next`.
+spec fn are_before(flaws: [Flaw], count: Int, next: Int) -> Bool {
+  0 <= count <= flaws.size and every i, flaw in flaws { (i < count) == (flaw.stem < next) }
+}
+
+proof fn uncorrected_stems(written: [Flaw], marks: Marks, from: Int, to: Int, next: Int, end: Int) {
+  spec added = marks.added
+
+  require are_all_before(written, marks, next), next <= end
+  require are_before(added, from, next), are_before(added, to, end)
+  require every stem, _ in marks.corrected { stem < next or stem >= end }
+
+  claim from <= to and are_all_before(written + added[from..to], marks, end)
+
+  prove added[..from] + added[from..to] + added[to..] == added
+}
+
+proof fn corrected_stem(written: [Flaw], marks: Marks, stem: Size) {
+  require are_all_before(written, marks, stem), marks.corrected.has(stem)
+  claim are_all_before(written + marks.corrected[stem], marks, stem + 1)
+
+  one_more_stem(written, marks.corrected[stem], stem)
+}
+
 spec fn record_for(flaw: Flaw) -> [u8] {
   leb128.encoding(flaw.stem) + leb128.encoding(flaw.from) + leb128.encoding(flaw.to) + [flaw.grade]
 }
@@ -99,7 +115,8 @@ proof fn record_reads_back(flaw: Flaw, rest: [u8]) {
 }
 
 proof fn records_read_back(flaws: [Flaw]) {
-  claim are_records_of(records_for(flaws), flaws)
+  claim are_records(records_for(flaws))
+    and flaws_in(records_for(flaws)) == flaws
     and records_for(flaws).is_empty() == flaws.is_empty()
   decreases flaws.size
 
@@ -109,4 +126,11 @@ proof fn records_read_back(flaws: [Flaw]) {
     prove records_for(flaws) == record_for(flaws[0]) + records_for(flaws[1..])
     record_reads_back(flaws[0], records_for(flaws[1..]))
   }
+}
+
+pub proof fn records_can_load(bytes: [u8], marks: Marks, stems: [Staircase]) {
+  require are_records_of(bytes, marks), marks.lie_on(stems)
+  claim can_load(bytes, stems)
+
+  prove every flaw in flaws_in(bytes) { marks.of(flaw.stem).has(flaw) }
 }

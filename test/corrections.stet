@@ -1,5 +1,5 @@
-// Checks that corrections are quick in a large stand. It goes by processor time, since other
-// scripts run beside it.
+// Checks that corrections are quick in a large stand, and take little room. It goes by processor
+// time, since other scripts run beside it.
 import random
 import stems { Mark, Stand }
 import unix { Process }
@@ -39,6 +39,30 @@ fn check_season(take stand: Stand, corrections: Int, limit: Duration) {
   if corrected != corrections { panic("{corrected} stems were corrected, of {corrections}") }
 }
 
+// Each correction cuts through 255 marks that overlap.
+fn check_nested_marks(is_rising: Bool) {
+  var stand = Stand.new(1)
+  marks = List.filled_by(255, nth => Mark { start_cm: 0, end_cm: 3000 - nth, grade: u8(1 + nth) })
+  stand.add_marked(List.filled(3001, u16(300)), marks)
+  start = time_used()
+  for nth in 0..1000 {
+    start_cm = 1 + 2 * (if is_rising { nth } else { 999 - nth })
+    stand.regrade(0, start_cm, start_cm + 1, 0)
+  }
+
+  spent = time_used() - start
+  saved = stand.to_bytes()
+  if saved.size >= 18_000 { panic("corrections multiplied a stem's marks") }
+  if spent >= 1s { panic("corrections to one stem took {spent}") }
+
+  loaded = Stand.from_bytes(saved)
+  for (cm, grade) in [(1, 0), (2, 255), (2999, 1)] {
+    if loaded.stem(0)?.grade_between(cm, cm + 1) != u8(grade) {
+      panic("{cm} cm has the wrong grade")
+    }
+  }
+}
+
 type Order = rising | falling | scattered
 
 const stem_count = 200_000
@@ -76,6 +100,7 @@ fn check_size_is_ignored(mark_count: Int, order: Order) {
 }
 
 fn main() {
+  for is_rising in [false, true] { check_nested_marks(is_rising) }
   for mark_count in [0, 1, 2, 20] {
     for order in Order.all { check_size_is_ignored(mark_count, order) }
   }

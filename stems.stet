@@ -123,6 +123,8 @@ pub fn Stand.add_marked(edit self, diameters_mm: [u16], marked: [Mark]) fails No
     hide_nothing(@marks.of(index), marked, [], diameters_mm.size - 1, @step_cm)
   }
 
+  claim if succeeds { grades.room_for(@marks.of(index)) <= 2 * marked.size }
+
   // The earlier stems, their marks and the grid are as they were.
   claim (old @store.stems).is_prefix_of(@store.stems) and @step_cm == old @step_cm
   claim every earlier in 0..index { @marks.of(earlier) == (old @marks).of(earlier) }
@@ -175,6 +177,9 @@ pub fn Stand.regrade(edit self, index: Int, start_cm: Int, end_cm: Int, grade: u
       }
     }
   }
+
+  // In any order, a stem keeps at most two flaws for each of its marks and corrections.
+  claim grades.room_for(@marks.of(index)) <= grades.room_for((old @marks).of(index)) + 2
 
   // Every diameter and length, the grid and the other stems' marks are as they were.
   claim identical(@store, old @store) and @step_cm == old @step_cm

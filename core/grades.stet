@@ -174,12 +174,27 @@ pub spec fn belong_to(flaws: [Flaw], stem: Int, length: Int) -> Bool {
   }
 }
 
+// Whether each flaw has some wood, and lies above those before it.
+spec fn are_apart(flaws: [Flaw]) -> Bool {
+  every j, flaw in flaws {
+    flaw.from < flaw.to and every i in 0..j { flaws[i].to <= flaw.from }
+  }
+}
+
+// How many flaws it may take to give the same grades with no overlap.
+pub spec fn room_for(flaws: [Flaw]) -> Int {
+  claim flaws.size <= result <= 2 * flaws.size
+
+  if are_apart(flaws) { flaws.size } else { 2 * flaws.size }
+}
+
 // Returns a stem's flaws once the steps of a correction have its grade, which may be 0.
 internal fn regraded(flaws: [Flaw], correction: Flaw) -> List<Flaw> {
   proved require are_sorted(flaws) and correction.from < correction.to
   proved require every flaw in flaws { flaw.stem == correction.stem }
   claim are_sorted(result) and every flaw in result { flaw.stem == correction.stem }
   claim are_regraded(result, flaws, correction)
+  claim room_for(result) <= room_for(flaws) + 2
   claim every length: Int {
     if correction.to <= length and belong_to(flaws, correction.stem, length) {
       belong_to(result, correction.stem, length)

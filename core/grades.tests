@@ -41,3 +41,17 @@ test "a correction changes the grades of just its steps, and a repeat adds nothi
     flaws = corrected
   }
 }
+
+test "a stem keeps at most two flaws for each mark and correction, in any order" (_round: u8) {
+  nested = List.filled_by(Sim.below(12), nth => {
+    flaw(u8(1 + nth), nth * Sim.below(2), 60 - nth * Sim.below(2))
+  })
+
+  var flaws = (nested + List.filled_by(Sim.below(4), _ => any_flaw(60))).sorted()
+  marks = flaws.size
+  for done in 0..20 {
+    from = Sim.below(59)
+    flaws = regraded(flaws, flaw(plain.any_grade(), from, from + 1 + Sim.below(2)))
+    expect flaws.size <= 2 * (marks + done + 1)
+  }
+}

@@ -3,7 +3,7 @@
 
 part mark_records, proofs/marks
 
-import ./grades { Flaw, are_sorted, grade_of, is_clear }
+import ./grades { Flaw, are_sorted, grade_of, is_clear, room_for }
 import ./prices { StepCm }
 import ./staircase { Staircase }
 import ./store { Impossible, Section, Store }
@@ -184,7 +184,7 @@ pub fn Marks.add(edit self, stem: Size, length: Size, step_cm: StepCm, marks: [M
   require every mark in marks { 0 <= mark.start_cm < mark.end_cm }
   require @added.is_empty() or @added[@added.size - 1].stem < stem
   require not @corrected.has(stem)
-  claim are_flaws_of(@of(stem), marks, length, step_cm)
+  claim are_flaws_of(@of(stem), marks, length, step_cm) and @of(stem).size <= marks.size
   claim every other: Int { other == stem or @of(other) == (old self).of(other) }
   claim identical(@corrected, old @corrected) and every flaw in @added {
     (old @added).has(flaw)
@@ -208,6 +208,7 @@ pub fn Marks.regrade(edit self, store: Store, stem: Size, step_cm: StepCm, mark:
   require stem < store.size, 0 <= mark.start_cm < mark.end_cm
   claim are_corrected(@of(stem), (old self).of(stem), mark, store.stems[stem].top(), step_cm)
   claim every other: Int { other == stem or @of(other) == (old self).of(other) }
+  claim room_for(@of(stem)) <= room_for((old self).of(stem)) + 2
   claim if (old self).lie_on(store.stems) { @lie_on(store.stems) }
 
   before = @on(stem).flaws

@@ -21,6 +21,7 @@ None.
     into. One that's refused changes nothing.
 12. A stand that's left with only sound wood saves as the same bytes as one that never had marks.
 13. A correction takes about as long in a large stand as in a small one, in any order.
+14. In any order, a stem's marks take room in step with its marks plus its corrections.
 
 ## Other rules
 - Where several plans are worth the same, the choice depends only on the stem, its grades and the

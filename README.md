@@ -141,9 +141,10 @@ runs a dynamic program up the stem. There are two versions, which give the same 
 Marks are put on the grid and kept apart from the bits (core/marks.stet). A stem that has any is
 always searched alone, by a form of the first version in which a log has to start above the last
 mark that its row doesn't accept (core/graded_search.stet). Its neighbors stay in their groups.
-A correction cuts its steps out of the stem's marks, and becomes a mark itself unless it's of grade
-0 (core/grades.stet). The result is kept by the stem's index, so that no other stem's marks have to
-move. The searches and the saved formats know nothing of corrections.
+A correction first replaces a stem's marks with ones that don't overlap. It then cuts its steps out
+of those, and becomes a mark itself unless it's of grade 0 (core/grades.stet). The result is kept by
+the stem's index, so that no other stem's marks have to move. The searches and the saved formats know
+nothing of corrections.
 
 `each_plan` divides a stand into pieces by how many of the list's shortest log its stems have room
 for (core/pieces.stet), and plans up to 16 pieces at a time. So however many logs the stems yield,
@@ -213,6 +214,8 @@ core/proofs/.
   grades to one that it partly covers. It changes no other step, no other stem, and no diameter or
   length. It's refused only if the stem isn't there, or else if the stretch is bad. A refusal changes
   nothing.
+- A stem keeps and saves at most two marks for each mark and each correction that it was given, in
+  any order.
 - `grade_between` gives the worst grade of a stretch's steps. It gives none if the stretch is empty,
   runs backward or isn't wholly on the stem. Until it's corrected, a step has the worst grade of the
   marks that reach into it.
@@ -273,8 +276,7 @@ core/proofs/.
   version wrote loads. That the version before marks refuses format 3 was tried by hand.
 - That a stand which corrections have made sound saves as the very bytes of one that never had
   marks. It's proved to have no marks left, the same stems, and format 2.
-- That a repeated correction adds nothing to a stand, and that corrections don't multiply marks
-  that overlap.
+- That a repeated correction adds nothing to a stand.
 - That `each_plan` holds few plans at once. test/many_logs.stet keeps a whole program under 200 MB,
   on stands of up to 100 million logs, with and without marks, and stems of up to two million.
 - That corrections take about as long in a large stand as in a small one (test/corrections.stet).

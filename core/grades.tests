@@ -12,9 +12,10 @@ test "a correction cuts a flaw in two, shortens it or removes it" {
   expect regraded(flaws, each(flaw(0, 0, 2), flaw(0, 8, 9))) == flaws
 }
 
-test "above a correction, a flaw is dropped where one that's as bad covers it" {
-  flaws = [flaw(1, 0, 9), flaw(2, 0, 6), flaw(255, 1, 5), flaw(255, 1, 6), flaw(1, 3, 4)]
-  expect regraded(flaws, flaw(0, 0, 2)) == [flaw(1, 2, 9), flaw(255, 2, 6), flaw(1, 3, 4)]
+test "after a correction, only the worst of the flaws that overlapped is kept at each step" {
+  flaws = [flaw(1, 0, 9), flaw(2, 0, 7), flaw(255, 1, 5), flaw(255, 1, 6), flaw(1, 3, 4)]
+  expect regraded(flaws, flaw(0, 0, 2))
+    == [flaw(255, 2, 3), flaw(255, 3, 6), flaw(2, 6, 7), flaw(1, 7, 9)]
 }
 
 fn any_flaw(length: Int) -> Flaw {

@@ -22,6 +22,7 @@ None.
 12. A stand that's left with only sound wood saves as the same bytes as one that never had marks.
 13. A correction takes about as long in a large stand as in a small one, in any order.
 14. In any order, a stem's marks take room in step with its marks plus its corrections.
+15. A visit to every plan keeps to README.md's figures for memory, since machines are sized by them.
 
 ## Other rules
 - Where several plans are worth the same, the choice depends only on the stem, its grades and the

@@ -147,10 +147,11 @@ the stem's index, so that no other stem's marks have to move. The searches and t
 nothing of corrections.
 
 `each_plan` divides a stand into pieces by how many of the list's shortest log its stems have room
-for (core/pieces.stet), and plans up to 16 pieces at a time. So however many logs the stems yield,
+for (core/pieces.stet), and plans up to 16 pieces at a time, or 12 if a stem has over 23,000 readings. So however many logs the stems yield,
 the plans that wait for their visit take under 100 MB, unless one stem's alone is larger, at 32
 bytes a log. The searches take memory besides, which only matters for stems of tens of thousands of
-readings: up to 70 MB for the groups, and 8 to 32 bytes a reading for a stem that's searched alone.
+readings: up to 70 MB for the groups, and 8 to 32 bytes a reading for a stem that's searched alone,
+of which each piece may have one.
 
 ## Speed
 bench/main.stet times a season's harvest. Build it, and run it with the arguments `2000000 10 2` for
@@ -279,6 +280,7 @@ core/proofs/.
 - That a repeated correction adds nothing to a stand.
 - That `each_plan` holds few plans at once. test/many_logs.stet keeps a whole program under 200 MB,
   on stands of up to 100 million logs, with and without marks, and stems of up to two million.
+- That the searches keep to their memory on long stems (test/long_stems.stet).
 - That corrections take about as long in a large stand as in a small one (test/corrections.stet).
 - That the usual lists and stems take the fast search. Other speeds are only measured, by
   bench/main.stet.

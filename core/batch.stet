@@ -36,13 +36,14 @@ pub fn each_plan<E>(
   room = limits.room(bands)
   planner = Planner.new(bands, min(store.max_length, room.stem))
   all = pieces.split(store, room)
-  var batches = List.filled_by(min(all.size, pieces.max_pieces), _ => Batch.new(planner))
+  at_once = pieces.most_at_once(planner.max_length)
+  var batches = List.filled_by(min(all.size, at_once), _ => Batch.new(planner))
   var first = 0
   while first < all.size {
     invariant 0 <= first <= all.size and hand_over.calls.size == stem_after(all, first, 0)
     decreases all.size - first
 
-    count = pieces.round_size(all[first..], room)
+    count = pieces.round_size(all[first..].first_items(at_once), room)
     fill_batches(edit batches, planner, list, step_cm, store, marks, all[first..first + count])
     for index in 0..count {
       invariant hand_over.calls.size == stem_after(all, first + index, 0)

@@ -49,20 +49,53 @@ type Stems = ProofOnly<List<Staircase>>
 // The zones that a block's first cell has in its thickest lane, and its last in its thinnest.
 data Reach { first: Size = 0, last: Size = 0 }
 
-// Scratch space for one set of tables.
-pub type GroupSearch {
+// Scratch space that grows with the stems, to 4 MB for the longest. Searches on different strides
+// take turns with one.
+pub type Scratch {
   group: Group = Group.new(),
-
-  // The first point of each band, and the first cell past each zone. Both lists end with padding.
-  band_starts: List<Points>,
-  zone_ends: List<Row>,
   reaches: List<Reach> = [],
 
-  // These are by cell. `best` has the keys without their tags, after a block that stands for cells
-  // below the butt. Those are so negative that a log that starts there never wins.
-  keys: List<Row> = [],
-  best: List<Keys> = List.filled(block_size, [-key_limit; group_size]),
+  // These are by cell, and are 0 below the first one that a log can end in. `best` has the keys
+  // without their tags, after a block that stands for cells below the butt. Those are so negative
+  // that a log that starts there never wins.
+  keys: List<Row>,
+  best: List<Keys>,
+  first_cell: u16 = 0,
 }
+  claim starts_empty(@keys, @best, @first_cell)
+
+// Room for the longest stem is set aside at once, since lists that grew would leave their old
+// memory behind. It isn't touched until a stem needs it.
+pub fn Scratch.new(max_length: Size) -> Scratch {
+  cell_count = min(max_length, max_steps) + block_size
+  var keys = List<Row>(), best = List<Keys>()
+  keys.reserve(cell_count)
+  best.reserve(block_size + cell_count)
+  best.grow_to(block_size, [-key_limit; group_size])
+  Scratch { keys, best }
+}
+
+// Makes sure of this many cells, for a search whose logs can end from `first_cell` up.
+inline fn Scratch.prepare(edit self, first_cell: u16, cell_count: Size) {
+  require cell_count <= max_steps + block_size
+  claim @first_cell == first_cell and @keys.size >= cell_count and @reaches == old @reaches
+
+  // A search on a longer stride may have left keys in the cells below.
+  for cell in Int(@first_cell)..min(first_cell, @keys.size) {
+    invariant starts_empty(@keys, @best, cell)
+
+    @keys[cell] = [0; group_size]
+    @best[block_size + cell] = [0; group_size]
+  }
+
+  @first_cell = first_cell
+  @keys.grow_to(cell_count, [0; group_size])
+  @best.grow_to(block_size + cell_count, [0; group_size])
+}
+
+// Scratch space for one set of tables. It has the first point of each band, and the first cell past
+// each zone. Both lists end with padding.
+pub type GroupSearch { band_starts: List<Points>, zone_ends: List<Row> }
 
 pub fn GroupSearch.new(tables: Tables) -> GroupSearch {
   claim result.is_for(tables)
@@ -80,6 +113,7 @@ internal fn GroupSearch.choose(
   tables: Tables,
   section: Section,
   slots: [u16],
+  edit scratch: Scratch,
   edit picks: List<Picks>,
 ) -> u16 {
   spec bands = tables.bands
@@ -97,12 +131,12 @@ internal fn GroupSearch.choose(
   }
 
   picks.clear()
-  length = @group.load(section, slots) else return u16.max_value()
+  length = scratch.group.load(section, slots) else return u16.max_value()
   if length > tables.max_length { return u16.max_value() }
 
   stems: Stems = proof_only(group.lanes_of(section, slots))
   band_count = tables.min_tops_mm.size
-  @group.count_points(tables.min_tops_mm, edit @band_starts[1..band_count + 1], stems)
+  scratch.group.count_points(tables.min_tops_mm, edit @band_starts[1..band_count + 1], stems)
   prove every band in 0..band_count {
     group.are_counts(@band_starts[1..band_count + 1][band], stems, tables.min_tops_mm[band])
   }
@@ -110,16 +144,22 @@ internal fn GroupSearch.choose(
   prove are_band_starts(@band_starts, tables, stems)
 
   crowded = find_zone_ends(tables, @band_starts, edit @zone_ends, stems)
-  find_reaches(tables, @zone_ends, edit @reaches, stems)
+  find_reaches(tables, @zone_ends, edit scratch.reaches, stems)
 
-  cell_count = tables.divider.cell_of(i32(length)) + block_size
-  @keys.grow_to(cell_count, [0; group_size])
-  @best.grow_to(block_size + cell_count, [0; group_size])
+  scratch.prepare(tables.first_cell(), tables.divider.cell_of(i32(length)) + block_size)
   next_words = section.words[section.end_of(slots[slots.size - 1])..]
-  proof blocks_have_room(tables, stems, @reaches.size, length)
-  climb(tables, @zone_ends, @reaches, next_words, edit @keys, edit @best, stems)
+  proof blocks_have_room(tables, stems, scratch.reaches.size, length)
+  climb(
+    tables,
+    @zone_ends,
+    scratch.reaches,
+    next_words,
+    edit scratch.keys,
+    edit scratch.best,
+    stems,
+  )
 
-  too_thick = walk_back(tables, @band_starts, @keys, slots.size, edit picks, stems)
+  too_thick = walk_back(tables, @band_starts, scratch.keys, slots.size, edit picks, stems)
   unsettled = crowded | too_thick
   prove every k in 0..group_size {
     has_bit(unsettled, k) == (has_bit(crowded, k) or has_bit(too_thick, k))

@@ -3,11 +3,20 @@
 // list's shortest.
 
 import parallel
+import ./group
 import ./prices { Bands }
 import ./store { Store }
 
 // The most pieces whose plans wait at once.
 pub const max_pieces = 16
+
+// Returns how many pieces of stems up to this long may be planned at once. Each keeps the scratch
+// space for a group, at 128 bytes a step, and this holds all of that to about 50 MB.
+pub fn most_at_once(max_length: Size) -> Size {
+  claim 1 <= result <= max_pieces
+
+  if max_length <= group.max_steps * 3 / 4 { max_pieces } else { max_pieces * 3 / 4 }
+}
 
 // The most logs that a stem may have room for before it's long, and that a piece of several stems
 // may. A log takes 40 bytes while it waits, and about 170 more while a batch searches its stem.

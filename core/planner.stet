@@ -6,7 +6,7 @@ part proofs/planner
 
 import ./cutting { are_best }
 import ./group { group_size }
-import ./group_search { GroupSearch, Picks, are_tags, rows_in }
+import ./group_search { GroupSearch, Picks, Scratch, are_tags, rows_in }
 import ./marks { BySlot }
 import ./prices { Bands }
 import ./search { Search }
@@ -36,6 +36,7 @@ pub fn Planner.new(take bands: Bands, max_length: Size) -> Planner {
 // Works through a section with one planner. Each core needs its own.
 pub type Chooser {
   by_stride: List<GroupSearch>,
+  scratch: Scratch,
   by_stem: Search? = none,
   rows: List<Size> = [],
 
@@ -62,7 +63,11 @@ pub type Chooser {
 pub fn Chooser.new(planner: Planner) -> Chooser {
   claim result.is_for(planner)
 
-  Chooser { by_stride: planner.by_stride.map(tables => GroupSearch.new(tables)) }
+  longest_in_group = if planner.by_stride.is_empty() { 0 } else { planner.max_length }
+  Chooser {
+    by_stride: planner.by_stride.map(tables => GroupSearch.new(tables)),
+    scratch: Scratch.new(longest_in_group),
+  }
 }
 
 // Begins on the stems at some slots, which it groups in the order given.
@@ -111,7 +116,8 @@ internal fn Chooser.choose_next(edit self, planner: Planner, section: Section, f
   next_flaws = flaws.at(@queue[@from])
   if next_flaws.is_empty() and planner.by_stride.get(@pass) is some(tables) {
     @to = min(@from + group_size, @pass_end)
-    unsettled = @by_stride[@pass].choose(tables, section, @queue[@from..@to], edit @picks)
+    unsettled =
+      @by_stride[@pass].choose(tables, section, @queue[@from..@to], edit @scratch, edit @picks)
     queue_again(edit @queue, @from, @to - @from, unsettled)
   } else {
     @to = @from + 1

@@ -31,9 +31,7 @@ spec fn has_margins(band_starts: [Points], tables: Tables) -> Bool {
 }
 
 pub spec fn GroupSearch.is_for(self, tables: Tables) -> Bool {
-  has_margins(@band_starts, tables)
-    and is_padded(@zone_ends, tables)
-    and starts_empty(@keys, @best, tables.lines[0].cells)
+  has_margins(@band_starts, tables) and is_padded(@zone_ends, tables)
 }
 
 spec fn are_band_starts(band_starts: [Points], tables: Tables, stems: [Staircase]) -> Bool {

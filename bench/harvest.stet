@@ -24,11 +24,14 @@ pub fn readings(edit rng: Rng, step_cm: StepCm) -> List<u16> {
   })
 }
 
+// A stem that's shorter than a step has one reading, and so no length.
+fn any_place(edit rng: Rng, length_cm: Int) -> Int { rng.below(max(length_cm, 1)) }
+
 // Returns a mark or two for a third of the stems: rot at the butt, a crook further up, or both.
 pub fn marks(edit rng: Rng, length_cm: Int) -> List<Mark> {
   if rng.below(3) > 0 { return [] }
   rot = Mark { start_cm: 0, end_cm: rng.between(50, 400), grade: u8(rng.between(1, 2)) }
-  crook_cm = rng.below(length_cm)
+  crook_cm = any_place(edit rng, length_cm)
   crook = Mark { start_cm: crook_cm, end_cm: crook_cm + rng.between(20, 100), grade: 1 }
   match rng.below(3) {
     0 => [rot]
@@ -39,7 +42,7 @@ pub fn marks(edit rng: Rng, length_cm: Int) -> List<Mark> {
 
 // Returns what a grader finds on a stem: up to 3 m of any of the usual grades, often at the butt.
 pub fn correction(edit rng: Rng, length_cm: Int) -> Mark {
-  start_cm = if rng.below(2) == 0 { 0 } else { rng.below(length_cm) }
+  start_cm = if rng.below(2) == 0 { 0 } else { any_place(edit rng, length_cm) }
   Mark { start_cm, end_cm: start_cm + rng.between(20, 300), grade: u8(rng.below(3)) }
 }
 

@@ -110,7 +110,7 @@ fn correct(edit stand: Stand) {
   for _ in 0..correction_count {
     index = rng.below(stand.size())
     length_cm = stand.stem(index)?.length_cm() else panic("the index is in the stand")
-    found = harvest.correction(edit rng, max(length_cm, 1))
+    found = harvest.correction(edit rng, length_cm)
     stand.regrade(index, found.start_cm, found.end_cm, found.grade) catch e {
       panic("a correction was refused: {e}")
     }

@@ -179,7 +179,7 @@ total takes about 2.6 times as long with them. These times are from a slower fou
 
 A stand in memory takes 3 bytes a stem more than a saved one, and the allocator adds a few percent.
 A mark takes 32 bytes there, and `grade_between` looks at each of its stem's marks. So does
-`regrade`, which takes about a microsecond on a usual stem, in a stand of any size and in any order.
+`regrade`, which takes a microsecond or a few on a usual stem, in a stand of any size and in any order.
 A stem that it changes gets a second list of marks, which takes about 100 bytes besides the marks.
 Saving and loading the stand frees those.
 

@@ -213,10 +213,7 @@ fn is_flat(flaws: [Flaw]) -> Bool {
   claim result == are_apart(flaws)
 
   var end = 0
-  for done, flaw in flaws {
-    invariant are_apart(flaws[..done]) and every i in 0..done { flaws[i].to <= end }
-    invariant end == if done == 0 { 0 } else { flaws[done - 1].to }
-
+  for flaw in flaws {
     if flaw.from < end or flaw.to <= flaw.from { return false }
     end = flaw.to
   }
@@ -272,7 +269,6 @@ fn flattened(flaws: [Flaw], stem: Size) -> List<Flaw> {
       out.push(Flaw { stem, from, to, grade })
     }
 
-    proof another_end(flaws, from, to)
     from = to
   }
 
@@ -282,11 +278,6 @@ fn flattened(flaws: [Flaw], stem: Size) -> List<Flaw> {
 // How many of the flaws' starts and ends lie at a point or below it.
 spec fn ends_up_to(flaws: [Flaw], point: Int) -> Int {
   flaws.count(flaw => flaw.from <= point) + flaws.count(flaw => flaw.to <= point)
-}
-
-proof fn another_end(flaws: [Flaw], from: Int, to: Int) {
-  require from < to, any flaw in flaws { flaw.from == to or flaw.to == to }
-  claim ends_up_to(flaws, from) < ends_up_to(flaws, to)
 }
 
 // A correction can only cut one of these flaws at each of its ends.

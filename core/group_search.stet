@@ -82,8 +82,6 @@ inline fn Scratch.prepare(edit self, first_cell: u16, cell_count: Size) {
 
   // A search on a longer stride may have left keys in the cells below.
   for cell in Int(@first_cell)..min(first_cell, @keys.size) {
-    invariant starts_empty(@keys, @best, cell)
-
     @keys[cell] = [0; group_size]
     @best[block_size + cell] = [0; group_size]
   }

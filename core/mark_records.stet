@@ -97,9 +97,7 @@ pub fn Marks.to_records(self) -> List<u8> {
 fn write_records(edit out: List<u8>, flaws: [Flaw]) {
   claim out == old out + records_for(flaws)
 
-  for done, flaw in flaws {
-    invariant out == old out + records_for(flaws[..done])
-
+  for flaw in flaws {
     leb128.put(edit out, u64(flaw.stem))
     leb128.put(edit out, u64(flaw.from))
     leb128.put(edit out, u64(flaw.to))

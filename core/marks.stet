@@ -265,8 +265,6 @@ pub fn Marks.by_slot(self, section: Section, from: Size, to: Size) -> BySlot {
   if @corrected.is_empty() { return BySlot { runs } }
 
   for place in from..to {
-    invariant runs.is_empty() or runs.size == section.size()
-    invariant every run in runs { are_sorted(run) }
     invariant every each in from..to {
       stem = section.first_stem + each
       (runs.get(section.slot_of(each)) else [])

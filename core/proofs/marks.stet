@@ -21,17 +21,9 @@ proof fn one_more_stem(earlier: [Flaw], added: [Flaw], stem: Int) {
   }
 }
 
-proof fn later_stems_add_nothing(flaws: [Flaw], at: Int, stem: Int) {
-  require 0 <= at <= flaws.size, every i in at..flaws.size { flaws[i].stem > stem }
-  claim flaws_of(flaws[..at], stem) == flaws_of(flaws, stem)
-}
-
 proof fn stem_is_a_run(flaws: [Flaw], from: Int, to: Int, stem: Int) {
   require is_run(flaws, from, to, stem)
   claim flaws_of(flaws, stem) == flaws[from..to]
-
-  one_more_stem(flaws[..from], flaws[from..to], stem)
-  later_stems_add_nothing(flaws, to, stem)
 }
 
 proof fn clear_step_by_step(flaws: [Flaw], from: Int, to: Int, grade: Int) {
@@ -98,8 +90,6 @@ proof fn uncorrected_stems(written: [Flaw], marks: Marks, from: Int, to: Int, ne
 proof fn corrected_stem(written: [Flaw], marks: Marks, stem: Size) {
   require are_all_before(written, marks, stem), marks.corrected.has(stem)
   claim are_all_before(written + marks.corrected[stem], marks, stem + 1)
-
-  one_more_stem(written, marks.corrected[stem], stem)
 }
 
 spec fn record_for(flaw: Flaw) -> [u8] {
@@ -123,7 +113,6 @@ proof fn records_read_back(flaws: [Flaw]) {
   if flaws.size > 0 {
     records_read_back(flaws[1..])
     prove [flaws[0]] + flaws[1..] == flaws
-    prove records_for(flaws) == record_for(flaws[0]) + records_for(flaws[1..])
     record_reads_back(flaws[0], records_for(flaws[1..]))
   }
 }

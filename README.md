@@ -100,18 +100,18 @@ and a log that of its steps. A row only gets a log whose grade is at most its `m
 0 unless it's given. Marks change no diameter or length.
 
 A correction by `regrade` gives its grade, better or worse, to each step that it wholly covers. A
-step that it only partly covers gets the worse of its old grade and the new one. So on a grid of 100,
-grade 0 from 0 to 150 cm makes the first step sound, and leaves the second as it was.
+step that it only partly covers gets the worse of its old grade and the new one. So on a grid of
+100, grade 0 from 0 to 150 cm makes the first step sound, and leaves the second as it was.
 
 A stand only knows the grades of whole steps, and each correction is judged alone. Two that each
 cover half a step don't clear it, and nor does one with the same off-grid ends as the mark. **So a
 grader should give whole steps:** look at the wood out to the grid points on each side, and regrade
 all of that.
 
-Grades, plans, totals and saving go by the new grades. A loaded stand can be corrected too, and stems
-can be added afterward. A stand that's left with only sound wood saves as the same bytes as one that
-never had marks. One that an earlier version corrected loads with the grades that it was saved with,
-and that version cleared a step that was only partly covered.
+Grades, plans, totals and saving go by the new grades. A loaded stand can be corrected too, and
+stems can be added afterward. A stand that's left with only sound wood saves as the same bytes as
+one that never had marks. One that an earlier version corrected loads with the grades that it was
+saved with, and that version cleared a step that was only partly covered.
 
 One low reading thins everything above it, since the package can't tell a bad reading from a thin
 place. Readings of 400, 120, 390 and 385 are stored as 400, 120, 120 and 120, and a 0 from a sensor
@@ -140,18 +140,18 @@ runs a dynamic program up the stem. There are two versions, which give the same 
 
 Marks are put on the grid and kept apart from the bits (core/marks.stet). A stem that has any is
 always searched alone, by a form of the first version in which a log has to start above the last
-mark that its row doesn't accept (core/graded_search.stet). Its neighbors stay in their groups.
-A correction first replaces a stem's marks with ones that don't overlap. It then cuts its steps out
-of those, and becomes a mark itself unless it's of grade 0 (core/grades.stet). The result is kept by
-the stem's index, so that no other stem's marks have to move. The searches and the saved formats know
-nothing of corrections.
+mark that its row doesn't accept (core/graded_search.stet). Its neighbors stay in their groups. A
+correction first replaces a stem's marks with ones that don't overlap. It then cuts its steps out of
+those, and becomes a mark itself unless it's of grade 0 (core/grades.stet). The result is kept by
+the stem's index, so that no other stem's marks have to move. The searches and the saved formats
+know nothing of corrections.
 
 `each_plan` divides a stand into pieces by how many of the list's shortest log its stems have room
-for (core/pieces.stet), and plans up to 16 pieces at a time, or 12 if a stem has over 23,000 readings. So however many logs the stems yield,
-the plans that wait for their visit take under 100 MB, unless one stem's alone is larger, at 32
-bytes a log. The searches take memory besides, which only matters for stems of tens of thousands of
-readings: up to 70 MB for the groups, and 8 to 32 bytes a reading for a stem that's searched alone,
-of which each piece may have one.
+for (core/pieces.stet), and plans up to 16 pieces at a time, or 12 if a stem has over 23,000
+readings. So however many logs the stems yield, the plans that wait for their visit take under 100
+MB, unless one stem's alone is larger, at 32 bytes a log. The searches take memory besides, which
+only matters for stems of tens of thousands of readings: up to 70 MB for the groups, and 8 to 32
+bytes a reading for a stem that's searched alone, of which each piece may have one.
 
 ## Speed
 bench/main.stet times a season's harvest. Build it, and run it with the arguments `2000000 10 2` for
@@ -179,9 +179,9 @@ total takes about 2.6 times as long with them. These times are from a slower fou
 
 A stand in memory takes 3 bytes a stem more than a saved one, and the allocator adds a few percent.
 A mark takes 32 bytes there, and `grade_between` looks at each of its stem's marks. So does
-`regrade`, which takes a microsecond or a few on a usual stem, in a stand of any size and in any order.
-A stem that it changes gets a second list of marks, which takes about 100 bytes besides the marks.
-Saving and loading the stand frees those.
+`regrade`, which takes a microsecond or a few on a usual stem, in a stand of any size and in any
+order. A stem that it changes gets a second list of marks, which takes about 100 bytes besides the
+marks. Saving and loading the stand frees those.
 
 These make `total` and `each_plan` slower:
 - A processor with only AVX2 takes nearly three times as long for a total.
@@ -213,8 +213,8 @@ core/proofs/.
   nothing.
 - `regrade` gives its grade to each step that the stretch wholly covers, and the worse of the two
   grades to one that it partly covers. It changes no other step, no other stem, and no diameter or
-  length. It's refused only if the stem isn't there, or else if the stretch is bad. A refusal changes
-  nothing.
+  length. It's refused only if the stem isn't there, or else if the stretch is bad. A refusal
+  changes nothing.
 - A stem keeps and saves at most two marks for each mark and each correction that it was given, in
   any order.
 - `grade_between` gives the worst grade of a stretch's steps. It gives none if the stretch is empty,

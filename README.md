@@ -147,7 +147,7 @@ the stem's index, so that no other stem's marks have to move. The searches and t
 know nothing of corrections.
 
 `each_plan` divides a stand into pieces by how many of the list's shortest log its stems have room
-for (core/pieces.stet), and plans up to 16 pieces at a time, or 12 if a stem has over 23,000
+for (core/pieces.stet), and plans up to 16 pieces at a time, or 12 if a stem has over 23,809
 readings. So however many logs the stems yield, the plans that wait for their visit take under 100
 MB, unless one stem's alone is larger, at 32 bytes a log. The searches take memory besides, which
 only matters for stems of tens of thousands of readings: up to 70 MB for the groups, and 8 to 32

@@ -99,6 +99,19 @@ test "a stem with a bad mark is refused for the first, and the stand stays as it
   expect stand.known_stem(1).grade_between(0, 1000) == 0
 }
 
+test "a stem that's refused gets a message that says why" {
+  var stand = Stand.new(100)
+  expect message_of(() => stand.add([])) == "a stem needs at least one diameter"
+  expect message_of(() => stand.add_marked(ten_meters, [mark(1, 0, 100), mark(1, 300, 300)]))
+    == "mark 1 starts below 0, or doesn't end above its start"
+}
+
+// Returns the text of the failure that a call has to end in.
+fn message_of<E: Shown>(call: fn() fails E) -> Text {
+  call() catch e { return "{e}" }
+  panic("the call wasn't refused")
+}
+
 test "every stretch has the grade that its own stem's marks give it" (_round: u8) {
   step_cm = u16(1 + Sim.below(3))
   stems = List.filled_by(4, _ => {
@@ -153,6 +166,21 @@ test "one low reading thins everything above it" {
   stand = stand_of(100, [[400, 120, 390, 385]])
   stem = stand.known_stem(0)
   expect stem.diameter_at(300) == 120 and stem.best_cuts([narrow_log]).cuts.is_empty()
+}
+
+test "above a reading of 0, only a row with no minimum top gets a log" {
+  stand = stand_of(100, [[300, 0, 290, 280]])
+  stem = stand.known_stem(0)
+  expect stem.length_at(1) == 0 and stem.length_at(0) == 300
+
+  any_top = Price { length_cm: 300, min_top_mm: 0, value: 7 }
+  expect stem.best_cuts([any_top])
+    == Plan { cuts: [Cut { row: 0, start_cm: 0, end_cm: 300, top_mm: 0 }], value: 7 }
+  expect stand.total([any_top]) == Yield { value: 7, log_counts: [1] }
+
+  some_top = Price { ..any_top, min_top_mm: 1 }
+  expect stem.best_cuts([some_top]) == Plan { cuts: [], value: 0 }
+  expect stand.total([some_top]) == Yield { value: 0, log_counts: [0] }
 }
 
 test "a butt that's too thick to sell is skipped, but no more of it than has to be" {
@@ -550,6 +578,20 @@ test "an empty stand loads on its grid, but not without its last byte" {
   expect load_error(saved[..saved.size - 1]) == :damaged
 }
 
+test "bytes that are refused get a message that says why" {
+  var newer = Stand.new(10).to_bytes()
+  newer[4] = 4
+  expect load_message("STE") == "this isn't a saved stand"
+  expect load_message(newer) == "the stand was saved in format 4, which isn't supported"
+  expect load_message(newer[..8]) == "the saved stand is damaged or incomplete"
+  expect load_message(in_format(2, [0, 0]))
+    == "the saved stand has an impossible step, stem or mark"
+}
+
+fn load_message(bytes: [u8]) -> Text {
+  message_of(() => { _ = Stand.from_bytes(bytes) })
+}
+
 test "an impossible stand is refused even if its checksum is right" {
   format: u8 = each(1, 2)
   expect load_error(in_format(format, [10, 0, 2, 0, 1, 0b100, 0, 0, 0, 0, 0, 0, 0])) is none
@@ -878,6 +920,13 @@ test "a correction is refused for its stem and then for its stretch, and changes
   expect empty.regrade(0, 0, 100, 1) fails NoSuchStem { index: 0 }
 }
 
+test "a correction that's refused gets a message that says why" {
+  var stand = stand_of(100, [ten_meters])
+  expect message_of(() => stand.regrade(5, 0, 100, 1)) == "the stand has no stem 5"
+  expect message_of(() => stand.regrade(0, 300, 200, 1))
+    == "the stretch starts below 0, or doesn't end above its start"
+}
+
 test "a correction may run to any length, and does nothing to a stem with one reading" {
   var stand = marked_stand([two_marks])
   stand.add([300])
@@ -905,6 +954,57 @@ test "a loaded stand can be corrected, added to and saved again" {
   stand.each_plan(saw_or_pulp, (index, found) => visits.push((index, found.value)))
   expect visits == [(0, 140), (1, 120), (2, 140), (3, 60)]
   expect stand.total(saw_or_pulp) == Yield { value: 460, log_counts: [3, 8] }
+}
+
+test "a corrected stand and its copy are corrected apart" {
+  var original = stand_of(100, [ten_meters])
+  original.regrade(0, 0, 200, 2)
+  var copied = copy original
+  original.regrade(0, 400, 500, 2)
+  expect copied.total(saw_or_pulp).value == 120
+  copied.regrade(0, 0, 200, 0)
+  expect copied.total(saw_or_pulp).value == 200
+  expect logs_of(original) == ([(1, 500, 800, 0)], 20)
+}
+
+test "corrected stems are saved in order among the others, and a repeat changes no byte" {
+  overlapping = [mark(1, 0, 500), mark(2, 200, 300)]
+  var stand = marked_stand([[], overlapping, overlapping])
+  stand.regrade(2, 900, 1000, 3)
+  stand.regrade(0, 0, 100, 1)
+  saved = stand.to_bytes()
+  expect saved.size == 112 and saved[4] == 3 and saved.le64(15) == 28
+
+  // Each is a stem, a start, an end and a grade. Only a corrected stem's no longer overlap.
+  records: List<List<u8>> = [
+    [0, 0, 1, 1],
+    [1, 0, 5, 1],
+    [1, 2, 3, 2],
+    [2, 0, 2, 1],
+    [2, 2, 3, 2],
+    [2, 3, 5, 1],
+    [2, 9, 10, 3],
+  ]
+
+  expect saved[23..51] == records.flat_map(record => record)
+
+  stand.regrade(2, 900, 1000, 3)
+  stand.regrade(0, 0, 100, 1)
+  expect stand.to_bytes() == saved and Stand.from_bytes(saved).to_bytes() == saved
+}
+
+// The middle stem has room for so many logs that `each_plan` plans it by itself.
+test "a visit heeds a correction to a long stem between short ones" {
+  var stand = stand_of(1, [5, 10_001, 5].map(size => List.filled(size, u16(300))))
+  list = [Price { length_cm: 2, min_top_mm: 0, value: 1 }]
+  stand.regrade(1, 5001, 5002, 1)
+
+  var plans = List<Plan>()
+  stand.each_plan(list, (_, found) => plans.push(found))
+  expect plans.map(found => found.value) == [2, 4999, 2]
+  expect plans[1].cuts[2499..2501].map(cut => (cut.start_cm, cut.end_cm))
+    == [(4998, 5000), (5002, 5004)]
+  expect stand.total(list) == Yield { value: 5003, log_counts: [5003] }
 }
 
 // A stem as the plain versions see it.

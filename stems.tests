@@ -133,8 +133,9 @@ test "every stretch has the grade that its own stem's marks give it" (_round: u8
   }
 }
 
-fn plan_for(readings: List<u16>, list: [Price], step_cm: StepCm = 100) -> Plan {
-  stand = stand_of(step_cm, [readings])
+fn plan_for(readings: [u16], list: [Price], step_cm: StepCm = 100, marked: [Mark] = []) -> Plan {
+  var stand = Stand.new(step_cm)
+  if marked.is_empty() { stand.add(readings) } else { stand.add_marked(readings, marked) }
   stand.known_stem(0).best_cuts(list)
 }
 
@@ -217,36 +218,35 @@ fn logs_of(stand: Stand, list: [Price] = saw_or_pulp) -> (List<(Size, Int, Int, 
   (found.cuts.map(cut => (cut.row, cut.start_cm, cut.end_cm, cut.grade)), found.value)
 }
 
-fn logs_with(marked: List<Mark>, list: [Price] = saw_or_pulp) -> (List<(Size, Int, Int, u8)>, Int) {
-  logs_of(marked_stand([marked]), list)
-}
-
 test "a marked butt goes to a row that accepts it, or else is skipped" {
-  expect logs_with([]) == ([(0, 0, 400, 0), (0, 400, 800, 0)], 200)
-  expect logs_with([mark(1, 0, 150)])
+  expect logs_of(marked_stand([[]])) == ([(0, 0, 400, 0), (0, 400, 800, 0)], 200)
+  expect logs_of(marked_stand([[mark(1, 0, 150)]]))
     == ([(1, 0, 300, 1), (0, 300, 700, 0), (1, 700, 1000, 0)], 140)
-  expect logs_with([mark(2, 0, 150)]) == ([(0, 200, 600, 0), (1, 600, 900, 0)], 120)
-  expect logs_with([mark(2, 0, 150)], saw_or_pulp.map(price => Price { ..price, max_grade: 255 }))
+  expect logs_of(marked_stand([[mark(2, 0, 150)]])) == ([(0, 200, 600, 0), (1, 600, 900, 0)], 120)
+
+  any_grade = saw_or_pulp.map(price => Price { ..price, max_grade: 255 })
+  expect logs_of(marked_stand([[mark(2, 0, 150)]]), any_grade)
     == ([(0, 0, 400, 2), (0, 400, 800, 0)], 200)
 }
 
 test "a mark spoils the steps that it reaches into, and not those that it touches" {
-  expect logs_with([mark(1, 410, 430)])
+  expect logs_of(marked_stand([[mark(1, 410, 430)]]))
     == ([(0, 0, 400, 0), (1, 400, 700, 1), (1, 700, 1000, 0)], 140)
-  expect logs_with([each(mark(2, 800, 5000), mark(2, 1000, 1100))]) == logs_with([])
+  expect logs_of(marked_stand([[each(mark(2, 800, 5000), mark(2, 1000, 1100))]]))
+    == logs_of(marked_stand([[]]))
 
-  (logs, value) = logs_with([mark(2, 799, 5000)])
+  (logs, value) = logs_of(marked_stand([[mark(2, 799, 5000)]]))
   expect logs.map(log => log.0).sorted() == [0, 1] and value == 120
 }
 
 test "where marks overlap, the worst counts" {
-  expect logs_with(each(two_marks, two_marks.reversed()))
+  expect logs_of(marked_stand([each(two_marks, two_marks.reversed())]))
     == ([(1, 300, 600, 1), (1, 600, 900, 0)], 40)
 }
 
 test "a log skips both wood that's too thick and wood that's marked" {
   list = [Price { length_cm: 200, min_top_mm: 200, max_top_mm: 265, value: 5 }]
-  expect logs_with([mark(1, 250, 260)], list)
+  expect logs_of(marked_stand([[mark(1, 250, 260)]]), list)
     == ([(0, 300, 500, 0), (0, 500, 700, 0), (0, 700, 900, 0)], 15)
 }
 
@@ -256,20 +256,21 @@ test "a longer log that pays less is cut where only its row accepts the wood" {
     Price { length_cm: 300, min_top_mm: 0, max_grade: 1, value: 10 },
   ]
 
-  expect logs_with([mark(1, 0, 1000)], list)
+  expect logs_of(marked_stand([[mark(1, 0, 1000)]]), list)
     == ([(1, 0, 300, 1), (1, 300, 600, 1), (1, 600, 900, 1)], 30)
 }
 
 test "a log's grade includes the wood that rounds it up to the grid" {
   list = [Price { length_cm: 901, min_top_mm: 0, max_grade: 3, value: 1 }]
-  expect logs_with([mark(3, 950, 951)], list) == ([(0, 0, 1000, 3)], 1)
-  expect logs_with([mark(4, 950, 951)], list) == ([], 0)
+  expect logs_of(marked_stand([[mark(3, 950, 951)]]), list) == ([(0, 0, 1000, 3)], 1)
+  expect logs_of(marked_stand([[mark(4, 950, 951)]]), list) == ([], 0)
 }
 
 test "on a marked stem too, the earlier of two identical rows wins, and one of value 0 is never cut" {
   free = Price { length_cm: 100, min_top_mm: 0, max_grade: 255, value: 0 }
-  expect logs_with(two_marks, [free, saw_or_pulp[1], saw_or_pulp[1]]) == logs_with(two_marks)
-  expect logs_with(two_marks, []) == ([], 0)
+  stand = marked_stand([two_marks])
+  expect logs_of(stand, [free, saw_or_pulp[1], saw_or_pulp[1]]) == logs_of(stand)
+  expect logs_of(stand, []) == ([], 0)
 }
 
 // Judges a plan by the readings and marks themselves, with none of the package's code.
@@ -307,18 +308,12 @@ fn expect_sound_and_best(
   expect found == plain.best_plan(profile, list, step_cm, by_step)
 }
 
-fn marked_plan_for(readings: [u16], marked: [Mark], list: [Price], step_cm: StepCm) -> Plan {
-  var stand = Stand.new(step_cm)
-  stand.add_marked(readings, marked)
-  stand.known_stem(0).best_cuts(list)
-}
-
 test "a plan is sound and the best, for marked stems" (_round: u8) {
   step_cm = u16(1 + Sim.below(10))
   readings = plain.any_readings(sim.one_of([20, 200]))
   marked = plain.any_marks(readings.size * step_cm)
   list = plain.any_prices(sim.one_of([4, 20, 50]) * step_cm, sim.one_of([3, 50_000, 4_294_967_295]))
-  found = marked_plan_for(readings, marked, list, step_cm)
+  found = plan_for(readings, list, step_cm, marked)
   expect_sound_and_best(found, readings, list, step_cm, marked)
 }
 
@@ -330,14 +325,14 @@ test "a plan is sound and the best, for any marks at all" (
 ) {
   measured = [u16.max_value()] + readings.sorted().reversed()
   valid = marked.filter(each => 0 <= each.start_cm < each.end_cm)
-  found = marked_plan_for(measured, valid, list, step_cm)
+  found = plan_for(measured, list, step_cm, valid)
   expect_sound_and_best(found, measured, list, step_cm, valid)
 }
 
 test "marks change no log if every row accepts any grade" (_round: u8) {
   readings = plain.any_readings(150)
   list = plain.any_prices(30, 3).map(price => Price { ..price, max_grade: 255 })
-  found = marked_plan_for(readings, plain.any_marks(readings.size), list, 1)
+  found = plan_for(readings, list, 1, plain.any_marks(readings.size))
   expect found.cuts.map(cut => Cut { ..cut, grade: 0 }) == plan_for(readings, list, 1).cuts
 }
 
@@ -388,19 +383,28 @@ test "a stand's total, worked by hand" {
   expect Stand.new(10).total([saw_log]) == Yield { value: 0, log_counts: [0] }
 }
 
+// Visits and checks every plan, and returns the stand's total, which has to be their sum.
+fn checked_total(stand: Stand, list: [Price], check: fn(Size, Plan)) -> Yield {
+  var sum = Yield { value: 0, log_counts: List.filled(list.size, 0) }, visited = 0
+  stand.each_plan(list, (index, found) => {
+    expect index == visited
+    check(index, found)
+    visited += 1
+    sum.value += found.value
+    for cut in found.cuts { sum.log_counts[cut.row] += 1 }
+  })
+
+  expect visited == stand.size() and stand.total(list) == sum
+  sum
+}
+
 // Small values make many ties, which have to be settled the same way alone as in a stand.
 test "a stand's total is the sum of its stems' plans" (_round: u8) {
   stand = stand_of(5, List.filled_by(Sim.below(8), _ => plain.any_readings(120)))
   list = plain.any_prices(sim.one_of([30, 250]), sim.one_of([3, 5_000_000, 4_294_967_295]))
-  var expected = Yield { value: 0, log_counts: List.filled(list.size, 0) }, visited = 0
-  stand.each_plan(list, (index, found) => {
-    expect index == visited and found == stand.known_stem(index).best_cuts(list)
-    visited += 1
-    expected.value += found.value
-    for cut in found.cuts { expected.log_counts[cut.row] += 1 }
+  _ = checked_total(stand, list, (index, found) => {
+    expect found == stand.known_stem(index).best_cuts(list)
   })
-
-  expect visited == stand.size() and stand.total(list) == expected
 }
 
 test "no stem is lost or counted twice where a stand is split into parts" {
@@ -734,14 +738,12 @@ test "ties are settled alike in a total, in each plan and alone, after sorting a
   expected = kinds.map(readings => plain.best_plan(readings, list, 10))
   saved = stand_of(10, List.filled_by(4200, index => kinds[index % 61])).to_bytes()
   stand = Stand.from_bytes(saved)
-  var log_counts = List<Size>.filled(list.size, 0)
-  stand.each_plan(list, (index, found) => {
+  total = checked_total(stand, list, (index, found) => {
     expect found == expected[index % 61]
     if index < 61 { expect stand.known_stem(index).best_cuts(list) == found }
-    for cut in found.cuts { log_counts[cut.row] += 1 }
   })
 
-  expect stand.total(list).log_counts == log_counts and log_counts.sum() > stand.size()
+  expect total.log_counts.sum() > stand.size()
 }
 
 test "marked stems get the same logs in a total, in each plan and alone, after sorting and loading" {
@@ -765,15 +767,12 @@ test "marked stems get the same logs in a total, in each plan and alone, after s
   var added = Stand.new(10)
   for index in 0..8300 { added.add_marked(kinds[index % 61].0, kinds[index % 61].1) }
   stand = Stand.from_bytes(added.to_bytes())
-  var total = Yield { value: 0, log_counts: List.filled(list.size, 0) }
-  stand.each_plan(list, (index, found) => {
+  total = checked_total(stand, list, (index, found) => {
     expect found == expected[index % 61]
     if index % 62 == 0 { expect stand.known_stem(index).best_cuts(list) == found }
-    total.value += found.value
-    for cut in found.cuts { total.log_counts[cut.row] += 1 }
   })
 
-  expect stand.total(list) == total and total.log_counts.sum() > stand.size()
+  expect total.log_counts.sum() > stand.size()
 }
 
 test "any words that load make a stem that can be planned" (
@@ -1012,18 +1011,13 @@ data PlainStem { profile: List<u16>, grades: List<u8> }
 
 fn expect_same_stems(stand: Stand, stems: [PlainStem], list: [Price]) {
   expect stand.size() == stems.size
-  var total = Yield { value: 0, log_counts: List.filled(list.size, 0) }
-  stand.each_plan(list, (index, found) => {
+  _ = checked_total(stand, list, (index, found) => {
     (stem, expected) = (stand.known_stem(index), stems[index])
     expect stem.step_grades() == expected.grades
     for point, mm in expected.profile { expect stem.diameter_at(point * stand.step_cm) == mm }
     expect found == plain.best_plan(expected.profile, list, stand.step_cm, expected.grades)
     expect found == stem.best_cuts(list)
-    total.value += found.value
-    for cut in found.cuts { total.log_counts[cut.row] += 1 }
   })
-
-  expect stand.total(list) == total
 }
 
 test "grades, plans and totals follow any series of additions, corrections and loads" (_round: u8) {

@@ -1,6 +1,7 @@
 // A season's made-up stems and price lists, which vary more than the demo's do.
 import random { Rng }
 import stems { Mark, Price, StepCm }
+import ../demo/forest { log_price }
 
 // Returns the readings of a stem of 10 to 30 m, from a butt of 150 to 550 mm to a top of about 60.
 pub fn readings(edit rng: Rng, step_cm: StepCm) -> List<u16> {
@@ -86,10 +87,4 @@ pub fn price_list(edit rng: Rng) -> List<Price> {
   }
 
   list
-}
-
-// Prices a log as a cylinder of its top diameter.
-fn log_price(length_cm: Int, top_mm: Int, per_cubic_meter: Int) -> u32 {
-  cubic_mm = 10 * length_cm * top_mm * top_mm * 785 / 1000
-  u32(cubic_mm * per_cubic_meter / 1_000_000_000)
 }

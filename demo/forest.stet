@@ -61,7 +61,7 @@ pub fn price_list(long_log_bonus: Int) -> List<Price> {
 pub fn is_saw_log(price: Price) -> Bool { price.min_top_mm >= 140 }
 
 // Prices a log as a cylinder of its top diameter.
-fn log_price(length_cm: Int, top_mm: Int, per_cubic_meter: Int) -> u32 {
+pub fn log_price(length_cm: Int, top_mm: Int, per_cubic_meter: Int) -> u32 {
   cubic_mm = 10 * length_cm * top_mm * top_mm * 785 / 1000
   u32(cubic_mm * per_cubic_meter / 1_000_000_000)
 }

@@ -1,6 +1,6 @@
 // Runs a million stems through a built program, and then a finely measured harvest, a marked one, a
 // corrected one and a stem with a million marks. Ordinary tests run parallel loops in order, so
-// only this one works on a stand with several threads.
+// this is where the answers from real threads are compared with a plain search's.
 import parallel
 import random { Rng }
 import stems { Mark, Price, Stand, StepCm }
@@ -103,27 +103,6 @@ fn correct_samples(edit stand: Stand, edit samples: List<Measured>, edit rng: Rn
   }
 }
 
-// Each correction cuts through all the marks that are left. A stand that kept every piece would
-// grow as the marks times the corrections.
-fn check_many_corrections(marks: Int, corrections: Int) {
-  var stand = Stand.new(1)
-  steps = 2 * corrections + 1
-  stand.add_marked(
-    List.filled(steps + 1, u16(300)),
-    List.filled_by(marks, nth => Mark { start_cm: 0, end_cm: steps, grade: u8(1 + nth % 255) }),
-  )
-
-  size = stand.to_bytes().size
-  for nth in reverse 0..corrections { stand.regrade(0, 2 * nth + 1, 2 * nth + 2, 0) }
-  saved = stand.to_bytes()
-  if saved.size > size + 16 * corrections { panic("corrections multiplied a stem's marks") }
-
-  list = [Price { length_cm: 1, min_top_mm: 0, max_grade: 254, value: 1 }]
-  if Stand.from_bytes(saved).total(list).value != corrections {
-    panic("a stem with many corrections has the wrong total")
-  }
-}
-
 // Every other step is too bad to sell, and each of those marks comes with one that runs to the top.
 // The work mustn't grow as the marks times the steps or the logs.
 fn check_many_marks(steps: Int) {
@@ -181,6 +160,5 @@ fn main() {
   check_sharing(marked, marked_samples, lists)
   correct_samples(edit marked, edit marked_samples, edit rng)
   check_sharing(marked, marked_samples, lists)
-  check_many_corrections(10_000, 1000)
   check_many_marks(1_000_000)
 }

@@ -2,12 +2,7 @@
 // readings. The peak is the whole run's, so the checks that allow the least come first.
 import random { Rng }
 import stems { Mark, Price, Stand }
-import unix { Process }
-
-fn peak_mb() -> Int {
-  :ok(_, _, peak_bytes) = Process.resource_usage() else panic("the peak memory isn't known")
-  peak_bytes / 1_000_000
-}
+import ./support { Order, peak_mb }
 
 const readings: List<u16> = List.filled_by(40_000, point => u16(900 - point / 100))
 
@@ -30,14 +25,11 @@ fn visit(stand: Stand, list: [Price]) -> (Int, Int) {
   (logs, value)
 }
 
-type Order = rising | falling | scattered
-
 // Returns stems on both sides of the longest that a group takes, of which some may have marks.
 fn any_stand(edit rng: Rng, order: Order) -> Stand {
   (fewest, most) = (rng.between(10_000, 31_000), rng.between(31_000, 33_000))
   var sizes = List.filled_by(4000, _ => rng.between(fewest, most))
-  if order is not :scattered { sizes.sort() }
-  if order is :falling { sizes.reverse() }
+  order.arrange(edit sizes)
 
   var stand = Stand.new(1)
   marked_percent = 10 * rng.below(2)

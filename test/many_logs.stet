@@ -2,15 +2,14 @@
 // program shows that. The peak is the whole run's, so the first stand that's named is at fault.
 import random { Rng }
 import stems { Mark, Price, Stand }
-import unix { Process }
+import ./support { peak_mb }
 
-const max_bytes = 200_000_000
+const max_mb = 200
 
 data Enough {}
 
 fn check_memory(what: Str) {
-  :ok(_, _, peak_bytes) = Process.resource_usage() else panic("the peak memory isn't known")
-  if peak_bytes >= max_bytes { panic("{what} took {peak_bytes / 1_000_000} MB") }
+  if peak_mb() >= max_mb { panic("{what} took {peak_mb()} MB") }
 }
 
 // Sells all the wood of a stem on a grid of 2 cm, in logs of this many steps.

@@ -19,6 +19,7 @@ import ./core/marks {
 }
 import ./core/plan
 import ./core/prices
+import ./core/regrading
 import ./core/staircase { Staircase }
 import ./core/store { Store }
 import ./core/taper
@@ -123,7 +124,7 @@ pub fn Stand.add_marked(edit self, diameters_mm: [u16], marked: [Mark]) fails No
     hide_nothing(@marks.of(index), marked, [], diameters_mm.size - 1, @step_cm)
   }
 
-  claim if succeeds { grades.room_for(@marks.of(index)) <= 2 * marked.size }
+  claim if succeeds { regrading.room_for(@marks.of(index)) <= 2 * marked.size }
 
   // The earlier stems, their marks and the grid are as they were.
   claim (old @store.stems).is_prefix_of(@store.stems) and @step_cm == old @step_cm
@@ -179,7 +180,7 @@ pub fn Stand.regrade(edit self, index: Int, start_cm: Int, end_cm: Int, grade: u
   }
 
   // In any order, a stem keeps at most two flaws for each of its marks and corrections.
-  claim grades.room_for(@marks.of(index)) <= grades.room_for((old @marks).of(index)) + 2
+  claim regrading.room_for(@marks.of(index)) <= regrading.room_for((old @marks).of(index)) + 2
 
   // Every diameter and length, the grid and the other stems' marks are as they were.
   claim identical(@store, old @store) and @step_cm == old @step_cm

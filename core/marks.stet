@@ -3,8 +3,9 @@
 
 part mark_records, proofs/marks
 
-import ./grades { Flaw, are_sorted, grade_of, is_clear, room_for }
+import ./grades { Flaw, are_sorted, grade_of, is_clear }
 import ./prices { StepCm }
+import ./regrading { room_for }
 import ./staircase { Staircase }
 import ./store { Impossible, Section, Store }
 
@@ -214,7 +215,7 @@ pub fn Marks.regrade(edit self, store: Store, stem: Size, step_cm: StepCm, mark:
   before = @on(stem).flaws
   length = store.staircase(stem).length()
   correction = mark.as_correction(before, stem, length, step_cm) else return
-  flaws = grades.regraded(before, correction)
+  flaws = regrading.regraded(before, correction)
   prove if @lie_on(store.stems) { grades.belong_to(flaws, stem, length) } by {
     prove grades.belong_to(before, stem, length)
   }

@@ -1,7 +1,8 @@
 // Says where on a stem to cut the logs that the search chose.
 
 import ./cutting { best_value, can_end_at, room_under, value_of }
-import ./grades { Flaw, Floors }
+import ./floors { Floors }
+import ./grades { Flaw }
 import ./limits { too_large }
 import ./marks { StemMarks }
 import ./prices { Price, StepCm }

@@ -18,7 +18,8 @@ part graded_search, proofs/search, proofs/graded_search
 import ./cutting {
   are_best, band_end, best_for, highest_clear, room_under, unit_for, unit_is_a_shift, worth,
 }
-import ./grades { Flaw, Floors }
+import ./floors { Floors, clear_above_the_floor }
+import ./grades { Flaw }
 import ./lane { Lane }
 import ./limits { too_large }
 import ./prices { Bands, Offer, Price, Span, StepCm }

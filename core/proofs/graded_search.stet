@@ -117,7 +117,7 @@ proof fn graded_sum_is_exact<K: Lane>(
   // The floor keeps out just the logs that would have bad wood, or start below the butt.
   start = point + k - offer.steps
   if start >= 0 {
-    grades.clear_above_the_floor(floors, flaws, start, point + k, offer.max_grade)
+    clear_above_the_floor(floors, flaws, start, point + k, offer.max_grade)
   }
 
   if start >= floors.of(offer.max_grade) {

@@ -1,4 +1,5 @@
 import sim
+import ./grades { grade_of }
 import ./plain
 
 fn flaw(grade: u8, from: Size, to: Size) -> Flaw { Flaw { stem: 7, from, to, grade } }

@@ -1,0 +1,154 @@
+// Cuts a correction into a stem's flaws.
+
+import ./floors { Floors }
+import ./grades { Flaw, are_sorted, belong_to, is_clear }
+
+// Whether a correction's steps now have its grade, and all the others have the grades that they
+// had.
+pub spec fn are_regraded(flaws: [Flaw], before: [Flaw], correction: Flaw) -> Bool {
+  every step: Int {
+    every grade: u8 {
+      is_clear(flaws, step, step + 1, grade)
+        == if correction.from <= step < correction.to {
+          correction.grade <= grade
+        } else {
+          is_clear(before, step, step + 1, grade)
+        }
+    }
+  }
+}
+
+// Whether each flaw has some wood, and lies above those before it.
+spec fn are_apart(flaws: [Flaw]) -> Bool {
+  every j, flaw in flaws {
+    flaw.from < flaw.to and every i in 0..j { flaws[i].to <= flaw.from }
+  }
+}
+
+// How many flaws it may take to give the same grades with no overlap.
+pub spec fn room_for(flaws: [Flaw]) -> Int {
+  claim flaws.size <= result <= 2 * flaws.size
+
+  if are_apart(flaws) { flaws.size } else { 2 * flaws.size }
+}
+
+// Returns a stem's flaws once the steps of a correction have its grade, which may be 0. They
+// don't overlap, or each correction would add a flaw for every one that it cuts in two.
+internal fn regraded(flaws: [Flaw], correction: Flaw) -> List<Flaw> {
+  proved require are_sorted(flaws) and correction.from < correction.to
+  proved require every flaw in flaws { flaw.stem == correction.stem }
+  claim are_sorted(result) and every flaw in result { flaw.stem == correction.stem }
+  claim are_regraded(result, flaws, correction)
+  claim room_for(result) <= room_for(flaws) + 2
+  claim every length: Int {
+    if correction.to <= length and belong_to(flaws, correction.stem, length) {
+      belong_to(result, correction.stem, length)
+    }
+  }
+
+  if is_flat(flaws) {
+    cut_in(flaws, correction)
+  } else {
+    cut_in(flattened(flaws, correction.stem), correction)
+  }
+}
+
+fn is_flat(flaws: [Flaw]) -> Bool {
+  claim result == are_apart(flaws)
+
+  var end = 0
+  for flaw in flaws {
+    if flaw.from < end or flaw.to <= flaw.from { return false }
+    end = flaw.to
+  }
+
+  true
+}
+
+// Returns flaws that give the same grades, and don't overlap.
+fn flattened(flaws: [Flaw], stem: Size) -> List<Flaw> {
+  proved require are_sorted(flaws)
+  claim are_apart(result) and result.size <= 2 * flaws.size
+  claim every kept in result {
+    kept.stem == stem and kept.grade > 0 and any flaw in flaws { kept.to <= flaw.to }
+  }
+
+  claim every step: Int {
+    every grade: u8 {
+      is_clear(result, step, step + 1, grade) == is_clear(flaws, step, step + 1, grade)
+    }
+  }
+
+  var out = List<Flaw>(), floors = Floors.new(), from: Size = 0
+  loop {
+    // The steps below `from` have their grades, and each flaw for them ends where one of the old
+    // ones starts or ends.
+    invariant floors.is_below(flaws, from + 1) and are_apart(out)
+    invariant every kept in out {
+      kept.to <= from
+        and kept.stem == stem
+        and kept.grade > 0
+        and any flaw in flaws { kept.to <= flaw.to }
+    }
+
+    invariant every step: Int {
+      every grade: u8 {
+        is_clear(out, step, step + 1, grade)
+          == (step >= from or is_clear(flaws, step, step + 1, grade))
+      }
+    }
+
+    invariant out.size <= ends_up_to(flaws, from)
+    decreases Size.largest() - from
+
+    // The grade can't change until the next flaw starts, or the worst of those here ends.
+    floors.rise_to(flaws, from + 1)
+    grade = floors.grade_from(from)
+    next_start = flaws.get(floors.passed)?.from
+    var to = from
+    if grade == 0 {
+      to = next_start else break
+    } else {
+      to = min(floors.of(grade - 1), next_start else Size.largest())
+      out.push(Flaw { stem, from, to, grade })
+    }
+
+    from = to
+  }
+
+  out
+}
+
+// How many of the flaws' starts and ends lie at a point or below it.
+spec fn ends_up_to(flaws: [Flaw], point: Int) -> Int {
+  flaws.count(flaw => flaw.from <= point) + flaws.count(flaw => flaw.to <= point)
+}
+
+// A correction can only cut one of these flaws at each of its ends.
+fn cut_in(flaws: [Flaw], correction: Flaw) -> List<Flaw> {
+  proved require are_apart(flaws) and correction.from < correction.to
+  claim are_apart(result) and result.size <= flaws.size + 2
+  claim are_regraded(result, flaws, correction)
+  claim every flaw in result {
+    (flaw == correction and flaw.grade > 0) or any whole in flaws {
+      flaw.stem == whole.stem and flaw.to <= whole.to and flaw.grade == whole.grade
+    }
+  }
+
+  below = flaws.partition_point(flaw => flaw.from < correction.from)
+  above = flaws.partition_point(flaw => flaw.to <= correction.to)
+  var out = List<Flaw>()
+  out.reserve(below + 1 + flaws.size - above)
+  out.extend(flaws[..below])
+  if below > 0 {
+    out[below - 1].to = min(flaws[below - 1].to, correction.from)
+  }
+
+  if correction.grade > 0 { out.push(correction) }
+  if flaws.get(above) is some(flaw) {
+    out.push(Flaw { ..flaw, from: max(flaw.from, correction.to) })
+    out.extend(flaws[above + 1..])
+  }
+
+  out
+}

@@ -13,10 +13,11 @@ part saving
 import ./core/batch
 import ./core/cutting
 import ./core/grades
-import ./core/limits
-import ./core/marks {
-  Marks, StemMarks, are_corrected, are_flaws_of, hide_nothing, leave_clear, was_passed,
+import ./core/grading {
+  Correction, are_corrected, are_flaws_of, hide_nothing, leave_clear, was_passed,
 }
+import ./core/limits
+import ./core/marks { Marks, StemMarks }
 import ./core/plan
 import ./core/prices
 import ./core/regrading
@@ -25,7 +26,7 @@ import ./core/store { Store }
 import ./core/taper
 import ./core/totals
 
-pub type Mark = marks.Mark
+pub type Mark = grading.Mark
 pub type Price = prices.Price
 pub type Plan = plan.Plan
 pub type Cut = plan.Cut
@@ -160,7 +161,7 @@ pub fn Stand.regrade(edit self, index: Int, start_cm: Int, end_cm: Int, grade: u
     are_corrected(
       @marks.of(index),
       (old @marks).of(index),
-      Mark { start_cm, end_cm, grade },
+      Correction { start_cm, end_cm, grade },
       @store.stems[index].top(),
       @step_cm,
     )
@@ -169,9 +170,9 @@ pub fn Stand.regrade(edit self, index: Int, start_cm: Int, end_cm: Int, grade: u
   // Whatever was found on the stem before, no wood gets a better grade than it was last given.
   claim if succeeds {
     length = @store.stems[index].top()
-    correction = Mark { start_cm, end_cm, grade }
+    correction = Correction { start_cm, end_cm, grade }
     every marked: List<Mark> {
-      every earlier: List<Mark> {
+      every earlier: List<Correction> {
         if hide_nothing((old @marks).of(index), marked, earlier, length, @step_cm) {
           hide_nothing(@marks.of(index), marked, earlier + [correction], length, @step_cm)
         }
@@ -190,7 +191,7 @@ pub fn Stand.regrade(edit self, index: Int, start_cm: Int, end_cm: Int, grade: u
   if index < 0 or index >= @size() { fail NoSuchStem { index } }
   if start_cm < 0 or end_cm <= start_cm { fail BadStretch {} }
 
-  @marks.regrade(@store, index, @step_cm, Mark { start_cm, end_cm, grade })
+  @marks.regrade(@store, index, @step_cm, Correction { start_cm, end_cm, grade })
 }
 
 // Returns a stem by the order in which it was added, counting from 0.
@@ -395,10 +396,10 @@ pub proof fn no_log_has_bad_wood(stem: Stem, marked: [Mark], list: [Price], foun
 }
 
 // That still holds after any series of corrections, unless a later one covered that very wood.
-pub proof fn no_corrected_log_has_bad_wood(
+internal proof fn no_corrected_log_has_bad_wood(
   stem: Stem,
   marked: [Mark],
-  corrections: [Mark],
+  corrections: [Correction],
   list: [Price],
   found: Plan,
   cut: Cut,
@@ -413,11 +414,11 @@ pub proof fn no_corrected_log_has_bad_wood(
 
 // Once `regrade` has made a correction, a stretch whose steps it wholly covers has just the new
 // grade, and one that shares no step with it has the grade that it had.
-pub proof fn has_the_corrected_grade(
+internal proof fn has_the_corrected_grade(
   stand: Stand,
   before: Stand,
   index: Size,
-  correction: Mark,
+  correction: Correction,
   start_cm: Int,
   end_cm: Int,
 ) {
@@ -439,7 +440,7 @@ pub proof fn has_the_corrected_grade(
       == before.stem(index)?.grade_between(start_cm, end_cm)
   }
 
-  marks.corrected_stretch(
+  grading.corrected_stretch(
     stand.marks.of(index),
     before.marks.of(index),
     correction,
@@ -452,10 +453,10 @@ pub proof fn has_the_corrected_grade(
 
 // A mill never gets a log with any wood in it that a grader has just found worse than its row
 // accepts.
-pub proof fn no_log_ignores_a_correction(
+internal proof fn no_log_ignores_a_correction(
   stem: Stem,
   before: Stem,
-  correction: Mark,
+  correction: Correction,
   list: [Price],
   found: Plan,
   cut: Cut,

@@ -1,6 +1,7 @@
 // A season's made-up stems and price lists, which vary more than the demo's do.
 import random { Rng }
 import stems { Mark, Price, StepCm }
+import ../core/grading { Correction }
 import ../demo/forest { log_price }
 
 // Returns the readings of a stem of 10 to 30 m, from a butt of 150 to 550 mm to a top of about 60.
@@ -42,9 +43,9 @@ pub fn marks(edit rng: Rng, length_cm: Int) -> List<Mark> {
 }
 
 // Returns what a grader finds on a stem: up to 3 m of any of the usual grades, often at the butt.
-pub fn correction(edit rng: Rng, length_cm: Int) -> Mark {
+pub fn correction(edit rng: Rng, length_cm: Int) -> Correction {
   start_cm = if rng.below(2) == 0 { 0 } else { any_place(edit rng, length_cm) }
-  Mark { start_cm, end_cm: start_cm + rng.between(20, 300), grade: u8(rng.below(3)) }
+  Correction { start_cm, end_cm: start_cm + rng.between(20, 300), grade: u8(rng.below(3)) }
 }
 
 // Returns 100 to 400 prices in cents: saw logs of 310 to 610 cm in classes of 10 or 20 mm, and then

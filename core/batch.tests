@@ -1,5 +1,5 @@
 import sim
-import ./marks { Mark }
+import ./grading { Mark }
 import ./plain
 
 data Enough {}

@@ -1,104 +1,15 @@
-// Holds the marks of a stand's stems, apart from their staircases, so that a stem without any costs
-// nothing here.
+// Holds the flaws of a stand's stems, and finds them by stem. They're apart from the staircases, so
+// that a stem without any costs nothing here.
 
 part mark_records, proofs/marks
 
-import ./grades { Flaw, are_sorted, grade_of, is_clear }
+import ./grades { Flaw, are_sorted }
+import ./grading { Correction, Mark, are_corrected, are_flaws_of }
+import ./marking
 import ./prices { StepCm }
 import ./regrading { room_for }
 import ./staircase { Staircase }
 import ./store { Impossible, Section, Store }
-
-// A place where a harvester found rot, a crook or the like. A higher grade is worse, and unmarked
-// wood is grade 0.
-pub data Mark { start_cm: Int, end_cm: Int, grade: u8 }
-
-// Returns the steps that a mark reaches into on a stem of this many, if there are any.
-inline fn Mark.on_grid(self, stem: Size, length: Size, step_cm: StepCm) -> Flaw? {
-  require 0 <= @start_cm < @end_cm
-
-  (from, to) = (@start_cm / step_cm, min(@end_cm.ceil_div(step_cm), length))
-  if from < to { Flaw { stem, from, to, grade: @grade } } else { none }
-}
-
-// Returns the steps that get a correction's grade, if there are any. It leaves out a step at either
-// end that's worse and is only partly covered, since the grader didn't pass the rest of its wood.
-fn Mark.as_correction(self, flaws: [Flaw], stem: Size, length: Size, step_cm: StepCm) -> Flaw? {
-  require 0 <= @start_cm < @end_cm
-
-  reached = try @on_grid(stem, length, step_cm)
-  var (from, to) = (reached.from, reached.to)
-  if @start_cm % step_cm != 0 and grade_of(flaws, from, from + 1) > @grade { from += 1 }
-  if @end_cm / step_cm < to and grade_of(flaws, to - 1, to) > @grade { to -= 1 }
-  if from < to { Flaw { ..reached, from, to } } else { none }
-}
-
-// Whether no mark that's worse than a grade reaches into a stretch. Touching it doesn't count.
-pub spec fn leave_clear(marks: [Mark], start_cm: Int, end_cm: Int, max_grade: Int) -> Bool {
-  every mark in marks {
-    mark.grade <= max_grade or mark.end_cm <= start_cm or mark.start_cm >= end_cm
-  }
-}
-
-// Whether some flaws grade every run of a stem's steps as its marks do.
-pub spec fn are_flaws_of(flaws: [Flaw], marks: [Mark], length: Int, step_cm: StepCm) -> Bool {
-  every from in 0..length {
-    every to in from + 1..length + 1 {
-      every grade in 0..256 {
-        is_clear(flaws, from, to, grade) == leave_clear(marks, from * step_cm, to * step_cm, grade)
-      }
-    }
-  }
-}
-
-// Whether each step that a mark wholly covers now has its grade, each that it partly covers has the
-// worse of that and the one that it had, and each other is as it was.
-pub spec fn are_corrected(
-  flaws: [Flaw],
-  before: [Flaw],
-  mark: Mark,
-  length: Int,
-  step_cm: StepCm,
-) -> Bool {
-  every step in 0..length {
-    every grade: u8 {
-      is_clear(flaws, step, step + 1, grade)
-        == if mark.start_cm <= step * step_cm and mark.end_cm >= (step + 1) * step_cm {
-          mark.grade <= grade
-        } else if mark.start_cm < (step + 1) * step_cm and mark.end_cm > step * step_cm {
-          mark.grade <= grade and is_clear(before, step, step + 1, grade)
-        } else {
-          is_clear(before, step, step + 1, grade)
-        }
-    }
-  }
-}
-
-// Whether the centimeter of wood above a length was found to be no worse than a grade. That's by
-// the last correction that covered it, or else by the marks, and has nothing to do with the grid.
-pub spec fn was_passed(marks: [Mark], corrections: [Mark], cm: Int, max_grade: Int) -> Bool {
-  decreases corrections.size
-
-  last = corrections.last() else return leave_clear(marks, cm, cm + 1, max_grade)
-  if last.start_cm <= cm < last.end_cm { return last.grade <= max_grade }
-  was_passed(marks, corrections[..corrections.size - 1], cm, max_grade)
-}
-
-// Whether no step has a better grade than any of its wood was found to have.
-pub spec fn hide_nothing(
-  flaws: [Flaw],
-  marks: [Mark],
-  corrections: [Mark],
-  length: Int,
-  step_cm: StepCm,
-) -> Bool {
-  every cm in 0..length * step_cm {
-    every grade: u8 {
-      not is_clear(flaws, cm / step_cm, cm / step_cm + 1, grade)
-        or was_passed(marks, corrections, cm, grade)
-    }
-  }
-}
 
 // Whether flaws are in order of their stems, and each stem's in order of where they start.
 spec fn are_in_order(flaws: [Flaw]) -> Bool {
@@ -192,30 +103,23 @@ pub fn Marks.add(edit self, stem: Size, length: Size, step_cm: StepCm, marks: [M
       or (flaw.stem == stem and flaw.from < flaw.to <= length and flaw.grade > 0)
   }
 
-  var flaws = List<Flaw>()
-  for mark in marks {
-    if mark.on_grid(stem, length, step_cm) is some(flaw) and flaw.grade > 0 { flaws.push(flaw) }
-  }
-
-  spec unsorted = flaws
-  flaws.sort()
-  proof order_is_ignored(unsorted, flaws, marks, length, step_cm)
+  flaws = marking.flaws_for(marks, stem, length, step_cm)
   proof one_more_stem(@added, flaws, stem)
   @added.extend(flaws)
 }
 
 // Corrects the grades of one of a store's stems.
-pub fn Marks.regrade(edit self, store: Store, stem: Size, step_cm: StepCm, mark: Mark) {
-  require stem < store.size, 0 <= mark.start_cm < mark.end_cm
-  claim are_corrected(@of(stem), (old self).of(stem), mark, store.stems[stem].top(), step_cm)
+pub fn Marks.regrade(edit self, store: Store, stem: Size, step_cm: StepCm, correction: Correction) {
+  require stem < store.size, 0 <= correction.start_cm < correction.end_cm
+  claim are_corrected(@of(stem), (old self).of(stem), correction, store.stems[stem].top(), step_cm)
   claim every other: Int { other == stem or @of(other) == (old self).of(other) }
   claim room_for(@of(stem)) <= room_for((old self).of(stem)) + 2
   claim if (old self).lie_on(store.stems) { @lie_on(store.stems) }
 
   before = @on(stem).flaws
   length = store.staircase(stem).length()
-  correction = mark.as_correction(before, stem, length, step_cm) else return
-  flaws = regrading.regraded(before, correction)
+  steps = regrading.on_grid(correction, before, stem, length, step_cm) else return
+  flaws = regrading.regraded(before, steps)
   prove if @lie_on(store.stems) { grades.belong_to(flaws, stem, length) } by {
     prove grades.belong_to(before, stem, length)
   }

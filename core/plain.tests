@@ -1,7 +1,7 @@
 // Slow and obvious versions of the search, and inputs to compare them on. These are written from
 // the spec's words, and call none of the package's code.
 import sim
-import ./marks { Mark }
+import ./grading { Correction, Mark }
 import ./plan { Cut, Plan }
 import ./prices { Price }
 
@@ -22,7 +22,7 @@ pub fn step_grades(marks: [Mark], points: Int, step_cm: Int) -> List<u8> {
 
 // Returns each step's grade after a correction. A step that it wholly covers gets the new grade,
 // and one that it only partly covers gets the worse of the two.
-pub fn corrected(grades: [u8], correction: Mark, step_cm: Int) -> List<u8> {
+pub fn corrected(grades: [u8], correction: Correction, step_cm: Int) -> List<u8> {
   List.filled_by(grades.size, step => {
     covered_cm =
       min(correction.end_cm, (step + 1) * step_cm) - max(correction.start_cm, step * step_cm)
@@ -166,6 +166,11 @@ pub fn any_marks(length_cm: Int) -> List<Mark> {
     end_cm = start_cm + 1 + Sim.below(sim.one_of([3, 1 + length_cm / 6, 1 + length_cm]))
     Mark { start_cm, end_cm, grade: any_grade() }
   })
+}
+
+pub fn any_corrections(length_cm: Int) -> List<Correction> {
+  any_marks(length_cm)
+    .map(drawn => Correction { start_cm: drawn.start_cm, end_cm: drawn.end_cm, grade: drawn.grade })
 }
 
 // The limits are multiples of 25 mm or near them, so that rows overlap, touch and leave gaps.

@@ -1,5 +1,6 @@
 import sim
-import ./marks { Mark, Marks }
+import ./grading { Mark }
+import ./marks { Marks }
 import ./plain
 import ./prices { Price }
 import ./store { Store }

@@ -1,7 +1,29 @@
-// Cuts a correction into a stem's flaws.
+// Puts a correction on the grid, and cuts it into a stem's flaws.
 
 import ./floors { Floors }
-import ./grades { Flaw, are_sorted, belong_to, is_clear }
+import ./grades { Flaw, are_sorted, belong_to, grade_of, is_clear }
+import ./grading { Correction }
+import ./marking { steps_reached }
+import ./prices { StepCm }
+
+// Returns the steps that get a correction's grade, if there are any. It leaves out a step at either
+// end that's worse and is only partly covered, since the grader didn't pass the rest of its wood.
+pub fn on_grid(
+  correction: Correction,
+  flaws: [Flaw],
+  stem: Size,
+  length: Size,
+  step_cm: StepCm,
+) -> Flaw? {
+  require 0 <= correction.start_cm < correction.end_cm
+
+  Correction { start_cm, end_cm, grade } = correction
+  var (from, to) = steps_reached(start_cm, end_cm, length, step_cm)
+  if from >= to { return none }
+  if start_cm % step_cm != 0 and grade_of(flaws, from, from + 1) > grade { from += 1 }
+  if end_cm / step_cm < to and grade_of(flaws, to - 1, to) > grade { to -= 1 }
+  if from < to { Flaw { stem, from, to, grade } } else { none }
+}
 
 // Whether a correction's steps now have its grade, and all the others have the grades that they
 // had.

@@ -99,7 +99,8 @@ fn correct_samples(edit stand: Stand, edit samples: List<Measured>, edit rng: Rn
       Mark { ..mark, start_cm: max(mark.start_cm, high_cm) },
     ])
 
-    sample.marks = left.filter(mark => mark.start_cm < mark.end_cm) + [found]
+    added = Mark { start_cm: found.start_cm, end_cm: found.end_cm, grade: found.grade }
+    sample.marks = left.filter(mark => mark.start_cm < mark.end_cm) + [added]
   }
 }
 

@@ -2,6 +2,7 @@
 
 import sim
 import stems { BadStretch, NoSuchStem, Plan, Price, Stand, Yield, are_alike }
+import ../core/grading { Correction }
 import ../core/plain
 import ./helpers {
   checked_total, logs_of, mark, marked_stand, message_of, saw_or_pulp, stand_of, stem_at,
@@ -248,7 +249,7 @@ test "grades, plans and totals follow any series of additions, corrections and l
     }
 
     index = Sim.below(stems.size)
-    for correction in plain.any_marks(stems[index].grades.size * step_cm) {
+    for correction in plain.any_corrections(stems[index].grades.size * step_cm) {
       stand.regrade(index, correction.start_cm, correction.end_cm, correction.grade)
       stems[index].grades = plain.corrected(stems[index].grades, correction, step_cm)
     }
@@ -279,7 +280,7 @@ test "no log has wood that was last found worse than its row accepts" (_round: u
   list = plain.any_prices(4 * step_cm, 1000)
   var stand = Stand.new(step_cm), by_cm = plain.step_grades(marked, length_cm + 1, 1)
   stand.add_marked(readings, marked)
-  for found in plain.any_marks(length_cm) {
+  for found in plain.any_corrections(length_cm) {
     stand.regrade(0, found.start_cm, found.end_cm, found.grade)
     for cm in found.start_cm..min(found.end_cm, length_cm) { by_cm[cm] = found.grade }
     for cut in stem_at(stand, 0).best_cuts(list).cuts {
@@ -298,7 +299,11 @@ test "a correction finds its own stem in a stand of several sections" {
   var stand = stand_of(100, stems.map(stem => stem.profile))
   for index in [4199, 0, 4096, 4095, 1, 2002] {
     stand.regrade(index, 750, 5000, 1)
-    stems[index].grades = plain.corrected(stems[index].grades, mark(1, 750, 5000), 100)
+    stems[index].grades = plain.corrected(
+      stems[index].grades,
+      Correction { start_cm: 750, end_cm: 5000, grade: 1 },
+      100,
+    )
   }
 
   expect_same_stems(stand, stems, list)

@@ -1,17 +1,6 @@
-// Why marks give the same grades once they're on the grid, and once they're saved.
+// Why a stem's flaws can be found among a stand's, and are the same once they're saved.
 
 part of marks
-
-proof fn order_is_ignored(
-  flaws: [Flaw],
-  sorted: [Flaw],
-  marks: [Mark],
-  length: Int,
-  step_cm: StepCm,
-) {
-  require is_permutation(sorted, flaws), are_flaws_of(flaws, marks, length, step_cm)
-  claim are_flaws_of(sorted, marks, length, step_cm)
-}
 
 proof fn one_more_stem(earlier: [Flaw], added: [Flaw], stem: Int) {
   require every flaw in earlier { flaw.stem < stem }
@@ -24,43 +13,6 @@ proof fn one_more_stem(earlier: [Flaw], added: [Flaw], stem: Int) {
 proof fn stem_is_a_run(flaws: [Flaw], from: Int, to: Int, stem: Int) {
   require is_run(flaws, from, to, stem)
   claim flaws_of(flaws, stem) == flaws[from..to]
-}
-
-proof fn clear_step_by_step(flaws: [Flaw], from: Int, to: Int, grade: Int) {
-  require from < to, every flaw in flaws { flaw.from < flaw.to }
-  claim is_clear(flaws, from, to, grade)
-    == every step in from..to { is_clear(flaws, step, step + 1, grade) }
-  decreases to - from
-
-  if from + 1 < to { clear_step_by_step(flaws, from, to - 1, grade) }
-}
-
-// What `are_corrected` says of each step holds for a run of them that's all inside or all outside.
-pub proof fn corrected_stretch(
-  flaws: [Flaw],
-  before: [Flaw],
-  mark: Mark,
-  length: Int,
-  step_cm: StepCm,
-  from: Int,
-  to: Int,
-) {
-  require are_corrected(flaws, before, mark, length, step_cm), 0 <= from < to <= length
-  require every flaw in flaws { flaw.from < flaw.to }
-  require every flaw in before { flaw.from < flaw.to }
-  claim if mark.start_cm <= from * step_cm and mark.end_cm >= to * step_cm {
-    every grade: u8 { is_clear(flaws, from, to, grade) == (mark.grade <= grade) }
-  } by {
-    prove every grade: u8 { is_clear(flaws, from, to, grade) == (mark.grade <= grade) } by {
-      clear_step_by_step(flaws, from, to, grade)
-    }
-  }
-
-  claim if mark.end_cm <= from * step_cm or mark.start_cm >= to * step_cm {
-    every grade: u8 {
-      is_clear(flaws, from, to, grade) == is_clear(before, from, to, grade)
-    }
-  }
 }
 
 // Whether some flaws are in order, and are just those of the stems before `next`.

@@ -14,7 +14,7 @@ import ./core/batch
 import ./core/cutting
 import ./core/grades
 import ./core/grading {
-  Correction, are_corrected, are_flaws_of, hide_nothing, leave_clear, was_passed,
+  Correction, are_corrected, are_flaws_of, are_no_better_than_found, leave_clear, was_passed,
 }
 import ./core/limits
 import ./core/marks { Marks, StemMarks }
@@ -122,10 +122,10 @@ pub fn Stand.add_marked(edit self, diameters_mm: [u16], marked: [Mark]) fails No
   }
 
   claim if succeeds {
-    hide_nothing(@marks.of(index), marked, [], diameters_mm.size - 1, @step_cm)
+    are_no_better_than_found(@marks.of(index), marked, [], diameters_mm.size - 1, @step_cm)
   }
 
-  claim if succeeds { regrading.room_for(@marks.of(index)) <= 2 * marked.size }
+  claim if succeeds { regrading.max_flat_size(@marks.of(index)) <= 2 * marked.size }
 
   // The earlier stems, their marks and the grid are as they were.
   claim (old @store.stems).is_prefix_of(@store.stems) and @step_cm == old @step_cm
@@ -173,15 +173,22 @@ pub fn Stand.regrade(edit self, index: Int, start_cm: Int, end_cm: Int, grade: u
     correction = Correction { start_cm, end_cm, grade }
     every marked: List<Mark> {
       every earlier: List<Correction> {
-        if hide_nothing((old @marks).of(index), marked, earlier, length, @step_cm) {
-          hide_nothing(@marks.of(index), marked, earlier + [correction], length, @step_cm)
+        if are_no_better_than_found((old @marks).of(index), marked, earlier, length, @step_cm) {
+          are_no_better_than_found(
+            @marks.of(index),
+            marked,
+            earlier + [correction],
+            length,
+            @step_cm,
+          )
         }
       }
     }
   }
 
   // In any order, a stem keeps at most two flaws for each of its marks and corrections.
-  claim regrading.room_for(@marks.of(index)) <= regrading.room_for((old @marks).of(index)) + 2
+  claim regrading.max_flat_size(@marks.of(index))
+    <= regrading.max_flat_size((old @marks).of(index)) + 2
 
   // Every diameter and length, the grid and the other stems' marks are as they were.
   claim identical(@store, old @store) and @step_cm == old @step_cm
@@ -404,7 +411,13 @@ internal proof fn no_corrected_log_has_bad_wood(
   found: Plan,
   cut: Cut,
 ) {
-  require hide_nothing(stem.marks.flaws, marked, corrections, stem.stairs.top(), stem.step_cm)
+  require are_no_better_than_found(
+    stem.marks.flaws,
+    marked,
+    corrections,
+    stem.stairs.top(),
+    stem.step_cm,
+  )
   require plan.is_best(found, stem.stairs, stem.marks.flaws, stem.step_cm, list),
     found.cuts.has(cut)
   claim every cm in cut.start_cm..cut.end_cm {

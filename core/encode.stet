@@ -82,7 +82,7 @@ pub simd fn write(readings: [u16], edit out: List<u64>) {
 // mispredict where one fills up.
 inline fn write_singly(readings: [u16], edit words: [u64]) -> u16 {
   require readings.size > 0
-  proved require words.size >= room_for(readings) and every word in words { word == 0 }
+  proved require words.size >= words_needed(readings) and every word in words { word == 0 }
   claim result == taper.thinnest(readings, readings.size - 1)
   claim starts_right(words, readings, arrival(readings, readings.size - 1))
 
@@ -108,7 +108,7 @@ inline fn write_singly(readings: [u16], edit words: [u64]) -> u16 {
 // is a long chain of steps.
 inline fn write_in_chunks(readings: [u16], edit words: [u64]) -> u16 {
   require readings.size > chunk_size
-  proved require words.size >= room_for(readings)
+  proved require words.size >= words_needed(readings)
   claim result == taper.thinnest(readings, readings.size - 1)
   claim starts_right(words, readings, arrival(readings, readings.size - 1))
 
@@ -220,7 +220,7 @@ inline fn BitWriter.put(edit self, edit words: [u64], bits: u64, count: Int) {
 inline fn BitWriter.put_chunk(edit self, edit words: [u64], falls: Chunk, at: ProofOnly<Int>) {
   proved require 0 < at <= @readings.size and are_falls(falls, @readings, at)
   proved require @has_written(words) and @position() == arrival(@readings, at - 1)
-  proved require words.size >= room_for(@readings)
+  proved require words.size >= words_needed(@readings)
   claim @has_written(words) and @position() == arrival(@readings, at + chunk_size - 1)
   claim @readings == old @readings
 

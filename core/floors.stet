@@ -1,7 +1,7 @@
 // Keeps track of a stem's flaws on the way up it, so that the search, the layout of its logs and a
 // correction can each tell where wood of a grade may start.
 
-import ./grades { Flaw, are_sorted, is_clear }
+import ./grades { Flaw, are_sorted_in_stem, is_clear }
 
 // For each grade, the lowest point at which a log that accepts it may start, if the log ends above
 // the start of every flaw that has been passed. So a series of rising ends takes one pass over the
@@ -68,7 +68,7 @@ inline fn Floors.pass(edit self, flaw: Flaw) {
 }
 
 internal inline fn Floors.rise_to(edit self, flaws: [Flaw], point: Int) {
-  proved require are_sorted(flaws) and @is_below(flaws, point)
+  proved require are_sorted_in_stem(flaws) and @is_below(flaws, point)
   claim @is_at(flaws, point) and @passed >= old @passed
 
   while flaws.get(@passed) is some(flaw) and flaw.from < point {
@@ -86,7 +86,7 @@ internal fn Floors.first_clear_end(
   steps: u16,
   max_grade: u8,
 ) -> Int {
-  proved require are_sorted(flaws) and @is_below(flaws, lowest) and steps <= lowest
+  proved require are_sorted_in_stem(flaws) and @is_below(flaws, lowest) and steps <= lowest
   claim result >= lowest and @is_at(flaws, result)
   claim is_clear(flaws, result - steps, result, max_grade)
   claim every end in lowest..result { not is_clear(flaws, end - steps, end, max_grade) }

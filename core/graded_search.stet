@@ -96,7 +96,7 @@ simd fn SearchWith.choose_around(
   flaws: [Flaw],
   edit rows: List<Size>,
 ) {
-  proved require stairs.top() <= @max_length and grades.are_sorted(flaws)
+  proved require stairs.top() <= @max_length and grades.are_sorted_in_stem(flaws)
   claim are_best(rows, stairs, flaws, @bands.list, @bands.step_cm)
   claim identical(@bands, old @bands) and @max_length == old @max_length
 
@@ -229,7 +229,7 @@ inline fn clear_end<K: Lane>(
 ) -> Int {
   spec found = highest_clear(flaws, span.steps, span.max_grade, highest)
 
-  proved require grades.are_sorted(flaws)
+  proved require grades.are_sorted_in_stem(flaws)
     and left <= flaws.size
     and 0 <= found
     and highest < best.size

@@ -66,7 +66,7 @@ pub spec fn was_passed(marks: [Mark], corrections: [Correction], cm: Int, max_gr
 }
 
 // Whether no step has a better grade than any of its wood was found to have.
-pub spec fn hide_nothing(
+pub spec fn are_no_better_than_found(
   flaws: [Flaw],
   marks: [Mark],
   corrections: [Correction],

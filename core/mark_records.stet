@@ -51,13 +51,15 @@ spec fn flaws_in(bytes: [u8]) -> [Flaw] {
 
 pub spec fn are_records_of(bytes: [u8], marks: Marks) -> Bool {
   are_records(bytes)
-    and are_in_order(flaws_in(bytes))
+    and are_sorted_in_stand(flaws_in(bytes))
     and every stem: Int { flaws_of(flaws_in(bytes), stem) == marks.of(stem) }
 }
 
 // Whether these are the records of marks that `add` could have stored for some stems.
 pub spec fn can_load(bytes: [u8], stems: [Staircase]) -> Bool {
-  are_records(bytes) and are_in_order(flaws_in(bytes)) and lie_on(flaws_in(bytes), stems)
+  are_records(bytes)
+    and are_sorted_in_stand(flaws_in(bytes))
+    and lie_on_stand(flaws_in(bytes), stems)
 }
 
 pub fn Marks.to_records(self) -> List<u8> {
@@ -113,7 +115,7 @@ pub fn Marks.from_records(bytes: [u8], store: Store) -> Marks fails Impossible {
   while not input.is_at_end() {
     invariant are_records(input.rest) == are_records(bytes)
       and flaws + flaws_in(input.rest) == flaws_in(bytes)
-    invariant are_in_order(flaws) and lie_on(flaws, store.stems)
+    invariant are_sorted_in_stand(flaws) and lie_on_stand(flaws, store.stems)
     invariant flaws.is_empty() or length == store.stems[flaws[flaws.size - 1].stem].top()
     decreases input.rest.size
 

@@ -1,6 +1,6 @@
 // Puts a stem's marks on the grid, as flaws.
 
-import ./grades { Flaw, are_sorted, belong_to }
+import ./grades { Flaw, are_sorted_in_stem, lie_on_stem }
 import ./grading { Mark, are_flaws_of }
 import ./prices { StepCm }
 
@@ -21,11 +21,11 @@ pub inline fn steps_reached(
 pub inline fn flaws_for(marks: [Mark], stem: Size, length: Size, step_cm: StepCm) -> List<Flaw> {
   require every mark in marks { 0 <= mark.start_cm < mark.end_cm }
   claim are_flaws_of(result, marks, length, step_cm) and result.size <= marks.size
-  claim are_sorted(result) and belong_to(result, stem, length)
+  claim are_sorted_in_stem(result) and lie_on_stem(result, stem, length)
 
   var flaws = List<Flaw>()
   for mark in marks {
-    invariant belong_to(flaws, stem, length)
+    invariant lie_on_stem(flaws, stem, length)
 
     (from, to) = steps_reached(mark.start_cm, mark.end_cm, length, step_cm)
     if from < to and mark.grade > 0 { flaws.push(Flaw { stem, from, to, grade: mark.grade }) }

@@ -3,29 +3,13 @@
 
 part mark_records, proofs/marks
 
-import ./grades { Flaw, are_sorted }
+import ./grades { Flaw, are_sorted_in_stand, are_sorted_in_stem, lie_on_stand, lie_on_stem }
 import ./grading { Correction, Mark, are_corrected, are_flaws_of }
 import ./marking
 import ./prices { StepCm }
-import ./regrading { room_for }
+import ./regrading { max_flat_size }
 import ./staircase { Staircase }
 import ./store { Impossible, Section, Store }
-
-// Whether flaws are in order of their stems, and each stem's in order of where they start.
-spec fn are_in_order(flaws: [Flaw]) -> Bool {
-  every j in 0..flaws.size {
-    every i in 0..j {
-      (flaws[i].stem, flaws[i].from) <= (flaws[j].stem, flaws[j].from)
-    }
-  }
-}
-
-// Whether each flaw has some wood of one of these stems, and is worse than grade 0.
-spec fn lie_on(flaws: [Flaw], stems: [Staircase]) -> Bool {
-  every flaw in flaws {
-    flaw.stem < stems.size and flaw.from < flaw.to <= stems[flaw.stem].top() and flaw.grade > 0
-  }
-}
 
 pub type Marks {
   // The flaws that the stems were added or loaded with. One list is the quickest to fill and read.
@@ -35,9 +19,9 @@ pub type Marks {
   // apart so that a correction never moves another stem's.
   corrected: Map<Size, List<Flaw>> = Map(),
 }
-  claim are_in_order(@added)
+  claim are_sorted_in_stand(@added)
   claim every stem, flaws in @corrected {
-    are_sorted(flaws) and every flaw in flaws { flaw.stem == stem }
+    are_sorted_in_stem(flaws) and every flaw in flaws { flaw.stem == stem }
   }
 
 pub fn Marks.new() -> Marks {
@@ -58,8 +42,8 @@ pub spec fn Marks.is_empty(self) -> Bool {
 
 // Whether all the flaws and corrections are of these stems.
 pub spec fn Marks.lie_on(self, stems: [Staircase]) -> Bool {
-  lie_on(@added, stems)
-    and every stem, flaws in @corrected { stem < stems.size and lie_on(flaws, stems) }
+  lie_on_stand(@added, stems)
+    and every stem, flaws in @corrected { stem < stems.size and lie_on_stand(flaws, stems) }
 }
 
 // Whether the flaws below `from` are of earlier stems, and those from `to` on are of later ones.
@@ -70,7 +54,7 @@ spec fn is_run(flaws: [Flaw], from: Int, to: Int, stem: Int) -> Bool {
 }
 
 pub type StemMarks { pub readonly flaws: [Flaw] }
-  claim are_sorted(@flaws)
+  claim are_sorted_in_stem(@flaws)
 
 pub fn Marks.on(self, stem: Int) -> StemMarks {
   claim result.flaws == @of(stem)
@@ -113,15 +97,15 @@ pub fn Marks.regrade(edit self, store: Store, stem: Size, step_cm: StepCm, corre
   require stem < store.size, 0 <= correction.start_cm < correction.end_cm
   claim are_corrected(@of(stem), (old self).of(stem), correction, store.stems[stem].top(), step_cm)
   claim every other: Int { other == stem or @of(other) == (old self).of(other) }
-  claim room_for(@of(stem)) <= room_for((old self).of(stem)) + 2
+  claim max_flat_size(@of(stem)) <= max_flat_size((old self).of(stem)) + 2
   claim if (old self).lie_on(store.stems) { @lie_on(store.stems) }
 
   before = @on(stem).flaws
   length = store.staircase(stem).length()
   steps = regrading.on_grid(correction, before, stem, length, step_cm) else return
   flaws = regrading.regraded(before, steps)
-  prove if @lie_on(store.stems) { grades.belong_to(flaws, stem, length) } by {
-    prove grades.belong_to(before, stem, length)
+  prove if @lie_on(store.stems) { lie_on_stem(flaws, stem, length) } by {
+    prove lie_on_stem(before, stem, length)
   }
 
   // Passing wood that's already sound takes no memory.
@@ -131,10 +115,10 @@ pub fn Marks.regrade(edit self, store: Store, stem: Size, step_cm: StepCm, corre
 // The flaws of a section's stems, for the slots at which those lie. The list is empty if none has
 // any.
 pub type BySlot { runs: List<[Flaw]> }
-  claim every run in @runs { are_sorted(run) }
+  claim every run in @runs { are_sorted_in_stem(run) }
 
 pub inline fn BySlot.at(self, slot: Int) -> [Flaw] {
-  claim are_sorted(result)
+  claim are_sorted_in_stem(result)
 
   @runs.get(slot) else []
 }

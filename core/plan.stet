@@ -156,7 +156,8 @@ internal fn lay_out(
   rows: [Size],
   edit plan: Plan,
 ) {
-  proved require room_under(stairs, flaws, list, step_cm, rows) >= 0 and grades.are_sorted(flaws)
+  proved require room_under(stairs, flaws, list, step_cm, rows) >= 0
+    and grades.are_sorted_in_stem(flaws)
   claim is_laid_out(plan, stairs, flaws, step_cm, list)
 
   // Every log that was chosen is cut, and no other.
@@ -227,7 +228,7 @@ inline fn lowest_place(
     and can_end_at(stairs, flaws, price, step_cm, highest)
   proved require gauge.is_below(stairs, lowest)
     and floors.is_below(flaws, lowest)
-    and grades.are_sorted(flaws)
+    and grades.are_sorted_in_stem(flaws)
   claim gauge.is_below(stairs, result.end) and floors.is_below(flaws, result.end)
   claim lowest <= result.end <= highest and can_end_at(stairs, flaws, price, step_cm, result.end)
   claim every lower in lowest..result.end { not can_end_at(stairs, flaws, price, step_cm, lower) }

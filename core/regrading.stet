@@ -1,7 +1,7 @@
 // Puts a correction on the grid, and cuts it into a stem's flaws.
 
 import ./floors { Floors }
-import ./grades { Flaw, are_sorted, belong_to, grade_of, is_clear }
+import ./grades { Flaw, are_sorted_in_stem, lie_on_stem, grade_of, is_clear }
 import ./grading { Correction }
 import ./marking { steps_reached }
 import ./prices { StepCm }
@@ -47,8 +47,8 @@ spec fn are_apart(flaws: [Flaw]) -> Bool {
   }
 }
 
-// How many flaws it may take to give the same grades with no overlap.
-pub spec fn room_for(flaws: [Flaw]) -> Int {
+// The most flaws that it can take to give the same grades with no overlap.
+pub spec fn max_flat_size(flaws: [Flaw]) -> Int {
   claim flaws.size <= result <= 2 * flaws.size
 
   if are_apart(flaws) { flaws.size } else { 2 * flaws.size }
@@ -57,14 +57,14 @@ pub spec fn room_for(flaws: [Flaw]) -> Int {
 // Returns a stem's flaws once the steps of a correction have its grade, which may be 0. They
 // don't overlap, or each correction would add a flaw for every one that it cuts in two.
 internal fn regraded(flaws: [Flaw], correction: Flaw) -> List<Flaw> {
-  proved require are_sorted(flaws) and correction.from < correction.to
+  proved require are_sorted_in_stem(flaws) and correction.from < correction.to
   proved require every flaw in flaws { flaw.stem == correction.stem }
-  claim are_sorted(result) and every flaw in result { flaw.stem == correction.stem }
+  claim are_sorted_in_stem(result) and every flaw in result { flaw.stem == correction.stem }
   claim are_regraded(result, flaws, correction)
-  claim room_for(result) <= room_for(flaws) + 2
+  claim max_flat_size(result) <= max_flat_size(flaws) + 2
   claim every length: Int {
-    if correction.to <= length and belong_to(flaws, correction.stem, length) {
-      belong_to(result, correction.stem, length)
+    if correction.to <= length and lie_on_stem(flaws, correction.stem, length) {
+      lie_on_stem(result, correction.stem, length)
     }
   }
 
@@ -89,7 +89,7 @@ fn is_flat(flaws: [Flaw]) -> Bool {
 
 // Returns flaws that give the same grades, and don't overlap.
 fn flattened(flaws: [Flaw], stem: Size) -> List<Flaw> {
-  proved require are_sorted(flaws)
+  proved require are_sorted_in_stem(flaws)
   claim are_apart(result) and result.size <= 2 * flaws.size
   claim every kept in result {
     kept.stem == stem and kept.grade > 0 and any flaw in flaws { kept.to <= flaw.to }

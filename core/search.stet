@@ -72,7 +72,7 @@ pub fn Search.new(take bands: Bands, max_length: Size) -> Search {
 
 // Replaces `rows` with the price list's row for each of a stem's best logs, from the top down.
 internal fn Search.choose(edit self, stairs: Staircase, flaws: [Flaw], edit rows: List<Size>) {
-  proved require stairs.top() <= @max_length() and grades.are_sorted(flaws)
+  proved require stairs.top() <= @max_length() and grades.are_sorted_in_stem(flaws)
   claim are_best(rows, stairs, flaws, @list(), @step_cm())
   claim @is_for((old self).list(), (old self).step_cm(), (old self).max_length())
 
@@ -152,7 +152,7 @@ fn SearchWith.new(
 }
 
 inline fn SearchWith.choose(edit self, stairs: Staircase, flaws: [Flaw], edit rows: List<Size>) {
-  proved require stairs.top() <= @max_length and grades.are_sorted(flaws)
+  proved require stairs.top() <= @max_length and grades.are_sorted_in_stem(flaws)
   claim are_best(rows, stairs, flaws, @bands.list, @bands.step_cm)
   claim identical(@bands, old @bands) and @max_length == old @max_length
 

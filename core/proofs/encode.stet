@@ -3,7 +3,9 @@
 part of encode
 
 // The words that `write` sets aside, which leave room for a chunk of padding.
-spec fn room_for(readings: [u16]) -> Int { (readings.size + taper.thinnest(readings, 0)) / 64 + 2 }
+spec fn words_needed(readings: [u16]) -> Int {
+  (readings.size + taper.thinnest(readings, 0)) / 64 + 2
+}
 
 spec fn starts_right(words: [u64], readings: [u16], bit_count: Int) -> Bool {
   every at in 0..bit_count { is_one(words, at) == is_step(readings, at) }

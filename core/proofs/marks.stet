@@ -17,7 +17,7 @@ proof fn stem_is_a_run(flaws: [Flaw], from: Int, to: Int, stem: Int) {
 
 // Whether some flaws are in order, and are just those of the stems before `next`.
 spec fn are_all_before(flaws: [Flaw], marks: Marks, next: Int) -> Bool {
-  are_in_order(flaws)
+  are_sorted_in_stand(flaws)
     and (every flaw in flaws { flaw.stem < next })
     and every stem: Int { stem >= next or flaws_of(flaws, stem) == marks.of(stem) }
 }

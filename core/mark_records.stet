@@ -65,32 +65,30 @@ pub spec fn can_load(bytes: [u8], stems: [Staircase]) -> Bool {
 pub fn Marks.to_records(self) -> List<u8> {
   claim are_records_of(result, self) and result.is_empty() == @is_empty()
 
+  // These have to be read by themselves, and all the stems between two of them are read at once.
   stems = @corrected.keys().sorted()
-  var out = List<u8>(), at = 0
+  var out = List<u8>(), at: Size = 0, next = 0
   spec var written: [Flaw] = []
-  spec var next = 0
   for done, stem in stems {
-    // The stems before `next` have been written, and those corrected from there on are still to
-    // come.
-    invariant out == records_for(written) and are_all_before(written, self, next)
+    invariant out == records_for(written) and are_all_between(written, self, 0, next)
     invariant are_before(@added, at, next)
       and next == if done == 0 { 0 } else { stems[done - 1] + 1 }
 
-    (from, to) = @run_of(stem)
     prove every other in next..stem { not @corrected.has(other) }
-    proof uncorrected_stems(written, self, at, from, next, stem)
-    proof corrected_stem(written + @added[at..from], self, stem)
-    spec written = written + @added[at..from] + @corrected[stem]
-    spec next = stem + 1
-    write_records(edit out, @added[at..from])
-    write_records(edit out, @corrected[stem])
-    at = to
+    (between, own) = (@read(next, stem, edit at), @read(stem, stem + 1, edit at))
+    write_records(edit out, between)
+    write_records(edit out, own)
+    proof more_stems(written, between, self, next, stem)
+    proof more_stems(written + between, own, self, stem, stem + 1)
+    spec written = written + between + own
+    next = stem + 1
   }
 
-  write_records(edit out, @added[at..])
   prove every other: Int { other < next or not @corrected.has(other) }
-  proof uncorrected_stems(written, self, at, @added.size, next, Size.largest() + 1)
-  spec all = written + @added[at..]
+  rest = @read(next, Size.largest() + 1, edit at)
+  write_records(edit out, rest)
+  proof more_stems(written, rest, self, next, Size.largest() + 1)
+  spec all = written + rest
   proof records_read_back(all)
   prove all.is_empty() or not @of(all[0].stem).is_empty()
   out

@@ -46,33 +46,59 @@ pub spec fn Marks.lie_on(self, stems: [Staircase]) -> Bool {
     and every stem, flaws in @corrected { stem < stems.size and lie_on_stand(flaws, stems) }
 }
 
-// Whether the flaws below `from` are of earlier stems, and those from `to` on are of later ones.
-spec fn is_run(flaws: [Flaw], from: Int, to: Int, stem: Int) -> Bool {
-  0 <= from <= to <= flaws.size and every i, flaw in flaws {
-    (i < from) == (flaw.stem < stem) and (i < to) == (flaw.stem <= stem)
-  }
+// Whether the first `count` flaws are all of stems before this one, though more may be.
+spec fn are_before(flaws: [Flaw], count: Int, stem: Int) -> Bool {
+  0 <= count <= flaws.size and every i in 0..count { flaws[i].stem < stem }
+}
+
+// Whether a stem's flaws start at this position, or would if it had any.
+spec fn is_start(flaws: [Flaw], at: Int, stem: Int) -> Bool {
+  0 <= at <= flaws.size and every i, flaw in flaws { (i < at) == (flaw.stem < stem) }
 }
 
 pub type StemMarks { pub readonly flaws: [Flaw] }
   claim are_sorted_in_stem(@flaws)
 
-pub fn Marks.on(self, stem: Int) -> StemMarks {
+pub fn Marks.on(self, stem: Size) -> StemMarks {
   claim result.flaws == @of(stem)
 
-  if @corrected.get(stem) is some(flaws) { return StemMarks { flaws } }
-  (from, to) = @run_of(stem)
-  StemMarks { flaws: @added[from..to] }
+  var at: Size = 0
+  StemMarks { flaws: @read(stem, stem + 1, edit at) }
 }
 
-// Returns where a stem's flaws start and end among those that were added, or where they'd go.
-inline fn Marks.run_of(self, stem: Int) -> (Int, Int) {
-  claim is_run(@added, result.0, result.1, stem)
-  claim @added[result.0..result.1] == flaws_of(@added, stem)
+// Returns the flaws of the stems from..to. This is the only code that chooses between `corrected`
+// and `added`. A corrected stem's flaws lie apart, so it can only be read by itself.
+//
+// It looks in `added` from `at` on and moves that along, so reads in rising order take one pass.
+inline fn Marks.read(self, from: Int, to: Int, edit at: Size) -> [Flaw] {
+  proved require from <= to and are_before(@added, at, from)
+  proved require to == from + 1 or every stem in from..to { not @corrected.has(stem) }
+  claim are_all_between(result, self, from, to) and are_before(@added, at, to)
+  claim if to == from + 1 { result == @of(from) and are_sorted_in_stem(result) }
 
-  from = @added.partition_point(flaw => flaw.stem < stem)
-  to = @added.partition_point(flaw => flaw.stem <= stem)
-  proof stem_is_a_run(@added, from, to, stem)
-  (from, to)
+  if to == from + 1 and @corrected.get(from) is some(flaws) { return flaws }
+  start = @start_of(from, at)
+  at = @start_of(to, start)
+  proof stems_are_a_run(@added, start, at, from, to)
+  @added[start..at]
+}
+
+// Returns where a stem's flaws start among those that were added. That's usually just past `at`, so
+// it takes strides that double, and then searches the last.
+inline fn Marks.start_of(self, stem: Int, at: Size) -> Size {
+  proved require are_before(@added, at, stem)
+  claim is_start(@added, result, stem) and result >= at
+
+  var from = at, stride = 1
+  while from + stride <= @added.size and @added[from + stride - 1].stem < stem {
+    invariant are_before(@added, from, stem) and from >= at and stride >= 1
+    decreases @added.size - from
+
+    from += stride
+    stride *= 2
+  }
+
+  from + @added[from..].first_items(stride - 1).partition_point(flaw => flaw.stem < stem)
 }
 
 // Stores the marks of a stem of this many steps, which comes after all that have any so far.
@@ -130,37 +156,20 @@ pub fn Marks.by_slot(self, section: Section, from: Size, to: Size) -> BySlot {
     result.at(section.slot_of(place)) == @of(section.first_stem + place)
   }
 
-  var runs = List<[Flaw]>()
-  var at = @added.partition_point(flaw => flaw.stem < section.first_stem + from)
-  while at < @added.size and @added[at].stem < section.first_stem + to {
-    invariant 0 <= at <= @added.size and (runs.is_empty() or runs.size == section.size())
-    invariant every i in at..@added.size { @added[i].stem >= section.first_stem + from }
-    invariant every place in from..to {
-      (runs.get(section.slot_of(place)) else [])
-        == flaws_of(@added[..at], section.first_stem + place)
-    }
-
-    decreases @added.size - at
-
-    stem = @added[at].stem
-    count = @added[at..].find_where(flaw => flaw.stem != stem) else @added.size - at
-    proof one_more_stem(@added[..at], @added[at..at + count], stem)
-    prove @added[..at] + @added[at..at + count] == @added[..at + count]
-    runs.grow_to(section.size(), [])
-    runs[section.slot_of(stem - section.first_stem)] = @added[at..at + count]
-    at += count
-  }
-
-  if @corrected.is_empty() { return BySlot { runs } }
+  first = section.first_stem
+  var runs = List<[Flaw]>(), at = @start_of(first + from, 0)
+  if @corrected.is_empty() and at == @start_of(first + to, at) { return BySlot { runs } }
 
   for place in from..to {
+    invariant are_before(@added, at, first + place)
+    invariant runs.is_empty() or runs.size == section.size()
+    invariant every run in runs { are_sorted_in_stem(run) }
     invariant every each in from..to {
-      stem = section.first_stem + each
-      (runs.get(section.slot_of(each)) else [])
-        == if each < place { @of(stem) } else { flaws_of(@added, stem) }
+      (runs.get(section.slot_of(each)) else []) == if each < place { @of(first + each) } else { [] }
     }
 
-    flaws = @corrected.get(section.first_stem + place) else continue
+    flaws = @read(first + place, first + place + 1, edit at)
+    if flaws.is_empty() { continue }
     runs.grow_to(section.size(), [])
     runs[section.slot_of(place)] = flaws
   }

@@ -10,38 +10,25 @@ proof fn one_more_stem(earlier: [Flaw], added: [Flaw], stem: Int) {
   }
 }
 
-proof fn stem_is_a_run(flaws: [Flaw], from: Int, to: Int, stem: Int) {
-  require is_run(flaws, from, to, stem)
-  claim flaws_of(flaws, stem) == flaws[from..to]
+proof fn stems_are_a_run(flaws: [Flaw], start: Int, end: Int, from: Int, to: Int) {
+  require from <= to, is_start(flaws, start, from), is_start(flaws, end, to)
+  claim start <= end
+  claim every stem in from..to { flaws_of(flaws[start..end], stem) == flaws_of(flaws, stem) }
+
+  prove flaws[..start] + flaws[start..end] + flaws[end..] == flaws
 }
 
-// Whether some flaws are in order, and are just those of the stems before `next`.
-spec fn are_all_before(flaws: [Flaw], marks: Marks, next: Int) -> Bool {
+// Whether some flaws are in order, and are just those of the stems from..to.
+spec fn are_all_between(flaws: [Flaw], marks: Marks, from: Int, to: Int) -> Bool {
   are_sorted_in_stand(flaws)
-    and (every flaw in flaws { flaw.stem < next })
-    and every stem: Int { stem >= next or flaws_of(flaws, stem) == marks.of(stem) }
+    and (every flaw in flaws { from <= flaw.stem < to })
+    and every stem in from..to { flaws_of(flaws, stem) == marks.of(stem) }
 }
 
-// Whether just the first `count` flaws are of stems before `next`.
-spec fn are_before(flaws: [Flaw], count: Int, next: Int) -> Bool {
-  0 <= count <= flaws.size and every i, flaw in flaws { (i < count) == (flaw.stem < next) }
-}
-
-proof fn uncorrected_stems(written: [Flaw], marks: Marks, from: Int, to: Int, next: Int, end: Int) {
-  spec added = marks.added
-
-  require are_all_before(written, marks, next), next <= end
-  require are_before(added, from, next), are_before(added, to, end)
-  require every stem, _ in marks.corrected { stem < next or stem >= end }
-
-  claim from <= to and are_all_before(written + added[from..to], marks, end)
-
-  prove added[..from] + added[from..to] + added[to..] == added
-}
-
-proof fn corrected_stem(written: [Flaw], marks: Marks, stem: Size) {
-  require are_all_before(written, marks, stem), marks.corrected.has(stem)
-  claim are_all_before(written + marks.corrected[stem], marks, stem + 1)
+proof fn more_stems(earlier: [Flaw], later: [Flaw], marks: Marks, from: Int, to: Int) {
+  require 0 <= from <= to
+  require are_all_between(earlier, marks, 0, from), are_all_between(later, marks, from, to)
+  claim are_all_between(earlier + later, marks, 0, to)
 }
 
 spec fn record_for(flaw: Flaw) -> [u8] {

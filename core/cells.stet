@@ -1,10 +1,10 @@
 // One lane of the group search, as a model that isn't built, and why the best plan on cells is the
 // best on the grid if it can be cut.
 
-import ./cutting { band_end, best_for, room_under, unit_for, worth }
+import ./cutting { band_end, best_for, room_under, key_of, unit_for, worth }
 import ./prices { Offer }
 import ./staircase { Staircase }
-import ./tables { Tables, key_limit, key_of, offers_of, zone_key }
+import ./tables { Tables, key_limit, offers_of, zone_key }
 import ./zones { salable_points }
 
 // The first cell that's past this many zones.

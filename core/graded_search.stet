@@ -48,7 +48,7 @@ fn graded_offers<K: Lane>(
     span = spans[row]
     if span.value == 0 { continue }
     proof row_key_fits<K>(bands, row, max_length, value_limit)
-    key = K.key(span.value, spans.size.bit_width(), spans.size - 1 - row)
+    key = K.key(span.value, spans.size.bit_width(), spans.size - row)
     offer = GradedOffer { row, steps: span.steps, max_grade: span.max_grade, key }
     for band in Int(span.first_band)..Int(span.last_band) + 1 {
       invariant by_band.size == bands.min_tops_mm.size
@@ -190,7 +190,7 @@ simd fn SearchWith.choose_around(
     decreases point
 
     proof splits(key, @tag_mask, @bands)
-    row = @bands.spans.size - 1 - key.bits_in(@tag_mask)
+    row = @bands.spans.size - key.bits_in(@tag_mask)
     proof walks_a_log(stairs, flaws, @bands, key.wide(), point, rows)
     rows.push(row)
     span = @bands.spans[row]

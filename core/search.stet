@@ -16,7 +16,7 @@
 part graded_search, proofs/search, proofs/graded_search
 
 import ./cutting {
-  are_best, band_end, best_for, highest_clear, room_under, unit_for, unit_is_a_shift, worth,
+  are_best, band_end, best_for, highest_clear, key_of, room_under, unit_for, unit_is_a_shift, worth,
 }
 import ./floors { Floors, clear_above_the_floor }
 import ./grades { Flaw }
@@ -89,8 +89,7 @@ data KeyedOffer<K: Lane> { start_offset: u16, key: K }
 type SearchWith<K: Lane> {
   bands: Bands,
 
-  // One for each of the bands' offers. A key's low bits are a tag, which counts the rows after its
-  // own, so that earlier rows win ties.
+  // One for each of the bands' offers. The keys are the same as the group search's.
   offers: List<KeyedOffer<K>>,
   tag_mask: K,
   shortest_log: u16,
@@ -137,7 +136,7 @@ fn SearchWith.new(
   SearchWith {
     offers: bands.offers.map(offer => KeyedOffer {
       start_offset: longest_log - offer.steps,
-      key: K.key(offer.value, tag_bits, row_count - 1 - offer.row),
+      key: K.key(offer.value, tag_bits, row_count - offer.row),
     }),
     tag_mask: K.from_wide((1 << tag_bits) - 1),
     shortest_log: bands.lengths.first() else 1,
@@ -240,7 +239,7 @@ simd fn SearchWith.choose_sound(edit self, stairs: Staircase, edit rows: List<Si
     decreases point
 
     proof splits(key, @tag_mask, @bands)
-    row = @bands.spans.size - 1 - key.bits_in(@tag_mask)
+    row = @bands.spans.size - key.bits_in(@tag_mask)
     proof walks_a_log(stairs, [], @bands, key.wide(), point, rows)
     rows.push(row)
     span = @bands.spans[row]

@@ -2,7 +2,7 @@
 
 part proofs/tables
 
-import ./cutting { unit_for, unit_is_a_shift }
+import ./cutting { key_of, unit_for, unit_is_a_shift }
 import ./group { max_steps }
 import ./prices { Bands, Offer }
 import ./zones { Stride, Zone }

@@ -392,6 +392,12 @@ pub spec fn unit_for(bands: Bands) -> Int {
   1 << bands.spans.size.bit_width()
 }
 
+// A key's tag counts the rows from its own to the end of the list. So an earlier row wins a tie,
+// and a tag of 0 is free to mean that there's no log.
+pub spec fn key_of(offer: Offer, bands: Bands) -> Int {
+  offer.value * unit_for(bands) + bands.spans.size - offer.row
+}
+
 pub proof fn unit_is_a_shift(bands: Bands, value: Int) {
   claim value << bands.spans.size.bit_width() == value * unit_for(bands)
   claim unit_for(bands) == 1 << bands.spans.size.bit_width()

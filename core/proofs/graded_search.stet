@@ -367,13 +367,13 @@ proof fn value_rises_along_the_log(
   point: Int,
   other: Int,
 ) {
-  spec price = bands.list[bands.spans.size - 1 - key % unit_for(bands)]
+  spec price = bands.list[bands.spans.size - key % unit_for(bands)]
   spec end = cutting.highest_end(stairs, flaws, price, bands.step_cm, point)
   spec is_less = scaled_best(stairs, flaws, bands, other) < scaled_best(stairs, flaws, bands, point)
 
   require key > 0, is_key(key, stairs, flaws, bands, point)
 
-  claim key % unit_for(bands) < bands.spans.size
+  claim 0 < key % unit_for(bands) <= bands.spans.size
   claim if is_less { other < end } else { other > end - price.span(bands.step_cm) }
 
   (list, step_cm) = (bands.list, bands.step_cm)
@@ -383,7 +383,7 @@ proof fn value_rises_along_the_log(
     flaws,
     list,
     step_cm,
-    bands.spans.size - 1 - key % unit_for(bands),
+    bands.spans.size - key % unit_for(bands),
     end,
   )
   cutting.more_wood_is_no_worse(stairs, flaws, list, step_cm, end, point)

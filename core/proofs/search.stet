@@ -8,10 +8,6 @@ spec fn has_room<K: Lane>(bands: Bands, max_length: Int, value_limit: Int) -> Bo
     and (value_limit + 1) * unit_for(bands) <= -K.lowest().wide()
 }
 
-spec fn key_of(offer: Offer, bands: Bands) -> Int {
-  offer.value * unit_for(bands) + bands.spans.size - 1 - offer.row
-}
-
 spec fn is_keyed<K: Lane>(
   keyed: KeyedOffer<K>,
   offer: Offer,
@@ -36,7 +32,7 @@ spec fn is_sound(key: Int, stairs: Staircase, flaws: [Flaw], bands: Bands, point
   opaque
 
   if key <= 0 { return key == 0 }
-  price = bands.list.get(bands.spans.size - 1 - key % unit_for(bands)) else return false
+  price = bands.list.get(bands.spans.size - key % unit_for(bands)) else return false
   end = cutting.highest_end(stairs, flaws, price, bands.step_cm, point)
   price.value > 0
     and cutting.can_end_at(stairs, flaws, price, bands.step_cm, end)
@@ -139,7 +135,7 @@ proof fn stays_sound(
   claim key >= 0 and key / unit_for(bands) <= best_for(stairs, flaws, bands, upper)
 
   if key > 0 {
-    (list, step_cm, row) = (bands.list, bands.step_cm, bands.spans.size - 1 - key % unit_for(bands))
+    (list, step_cm, row) = (bands.list, bands.step_cm, bands.spans.size - key % unit_for(bands))
     (low, high) = (
       cutting.highest_end(stairs, flaws, list[row], step_cm, lower),
       cutting.highest_end(stairs, flaws, list[row], step_cm, upper),
@@ -187,7 +183,7 @@ proof fn offer_is_sound(
 
   span = bands.spans[offer.row]
   value = offer.value + best_for(stairs, flaws, bands, point - offer.steps)
-  prove key == value * unit_for(bands) + bands.spans.size - 1 - offer.row
+  prove key == value * unit_for(bands) + bands.spans.size - offer.row
   cutting.ends_in_its_bands(stairs, flaws, bands, offer.row, point)
   cutting.band_ends_rise(stairs, bands, span.first_band - 1, band - 1)
   cutting.band_ends_rise(stairs, bands, band, span.last_band)
@@ -474,7 +470,7 @@ proof fn walks_a_log(
   point: Int,
   rows: [Size],
 ) {
-  spec row = bands.spans.size - 1 - key % unit_for(bands)
+  spec row = bands.spans.size - key % unit_for(bands)
   spec start = cutting.highest_end(stairs, flaws, bands.list[row], bands.step_cm, point)
     - bands.spans[row].steps
 

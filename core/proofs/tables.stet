@@ -37,10 +37,6 @@ pub spec fn offers_of(bands: Bands, all_zones: [Zone], z: Int) -> [Offer] {
   if from <= to <= bands.offers.size { bands.offers[from..to] } else { [] }
 }
 
-pub spec fn key_of(offer: Offer, bands: Bands) -> Int {
-  offer.value * unit_for(bands) + bands.spans.size - offer.row
-}
-
 // The highest key of the first offers that have this length.
 pub spec fn best_key(bands: Bands, offers: [Offer], steps: Int, count: Int) -> Int {
   require count <= offers.size

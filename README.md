@@ -201,7 +201,7 @@ that comes from outside.
 
 ## What's proved, and what isn't
 The claims are on the public calls, in stems.stet and saving.stet, and are about the code that runs,
-vectors and all. core/plan.stet says what a sound plan is, and core/cutting.stet what the best value
+vectors and all. core/plan.stet says what a valid plan is, and core/cutting.stet what the best value
 is. proved.stet ties the claims on `each_plan` to what a visitor gets. The longer lemmas are in
 core/proofs/.
 

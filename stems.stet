@@ -327,7 +327,7 @@ pub fn Stem.best_cuts(self, list: [Price]) -> Plan {
 
   // No other logs that can be cut and sold are worth more.
   claim every others: List<Cut> {
-    if plan.are_sound(others, @stairs, @marks.flaws, @step_cm, list) {
+    if plan.are_valid(others, @stairs, @marks.flaws, @step_cm, list) {
       others.sum(cut => cutting.value_of(list, cut.row)) <= result.value
     }
   }
@@ -337,7 +337,7 @@ pub fn Stem.best_cuts(self, list: [Price]) -> Plan {
 
   found = plan.best_for(@stairs, @marks, @step_cm, list)
   prove every others: List<Cut> {
-    if plan.are_sound(others, @stairs, @marks.flaws, @step_cm, list) {
+    if plan.are_valid(others, @stairs, @marks.flaws, @step_cm, list) {
       others.sum(cut => cutting.value_of(list, cut.row)) <= found.value
     }
   } by {

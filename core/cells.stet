@@ -139,7 +139,7 @@ proof fn offers_of_a_zone(tables: Tables, z: Int) {
 }
 
 // Whether a key is 0, or names a log that can end by a cell, on top of wood that's worth the rest.
-spec fn is_sound(key: Int, tables: Tables, stairs: Staircase, cell: Int) -> Bool {
+spec fn is_attainable(key: Int, tables: Tables, stairs: Staircase, cell: Int) -> Bool {
   opaque
 
   if key <= 0 { return key == 0 }
@@ -183,8 +183,8 @@ proof fn rates_add(
   claim total * length < rate * end
 }
 
-proof fn sound_keys_are_modest(key: Int, tables: Tables, stairs: Staircase, cell: Int) {
-  require is_sound(key, tables, stairs, cell), stairs.top() <= tables.max_length
+proof fn attainable_keys_are_modest(key: Int, tables: Tables, stairs: Staircase, cell: Int) {
+  require is_attainable(key, tables, stairs, cell), stairs.top() <= tables.max_length
   require every lower in 0..cell { is_modest(cell_key(tables, stairs, lower), tables, lower) }
   claim is_modest(key, tables, cell)
 
@@ -209,14 +209,20 @@ proof fn sound_keys_are_modest(key: Int, tables: Tables, stairs: Staircase, cell
   }
 }
 
-proof fn offer_is_sound(tables: Tables, stairs: Staircase, cell: Int, offer: Offer, cells: Int) {
+proof fn offer_is_attainable(
+  tables: Tables,
+  stairs: Staircase,
+  cell: Int,
+  offer: Offer,
+  cells: Int,
+) {
   spec z = zone_of(tables, stairs, cell)
   spec key = start_key(tables, stairs, cell - cells) + key_of(offer, tables.bands)
 
   require 0 < cells <= cell, offer.steps == cells * tables.divider.stride
   require offers_of(tables.bands, tables.zones, z).has(offer)
 
-  claim is_sound(key, tables, stairs, cell)
+  claim is_attainable(key, tables, stairs, cell)
   claim key >= 0
     and key / unit_for(tables.bands) == cell_value(tables, stairs, cell - cells) + offer.value
 
@@ -241,14 +247,14 @@ proof fn offer_is_sound(tables: Tables, stairs: Staircase, cell: Int, offer: Off
   }
 }
 
-proof fn lines_are_sound(tables: Tables, stairs: Staircase, cell: Int, count: Int) {
+proof fn lines_are_attainable(tables: Tables, stairs: Staircase, cell: Int, count: Int) {
   require 0 <= count <= tables.bands.lengths.size
   require every lower in 0..cell { is_modest(cell_key(tables, stairs, lower), tables, lower) }
-  claim is_sound(lines_key(tables, stairs, cell, count), tables, stairs, cell)
+  claim is_attainable(lines_key(tables, stairs, cell, count), tables, stairs, cell)
   decreases count
 
   if count > 0 {
-    lines_are_sound(tables, stairs, cell, count - 1)
+    lines_are_attainable(tables, stairs, cell, count - 1)
     (bands, z, cells) = (tables.bands, zone_of(tables, stairs, cell), tables.lines[count - 1].cells)
     if cells <= cell {
       modest_keys_fit(cell_key(tables, stairs, cell - cells), tables, cell - cells)
@@ -256,23 +262,23 @@ proof fn lines_are_sound(tables: Tables, stairs: Staircase, cell: Int, count: In
       if offers_of(bands, tables.zones, z).first_where(
         offer => offer.steps == bands.lengths[count - 1] and key_of(offer, bands) == key
       ) is some(offer) {
-        offer_is_sound(tables, stairs, cell, offer, cells)
+        offer_is_attainable(tables, stairs, cell, offer, cells)
       }
     }
   }
 }
 
-proof fn keys_are_sound(tables: Tables, stairs: Staircase, cell: Int) {
+proof fn keys_are_attainable(tables: Tables, stairs: Staircase, cell: Int) {
   require stairs.top() <= tables.max_length, cell >= -1
-  claim is_sound(cell_key(tables, stairs, cell), tables, stairs, cell)
+  claim is_attainable(cell_key(tables, stairs, cell), tables, stairs, cell)
   claim every lower in 0..cell + 1 { is_modest(cell_key(tables, stairs, lower), tables, lower) }
   decreases cell + 1
 
   unfold cell_key(tables, stairs, cell)
   if cell >= 0 {
-    keys_are_sound(tables, stairs, cell - 1)
-    lines_are_sound(tables, stairs, cell, tables.bands.lengths.size)
-    sound_keys_are_modest(cell_key(tables, stairs, cell), tables, stairs, cell)
+    keys_are_attainable(tables, stairs, cell - 1)
+    lines_are_attainable(tables, stairs, cell, tables.bands.lengths.size)
+    attainable_keys_are_modest(cell_key(tables, stairs, cell), tables, stairs, cell)
   }
 }
 
@@ -281,7 +287,7 @@ pub proof fn keys_fit(tables: Tables, stairs: Staircase, cell: Int) {
   require stairs.top() <= tables.max_length, cell >= 0
   claim 0 <= start_key(tables, stairs, cell) <= cell_key(tables, stairs, cell) < key_limit
 
-  keys_are_sound(tables, stairs, cell)
+  keys_are_attainable(tables, stairs, cell)
   modest_keys_fit(cell_key(tables, stairs, cell), tables, cell)
 }
 
@@ -309,7 +315,7 @@ proof fn no_offer_beats_a_cell(tables: Tables, stairs: Staircase, point: Int, of
   line = bands.lengths.find(offer.steps) else 0
   cells = tables.lines[line].cells
   prove tables.lines[0].cells <= cells <= cell and (point - offer.steps) / stride == cell - cells
-  offer_is_sound(tables, stairs, cell, offer, cells)
+  offer_is_attainable(tables, stairs, cell, offer, cells)
   key = start_key(tables, stairs, cell - cells) + key_of(offer, bands)
   lines_only_add(tables, stairs, cell, line + 1, bands.lengths.size)
   cutting.higher_key_is_worth_as_much(key, cell_key(tables, stairs, cell), unit_for(bands))
@@ -446,7 +452,7 @@ pub proof fn walks_a_log(tables: Tables, stairs: Staircase, rows: [Size], point:
   }
 
   stride = tables.divider.stride
-  keys_are_sound(tables, stairs, point / stride)
+  keys_are_attainable(tables, stairs, point / stride)
   row = bands.spans.size - tag
   span = bands.spans[row]
   last = band_end(stairs, bands, span.last_band) - 1
@@ -469,7 +475,7 @@ pub proof fn finished_walk_is_best(tables: Tables, stairs: Staircase, rows: [Siz
   claim cutting.are_best(rows, stairs, [], tables.bands.list, tables.bands.step_cm)
 
   cell = point / tables.divider.stride
-  keys_are_sound(tables, stairs, cell)
+  keys_are_attainable(tables, stairs, cell)
   cells_bound_the_grid(tables, stairs, top_point(tables, stairs))
   cutting.nothing_past_the_bands(stairs, [], tables.bands, top_point(tables, stairs), stairs.top())
   cutting.reaching_the_bound_is_best(stairs, [], tables.bands.list, tables.bands.step_cm, rows)

@@ -52,7 +52,7 @@ pub spec fn is_snug(
 }
 
 // Whether these logs, from the butt up, can all be cut from the stem and sold.
-pub spec fn are_sound(
+pub spec fn are_valid(
   cuts: [Cut],
   stairs: Staircase,
   flaws: [Flaw],
@@ -64,7 +64,7 @@ pub spec fn are_sound(
   }
 }
 
-// Whether a plan is sound and worth what it says, and its logs lie as near the butt as they can.
+// Whether a plan is valid and worth what it says, and its logs lie as near the butt as they can.
 pub spec fn is_laid_out(
   plan: Plan,
   stairs: Staircase,
@@ -72,7 +72,7 @@ pub spec fn is_laid_out(
   step_cm: StepCm,
   list: [Price],
 ) -> Bool {
-  are_sound(plan.cuts, stairs, flaws, step_cm, list)
+  are_valid(plan.cuts, stairs, flaws, step_cm, list)
     and plan.value == plan.cuts.sum(cut => value_of(list, cut.row))
     and every i, cut in plan.cuts {
       is_snug(
@@ -97,7 +97,7 @@ pub spec fn is_best(
     and plan.value == best_value(stairs, flaws, list, step_cm, stairs.top())
 }
 
-// No sound way to cut a stem is worth more than its best value.
+// No valid way to cut a stem is worth more than its best value.
 pub proof fn nothing_is_worth_more(
   cuts: [Cut],
   stairs: Staircase,
@@ -105,7 +105,7 @@ pub proof fn nothing_is_worth_more(
   step_cm: StepCm,
   list: [Price],
 ) {
-  require are_sound(cuts, stairs, flaws, step_cm, list)
+  require are_valid(cuts, stairs, flaws, step_cm, list)
   claim cuts.sum(cut => value_of(list, cut.row))
     <= best_value(stairs, flaws, list, step_cm, stairs.top())
 
@@ -120,7 +120,7 @@ proof fn fits_below(
   list: [Price],
   point: Int,
 ) {
-  require are_sound(cuts, stairs, flaws, step_cm, list)
+  require are_valid(cuts, stairs, flaws, step_cm, list)
   require cuts.is_empty() or cuts[cuts.size - 1].end_cm / step_cm <= point
   claim cuts.sum(cut => value_of(list, cut.row)) <= best_value(stairs, flaws, list, step_cm, point)
   decreases cuts.size

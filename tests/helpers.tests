@@ -67,7 +67,7 @@ pub fn checked_total(stand: Stand, list: [Price], check: fn(Size, Plan)) -> Yiel
 }
 
 // Judges a plan by the readings and marks themselves, with none of the package's code.
-pub fn expect_sound_and_best(
+pub fn expect_valid_and_best(
   found: Plan,
   readings: [u16],
   list: [Price],

@@ -3,7 +3,7 @@
 import sim
 import stems { Cut, Mark, Plan, Price, StepCm, Yield }
 import ../core/plain
-import ./helpers { expect_sound_and_best, plan_for, pulpwood, saw_log, stand_of, stem_at }
+import ./helpers { expect_valid_and_best, plan_for, pulpwood, saw_log, stand_of, stem_at }
 
 const narrow_log = Price { length_cm: 300, min_top_mm: 200, max_top_mm: 299, value: 5 }
 
@@ -64,16 +64,16 @@ test "nothing is cut with no prices, prices of 0, or no length" {
   expect plan_for([260], [saw_log]) == nothing
 }
 
-test "a plan is sound and the best, for marked stems" (_round: u8) {
+test "a plan is valid and the best, for marked stems" (_round: u8) {
   step_cm = u16(1 + Sim.below(10))
   readings = plain.any_readings(sim.one_of([20, 200]))
   marked = plain.any_marks(readings.size * step_cm)
   list = plain.any_prices(sim.one_of([4, 20, 50]) * step_cm, sim.one_of([3, 50_000, 4_294_967_295]))
   found = plan_for(readings, list, step_cm, marked)
-  expect_sound_and_best(found, readings, list, step_cm, marked)
+  expect_valid_and_best(found, readings, list, step_cm, marked)
 }
 
-test "a plan is sound and the best, for any marks at all" (
+test "a plan is valid and the best, for any marks at all" (
   step_cm: StepCm,
   readings: List<u16>,
   marked: List<Mark>,
@@ -82,22 +82,22 @@ test "a plan is sound and the best, for any marks at all" (
   measured = [u16.max_value()] + readings.sorted().reversed()
   valid = marked.filter(each => 0 <= each.start_cm < each.end_cm)
   found = plan_for(measured, list, step_cm, valid)
-  expect_sound_and_best(found, measured, list, step_cm, valid)
+  expect_valid_and_best(found, measured, list, step_cm, valid)
 }
 
-test "a plan is sound and the best, for stems like real ones" (_round: u8) {
+test "a plan is valid and the best, for stems like real ones" (_round: u8) {
   step_cm = u16(1 + Sim.below(10))
   readings = plain.any_readings(250)
   list = plain.any_prices(sim.one_of([4, 30, 60]) * step_cm, sim.one_of([3, 50_000, 4_294_967_295]))
-  expect_sound_and_best(plan_for(readings, list, step_cm), readings, list, step_cm)
+  expect_valid_and_best(plan_for(readings, list, step_cm), readings, list, step_cm)
 }
 
-test "a plan is sound and the best, for any numbers at all" (
+test "a plan is valid and the best, for any numbers at all" (
   step_cm: StepCm,
   butt_mm: u16,
   rest: List<u16>,
   list: List<Price>,
 ) {
   readings = [butt_mm] + rest.sorted().reversed()
-  expect_sound_and_best(plan_for(readings, list, step_cm), readings, list, step_cm)
+  expect_valid_and_best(plan_for(readings, list, step_cm), readings, list, step_cm)
 }

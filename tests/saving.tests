@@ -7,7 +7,7 @@ import sim
 import stems { LoadError, Price, Stand, StepCm, Yield, are_alike }
 import ../core/plain
 import ./helpers {
-  expect_grades_of_two_marks, expect_sound_and_best, four_stems, mark, marked_stand, message_of,
+  expect_grades_of_two_marks, expect_valid_and_best, four_stems, mark, marked_stand, message_of,
   stand_of, stem_at, ten_meters,
 }
 
@@ -156,7 +156,7 @@ test "any words that load make a stem that can be planned" (
   })
 
   expect are_alike(stand_of(100, [readings]), stand)
-  expect_sound_and_best(stem.best_cuts(list), readings, list, 100)
+  expect_valid_and_best(stem.best_cuts(list), readings, list, 100)
 }
 
 test "a saved stand that's cut short, or has any bit flipped, is refused" {

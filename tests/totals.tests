@@ -4,7 +4,7 @@ import sim
 import stems { Price, Stand, Yield }
 import ../core/plain
 import ./helpers {
-  checked_total, expect_grades_of_two_marks, expect_sound_and_best, four_stems, marked_stand,
+  checked_total, expect_grades_of_two_marks, expect_valid_and_best, four_stems, marked_stand,
   pulpwood, saw_log, saw_or_pulp, stand_of, stem_at,
 }
 
@@ -16,7 +16,7 @@ test "a stem that gives thousands of logs loses none, alone or in a stand" {
   stand = stand_of(1, [readings])
   alone = stem_at(stand, 0).best_cuts(list)
   expect alone.cuts.size > 2000
-  expect_sound_and_best(alone, readings, list, 1)
+  expect_valid_and_best(alone, readings, list, 1)
   stand.each_plan(list, (_, found) => { expect found == alone })
   expect stand.total(list).log_counts.sum() == alone.cuts.size
 }

@@ -81,7 +81,7 @@ spec fn is_graded_sum<K: Lane>(
   if point + k - offer.steps < floors.of(offer.max_grade) {
     not cutting.can_end_at(stairs, flaws, price, bands.step_cm, point + k)
   } else {
-    is_sound(sum, stairs, flaws, bands, point + k)
+    is_attainable(sum, stairs, flaws, bands, point + k)
       and sum / unit_for(bands)
         == cutting.with_log(stairs, flaws, bands.list, bands.step_cm, price, point + k)
   }
@@ -122,8 +122,8 @@ proof fn graded_sum_is_exact<K: Lane>(
 
   if start >= floors.of(offer.max_grade) {
     key = offer_key(stairs, flaws, bands, ungraded(offer, bands), point + k)
-    offer_is_sound(stairs, flaws, bands, band, ungraded(offer, bands), point + k)
-    stays_sound(key, stairs, flaws, bands, point + k, point + k)
+    offer_is_attainable(stairs, flaws, bands, band, ungraded(offer, bands), point + k)
+    stays_attainable(key, stairs, flaws, bands, point + k, point + k)
     cutting.is_within_the_limit(stairs, flaws, bands, value_limit, max_length, point + k)
     key_fits(key, value_limit, unit_for(bands))
   }
@@ -161,11 +161,11 @@ proof fn graded_lane_takes_the_best<K: Lane>(
     is_graded_sum(window, offer, floors, point, k, stairs, flaws, bands)
   }
 
-  require is_sound(below.wide(), stairs, flaws, bands, point + k),
+  require is_attainable(below.wide(), stairs, flaws, bands, point + k),
     0 <= below.wide(),
     0 <= count <= offers.size
 
-  claim is_sound(key, stairs, flaws, bands, point + k) and key >= below.wide()
+  claim is_attainable(key, stairs, flaws, bands, point + k) and key >= below.wide()
   claim every offer in offers[..count] {
     row_is_bounded(stairs, flaws, bands, offer.row, point + k, key / unit_for(bands))
   }
@@ -349,12 +349,12 @@ proof fn graded_lane_has_key<K: Lane>(
   }
 
   unit = unit_for(bands)
-  stays_sound(below.wide(), stairs, flaws, bands, point - 1, point + k)
+  stays_attainable(below.wide(), stairs, flaws, bands, point - 1, point + k)
   graded_lane_takes_the_best(
     window, offers, floors, point, below, k, stairs, flaws, bands, offers.size,
   )
   bounds_the_graded_run(stairs, flaws, bands, band, offers, point, point + k, point + k, key / unit)
-  stays_sound(key, stairs, flaws, bands, point + k, point + k)
+  stays_attainable(key, stairs, flaws, bands, point + k, point + k)
 }
 
 // The wood up to the top log's end is worth as much as that up to the point, and the wood below its

@@ -28,7 +28,13 @@ spec fn starts_empty<K: Lane>(keys: [K], best: [K], shortest_log: Int, longest_l
 }
 
 // Whether a key is 0, or names a row that can be the top log of a plan that's worth what it says.
-spec fn is_sound(key: Int, stairs: Staircase, flaws: [Flaw], bands: Bands, point: Int) -> Bool {
+spec fn is_attainable(
+  key: Int,
+  stairs: Staircase,
+  flaws: [Flaw],
+  bands: Bands,
+  point: Int,
+) -> Bool {
   opaque
 
   if key <= 0 { return key == 0 }
@@ -44,7 +50,7 @@ spec fn is_key(key: Int, stairs: Staircase, flaws: [Flaw], bands: Bands, point: 
   opaque
 
   key >= 0
-    and is_sound(key, stairs, flaws, bands, point)
+    and is_attainable(key, stairs, flaws, bands, point)
     and key / unit_for(bands) == best_for(stairs, flaws, bands, point)
 }
 
@@ -122,7 +128,7 @@ proof fn starts_right<K: Lane>(
   }
 }
 
-proof fn stays_sound(
+proof fn stays_attainable(
   key: Int,
   stairs: Staircase,
   flaws: [Flaw],
@@ -130,8 +136,8 @@ proof fn stays_sound(
   lower: Int,
   upper: Int,
 ) {
-  require is_sound(key, stairs, flaws, bands, lower), lower <= upper
-  claim is_sound(key, stairs, flaws, bands, upper)
+  require is_attainable(key, stairs, flaws, bands, lower), lower <= upper
+  claim is_attainable(key, stairs, flaws, bands, upper)
   claim key >= 0 and key / unit_for(bands) <= best_for(stairs, flaws, bands, upper)
 
   if key > 0 {
@@ -164,7 +170,7 @@ spec fn offer_key(stairs: Staircase, flaws: [Flaw], bands: Bands, offer: Offer, 
   scaled_best(stairs, flaws, bands, point - offer.steps) + key_of(offer, bands)
 }
 
-proof fn offer_is_sound(
+proof fn offer_is_attainable(
   stairs: Staircase,
   flaws: [Flaw],
   bands: Bands,
@@ -178,7 +184,7 @@ proof fn offer_is_sound(
   require prices.is_offer(offer, bands.list, bands.spans), bands.spans[offer.row].covers(band)
   require grades.is_clear(flaws, point - offer.steps, point, bands.spans[offer.row].max_grade)
 
-  claim is_sound(key, stairs, flaws, bands, point)
+  claim is_attainable(key, stairs, flaws, bands, point)
   claim key / unit_for(bands) == offer.value + best_for(stairs, flaws, bands, point - offer.steps)
 
   span = bands.spans[offer.row]
@@ -238,11 +244,11 @@ proof fn lane_takes_the_best<K: Lane>(
 
   require is_in_band(stairs, bands, band, point),
     adds_up(window, offers, k, stairs, bands, band, point)
-  require is_sound(below.wide(), stairs, [], bands, point),
+  require is_attainable(below.wide(), stairs, [], bands, point),
     0 <= below.wide(),
     0 <= count <= offers.size
 
-  claim is_sound(key, stairs, [], bands, point) and key >= below.wide()
+  claim is_attainable(key, stairs, [], bands, point) and key >= below.wide()
   claim every offer in bands.on_offer(band)[..count] {
     offer.steps > point or key >= offer_key(stairs, [], bands, offer, point)
   }
@@ -253,7 +259,7 @@ proof fn lane_takes_the_best<K: Lane>(
     lane_takes_the_best(window, offers, below, k, stairs, bands, band, point, count - 1)
     prices.offers_are_right(bands, band)
     offer = bands.on_offer(band)[count - 1]
-    if offer.steps <= point { offer_is_sound(stairs, [], bands, band, offer, point) }
+    if offer.steps <= point { offer_is_attainable(stairs, [], bands, band, offer, point) }
   }
 }
 
@@ -337,8 +343,8 @@ proof fn sum_is_exact<K: Lane>(
   offer = bands.on_offer(band)[i]
   if offer.steps <= point + k {
     key = offer_key(stairs, [], bands, offer, point + k)
-    offer_is_sound(stairs, [], bands, band, offer, point + k)
-    stays_sound(key, stairs, [], bands, point + k, point + k)
+    offer_is_attainable(stairs, [], bands, band, offer, point + k)
+    stays_attainable(key, stairs, [], bands, point + k, point + k)
     cutting.is_within_the_limit(stairs, [], bands, value_limit, max_length, point + k)
     key_fits(key, value_limit, unit_for(bands))
   }
@@ -396,7 +402,7 @@ proof fn lane_has_key<K: Lane>(
     )
   }
 
-  stays_sound(below.wide(), stairs, [], bands, point - 1, point + k)
+  stays_attainable(below.wide(), stairs, [], bands, point - 1, point + k)
   lane_takes_the_best(window, offers, below, k, stairs, bands, band, point + k, offers.size)
   highest_is_the_key(stairs, bands, band, below.wide(), key, point, point + k)
 }
@@ -412,7 +418,7 @@ proof fn highest_is_the_key(
 ) {
   require is_in_band(stairs, bands, band, from), is_in_band(stairs, bands, band, to), from <= to
   require is_key(below, stairs, [], bands, from - 1),
-    is_sound(key, stairs, [], bands, to),
+    is_attainable(key, stairs, [], bands, to),
     key >= below
   require every offer in bands.on_offer(band) {
     offer.steps > to or key >= offer_key(stairs, [], bands, offer, to)
@@ -423,7 +429,7 @@ proof fn highest_is_the_key(
   unit = unit_for(bands)
 
   bounds_the_run(stairs, bands, band, from, to, to, key / unit)
-  stays_sound(key, stairs, [], bands, to, to)
+  stays_attainable(key, stairs, [], bands, to, to)
 }
 
 proof fn climbs_a_block<K: Lane>(

@@ -1,4 +1,5 @@
-// The same search, for a stem that has flaws.
+// What flaws change in the search: the offers, how a block of keys is worked out, and how far a log
+// slides up on the walk back.
 //
 // Once the climb has passed the start of a flaw, a log that doesn't accept it has to start at or
 // above its end. So each grade has a floor, and an offer only counts in the lanes where its log
@@ -90,129 +91,42 @@ inline fn add_unless_matched<K: Lane>(
   offers.push(offer)
 }
 
-simd fn SearchWith.choose_around(
-  edit self,
+// Returns a block's keys as `sound_block` does, but stops early at the start of the next flaw.
+inline fn SearchWith.graded_block(
+  self,
   stairs: Staircase,
   flaws: [Flaw],
-  edit rows: List<Size>,
-) {
-  proved require stairs.top() <= @max_length and grades.are_sorted_in_stem(flaws)
-  claim are_best(rows, stairs, flaws, @bands.list, @bands.step_cm)
-  claim identical(@bands, old @bands) and @max_length == old @max_length
+  band: Size,
+  offers: [GradedOffer<K>],
+  point: Int,
+  limit: Int,
+  below: K,
+  edit floors: Floors,
+) -> Block<K> {
+  proved require @is_ready(stairs, flaws) and @has_climbed(stairs, flaws, point, below)
+  proved require are_in_one_block(stairs, @bands, band, point, limit)
+    and limit - point <= @shortest_log
+  proved require floors.is_below(flaws, point) and flaws.size > 0
+  proved require offers == @graded[band]
+  claim is_block(result, stairs, flaws, @bands, point, limit)
+  claim floors.is_below(flaws, result.end)
 
-  if @graded.is_empty() {
-    @graded = graded_offers<K>(@bands, @max_length, @value_limit)
+  prove every offer in offers { @shortest_log <= offer.steps <= @longest_log }
+
+  floors.rise_to(flaws, point)
+  var end = limit
+  if flaws.get(floors.passed) is some(flaw) { end = min(end, flaw.from + 1) }
+
+  window = @best[point..point + @longest_log + block_size]
+  keys = best_of_graded_block(window, offers, floors, point, below)
+  prove every k in 0..end - point { is_key(keys[k].wide(), stairs, flaws, @bands, point + k) } by {
+    graded_lane_has_key(
+      stairs, flaws, @bands, band, @keys, @best, @longest_log, offers, floors, below, point, k,
+      @max_length, @value_limit,
+    )
   }
 
-  find_band_ends(stairs, @bands, edit @band_ends)
-
-  var point = Int(@shortest_log), key = K.from_wide(0), floors = Floors.new()
-  advance = min(@shortest_log, block_size)
-  proof starts_right(stairs, flaws, @bands, @keys, @best, @shortest_log, @longest_log)
-  for band, end in @band_ends {
-    invariant point >= max(band_end(stairs, @bands, band - 1), @shortest_log)
-    invariant is_climbed(stairs, flaws, @bands, @keys, @best, @longest_log, point)
-    invariant starts_empty(@keys, @best, @shortest_log, @longest_log)
-    invariant is_key(key.wide(), stairs, flaws, @bands, point - 1) and floors.is_below(flaws, point)
-    invariant key.wide() == 0 or point <= stairs.top() + 1
-
-    offers = @graded[band][..]
-    prove every offer in offers { @shortest_log <= offer.steps <= @longest_log }
-    while point < end {
-      invariant point >= max(band_end(stairs, @bands, band - 1), @shortest_log)
-      invariant is_climbed(stairs, flaws, @bands, @keys, @best, @longest_log, point)
-      invariant starts_empty(@keys, @best, @shortest_log, @longest_log)
-      invariant is_key(key.wide(), stairs, flaws, @bands, point - 1)
-        and floors.is_below(flaws, point)
-      invariant key.wide() == 0 or point <= stairs.top() + 1
-      decreases end - point
-
-      floors.rise_to(flaws, point)
-      var next = min(point + advance, end)
-      if flaws.get(floors.passed) is some(flaw) { next = min(next, flaw.from + 1) }
-
-      spec keys_before = @keys
-      spec best_before = @best
-      window = @best[point..point + @longest_log + block_size]
-      block = best_of_graded_block(window, offers, floors, point, key)
-      prove every k in 0..next - point {
-        is_key(block[k].wide(), stairs, flaws, @bands, point + k)
-      } by {
-        graded_lane_has_key(
-          stairs, flaws, @bands, band, @keys, @best, @longest_log, offers, floors, key, point, k,
-          @max_length, @value_limit,
-        )
-      }
-
-      keep_block(
-        block,
-        @tag_mask,
-        edit @keys[point..point + block_size],
-        edit @best[point + @longest_log..][..block_size],
-      )
-      proof climbs_a_block(
-        stairs,
-        flaws,
-        @bands,
-        keys_before,
-        best_before,
-        @keys,
-        @best,
-        @longest_log,
-        @tag_mask,
-        block,
-        point,
-        next - point,
-      )
-      point = next
-      key = @keys[point - 1]
-    }
-  }
-
-  // As on a sound stem, each log slides up as far as it can go.
-  rows.clear()
-  point -= 1
-  spec climbed = point + 1
-  var left: Size = flaws.partition_point(flaw => flaw.from < point)
-  best = @best[@longest_log..]
-  proof cutting.nothing_past_the_bands(stairs, flaws, @bands, point, stairs.top())
-  while key > K.from_wide(0) {
-    invariant key.wide() == 0 or climbed <= stairs.top() + 1
-    invariant 0 <= point < climbed and is_key(key.wide(), stairs, flaws, @bands, point)
-    invariant left <= flaws.size and every i, flaw in flaws {
-      if i < left { flaw.from < climbed } else { flaw.from >= point }
-    }
-
-    invariant min(point, stairs.top())
-      <= room_under(stairs, flaws, @bands.list, @bands.step_cm, rows)
-    invariant worth(@bands.list, rows) + best_for(stairs, flaws, @bands, point)
-      >= best_for(stairs, flaws, @bands, stairs.top())
-    decreases point
-
-    proof splits(key, @tag_mask, @bands)
-    row = @bands.spans.size - key.bits_in(@tag_mask)
-    proof walks_a_log(stairs, flaws, @bands, key.wide(), point, rows)
-    rows.push(row)
-    span = @bands.spans[row]
-    highest = min(point, @band_ends[span.last_band] - 1)
-    spec end = highest_clear(flaws, span.steps, span.max_grade, highest)
-    prove end == cutting.highest_end(stairs, flaws, @bands.list[row], @bands.step_cm, point)
-    prove climbed <= stairs.top() + 1
-    prove every i in 0..left {
-      if best[flaws[i].from] < best[point] {
-        flaws[i].from < end
-      } else {
-        flaws[i].from > end - span.steps
-      }
-    } by {
-      value_rises_along_the_log(stairs, flaws, @bands, key.wide(), point, flaws[i].from)
-    }
-
-    point = clear_end(flaws, edit left, span, highest, best, best[point]) - span.steps
-    key = @keys[point]
-  }
-
-  proof cutting.reaching_the_bound_is_best(stairs, flaws, @bands.list, @bands.step_cm, rows)
+  Block { keys, end }
 }
 
 // Returns the highest point, up to `highest`, at which a best plan's top log has no flaw in its

@@ -65,7 +65,7 @@ pub spec fn can_load(bytes: [u8], stems: [Staircase]) -> Bool {
 pub fn Marks.to_records(self) -> List<u8> {
   claim are_records_of(result, self) and result.is_empty() == @is_empty()
 
-  // These have to be read by themselves, and all the stems between two of them are read at once.
+  // The stems between two of these are read at once, which is quicker than reading each.
   stems = @corrected.keys().sorted()
   var out = List<u8>(), at: Size = 0, next = 0
   spec var written: [Flaw] = []
@@ -75,7 +75,7 @@ pub fn Marks.to_records(self) -> List<u8> {
       and next == if done == 0 { 0 } else { stems[done - 1] + 1 }
 
     prove every other in next..stem { not @corrected.has(other) }
-    (between, own) = (@read(next, stem, edit at), @read(stem, stem + 1, edit at))
+    (between, own) = (@read_uncorrected(next, stem, edit at), @read(stem, edit at))
     write_records(edit out, between)
     write_records(edit out, own)
     proof more_stems(written, between, self, next, stem)
@@ -85,7 +85,7 @@ pub fn Marks.to_records(self) -> List<u8> {
   }
 
   prove every other: Int { other < next or not @corrected.has(other) }
-  rest = @read(next, Size.largest() + 1, edit at)
+  rest = @read_uncorrected(next, Size.largest() + 1, edit at)
   write_records(edit out, rest)
   proof more_stems(written, rest, self, next, Size.largest() + 1)
   spec all = written + rest

@@ -59,24 +59,30 @@ spec fn is_start(flaws: [Flaw], at: Int, stem: Int) -> Bool {
 pub type StemMarks { pub readonly flaws: [Flaw] }
   claim are_sorted_in_stem(@flaws)
 
-pub fn Marks.on(self, stem: Size) -> StemMarks {
+pub inline fn Marks.on(self, stem: Int) -> StemMarks {
   claim result.flaws == @of(stem)
 
   var at: Size = 0
-  StemMarks { flaws: @read(stem, stem + 1, edit at) }
+  StemMarks { flaws: @read(stem, edit at) }
 }
 
-// Returns the flaws of the stems from..to. This is the only code that chooses between `corrected`
-// and `added`. A corrected stem's flaws lie apart, so it can only be read by itself.
-//
-// It looks in `added` from `at` on and moves that along, so reads in rising order take one pass.
-inline fn Marks.read(self, from: Int, to: Int, edit at: Size) -> [Flaw] {
-  proved require from <= to and are_before(@added, at, from)
-  proved require to == from + 1 or every stem in from..to { not @corrected.has(stem) }
-  claim are_all_between(result, self, from, to) and are_before(@added, at, to)
-  claim if to == from + 1 { result == @of(from) and are_sorted_in_stem(result) }
+// Returns a stem's flaws. This is the only code that chooses between `corrected` and `added`. It
+// looks in `added` from `at` on and moves that along, so reads in rising order take one pass.
+inline fn Marks.read(self, stem: Int, edit at: Size) -> [Flaw] {
+  proved require are_before(@added, at, stem)
+  claim result == @of(stem) and are_all_between(result, self, stem, stem + 1)
+  claim are_sorted_in_stem(result) and are_before(@added, at, stem + 1)
+  claim @corrected.has(stem) or is_start(@added, at, stem + 1)
 
-  if to == from + 1 and @corrected.get(from) is some(flaws) { return flaws }
+  @corrected.get(stem) else @read_uncorrected(stem, stem + 1, edit at)
+}
+
+// Returns what `read` would for all the stems from..to together, if none has been corrected.
+inline fn Marks.read_uncorrected(self, from: Int, to: Int, edit at: Size) -> [Flaw] {
+  proved require from <= to and are_before(@added, at, from)
+  proved require every stem in from..to { not @corrected.has(stem) }
+  claim are_all_between(result, self, from, to) and is_start(@added, at, to)
+
   start = @start_of(from, at)
   at = @start_of(to, start)
   proof stems_are_a_run(@added, start, at, from, to)
@@ -89,7 +95,9 @@ inline fn Marks.start_of(self, stem: Int, at: Size) -> Size {
   proved require are_before(@added, at, stem)
   claim is_start(@added, result, stem) and result >= at
 
-  var from = at, stride = 1
+  if at >= @added.size or @added[at].stem >= stem { return at }
+
+  var from = at + 1, stride = 1
   while from + stride <= @added.size and @added[from + stride - 1].stem < stem {
     invariant are_before(@added, from, stem) and from >= at and stride >= 1
     decreases @added.size - from
@@ -156,22 +164,27 @@ pub fn Marks.by_slot(self, section: Section, from: Size, to: Size) -> BySlot {
     result.at(section.slot_of(place)) == @of(section.first_stem + place)
   }
 
-  first = section.first_stem
-  var runs = List<[Flaw]>(), at = @start_of(first + from, 0)
-  if @corrected.is_empty() and at == @start_of(first + to, at) { return BySlot { runs } }
-
-  for place in from..to {
-    invariant are_before(@added, at, first + place)
+  (first, end) = (section.first_stem, section.first_stem + to)
+  var runs = List<[Flaw]>(), at: Size = 0, stem = first + from
+  while stem < end {
+    invariant stem >= first + from and are_before(@added, at, stem)
     invariant runs.is_empty() or runs.size == section.size()
     invariant every run in runs { are_sorted_in_stem(run) }
-    invariant every each in from..to {
-      (runs.get(section.slot_of(each)) else []) == if each < place { @of(first + each) } else { [] }
+    invariant every place in from..to {
+      (runs.get(section.slot_of(place)) else [])
+        == if first + place < stem { @of(first + place) } else { [] }
     }
 
-    flaws = @read(first + place, first + place + 1, edit at)
-    if flaws.is_empty() { continue }
-    runs.grow_to(section.size(), [])
-    runs[section.slot_of(place)] = flaws
+    decreases end - stem
+
+    flaws = @read(stem, edit at)
+    if not flaws.is_empty() {
+      runs.grow_to(section.size(), [])
+      runs[section.slot_of(stem - first)] = flaws
+    }
+
+    // Until there's a correction, only the stems in `added` can have flaws.
+    stem = if @corrected.is_empty() { @added.get(at)?.stem else end } else { stem + 1 }
   }
 
   BySlot { runs }

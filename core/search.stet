@@ -10,8 +10,10 @@
 // falls, so no offer's sum falls either. The best[i - 1] term then only matters at the run's start,
 // and a block of points can be worked out at once, with one vector load and add for each offer.
 //
-// Each sum is a key, which is a value shifted left with the offer's row in its low bits. So the
-// same max that finds the best value also records which log to cut.
+// Each sum is a key, which is a value shifted left with a tag for the offer's row in its low bits.
+// So the same max that finds the best value also records which log to cut.
+//
+// Every stem takes the same climb and walk back. graded_search.stet has what flaws change in them.
 
 part graded_search, proofs/search, proofs/graded_search
 
@@ -150,63 +152,83 @@ fn SearchWith.new(
   }
 }
 
-inline fn SearchWith.choose(edit self, stairs: Staircase, flaws: [Flaw], edit rows: List<Size>) {
+simd fn SearchWith.choose(edit self, stairs: Staircase, flaws: [Flaw], edit rows: List<Size>) {
   proved require stairs.top() <= @max_length and grades.are_sorted_in_stem(flaws)
   claim are_best(rows, stairs, flaws, @bands.list, @bands.step_cm)
   claim identical(@bands, old @bands) and @max_length == old @max_length
 
+  find_band_ends(stairs, @bands, edit @band_ends)
+
+  // Each call is inlined, so a sound stem gets a copy that has none of the code for flaws.
   if flaws.is_empty() {
-    @choose_sound(stairs, edit rows)
+    summit = @climb(stairs, [])
+    @walk_back(stairs, [], summit, edit rows)
   } else {
-    @choose_around(stairs, flaws, edit rows)
+    if @graded.is_empty() {
+      @graded = graded_offers<K>(@bands, @max_length, @value_limit)
+    }
+
+    summit = @climb(stairs, flaws)
+    @walk_back(stairs, flaws, summit, edit rows)
   }
 }
 
-simd fn SearchWith.choose_sound(edit self, stairs: Staircase, edit rows: List<Size>) {
-  proved require stairs.top() <= @max_length
-  claim are_best(rows, stairs, [], @bands.list, @bands.step_cm)
+// The keys of a block of points, of which only those below the point `end` are right.
+data Block<K: Lane> { keys: [K; block_size], end: Int }
+
+// Where the climb ended, and the key there. No log can end above it.
+data Summit<K: Lane> { point: Int, key: K }
+
+// Works out each point's key, from the butt up.
+inline fn SearchWith.climb(edit self, stairs: Staircase, flaws: [Flaw]) -> Summit<K> {
+  proved require @is_ready(stairs, flaws)
+  claim @is_ready(stairs, flaws) and @is_summit(stairs, flaws, result)
   claim identical(@bands, old @bands) and @max_length == old @max_length
 
-  find_band_ends(stairs, @bands, edit @band_ends)
-
   // No log can end below this point, so those items are 0 for every stem.
-  var point = Int(@shortest_log), key = K.from_wide(0)
-  proof starts_right(stairs, [], @bands, @keys, @best, @shortest_log, @longest_log)
+  var point = Int(@shortest_log), key = K.from_wide(0), floors = Floors.new()
+  proof starts_right(stairs, flaws, @bands, @keys, @best, @shortest_log, @longest_log)
   for band, end in @band_ends {
-    invariant point >= max(band_end(stairs, @bands, band - 1), @shortest_log)
-    invariant is_climbed(stairs, [], @bands, @keys, @best, @longest_log, point)
+    invariant point >= band_end(stairs, @bands, band - 1)
+    invariant @has_climbed(stairs, flaws, point, key) and floors.is_below(flaws, point)
+    invariant starts_empty(@keys, @best, @shortest_log, @longest_log)
 
     if point >= end { continue }
     proof prices.offers_are_right(@bands, band)
-    offers = @offers[@bands.starts[band]..@bands.starts[band + 1]]
+    var offers: [KeyedOffer<K>] = [], graded: [GradedOffer<K>] = [], shortest = @shortest_log
+    if flaws.is_empty() {
+      offers = @offers[@bands.starts[band]..@bands.starts[band + 1]]
+      shortest = @bands.offers_in(band).first()?.steps else block_size
+    } else {
+      graded = @graded[band]
+    }
 
     // A block can't advance by more than the shortest log, or it would read its own results.
-    advance = min(@bands.offers_in(band).first()?.steps else block_size, block_size)
+    advance = min(shortest, block_size)
     while point < end {
-      // Each point so far has the key of the best logs below it.
-      invariant is_climbed(stairs, [], @bands, @keys, @best, @longest_log, point)
+      invariant point >= band_end(stairs, @bands, band - 1)
+      invariant @has_climbed(stairs, flaws, point, key) and floors.is_below(flaws, point)
+      invariant starts_empty(@keys, @best, @shortest_log, @longest_log)
       decreases end - point
 
-      spec count = min(advance, end - point)
-      spec keys_before = @keys
-      spec best_before = @best
-      block = best_of_block(@best[point..point + @longest_log + block_size], offers, key)
-      prove every k in 0..count { is_key(block[k].wide(), stairs, [], @bands, point + k) } by {
-        lane_has_key(
-          stairs, @bands, band, @keys, @best, @longest_log, offers, key, point, k, @max_length,
-          @value_limit,
-        )
+      limit = min(point + advance, end)
+      block = if flaws.is_empty() {
+        @sound_block(stairs, band, offers, point, limit, key)
+      } else {
+        @graded_block(stairs, flaws, band, graded, point, limit, key, edit floors)
       }
 
+      spec keys_before = @keys
+      spec best_before = @best
       keep_block(
-        block,
+        block.keys,
         @tag_mask,
         edit @keys[point..point + block_size],
         edit @best[point + @longest_log..][..block_size],
       )
       proof climbs_a_block(
         stairs,
-        [],
+        flaws,
         @bands,
         keys_before,
         best_before,
@@ -214,40 +236,109 @@ simd fn SearchWith.choose_sound(edit self, stairs: Staircase, edit rows: List<Si
         @best,
         @longest_log,
         @tag_mask,
-        block,
+        block.keys,
         point,
-        count,
+        block.end - point,
       )
-      point = min(point + advance, end)
+      point = block.end
       key = @keys[point - 1]
     }
   }
 
-  // A key may have been carried up from where its log ended. The log can then be slid up as far as
-  // its diameter allows, which leaves at least as much wood for those below it.
+  Summit { point: point - 1, key }
+}
+
+// Returns the keys of a sound stem's points from `point` up to `limit`, given the key of the point
+// below them and their band's offers.
+inline fn SearchWith.sound_block(
+  self,
+  stairs: Staircase,
+  band: Size,
+  offers: [KeyedOffer<K>],
+  point: Int,
+  limit: Int,
+  below: K,
+) -> Block<K> {
+  proved require @is_ready(stairs, []) and @has_climbed(stairs, [], point, below)
+  proved require are_in_one_block(stairs, @bands, band, point, limit)
+  proved require offers == @offers[@bands.starts[band]..@bands.starts[band + 1]]
+  proved require every offer in @bands.on_offer(band) { limit - point <= offer.steps }
+  claim is_block(result, stairs, [], @bands, point, limit)
+
+  proof prices.offers_are_right(@bands, band)
+  keys = best_of_block(@best[point..point + @longest_log + block_size], offers, below)
+  prove every k in 0..limit - point { is_key(keys[k].wide(), stairs, [], @bands, point + k) } by {
+    lane_has_key(
+      stairs, @bands, band, @keys, @best, @longest_log, offers, below, point, k, @max_length,
+      @value_limit,
+    )
+  }
+
+  Block { keys, end: limit }
+}
+
+// Replaces `rows` with the logs that the keys name, from the top down.
+//
+// A key may have been carried up from where its log ended. The log can then be slid up as far as
+// its diameter and the flaws allow, which leaves at least as much wood for those below it.
+inline fn SearchWith.walk_back(
+  self,
+  stairs: Staircase,
+  flaws: [Flaw],
+  summit: Summit<K>,
+  edit rows: List<Size>,
+) {
+  proved require @is_ready(stairs, flaws) and @is_summit(stairs, flaws, summit)
+  claim are_best(rows, stairs, flaws, @bands.list, @bands.step_cm)
+
   rows.clear()
-  point -= 1
-  spec climbed = point + 1
-  proof cutting.nothing_past_the_bands(stairs, [], @bands, point, stairs.top())
+  var point = summit.point, key = summit.key
+  var left: Size = flaws.partition_point(flaw => flaw.from < point)
+  best = @best[@longest_log..]
+  proof cutting.nothing_past_the_bands(stairs, flaws, @bands, point, stairs.top())
   while key > K.from_wide(0) {
-    invariant 0 <= point < climbed and is_key(key.wide(), stairs, [], @bands, point)
+    invariant key.wide() == 0 or summit.point <= stairs.top()
+    invariant 0 <= point <= summit.point and is_key(key.wide(), stairs, flaws, @bands, point)
+    invariant left <= flaws.size and every i, flaw in flaws {
+      if i < left { flaw.from <= summit.point } else { flaw.from >= point }
+    }
 
     // The logs so far fit above the point, and with the best below it they're the best of all.
-    invariant min(point, stairs.top()) <= room_under(stairs, [], @bands.list, @bands.step_cm, rows)
-    invariant worth(@bands.list, rows) + best_for(stairs, [], @bands, point)
-      >= best_for(stairs, [], @bands, stairs.top())
+    invariant min(point, stairs.top())
+      <= room_under(stairs, flaws, @bands.list, @bands.step_cm, rows)
+    invariant worth(@bands.list, rows) + best_for(stairs, flaws, @bands, point)
+      >= best_for(stairs, flaws, @bands, stairs.top())
     decreases point
 
     proof splits(key, @tag_mask, @bands)
     row = @bands.spans.size - key.bits_in(@tag_mask)
-    proof walks_a_log(stairs, [], @bands, key.wide(), point, rows)
+    proof walks_a_log(stairs, flaws, @bands, key.wide(), point, rows)
     rows.push(row)
     span = @bands.spans[row]
-    point = min(point, @band_ends[span.last_band] - 1) - span.steps
+    highest = min(point, @band_ends[span.last_band] - 1)
+    spec end = highest_clear(flaws, span.steps, span.max_grade, highest)
+    prove end == cutting.highest_end(stairs, flaws, @bands.list[row], @bands.step_cm, point)
+    prove summit.point <= stairs.top()
+    prove every i in 0..left {
+      if best[flaws[i].from] < best[point] {
+        flaws[i].from < end
+      } else {
+        flaws[i].from > end - span.steps
+      }
+    } by {
+      value_rises_along_the_log(stairs, flaws, @bands, key.wide(), point, flaws[i].from)
+    }
+
+    if flaws.is_empty() {
+      point = highest - span.steps
+    } else {
+      point = clear_end(flaws, edit left, span, highest, best, best[point]) - span.steps
+    }
+
     key = @keys[point]
   }
 
-  proof cutting.reaching_the_bound_is_best(stairs, [], @bands.list, @bands.step_cm, rows)
+  proof cutting.reaching_the_bound_is_best(stairs, flaws, @bands.list, @bands.step_cm, rows)
 }
 
 inline fn find_band_ends(stairs: Staircase, bands: Bands, edit ends: [Size]) {

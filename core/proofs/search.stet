@@ -72,6 +72,55 @@ spec fn is_climbed<K: Lane>(
     }
 }
 
+// Whether the search has room for a stem, and has its bands' ends and the offers that it needs.
+spec fn SearchWith.is_ready(self, stairs: Staircase, flaws: [Flaw]) -> Bool {
+  stairs.top() <= @max_length
+    and grades.are_sorted_in_stem(flaws)
+    and (flaws.is_empty() or are_graded(@graded, @bands))
+    and every band, end in @band_ends { end == band_end(stairs, @bands, band) }
+}
+
+// Whether the climb has got to a point, and has the key of the one below. It's only past the stem's
+// top if no log is short enough.
+spec fn SearchWith.has_climbed(
+  self,
+  stairs: Staircase,
+  flaws: [Flaw],
+  point: Int,
+  below: K,
+) -> Bool {
+  point >= @shortest_log
+    and is_climbed(stairs, flaws, @bands, @keys, @best, @longest_log, point)
+    and is_key(below.wide(), stairs, flaws, @bands, point - 1)
+    and (below.wide() == 0 or point <= stairs.top() + 1)
+}
+
+spec fn SearchWith.is_summit(self, stairs: Staircase, flaws: [Flaw], summit: Summit<K>) -> Bool {
+  @has_climbed(stairs, flaws, summit.point + 1, summit.key)
+    and summit.point + 1 >= band_end(stairs, @bands, @band_ends.size - 1)
+}
+
+// Whether the points from..to are all in a band, and fit in a block.
+spec fn are_in_one_block(stairs: Staircase, bands: Bands, band: Int, from: Int, to: Int) -> Bool {
+  0 < to - from <= block_size
+    and is_in_band(stairs, bands, band, from)
+    and is_in_band(stairs, bands, band, to - 1)
+}
+
+// Whether a block has the keys of at least one point, from this one up to a limit.
+spec fn is_block<K: Lane>(
+  block: Block<K>,
+  stairs: Staircase,
+  flaws: [Flaw],
+  bands: Bands,
+  point: Int,
+  limit: Int,
+) -> Bool {
+  point < block.end <= min(point + block_size, limit) and every k in 0..block.end - point {
+    is_key(block.keys[k].wide(), stairs, flaws, bands, point + k)
+  }
+}
+
 spec fn scaled_best(stairs: Staircase, flaws: [Flaw], bands: Bands, point: Int) -> Int {
   opaque
 

@@ -71,9 +71,6 @@ fn fill_batches(
   claim every each in batches { each.is_for(planner) }
   claim every index, piece in round { batches[index].has_plans(store, marks, piece, list, step_cm) }
 
-  // The last round's long plans all go first, even from batches that this one doesn't use.
-  for edit each in batches { each.long_plan = none }
-
   batches[..round.size].parallel_each((index, edit filled) => {
     invariant every earlier in 0..index {
       batches[earlier].has_plans(store, marks, round[earlier], list, step_cm)
@@ -94,13 +91,10 @@ type Batch {
   rows: List<Size> = [],
   row_ranges: List<Range> = [],
 
-  // The plans, in the stems' order.
+  // The plans, in the stems' order. These lists keep their memory from round to round.
   cuts: List<Cut> = [],
   summaries: List<Summary> = [],
   first_stem: Size = 0,
-
-  // A long stem's plan is here instead, since those lists keep their memory from round to round.
-  long_plan: Plan? = none,
 }
 
 fn Batch.new(planner: Planner) -> Batch {
@@ -121,18 +115,10 @@ spec fn Batch.has_plans(
   step_cm: StepCm,
 ) -> Bool {
   @first_stem == piece.from
-    and @first_stem + @plan_count() == piece.to
+    and @first_stem + @summaries.size == piece.to
     and piece.to <= store.stems.size
     and are_plans(@cuts, @summaries, store, marks, @first_stem, list, step_cm)
-    and if @long_plan is some(found) {
-      @summaries.is_empty()
-        and plan.is_best(found, store.stems[@first_stem], marks.of(@first_stem), step_cm, list)
-    } else {
-      true
-    }
 }
-
-spec fn Batch.plan_count(self) -> Int { @summaries.size + Int(@long_plan is not none) }
 
 spec fn cuts_start(summaries: [Summary], place: Int) -> Int {
   summaries.get(place - 1)?.cuts_end else 0
@@ -190,7 +176,7 @@ fn Batch.fill(
   marks: Marks,
   piece: Piece,
 ) {
-  proved require @is_for(planner) and @long_plan is none and piece.is_in(store, planner.max_length)
+  proved require @is_for(planner) and piece.is_in(store, planner.max_length)
   proved require planner.bands.list == list and planner.bands.step_cm == step_cm
   claim @is_for(planner) and @has_plans(store, marks, piece, list, step_cm)
 
@@ -198,7 +184,12 @@ fn Batch.fill(
   @cuts.clear()
   @summaries.clear()
   if piece.is_long {
-    @long_plan = plan.best_for(store.staircase(piece.from), marks.on(piece.from), step_cm, list)
+    // It gets a search of its own, which may need the memory that these lists have kept.
+    (@cuts, @rows) = ([], [])
+    found = plan.best_for(store.staircase(piece.from), marks.on(piece.from), step_cm, list)
+    proof one_more_plan([], [], found, store, marks, @first_stem, list, step_cm)
+    @summaries.push(Summary { cuts_end: found.cuts.size, value: found.value })
+    @cuts = take found.cuts
     return
   }
 
@@ -308,19 +299,18 @@ inline fn copy_rows(
   to
 }
 
-// Calls visit with each stem's index in the store, and its plan.
-inline fn Batch.each<E>(self, visit: fn(Size, Plan) fails E) fails E {
+// Calls visit with each stem's index in the store, and its plan. That uses the plans up.
+inline fn Batch.each<E>(edit self, visit: fn(Size, Plan) fails E) fails E {
   proved require @is_readable()
-  claim if succeeds { hand_over.calls.size == @plan_count() } except [visit]
+  claim if succeeds { hand_over.calls.size == @summaries.size } except [visit]
   claim succeeds == (hand_over never failed) except [visit]
-
-  if @long_plan is some(found) { hand_over(@first_stem, found, visit) }
 
   var current = Plan { cuts: [], value: 0 }
   for place in 0..@summaries.size {
-    invariant hand_over.calls.size == place + Int(@long_plan is not none)
+    invariant hand_over.calls.size == place
+    invariant @cuts == old @cuts or (place == 1 and @summaries.size == 1)
 
-    index = @read_plan(place, edit current)
+    index = @take_plan(place, edit current)
     hand_over(index, current, visit)
   }
 }
@@ -331,16 +321,25 @@ spec fn Batch.is_readable(self) -> Bool {
   }
 }
 
-// Copies out a stem's plan, and returns its index in the store.
-fn Batch.read_plan(self, place: Size, edit found: Plan) -> Size {
+// Puts a stem's plan in `found`, and returns the stem's index in the store.
+inline fn Batch.take_plan(edit self, place: Size, edit found: Plan) -> Size {
   proved require @is_readable() and place < @summaries.size
   claim result == @first_stem + place and found.value == @summaries[place].value
-  claim found.cuts == @cuts[cuts_start(@summaries, place)..@summaries[place].cuts_end]
+  claim found.cuts == (old @cuts)[cuts_start(@summaries, place)..@summaries[place].cuts_end]
+  claim @summaries.size == 1 or @cuts == old @cuts
 
   start = if place == 0 { 0 } else { @summaries[place - 1].cuts_end }
-  found.cuts.clear()
-  found.cuts.extend(@cuts[start..@summaries[place].cuts_end])
-  found.value = @summaries[place].value
+  Summary { cuts_end, value } = @summaries[place]
+  found.value = value
+  if @summaries.size == 1 {
+    // A lone plan may be huge. Moving it saves a copy, and frees it as soon as it's been visited.
+    found.cuts = @cuts.take()
+    found.cuts.truncate(cuts_end)
+  } else {
+    found.cuts.clear()
+    found.cuts.extend(@cuts[start..cuts_end])
+  }
+
   @first_stem + place
 }
 

@@ -256,7 +256,7 @@ core/proofs/.
   minimum, panics in the caller's own code.
 - They're about calls that return. Memory can run out, and the package has one panic of its own, for
   a stem of billions of readings or a stand that's too large for 64-bit arithmetic
-  (core/limits.stet). Two counters, of stems and of logs, are checked for overflow as they go up.
+  (core/overflow.stet). Two counters, of stems and of logs, are checked for overflow as they go up.
 - `stet add` reports 7 unproved guards, which are checks on indexes and overflow, and an importer's
   build keeps about 150 at run time. Neither of those steps uses the package's claims, which prove
   the rest. Run `stet prove deps` in your program to prove them there.

@@ -16,7 +16,7 @@ import ./core/grades
 import ./core/grading {
   Correction, are_corrected, are_flaws_of, are_no_better_than_found, leave_clear, was_passed,
 }
-import ./core/limits
+import ./core/overflow
 import ./core/marks { Marks, StemMarks }
 import ./core/plan
 import ./core/prices
@@ -270,8 +270,8 @@ spec fn Stem.is_short_enough(self) -> Bool { @stairs.top() < 1 << 31 }
 // Returns the distance from the butt to the last reading.
 pub fn Stem.length_cm(self) -> Int {
   claim result == @stairs.top() * @step_cm
-  claim never panics except [limits.too_large]
-  claim if @is_short_enough() { limits.too_large never called }
+  claim never panics except [overflow.too_large]
+  claim if @is_short_enough() { overflow.too_large never called }
 
   prices.point_cm(@stairs.length(), @step_cm)
 }
@@ -294,8 +294,8 @@ pub fn Stem.length_at(self, diameter_mm: Int) -> Int? {
     cm % @step_cm == 0 and @stairs.is_thick_for(diameter_mm, cm / @step_cm + 1)
   }
 
-  claim never panics except [limits.too_large]
-  claim if @is_short_enough() { limits.too_large never called }
+  claim never panics except [overflow.too_large]
+  claim if @is_short_enough() { overflow.too_large never called }
 
   points = @stairs.points_at_least(diameter_mm)
   if points == 0 { none } else { prices.point_cm(points - 1, @step_cm) }
@@ -332,8 +332,8 @@ pub fn Stem.best_cuts(self, list: [Price]) -> Plan {
     }
   }
 
-  claim never panics except [limits.too_large]
-  claim if @is_short_enough() { limits.too_large never called }
+  claim never panics except [overflow.too_large]
+  claim if @is_short_enough() { overflow.too_large never called }
 
   found = plan.best_for(@stairs, @marks, @step_cm, list)
   prove every others: List<Cut> {

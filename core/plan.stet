@@ -3,7 +3,7 @@
 import ./cutting { best_value, can_end_at, room_under, value_of }
 import ./floors { Floors }
 import ./grades { Flaw }
-import ./limits { too_large }
+import ./overflow { too_large }
 import ./marks { StemMarks }
 import ./prices { Price, StepCm }
 import ./search { Search }

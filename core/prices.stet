@@ -3,7 +3,7 @@
 
 part proofs/prices
 
-import ./limits { too_large }
+import ./overflow { too_large }
 import ./ranks { Ranks, is_rising }
 
 // The most cells in the table of bands and lengths. A list that needs more takes several passes.

@@ -6,7 +6,7 @@ part of store
 import cursor
 import leb128
 import parallel
-import ./limits { too_large }
+import ./overflow { too_large }
 
 pub data Impossible {}
 

@@ -23,7 +23,7 @@ import ./cutting {
 import ./floors { Floors, clear_above_the_floor }
 import ./grades { Flaw }
 import ./lane { Lane }
-import ./limits { too_large }
+import ./overflow { too_large }
 import ./prices { Bands, Offer, Price, Span, StepCm }
 import ./staircase { Climber, Staircase }
 

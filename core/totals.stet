@@ -6,7 +6,7 @@ import parallel
 import ./cutting { are_best, best_value, value_of, worth }
 import ./group { group_size }
 import ./group_search { Picks, are_tags, rows_in }
-import ./limits { too_large }
+import ./overflow { too_large }
 import ./marks { BySlot, Marks }
 import ./order
 import ./planner { Chooser, Planner }

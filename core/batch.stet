@@ -13,14 +13,15 @@ import ./prices { Price, StepCm }
 import ./staircase { Staircase }
 import ./store { Section, Store }
 
-// Calls visit with each stem's index and best plan, in order.
+// Calls visit with each stem's index and best plan, in order. Only tests give other limits.
 pub fn each_plan<E>(
   store: Store,
   marks: Marks,
   list: [Price],
   step_cm: StepCm,
   visit: fn(Size, Plan) fails E,
-  limits: Limits = Limits {},
+  stem_logs: u32 = pieces.max_stem_logs,
+  piece_logs: u32 = pieces.max_piece_logs,
 ) fails E {
   claim before hand_over(index, found, _) {
     index == hand_over.calls.size
@@ -33,17 +34,16 @@ pub fn each_plan<E>(
   claim succeeds == (hand_over never failed) except [visit]
 
   bands = prices.bands(list, step_cm)
-  room = limits.room(bands)
-  planner = Planner.new(bands, min(store.max_length, room.stem))
-  all = pieces.split(store, room)
-  at_once = pieces.most_at_once(planner.max_length)
-  var batches = List.filled_by(min(all.size, at_once), _ => Batch.new(planner))
+  limits = Limits.new(store, bands, stem_logs, piece_logs)
+  planner = Planner.new(bands, limits.stem_steps)
+  all = pieces.split(store, limits)
+  var batches = List.filled_by(min(all.size, limits.round_pieces), _ => Batch.new(planner))
   var first = 0
   while first < all.size {
     invariant 0 <= first <= all.size and hand_over.calls.size == stem_after(all, first, 0)
     decreases all.size - first
 
-    count = pieces.round_size(all[first..].first_items(at_once), room)
+    count = pieces.round_size(all[first..], limits)
     fill_batches(edit batches, planner, list, step_cm, store, marks, all[first..first + count])
     for index in 0..count {
       invariant hand_over.calls.size == stem_after(all, first + index, 0)

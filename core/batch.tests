@@ -4,11 +4,6 @@ import ./plain
 
 data Enough {}
 
-// Limits this small put every kind of piece, and several rounds, in a stand of a few stems.
-fn any_limits() -> Limits {
-  Limits { stem_logs: sim.one_of([0, 2, 5, 100]), piece_logs: sim.one_of([0, 3, 10, 200]) }
-}
-
 test "the plans, their order and where they stop don't depend on the limits" (_round: u8) {
   stems = List.filled_by(Sim.below(40), _ => plain.any_readings(sim.one_of([3, 80])))
   extra_cm: u16 = sim.one_of([0, 7])
@@ -24,6 +19,10 @@ test "the plans, their order and where they stop don't depend on the limits" (_r
   }
 
   last = Sim.below(2 * stems.size + 1)
+
+  // Limits this small put every kind of piece, and several rounds, in a stand of a few stems.
+  stem_logs: u32 = sim.one_of([0, 2, 5, 100])
+  piece_logs: u32 = sim.one_of([0, 3, 10, 200])
   var visited = 0, has_failed = false
   each_plan(store, marked, list, 1, (index, found) => {
     expect index == visited
@@ -31,7 +30,7 @@ test "the plans, their order and where they stop don't depend on the limits" (_r
     expect found == plain.best_plan(plain.thinnest_so_far(stems[index]), list, 1, by_step)
     visited += 1
     if index == last { fail Enough {} }
-  }, any_limits()) catch Enough(_) {
+  }, stem_logs, piece_logs) catch Enough(_) {
     has_failed = true
   }
 
@@ -65,17 +64,10 @@ test "each stem gets its own plan where pieces divide a sorted section" {
     marked.add(index, kinds[index % 37].size - 1, 1, marks_by_kind[index % 37])
   }
 
-  each_plan(
-    store,
-    marked,
-    list,
-    1,
-    (index, found) => {
-      expect index == visited and found == expected[index % 37]
-      visited += 1
-    },
-    Limits { stem_logs: 35, piece_logs: 500 },
-  )
+  each_plan(store, marked, list, 1, (index, found) => {
+    expect index == visited and found == expected[index % 37]
+    visited += 1
+  }, stem_logs: 35, piece_logs: 500)
 
   expect visited == 4200
 }

@@ -390,20 +390,11 @@ pub proof fn no_log_is_too_thin(stem: Stem, readings: [u16], list: [Price], foun
   taper.is_the_thinnest(readings, cut.end_cm / stem.step_cm)
 }
 
-// Nor does it get a log with any wood in it that was marked worse than its row accepts.
-pub proof fn no_log_has_bad_wood(stem: Stem, marked: [Mark], list: [Price], found: Plan, cut: Cut) {
-  require are_flaws_of(stem.marks.flaws, marked, stem.stairs.top(), stem.step_cm)
-  require plan.is_best(found, stem.stairs, stem.marks.flaws, stem.step_cm, list),
-    found.cuts.has(cut)
-  claim every mark in marked {
-    mark.grade <= list[cut.row].max_grade
-      or mark.end_cm <= cut.start_cm
-      or mark.start_cm >= cut.end_cm
-  }
-}
-
-// That still holds after any series of corrections, unless a later one covered that very wood.
-internal proof fn no_corrected_log_has_bad_wood(
+// Nor does it get a log with any wood in it that was marked or regraded worse than its row accepts,
+// unless a later correction covered that very wood. `add_marked` and `regrade` claim what this
+// requires. For a stem whose past isn't known, such as a loaded one, it holds of no marks and the
+// corrections that have been made since.
+internal proof fn no_log_has_bad_wood(
   stem: Stem,
   marked: [Mark],
   corrections: [Correction],
@@ -462,34 +453,4 @@ internal proof fn has_the_corrected_grade(
     from,
     to,
   )
-}
-
-// A mill never gets a log with any wood in it that a grader has just found worse than its row
-// accepts.
-internal proof fn no_log_ignores_a_correction(
-  stem: Stem,
-  before: Stem,
-  correction: Correction,
-  list: [Price],
-  found: Plan,
-  cut: Cut,
-) {
-  require correction.start_cm < correction.end_cm
-  require are_corrected(
-    stem.marks.flaws,
-    before.marks.flaws,
-    correction,
-    stem.stairs.top(),
-    stem.step_cm,
-  )
-  require plan.is_best(found, stem.stairs, stem.marks.flaws, stem.step_cm, list),
-    found.cuts.has(cut)
-  claim correction.grade <= list[cut.row].max_grade
-    or correction.end_cm <= cut.start_cm
-    or correction.start_cm >= cut.end_cm
-
-  spec step = max(cut.start_cm, correction.start_cm) / stem.step_cm
-  prove if step < cut.end_cm / stem.step_cm {
-    grades.is_clear(stem.marks.flaws, step, step + 1, list[cut.row].max_grade)
-  }
 }

@@ -59,7 +59,7 @@ spec fn is_start(flaws: [Flaw], at: Int, stem: Int) -> Bool {
 pub type StemMarks { pub readonly flaws: [Flaw] }
   claim are_sorted_in_stem(@flaws)
 
-pub inline fn Marks.on(self, stem: Int) -> StemMarks {
+pub inline fn Marks.on(self, stem: Size) -> StemMarks {
   claim result.flaws == @of(stem)
 
   var at: Size = 0

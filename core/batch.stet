@@ -187,7 +187,6 @@ fn Batch.fill(
     // It gets a search of its own, which may need the memory that these lists have kept.
     (@cuts, @rows) = ([], [])
     found = plan.best_for(store.staircase(piece.from), marks.on(piece.from), step_cm, list)
-    proof one_more_plan([], [], found, store, marks, @first_stem, list, step_cm)
     @summaries.push(Summary { cuts_end: found.cuts.size, value: found.value })
     @cuts = take found.cuts
     return

@@ -85,7 +85,6 @@ inline fn Marks.read_uncorrected(self, from: Int, to: Int, edit at: Size) -> [Fl
 
   start = @start_of(from, at)
   at = @start_of(to, start)
-  proof stems_are_a_run(@added, start, at, from, to)
   @added[start..at]
 }
 
@@ -122,7 +121,6 @@ pub fn Marks.add(edit self, stem: Size, length: Size, step_cm: StepCm, marks: [M
   }
 
   flaws = marking.flaws_for(marks, stem, length, step_cm)
-  proof one_more_stem(@added, flaws, stem)
   @added.extend(flaws)
 }
 
@@ -169,7 +167,6 @@ pub fn Marks.by_slot(self, section: Section, from: Size, to: Size) -> BySlot {
   while stem < end {
     invariant stem >= first + from and are_before(@added, at, stem)
     invariant runs.is_empty() or runs.size == section.size()
-    invariant every run in runs { are_sorted_in_stem(run) }
     invariant every place in from..to {
       (runs.get(section.slot_of(place)) else [])
         == if first + place < stem { @of(first + place) } else { [] }

@@ -265,7 +265,6 @@ inline fn SearchWith.sound_block(
   proved require every offer in @bands.on_offer(band) { limit - point <= offer.steps }
   claim is_block(result, stairs, [], @bands, point, limit)
 
-  proof prices.offers_are_right(@bands, band)
   keys = best_of_block(@best[point..point + @longest_log + block_size], offers, below)
   prove every k in 0..limit - point { is_key(keys[k].wide(), stairs, [], @bands, point + k) } by {
     lane_has_key(

@@ -1,22 +1,6 @@
-// Why a stem's flaws can be found among a stand's, and are the same once they're saved.
+// Why a stand's flaws are the same once they've been saved and loaded.
 
 part of marks
-
-proof fn one_more_stem(earlier: [Flaw], added: [Flaw], stem: Int) {
-  require every flaw in earlier { flaw.stem < stem }
-  require every flaw in added { flaw.stem == stem }
-  claim every other: Int {
-    flaws_of(earlier + added, other) == if other == stem { added } else { flaws_of(earlier, other) }
-  }
-}
-
-proof fn stems_are_a_run(flaws: [Flaw], start: Int, end: Int, from: Int, to: Int) {
-  require from <= to, is_start(flaws, start, from), is_start(flaws, end, to)
-  claim start <= end
-  claim every stem in from..to { flaws_of(flaws[start..end], stem) == flaws_of(flaws, stem) }
-
-  prove flaws[..start] + flaws[start..end] + flaws[end..] == flaws
-}
 
 // Whether some flaws are in order, and are just those of the stems from..to.
 spec fn are_all_between(flaws: [Flaw], marks: Marks, from: Int, to: Int) -> Bool {

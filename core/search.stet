@@ -24,7 +24,7 @@ import ./floors { Floors, clear_above_the_floor }
 import ./grades { Flaw }
 import ./lane { Lane }
 import ./overflow { too_large }
-import ./prices { Bands, Offer, Price, Span, StepCm }
+import ./prices { Bands, Offer, Price, Span, StepCm, Steps }
 import ./staircase { Climber, Staircase }
 
 const block_size = 16
@@ -94,7 +94,7 @@ type SearchWith<K: Lane> {
   // One for each of the bands' offers. The keys are the same as the group search's.
   offers: List<KeyedOffer<K>>,
   tag_mask: K,
-  shortest_log: u16,
+  shortest_log: Steps,
   longest_log: u16,
 
   // Each band's offers for a stem with flaws. It's empty until the first of those.

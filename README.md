@@ -1,10 +1,23 @@
 # stems
-Stores each harvested stem's taper as a string of step bits, and tries log price lists directly
-against millions of stems. A 22 m stem that was measured every 10 cm takes about 70 bytes when it's
-saved, and a price list is tried on a million of them in a fiftieth of a second.
+This Stet package tells you what a harvest of tree stems would be worth under a mill's price list,
+and where to cut each stem. You add the diameters that a harvester measured along each stem, and
+then try as many price lists as you like. A stem takes about 70 bytes, and one list is tried on a
+million stems in about a twentieth of a second.
 
-Add it to a program with `stet add PATH_TO_THIS_FOLDER forestry/stems`. The first time on a machine,
-that takes a minute or two, since it proves the package's guards again.
+Read [the warnings](#before-you-rely-on-it) before you give it real data.
+
+## Trying a price list
+Make a program, and add this package to it. The first time on a machine, adding it takes a minute or
+two, since Stet proves the package's guards again.
+
+```sh
+stet new app tool empty
+cd app
+stet add PATH_TO_THIS_FOLDER forestry/stems
+```
+
+Put this in src/main.stet, and run it with `stet run`. A *stand* is a set of stems that were all
+measured at the same spacing. That spacing is the *step*, and logs are only cut on its *grid*.
 
 ```stet
 import forestry/stems { Price, Stand }
@@ -15,37 +28,47 @@ fn main() {
   stand.add([260, 240, 243, 205, 180, 160, 140])
   stand.add([150, 140, 130, 120, 110])
 
-  stem = stand.stem(0) else panic("it was just added")
-  if stem.diameter_at(200) is some(mm) { Console.print("{mm} mm at 2 m") }  // 240
-  if stem.length_at(200) is some(cm) { Console.print("200 mm up to {cm} cm") }  // 300
-
+  // Each row says what one log earns, if it has that length and its top is that thick.
   prices = [
     Price { length_cm: 300, min_top_mm: 200, value: 900 },
     Price { length_cm: 200, min_top_mm: 100, max_top_mm: 400, value: 100 },
   ]
 
+  total = stand.total(prices)
+  Console.print("The stand is worth {total.value}, and the rows get {total.log_counts} logs.")
+
+  stem = stand.stem(0) else panic("it was just added")
   for cut in stem.best_cuts(prices).cuts {
-    Console.print("row {cut.row}: {cut.start_cm} to {cut.end_cm} cm")  // 0 to 300, and 300 to 500
+    Console.print("Cut {cut.start_cm} to {cut.end_cm} cm of the first stem for row {cut.row}.")
   }
 
-  total = stand.total(prices)
-  Console.print("{total.value} from {total.log_counts}")  // 1200 from [1, 3]
+  if stem.diameter_at(200) is some(mm) { Console.print("At 200 cm, it counts as {mm} mm thick.") }
+  if stem.length_at(200) is some(cm) { Console.print("It's at least 200 mm thick for {cm} cm.") }
 }
 ```
 
-Rot, crooks and the like are given as marks, and the plans cut around them.
+It prints this:
+
+```text
+The stand is worth 1200, and the rows get [1, 3] logs.
+Cut 0 to 300 cm of the first stem for row 0.
+Cut 300 to 500 cm of the first stem for row 1.
+At 200 cm, it counts as 240 mm thick.
+It's at least 200 mm thick for 300 cm.
+```
+
+## Cutting around rot
+A *mark* gives a grade to a stretch of a stem that has rot, a crook or the like. A higher grade is
+worse, and unmarked wood is *sound*, which is grade 0. A grader can correct the grades later.
 
 ```stet
 import forestry/stems { Mark, Price, Stand }
 
 fn main() {
-  // The butt is rotten for 150 cm. A higher grade is worse, and unmarked wood is grade 0.
+  // The butt is rotten for 150 cm.
   var stand = Stand.new(100)
   readings: List<u16> = [300, 290, 280, 270, 260, 250, 240, 230, 220, 210, 200]
   stand.add_marked(readings, [Mark { start_cm: 0, end_cm: 150, grade: 1 }])
-
-  stem = stand.stem(0) else panic("it was just added")
-  if stem.grade_between(100, 400) is some(grade) { Console.print("grade {grade}") }  // 1
 
   // The saw mill only takes sound wood, but the pulp mill takes grade 1 too.
   prices = [
@@ -53,29 +76,68 @@ fn main() {
     Price { length_cm: 300, min_top_mm: 80, max_grade: 1, value: 20 },
   ]
 
-  // Pulpwood of grade 1 at 0 to 300 cm, and then a saw log and pulpwood of grade 0.
+  stem = stand.stem(0) else panic("it was just added")
   for cut in stem.best_cuts(prices).cuts {
-    Console.print("row {cut.row}: {cut.start_cm} to {cut.end_cm} cm, grade {cut.grade}")
+    Console.print("Row {cut.row} gets {cut.start_cm} to {cut.end_cm} cm, of grade {cut.grade}.")
   }
 
-  Console.print("{stand.total(prices).value}")  // 140, where a sound stem gives 200
+  Console.print("With the rot, it's worth {stand.total(prices).value}.")
 
   // A grader finds that the butt is only stained, and makes it sound again. That takes whole steps,
   // since 0 to 150 would leave the second as it was.
   stand.regrade(0, 0, 200, 0)
-  Console.print("{stand.total(prices).value}")  // 200
+  Console.print("Without it, it's worth {stand.total(prices).value}.")
 }
 ```
 
-demo/main.stet compares three price lists on a made-up forest, and shows what rot would cost it.
-Build it with `stet build demo/main.stet -o tmp/demo`, and run `tmp/demo`.
+It prints this:
+
+```text
+Row 1 gets 0 to 300 cm, of grade 1.
+Row 0 gets 300 to 700 cm, of grade 0.
+Row 1 gets 700 to 1000 cm, of grade 0.
+With the rot, it's worth 140.
+Without it, it's worth 200.
+```
+
+For a larger example, run `stet run demo/main.stet` in this folder. It compares three price lists on
+a made-up forest, and shows what rot would cost it.
+
+## Before you rely on it
+**One low reading thins everything above it.** The package smooths out bulges by storing the
+thinnest reading so far, and it can't tell a bad reading from a thin place. Readings of 400, 120,
+390 and 385 are stored as 400, 120, 120 and 120. A 0 from a sensor that lost contact makes the rest
+of the stem worthless to any row that has a minimum top. So mend such readings before you add them.
+
+**A grader should give whole steps.** A stand only knows the grades of whole steps, and each
+correction is judged alone. Two that each cover half a step don't clear it, and nor does one with
+the same off-grid ends as the mark. So look at the wood out to the grid points on each side, and
+regrade all of that.
+
+**A stand that an earlier version corrected may pass bad wood as sound.** That version cleared a
+step that a correction only partly covered, and a stand loads with the grades that it was saved
+with. Build such a stand again from its marks and corrections.
+
+**A file in format 1 can lose its last stems unnoticed.** That old format still loads, but it
+doesn't record its size. If a file is cut short, and the bytes before the cut happen to end in their
+own CRC-32, the first stems load without the rest. Load such a stand and save it again to get format
+2, which is refused if it's cut.
+
+**A large price list can take gigabytes.** A list has no limit. Its tables can grow as its distinct
+lengths times its distinct diameter limits, and each call builds them anew. Marked stems need one
+more table, which can be as large for each distinct `max_grade`. A mill's list makes that small. But
+8,000 rows that all differ in both took 1.1 GB for one stem, and `total` and `each_plan` can hold
+many copies. So limit the size of a list that comes from outside.
+
+**An impossible price or step panics.** A length or a step of 0, or a maximum top below its minimum,
+is the caller's mistake. So check any that come from outside.
 
 ## Calls
 | Call | What it does |
 |-|-|
 | `Stand.new(step_cm)` | Makes an empty stand, whose readings are that far apart. |
 | `stand.add(diameters_mm)` | Smooths a stem and stores it. It fails if there are no readings. |
-| `stand.add_marked(diameters_mm, marks)` | The same, with any number of marks. It also fails, with `BadMark { position }`, for the first mark that starts below 0 or doesn't end above its start. |
+| `stand.add_marked(diameters_mm, marks)` | Does the same, with any number of marks. It also fails, with `BadMark { position }`, for the first mark that starts below 0 or doesn't end above its start. |
 | `stand.regrade(index, start_cm, end_cm, grade)` | Corrects the grade of a stretch of a stem. It fails with `NoSuchStem { index }`, or else with `BadStretch` if the stretch starts below 0 or doesn't end above its start. |
 | `stand.size()`, `stand.stem(index)` | Counts the stems, and returns one. |
 | `stem.length_cm()` | Returns the distance from the butt to the last reading. |
@@ -87,12 +149,13 @@ Build it with `stet build demo/main.stet -o tmp/demo`, and run `tmp/demo`.
 | `stand.each_plan(prices, (index, plan) => …)` | Visits every stem's best cuts in order. They're worked out ahead on all cores, up to about a million logs at a time. |
 | `stand.to_bytes()`, `Stand.from_bytes(bytes)` | Saves and loads a stand, with its size and a checksum. They use all cores. |
 
-A `Price` is what one log earns, in any whole unit, if it has that length and the diameter at its
-top is within the limits. Rows may overlap, and needn't be in order. A log's length is rounded up to
-the grid, and should include any allowance for the saw and for trimming. Keep a stand for each
-species that's priced differently. A length or a step of 0, or a maximum below its minimum, is the
-caller's mistake and panics, so check any that come from outside.
+### Prices
+A `Price` is what one log earns, in any whole unit, if it has that length and the stored diameter at
+its top is within the limits. Rows may overlap, and needn't be in order. A row whose value is 0 is
+never cut. A log's length is rounded up to the grid, and should include any allowance for the saw
+and for trimming. Keep a stand for each species that's priced differently.
 
+### Marks and corrections
 A `Mark` has a start and an end in cm from the butt, and a grade from 0 to 255. Marks may overlap
 and come in any order. One counts for every step of the grid that it reaches into, but not for a
 step that it only touches, and not beyond the last reading. A step has the worst grade of its marks,
@@ -101,87 +164,50 @@ and a log that of its steps. A row only gets a log whose grade is at most its `m
 
 A correction by `regrade` gives its grade, better or worse, to each step that it wholly covers. A
 step that it only partly covers gets the worse of its old grade and the new one. So on a grid of
-100, grade 0 from 0 to 150 cm makes the first step sound, and leaves the second as it was.
+100, grade 0 from 0 to 150 cm makes the first step sound, and leaves the second as it was. Grades,
+plans, totals and saving then go by the new grades. A loaded stand can be corrected too, and stems
+can be added afterward.
 
-A stand only knows the grades of whole steps, and each correction is judged alone. Two that each
-cover half a step don't clear it, and nor does one with the same off-grid ends as the mark. **So a
-grader should give whole steps:** look at the wood out to the grid points on each side, and regrade
-all of that.
+### Saving
+A stand that has any wood worse than grade 0 is saved in format 3, and any other in format 2. So one
+that's left with only sound wood saves as the same bytes as one that never had marks. A saved stand
+that's been cut short, added to or changed in one byte is refused. Older builds refuse a format that
+they don't know.
 
-Grades, plans, totals and saving go by the new grades. A loaded stand can be corrected too, and
-stems can be added afterward. A stand that's left with only sound wood saves as the same bytes as
-one that never had marks. One that an earlier version corrected loads with the grades that it was
-saved with, and that version cleared a step that was only partly covered.
+## Memory
+- A saved stem of 20 m takes about 70 bytes if it was measured every 10 cm. A saved mark takes about
+  7 bytes, and the first takes 8 more.
+- A stand in memory takes 3 bytes a stem more than a saved one, and the allocator adds a few
+  percent. A mark takes 32 bytes there.
+- A stem that `regrade` changes gets a second list of marks, which takes about 100 bytes besides the
+  marks. Saving and loading the stand frees those.
+- However many logs the stems yield, the plans that wait for their visit in `each_plan` take under
+  100 MB, unless one stem's alone is larger, at 32 bytes a log.
+- Its searches take memory besides, which only matters for stems of tens of thousands of readings.
+  Those that take groups of stems need up to 70 MB in all. A stem that's searched alone needs 8 to
+  32 bytes a reading, and each piece of the stand that's being planned may have one. There are up to
+  16 such pieces at a time, or 12 if a stem in one has over 23,809 readings.
 
-One low reading thins everything above it, since the package can't tell a bad reading from a thin
-place. Readings of 400, 120, 390 and 385 are stored as 400, 120, 120 and 120, and a 0 from a sensor
-that lost contact makes the rest of the stem worthless. So mend such readings before you add them.
-
-A saved stand that's been cut short, added to or changed in one byte is refused. A stand that has
-any wood worse than grade 0 is saved in format 3, and any other in format 2. Older builds refuse a
-format that they don't know. A mark takes about 7 bytes, and the first takes 8 more. Stands that
-were saved in format 1 still load, but they don't record their size, so a cut in one can't always be
-seen. If the bytes before the cut happen to end in their own CRC-32, the first stems load without
-the rest. Loading such a stand and saving it again gives format 2.
-
-## How it works
-Smoothing replaces each reading with the thinnest so far. That profile is stored as the butt's
-diameter and then a 1 for each step along and a 0 for each millimeter thinner, so 300, 300, 298, 297
-is 300 and `100101`. The diameter at a length comes from counting the 0s before the nth 1, and the
-length at a diameter from counting the 1s before the nth 0.
-
-The search never unpacks a stem. It counts bits to find where each diameter class ends, and then
-runs a dynamic program up the stem. There are two versions, which give the same plans:
-- `best_cuts` takes one stem, 16 grid points at a time (core/search.stet).
-- `total` and `each_plan` take 16 stems at a time, one in each lane of a vector
-  (core/group_search.stet). For that, a stand keeps stems of like size together (core/store.stet).
-  If every log's length is a multiple of several steps, they climb that many at a time, and go back
-  over the few stems whose plans then can't be cut (core/zones.stet).
-
-Marks are put on the grid and kept apart from the bits (core/marks.stet). A stem that has any is
-always searched alone, by a form of the first version in which a log has to start above the last
-mark that its row doesn't accept (core/graded_search.stet). Its neighbors stay in their groups. A
-correction first replaces a stem's marks with ones that don't overlap. It then cuts its steps out of
-those, and becomes a mark itself unless it's of grade 0 (core/grades.stet). The result is kept by
-the stem's index, so that no other stem's marks have to move. The searches and the saved formats
-know nothing of corrections.
-
-`each_plan` divides a stand into pieces by how many of the list's shortest log its stems have room
-for (core/pieces.stet), and plans up to 16 pieces at a time, or 12 if a stem has over 23,809
-readings. So however many logs the stems yield, the plans that wait for their visit take under 100
-MB, unless one stem's alone is larger, at 32 bytes a log. The searches take memory besides, which
-only matters for stems of tens of thousands of readings: up to 70 MB for the groups, and 8 to 32
-bytes a reading for a stem that's searched alone, of which each piece may have one.
+core/pieces.stet shows how the figures for `each_plan` follow from its limits.
 
 ## Speed
-bench/main.stet times a season's harvest. Build it, and run it with the arguments `2000000 10 2` for
-two stands of 2 million stems. It gave these times on a four-core server processor with AVX-512.
-
-| Job | Every 10 cm | Every 2 cm |
-|-|-:|-:|
-| `add` | 0.2 s | 0.5 s |
-| `to_bytes` and `from_bytes` | 0.05 s | 0.14 s |
-| `total`, under 20 lists of 100 to 400 rows | 0.8 s | 1.1 s |
-| `each_plan`, under one | 0.13 s | 0.16 s |
-| `best_cuts`, `diameter_at` and `length_at`, on 20,000 stems | 0.09 s | 0.1 s |
-| Saved bytes for each stem | 68 | 168 |
-
-It then times the same stands with a mark or two on a third of their stems. On the 10 cm grid, a
-total takes about 2.6 times as long with them. These times are from a slower four-core machine.
+bench/main.stet times a season's harvest. Build it with `stet build bench/main.stet -o tmp/bench`,
+and run `tmp/bench 2000000 10 2` for stands of 2 million stems. Each is timed without marks, and
+then with a mark or two on a third of its stems. It gave these times on a four-core server processor
+with AVX-512.
 
 | Job | Every 10 cm | With marks | Every 2 cm | With marks |
 |-|-:|-:|-:|-:|
-| `to_bytes` and `from_bytes` | 0.1 s | 0.2 s | 0.25 s | 0.38 s |
-| `total`, under 20 lists | 1.9 s | 5.0 s | 2.4 s | 9.0 s |
-| `each_plan`, under one | 0.23 s | 0.41 s | 0.28 s | 0.7 s |
-| `regrade`, 1,000 times | 0.001 s | 0.002 s | 0.001 s | 0.002 s |
+| `add` or `add_marked` | 0.4 s | 0.4 s | 1.3 s | 1.2 s |
+| `to_bytes` and `from_bytes` | 0.1 s | 0.2 s | 0.26 s | 0.42 s |
+| `total`, under 20 lists of 100 to 400 rows | 2.2 s | 5.4 s | 3.3 s | 11.5 s |
+| `each_plan`, under one | 0.3 s | 0.5 s | 0.38 s | 0.84 s |
+| `best_cuts`, `diameter_at` and `length_at`, on 20,000 stems | 0.17 s | 0.3 s | 0.23 s | 0.35 s |
+| `regrade`, 1,000 times | 0.001 s | 0.003 s | 0.001 s | 0.002 s |
 | Saved bytes for each stem | 68 | 71 | 168 | 171 |
 
-A stand in memory takes 3 bytes a stem more than a saved one, and the allocator adds a few percent.
-A mark takes 32 bytes there, and `grade_between` looks at each of its stem's marks. So does
-`regrade`, which takes a microsecond or a few on a usual stem, in a stand of any size and in any
-order. A stem that it changes gets a second list of marks, which takes about 100 bytes besides the
-marks. Saving and loading the stand frees those.
+`grade_between` looks at each of its stem's marks. So does `regrade`, which takes a microsecond or a
+few on a usual stem, in a stand of any size and in any order.
 
 These make `total` and `each_plan` slower:
 - A processor with only AVX2 takes nearly three times as long for a total.
@@ -193,19 +219,15 @@ These make `total` and `each_plan` slower:
 - If the stems have room for more than 16 of the shortest log on average, `each_plan` measures each
   stem and plans fewer at a time, which took up to 40% longer.
 
-A price list has no limit. Its tables can grow as its distinct lengths times its distinct diameter
-limits, and each call builds them anew. Marked stems need one more, which can be as large for each
-distinct `max_grade`. A mill's list makes that small. But 8,000 rows that all differ in both took
-1.1 GB for one stem, and `total` and `each_plan` can hold many copies. So limit the size of a list
-that comes from outside.
+## What's proved, and what's only tested
+Stet's prover checks the claims on the public calls, in stems.stet and saving.stet. They're about
+the code that runs, vectors and all. lemmas.stet draws out what they mean for the readings and marks
+that you gave, and proved.stet ties the claims on `each_plan` to what a visitor gets. core/plan.stet
+says what a valid plan is, core/cutting.stet what the best value is, and core/grading.stet what the
+grades have to be.
 
-## What's proved, and what isn't
-The claims are on the public calls, in stems.stet and saving.stet, and are about the code that runs,
-vectors and all. core/plan.stet says what a valid plan is, and core/cutting.stet what the best value
-is. proved.stet ties the claims on `each_plan` to what a visitor gets. The longer lemmas are in
-core/proofs/.
-
-**Proved,** for any readings, marks, corrections, grid and price list
+### Proved
+These hold for any readings, marks, corrections, grid and price list.
 - `add` takes any stem that has a reading, and leaves the earlier stems as they were. `stem(i)` is
   the one that was added ith.
 - `add_marked` does the same, and leaves the earlier stems' marks as they were. It refuses a stem
@@ -246,7 +268,7 @@ core/proofs/.
   `length_at`, `grade_between` and `best_cuts`, on a stem of up to two billion readings.
 - Every loop ends, and no index is out of range. Nothing overflows, short of the limits below.
 
-**Where the proofs stop**
+### Where the proofs stop
 - Plans go by the stored diameters, which can be well below the readings. So a log's measured top
   may exceed its row's maximum, at a bulge or anywhere above a low reading, and the real stem may be
   worth more than its best plan.
@@ -264,26 +286,50 @@ core/proofs/.
   it on real threads.
 - They say what `each_plan` gives to a visitor, and nothing of what the visitor does.
 
-**Only tested**
-- Which plan is chosen, where several are worth the same, and that a row of value 0 is never cut. So
-  it's proved that `best_cuts`, `each_plan` and `total` agree on the value, and only tested that
-  they agree on the very logs. Every search has to give a plain search's logs, ties included. That
-  also checks that a stem without marks gets the same logs whatever grades the rows accept, and
-  whatever marks its neighbors have.
-- That `total`, `each_plan` and `to_bytes` don't reach the panic for a stand of a real size.
-- That each other kind of bad file gets the right error. Only the CRC-32 catches damage to several
-  bytes, or a change of length in format 1, and it misses about one case in four billion.
-- That the bytes of each format are as saving.stet describes them, and that a stand that an earlier
-  version wrote loads. That the version before marks refuses format 3 was tried by hand.
-- That a stand which corrections have made sound saves as the very bytes of one that never had
-  marks. It's proved to have no marks left, the same stems, and format 2.
-- That a repeated correction adds nothing to a stand.
-- That `each_plan` holds few plans at once. test/many_logs.stet keeps a whole program under 200 MB,
-  on stands of up to 100 million logs, with and without marks, and stems of up to two million.
-- That the searches keep to their memory on long stems (test/long_stems.stet).
-- That corrections take about as long in a large stand as in a small one (test/corrections.stet).
-- That the usual lists and stems take the fast search. Other speeds are only measured, by
+### Only tested
+- The tests decide which plan is chosen where several are worth the same, and check that a row of
+  value 0 is never cut. So it's proved that `best_cuts`, `each_plan` and `total` agree on the value,
+  and only tested that they agree on the very logs. Every search has to give a plain search's logs,
+  ties included. That also checks that a stem without marks gets the same logs whatever grades the
+  rows accept, and whatever marks its neighbors have.
+- `total`, `each_plan` and `to_bytes` don't reach the panic for a stand of a real size.
+- Each other kind of bad file gets the right error, and each error has the right message. Only the
+  CRC-32 catches damage to several bytes, or a change of length in format 1, and it misses about one
+  case in four billion.
+- The bytes of each format are as saving.stet describes them, and a stand that an earlier version
+  wrote loads. It was only tried by hand that the version before marks refuses format 3.
+- A stand that corrections have made sound saves as the very bytes of one that never had marks. It's
+  proved to have no marks left, the same stems, and format 2.
+- A repeated correction adds nothing to a stand.
+- `each_plan` holds few plans at once. test/many_logs.stet keeps a whole program under 200 MB, on
+  stands of up to 100 million logs, with and without marks, and stems of up to two million.
+- The searches keep to their memory on long stems (test/long_stems.stet).
+- Corrections take about as long in a large stand as in a small one (test/corrections.stet).
+- The usual lists and stems take the fast search. Other speeds are only measured, by
   bench/main.stet.
 
-slow/import.sh adds the package to an empty program and runs that. The gate doesn't run it, so do so
-after changing a proof.
+## How it works
+The smoothed profile is stored as the butt's diameter and then a 1 for each step along and a 0 for
+each millimeter thinner, so 300, 300, 298, 297 is 300 and `100101`. The diameter at a length comes
+from counting the 0s before the nth 1, and the length at a diameter from counting the 1s before the
+nth 0.
+
+The search never unpacks a stem. It counts bits to find where each diameter class ends, and then
+runs a dynamic program up the stem. There are two versions, which give the same plans:
+- `best_cuts` takes one stem, 16 grid points at a time (core/search.stet).
+- `total` and `each_plan` take 16 stems at a time, one in each lane of a vector
+  (core/group_search.stet). For that, a stand keeps stems of like size together (core/store.stet).
+  If every log's length is a multiple of several steps, they climb that many at a time, and go back
+  over the few stems whose plans then can't be cut (core/zones.stet).
+
+Marks are put on the grid (core/marking.stet) and kept apart from the bits (core/marks.stet). A stem
+that has any is always searched alone, by the first version, in which a log then has to start above
+the last mark that its row doesn't accept (core/graded_search.stet). Its neighbors stay in their
+groups.
+
+A correction first replaces a stem's marks with ones that don't overlap. It then cuts its steps out
+of those, and becomes a mark itself unless it's of grade 0 (core/regrading.stet). The result is kept
+by the stem's index, so that no other stem's marks have to move. The searches and the saved formats
+know nothing of corrections.
+
+AGENTS.md says where the tests and proofs are, and how to run them.

@@ -1,6 +1,7 @@
 #!/bin/sh
-# Adds the package to an empty program, as a user would. `stet add` proves the guards again without
-# proofs/found/, which takes a minute or two on a new machine. Run this from the package's folder.
+# Adds the package to an empty program, as a user would, and runs README.md's examples there.
+# `stet add` proves the guards again without proofs/found/, which takes a minute or two on a new
+# machine. Run this from the package's folder.
 set -eu
 package=$PWD
 work=$(mktemp -d)
@@ -11,6 +12,20 @@ cd app
 stet add "$package" forestry/stems > added.txt
 cat added.txt
 if grep -q 'may not terminate' added.txt; then exit 1; fi
+
+# Prints README.md's nth block in some language.
+block() {
+  awk -v fence="\`\`\`$1" -v nth="$2" '
+    /^```/ { is_inside = $0 == fence && ++seen == nth; next }
+    is_inside
+  ' "$package/README.md"
+}
+
+for nth in 1 2; do
+  block stet $nth > src/main.stet
+  stet run > printed.txt
+  block text $nth | diff - printed.txt
+done
 
 cat > src/main.stet <<'END'
 import forestry/stems { Mark, Price, Stand }
